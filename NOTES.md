@@ -1,0 +1,19 @@
+# Notes
+
+## Open questions about the spec
+- **Which windows does "every window" mean?** It could be only those of the lengths that were
+  examined. But a burst can overflow the buffer at 3 slots and fit at both 2 and 5, so it's taken
+  to mean every window of any length. The lengths that are examined only shape the table of peaks.
+- **Is an input the sole cause if the others would have overloaded the port without it?** The spec
+  only says that it must exceed the allowance alone. It isn't named as the sole cause then, since
+  slowing that one sender wouldn't end the drops.
+- **What do the counters look like?** The spec gives no format. They're read as CSV, with the bytes
+  of each slot and not a counter's running value.
+
+## Rules that must always hold
+1. Every window that exceeds its allowance lies inside a reported episode.
+2. There are no false alarms: every slot of an episode is in a window that exceeds its allowance.
+3. The inputs' shares add up to the episode's bytes exactly.
+4. An input is named as the sole cause only if it would exceed the allowance alone.
+5. The peak that's shown for a window length is the most that any window of that length holds.
+6. A capture with a missing slot or a damaged row is refused, and never gets a report.
