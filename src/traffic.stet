@@ -1,0 +1,82 @@
+// The bytes that each input sent in each slot, and running totals that give any window's bytes.
+import parallel
+
+// The slots from `start` up to, but not including, `end`.
+pub data Span { start: Size, end: Size } where start < end
+
+pub fn Span.slots(self) -> Size { @end - @start }
+
+pub data Input { name: Text, counts: List<u32> }
+
+pub fn Input.bytes(self, span: Span) -> Int {
+  require span.end <= @counts.size
+  claim result == @counts[span.start..span.end].sum()
+
+  @counts[span.start..span.end].sum(count => Int(count))
+}
+
+// `arrived[t]` is the bytes that all the inputs sent before slot t, so a window's bytes are one
+// subtraction, whatever its length.
+pub type Traffic { pub readonly inputs: List<Input>, pub readonly arrived: List<Int> }
+  claim @arrived.size >= 1
+  claim every input in @inputs { input.counts.size == @arrived.size - 1 }
+  claim every t in 0..@arrived.size { @arrived[t] == sent(@inputs, 0, t) }
+
+// What these inputs sent in a window, count by count.
+pub spec fn sent(inputs: [Input], start: Int, end: Int) -> Int {
+  inputs.sum(input => sent_by(input, start, end))
+}
+
+pub spec fn sent_by(input: Input, start: Int, end: Int) -> Int {
+  if 0 <= start <= end <= input.counts.size { input.counts[start..end].sum() } else { 0 }
+}
+
+// Two windows that meet hold the same bytes as the window that spans both.
+pub proof fn windows_join(inputs: [Input], start: Int, middle: Int, end: Int) {
+  require 0 <= start <= middle <= end, every input in inputs { end <= input.counts.size }
+  claim sent(inputs, start, end) == sent(inputs, start, middle) + sent(inputs, middle, end)
+}
+
+pub fn Traffic.new(take inputs: List<Input>, slots: Size) -> Traffic {
+  require every input in inputs { input.counts.size == slots }
+  claim result.inputs == old inputs and result.slots() == slots
+
+  var arrived = parallel.filled_by(slots + 1, t => if t == 0 { 0 } else { in_slot(inputs, t - 1) })
+  for t in 1..arrived.size {
+    invariant arrived.size == slots + 1
+    invariant every done in 0..t { arrived[done] == sent(inputs, 0, done) }
+    invariant every later in t..arrived.size { arrived[later] == sent(inputs, later - 1, later) }
+
+    proof windows_join(inputs, 0, t - 1, t)
+    arrived[t] += arrived[t - 1]
+  }
+
+  Traffic { inputs, arrived }
+}
+
+fn in_slot(inputs: [Input], slot: Size) -> Int {
+  proved require every input in inputs { slot < input.counts.size }
+  claim result == sent(inputs, slot, slot + 1)
+
+  inputs.sum(input => Int(input.counts[slot]))
+}
+
+pub fn Traffic.slots(self) -> Size { @arrived.size - 1 }
+
+pub fn Traffic.bytes(self, span: Span) -> Int {
+  require span.end <= @slots()
+  claim result == sent(@inputs, span.start, span.end)
+
+  proof windows_join(@inputs, 0, span.start, span.end)
+  @arrived[span.end] - @arrived[span.start]
+}
+
+// The bytes of each input, in the inputs' order.
+pub fn Traffic.shares(self, span: Span) -> List<Int> {
+  require span.end <= @slots()
+  claim result.size == @inputs.size
+  claim every i, input in @inputs { result[i] == sent_by(input, span.start, span.end) }
+  claim result.sum() == sent(@inputs, span.start, span.end)
+
+  @inputs.map(input => input.bytes(span))
+}
