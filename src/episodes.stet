@@ -1,0 +1,184 @@
+// Finds every window that exceeds its allowance, of any length, and merges them into episodes.
+//
+// These functions take running totals, in which `arrived[t]` is the bytes before slot t. Call the
+// *level* at t those bytes less all that the port could have sent by then. A window exceeds its
+// allowance just when the level rises across it by more than the buffer, so two passes do the work
+// of trying every window.
+import ./egress { Egress }
+import ./traffic { Span }
+
+pub spec fn overflows(arrived: [Int], egress: Egress, start: Int, end: Int) -> Bool {
+  0 <= start < end < arrived.size and egress.is_exceeded(arrived[end] - arrived[start], end - start)
+}
+
+pub spec fn is_overloaded(arrived: [Int], egress: Egress, slot: Int) -> Bool {
+  any start in 0..=slot {
+    any end in slot + 1..arrived.size { overflows(arrived, egress, start, end) }
+  }
+}
+
+spec fn exact_level(arrived: [Int], egress: Egress, t: Int) -> Int {
+  (arrived.get(t) else 0) * 8_000_000_000 - egress.bits_per_second * (egress.slot_ns * t)
+}
+
+proof fn overflow_is_a_rise(arrived: [Int], egress: Egress, start: Int, end: Int) {
+  about overflows(arrived, egress, start, end)
+  claim if 0 <= start < end < arrived.size {
+    overflows(arrived, egress, start, end)
+      == (exact_level(arrived, egress, end) - exact_level(arrived, egress, start)
+        > egress.buffer_bytes * 8_000_000_000)
+  }
+}
+
+// The episodes, in order. Windows that overlap or touch are in the same one.
+pub fn find(arrived: [Int], egress: Egress) -> List<Span> {
+  require arrived.size >= 1
+  claim every start in 0..arrived.size {
+    every end in 0..arrived.size {
+      if overflows(arrived, egress, start, end) {
+        any span in result { span.start <= start and end <= span.end }
+      }
+    }
+  }
+
+  claim every span in result {
+    span.end < arrived.size
+      and every t in span.start..span.end { is_overloaded(arrived, egress, t) }
+  }
+
+  claim every i in 1..result.size { result[i - 1].end < result[i].start }
+
+  runs(overloaded_slots(arrived, egress))
+}
+
+// A slot is overloaded if the highest level after it is more than a buffer above the lowest level
+// before it.
+fn overloaded_slots(arrived: [Int], egress: Egress) -> List<Bool> {
+  require arrived.size >= 1
+  claim result.size == arrived.size - 1
+  claim every t in 0..result.size { result[t] == is_overloaded(arrived, egress, t) }
+
+  slots = arrived.size - 1
+  var highest_after = List.filled(slots, i128(0)), highest = level(arrived, egress, slots)
+  for t in reverse 0..slots {
+    invariant highest_after.size == slots
+    invariant is_highest_from(arrived, egress, t, highest)
+    invariant every done in t..slots {
+      is_highest_from(arrived, egress, done + 1, highest_after[done])
+    }
+
+    highest_after[t] = highest
+    highest = max(highest, level(arrived, egress, t))
+  }
+
+  var overloaded = List.filled(slots, false), lowest = level(arrived, egress, 0)
+  for t in 0..slots {
+    invariant overloaded.size == slots
+    invariant every start in 0..t { lowest <= exact_level(arrived, egress, start) }
+    invariant any start in 0..=t { lowest == exact_level(arrived, egress, start) }
+    invariant every done in 0..t { overloaded[done] == is_overloaded(arrived, egress, done) }
+
+    lowest = min(lowest, level(arrived, egress, t))
+    overloaded[t] = highest_after[t] - lowest > egress.max_backlog()
+  }
+
+  overloaded
+}
+
+spec fn is_highest_from(arrived: [Int], egress: Egress, from: Int, highest: Int) -> Bool {
+  (every end in from..arrived.size { exact_level(arrived, egress, end) <= highest })
+    and (any end in from..arrived.size { exact_level(arrived, egress, end) == highest })
+}
+
+fn level(arrived: [Int], egress: Egress, t: Size) -> i128 {
+  claim result == exact_level(arrived, egress, t)
+
+  egress.backlog(arrived[t], t)
+}
+
+// The longest runs of true.
+fn runs(flags: [Bool]) -> List<Span> {
+  claim every t in 0..flags.size {
+    if flags[t] {
+      any span in result { span.start <= t < span.end }
+    }
+  }
+
+  claim every span in result { is_run(flags, span) }
+  claim every i in 1..result.size { result[i - 1].end < result[i].start }
+
+  var spans = List<Span>(), start: Size = 0
+  for t, is_set in flags {
+    invariant start <= t and (start == 0 or not flags[start - 1])
+    invariant every open in start..t { flags[open] }
+    invariant every done in 0..start {
+      if flags[done] {
+        any span in spans { span.start <= done < span.end }
+      }
+    }
+
+    invariant every span in spans { is_run(flags, span) and span.end < start }
+    invariant every i in 1..spans.size { spans[i - 1].end < spans[i].start }
+
+    if is_set { continue }
+    if start < t { spans.push(Span { start, end: t }) }
+    start = t + 1
+  }
+
+  if start < flags.size { spans.push(Span { start, end: flags.size }) }
+  spans
+}
+
+spec fn is_run(flags: [Bool], span: Span) -> Bool {
+  span.end <= flags.size
+    and (span.end == flags.size or not flags[span.end])
+    and every t in span.start..span.end { flags[t] }
+}
+
+spec fn rise(arrived: [Int], egress: Egress, start: Int, end: Int) -> Int {
+  exact_level(arrived, egress, end) - exact_level(arrived, egress, start)
+}
+
+// The window that's furthest over its allowance, or nearest to it. In a tie it's the first to end,
+// and then the shortest.
+pub fn worst_window(arrived: [Int], egress: Egress) -> Span {
+  require arrived.size >= 2
+  claim result.end < arrived.size
+  claim every end in 0..arrived.size {
+    every start in 0..end {
+      rise(arrived, egress, start, end) <= rise(arrived, egress, result.start, result.end)
+    }
+  }
+
+  var worst = Span { start: 0, end: 1 }, lowest_at: Size = 0, lowest = level(arrived, egress, 0)
+  var worst_rise = level(arrived, egress, 1) - lowest
+  for end in 1..arrived.size {
+    invariant lowest_at < end and lowest == exact_level(arrived, egress, lowest_at)
+    invariant every start in 0..end { lowest <= exact_level(arrived, egress, start) }
+    invariant worst.end < arrived.size
+      and worst_rise == rise(arrived, egress, worst.start, worst.end)
+    invariant every done in 0..end {
+      every start in 0..done { rise(arrived, egress, start, done) <= worst_rise }
+    }
+
+    here = level(arrived, egress, end)
+    if here - lowest > worst_rise {
+      (worst, worst_rise) = (Span { start: lowest_at, end }, here - lowest)
+    }
+
+    if here <= lowest { (lowest_at, lowest) = (end, here) }
+  }
+
+  worst
+}
+
+// Whether any window exceeds its allowance.
+pub fn has_overflow(arrived: [Int], egress: Egress) -> Bool {
+  require arrived.size >= 2
+  claim result == any end in 0..arrived.size {
+    any start in 0..end { overflows(arrived, egress, start, end) }
+  }
+
+  worst = worst_window(arrived, egress)
+  arrived[worst.end] - arrived[worst.start] > egress.allowance(worst.slots())
+}
