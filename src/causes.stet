@@ -1,0 +1,128 @@
+// Tells one large sender from several that coincided.
+import ./egress { Egress }
+import ./episodes
+import ./traffic { Input, Span, Traffic, sent, sent_by, windows_join }
+
+// Inputs are given by their positions.
+pub type Cause =
+  | sole(Size)           // This input exceeds the allowance alone, and the rest don't without it.
+  | several(List<Size>)  // These exceed it alone, but removing any one input wouldn't be enough.
+  | coincidence          // No input exceeds it alone.
+
+pub spec fn exceeds_alone(input: Input, egress: Egress, span: Span) -> Bool {
+  any end in span.start..=span.end {
+    any start in span.start..end { egress.is_exceeded(sent_by(input, start, end), end - start) }
+  }
+}
+
+pub spec fn exceeds_without(inputs: [Input], input: Input, egress: Egress, span: Span) -> Bool {
+  any end in span.start..=span.end {
+    any start in span.start..end { others_exceed(inputs, input, egress, start, end) }
+  }
+}
+
+spec fn others_exceed(inputs: [Input], input: Input, egress: Egress, start: Int, end: Int) -> Bool {
+  egress.is_exceeded(sent(inputs, start, end) - sent_by(input, start, end), end - start)
+}
+
+pub spec fn explains(cause: Cause, inputs: [Input], egress: Egress, span: Span) -> Bool {
+  match cause {
+    :sole(i) => i < inputs.size
+      and exceeds_alone(inputs[i], egress, span)
+      and not exceeds_without(inputs, inputs[i], egress, span)
+    :several(heavy) => heavy.size > 0
+      and (every i in heavy { i < inputs.size })
+      and (every k in 1..heavy.size { heavy[k - 1] < heavy[k] })
+      and (every i, input in inputs { heavy.has(i) == exceeds_alone(input, egress, span) })
+      and (heavy.size > 1 or exceeds_without(inputs, inputs[heavy[0]], egress, span))
+    :coincidence => every input in inputs { not exceeds_alone(input, egress, span) }
+  }
+}
+
+pub fn cause_of(traffic: Traffic, egress: Egress, span: Span) -> Cause {
+  require span.end <= traffic.slots()
+  claim explains(result, traffic.inputs, egress, span)
+
+  var heavy = List<Size>()
+  for i, input in traffic.inputs {
+    if overflows_alone(input, egress, span) { heavy.push(i) }
+  }
+
+  if heavy.is_empty() { return :coincidence }
+  if heavy.size == 1 and not overflows_without(traffic, traffic.inputs[heavy[0]], egress, span) {
+    return :sole(heavy[0])
+  }
+
+  :several(heavy)
+}
+
+fn overflows_alone(input: Input, egress: Egress, span: Span) -> Bool {
+  require span.end <= input.counts.size
+  claim result == exceeds_alone(input, egress, span)
+
+  episodes.has_overflow(running_totals(input, span), egress)
+}
+
+fn overflows_without(traffic: Traffic, input: Input, egress: Egress, span: Span) -> Bool {
+  require span.end <= traffic.slots(), span.end <= input.counts.size
+  claim result == exceeds_without(traffic.inputs, input, egress, span)
+
+  own = running_totals(input, span)
+  others = List.filled_by(own.size, k => traffic.arrived[span.start + k] - own[k])
+
+  // The windows of `others` are those of the span, counted from its start.
+  prove every end in 0..others.size {
+    every start in 0..end {
+      episodes.overflows(others, egress, start, end)
+        == others_exceed(traffic.inputs, input, egress, span.start + start, span.start + end)
+    }
+  } by {
+    windows_join(traffic.inputs, 0, span.start + start, span.start + end)
+  }
+
+  prove every end in span.start..=span.end {
+    every start in span.start..end {
+      others_exceed(traffic.inputs, input, egress, start, end)
+        == episodes.overflows(others, egress, start - span.start, end - span.start)
+    }
+  }
+
+  episodes.has_overflow(others, egress)
+}
+
+// The input's bytes from the start of the span up to each of its slots, and up to its end.
+fn running_totals(input: Input, span: Span) -> List<Int> {
+  require span.end <= input.counts.size
+  claim result.size == span.slots() + 1
+  claim every k in 0..result.size { result[k] == sent_by(input, span.start, span.start + k) }
+
+  var totals = List.filled(span.slots() + 1, 0), total = 0
+  for k in 0..span.slots() {
+    total += input.counts[span.start + k]
+    totals[k + 1] = total
+  }
+
+  totals
+}
+
+// The positions of the inputs that sent anything, with the largest share first.
+pub fn largest_first(shares: [Int]) -> List<Size> {
+  var senders = List<Size>()
+  for i, share in shares {
+    if share > 0 { senders.push(i) }
+  }
+
+  senders.sorted_by(i => -shares[i])
+}
+
+// The fewest inputs whose shares are together over the allowance. All of the shares have to be.
+pub fn fewest_over(shares: [Int], allowance: i128) -> List<Size> {
+  var chosen = List<Size>(), bytes = 0
+  for i in largest_first(shares) {
+    chosen.push(i)
+    bytes += shares[i]
+    if bytes > allowance { return chosen }
+  }
+
+  panic("the shares are over the allowance")
+}
