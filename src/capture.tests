@@ -1,0 +1,53 @@
+fn load(text: [u8]) -> Capture {
+  var loader = Loader()
+  loader.add_lines(text)
+  loader.finish()
+}
+
+const two_rows = "time_ns,a,b\n100,1,2\n110,3,4\n"
+
+test "the header names the inputs, and the times give the slot" {
+  capture = load(two_rows)
+  expect capture.traffic.inputs
+    == [Input { name: "a", counts: [1, 3] }, Input { name: "b", counts: [2, 4] }]
+  expect capture.slot_ns == 10 and capture.time_ns(2) == 120
+}
+
+test "what a spreadsheet or an editor adds is accepted" {
+  capture = load("\u{feff}time_ns, Köln ,\"b, Inc\"\r\n\r\n100, 1,002\r\n110,3,4294967295")
+  expect capture.traffic.inputs
+    == [Input { name: "Köln", counts: [1, 3] }, Input { name: "b, Inc", counts: [2, 4294967295] }]
+}
+
+test "a bad header is refused" {
+  expect load(each("a,b", "time_ns", "100,1,2", "time_ns,\"a")) fails :at_line(1, :bad_header)
+  expect load(each("time_ns,a,", "time_ns,a\u{1b}b")) fails :at_line(1, :bad_name)
+  expect load("time_ns,a, a") fails :at_line(1, :repeated_name("a"))
+}
+
+test "a capture needs two rows" {
+  expect load(each("", "time_ns,a\n", "time_ns,a\n0,1\n")) fails :too_short
+}
+
+test "a missing, repeated or misplaced slot is refused" {
+  time = each(130, 110, 0, 121)
+  expect load("{two_rows}\n{time},0,0\n") fails Error.at_line(5, :wrong_time(120, time))
+  expect load("time_ns,a\n5,0\n{each(4, 5)},0\n") fails :at_line(3, :time_not_later)
+}
+
+test "a damaged row is refused" {
+  expect load("{two_rows}120,1") fails :at_line(4, :wrong_width(3, 2))
+  expect load("{two_rows}120,1,2,") fails :at_line(4, :wrong_width(3, 4))
+  expect load("{two_rows}1.2e2,1,2") fails :at_line(4, :bad_time)
+  count = each("", "-1", "1.5", "1 2", "4294967296")
+  expect load("{two_rows}120,1,{count}") fails :at_line(4, :bad_count("b"))
+}
+
+test "numbers too large to add up are refused" {
+  expect load("time_ns,a\n0,0\n{1 << 62},0\n") fails :at_line(3, :time_too_late)
+  expect load("time_ns,a\n9223372036854775808,0\n") fails :at_line(2, :bad_time)
+
+  var loader = Loader { total_bytes: Int.max_value() - 10 }
+  loader.add_lines(two_rows)
+  expect loader.add_lines("120,0,1\n") fails :at_line(4, :too_many_bytes)
+}
