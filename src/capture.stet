@@ -74,6 +74,8 @@ pub fn Loader.add_lines(edit self, text: [u8]) {
 
 pub fn Loader.finish(take self) -> Capture {
   :steady(start_ns, slot_ns, next_ns) = @timing else fail Error.too_short
+
+  // allow(slow-guard): it looks at each input's size once in a run.
   Capture { traffic: Traffic(take @inputs, (next_ns - start_ns) / slot_ns), start_ns, slot_ns }
 }
 

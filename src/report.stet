@@ -1,0 +1,116 @@
+// The report's text.
+import unicode
+import ./capture { Capture }
+import ./causes
+import ./egress { Egress }
+import ./findings { Episode }
+import ./traffic { Span }
+import ./units { Rate, TimeSpan }
+import ./windows { Length }
+
+// The port, the peak at each window length, and the number of episodes.
+pub fn overview(capture: Capture, egress: Egress, lengths: [Length], episode_count: Size) -> Text {
+  traffic = capture.traffic
+  slots = traffic.slots()
+  bytes = traffic.bytes(Span { start: 0, end: slots })
+
+  var rows: List<List<Text>> = [["Window", "Peak load", "Peak bytes", "Allowance", "Windows over"]]
+
+  // allow(slow-guard): it looks at each length once in a run.
+  for i, tally in windows.survey(traffic, egress, lengths) {
+    rows.push([
+      duration(egress, lengths[i]),
+      percent(egress.load(tally.peak_bytes, lengths[i])),
+      tally.peak_bytes.with_commas(),
+      "{egress.allowance(lengths[i])}".with_commas(),
+      tally.violations.with_commas(),
+    ])
+  }
+
+  rate = Rate { bits_per_second: egress.bits_per_second }
+  """
+    Port: {rate} bits a second, with a buffer of {counted(egress.buffer_bytes, "byte")}
+    Capture: {counted(slots, "slot")} of {duration(egress, 1)} from {counted(traffic.inputs.size, "input")}
+    Average load: {percent(egress.load(bytes, slots))}
+
+    {unicode.format_table(rows, [unicode.Align.right; 5])}
+    Episodes: {episode_count.with_commas()}
+
+    """
+}
+
+// Episodes are numbered from 1.
+pub fn episode(capture: Capture, egress: Egress, number: Size, found: Episode) -> Text {
+  worst = found.worst
+  excess = Int(worst.bytes - egress.allowance(worst.span.slots()))
+  load = percent(egress.load(worst.bytes, worst.span.slots()))
+  """
+
+    Episode {number}: {when(capture, egress, found.whole.span)}
+    Worst window: {when(capture, egress, worst.span)}, at {load} load and {counted(excess, "byte")} over
+    {verdict(capture, egress, found)}
+    {share_table(capture, found).trim_end()}
+
+    """
+}
+
+fn verdict(capture: Capture, egress: Egress, found: Episode) -> Text {
+  match found.cause {
+    :sole(input) => "Sole cause: {names(capture, [input])}"
+    :several(heavy) => if heavy.size == 1 {
+      "Several causes: {names(capture, heavy)} is too much alone, and so are the others together"
+    } else {
+      "Several causes: each of {names(capture, heavy)} is too much alone"
+    }
+    :coincidence => {
+      fewest = causes.fewest_over(found.worst.shares, egress.allowance(found.worst.span.slots()))
+      "Coincidence: no input is too much alone, but {names(capture, fewest)} are together"
+    }
+  }
+}
+
+// Only inputs that sent nothing are left out, so the rows add up to the total.
+fn share_table(capture: Capture, found: Episode) -> Text {
+  var rows: List<List<Text>> = [["  Input", "Bytes", "Share", "In worst window", "Share"]]
+  for i in causes.largest_first(found.whole.shares) {
+    name = capture.traffic.inputs[i].name
+    rows.push(share_row(name, found.whole.shares[i], found.worst.shares[i], found))
+  }
+
+  rows.push(share_row("(total)", found.whole.bytes, found.worst.bytes, found))
+  unicode.format_table(rows, [:left, :right, :right, :right, :right])
+}
+
+fn share_row(name: Str, bytes: Int, worst_bytes: Int, found: Episode) -> List<Text> {
+  [
+    "  {name}",
+    bytes.with_commas(),
+    percent(F64(bytes) / F64(found.whole.bytes)),
+    worst_bytes.with_commas(),
+    percent(F64(worst_bytes) / F64(found.worst.bytes)),
+  ]
+}
+
+// As in "a, b and c".
+fn names(capture: Capture, inputs: [Size]) -> Text {
+  var text = ""
+  for k, i in inputs {
+    if k > 0 {
+      text.add(if k == inputs.size - 1 { " and " } else { ", " })
+    }
+
+    text.add(capture.traffic.inputs[i].name)
+  }
+
+  text
+}
+
+fn when(capture: Capture, egress: Egress, span: Span) -> Text {
+  "{duration(egress, span.slots())} from time_ns {capture.time_ns(span.start)}"
+}
+
+fn duration(egress: Egress, slots: Size) -> Text { "{TimeSpan { ns: egress.slot_ns * slots }}" }
+
+fn counted(n: Int, noun: Str) -> Text { "{n.with_commas()} {noun}{if n == 1 { "" } else { "s" }}" }
+
+fn percent(fraction: F64) -> Text { "{(100.0 * fraction).to_fixed(1)}%" }
