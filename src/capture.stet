@@ -1,6 +1,7 @@
 // Reads a capture: a CSV header that names the inputs, and then a row for each slot.
 import csv
 import ./egress { ByteCount, Positive }
+import ./fast_rows { Rows }
 import ./traffic { Input, Traffic }
 
 pub type Time = Int where it >= 0
@@ -70,6 +71,34 @@ pub fn Loader.add_lines(edit self, text: [u8]) {
     @lines += 1
     @add_line(line) catch problem { fail Error.at_line(@lines, problem) }
   }
+}
+
+// Whole lines of a capture. Pieces can be made on any core, since that needs no earlier lines.
+pub type Piece { text: List<u8>, rows: Rows? }
+
+pub fn Piece.new(take text: List<u8>) -> Piece {
+  rows = fast_rows.parse(text)
+  Piece { text, rows }
+}
+
+// Does the same as `add_lines` on the piece's text.
+pub fn Loader.add_piece(edit self, piece: Piece) {
+  if piece.rows is some(rows) and @add_rows(rows) { return }
+  @add_lines(piece.text)
+}
+
+// Returns false, and changes nothing, unless the rows carry on from those before.
+fn Loader.add_rows(edit self, rows: Rows) -> Bool {
+  :steady(start_ns, slot_ns, next_ns) = @timing else return false
+  if rows.inputs != @inputs.size or rows.start_ns != next_ns or rows.slot_ns != slot_ns {
+    return false
+  }
+
+  @total_bytes = @total_bytes.checked_add(rows.total_bytes) else return false
+  @timing = :steady(start_ns, slot_ns, rows.end_ns)
+  @lines += rows.slots
+  for i, edit input in @inputs { input.counts.extend(rows.column(i)) }
+  true
 }
 
 pub fn Loader.finish(take self) -> Capture {

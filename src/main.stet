@@ -1,10 +1,11 @@
 // microburst --rate RATE --buffer SIZE [--window TIME]... [FILE]
 import cli
+import cores
 import io
 import parallel
 import streams
 import system
-import ./capture { Capture, Loader }
+import ./capture { Capture, Loader, Piece }
 import ./egress { Egress }
 import ./findings { Episode }
 import ./report
@@ -36,10 +37,27 @@ Options is cli.Cli {
 // The ways that a run can fail. Each one holds the message for the user.
 type Failure = bad_input(Text) | write_failed(Text)
 
+type Source { reader: io.Reader, lines: streams.LineReader }
+
+// Returns a piece's worth of whole lines, or none at the end of the input.
+fn Source.next(edit self) -> List<u8>? {
+  if @lines.next(() => @reader.next()) { @lines.take_line_with_ending() } else { none }
+}
+
 fn read_capture(file: cli.FileOrDash?) -> Capture {
-  var reader = io.reader_or_stdin(file?.path()), loader = Loader()
-  var lines = streams.LineReader.new_batching(system.no_limit, piece_bytes)
-  while lines.next(() => reader.next()) { loader.add_lines(lines.line_with_ending()) }
+  source = Source {
+    reader: io.reader_or_stdin(file?.path()),
+    lines: streams.LineReader.new_batching(system.no_limit, piece_bytes),
+  }
+
+  (loader, _) = cores.fold_stream(
+    source,
+    Source.next,
+    :in_order,
+    Loader(),
+    (take text) => Piece(text),
+    (edit so_far, take piece) => so_far.add_piece(piece),
+  )
   loader.finish()
 }
 
