@@ -17,3 +17,20 @@
 4. An input is named as the sole cause only if it would exceed the allowance alone.
 5. The peak that's shown for a window length is the most that any window of that length holds.
 6. A capture with a missing slot or a damaged row is refused, and never gets a report.
+
+## Other rules
+- The port's queue is taken to be empty when the capture starts, and all of the buffer to be its own.
+- Counts are compared as they are. They have to include preambles and gaps between frames if those
+  are to count against the rate.
+- A burst inside one slot is seen only by that slot's total.
+- A window that holds exactly its allowance isn't over it.
+- Whether an input is too much alone is judged within the episode, at every window length.
+- If worst windows tie, the first to end is shown, and then the shortest.
+- Inputs are listed by their bytes in the episode, with ties in the header's order. One that sent
+  nothing is left out. Percentages are rounded, so only the bytes add up exactly.
+- A `--window` that isn't a multiple of the slot, or is longer than the capture, is refused.
+- An amount that doesn't come to a whole number of bits a second, bytes or nanoseconds is refused.
+- Blank lines, spaces around cells, CR LF, a byte-order mark and a last row with no line ending are
+  accepted. Only the header's cells can be quoted. Names have to differ, and can't be empty or have
+  control characters.
+- Times and the capture's total bytes have to be below 2^63, or it's refused.
