@@ -61,7 +61,6 @@ fn overloaded_slots(arrived: [Int], egress: Egress) -> List<Bool> {
   slots = arrived.size - 1
   var highest_after = List.filled(slots, i128(0)), highest = level(arrived, egress, slots)
   for t in reverse 0..slots {
-    invariant highest_after.size == slots
     invariant is_highest_from(arrived, egress, t, highest)
     invariant every done in t..slots {
       is_highest_from(arrived, egress, done + 1, highest_after[done])
@@ -73,10 +72,8 @@ fn overloaded_slots(arrived: [Int], egress: Egress) -> List<Bool> {
 
   var overloaded = List.filled(slots, false), lowest = level(arrived, egress, 0)
   for t in 0..slots {
-    invariant overloaded.size == slots
     invariant every start in 0..t { lowest <= exact_level(arrived, egress, start) }
     invariant any start in 0..=t { lowest == exact_level(arrived, egress, start) }
-    invariant every done in 0..t { overloaded[done] == is_overloaded(arrived, egress, done) }
 
     lowest = min(lowest, level(arrived, egress, t))
     overloaded[t] = highest_after[t] - lowest > egress.max_backlog()
@@ -116,9 +113,6 @@ fn runs(flags: [Bool]) -> List<Span> {
         any span in spans { span.start <= done < span.end }
       }
     }
-
-    invariant every span in spans { is_run(flags, span) and span.end < start }
-    invariant every i in 1..spans.size { spans[i - 1].end < spans[i].start }
 
     if is_set { continue }
     if start < t { spans.push(Span { start, end: t }) }

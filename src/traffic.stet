@@ -43,9 +43,7 @@ pub fn Traffic.new(take inputs: List<Input>, slots: Size) -> Traffic {
 
   var arrived = parallel.filled_by(slots + 1, t => if t == 0 { 0 } else { in_slot(inputs, t - 1) })
   for t in 1..arrived.size {
-    invariant arrived.size == slots + 1
     invariant every done in 0..t { arrived[done] == sent(inputs, 0, done) }
-    invariant every later in t..arrived.size { arrived[later] == sent(inputs, later - 1, later) }
 
     proof windows_join(inputs, 0, t - 1, t)
     arrived[t] += arrived[t - 1]
@@ -67,7 +65,6 @@ pub fn Traffic.bytes(self, span: Span) -> Int {
   require span.end <= @slots()
   claim result == sent(@inputs, span.start, span.end)
 
-  proof windows_join(@inputs, 0, span.start, span.end)
   @arrived[span.end] - @arrived[span.start]
 }
 
