@@ -1,5 +1,4 @@
 // These tests run the real main on a simulated machine.
-import arrays
 import server/scenarios { CommandResult, run_command, start_command }
 import ./helpers { SmallBuffer, SmallCount, SmallRate, slow_merge, slow_violations }
 
@@ -82,7 +81,7 @@ test "the largest times, counts and options" with scenarios {
 }
 
 // What a reader would take from an episode's text: its slots, and each row's bytes.
-data Printed { start: Int, end: Int, bytes: Map<Text, Int>, is_sole: [Bool; 3] }
+data Printed { start: Int, end: Int, bytes: Map<Text, Int>, is_sole: List<Bool> }
 
 fn number_in(word: Str) -> Int {
   word.trim_suffix("s").replace(",", "").to_int() else panic("a number")
@@ -98,7 +97,7 @@ fn read_episode(text: Str) -> Printed {
     start,
     end: start + number_in(length),
     bytes: Map.of(rows, row => ("{row[0]}", number_in(row[1]))),
-    is_sole: arrays.map(["a", "b", "c"], name => lines[2] == "Sole cause: {name}"),
+    is_sole: ["a", "b", "c"].map(name => lines[2] == "Sole cause: {name}"),
   }
 }
 
@@ -117,7 +116,7 @@ test "what's printed matches trying every window" (
 
   totals = rows.map(row => u32(row[0]) + row[1] + row[2])
   for (start, end) in slow_merge(slow_violations(totals, rate, buffer)) {
-    var printed = Printed { start, end, bytes: Map(), is_sole: [false; 3] }
+    var printed = Printed { start, end, bytes: Map(), is_sole: List.filled(3, false) }
     printed.bytes["(total)"] = totals[start..end].sum(count => Int(count))
     for i, name in ["a", "b", "c"] {
       own = rows[start..end].map(row => u32(row[i]))
