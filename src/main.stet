@@ -9,6 +9,7 @@ import ./capture { Capture, Loader, Piece }
 import ./egress { Egress }
 import ./findings { Episode }
 import ./report
+import ./share_table { Label }
 import ./units { BufferSize, Rate, TimeSpan }
 import ./windows { Length }
 
@@ -85,13 +86,14 @@ fn window_lengths(asked: [TimeSpan], loaded: Capture) -> List<Length> {
 }
 
 fn print_report(loaded: Capture, egress: Egress, lengths: [Length], episodes: [Episode]) {
+  labels = loaded.traffic.inputs.map(input => Label(input.name))
   io.with_stdout(print => {
     print(report.overview(loaded, egress, lengths, episodes.size))
     for first in 0..episodes.size by batch_episodes {
       count = min(batch_episodes, episodes.size - first)
       texts = parallel.filled_by(
         count,
-        k => report.episode(loaded, egress, first + k + 1, episodes[first + k]),
+        k => report.episode(loaded, labels, egress, first + k + 1, episodes[first + k]),
       )
       for text in texts { print(text) }
     }

@@ -4,6 +4,7 @@ import ./capture { Capture }
 import ./causes
 import ./egress { Egress }
 import ./findings { Episode }
+import ./share_table { Label }
 import ./traffic { Span }
 import ./units { Rate, TimeSpan }
 import ./windows { Length }
@@ -39,19 +40,27 @@ pub fn overview(capture: Capture, egress: Egress, lengths: [Length], episode_cou
     """
 }
 
-// Episodes are numbered from 1.
-pub fn episode(capture: Capture, egress: Egress, number: Size, found: Episode) -> Text {
+// Episodes are numbered from 1. There's a label for each input.
+pub fn episode(
+  capture: Capture,
+  labels: [Label],
+  egress: Egress,
+  number: Size,
+  found: Episode,
+) -> List<u8> {
   worst = found.worst
   excess = Int(worst.bytes - egress.allowance(worst.span.slots()))
   load = percent(egress.load(worst.bytes, worst.span.slots()))
-  """
+  heading = """
 
     Episode {number}: {when(capture, egress, found.whole.span)}
     Worst window: {when(capture, egress, worst.span)}, at {load} load and {counted(excess, "byte")} over
     {verdict(capture, egress, found)}
-    {share_table(capture, found).trim_end()}
 
     """
+  var text = heading.into_bytes()
+  share_table.write(edit text, labels, found)
+  text
 }
 
 fn verdict(capture: Capture, egress: Egress, found: Episode) -> Text {
@@ -67,28 +76,6 @@ fn verdict(capture: Capture, egress: Egress, found: Episode) -> Text {
       "Coincidence: no input is too much alone, but {names(capture, fewest)} are together"
     }
   }
-}
-
-// Only inputs that sent nothing are left out, so the rows add up to the total.
-fn share_table(capture: Capture, found: Episode) -> Text {
-  var rows: List<List<Text>> = [["  Input", "Bytes", "Share", "In worst window", "Share"]]
-  for i in causes.largest_first(found.whole.shares) {
-    name = capture.traffic.inputs[i].name
-    rows.push(share_row(name, found.whole.shares[i], found.worst.shares[i], found))
-  }
-
-  rows.push(share_row("(total)", found.whole.bytes, found.worst.bytes, found))
-  unicode.format_table(rows, [:left, :right, :right, :right, :right])
-}
-
-fn share_row(name: Str, bytes: Int, worst_bytes: Int, found: Episode) -> List<Text> {
-  [
-    "  {name}",
-    bytes.with_commas(),
-    percent(F64(bytes) / F64(found.whole.bytes)),
-    worst_bytes.with_commas(),
-    percent(F64(worst_bytes) / F64(found.worst.bytes)),
-  ]
 }
 
 // As in "a, b and c".

@@ -1,0 +1,56 @@
+import ./findings { Breakdown }
+import ./traffic { Span }
+
+// Makes a text for each cell, and leaves the rounding and the layout to the libraries.
+fn plain_table(names: [Text], found: Episode) -> Text {
+  var rows: List<List<Text>> = [["  Input", "Bytes", "Share", "In worst window", "Share"]]
+  for i in causes.largest_first(found.whole.shares) {
+    rows.push(plain_row(names[i], found.whole.shares[i], found.worst.shares[i], found))
+  }
+
+  rows.push(plain_row("(total)", found.whole.bytes, found.worst.bytes, found))
+  unicode.format_table(rows, [:left, :right, :right, :right, :right])
+}
+
+fn plain_row(name: Str, bytes: Int, worst_bytes: Int, found: Episode) -> List<Text> {
+  [
+    "  {name}",
+    bytes.with_commas(),
+    "{(100.0 * (F64(bytes) / F64(found.whole.bytes))).to_fixed(1)}%",
+    worst_bytes.with_commas(),
+    "{(100.0 * (F64(worst_bytes) / F64(found.worst.bytes))).to_fixed(1)}%",
+  ]
+}
+
+fn breakdown_of(shares: List<Int>) -> Breakdown {
+  Breakdown { span: Span { start: 0, end: 1 }, bytes: shares.sum(), shares }
+}
+
+fn expect_plain_table(names: [Text], whole: List<Int>, worst: List<Int>) {
+  found = Episode { whole: breakdown_of(whole), worst: breakdown_of(worst), cause: :coincidence }
+  var text = List<u8>()
+  write(edit text, names.map(name => Label(name)), found)
+  expect text.utf8_lossy() == plain_table(names, found)
+}
+
+test "names that are wide, invisible, long or silent" {
+  name = each("Köln", "東京インターネット", "a \u{200e}", "\u{200f}", "e\u{301}", "🇩🇪 👩‍🚀", "b  .")
+  expect_plain_table([name, "a name that's longer", "c"], [5, each(0, 7), 1], [5, 0, 0])
+}
+
+test "numbers of every length" {
+  bytes = each(10.pow(each(0..19)) + each(-1, 0), Int.max_value() - 1)
+  expect_plain_table(["a", "b"], [bytes, 1], [bytes, 1])
+}
+
+test "every percentage that's near a tie" {
+  for bytes in 0..=2000 {
+    expect_plain_table(["a", "b"], [bytes, 2000 - bytes], [bytes, 2000 - bytes])
+  }
+}
+
+test "generated names and shares" (rows: List<(Text, u32, u32)>, shift: u8) {
+  worst = [1] + rows.map(row => Int(row.1) << (shift % 16))
+  whole = [1] + rows.map(row => (Int(row.1) + row.2) << (shift % 16))
+  expect_plain_table(["first"] + rows.map(row => row.0), whole, worst)
+}
