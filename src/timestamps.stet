@@ -1,0 +1,61 @@
+// Checks the times of successive rows without parsing them. It keeps the text that the next time
+// has to have, and counts its last eight digits up in decimal.
+
+const zeros: u64 = 0x3030_3030_3030_3030
+
+// `low` has a digit in each byte, and from here on its top one has carried into those before it.
+const carried: u64 = 10 << 56
+
+// The next time has `digits` digits. `first` and `middle` are those before the last eight, as two
+// words that may overlap, and `mask` picks them out if there are fewer than eight.
+pub type Expected {
+  digits: Size = 8,
+  mask: u64 = 0,
+  first: u64 = 0,
+  middle: u64 = 0,
+  low: u64 = carried,
+  step: u64,
+}
+
+// It matches nothing until it has been shown a row, with `follow`.
+pub fn Expected.new(slot_ns: Int) -> Expected {
+  if slot_ns >= 100_000_000 { return Expected { step: carried } }
+  Expected { step: digit_bytes(slot_ns.zero_pad(8).bytes, 0) }
+}
+
+// Expects the time that's one slot after this one, which has been checked by other means.
+pub fn Expected.follow(edit self, time: [u8]) {
+  @low = carried
+  if not (8 <= time.size <= 24) or time.trim().size != time.size { return }
+
+  @digits = time.size
+  @mask = if @digits >= 16 { u64.max_value() } else { (u64(1) << (8 * (@digits - 8))) - 1 }
+  @first = time.load_le64(0) & @mask
+  @middle = time.load_le64(max(@digits - 16, 0)) & @mask
+  @low = decimal_sum(digit_bytes(time, @digits - 8), @step)
+}
+
+// If the expected time and a comma are at `at`, returns the comma's position and moves on a slot.
+// None doesn't mean that the time is wrong, only that it has to be parsed.
+pub inline fn Expected.skip(edit self, text: [u8], at: Size) -> Size? {
+  comma = at + @digits
+  if @low >= carried or comma >= text.size { return none }
+
+  differences = ((text.load_le64(at) & @mask) ^ @first)
+    | ((text.load_le64(at + max(@digits - 16, 0)) & @mask) ^ @middle)
+    | (digit_bytes(text, comma - 8) ^ @low)
+  if differences != 0 or text[comma] != ',' { return none }
+
+  @low = decimal_sum(@low, @step)
+  comma
+}
+
+// The values of eight digits, with the first in the top byte.
+inline fn digit_bytes(text: [u8], at: Size) -> u64 { text.load_be64(at) ^ zeros }
+
+// Adding 246 to a byte makes it carry at 10. The bytes that didn't carry still have their high
+// bits set, and give the 246 back. The top byte is left to pass 9.
+inline fn decimal_sum(a: u64, b: u64) -> u64 {
+  sum = a + b + 0x00f6_f6f6_f6f6_f6f6
+  (sum & 0xff0f_0f0f_0f0f_0f0f) - ((sum & 0x0060_6060_6060_6060) >> 4)
+}
