@@ -11,6 +11,12 @@ pub data Capture { traffic: Traffic, start_ns: Time, slot_ns: Positive }
 // When this slot starts, on the capture's own clock.
 pub fn Capture.time_ns(self, slot: Size) -> Int { @start_ns + @slot_ns * slot }
 
+// What the header and the first two rows say about all the rest.
+pub data Layout { names: List<Text>, start_ns: Time, slot_ns: Positive }
+
+// When this slot would start, even if that's too late for a capture to have it.
+pub fn Layout.exact_time_ns(self, slot: Size) -> i128 { i128(@slot_ns) * slot + @start_ns }
+
 pub type Problem =
   | bad_header
   | bad_name

@@ -1,0 +1,136 @@
+// Reads rows quickly, from any point in a capture whose header is known. It takes just the rows
+// that the plain parser in capture.stet takes, but leaves that to say what's wrong with the others.
+import ./capture { Layout }
+import ./cells
+import ./timestamps { Expected }
+
+// Rows are read in runs, which end at the multiples of this many slots.
+pub const block_slots = 64
+
+// The vector code needs this many bytes after the last line, whatever they are. It's slower
+// without.
+pub const slack_bytes = 72
+
+pub data Refused {}
+
+// Whole lines, which are `bytes[start..end]`. Only the capture's last can have no line ending.
+pub data Lines { bytes: List<u8>, start: Size, end: Size } where start <= end <= bytes.size
+
+pub fn Lines.text(self) -> [u8] { @bytes[@start..@end] }
+
+// The next row is that of `slot`, and its line starts at `at`, after `lines` others.
+pub type Rows {
+  text: [u8],
+  end: Size,
+  layout: read Layout,
+  expected: Expected,
+  pub readonly at: Size = 0,
+  pub readonly lines: Size = 0,
+  pub readonly slot: Size = 0,
+}
+
+// Takes the slot from the first row's time. If there are no rows, it's done at once.
+pub fn Rows.new(lines: Lines, layout: Layout) -> Rows {
+  var rows = Rows {
+    text: lines.bytes[lines.start..],
+    end: lines.end - lines.start,
+    layout,
+    expected: Expected(layout.slot_ns),
+  }
+
+  rows.skip_blank_lines()
+  if rows.is_done() { return rows }
+
+  (cell, _) = rows.text[rows.at..rows.end].cut(',')
+  time = cell.trim().parse_digits(10) else fail Refused {}
+  rows.slot = Size.of((time - layout.start_ns) / layout.slot_ns) else fail Refused {}
+  rows
+}
+
+pub fn Rows.is_done(self) -> Bool { @at == @end }
+
+// Reads a run, and passes each input's position and counts to `add`. Returns the number of rows.
+pub inline fn Rows.read_counts(edit self, add: fn(Size, [u32])) -> Size {
+  require not @is_done()
+
+  var starts = [0; block_slots], ends = [0; block_slots], next = [0; block_slots]
+  var counts = [u32(0); block_slots]
+  count = @find_rows(edit starts, edit ends)
+
+  // Spare lanes read the last row again.
+  filled = count.round_up(cells.lanes)
+  starts[count..filled].fill(starts[count - 1])
+  ends[count..filled].fill(ends[count - 1])
+
+  inputs = @layout.names.size
+  for input in 0..inputs {
+    is_read = cells.read_column(
+      @text,
+      starts[..filled],
+      ends[..filled],
+      input == inputs - 1,
+      edit next[..filled],
+      edit counts[..filled],
+    )
+    if not is_read { fail Refused {} }
+    add(input, counts[..count])
+    starts = next
+  }
+
+  @finish_run(count)
+  count
+}
+
+// Checks a run's times, and notes where each row's counts start and end.
+fn Rows.find_rows(edit self, edit starts: [Int], edit ends: [Int]) -> Size {
+  wanted = block_slots - @slot % block_slots
+  var count: Size = 0
+  while count < wanted and not @is_done() {
+    first = count
+    found = cells.find_line_ends(@text[..@end], @at, edit ends[first..wanted])
+    for line in first..first + found {
+      end = ends[line]
+      if @after_time(@at, end, @slot + count) is some(comma) {
+        (starts[count], ends[count]) = (comma + 1, end)
+        count += 1
+      }
+
+      @at = min(end + 1, @end)
+    }
+
+    @lines += found
+  }
+
+  count
+}
+
+// The position of the comma after a line's time, or none if the line is blank.
+inline fn Rows.after_time(edit self, start: Size, end: Size, slot: Size) -> Size? {
+  @expected.skip(@text[..end], start) else @parse_time(start, end, slot)
+}
+
+fn Rows.parse_time(edit self, start: Size, end: Size, slot: Size) -> Size? {
+  line = @text[start..end]
+  if line.trim().is_empty() { return none }
+
+  (cell, some(_)) = line.cut(',') else fail Refused {}
+  time = cell.trim().parse_digits(10) else fail Refused {}
+  if time != @layout.exact_time_ns(slot) { fail Refused {} }
+  @expected.follow(cell)
+  start + cell.size
+}
+
+fn Rows.finish_run(edit self, count: Size) {
+  @slot += count
+  if @layout.exact_time_ns(@slot) > Int.max_value() { fail Refused {} }
+  @skip_blank_lines()
+}
+
+fn Rows.skip_blank_lines(edit self) {
+  while not @is_done() and not @text[@at].is_digit() {
+    (line, _) = @text[@at..@end].cut('\n')
+    if not line.trim().is_empty() { return }
+    @at = min(@at + line.size + 1, @end)
+    @lines += 1
+  }
+}
