@@ -1,5 +1,9 @@
+import random
+import sim
 import ./egress { Egress }
-import ./traffic { Input, Traffic }
+import ./outline { Outline, Outliner, Sketch }
+import ./rows { block_slots }
+import ./traffic { Input, Span, Traffic }
 
 // Traffic from a list of counts for each input. The inputs are named a, b, c and so on.
 pub fn traffic_of(columns: [List<u32>]) -> Traffic {
@@ -46,4 +50,34 @@ pub fn slow_merge(windows: [(Int, Int)]) -> List<(Int, Int)> {
   }
 
   merged
+}
+
+// The outline of these totals and its stretches, made from runs of up to `run_slots`.
+pub fn outline_of(
+  totals: [u32],
+  egress: Egress,
+  run_slots: Size = block_slots,
+) -> (Outline, List<Span>) {
+  var outliner = Outliner(egress)
+  for block in totals.chunks(block_slots) {
+    for run in block.chunks(run_slots) {
+      outliner.add(Sketch.of(run.map(total => Int(total)), outliner.drain))
+    }
+  }
+
+  outliner.finish()
+}
+
+// Counts for a port that sends about 10 bytes a slot. They're idle, steady, noisy or bursting by
+// turns, for times that are short or span several blocks.
+pub fn any_counts(slots: Size) -> List<u32> {
+  var rng = random.new(Sim.below(1 << 30)), counts = List<u32>()
+  while counts.size < slots {
+    (least, spread) = sim.one_of([(0, 1), (5, 1), (0, 11), (0, 11), (8, 4), (10, 1), (0, 16)])
+    for _ in 0..1 + Sim.below(5 * block_slots) { counts.push(u32(least + rng.below(spread))) }
+    for _ in 0..sim.one_of([0, 0, 1, 5]) { counts.push(u32(rng.below(sim.one_of([30, 300])))) }
+  }
+
+  counts.truncate(slots)
+  counts
 }
