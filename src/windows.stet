@@ -55,6 +55,13 @@ fn tally_block(arrived: [Int], first: Size, length: Length, allowance: Int) -> T
   tally_windows(arrived[first..end], arrived[first + length..end + length], allowance)
 }
 
+// The most that any window holds, where window i has `after[i] - before[i]` bytes.
+pub fn peak(before: [Int], after: [Int]) -> Int {
+  require before.size == after.size
+
+  tally_windows(before, after, Int.max_value()).peak_bytes
+}
+
 // Window i holds `after[i] - before[i]` bytes. Running totals aren't negative, so that can't wrap.
 simd fn tally_windows(before: [Int], after: [Int], allowance: Int) -> Tally {
   require before.size == after.size
