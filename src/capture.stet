@@ -1,18 +1,16 @@
-// Reads a capture: a CSV header that names the inputs, and then a row for each slot.
+// The plain parser for a capture: a CSV header that names the inputs, and then a row for each slot.
+// It reads the start of every capture, and says what's wrong wherever rows.stet refuses a row.
 import csv
 import ./egress { ByteCount, Positive }
-import ./fast_rows { Rows }
-import ./traffic { Input, Traffic }
+import ./traffic { Input }
 
 pub type Time = Int where it >= 0
 
-pub data Capture { traffic: Traffic, start_ns: Time, slot_ns: Positive }
-
-// When this slot starts, on the capture's own clock.
-pub fn Capture.time_ns(self, slot: Size) -> Int { @start_ns + @slot_ns * slot }
-
 // What the header and the first two rows say about all the rest.
 pub data Layout { names: List<Text>, start_ns: Time, slot_ns: Positive }
+
+// When this slot starts, on the capture's own clock.
+pub fn Layout.time_ns(self, slot: Size) -> Int { @start_ns + @slot_ns * slot }
 
 // When this slot would start, even if that's too late for a capture to have it.
 pub fn Layout.exact_time_ns(self, slot: Size) -> i128 { i128(@slot_ns) * slot + @start_ns }
@@ -61,15 +59,27 @@ type Timing =
   | one_row(start_ns: Time)
   | steady(start_ns: Time, slot_ns: Positive, next_ns: Time)
 
-// Builds a capture from its lines. It's of no more use once it has failed.
+// Reads a capture's lines in order. It's of no more use once it has failed.
 pub type Loader {
-  inputs: List<Input> = [],  // This is empty until the header has been read.
+  names: List<Text> = [],  // This is empty until the header has been read.
+  pub readonly inputs: List<Input> = [],
   timing: Timing = :no_rows,
-  lines: Size = 0,
+  pub readonly lines: Size = 0,
   total_bytes: ByteCount = 0,
 }
 
 pub fn Loader.new() -> Loader { Loader {} }
+
+// A loader that carries on after this many slots, lines and bytes, without their counts.
+pub fn Loader.resume(layout: Layout, slots: Size, lines: Size, total_bytes: ByteCount) -> Loader {
+  Loader {
+    names: layout.names,
+    inputs: List.filled(layout.names.size, Input { counts: [] }),
+    timing: :steady(layout.start_ns, layout.slot_ns, layout.time_ns(slots)),
+    lines,
+    total_bytes,
+  }
+}
 
 // The text has to end at the end of a line, or of the capture.
 pub fn Loader.add_lines(edit self, text: [u8]) {
@@ -79,45 +89,20 @@ pub fn Loader.add_lines(edit self, text: [u8]) {
   }
 }
 
-// Whole lines of a capture. Pieces can be made on any core, since that needs no earlier lines.
-pub type Piece { text: List<u8>, rows: Rows? }
+pub fn Loader.has_header(self) -> Bool { not @names.is_empty() }
 
-pub fn Piece.new(take text: List<u8>) -> Piece {
-  rows = fast_rows.parse(text)
-  Piece { text, rows }
-}
+pub fn Loader.has_layout(self) -> Bool { @timing is :steady(_, _, _) }
 
-// Does the same as `add_lines` on the piece's text.
-pub fn Loader.add_piece(edit self, piece: Piece) {
-  if piece.rows is some(rows) and @add_rows(rows) { return }
-  @add_lines(piece.text)
-}
-
-// Returns false, and changes nothing, unless the rows carry on from those before.
-fn Loader.add_rows(edit self, rows: Rows) -> Bool {
-  :steady(start_ns, slot_ns, next_ns) = @timing else return false
-  if rows.inputs != @inputs.size or rows.start_ns != next_ns or rows.slot_ns != slot_ns {
-    return false
-  }
-
-  @total_bytes = @total_bytes.checked_add(rows.total_bytes) else return false
-  @timing = :steady(start_ns, slot_ns, rows.end_ns)
-  @lines += rows.slots
-  for i, edit input in @inputs { input.counts.extend(rows.column(i)) }
-  true
-}
-
-pub fn Loader.finish(take self) -> Capture {
-  :steady(start_ns, slot_ns, next_ns) = @timing else fail Error.too_short
-
-  // allow(slow-guard): it looks at each input's size once in a run.
-  Capture { traffic: Traffic(take @inputs, (next_ns - start_ns) / slot_ns), start_ns, slot_ns }
+pub fn Loader.layout(self) -> Layout {
+  :steady(start_ns, slot_ns, _) = @timing else fail Error.too_short
+  Layout { names: @names, start_ns, slot_ns }
 }
 
 fn Loader.add_line(edit self, line: [u8]) {
   if line.trim().is_empty() { return }
-  if @inputs.is_empty() {
-    @inputs = parse_header(line)
+  if not @has_header() {
+    @names = parse_header(line)
+    @inputs = List.filled(@names.size, Input { counts: [] })
     return
   }
 
@@ -127,7 +112,7 @@ fn Loader.add_line(edit self, line: [u8]) {
   @timing = @timing.after_row(time)
 
   for i, edit input in @inputs {
-    count = parse_count(cells[i + 1].trim()) else fail Problem.bad_count(input.name)
+    count = parse_count(cells[i + 1].trim()) else fail Problem.bad_count(@names[i])
     @total_bytes = @total_bytes.checked_add(count) else fail Problem.too_many_bytes
     input.counts.push(count)
   }
@@ -135,13 +120,13 @@ fn Loader.add_line(edit self, line: [u8]) {
 
 fn parse_count(cell: [u8]) -> u32? { u32.of(try cell.parse_digits(10)) }
 
-fn parse_header(line: [u8]) -> List<Input> {
+fn parse_header(line: [u8]) -> List<Text> {
   text = line.utf8() else fail Problem.bad_header
   rows = csv.rows(text, ',') catch _ { fail Problem.bad_header }
   [cells] = rows else fail Problem.bad_header
   if cells.size < 2 or cells[0].trim() != "time_ns" { fail Problem.bad_header }
 
-  var inputs = List<Input>(), names = Set<Text>()
+  var names = Set<Text>()
   for cell in cells[1..] {
     name = cell.trim()
     if name.is_empty() or name.char_list().any(c => c.is_unsafe_to_print()) {
@@ -150,10 +135,9 @@ fn parse_header(line: [u8]) -> List<Input> {
 
     if names.has(name) { fail Problem.repeated_name(name) }
     names.add(name)
-    inputs.push(Input { name, counts: [] })
   }
 
-  inputs
+  names.keys()
 }
 
 // A missing slot is refused, since counting it as idle could hide a burst.

@@ -13,6 +13,12 @@ pub data Breakdown { span: Span, bytes: Int, shares: List<Int> }
 // a burst, so the shares there can differ a lot from those of the whole.
 pub data Episode { whole: Breakdown, worst: Breakdown, cause: Cause }
 
+// Moves an episode that was found in part of a capture to its place in the whole.
+pub fn Episode.delay(edit self, slots: Size) {
+  @whole.span = Span { start: @whole.span.start + slots, end: @whole.span.end + slots }
+  @worst.span = Span { start: @worst.span.start + slots, end: @worst.span.end + slots }
+}
+
 spec fn is_violation(traffic: Traffic, egress: Egress, start: Int, end: Int) -> Bool {
   0 <= start < end <= traffic.slots()
     and egress.is_exceeded(sent(traffic.inputs, start, end), end - start)

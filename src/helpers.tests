@@ -5,11 +5,9 @@ import ./outline { Outline, Outliner, Sketch }
 import ./rows { block_slots }
 import ./traffic { Input, Span, Traffic }
 
-// Traffic from a list of counts for each input. The inputs are named a, b, c and so on.
+// Traffic from a list of counts for each input.
 pub fn traffic_of(columns: [List<u32>]) -> Traffic {
-  inputs =
-    List.filled_by(columns.size, i => Input { name: "{Char(u8(97 + i))}", counts: columns[i] })
-  Traffic(inputs, columns[0].size)
+  Traffic(columns.map(counts => Input { counts }), columns[0].size)
 }
 
 // A port that sends this many bits in each slot.

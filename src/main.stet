@@ -1,19 +1,17 @@
 // microburst --rate RATE --buffer SIZE [--window TIME]... [FILE]
 import cli
-import cores
 import io
 import parallel
-import streams
 import system
-import ./capture { Capture, Loader, Piece }
+import ./analysis { Analysis }
+import ./capture { Layout }
 import ./egress { Egress }
-import ./findings { Episode }
+import ./reading
+import ./recording { Recording }
 import ./report
 import ./share_table { Label }
 import ./units { BufferSize, Rate, TimeSpan }
 import ./windows { Length }
-
-const piece_bytes = 256 * 1024
 
 // The text of this many episodes is held at a time.
 const batch_episodes = 1024
@@ -38,43 +36,19 @@ Options is cli.Cli {
 // The ways that a run can fail. Each one holds the message for the user.
 type Failure = bad_input(Text) | write_failed(Text)
 
-type Source { reader: io.Reader, lines: streams.LineReader }
-
-// Returns a piece's worth of whole lines, or none at the end of the input.
-fn Source.next(edit self) -> List<u8>? {
-  if @lines.next(() => @reader.next()) { @lines.take_line_with_ending() } else { none }
-}
-
-fn read_capture(file: cli.FileOrDash?) -> Capture {
-  source = Source {
-    reader: io.reader_or_stdin(file?.path()),
-    lines: streams.LineReader.new_batching(system.no_limit, piece_bytes),
-  }
-
-  (loader, _) = cores.fold_stream(
-    source,
-    Source.next,
-    :in_order,
-    Loader(),
-    (take text) => Piece(text),
-    (edit so_far, take piece) => so_far.add_piece(piece),
-  )
-  loader.finish()
-}
-
-fn window_lengths(asked: [TimeSpan], loaded: Capture) -> List<Length> {
-  slots = loaded.traffic.slots()
+fn window_lengths(asked: [TimeSpan], recorded: Recording) -> List<Length> {
+  (slots, slot_ns) = (recorded.outline.slots, recorded.layout.slot_ns)
   if asked.is_empty() { return windows.default_lengths(slots) }
 
   var lengths = List<Length>()
   for window in asked {
-    if window.ns % loaded.slot_ns != 0 {
+    if window.ns % slot_ns != 0 {
       fail Failure.bad_input(
-        "--window {window} isn't a multiple of the slot, which is {TimeSpan { ns: loaded.slot_ns }}"
+        "--window {window} isn't a multiple of the slot, which is {TimeSpan { ns: slot_ns }}"
       )
     }
 
-    length = window.ns / loaded.slot_ns
+    length = window.ns / slot_ns
     if length > slots {
       fail Failure.bad_input("--window {window} is longer than the capture")
     }
@@ -85,15 +59,16 @@ fn window_lengths(asked: [TimeSpan], loaded: Capture) -> List<Length> {
   lengths.sorted()
 }
 
-fn print_report(loaded: Capture, egress: Egress, lengths: [Length], episodes: [Episode]) {
-  labels = loaded.traffic.inputs.map(input => Label(input.name))
+fn print_report(layout: Layout, egress: Egress, lengths: [Length], found: Analysis) {
+  labels = layout.names.map(name => Label(name))
+  episodes = found.episodes
   io.with_stdout(print => {
-    print(report.overview(loaded, egress, lengths, episodes.size))
+    print(report.overview(layout, egress, lengths, found))
     for first in 0..episodes.size by batch_episodes {
       count = min(batch_episodes, episodes.size - first)
       texts = parallel.filled_by(
         count,
-        k => report.episode(loaded, labels, egress, first + k + 1, episodes[first + k]),
+        k => report.episode(layout, labels, egress, first + k + 1, episodes[first + k]),
       )
       for text in texts { print(text) }
     }
@@ -101,16 +76,13 @@ fn print_report(loaded: Capture, egress: Egress, lengths: [Length], episodes: [E
 }
 
 fn run(options: Options) {
-  loaded = read_capture(options.file) catch e { fail Failure.bad_input("{e}") }
-  lengths = window_lengths(options.windows, loaded)
-  egress = Egress {
-    bits_per_second: options.rate.bits_per_second,
-    buffer_bytes: options.buffer.bytes,
-    slot_ns: loaded.slot_ns,
+  recorded = reading.read(options.file?.path(), options.rate, options.buffer) catch e {
+    fail Failure.bad_input("{e}")
   }
 
-  episodes = findings.examine(loaded.traffic, egress)
-  print_report(loaded, egress, lengths, episodes) catch e {
+  lengths = window_lengths(options.windows, recorded)
+  found = analysis.analyze(recorded, lengths)
+  print_report(recorded.layout, recorded.egress, lengths, found) catch e {
     fail Failure.write_failed("the output is incomplete: {e.text()}")
   }
 }

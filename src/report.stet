@@ -1,6 +1,7 @@
 // The report's text.
 import unicode
-import ./capture { Capture }
+import ./analysis { Analysis }
+import ./capture { Layout }
 import ./causes
 import ./egress { Egress }
 import ./findings { Episode }
@@ -10,15 +11,9 @@ import ./units { Rate, TimeSpan }
 import ./windows { Length }
 
 // The port, the peak at each window length, and the number of episodes.
-pub fn overview(capture: Capture, egress: Egress, lengths: [Length], episode_count: Size) -> Text {
-  traffic = capture.traffic
-  slots = traffic.slots()
-  bytes = traffic.bytes(Span { start: 0, end: slots })
-
+pub fn overview(layout: Layout, egress: Egress, lengths: [Length], found: Analysis) -> Text {
   var rows: List<List<Text>> = [["Window", "Peak load", "Peak bytes", "Allowance", "Windows over"]]
-
-  // allow(slow-guard): it looks at each length once in a run.
-  for i, tally in windows.survey(traffic, egress, lengths) {
+  for i, tally in found.tallies {
     rows.push([
       duration(egress, lengths[i]),
       percent(egress.load(tally.peak_bytes, lengths[i])),
@@ -31,18 +26,18 @@ pub fn overview(capture: Capture, egress: Egress, lengths: [Length], episode_cou
   rate = Rate { bits_per_second: egress.bits_per_second }
   """
     Port: {rate} bits a second, with a buffer of {counted(egress.buffer_bytes, "byte")}
-    Capture: {counted(slots, "slot")} of {duration(egress, 1)} from {counted(traffic.inputs.size, "input")}
-    Average load: {percent(egress.load(bytes, slots))}
+    Capture: {counted(found.slots, "slot")} of {duration(egress, 1)} from {counted(layout.names.size, "input")}
+    Average load: {percent(egress.load(found.bytes, found.slots))}
 
     {unicode.format_table(rows, [unicode.Align.right; 5])}
-    Episodes: {episode_count.with_commas()}
+    Episodes: {found.episodes.size.with_commas()}
 
     """
 }
 
 // Episodes are numbered from 1. There's a label for each input.
 pub fn episode(
-  capture: Capture,
+  layout: Layout,
   labels: [Label],
   egress: Egress,
   number: Size,
@@ -53,9 +48,9 @@ pub fn episode(
   load = percent(egress.load(worst.bytes, worst.span.slots()))
   heading = """
 
-    Episode {number}: {when(capture, egress, found.whole.span)}
-    Worst window: {when(capture, egress, worst.span)}, at {load} load and {counted(excess, "byte")} over
-    {verdict(capture, egress, found)}
+    Episode {number}: {when(layout, egress, found.whole.span)}
+    Worst window: {when(layout, egress, worst.span)}, at {load} load and {counted(excess, "byte")} over
+    {verdict(layout, egress, found)}
 
     """
   var text = heading.into_bytes()
@@ -63,37 +58,37 @@ pub fn episode(
   text
 }
 
-fn verdict(capture: Capture, egress: Egress, found: Episode) -> Text {
+fn verdict(layout: Layout, egress: Egress, found: Episode) -> Text {
   match found.cause {
-    :sole(input) => "Sole cause: {names(capture, [input])}"
+    :sole(input) => "Sole cause: {names(layout, [input])}"
     :several(heavy) => if heavy.size == 1 {
-      "Several causes: {names(capture, heavy)} is too much alone, and so are the others together"
+      "Several causes: {names(layout, heavy)} is too much alone, and so are the others together"
     } else {
-      "Several causes: each of {names(capture, heavy)} is too much alone"
+      "Several causes: each of {names(layout, heavy)} is too much alone"
     }
     :coincidence => {
       fewest = causes.fewest_over(found.worst.shares, egress.allowance(found.worst.span.slots()))
-      "Coincidence: no input is too much alone, but {names(capture, fewest)} are together"
+      "Coincidence: no input is too much alone, but {names(layout, fewest)} are together"
     }
   }
 }
 
 // As in "a, b and c".
-fn names(capture: Capture, inputs: [Size]) -> Text {
+fn names(layout: Layout, inputs: [Size]) -> Text {
   var text = ""
   for k, i in inputs {
     if k > 0 {
       text.add(if k == inputs.size - 1 { " and " } else { ", " })
     }
 
-    text.add(capture.traffic.inputs[i].name)
+    text.add(layout.names[i])
   }
 
   text
 }
 
-fn when(capture: Capture, egress: Egress, span: Span) -> Text {
-  "{duration(egress, span.slots())} from time_ns {capture.time_ns(span.start)}"
+fn when(layout: Layout, egress: Egress, span: Span) -> Text {
+  "{duration(egress, span.slots())} from time_ns {layout.time_ns(span.start)}"
 }
 
 fn duration(egress: Egress, slots: Size) -> Text { "{TimeSpan { ns: egress.slot_ns * slots }}" }

@@ -21,8 +21,7 @@ fn plain_outcome(setting: Setting, text: [u8]) -> Outcome {
   }
 
   loader.add_lines(text) catch _ { return none }
-  inputs = loader.finish().traffic.inputs
-  (inputs.map(input => copy input.counts[setting.slots..]), text.lines().size)
+  (loader.inputs.map(input => copy input.counts[setting.slots..]), text.lines().size)
 }
 
 fn fast_outcome(setting: Setting, lines: Lines) -> Outcome {

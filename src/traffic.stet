@@ -6,13 +6,19 @@ pub data Span { start: Size, end: Size } where start < end
 
 pub fn Span.slots(self) -> Size { @end - @start }
 
-pub data Input { name: Text, counts: List<u32> }
+pub data Input { counts: List<u32> }
 
 pub fn Input.bytes(self, span: Span) -> Int {
   require span.end <= @counts.size
   claim result == @counts[span.start..span.end].sum()
 
   @counts[span.start..span.end].sum(count => Int(count))
+}
+
+pub simd fn add_to_totals(edit totals: [Int], counts: [u32]) {
+  require totals.size == counts.size
+
+  for t in 0..totals.size { totals[t] += counts[t] }
 }
 
 // `arrived[t]` is the bytes that all the inputs sent before slot t, so a window's bytes are one

@@ -11,6 +11,12 @@ pub type Length = Size where it >= 1
 // Of the windows of one length: the most bytes in any, and how many exceed the allowance.
 pub data Tally { peak_bytes: Int = 0, violations: Size = 0 }
 
+// Takes in the tally of other windows of the same length.
+pub fn Tally.add(edit self, other: Tally) {
+  @peak_bytes = max(@peak_bytes, other.peak_bytes)
+  @violations += other.violations
+}
+
 // 1, 2, 5, 10, 20, 50 and so on, and last the whole capture.
 pub fn default_lengths(slots: Length) -> List<Length> {
   var lengths = List<Length>(), decade = 1
@@ -40,10 +46,7 @@ pub fn survey(traffic: Traffic, egress: Egress, lengths: [Length]) -> List<Tally
 
   var tallies = List.filled(lengths.size, Tally {})
   for block in blocks {
-    for i, edit tally in tallies {
-      tally.peak_bytes = max(tally.peak_bytes, block[i].peak_bytes)
-      tally.violations += block[i].violations
-    }
+    for i, edit tally in tallies { tally.add(block[i]) }
   }
 
   tallies

@@ -1,0 +1,100 @@
+// These compare all of the fast path, from the text on, with a plain one that parses a line at a
+// time, holds every count and tries every slot.
+import sim
+import system { FakeDisk, FakeStdin }
+import ./capture { Loader }
+import ./egress { Egress }
+import ./helpers { any_counts }
+import ./reading
+import ./traffic { Traffic }
+import ./units { BufferSize, Rate }
+
+with Stdin = FakeStdin.new(""), Fs, Disk, FileInfo, FileControl = FakeDisk.new()
+
+const example: [u8] = embed "../examples/three-bursts.csv"
+
+type Outcome = analyzed(Analysis) | refused(Text)
+
+fn plain_analysis(text: [u8], rate: Rate, buffer: BufferSize) -> Analysis {
+  var loader = Loader()
+  loader.add_lines(text)
+  egress = Egress {
+    bits_per_second: rate.bits_per_second,
+    buffer_bytes: buffer.bytes,
+    slot_ns: loader.layout().slot_ns,
+  }
+
+  slots = loader.inputs[0].counts.size
+  whole = Traffic(loader.inputs, slots)
+  Analysis {
+    slots,
+    bytes: whole.arrived[slots],
+    tallies: windows.survey(whole, egress, windows.default_lengths(slots)),
+    episodes: findings.examine(whole, egress),
+  }
+}
+
+fn fast_analysis(path: Path?, rate: Rate, buffer: BufferSize, piece_bytes: Size) -> Analysis {
+  recorded = reading.read(path, rate, buffer, piece_bytes)
+  analyze(recorded, windows.default_lengths(recorded.outline.slots))
+}
+
+fn outcome<E: Shown>(work: fn() -> Analysis fails E) -> Outcome {
+  :analyzed(work() catch e { return :refused("{e}") })
+}
+
+fn expect_plain_outcome(text: [u8], bits_per_second: Int, buffer_bytes: Int, piece_bytes: Size) {
+  (rate, buffer) = (Rate { bits_per_second }, BufferSize { bytes: buffer_bytes })
+  expected = outcome(() => plain_analysis(text, rate, buffer))
+
+  Stdin.input = text
+  expect outcome(() => fast_analysis(none, rate, buffer, piece_bytes)) == expected
+
+  Fs.files["in"] = text
+  expect outcome(() => fast_analysis("in", rate, buffer, piece_bytes)) == expected
+}
+
+test "the example, in pieces of every size" {
+  expect_plain_outcome(example, 10_000_000_000, 1000, each(1..=example.size + 1))
+}
+
+test "the example, cut short anywhere" {
+  expect_plain_outcome(example[..each(0..example.size)], 10_000_000_000, 1000, each(7, 4096))
+}
+
+test "a missing slot is refused wherever the pieces meet" {
+  text = "\ntime_ns,a\n\n100,1\n110,2\n\n120,3\n140,4\n150,5\n"
+  expect_plain_outcome(text, 80, 5, each(1..=text.size))
+}
+
+test "lines that are longer than a piece" {
+  padding = each("0", " ").repeat(5000)
+  text = "time_ns,a,b\n0,9,{padding}1\n1,2,3\n{" ".repeat(3000)}\n2,{padding}40,5{each("", "\n")}"
+  expect_plain_outcome(text, 80_000_000_000, 5, each(100, 1000, 4096))
+}
+
+// Three inputs, on a port that sends about 30 bytes in each slot of a second.
+fn any_capture(slots: Size) -> List<u8> {
+  columns = List.filled_by(3, _ => any_counts(slots))
+  ending = sim.one_of(["\n", "\r\n"])
+  var text = "time_ns,a,b,c{ending}"
+  for t in 0..slots {
+    text.add("{t * 1_000_000_000},{columns[0][t]},{columns[1][t]},{columns[2][t]}{ending}")
+  }
+
+  text.into_bytes()
+}
+
+test "generated captures, with and without damage" (size: u16, damage: (u16, u8)?) {
+  var text = any_capture(size % 1200)
+  if damage is some((at, byte)) {
+    text[Int(at) % text.size] = sim.one_of([byte, ',', '\n', ' ', '9'])
+  }
+
+  expect_plain_outcome(
+    text,
+    sim.one_of([170, 240, 243, 800]),
+    sim.one_of([0, 15, 300, 100_000]),
+    sim.one_of([500, 3000, 100_000]),
+  )
+}

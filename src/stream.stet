@@ -1,0 +1,96 @@
+// Cuts a file or standard input into pieces of whole lines, as it's read in order.
+import io
+import ./capture { Layout, Loader }
+import ./rows { Lines, slack_bytes }
+
+// `buffer[..size]` has been read, and not yet handed out.
+pub type Stream {
+  reader: io.Reader,
+  is_stdin: Bool,
+  piece_bytes: Size,
+  buffer: List<u8> = [],
+  size: Size = 0,
+  is_ended: Bool = false,
+}
+
+pub fn Stream.of(take reader: io.Reader, piece_bytes: Size) -> Stream {
+  Stream { reader, is_stdin: false, piece_bytes }
+}
+
+pub fn Stream.of_stdin(piece_bytes: Size) -> Stream {
+  Stream { reader: io.stdin(), is_stdin: true, piece_bytes }
+}
+
+// `lines` and `bytes` are those up to the end of the header.
+pub data Head { layout: Layout, lines: Size, bytes: Size }
+
+// Takes the header. It looks at the first two rows too, but leaves those for `next`.
+pub fn Stream.read_head(edit self) -> Head {
+  var loader = Loader(), at: Size = 0, lines: Size = 0, bytes: Size = 0
+  while not loader.has_layout() {
+    end = @end_of_line(at)
+    if end == at { break }
+
+    had_header = loader.has_header()
+    loader.add_lines(@buffer[at..end])
+    if not had_header { (lines, bytes) = (loader.lines, end) }
+    at = end
+  }
+
+  @buffer.remove_range(0, bytes)
+  @size -= bytes
+  Head { layout: loader.layout(), lines, bytes }
+}
+
+// Returns about a piece's worth of whole lines, or none at the end of the input.
+pub fn Stream.next(edit self) -> Lines? {
+  while @size < @piece_bytes and not @is_ended { @read_more() }
+  end = if @buffer[..@size].find_last('\n') is some(last) { last + 1 } else { @end_of_line(0) }
+  if end == 0 { return none }
+
+  rest = copy @buffer[end..@size]
+  @size = rest.size
+  Lines { bytes: replace(edit @buffer, rest), start: 0, end }
+}
+
+// Reads until the line at `from` is whole, and returns where the next one starts.
+fn Stream.end_of_line(edit self, from: Size) -> Size {
+  var searched = from
+  loop {
+    if @buffer[searched..@size].find('\n') is some(k) { return searched + k + 1 }
+    if @is_ended { return @size }
+    searched = @size
+    @read_more()
+  }
+}
+
+fn Stream.read_more(edit self) {
+  if @buffer.size <= @size + slack_bytes { @buffer.grow_to(@size + @piece_bytes + slack_bytes, 0) }
+
+  edit room = @buffer[@size..@buffer.size - slack_bytes]
+  count = if @is_stdin {
+    read_stdin(@reader.name, edit room)
+  } else {
+    copy_from(edit @reader, edit room)
+  }
+
+  @size += count
+  @is_ended = count == 0
+}
+
+// A Reader would copy the bytes once more, and a pipe's writer has to wait for that.
+fn read_stdin(name: Str, edit room: [u8]) -> Size {
+  match Stdin.read_into(edit room) {
+    :ok(count) => count
+    :closed => 0
+    :failed(reason) => fail io.Error { path: name, reason }
+    else => fail io.Error { path: name, reason: :canceled }
+  }
+}
+
+fn copy_from(edit reader: io.Reader, edit room: [u8]) -> Size {
+  count = min(reader.fill(1), room.size)
+  room[..count].copy_from(reader.buffered()[..count])
+  reader.skip(count)
+  count
+}
