@@ -1,5 +1,6 @@
 // These compare all of the fast path, from the text on, with a plain one that parses a line at a
 // time, holds every count and tries every slot.
+import io
 import sim
 import system { FakeDisk, FakeStdin }
 import ./capture { Loader }
@@ -97,4 +98,19 @@ test "generated captures, with and without damage" (size: u16, damage: (u16, u8)
     sim.one_of([0, 15, 300, 100_000]),
     sim.one_of([500, 3000, 100_000]),
   )
+}
+
+test "a file that's changed between the two readings is refused, unless it only grew" {
+  text = "time_ns,a\n0,1\n1,500\n2,3\n"
+  Fs.files["in"] = text.bytes
+  recorded = reading.read("in", Rate { bits_per_second: 80 }, BufferSize { bytes: 5 })
+  before = analyze(recorded, [1])
+
+  Fs.files["in"] = "{text}3,4\n".bytes
+  expect analyze(recorded, [1]) == before
+
+  (found, replacement) =
+    each(("500", "501"), ("500", "5x0"), ("2,3", "3,3"), ("2,3", "   "), ("3\n", ""))
+  Fs.files["in"] = text.replace(found, replacement).bytes
+  expect analyze(recorded, [1]) fails io.Error { reason: :changed, .. }
 }

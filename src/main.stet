@@ -81,7 +81,7 @@ fn run(options: Options) {
   }
 
   lengths = window_lengths(options.windows, recorded)
-  found = analysis.analyze(recorded, lengths)
+  found = analysis.analyze(recorded, lengths) catch e { fail Failure.bad_input("{e}") }
   print_report(recorded.layout, recorded.egress, lengths, found) catch e {
     fail Failure.write_failed("the output is incomplete: {e.text()}")
   }

@@ -1,5 +1,6 @@
 // A capture that has been checked and outlined, and whose counts can be fetched a stretch at a
 // time.
+import io
 import ./capture { Layout, Loader }
 import ./egress { Egress }
 import ./outline { Drain, Outline, Outliner, Sketch }
@@ -7,17 +8,40 @@ import ./packing { Packer }
 import ./rows { Lines, Rows, block_slots }
 import ./traffic { Input, Span, Traffic }
 
-// `offset` is where the run's counts are kept.
+// This many slots of a file are read again at a time.
+const reread_slots = 16 * block_slots
+
+// `offset` is where the run is in the file, or else in its piece's packed counts.
 data Run { sketch: Sketch, offset: Size }
 
 // What some whole lines hold. Pieces can be made on any core, since that needs no earlier lines.
 // In `packed`, each run is a byte for its number of slots, and then each input's counts.
-pub type Piece { first_slot: Size, lines: Size, runs: List<Run>, packed: Packer }
+pub type Piece {
+  first_slot: Size,
+  lines: Size = 0,
+  runs: List<Run> = [],
+  packed: Packer = Packer(),
+}
 
-// Returns none if a row is damaged.
+// For lines that can be read again from this offset in a file. Returns none if a row is damaged.
+pub fn Piece.in_file(lines: Lines, offset: Size, layout: Layout, drain: Drain) -> Piece? {
+  var reader = Rows(lines, layout) catch _ { return none }
+  var piece = Piece { first_slot: reader.slot }, totals = [0; block_slots]
+  while not reader.is_done() {
+    at = reader.at
+    slots = reader.read_totals(edit totals) catch _ { return none }
+    piece.runs.push(Run { sketch: Sketch.of(totals[..slots], drain), offset: offset + at })
+  }
+
+  piece.lines = reader.lines
+  piece
+}
+
+// For lines that can't be read again. Any later burst could draw them into its episode, if it were
+// large enough, so every count has to be kept. Returns none if a row is damaged.
 pub fn Piece.with_counts(lines: Lines, layout: Layout, drain: Drain) -> Piece? {
   var reader = Rows(lines, layout) catch _ { return none }
-  var piece = Piece { first_slot: reader.slot, lines: 0, runs: [], packed: Packer() }
+  var piece = Piece { first_slot: reader.slot }
   while not reader.is_done() {
     offset = piece.packed.size
     var totals = [0; block_slots]
@@ -74,13 +98,27 @@ pub fn Recorder.check(self, text: [u8]) {
   loader.add_lines(text)
 }
 
-pub fn Recorder.finish(take self) -> Recording {
-  @offsets.push(@packed.size)
-  @packed.grow_by(packing.slack_bytes, 0)
-  Recorder { layout, egress, outliner, offsets, packed, .. } = take self
-  (outlined, stretches) = outliner.finish()
-  Recording { layout, egress, outline: outlined, stretches, offsets, packed }
+// For pieces that were made `with_counts`.
+pub fn Recorder.finish_in_memory(take self) -> Recording {
+  var packed = @packed.take()
+  @offsets.push(packed.size)
+  packed.grow_by(packing.slack_bytes, 0)
+  @finish(:in_memory(packed))
 }
+
+// For pieces that were made `in_file`, of a file that had this size.
+pub fn Recorder.finish_in_file(take self, take file: io.File, size: Size) -> Recording {
+  @offsets.push(size)
+  @finish(:in_file(file))
+}
+
+fn Recorder.finish(take self, take counts: Counts) -> Recording {
+  Recorder { layout, egress, outliner, offsets, .. } = take self
+  (outlined, stretches) = outliner.finish()
+  Recording { layout, egress, outline: outlined, stretches, offsets, counts }
+}
+
+type Counts = in_file(io.File) | in_memory(List<u8>)
 
 // Every window that exceeds its allowance lies inside one of the `stretches`.
 pub type Recording {
@@ -89,39 +127,92 @@ pub type Recording {
   pub readonly outline: Outline,
   pub readonly stretches: List<Span>,
   offsets: List<Size>,
-  packed: List<u8>,
+  counts: Counts,
 }
 
 // The counts in a span of whole blocks.
 pub fn Recording.traffic(self, span: Span) -> Traffic {
   var inputs = List.filled(@layout.names.size, Input { counts: [] })
   for edit input in inputs { input.counts.reserve_exact(span.slots()) }
-  @unpack(span, (input, counts) => inputs[input].counts.extend(counts))
+
+  match @counts {
+    :in_memory(packed) => @unpack(packed, span, (i, counts) => inputs[i].counts.extend(counts))
+    :in_file(file) => @reread(file, span, (edit reader) => {
+      _ = reader.read_counts((i, counts) => inputs[i].counts.extend(counts))
+    })
+  }
 
   // allow(slow-guard): it looks at each input's size, after all of its counts have been read.
-  Traffic(inputs, span.slots())
+  fetched = Traffic(inputs, span.slots())
+  @check_bytes(span, fetched.arrived[span.slots()])
+  fetched
 }
 
 // The bytes in each slot of a span of whole blocks.
 pub fn Recording.totals(self, span: Span) -> List<Int> {
-  var totals = List<Int>()
-  @unpack(span, (input, counts) => {
-    if input == 0 { totals.grow_by(counts.size, 0) }
-    traffic.add_to_totals(edit totals.last_items(counts.size), counts)
-  })
+  var totals = List<Int>(), run = [0; block_slots]
+  totals.reserve_exact(span.slots())
 
+  match @counts {
+    :in_memory(packed) => @unpack(packed, span, (i, counts) => {
+      if i == 0 { totals.grow_by(counts.size, 0) }
+      traffic.add_to_totals(edit totals.last_items(counts.size), counts)
+    })
+    :in_file(file) => @reread(file, span, (edit reader) => {
+      slots = reader.read_totals(edit run)
+      totals.extend(run[..slots])
+    })
+  }
+
+  @check_bytes(span, totals.sum())
   totals
 }
 
+fn Recording.offset(self, slot: Size) -> Size { @offsets[slot.ceil_div(block_slots)] }
+
 // Passes each input's position and counts to `add`, for one run after another.
-inline fn Recording.unpack(self, span: Span, add: fn(Size, [u32])) {
-  var at = @offsets[span.start / block_slots], counts = [u32(0); block_slots]
-  while at < @offsets[span.end.ceil_div(block_slots)] {
-    slots = Int(@packed[at])
+inline fn Recording.unpack(self, packed: [u8], span: Span, add: fn(Size, [u32])) {
+  var at = @offset(span.start), counts = [u32(0); block_slots]
+  while at < @offset(span.end) {
+    slots = Int(packed[at])
     at += 1
     for input in 0..@layout.names.size {
-      at = packing.unpack(@packed, at, edit counts[..slots])
+      at = packing.unpack(packed, at, edit counts[..slots])
       add(input, counts[..slots])
     }
   }
+}
+
+// Has `read_run` read one run after another. Fails if the rows aren't where they were.
+inline fn Recording.reread(
+  self,
+  file: io.File,
+  span: Span,
+  read_run: fn(edit Rows) fails rows.Refused,
+) {
+  for start in span.start..span.end by reread_slots {
+    end = min(start + reread_slots, span.end)
+    (from, to) = (@offset(start), @offset(end))
+    size = min(to + rows.slack_bytes, @offset(@outline.slots)) - from
+    bytes = file.read_exact(from, size) else fail file.error(:changed)
+    lines = Lines { bytes, start: 0, end: to - from }
+
+    is_same = {
+      var reader = Rows(lines, @layout)
+      first = reader.slot
+      while not reader.is_done() { read_run(edit reader) }
+      first == start and reader.slot == end
+    } catch _ {
+      false
+    }
+
+    if not is_same { fail file.error(:changed) }
+  }
+}
+
+// A file that was changed after it was outlined mustn't get a report that mixes old and new rows.
+fn Recording.check_bytes(self, span: Span, bytes: Int) {
+  if bytes == @outline.bytes_in(span) { return }
+  :in_file(file) = @counts else panic("packed counts don't change")
+  fail file.error(:changed)
 }

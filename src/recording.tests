@@ -15,7 +15,7 @@ test "a piece is added only if it follows on" {
   expect recorder.check("130,5,6\n") fails :at_line(5, :wrong_time(120, 130))
   expect recorder.add(piece_of("120,5,6\n"))
 
-  recorded = recorder.finish()
+  recorded = recorder.finish_in_memory()
   span = Span { start: 0, end: 3 }
   expect recorded.traffic(span).inputs.map(input => input.counts) == [[1, 3, 5], [2, 4, 6]]
   expect recorded.totals(span) == [3, 7, 11]

@@ -3,6 +3,7 @@
 import ./capture { Layout }
 import ./cells
 import ./timestamps { Expected }
+import ./traffic
 
 // Rows are read in runs, which end at the multiples of this many slots.
 pub const block_slots = 64
@@ -79,6 +80,14 @@ pub inline fn Rows.read_counts(edit self, add: fn(Size, [u32])) -> Size {
 
   @finish_run(count)
   count
+}
+
+// Reads a run, and puts each row's bytes in `totals`. Returns the number of rows.
+pub fn Rows.read_totals(edit self, edit totals: [Int; block_slots]) -> Size {
+  require not @is_done()
+
+  totals.fill(0)
+  @read_counts((_, counts) => traffic.add_to_totals(edit totals[..counts.size], counts))
 }
 
 // Checks a run's times, and notes where each row's counts start and end.
