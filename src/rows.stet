@@ -2,6 +2,7 @@
 // that the plain parser in capture.stet takes, but leaves that to say what's wrong with the others.
 import ./capture { Layout }
 import ./cells
+import ./row_totals
 import ./timestamps { Expected }
 import ./traffic
 
@@ -10,7 +11,7 @@ pub const block_slots = 64
 
 // The vector code needs this many bytes after the last line, whatever they are. It's slower
 // without.
-pub const slack_bytes = 72
+pub const slack_bytes = row_totals.step_bytes
 
 pub data Refused {}
 
@@ -45,6 +46,8 @@ pub fn Rows.new(lines: Lines, layout: Layout) -> Rows {
   (cell, _) = rows.text[rows.at..rows.end].cut(',')
   time = cell.trim().parse_digits(10) else fail Refused {}
   rows.slot = Size.of((time - layout.start_ns) / layout.slot_ns) else fail Refused {}
+  if time != layout.exact_time_ns(rows.slot) { fail Refused {} }
+  rows.expected.set(cell)
   rows
 }
 
@@ -86,8 +89,27 @@ pub inline fn Rows.read_counts(edit self, add: fn(Size, [u32])) -> Size {
 pub fn Rows.read_totals(edit self, edit totals: [Int; block_slots]) -> Size {
   require not @is_done()
 
-  totals.fill(0)
-  @read_counts((_, counts) => traffic.add_to_totals(edit totals[..counts.size], counts))
+  edit wanted = totals[..block_slots - @slot % block_slots]
+  var count = @add_up_regular_rows(edit wanted)
+
+  // Splitting rows into columns is slower, but takes all that are valid.
+  if count < wanted.size and not @is_done() {
+    edit rest = wanted[count..]
+    rest.fill(0)
+    count += @read_counts((_, counts) => traffic.add_to_totals(edit rest[..counts.size], counts))
+  }
+
+  count
+}
+
+fn Rows.add_up_regular_rows(edit self, edit totals: [Int]) -> Size {
+  inputs = @layout.names.size
+  if inputs > row_totals.most_inputs { return 0 }
+
+  count = row_totals.read(@text, edit @at, @end, inputs, edit @expected, edit totals)
+  @lines += count
+  @finish_run(count)
+  count
 }
 
 // Checks a run's times, and notes where each row's counts start and end.
@@ -125,7 +147,8 @@ fn Rows.parse_time(edit self, start: Size, end: Size, slot: Size) -> Size? {
   (cell, some(_)) = line.cut(',') else fail Refused {}
   time = cell.trim().parse_digits(10) else fail Refused {}
   if time != @layout.exact_time_ns(slot) { fail Refused {} }
-  @expected.follow(cell)
+  @expected.set(cell)
+  @expected.advance()
   start + cell.size
 }
 

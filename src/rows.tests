@@ -37,13 +37,34 @@ fn fast_outcome(setting: Setting, lines: Lines) -> Outcome {
   (columns, rows.lines)
 }
 
+fn fast_totals(setting: Setting, lines: Lines) -> (List<Int>, Int)? {
+  layout = setting.layout()
+  var rows = Rows(lines, layout) catch _ { return none }
+  var totals = List<Int>(), run = [0; block_slots]
+  if not rows.is_done() and rows.slot != setting.slots { return none }
+  while not rows.is_done() {
+    slots = rows.read_totals(edit run) catch _ { return none }
+    totals.extend(run[..slots])
+    expect rows.is_done() or rows.slot % block_slots == 0
+  }
+
+  (totals, rows.lines)
+}
+
+fn expect_outcome(setting: Setting, lines: Lines, expected: Outcome) {
+  expect fast_outcome(setting, lines) == expected
+  expect fast_totals(setting, lines) == expected.map(((columns, line_count)) => {
+    (List.filled_by(columns[0].size, t => columns.sum(counts => Int(counts[t]))), line_count)
+  })
+}
+
 // What's around the lines looks like more of them, and mustn't be read.
 fn expect_parsers_agree(setting: Setting, text: [u8]) {
   expected = plain_outcome(setting, text)
-  expect fast_outcome(setting, Lines { bytes: text, start: 0, end: text.size }) == expected
+  expect_outcome(setting, Lines { bytes: text, start: 0, end: text.size }, expected)
   if text.ends_with("\n") {
     bytes = concat(["1,2\n", text, "12,3\n".repeat(slack_bytes)])
-    expect fast_outcome(setting, Lines { bytes, start: 4, end: 4 + text.size }) == expected
+    expect_outcome(setting, Lines { bytes, start: 4, end: 4 + text.size }, expected)
   }
 }
 
@@ -103,6 +124,23 @@ test "the parsers agree when any byte is changed, added or lost" {
       expect_parsers_agree(setting, concat([regular[..at], [byte], regular[at..]]))
     }
   }
+}
+
+test "the parsers agree on whatever falls across the edge of a vector" {
+  setting = Setting { ..two_inputs, start_ns: 1_799_312_400_000_000_000 }
+  ending = each("\n", "\r\n", "\r\r\n", "\r")
+  for zeros in 50..=66 {
+    for rest in [",", ",,1", ",123456", ",1234567", "1234567,1", "1,0000001", ",1 ", ",1:", ",1,"] {
+      row = "{setting.time(0)},{"0".repeat(zeros)}{rest}{ending}"
+      expect_parsers_agree(setting, "{row}{setting.time(1)},1,2\n")
+    }
+  }
+}
+
+test "the parsers agree on the widest rows that vectors add up" {
+  inputs = row_totals.most_inputs + each(0, 1, 200)
+  setting = Setting { inputs, start_ns: 10_000_000, slot_ns: 1 }
+  expect_parsers_agree(setting, "{setting.time(0)}{",999999".repeat(inputs)}\n")
 }
 
 fn any_cell(number: Text, is_tidy: Bool) -> Text {

@@ -17,14 +17,14 @@ pub type Expected {
   step: u64,
 }
 
-// It matches nothing until it has been shown a row, with `follow`.
+// It matches nothing until it has been `set`.
 pub fn Expected.new(slot_ns: Int) -> Expected {
   if slot_ns >= 100_000_000 { return Expected { step: carried } }
   Expected { step: digit_bytes(slot_ns.zero_pad(8).bytes, 0) }
 }
 
-// Expects the time that's one slot after this one, which has been checked by other means.
-pub fn Expected.follow(edit self, time: [u8]) {
+// Expects this time, which has to be digits with nothing but spaces around them.
+pub fn Expected.set(edit self, time: [u8]) {
   @low = carried
   if not (8 <= time.size <= 24) or time.trim().size != time.size { return }
 
@@ -32,7 +32,12 @@ pub fn Expected.follow(edit self, time: [u8]) {
   @mask = if @digits >= 16 { u64.max_value() } else { (u64(1) << (8 * (@digits - 8))) - 1 }
   @first = time.load_le64(0) & @mask
   @middle = time.load_le64(max(@digits - 16, 0)) & @mask
-  @low = decimal_sum(digit_bytes(time, @digits - 8), @step)
+  @low = digit_bytes(time, @digits - 8)
+}
+
+// Moves on a slot.
+pub inline fn Expected.advance(edit self) {
+  if @low < carried { @low = decimal_sum(@low, @step) }
 }
 
 // If the expected time and a comma are at `at`, returns the comma's position and moves on a slot.
@@ -46,7 +51,7 @@ pub inline fn Expected.skip(edit self, text: [u8], at: Size) -> Size? {
     | (digit_bytes(text, comma - 8) ^ @low)
   if differences != 0 or text[comma] != ',' { return none }
 
-  @low = decimal_sum(@low, @step)
+  @advance()
   comma
 }
 

@@ -1,6 +1,7 @@
 fn expected_after(time: Str, slot_ns: Int) -> Expected {
   var expected = Expected(slot_ns)
-  expected.follow(time)
+  expected.set(time)
+  expected.advance()
   expected
 }
 

@@ -1,0 +1,116 @@
+// Checks and adds up whole rows, 64 bytes at a time, without splitting them into cells. A row's
+// total is the sum of its digits, each times a power of ten that the next few bytes decide.
+import masks
+import ./timestamps { Expected }
+
+// With counts of up to six digits, a total of this many fits in an i32.
+pub const most_inputs = 2000
+
+// A step looks at this many bytes: its own, and the six after its last.
+pub const step_bytes = 70
+
+// Reads rows from `at` until `end` or until `totals` is full, and returns how many it read. It also
+// stops before a row unless that has the expected time and then, between commas, a count of up to
+// six digits for each input.
+pub simd fn read(
+  text: [u8],
+  edit at: Size,
+  end: Size,
+  inputs: Size,
+  edit expected: Expected,
+  edit totals: [Int],
+) -> Size {
+  require inputs <= most_inputs
+
+  for row in 0..totals.size {
+    if at >= end { return row }
+
+    var advanced = copy expected
+    comma = advanced.skip(text, at) else return row
+    (total, next) = add_up_cells(text, comma, inputs) else return row
+    (totals[row], at, expected) = (total, next, advanced)
+  }
+
+  totals.size
+}
+
+// Returns the total of the cells after the comma at `start`, and where the next line starts.
+inline fn add_up_cells(text: [u8], start: Size, inputs: Size) -> (Int, Size)? {
+  var sums = Sums {}, at = start, commas_seen = 0, faults: u64 = 0, last_was_comma: u64 = 0
+  while at + step_bytes <= text.size {
+    block = text[at..at + step_bytes]
+    text.prefetch(at + 1024)
+    commas = masks.bitmask_x64(k => block[k] == ',')
+    stops = masks.bitmask_x64(k => block[k] -% '0' > 9)
+    others = stops ^ commas
+    empty_cells = ((commas <<% 1) | last_was_comma) & stops
+
+    if others == 0 {
+      sums.add(block, 64)
+      commas_seen += commas.count_ones()
+      (at, faults, last_was_comma) = (at + 64, faults | empty_cells, commas >> 63)
+      continue
+    }
+
+    size = masks.first_set_bit(others)
+    in_row = others ^ (others -% 1)
+    sums.add(block, u8(size))
+    commas_seen += (commas & in_row).count_ones()
+    faults |= (empty_cells & in_row) | masks.bitmask_x64(k => sums.too_high[k] != 0)
+
+    line_feed = size + Int(block[size] == '\r')
+    if faults != 0 or commas_seen != inputs or block[line_feed] != '\n' { return none }
+    return (sums.total(), at + line_feed + 1)
+  }
+
+  none
+}
+
+// `too_high` has the digits that are worth a million or more, which the others leave out.
+type Sums {
+  ones: [i32; 16] = [0; 16],
+  thousands: [i32; 16] = [0; 16],
+  too_high: [u8; 64] = [0; 64],
+}
+
+// Adds the digits among the block's first `size` bytes. Every other byte there has to be a comma.
+inline fn Sums.add(edit self, block: [u8], size: u8) {
+  require block.size == step_bytes
+
+  var digits = [u8(0); 64], in_ones = [i8(0); 64], in_thousands = [i8(0); 64]
+  for k in 0..64 {
+    digits[k] = if u8(k) < size { block[k].saturating_sub('0') } else { 0 }
+  }
+
+  for k in 0..64 {
+    // Whether at least this many digits follow. Commas and line endings are all below '0'.
+    one = block[k + 1] >= '0'
+    two = one & (block[k + 2] >= '0')
+    three = two & (block[k + 3] >= '0')
+    four = three & (block[k + 4] >= '0')
+    five = four & (block[k + 5] >= '0')
+    six = five & (block[k + 6] >= '0')
+    in_ones[k] = if three { 0 } else if two { 100 } else if one { 10 } else { 1 }
+    in_thousands[k] = if five { 100 } else if four { 10 } else if three { 1 } else { 0 }
+    @too_high[k] = if six { max(@too_high[k], digits[k]) } else { @too_high[k] }
+  }
+
+  add_products(edit @ones, digits, in_ones)
+  add_products(edit @thousands, digits, in_thousands)
+}
+
+// These sums can only wrap in a row that has more than `most_inputs` cells, and that's refused.
+inline fn add_products(edit sums: [i32; 16], digits: [u8; 64], weights: [i8; 64]) {
+  for k in 0..16 {
+    sums[k] +%= i32(digits[4 * k]) * i32(weights[4 * k])
+      + i32(digits[4 * k + 1]) * i32(weights[4 * k + 1])
+      + i32(digits[4 * k + 2]) * i32(weights[4 * k + 2])
+      + i32(digits[4 * k + 3]) * i32(weights[4 * k + 3])
+  }
+}
+
+inline fn Sums.total(self) -> Int {
+  var total: i32 = 0
+  for k in 0..16 { total +%= @ones[k] +% 1000 *% @thousands[k] }
+  total
+}
