@@ -60,7 +60,17 @@ fn overflows_alone(input: Input, egress: Egress, span: Span) -> Bool {
   require span.end <= input.counts.size
   claim result == exceeds_alone(input, egress, span)
 
+  // Most inputs never send faster than the port, and those can't fill its buffer.
+  if egress.backlog(largest(input.counts[span.start..span.end]), 1) <= 0 { return false }
   episodes.has_overflow(running_totals(input, span), egress)
+}
+
+simd fn largest(counts: [u32]) -> u32 {
+  tested claim every count in counts { count <= result }
+
+  var most: u32 = 0
+  for count in counts { most = max(most, count) }
+  most
 }
 
 fn overflows_without(traffic: Traffic, input: Input, egress: Egress, span: Span) -> Bool {

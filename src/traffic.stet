@@ -1,5 +1,4 @@
 // The bytes that each input sent in each slot, and running totals that give any window's bytes.
-import parallel
 
 // The slots from `start` up to, but not including, `end`.
 pub data Span { start: Size, end: Size } where start < end
@@ -12,11 +11,20 @@ pub fn Input.bytes(self, span: Span) -> Int {
   require span.end <= @counts.size
   claim result == @counts[span.start..span.end].sum()
 
-  @counts[span.start..span.end].sum(count => Int(count))
+  add_up(@counts[span.start..span.end])
+}
+
+simd fn add_up(counts: [u32]) -> Int {
+  tested claim result == counts.sum()
+
+  var total = 0
+  for count in counts { total += count }
+  total
 }
 
 pub simd fn add_to_totals(edit totals: [Int], counts: [u32]) {
   require totals.size == counts.size
+  tested claim every t in 0..totals.size { totals[t] == (old totals)[t] + counts[t] }
 
   for t in 0..totals.size { totals[t] += counts[t] }
 }
@@ -47,7 +55,9 @@ pub fn Traffic.new(take inputs: List<Input>, slots: Size) -> Traffic {
   require every input in inputs { input.counts.size == slots }
   claim result.inputs == old inputs and result.slots() == slots
 
-  var arrived = parallel.filled_by(slots + 1, t => if t == 0 { 0 } else { in_slot(inputs, t - 1) })
+  var arrived = List.filled(slots + 1, 0)
+  for input in inputs { add_to_totals(edit arrived[1..], input.counts) }
+
   for t in 1..arrived.size {
     invariant every done in 0..t { arrived[done] == sent(inputs, 0, done) }
 
@@ -56,13 +66,6 @@ pub fn Traffic.new(take inputs: List<Input>, slots: Size) -> Traffic {
   }
 
   Traffic { inputs, arrived }
-}
-
-fn in_slot(inputs: [Input], slot: Size) -> Int {
-  proved require every input in inputs { slot < input.counts.size }
-  claim result == sent(inputs, slot, slot + 1)
-
-  inputs.sum(input => Int(input.counts[slot]))
 }
 
 pub fn Traffic.slots(self) -> Size { @arrived.size - 1 }
