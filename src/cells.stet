@@ -89,7 +89,7 @@ simd fn read_short_numbers(
   var wrong_endings = [u64(0); lanes], all_stops = [u64(0); lanes]
   for group in 0..starts.size / lanes {
     first = group * lanes
-    var words = [u64(0); lanes], sizes = [0; lanes]
+    var words = [u64(0); lanes], bits = [u64(0); lanes]
     for k in 0..lanes {
       words[k] = text.load_le64(starts[first + k]) ^ 0x3030_3030_3030_3030
     }
@@ -97,17 +97,16 @@ simd fn read_short_numbers(
     for k in 0..lanes {
       // The lowest bit of `stops` is the top bit of the first byte that isn't a digit.
       stops = ((words[k] +% 0x7676_7676_7676_7676) | words[k]) & 0x8080_8080_8080_8080
-      bits = (stops ^ (stops -% 1)).count_ones()
-      cell = words[k] <<% ((64 - bits) & 63)  // That byte is now the top one.
+      bits[k] = u64((stops ^ (stops -% 1)).count_ones())
+      cell = words[k] <<% Int((0 -% bits[k]) & 63)  // That byte is now the top one.
       wrong_endings[k] |= cell ^ (u64(ending ^ '0') << 56)
       all_stops[k] |= stops
       words[k] = cell <<% 8
-      sizes[k] = bits >> 3
     }
 
     join_digits(edit words)
     for k in 0..lanes { counts[first + k] = u32.wrap(words[k]) }
-    for k in 0..lanes { next[first + k] = starts[first + k] +% sizes[k] }
+    for k in 0..lanes { next[first + k] = starts[first + k] +% Int(bits[k] >> 3) }
   }
 
   // A stop in a cell's first byte means that it's empty.

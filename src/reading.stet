@@ -11,6 +11,9 @@ import ./units { BufferSize, Rate }
 // Pieces of this size stay in a core's cache between being read and being parsed.
 const usual_piece_bytes = 128 * 1024
 
+// A core takes this many pieces of a file at a time, and reads them all into one buffer.
+const job_pieces = 16
+
 // A piece of a file is read with this many more bytes, which usually finish its last line.
 const overrun_bytes = 1024
 
@@ -72,40 +75,65 @@ fn read_file(
   head = opening.read_head()
   egress = egress_for(head, rate, buffer)
   drain = outline.drain_of(egress)
+  source = Source { file, size, piece_bytes, header_end: head.bytes - 1 }
+  pieces = size.ceil_div(piece_bytes)
   recorder = cores.fold(
-    List.filled_by((size - head.bytes).ceil_div(piece_bytes), k => head.bytes + k * piece_bytes),
+    List.filled_by(pieces.ceil_div(job_pieces), job => job * job_pieces),
     :in_order,
     Recorder(head.layout, egress, head.lines),
-    from => {
-      lines = lines_from(file, size, from, piece_bytes)
-      (Piece.in_file(lines, from - 1 + lines.start, head.layout, drain), from)
+    first => {
+      var lines = Lines.empty()
+      List.filled_by(min(job_pieces, pieces - first), k => {
+        source.read_piece(first + k, edit lines)
+        offset = (first + k) * piece_bytes + lines.start
+        (first + k, Piece.in_file(lines, offset, head.layout, drain))
+      })
     },
-    (edit so_far, take (made, from)) => {
-      if made is some(piece) and so_far.add(piece) { return }
-      so_far.check(lines_from(file, size, from, piece_bytes).text())
-      fail file.error(:changed)
+    (edit so_far, take job) => {
+      for (number, made) in job {
+        if made is some(piece) and so_far.add(piece) { continue }
+        var lines = Lines.empty()
+        source.read_piece(number, edit lines)
+        so_far.check(lines.text())
+        fail source.file.error(:changed)
+      }
     },
   )
-  recorder.finish_in_file(file, size)
+  recorder.finish_in_file(take source.file, size)
 }
 
-// The lines that start in a piece of the file. Their bytes begin with the one before the piece,
-// which tells whether a line starts right at `from`.
-fn lines_from(file: io.File, size: Size, from: Size, piece_bytes: Size) -> Lines {
-  (first, length) = (from - 1, min(piece_bytes, size - from))
-  var bytes = read_up_to(file, size, first, length + overrun_bytes)
-  before_start = bytes[..length].find('\n') else return Lines { bytes, start: 0, end: 0 }
+// `header_end` is the position of the line feed after the header.
+type Source { file: io.File, size: Size, piece_bytes: Size, header_end: Size }
 
-  var end = length + bytes[length..].find_or_end('\n')
-  while end + rows.slack_bytes >= bytes.size and first + bytes.size < size {
-    bytes.append(read_up_to(file, size, first + bytes.size, bytes.size - length))
-    end += bytes[end..].find_or_end('\n')
+// A piece's lines are those that start after one of its line feeds. They replace `lines`, and
+// reuse its memory.
+fn Source.read_piece(self, number: Size, edit lines: Lines) {
+  var buffer = replace(edit lines, Lines.empty()).bytes
+  from = number * @piece_bytes
+  length = min(@piece_bytes, @size - from)
+  var filled = @read_into(edit buffer, from, 0, length + overrun_bytes)
+
+  header = (@header_end - from).clamp(0, length)
+  start = header + buffer[header..length].find_or_end('\n') + 1
+  if start > length { return }
+
+  var end = length + buffer[length..filled].find_or_end('\n')
+  while end + rows.slack_bytes >= filled and from + filled < @size {
+    filled = @read_into(edit buffer, from, filled, 2 * filled - length)
+    end += buffer[end..filled].find_or_end('\n')
   }
 
-  Lines { start: before_start + 1, end: min(end + 1, bytes.size), bytes }
+  lines = Lines { bytes: buffer, start, end: min(end + 1, filled) }
 }
 
-// Fails as an `io.Reader` does if the file has become shorter than `size`.
-fn read_up_to(file: io.File, size: Size, at: Size, count: Size) -> List<u8> {
-  file.read_exact(at, min(count, size - at)) else fail file.error(:busy)
+// Fills the buffer, which starts at `from` in the file, between `filled` and `wanted` or the end of
+// the file. Returns how far it's filled. It fails as an `io.Reader` does if the file has shrunk.
+fn Source.read_into(self, edit buffer: List<u8>, from: Size, filled: Size, wanted: Size) -> Size {
+  end = min(wanted, @size - from)
+  buffer.grow_to(end, 0)
+  if filled + @file.read_at(from + filled, edit buffer[filled..end]) < end {
+    fail @file.error(:busy)
+  }
+
+  end
 }

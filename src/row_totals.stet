@@ -1,7 +1,7 @@
 // Checks and adds up whole rows, 64 bytes at a time, without splitting them into cells. A row's
 // total is the sum of its digits, each times a power of ten that the next few bytes decide.
 import masks
-import ./timestamps { Expected }
+import ./timestamps { Expected, prefix_bytes }
 
 // With counts of up to six digits, a total of this many fits in an i32.
 pub const most_inputs = 2000
@@ -22,16 +22,16 @@ pub simd fn read(
 ) -> Size {
   require inputs <= most_inputs
 
-  for row in 0..totals.size {
-    if at >= end { return row }
-
-    var advanced = copy expected
-    comma = advanced.skip(text, at) else return row
-    (total, next) = add_up_cells(text, comma, inputs) else return row
-    (totals[row], at, expected) = (total, next, advanced)
+  var row: Size = 0
+  while row < totals.size and at < end and at + prefix_bytes <= text.size {
+    comma = expected.comma_in(text[at..at + prefix_bytes]) else break
+    (total, next) = add_up_cells(text, at + comma, inputs) else break
+    totals[row] = total
+    expected.advance()
+    (row, at) = (row + 1, next)
   }
 
-  totals.size
+  row
 }
 
 // Returns the total of the cells after the comma at `start`, and where the next line starts.
@@ -58,9 +58,12 @@ inline fn add_up_cells(text: [u8], start: Size, inputs: Size) -> (Int, Size)? {
     commas_seen += (commas & in_row).count_ones()
     faults |= (empty_cells & in_row) | masks.bitmask_x64(k => sums.too_high[k] != 0)
 
-    line_feed = size + Int(block[size] == '\r')
-    if faults != 0 or commas_seen != inputs or block[line_feed] != '\n' { return none }
-    return (sums.total(), at + line_feed + 1)
+    if faults != 0 or commas_seen != inputs { return none }
+
+    // These are branches so that the next row needn't wait for the byte.
+    if block[size] == '\n' { return (sums.total(), at + size + 1) }
+    if block[size] == '\r' and block[size + 1] == '\n' { return (sums.total(), at + size + 2) }
+    return none
   }
 
   none

@@ -3,7 +3,7 @@
 import ./capture { Layout }
 import ./cells
 import ./row_totals
-import ./timestamps { Expected }
+import ./timestamps { Expected, prefix_bytes }
 import ./traffic
 
 // Rows are read in runs, which end at the multiples of this many slots.
@@ -17,6 +17,8 @@ pub data Refused {}
 
 // Whole lines, which are `bytes[start..end]`. Only the capture's last can have no line ending.
 pub data Lines { bytes: List<u8>, start: Size, end: Size } where start <= end <= bytes.size
+
+pub fn Lines.empty() -> Lines { Lines { bytes: [], start: 0, end: 0 } }
 
 pub fn Lines.text(self) -> [u8] { @bytes[@start..@end] }
 
@@ -33,8 +35,9 @@ pub type Rows {
 
 // Takes the slot from the first row's time. If there are no rows, it's done at once.
 pub fn Rows.new(lines: Lines, layout: Layout) -> Rows {
+  // Whatever comes after a line with no ending mustn't be taken for more of it.
   var rows = Rows {
-    text: lines.bytes[lines.start..],
+    text: if lines.text().ends_with("\n") { lines.bytes[lines.start..] } else { lines.text() },
     end: lines.end - lines.start,
     layout,
     expected: Expected(layout.slot_ns),
@@ -137,7 +140,10 @@ fn Rows.find_rows(edit self, edit starts: [Int], edit ends: [Int]) -> Size {
 
 // The position of the comma after a line's time, or none if the line is blank.
 inline fn Rows.after_time(edit self, start: Size, end: Size, slot: Size) -> Size? {
-  @expected.skip(@text[..end], start) else @parse_time(start, end, slot)
+  prefix = @text.slice(start, start + prefix_bytes) else return @parse_time(start, end, slot)
+  comma = @expected.comma_in(prefix) else return @parse_time(start, end, slot)
+  @expected.advance()
+  start + comma
 }
 
 fn Rows.parse_time(edit self, start: Size, end: Size, slot: Size) -> Size? {

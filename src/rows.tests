@@ -62,10 +62,8 @@ fn expect_outcome(setting: Setting, lines: Lines, expected: Outcome) {
 fn expect_parsers_agree(setting: Setting, text: [u8]) {
   expected = plain_outcome(setting, text)
   expect_outcome(setting, Lines { bytes: text, start: 0, end: text.size }, expected)
-  if text.ends_with("\n") {
-    bytes = concat(["1,2\n", text, "12,3\n".repeat(slack_bytes)])
-    expect_outcome(setting, Lines { bytes, start: 4, end: 4 + text.size }, expected)
-  }
+  bytes = concat(["1,2\n", text, "1\n12,3\n".repeat(slack_bytes)])
+  expect_outcome(setting, Lines { bytes, start: 4, end: 4 + text.size }, expected)
 }
 
 const two_inputs = Setting { inputs: 2, start_ns: 100, slot_ns: 10 }

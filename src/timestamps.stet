@@ -6,10 +6,15 @@ const zeros: u64 = 0x3030_3030_3030_3030
 // `low` has a digit in each byte, and from here on its top one has carried into those before it.
 const carried: u64 = 10 << 56
 
+type Digits = Int where 8 <= it <= 24
+
+// A row is matched against this many bytes from its start.
+pub const prefix_bytes = 25
+
 // The next time has `digits` digits. `first` and `middle` are those before the last eight, as two
 // words that may overlap, and `mask` picks them out if there are fewer than eight.
 pub type Expected {
-  digits: Size = 8,
+  digits: Digits = 8,
   mask: u64 = 0,
   first: u64 = 0,
   middle: u64 = 0,
@@ -26,9 +31,9 @@ pub fn Expected.new(slot_ns: Int) -> Expected {
 // Expects this time, which has to be digits with nothing but spaces around them.
 pub fn Expected.set(edit self, time: [u8]) {
   @low = carried
-  if not (8 <= time.size <= 24) or time.trim().size != time.size { return }
+  if time.trim().size != time.size { return }
 
-  @digits = time.size
+  @digits = Digits.of(time.size) else return
   @mask = if @digits >= 16 { u64.max_value() } else { (u64(1) << (8 * (@digits - 8))) - 1 }
   @first = time.load_le64(0) & @mask
   @middle = time.load_le64(max(@digits - 16, 0)) & @mask
@@ -40,19 +45,15 @@ pub inline fn Expected.advance(edit self) {
   if @low < carried { @low = decimal_sum(@low, @step) }
 }
 
-// If the expected time and a comma are at `at`, returns the comma's position and moves on a slot.
-// None doesn't mean that the time is wrong, only that it has to be parsed.
-pub inline fn Expected.skip(edit self, text: [u8], at: Size) -> Size? {
-  comma = at + @digits
-  if @low >= carried or comma >= text.size { return none }
+// The position of the comma after the row's time, if that's the expected one. None doesn't mean
+// that the time is wrong, only that it has to be parsed.
+pub inline fn Expected.comma_in(self, prefix: [u8]) -> Size? {
+  require prefix.size == prefix_bytes
 
-  differences = ((text.load_le64(at) & @mask) ^ @first)
-    | ((text.load_le64(at + max(@digits - 16, 0)) & @mask) ^ @middle)
-    | (digit_bytes(text, comma - 8) ^ @low)
-  if differences != 0 or text[comma] != ',' { return none }
-
-  @advance()
-  comma
+  differences = ((prefix.load_le64(0) & @mask) ^ @first)
+    | ((prefix.load_le64(max(@digits - 16, 0)) & @mask) ^ @middle)
+    | (digit_bytes(prefix, @digits - 8) ^ @low)
+  if differences == 0 and prefix[@digits] == ',' and @low < carried { @digits } else { none }
 }
 
 // The values of eight digits, with the first in the top byte.

@@ -5,7 +5,11 @@ fn expected_after(time: Str, slot_ns: Int) -> Expected {
   expected
 }
 
-fn matches(take expected: Expected, row: [u8]) -> Bool { expected.skip(row, 0) is not none }
+fn comma_of(expected: Expected, row: [u8]) -> Size? {
+  expected.comma_in(concat([row, [0; prefix_bytes]])[..prefix_bytes])
+}
+
+fn matches(expected: Expected, row: [u8]) -> Bool { comma_of(expected, row) is not none }
 
 test "it follows the times until their last eight digits carry" (start: u64, shift: u8, step: u32) {
   slot_ns = 1 + Int(step >> (shift % 32))
@@ -14,7 +18,8 @@ test "it follows the times until their last eight digits carry" (start: u64, shi
   for slot in 1..20 {
     time = first + slot * slot_ns
     has_carried = time / 100_000_000 != first / 100_000_000
-    expect (expected.skip("\n{time},", 1) == 1 + "{time}".size) == not has_carried
+    expect (comma_of(expected, "{time},") == "{time}".size) == not has_carried
+    expected.advance()
   }
 }
 
