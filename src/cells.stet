@@ -68,6 +68,13 @@ pub fn read_column(
 
 fn parse_count(cell: [u8]) -> u32? { u32.of(try cell.parse_digits(10)) }
 
+// A total can't wrap, since that would take over two billion inputs.
+pub simd fn add_to_totals(edit totals: [Int], counts: [u32]) {
+  require totals.size == counts.size
+
+  for row in 0..totals.size { totals[row] +%= counts[row] }
+}
+
 const tens_and_ones: [i8; 64] = alternate_tens_and_ones()
 
 fn alternate_tens_and_ones() -> [i8; 64] {

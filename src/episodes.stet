@@ -169,10 +169,16 @@ pub fn worst_window(arrived: [Int], egress: Egress) -> Span {
 // Whether any window exceeds its allowance.
 pub fn has_overflow(arrived: [Int], egress: Egress) -> Bool {
   require arrived.size >= 2
-  claim result == any end in 0..arrived.size {
+  tested claim result == any end in 0..arrived.size {
     any start in 0..end { overflows(arrived, egress, start, end) }
   }
 
-  worst = worst_window(arrived, egress)
-  arrived[worst.end] - arrived[worst.start] > egress.allowance(worst.slots())
+  var lowest = level(arrived, egress, 0)
+  for end in 1..arrived.size {
+    here = level(arrived, egress, end)
+    if here - lowest > egress.max_backlog() { return true }
+    lowest = min(lowest, here)
+  }
+
+  false
 }

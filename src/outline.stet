@@ -32,33 +32,32 @@ pub data Sketch {
 
 // `totals` has each slot's bytes.
 pub simd fn Sketch.of(totals: [Int], drain: Drain) -> Sketch {
+  require totals.size <= block_slots
+
+  // These sums aren't used if a total is so large that they could wrap.
   var bytes = 0, busiest = 0, surplus = 0
   for total in totals {
-    bytes += total
+    bytes +%= total
     busiest = max(busiest, total)
-    surplus += max(total - drain, 0)
+    surplus +%= max(total -% drain, 0)
   }
 
   // No window gains more than the surplus, which is close enough unless there's a burst.
-  (first_gain, last_gain, any_gain) = if surplus <= drain {
-    (surplus, surplus, surplus)
-  } else {
-    exact_gains(totals, drain)
-  }
-
+  if busiest > most_drain or surplus > drain { return exact_sketch(totals, drain, busiest) }
+  (first_gain, last_gain, any_gain) = (surplus, surplus, surplus)
   Sketch { slots: totals.size, bytes, busiest, first_gain, last_gain, any_gain }
 }
 
-fn exact_gains(totals: [Int], drain: Drain) -> (Int, Int, Int) {
-  var gain = 0, first_gain = 0, last_gain = 0, any_gain = 0
-  for total in totals {
-    gain += total - drain
-    first_gain = max(first_gain, gain)
+fn exact_sketch(totals: [Int], drain: Drain, busiest: ByteCount) -> Sketch {
+  var bytes = 0, first_gain = 0, last_gain = 0, any_gain = 0
+  for k, total in totals {
+    bytes += total
+    first_gain = max(first_gain, bytes - drain * (k + 1))
     last_gain = max(last_gain + total - drain, 0)
     any_gain = max(any_gain, last_gain)
   }
 
-  (first_gain, last_gain, any_gain)
+  Sketch { slots: totals.size, bytes, busiest, first_gain, last_gain, any_gain }
 }
 
 pub type Outline {

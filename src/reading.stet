@@ -12,7 +12,7 @@ import ./units { BufferSize, Rate }
 const usual_piece_bytes = 128 * 1024
 
 // A core takes this many pieces of a file at a time, and reads them all into one buffer.
-const job_pieces = 16
+const job_pieces = 32
 
 // A piece of a file is read with this many more bytes, which usually finish its last line.
 const overrun_bytes = 1024

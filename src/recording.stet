@@ -2,6 +2,7 @@
 // time.
 import io
 import ./capture { Layout, Loader }
+import ./cells
 import ./egress { Egress }
 import ./outline { Drain, Outline, Outliner, Sketch }
 import ./packing { Packer }
@@ -48,7 +49,7 @@ pub fn Piece.with_counts(lines: Lines, layout: Layout, drain: Drain) -> Piece? {
     slots = reader.read_counts((input, counts) => {
       if input == 0 { piece.packed.add_byte(u8(counts.size)) }
       piece.packed.add(counts)
-      traffic.add_to_totals(edit totals[..counts.size], counts)
+      cells.add_to_totals(edit totals[..counts.size], counts)
     }) catch _ {
       return none
     }
@@ -156,7 +157,7 @@ pub fn Recording.totals(self, span: Span) -> List<Int> {
   match @counts {
     :in_memory(packed) => @unpack(packed, span, (i, counts) => {
       if i == 0 { totals.grow_by(counts.size, 0) }
-      traffic.add_to_totals(edit totals.last_items(counts.size), counts)
+      cells.add_to_totals(edit totals.last_items(counts.size), counts)
     })
     :in_file(file) => @reread(file, span, (edit reader) => {
       slots = reader.read_totals(edit run)

@@ -4,7 +4,6 @@ import ./capture { Layout }
 import ./cells
 import ./row_totals
 import ./timestamps { Expected, prefix_bytes }
-import ./traffic
 
 // Rows are read in runs, which end at the multiples of this many slots.
 pub const block_slots = 64
@@ -60,8 +59,9 @@ pub fn Rows.is_done(self) -> Bool { @at == @end }
 pub inline fn Rows.read_counts(edit self, add: fn(Size, [u32])) -> Size {
   require not @is_done()
 
-  var starts = [0; block_slots], ends = [0; block_slots], next = [0; block_slots]
-  var counts = [u32(0); block_slots]
+  // These two are lists so that swapping them copies nothing.
+  var starts = List.filled(block_slots, 0), next = List.filled(block_slots, 0)
+  var ends = [0; block_slots], counts = [u32(0); block_slots]
   count = @find_rows(edit starts, edit ends)
 
   // Spare lanes read the last row again.
@@ -81,7 +81,7 @@ pub inline fn Rows.read_counts(edit self, add: fn(Size, [u32])) -> Size {
     )
     if not is_read { fail Refused {} }
     add(input, counts[..count])
-    starts = next
+    swap(edit starts, edit next)
   }
 
   @finish_run(count)
@@ -99,7 +99,7 @@ pub fn Rows.read_totals(edit self, edit totals: [Int; block_slots]) -> Size {
   if count < wanted.size and not @is_done() {
     edit rest = wanted[count..]
     rest.fill(0)
-    count += @read_counts((_, counts) => traffic.add_to_totals(edit rest[..counts.size], counts))
+    count += @read_counts((_, counts) => cells.add_to_totals(edit rest[..counts.size], counts))
   }
 
   count

@@ -22,13 +22,6 @@ simd fn add_up(counts: [u32]) -> Int {
   total
 }
 
-pub simd fn add_to_totals(edit totals: [Int], counts: [u32]) {
-  require totals.size == counts.size
-  tested claim every t in 0..totals.size { totals[t] == (old totals)[t] + counts[t] }
-
-  for t in 0..totals.size { totals[t] += counts[t] }
-}
-
 // `arrived[t]` is the bytes that all the inputs sent before slot t, so a window's bytes are one
 // subtraction, whatever its length.
 pub type Traffic { pub readonly inputs: List<Input>, pub readonly arrived: List<Int> }
@@ -56,7 +49,7 @@ pub fn Traffic.new(take inputs: List<Input>, slots: Size) -> Traffic {
   claim result.inputs == old inputs and result.slots() == slots
 
   var arrived = List.filled(slots + 1, 0)
-  for input in inputs { add_to_totals(edit arrived[1..], input.counts) }
+  add_up_slots(inputs, edit arrived[1..])
 
   for t in 1..arrived.size {
     invariant every done in 0..t { arrived[done] == sent(inputs, 0, done) }
@@ -66,6 +59,26 @@ pub fn Traffic.new(take inputs: List<Input>, slots: Size) -> Traffic {
   }
 
   Traffic { inputs, arrived }
+}
+
+// Adds each slot's counts to its total. Taking four inputs at a time saves most of the stores, and
+// most of the tests for overflow.
+simd fn add_up_slots(inputs: [Input], edit totals: [Int]) {
+  require every input in inputs { input.counts.size == totals.size }
+  tested claim every t in 0..totals.size { totals[t] == (old totals)[t] + sent(inputs, t, t + 1) }
+
+  var done: Size = 0
+  while done + 4 <= inputs.size {
+    (a, b) = (inputs[done].counts[..], inputs[done + 1].counts[..])
+    (c, d) = (inputs[done + 2].counts[..], inputs[done + 3].counts[..])
+    for t in 0..totals.size { totals[t] += Int(a[t]) + b[t] + c[t] + d[t] }
+    done += 4
+  }
+
+  for input in inputs[done..] {
+    counts = input.counts[..]
+    for t in 0..totals.size { totals[t] += counts[t] }
+  }
 }
 
 pub fn Traffic.slots(self) -> Size { @arrived.size - 1 }
