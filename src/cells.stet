@@ -66,6 +66,22 @@ pub fn read_column(
   true
 }
 
+// Reads two columns at once, neither of which is the last. It may return false even if both are
+// valid, and they then have to be read one by one.
+pub fn read_two_columns(
+  text: [u8],
+  starts: [Int],
+  ends: [Int],
+  edit next: [Int],
+  edit left: [u32],
+  edit right: [u32],
+) -> Bool {
+  require starts.size > 0, starts.size % lanes == 0
+
+  ends[ends.size - 1] + 16 <= text.size
+    and read_short_pairs(text, starts, edit next, edit left, edit right)
+}
+
 fn parse_count(cell: [u8]) -> u32? { u32.of(try cell.parse_digits(10)) }
 
 // A total can't wrap, since that would take over two billion inputs.
@@ -75,6 +91,7 @@ pub simd fn add_to_totals(edit totals: [Int], counts: [u32]) {
   for row in 0..totals.size { totals[row] +%= counts[row] }
 }
 
+const zeros: u64 = 0x3030_3030_3030_3030
 const tens_and_ones: [i8; 64] = alternate_tens_and_ones()
 
 fn alternate_tens_and_ones() -> [i8; 64] {
@@ -93,33 +110,92 @@ simd fn read_short_numbers(
 ) -> Bool {
   require next.size == starts.size, counts.size == starts.size
 
-  var wrong_endings = [u64(0); lanes], all_stops = [u64(0); lanes]
+  var faults = Faults {}
   for group in 0..starts.size / lanes {
     first = group * lanes
     var words = [u64(0); lanes], bits = [u64(0); lanes]
-    for k in 0..lanes {
-      words[k] = text.load_le64(starts[first + k]) ^ 0x3030_3030_3030_3030
-    }
+    for k in 0..lanes { words[k] = text.load_le64(starts[first + k]) ^ zeros }
 
-    for k in 0..lanes {
-      // The lowest bit of `stops` is the top bit of the first byte that isn't a digit.
-      stops = ((words[k] +% 0x7676_7676_7676_7676) | words[k]) & 0x8080_8080_8080_8080
-      bits[k] = u64((stops ^ (stops -% 1)).count_ones())
-      cell = words[k] <<% Int((0 -% bits[k]) & 63)  // That byte is now the top one.
-      wrong_endings[k] |= cell ^ (u64(ending ^ '0') << 56)
-      all_stops[k] |= stops
-      words[k] = cell <<% 8
-    }
-
-    join_digits(edit words)
+    read_numbers(edit words, ending, edit bits, edit faults)
     for k in 0..lanes { counts[first + k] = u32.wrap(words[k]) }
     for k in 0..lanes { next[first + k] = starts[first + k] +% Int(bits[k] >> 3) }
   }
 
-  // A stop in a cell's first byte means that it's empty.
-  var faults: u64 = 0
-  for k in 0..lanes { faults |= (wrong_endings[k] >> 56) | (all_stops[k] & 0x80) }
-  faults == 0
+  faults.are_none()
+}
+
+// Does the same for two columns that end in commas. Fetching each row's text takes as long as
+// parsing it, and here that's done half as often.
+simd fn read_short_pairs(
+  text: [u8],
+  starts: [Int],
+  edit next: [Int],
+  edit left: [u32],
+  edit right: [u32],
+) -> Bool {
+  require next.size == starts.size, left.size == starts.size, right.size == starts.size
+
+  var faults = Faults {}
+  for group in 0..starts.size / lanes {
+    first = group * lanes
+    var fetched = [[u64(0); lanes]; 2]
+    for k in 0..lanes {
+      start = starts[first + k]
+      both = text[start..start + 16]
+      for j in 0..2 { fetched[k / 4][2 * (k % 4) + j] = both.load_le64(8 * j) }
+    }
+
+    var low = [u64(0); lanes], high = [u64(0); lanes]
+    for k in 0..lanes { low[k] = fetched[k / 4][2 * (k % 4)] ^ zeros }
+    for k in 0..lanes { high[k] = fetched[k / 4][2 * (k % 4) + 1] ^ zeros }
+
+    var words = copy low, left_bits = [u64(0); lanes], right_bits = [u64(0); lanes]
+    read_numbers(edit words, ',', edit left_bits, edit faults)
+    for k in 0..lanes { left[first + k] = u32.wrap(words[k]) }
+
+    for k in 0..lanes {
+      words[k] = ((low[k] >> 1) >> Int((left_bits[k] -% 1) & 63))
+        | (high[k] <<% Int((0 -% left_bits[k]) & 63))
+    }
+
+    read_numbers(edit words, ',', edit right_bits, edit faults)
+    for k in 0..lanes { right[first + k] = u32.wrap(words[k]) }
+    for k in 0..lanes {
+      next[first + k] = starts[first + k] +% Int((left_bits[k] +% right_bits[k]) >> 3)
+    }
+  }
+
+  faults.are_none()
+}
+
+type Faults { endings: [u64; lanes] = [0; lanes], stops: [u64; lanes] = [0; lanes] }
+
+// A stop in a cell's first byte means that it's empty.
+inline fn Faults.are_none(self) -> Bool {
+  var found: u64 = 0
+  for k in 0..lanes { found |= (@endings[k] >> 56) | (@stops[k] & 0x80) }
+  found == 0
+}
+
+// Replaces each word, which is text with `zeros` taken off, by the number that it starts with.
+// `bits` gets how much of the word that took, with its ending.
+inline fn read_numbers(
+  edit words: [u64; lanes],
+  ending: u8,
+  edit bits: [u64; lanes],
+  edit faults: Faults,
+) {
+  for k in 0..lanes {
+    // The lowest bit of `stops` is the top bit of the first byte that isn't a digit.
+    stops = ((words[k] +% 0x7676_7676_7676_7676) | words[k]) & 0x8080_8080_8080_8080
+    bits[k] = u64((stops ^ (stops -% 1)).count_ones())
+    cell = words[k] <<% Int((0 -% bits[k]) & 63)  // That byte is now the top one.
+    faults.endings[k] |= cell ^ (u64(ending ^ '0') << 56)
+    faults.stops[k] |= stops
+    words[k] = cell <<% 8
+  }
+
+  join_digits(edit words)
 }
 
 // Turns words of eight digits into their numbers, by joining neighbors: into 2 digits, 4 and 8.

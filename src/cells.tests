@@ -41,7 +41,21 @@ test "vectors read numbers of up to seven digits" (numbers: [(u32, u8); 16], end
   expect short_numbers(counts.map(count => "{count}"), ",\r\n"[ending % 3]) == counts
 }
 
-test "and leave anything else" {
+test "vectors read two columns at once" (numbers: [(u32, u8); 16]) {
+  counts = numbers.map(((number, shift)) => (number % 10_000_000) >> (shift % 24))
+  var text = "", starts = List<Int>()
+  for row in 0..lanes {
+    starts.push(text.size)
+    text.add("{counts[row]},{counts[lanes + row]},")
+  }
+
+  var next = [0; lanes], left = [u32(0); lanes], right = [u32(0); lanes]
+  expect read_short_pairs(concat([text, "1".repeat(12)]), starts, edit next, edit left, edit right)
+  expect left[..] == counts[..lanes] and right[..] == counts[lanes..]
+  expect next[..] == starts[1..].list() + [text.size]
+}
+
+test "vectors leave anything else" {
   var cells = List<Text>.filled(16, "007")
   expect short_numbers(cells, ',') == List.filled(16, u32(7))
 

@@ -36,29 +36,24 @@ pub simd fn read(
 
 // Returns the total of the cells after the comma at `start`, and where the next line starts.
 inline fn add_up_cells(text: [u8], start: Size, inputs: Size) -> (Int, Size)? {
-  var sums = Sums {}, at = start, commas_seen = 0, faults: u64 = 0, last_was_comma: u64 = 0
-  while at + step_bytes <= text.size {
+  var sums = Sums {}, at = start, cells = 0
+  while at <= text.size - step_bytes {
     block = text[at..at + step_bytes]
     text.prefetch(at + 1024)
-    commas = masks.bitmask_x64(k => block[k] == ',')
-    stops = masks.bitmask_x64(k => block[k] -% '0' > 9)
-    others = stops ^ commas
-    empty_cells = ((commas <<% 1) | last_was_comma) & stops
 
+    // The comma of an empty cell counts among the others, so the row is refused there.
+    commas = masks.bitmask_x64(k => (block[k + 1] >= '0') & (block[k] == ','))
+    others = masks.bitmask_x64(k => block[k] -% '0' > 9) ^ commas
     if others == 0 {
       sums.add(block, 64)
-      commas_seen += commas.count_ones()
-      (at, faults, last_was_comma) = (at + 64, faults | empty_cells, commas >> 63)
+      (at, cells) = (at + 64, cells + commas.count_ones())
       continue
     }
 
     size = masks.first_set_bit(others)
-    in_row = others ^ (others -% 1)
     sums.add(block, u8(size))
-    commas_seen += (commas & in_row).count_ones()
-    faults |= (empty_cells & in_row) | masks.bitmask_x64(k => sums.too_high[k] != 0)
-
-    if faults != 0 or commas_seen != inputs { return none }
+    cells += (commas & (others ^ (others -% 1))).count_ones()
+    if cells != inputs or masks.bitmask_x64(k => sums.too_high[k] != 0) != 0 { return none }
 
     // These are branches so that the next row needn't wait for the byte.
     if block[size] == '\n' { return (sums.total(), at + size + 1) }

@@ -61,7 +61,7 @@ pub inline fn Rows.read_counts(edit self, add: fn(Size, [u32])) -> Size {
 
   // These two are lists so that swapping them copies nothing.
   var starts = List.filled(block_slots, 0), next = List.filled(block_slots, 0)
-  var ends = [0; block_slots], counts = [u32(0); block_slots]
+  var ends = [0; block_slots], left = [u32(0); block_slots], right = [u32(0); block_slots]
   count = @find_rows(edit starts, edit ends)
 
   // Spare lanes read the last row again.
@@ -70,17 +70,26 @@ pub inline fn Rows.read_counts(edit self, add: fn(Size, [u32])) -> Size {
   ends[count..filled].fill(ends[count - 1])
 
   inputs = @layout.names.size
-  for input in 0..inputs {
-    is_read = cells.read_column(
-      @text,
-      starts[..filled],
-      ends[..filled],
-      input == inputs - 1,
-      edit next[..filled],
-      edit counts[..filled],
-    )
+  var input: Size = 0
+  while input < inputs {
+    (from, to) = (starts[..filled], ends[..filled])
+    edit after = next[..filled]
+    is_pair = input + 2 < inputs
+      and cells.read_two_columns(
+        @text,
+        from,
+        to,
+        edit after,
+        edit left[..filled],
+        edit right[..filled],
+      )
+    is_read = is_pair
+      or cells.read_column(@text, from, to, input == inputs - 1, edit after, edit left[..filled])
     if not is_read { fail Refused {} }
-    add(input, counts[..count])
+
+    add(input, left[..count])
+    if is_pair { add(input + 1, right[..count]) }
+    input += 1 + Int(is_pair)
     swap(edit starts, edit next)
   }
 

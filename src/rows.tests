@@ -108,11 +108,11 @@ test "the parsers agree on the last slot that ends in time" {
 test "the parsers agree when any byte is changed, added or lost" {
   set_time_limit(120s)
   ending = each("\n", "\r\n")
-  setting = Setting { ..two_inputs, start_ns: each(100, 1_799_312_400_000_000_000) }
-  cells = each(
-    ["0,12345678", "123456789,4294967295", "77,1", "1234,999999", "3,45"],
-    ["0,123456", "999999,12345", "1234567,1"],
+  (inputs, cells) = each(
+    (2, List<Text>() + ["0,12345678", "123456789,4294967295", "77,1", "1234,999999", "3,45"]),
+    (3, List<Text>() + ["0,123456,7", "999999,12345,0", "1234567,1234567,1"]),
   )
+  setting = Setting { inputs, start_ns: each(100, 1_799_312_400_000_000_000), slot_ns: 10 }
   rows = List.filled_by(cells.size, row => "{setting.time(row)},{cells[row]}{ending}")
   regular = copy rows.join("").bytes
   for at in 0..regular.size {
