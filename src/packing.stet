@@ -2,19 +2,21 @@
 //
 // A byte gives the counts' width in bits, and two flags. If `is_sparse`, a bit for each slot comes
 // next, and only the counts that aren't 0 are kept. If `has_base`, four bytes give an amount that
-// has been taken off each. Then come the counts, with their lowest bits first.
+// has been taken off each. The counts are stored in planes, which vectors can fill: every
+// count's lowest byte, then every count's next byte, and so on, and then the odd bits in the same
+// way.
 import masks
 
 pub const most_counts = 64
 
-// Unpacking reads whole words, so it needs this many bytes after the last counts.
-pub const slack_bytes = 8
+// Unpacking reads whole vectors, so it needs this many bytes after the last counts.
+pub const slack_bytes = most_counts
 
 const is_sparse: u8 = 0x40
 const has_base: u8 = 0x80
 const most_bytes = 1 + 8 + 4 + 4 * most_counts + slack_bytes
 
-// `buffer` runs on past `size`, so that whole words can be stored in it.
+// `buffer` runs on past `size`, so that whole vectors can be stored in it.
 pub type Packer { buffer: List<u8> = [], pub readonly size: Size = 0 }
 
 pub fn Packer.new() -> Packer { Packer {} }
@@ -56,19 +58,30 @@ simd fn pack(counts: [u32], size: Size, edit out: [u8]) -> Size {
     below_least = min(below_least, counts[k] -% 1)
   }
 
-  var kept = masks.bitmask_x64(k => counts[k] != 0), base = below_least +% 1
+  var nonzero: u64 = 0
+  for part in 0..4 {
+    nonzero |= u64(masks.bitmask_x16(k => counts[16 * part + k] != 0)) << (16 * part)
+  }
+
+  var values = [u32(0); most_counts], kept = size, base = below_least +% 1
   var flags: u8 = 0, at: Size = 1
-  zeros = size - kept.count_ones()
+  zeros = size - nonzero.count_ones()
   if zeros * most.bit_width() > size {
     flags |= is_sparse
-    out.store_le64(at, kept)
+    out.store_le64(at, nonzero)
     at += size.ceil_div(8)
-  } else if zeros > 0 {
-    (kept, base) = (first_bits(size), 0)
+    kept = nonzero.count_ones()
+    for k in 0..kept {
+      values[k] = counts[masks.first_set_bit(nonzero)]
+      nonzero = masks.clear_first_set_bit(nonzero)
+    }
+  } else {
+    for k in 0..most_counts { values[k] = counts[k] }
+    if zeros > 0 { base = 0 }
   }
 
   var width = (most - base).bit_width()
-  if (most.bit_width() - width) * kept.count_ones() > 32 {
+  if (most.bit_width() - width) * kept > 32 {
     flags |= has_base
     out.store_le32(at, base)
     at += 4
@@ -77,28 +90,38 @@ simd fn pack(counts: [u32], size: Size, edit out: [u8]) -> Size {
   }
 
   out[0] = flags | u8(width)
-  var word: u64 = 0, bits = 0
-  while kept != 0 {
-    word |= u64(counts[masks.first_set_bit(kept)] - base) <<% bits
-    out.store_le64(at, word)
-    whole_bytes = (bits + width) >> 3
-    (at, word, bits) = (at + whole_bytes, word >> (8 * whole_bytes), (bits + width) & 7)
-    kept = masks.clear_first_set_bit(kept)
+  var plane = [u8(0); most_counts]
+  for k in 0..most_counts { values[k] -%= base }
+  for _ in 0..width / 8 {
+    for k in 0..most_counts { plane[k] = u8.wrap(values[k]) }
+    for k in 0..most_counts { values[k] >>= 8 }
+    edit bytes = out[at..at + most_counts]
+    for k in 0..most_counts { bytes[k] = plane[k] }
+    at += kept
   }
 
-  at + Int(bits > 0)
+  for k in 0..most_counts { plane[k] = u8.wrap(values[k]) }
+  var word: u64 = 0, bits = 0
+  for _ in 0..width % 8 {
+    word |= (masks.bitmask_x64(k => plane[k] & 1 != 0) & first_bits(kept)) <<% (bits & 7)
+    for k in 0..most_counts { plane[k] >>= 1 }
+    out.store_le64(at + (bits >> 3), word)
+    word = if kept > 56 { 0 } else { word >> (((bits & 7) + kept) & 56) }
+    bits += plane_bits(kept)
+  }
+
+  at + bits.ceil_div(8)
 }
 
 // Fills `counts` from the bytes at `start`, and returns where those end.
 pub simd fn unpack(bytes: [u8], start: Size, edit counts: [u32]) -> Size {
   require 1 <= counts.size <= most_counts
 
-  var kept = first_bits(counts.size), base: u32 = 0, at = start + 1
+  var nonzero = first_bits(counts.size), base: u32 = 0, at = start + 1
   flags = bytes[start]
   if flags & is_sparse != 0 {
-    kept &= bytes.load_le64(at)
+    nonzero &= bytes.load_le64(at)
     at += counts.size.ceil_div(8)
-    counts.fill(0)
   }
 
   if flags & has_base != 0 {
@@ -106,17 +129,43 @@ pub simd fn unpack(bytes: [u8], start: Size, edit counts: [u32]) -> Size {
     at += 4
   }
 
-  width = Int(flags & 0x3f)
-  mask = (u64(1) << width) - 1
-  var bit = 8 * at
-  while kept != 0 {
-    word = bytes.load_le64(bit >> 3) >> (bit & 7)
-    counts[masks.first_set_bit(kept)] = base + u32(word & mask)
-    bit += width
-    kept = masks.clear_first_set_bit(kept)
+  (kept, width) = (nonzero.count_ones(), Int(flags & 0x3f))
+  bits_at = at + kept * (width / 8)
+  var plane = [u8(0); most_counts], values = [u32(0); most_counts]
+  for bit in reverse 0..width % 8 {
+    offset = bit * plane_bits(kept)
+    word = bytes.load_le64(bits_at + (offset >> 3)) >> (offset & 7)
+    for k in 0..most_counts { plane[k] +%= plane[k] }
+    for k in 0..most_counts {
+      plane[k] = if word & (u64(1) << k) != 0 { plane[k] +% 1 } else { plane[k] }
+    }
   }
 
-  (bit + 7) >> 3
+  for k in 0..most_counts { values[k] = plane[k] }
+  for byte in reverse 0..width / 8 {
+    from = at + byte * kept
+    lower = bytes[from..from + most_counts]
+    for k in 0..most_counts { values[k] = (values[k] <<% 8) | lower[k] }
+  }
+
+  // Only the lanes that weren't kept can wrap.
+  for k in 0..most_counts { values[k] +%= base }
+  if kept == counts.size {
+    counts.copy_from(values[..kept])
+  } else {
+    counts.fill(0)
+    for value in values[..kept] {
+      counts[masks.first_set_bit(nonzero)] = value
+      nonzero = masks.clear_first_set_bit(nonzero)
+    }
+  }
+
+  bits_at + (width % 8 * plane_bits(kept)).ceil_div(8)
+}
+
+// A plane of bits has to fit in a word, even if it starts at the last bit of a byte.
+inline fn plane_bits(kept: Int) -> Int {
+  if kept > 56 { 64 } else { kept }
 }
 
 inline fn first_bits(count: Size) -> u64 {
