@@ -5,6 +5,8 @@ import masks
 // The number of rows that fit in a vector.
 pub const lanes = 8
 
+pub const most_rows = 64
+
 // Fills `ends` with where the lines from `from` end, and returns how many it found.
 pub simd fn find_line_ends(text: [u8], from: Size, edit ends: [Int]) -> Size {
   require from < text.size
@@ -91,6 +93,9 @@ pub simd fn add_to_totals(edit totals: [Int], counts: [u32]) {
   for row in 0..totals.size { totals[row] +%= counts[row] }
 }
 
+// Eight bytes of each row's text, with `zeros` taken off so that a digit is its own value.
+type Words = [u64; lanes]
+
 const zeros: u64 = 0x3030_3030_3030_3030
 const tens_and_ones: [i8; 64] = alternate_tens_and_ones()
 
@@ -113,11 +118,12 @@ simd fn read_short_numbers(
   var faults = Faults {}
   for group in 0..starts.size / lanes {
     first = group * lanes
-    var words = [u64(0); lanes], bits = [u64(0); lanes]
+    var words = [u64(0); lanes]
     for k in 0..lanes { words[k] = text.load_le64(starts[first + k]) ^ zeros }
 
-    read_numbers(edit words, ending, edit bits, edit faults)
-    for k in 0..lanes { counts[first + k] = u32.wrap(words[k]) }
+    bits = isolate_digits(edit words, ending, edit faults)
+    numbers = join_digits(words, words)
+    for k in 0..lanes { counts[first + k] = numbers[k] }
     for k in 0..lanes { next[first + k] = starts[first + k] +% Int(bits[k] >> 3) }
   }
 
@@ -133,42 +139,57 @@ simd fn read_short_pairs(
   edit left: [u32],
   edit right: [u32],
 ) -> Bool {
+  require starts.size <= most_rows
   require next.size == starts.size, left.size == starts.size, right.size == starts.size
 
+  var lefts = [[u64(0); lanes]; most_rows / lanes], rights = [[u64(0); lanes]; most_rows / lanes]
   var faults = Faults {}
   for group in 0..starts.size / lanes {
     first = group * lanes
-    var fetched = [[u64(0); lanes]; 2]
-    for k in 0..lanes {
-      start = starts[first + k]
-      both = text[start..start + 16]
-      for j in 0..2 { fetched[k / 4][2 * (k % 4) + j] = both.load_le64(8 * j) }
-    }
+    (low, high) = fetch_two_words(text, starts[first..first + lanes])
+    var words = copy low
+    left_bits = isolate_digits(edit words, ',', edit faults)
+    lefts[group] = words
 
-    var low = [u64(0); lanes], high = [u64(0); lanes]
-    for k in 0..lanes { low[k] = fetched[k / 4][2 * (k % 4)] ^ zeros }
-    for k in 0..lanes { high[k] = fetched[k / 4][2 * (k % 4) + 1] ^ zeros }
-
-    var words = copy low, left_bits = [u64(0); lanes], right_bits = [u64(0); lanes]
-    read_numbers(edit words, ',', edit left_bits, edit faults)
-    for k in 0..lanes { left[first + k] = u32.wrap(words[k]) }
-
+    // The right cell starts 8 to 64 bits into `low`.
     for k in 0..lanes {
       words[k] = ((low[k] >> 1) >> Int((left_bits[k] -% 1) & 63))
         | (high[k] <<% Int((0 -% left_bits[k]) & 63))
     }
 
-    read_numbers(edit words, ',', edit right_bits, edit faults)
-    for k in 0..lanes { right[first + k] = u32.wrap(words[k]) }
+    right_bits = isolate_digits(edit words, ',', edit faults)
+    rights[group] = words
     for k in 0..lanes {
       next[first + k] = starts[first + k] +% Int((left_bits[k] +% right_bits[k]) >> 3)
     }
   }
 
+  // In one loop, the chain of steps would be too long for the processor to overlap the groups.
+  for group in 0..starts.size / lanes {
+    numbers = join_digits(lefts[group], rights[group])
+    for k in 0..lanes { left[group * lanes + k] = numbers[k] }
+    for k in 0..lanes { right[group * lanes + k] = numbers[lanes + k] }
+  }
+
   faults.are_none()
 }
 
-type Faults { endings: [u64; lanes] = [0; lanes], stops: [u64; lanes] = [0; lanes] }
+// The first and second words of text at each start. Each row's 16 bytes take one load.
+inline fn fetch_two_words(text: [u8], starts: [Int]) -> (Words, Words) {
+  require starts.size == lanes
+
+  var fetched = [[u64(0); lanes]; 2], low = [u64(0); lanes], high = [u64(0); lanes]
+  for k in 0..lanes {
+    both = text[starts[k]..starts[k] + 16]
+    for j in 0..2 { fetched[k / 4][2 * (k % 4) + j] = both.load_le64(8 * j) }
+  }
+
+  for k in 0..lanes { low[k] = fetched[k / 4][2 * (k % 4)] ^ zeros }
+  for k in 0..lanes { high[k] = fetched[k / 4][2 * (k % 4) + 1] ^ zeros }
+  (low, high)
+}
+
+type Faults { endings: Words = [0; lanes], stops: Words = [0; lanes] }
 
 // A stop in a cell's first byte means that it's empty.
 inline fn Faults.are_none(self) -> Bool {
@@ -177,14 +198,10 @@ inline fn Faults.are_none(self) -> Bool {
   found == 0
 }
 
-// Replaces each word, which is text with `zeros` taken off, by the number that it starts with.
-// `bits` gets how much of the word that took, with its ending.
-inline fn read_numbers(
-  edit words: [u64; lanes],
-  ending: u8,
-  edit bits: [u64; lanes],
-  edit faults: Faults,
-) {
+// Leaves just the digits that each word starts with, at its top, so that they have leading zeros.
+// Returns how many bits they took, with their ending.
+inline fn isolate_digits(edit words: Words, ending: u8, edit faults: Faults) -> Words {
+  var bits = [u64(0); lanes]
   for k in 0..lanes {
     // The lowest bit of `stops` is the top bit of the first byte that isn't a digit.
     stops = ((words[k] +% 0x7676_7676_7676_7676) | words[k]) & 0x8080_8080_8080_8080
@@ -195,23 +212,37 @@ inline fn read_numbers(
     words[k] = cell <<% 8
   }
 
-  join_digits(edit words)
+  bits
 }
 
 // Turns words of eight digits into their numbers, by joining neighbors: into 2 digits, 4 and 8.
-// The first step saturates only so that it compiles to the one instruction that does so.
-inline fn join_digits(edit words: [u64; lanes]) {
+// No sum is large enough to be clamped. That's only written because the instructions do it.
+inline fn join_digits(left: Words, right: Words) -> [u32; 2 * lanes] {
+  (a, b) = (join_into_fours(left), join_into_fours(right))
+  var fours = [i16(0); 32], eights = [u32(0); 16]
+  for k in 0..32 {
+    fours[k] = clamp_to_i16(if k < 16 { a[k % 16] } else { b[k % 16] })
+  }
+
+  for k in 0..16 {
+    eights[k] = u32.wrap(i32(fours[2 * k]) * 10_000 + i32(fours[2 * k + 1]))
+  }
+
+  eights
+}
+
+inline fn join_into_fours(words: Words) -> [i32; 16] {
   var ones = [u8(0); 64], twos = [i16(0); 32], fours = [i32(0); 16]
   for k in 0..64 { ones[k] = u8.wrap(words[k / 8] >> (8 * (k % 8))) }
 
   for k in 0..32 {
     tens = i32(ones[2 * k]) * i32(tens_and_ones[2 * k])
     units = i32(ones[2 * k + 1]) * i32(tens_and_ones[2 * k + 1])
-    twos[k] = i16((tens + units).clamp(-32_768, 32_767))
+    twos[k] = clamp_to_i16(tens + units)
   }
 
   for k in 0..16 { fours[k] = i32(twos[2 * k]) * 100 + i32(twos[2 * k + 1]) }
-  for k in 0..lanes {
-    words[k] = u64(u32.wrap(fours[2 * k])) * 10_000 + u64(u32.wrap(fours[2 * k + 1]))
-  }
+  fours
 }
+
+inline fn clamp_to_i16(number: i32) -> i16 { i16(number.clamp(-32_768, 32_767)) }

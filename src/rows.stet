@@ -6,7 +6,7 @@ import ./row_totals
 import ./timestamps { Expected, prefix_bytes }
 
 // Rows are read in runs, which end at the multiples of this many slots.
-pub const block_slots = 64
+pub const block_slots = cells.most_rows
 
 // The vector code needs this many bytes after the last line, whatever they are. It's slower
 // without.
