@@ -12,9 +12,10 @@ pub data Analysis { slots: Size, bytes: Int, tallies: List<Tally>, episodes: Lis
 
 // The lengths have to be in order, and none can be longer than the capture.
 pub fn analyze(recorded: Recording, lengths: [Length]) -> Analysis {
+  // In order, a long stretch would hold up the other cores.
   var found = cores.fold(
     recorded.stretches,
-    :in_order,
+    :any_order,
     Analysis {
       slots: recorded.outline.slots,
       bytes: recorded.outline.bytes(),
@@ -27,6 +28,7 @@ pub fn analyze(recorded: Recording, lengths: [Length]) -> Analysis {
       so_far.episodes.append(take examined.episodes)
     },
   )
+  found.episodes.sort_by_int(episode => episode.whole.span.start)
   find_quiet_peaks(recorded, lengths, edit found.tallies)
   found
 }

@@ -1,7 +1,7 @@
 // microburst --rate RATE --buffer SIZE [--window TIME]... [FILE]
 import cli
+import cores
 import io
-import parallel
 import system
 import ./analysis { Analysis }
 import ./capture { Layout }
@@ -13,8 +13,8 @@ import ./share_table { Label }
 import ./units { BufferSize, Rate, TimeSpan }
 import ./windows { Length }
 
-// The text of this many episodes is held at a time.
-const batch_episodes = 1024
+// A core makes the text of this many episodes at a time, and they're written together.
+const batch_episodes = 32
 
 // Finds the brief overloads of a port that averages hide, and shows which inputs contributed.
 // Reads CSV with a header such as time_ns,input1,input2, and a row of byte counts for each slot.
@@ -33,8 +33,8 @@ Options is cli.Cli {
   windows as "-w --window TIME"
 }
 
-// The ways that a run can fail. Each one holds the message for the user.
-type Failure = bad_input(Text) | write_failed(Text)
+// The ways that a run can fail. The text is the message for the user.
+type Failure = bad_input(Text) | write_failed(Text) | reader_gone
 
 fn window_lengths(asked: [TimeSpan], recorded: Recording) -> List<Length> {
   (slots, slot_ns) = (recorded.outline.slots, recorded.layout.slot_ns)
@@ -62,17 +62,21 @@ fn window_lengths(asked: [TimeSpan], recorded: Recording) -> List<Length> {
 fn print_report(layout: Layout, egress: Egress, lengths: [Length], found: Analysis) {
   labels = layout.names.map(name => Label(name))
   episodes = found.episodes
-  io.with_stdout(print => {
-    print(report.overview(layout, egress, lengths, found))
-    for first in 0..episodes.size by batch_episodes {
-      count = min(batch_episodes, episodes.size - first)
-      texts = parallel.filled_by(
-        count,
-        k => report.episode(layout, labels, egress, first + k + 1, episodes[first + k]),
-      )
-      for text in texts { print(text) }
-    }
-  })
+  io.write_stdout(report.overview(layout, egress, lengths, found))
+  cores.fold(
+    List.filled_by(episodes.size.ceil_div(batch_episodes), batch => batch * batch_episodes),
+    :in_order,
+    (),
+    first => {
+      var text = List<u8>()
+      for k, episode in episodes[first..].first_items(batch_episodes) {
+        report.write_episode(edit text, layout, labels, egress, first + k + 1, episode)
+      }
+
+      text
+    },
+    (edit _, take text) => io.write_stdout(text),
+  )
 }
 
 fn run(options: Options) {
@@ -83,6 +87,7 @@ fn run(options: Options) {
   lengths = window_lengths(options.windows, recorded)
   found = analysis.analyze(recorded, lengths) catch e { fail Failure.bad_input("{e}") }
   print_report(recorded.layout, recorded.egress, lengths, found) catch e {
+    if e.reason is :closed { fail Failure.reader_gone }
     fail Failure.write_failed("the output is incomplete: {e.text()}")
   }
 }
@@ -98,6 +103,7 @@ fn main() -> u8 {
     return match failure {
       :bad_input(message) => report_error(2, message)
       :write_failed(message) => report_error(3, message)
+      :reader_gone => 141  // As after SIGPIPE, when `head` has had enough.
     }
   }
 

@@ -36,13 +36,14 @@ pub fn overview(layout: Layout, egress: Egress, lengths: [Length], found: Analys
 }
 
 // Episodes are numbered from 1. There's a label for each input.
-pub fn episode(
+pub fn write_episode(
+  edit out: List<u8>,
   layout: Layout,
   labels: [Label],
   egress: Egress,
   number: Size,
   found: Episode,
-) -> List<u8> {
+) {
   worst = found.worst
   excess = Int(worst.bytes - egress.allowance(worst.span.slots()))
   load = percent(egress.load(worst.bytes, worst.span.slots()))
@@ -53,9 +54,8 @@ pub fn episode(
     {verdict(layout, egress, found)}
 
     """
-  var text = heading.into_bytes()
-  share_table.write(edit text, labels, found)
-  text
+  out.extend(heading)
+  share_table.write(edit out, labels, found)
 }
 
 fn verdict(layout: Layout, egress: Egress, found: Episode) -> Text {
