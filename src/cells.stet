@@ -51,10 +51,11 @@ pub fn read_column(
 ) -> Bool {
   require starts.size > 0, starts.size % lanes == 0
 
-  if ends[ends.size - 1] + 8 <= text.size {
+  if ends[ends.size - 1] + 16 <= text.size {
     is_crlf = is_last and text[ends[0] - 1] == '\r'
     ending = if is_crlf { u8('\r') } else if is_last { '\n' } else { ',' }
     is_read = read_short_numbers(text, starts, ending, edit next, edit counts)
+      or read_long_numbers(text, starts, ending, edit next, edit counts)
     if is_read and (not is_crlf or next == ends) { return true }
   }
 
@@ -130,8 +131,58 @@ simd fn read_short_numbers(
   faults.are_none()
 }
 
-// Does the same for two columns that end in commas. Fetching each row's text takes as long as
-// parsing it, and here that's done half as often.
+// Does the same for cells of up to 15 digits, if their numbers fit.
+simd fn read_long_numbers(
+  text: [u8],
+  starts: [Int],
+  ending: u8,
+  edit next: [Int],
+  edit counts: [u32],
+) -> Bool {
+  require next.size == starts.size, counts.size == starts.size
+
+  var faults = Faults {}, all_numbers: u64 = 0
+  for group in 0..starts.size / lanes {
+    first = group * lanes
+    (low, high) = fetch_two_words(text, starts[first..first + lanes])
+
+    // `head` is the first eight digits of a cell that has that many, and `tail` is the rest. A tail
+    // can be empty if there's a head.
+    var head = [u64(0); lanes], tail = [u64(0); lanes], sizes = [0; lanes]
+    for k in 0..lanes {
+      has_head = stops_in(low[k]) == 0
+      head[k] = if has_head { low[k] } else { 0 }
+      tail[k] = if has_head { high[k] } else { low[k] }
+      sizes[k] = if has_head { 8 } else { 0 }
+      faults.stops[k] |= stops_in(low[k])
+    }
+
+    var tail_faults = Faults {}
+    bits = isolate_digits(edit tail, ending, edit tail_faults)
+    for k in 0..lanes {
+      faults.endings[k] |= tail_faults.endings[k]
+      shift = Int((bits[k] -% 8) & 63)
+      tail[k] |= head[k] >> shift
+      head[k] = (head[k] <<% 1) <<% (63 - shift)
+    }
+
+    parts = join_digits(head, tail)
+    for k in 0..lanes {
+      number = u64(parts[k]) * 100_000_000 + parts[lanes + k]
+      all_numbers |= number
+      counts[first + k] = u32.wrap(number)
+    }
+
+    for k in 0..lanes {
+      next[first + k] = starts[first + k] +% sizes[k] +% Int(bits[k] >> 3)
+    }
+  }
+
+  faults.are_none() and all_numbers <= u32.max_value()
+}
+
+// Reads short numbers from two columns that end in commas. Fetching each row's text takes as long
+// as parsing it, and here that's done half as often.
 simd fn read_short_pairs(
   text: [u8],
   starts: [Int],
@@ -198,13 +249,17 @@ inline fn Faults.are_none(self) -> Bool {
   found == 0
 }
 
+// The lowest bit that's set is the top bit of the first byte that isn't a digit.
+inline fn stops_in(word: u64) -> u64 {
+  ((word +% 0x7676_7676_7676_7676) | word) & 0x8080_8080_8080_8080
+}
+
 // Leaves just the digits that each word starts with, at its top, so that they have leading zeros.
 // Returns how many bits they took, with their ending.
 inline fn isolate_digits(edit words: Words, ending: u8, edit faults: Faults) -> Words {
   var bits = [u64(0); lanes]
   for k in 0..lanes {
-    // The lowest bit of `stops` is the top bit of the first byte that isn't a digit.
-    stops = ((words[k] +% 0x7676_7676_7676_7676) | words[k]) & 0x8080_8080_8080_8080
+    stops = stops_in(words[k])
     bits[k] = u64((stops ^ (stops -% 1)).count_ones())
     cell = words[k] <<% Int((0 -% bits[k]) & 63)  // That byte is now the top one.
     faults.endings[k] |= cell ^ (u64(ending ^ '0') << 56)

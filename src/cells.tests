@@ -19,7 +19,8 @@ test "it finds the ends of lines of any length" (lengths: List<u8>, is_finished:
   expect ends[..found] == expected.first_items(room)
 }
 
-fn short_numbers(cells: [Text], ending: u8) -> List<u32>? {
+// Reads the cells by the kernel for long numbers, or else by the one for short ones.
+fn numbers_in(cells: [Text], ending: u8, is_long: Bool) -> List<u32>? {
   var text = List<u8>(), starts = List<Int>()
   for cell in cells {
     starts.push(text.size)
@@ -28,17 +29,28 @@ fn short_numbers(cells: [Text], ending: u8) -> List<u32>? {
   }
 
   var next = List.filled(cells.size, 0), counts = List.filled(cells.size, u32(0))
-  if not read_short_numbers(concat([text, "1234567"]), starts, ending, edit next, edit counts) {
-    return none
+  text_size = text.size
+  text.extend("1".repeat(16))
+  is_read = if is_long {
+    read_long_numbers(text, starts, ending, edit next, edit counts)
+  } else {
+    read_short_numbers(text, starts, ending, edit next, edit counts)
   }
 
-  expect next == starts[1..].list() + [text.size]
+  if not is_read { return none }
+  expect next == starts[1..].list() + [text_size]
   counts
 }
 
 test "vectors read numbers of up to seven digits" (numbers: [(u32, u8); 16], ending: u8) {
   counts = numbers.map(((number, shift)) => (number % 10_000_000) >> (shift % 24))
-  expect short_numbers(counts.map(count => "{count}"), ",\r\n"[ending % 3]) == counts
+  expect numbers_in(counts.map(count => "{count}"), ",\r\n"[ending % 3], false) == counts
+}
+
+test "vectors read any count, in up to 15 digits" (numbers: [(u32, u8); 16], ending: u8) {
+  counts = numbers.map(((number, shift)) => number >> (shift % 32))
+  cells = List.filled_by(16, k => counts[k].zero_pad(numbers[k].1 / 16))
+  expect numbers_in(cells, ",\r\n"[ending % 3], true) == counts
 }
 
 test "vectors read two columns at once" (numbers: [(u32, u8); 16]) {
@@ -56,9 +68,12 @@ test "vectors read two columns at once" (numbers: [(u32, u8); 16]) {
 }
 
 test "vectors leave anything else" {
+  is_long = each(false, true)
   var cells = List<Text>.filled(16, "007")
-  expect short_numbers(cells, ',') == List.filled(16, u32(7))
+  expect numbers_in(cells, ',', is_long) == List.filled(16, u32(7))
 
-  cells[each(0, 7, 8, 15)] = each("", "12345678", "123456789", " 1", "1 ", "1\n", "1:", "/", "é")
-  expect short_numbers(cells, ',') is none
+  too_long = if is_long { "4294967296" } else { "12345678" }
+  cells[each(0, 7, 8, 15)] =
+    each("", too_long, "0000000000000001", "12345678 ", " 1", "1 ", "1\n", "1:", "/", "é")
+  expect numbers_in(cells, ',', is_long) is none
 }

@@ -134,7 +134,10 @@ pub type Recording {
 // The counts in a span of whole blocks.
 pub fn Recording.traffic(self, span: Span) -> Traffic {
   var inputs = List.filled(@layout.names.size, Input { counts: [] })
-  for edit input in inputs { input.counts.reserve_exact(span.slots()) }
+
+  // Lists of just a few sizes leave less memory unused between one stretch and the next.
+  capacity = min(1 << (span.slots() - 1).bit_width(), span.slots().round_up(4096))
+  for edit input in inputs { input.counts.reserve_exact(capacity) }
 
   match @counts {
     :in_memory(packed) => @unpack(packed, span, (i, counts) => inputs[i].counts.extend(counts))

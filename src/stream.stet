@@ -3,6 +3,9 @@ import io
 import ./capture { Layout, Loader }
 import ./rows { Lines, slack_bytes }
 
+// A capture with more inputs than this gets larger pieces.
+const inputs_per_piece = 2000
+
 // `buffer[..size]` has been read, and not yet handed out.
 pub type Stream {
   reader: io.Reader,
@@ -39,7 +42,11 @@ pub fn Stream.read_head(edit self) -> Head {
 
   @buffer.remove_range(0, bytes)
   @size -= bytes
-  Head { layout: loader.layout(), lines, bytes }
+  layout = loader.layout()
+
+  // Counts pack badly in runs of only a few rows.
+  @piece_bytes *= layout.names.size.ceil_div(inputs_per_piece)
+  Head { layout, lines, bytes }
 }
 
 // Returns about a piece's worth of whole lines, or none at the end of the input.
