@@ -66,7 +66,7 @@ fn overflows_alone(input: Input, egress: Egress, span: Span) -> Bool {
 }
 
 simd fn largest(counts: [u32]) -> u32 {
-  tested claim every count in counts { count <= result }
+  claim every count in counts { count <= result }
 
   var most: u32 = 0
   for count in counts { most = max(most, count) }

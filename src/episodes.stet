@@ -169,12 +169,18 @@ pub fn worst_window(arrived: [Int], egress: Egress) -> Span {
 // Whether any window exceeds its allowance.
 pub fn has_overflow(arrived: [Int], egress: Egress) -> Bool {
   require arrived.size >= 2
-  tested claim result == any end in 0..arrived.size {
+  claim result == any end in 0..arrived.size {
     any start in 0..end { overflows(arrived, egress, start, end) }
   }
 
   var lowest = level(arrived, egress, 0)
   for end in 1..arrived.size {
+    invariant every start in 0..end { lowest <= exact_level(arrived, egress, start) }
+    invariant any start in 0..end { lowest == exact_level(arrived, egress, start) }
+    invariant every done in 0..end {
+      every start in 0..done { not overflows(arrived, egress, start, done) }
+    }
+
     here = level(arrived, egress, end)
     if here - lowest > egress.max_backlog() { return true }
     lowest = min(lowest, here)

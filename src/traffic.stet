@@ -15,7 +15,7 @@ pub fn Input.bytes(self, span: Span) -> Int {
 }
 
 simd fn add_up(counts: [u32]) -> Int {
-  tested claim result == counts.sum()
+  claim result == counts.sum()
 
   var total = 0
   for count in counts { total += count }
@@ -65,20 +65,48 @@ pub fn Traffic.new(take inputs: List<Input>, slots: Size) -> Traffic {
 // most of the tests for overflow.
 simd fn add_up_slots(inputs: [Input], edit totals: [Int]) {
   require every input in inputs { input.counts.size == totals.size }
-  tested claim every t in 0..totals.size { totals[t] == (old totals)[t] + sent(inputs, t, t + 1) }
+  claim every t in 0..totals.size { totals[t] == (old totals)[t] + sent(inputs, t, t + 1) }
 
   var done: Size = 0
-  while done + 4 <= inputs.size {
-    (a, b) = (inputs[done].counts[..], inputs[done + 1].counts[..])
-    (c, d) = (inputs[done + 2].counts[..], inputs[done + 3].counts[..])
-    for t in 0..totals.size { totals[t] += Int(a[t]) + b[t] + c[t] + d[t] }
-    done += 4
-  }
+  while done < inputs.size {
+    invariant done <= inputs.size
+    invariant every t in 0..totals.size {
+      totals[t] == (old totals)[t] + sent(inputs[..done], t, t + 1)
+    }
 
-  for input in inputs[done..] {
-    counts = input.counts[..]
-    for t in 0..totals.size { totals[t] += counts[t] }
+    if done + 4 <= inputs.size {
+      add_four(inputs[done..done + 4], edit totals)
+      proof inputs_join(inputs, done, done + 4, totals.size)
+      done += 4
+    } else {
+      add_one(inputs[done].counts, edit totals)
+      proof inputs_join(inputs, done, done + 1, totals.size)
+      done += 1
+    }
   }
+}
+
+proof fn inputs_join(inputs: [Input], middle: Int, end: Int, slots: Int) {
+  require 0 <= middle <= end <= inputs.size
+  claim every t in 0..slots {
+    sent(inputs[..end], t, t + 1)
+      == sent(inputs[..middle], t, t + 1) + sent(inputs[middle..end], t, t + 1)
+  }
+}
+
+inline fn add_four(four: [Input], edit totals: [Int]) {
+  proved require four.size == 4, every input in four { input.counts.size == totals.size }
+  claim every t in 0..totals.size { totals[t] == (old totals)[t] + sent(four, t, t + 1) }
+
+  (a, b, c, d) = (four[0].counts[..], four[1].counts[..], four[2].counts[..], four[3].counts[..])
+  for t in 0..totals.size { totals[t] += Int(a[t]) + b[t] + c[t] + d[t] }
+}
+
+inline fn add_one(counts: [u32], edit totals: [Int]) {
+  proved require counts.size == totals.size
+  claim every t in 0..totals.size { totals[t] == (old totals)[t] + counts[t] }
+
+  for t in 0..totals.size { totals[t] += counts[t] }
 }
 
 pub fn Traffic.slots(self) -> Size { @arrived.size - 1 }
