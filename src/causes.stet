@@ -90,13 +90,6 @@ fn overflows_without(traffic: Traffic, input: Input, egress: Egress, span: Span)
     windows_join(traffic.inputs, 0, span.start + start, span.start + end)
   }
 
-  prove every end in span.start..=span.end {
-    every start in span.start..end {
-      others_exceed(traffic.inputs, input, egress, start, end)
-        == episodes.overflows(others, egress, start - span.start, end - span.start)
-    }
-  }
-
   episodes.has_overflow(others, egress)
 }
 

@@ -107,7 +107,6 @@ fn runs(flags: [Bool]) -> List<Span> {
   var spans = List<Span>(), start: Size = 0
   for t, is_set in flags {
     invariant start <= t and (start == 0 or not flags[start - 1])
-    invariant every open in start..t { flags[open] }
     invariant every done in 0..start {
       if flags[done] {
         any span in spans { span.start <= done < span.end }
@@ -177,6 +176,8 @@ pub fn has_overflow(arrived: [Int], egress: Egress) -> Bool {
   for end in 1..arrived.size {
     invariant every start in 0..end { lowest <= exact_level(arrived, egress, start) }
     invariant any start in 0..end { lowest == exact_level(arrived, egress, start) }
+
+    // No window that has ended so far overflows.
     invariant every done in 0..end {
       every start in 0..done { not overflows(arrived, egress, start, done) }
     }

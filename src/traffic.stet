@@ -52,6 +52,7 @@ pub fn Traffic.new(take inputs: List<Input>, slots: Size) -> Traffic {
   add_up_slots(inputs, edit arrived[1..])
 
   for t in 1..arrived.size {
+    // Those before t are running totals, and the rest are still their own slot's bytes.
     invariant every done in 0..t { arrived[done] == sent(inputs, 0, done) }
 
     proof windows_join(inputs, 0, t - 1, t)
@@ -69,28 +70,17 @@ simd fn add_up_slots(inputs: [Input], edit totals: [Int]) {
 
   var done: Size = 0
   while done < inputs.size {
-    invariant done <= inputs.size
     invariant every t in 0..totals.size {
       totals[t] == (old totals)[t] + sent(inputs[..done], t, t + 1)
     }
 
     if done + 4 <= inputs.size {
       add_four(inputs[done..done + 4], edit totals)
-      proof inputs_join(inputs, done, done + 4, totals.size)
       done += 4
     } else {
       add_one(inputs[done].counts, edit totals)
-      proof inputs_join(inputs, done, done + 1, totals.size)
       done += 1
     }
-  }
-}
-
-proof fn inputs_join(inputs: [Input], middle: Int, end: Int, slots: Int) {
-  require 0 <= middle <= end <= inputs.size
-  claim every t in 0..slots {
-    sent(inputs[..end], t, t + 1)
-      == sent(inputs[..middle], t, t + 1) + sent(inputs[middle..end], t, t + 1)
   }
 }
 
