@@ -14,6 +14,7 @@ pub simd fn find_line_ends(text: [u8], from: Size, edit ends: [Int]) -> Size {
   var at = from, count: Size = 0
   while at + 64 <= text.size and count < ends.size {
     block = text[at..at + 64]
+    text.prefetch(at + 1024)
     var found = masks.bitmask_x64(k => block[k] == '\n')
 
     // Whether a block has a line's end can't be predicted, so the first is stored either way.
@@ -91,7 +92,20 @@ fn parse_count(cell: [u8]) -> u32? { u32.of(try cell.parse_digits(10)) }
 pub simd fn add_to_totals(edit totals: [Int], counts: [u32]) {
   require totals.size == counts.size
 
-  for row in 0..totals.size { totals[row] +%= counts[row] }
+  if totals.size != most_rows {
+    for row in 0..totals.size { totals[row] +%= counts[row] }
+    return
+  }
+
+  // Most runs are full, and their loop can be unrolled into the widest vectors.
+  for group in 0..most_rows / lanes {
+    var sums = [0; lanes]
+    for k in 0..lanes {
+      sums[k] = totals[group * lanes + k] +% counts[group * lanes + k]
+    }
+
+    for k in 0..lanes { totals[group * lanes + k] = sums[k] }
+  }
 }
 
 // Eight bytes of each row's text, with `zeros` taken off so that a digit is its own value.

@@ -21,6 +21,9 @@ pub type Packer { buffer: List<u8> = [], pub readonly size: Size = 0 }
 
 pub fn Packer.new() -> Packer { Packer {} }
 
+// Making room at the start saves moving the bytes later.
+pub fn Packer.reserve(edit self, bytes: Size) { @buffer.reserve(bytes) }
+
 pub fn Packer.bytes(self) -> [u8] { @buffer[..@size] }
 
 pub fn Packer.add_byte(edit self, byte: u8) {
@@ -44,7 +47,7 @@ pub fn Packer.add(edit self, counts: [u32]) {
 }
 
 fn Packer.make_room(edit self) {
-  if @buffer.size < @size + most_bytes { @buffer.grow_by(16 * 1024, 0) }
+  if @buffer.size < @size + most_bytes { @buffer.grow_by(4096, 0) }
 }
 
 // Packs the first `size` counts, and returns the bytes that they took. The rest have to be 0.
@@ -71,9 +74,13 @@ simd fn pack(counts: [u32], size: Size, edit out: [u8]) -> Size {
     out.store_le64(at, nonzero)
     at += size.ceil_div(8)
     kept = nonzero.count_ones()
-    for k in 0..kept {
-      values[k] = counts[masks.first_set_bit(nonzero)]
-      nonzero = masks.clear_first_set_bit(nonzero)
+
+    // Going eight at a time makes the loop's end easier to predict. Lanes past `kept` aren't used.
+    for group in 0..(kept + 7) / 8 {
+      for k in 0..8 {
+        values[8 * group + k] = counts[masks.first_set_bit(nonzero) % most_counts]
+        nonzero = masks.clear_first_set_bit(nonzero)
+      }
     }
   } else {
     for k in 0..most_counts { values[k] = counts[k] }

@@ -43,6 +43,7 @@ pub fn Piece.in_file(lines: Lines, offset: Size, layout: Layout, drain: Drain) -
 pub fn Piece.with_counts(lines: Lines, layout: Layout, drain: Drain) -> Piece? {
   var reader = Rows(lines, layout) catch _ { return none }
   var piece = Piece { first_slot: reader.slot }
+  piece.packed.reserve(lines.text().size / 2)
   while not reader.is_done() {
     offset = piece.packed.size
     var totals = [0; block_slots]
