@@ -20,8 +20,17 @@ def capture(inputs, slots, usual, special):
 
 
 def run(lines, buffer):
+    """A pipe and a file are read in different ways, so this tries both, and they have to agree."""
     command = [os.environ["PROGRAM"], "--rate", "100G", "--buffer", buffer]
-    return subprocess.run(command, input="\n".join(lines) + "\n", capture_output=True, text=True)
+    text = "\n".join(lines) + "\n"
+    with open("capture.csv", "w") as file:
+        file.write(text)
+
+    piped = subprocess.run(command, input=text, capture_output=True, text=True)
+    named = subprocess.run(command + ["capture.csv"], capture_output=True, text=True)
+    assert (named.returncode, named.stderr) == (piped.returncode, piped.stderr), named.stderr
+    assert named.stdout == piped.stdout
+    return piped
 
 
 def episodes(result):
@@ -88,6 +97,28 @@ def an_episode_in_every_third_slot():
     ]
 
 
+def peaks_on_a_quiet_port():
+    special = {700_001: [60_000, 1], 300_511: [40_000, 0], 300_512: [0, 40_000]}
+    result = run(capture(2, 1_000_000, [1000, 1000], special), "0")
+    assert episodes(result) == []
+    peaks = {row[0]: row[2] for row in map(str.split, result.stdout.splitlines()[5:-2])}
+    assert [peaks[length] for length in ["10us", "20us", "1ms", "2s", "5s", "10s"]] == [
+        "60,001",
+        "80,000",
+        "276,000",
+        "400,076,000",
+        "1,000,134,001",
+        "2,000,134,001",
+    ], peaks
+
+
+def a_last_burst_that_draws_in_the_whole_capture():
+    special = {199_999: [4_000_000_000] * 8}
+    [episode] = episodes(run(capture(8, 200_000, [7] * 8, special), "2MB"))
+    assert episode[0] == f"1: 2s from time_ns {START_NS}"
+    assert episode[4].split()[1] == f"{4_000_000_000 + 7 * 199_999:,}"
+
+
 def rows_longer_than_a_piece():
     [episode] = episodes(run(capture(150_000, 5, [0] * 150_000, {2: [1] * 150_000}), "0"))
     assert len(episode) == 4 + 150_000 + 1
@@ -96,4 +127,6 @@ def rows_longer_than_a_piece():
 bursts_on_a_half_empty_port()
 one_episode_as_long_as_the_capture()
 an_episode_in_every_third_slot()
+peaks_on_a_quiet_port()
+a_last_burst_that_draws_in_the_whole_capture()
 rows_longer_than_a_piece()

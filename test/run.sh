@@ -25,6 +25,14 @@ diff "$examples/three-bursts.txt" out
 cat "$examples/three-bursts.csv" | expect_exit 0 "$PROGRAM" --rate 10G --buffer 1000
 diff "$examples/three-bursts.txt" out
 
+expect_exit 0 "$PROGRAM" --rate 10G --buffer 1000 < "$examples/three-bursts.csv"
+diff "$examples/three-bursts.txt" out
+
+mkfifo pipe
+cat "$examples/three-bursts.csv" > pipe &
+expect_exit 0 "$PROGRAM" --rate 10G --buffer 1000 pipe
+diff "$examples/three-bursts.txt" out
+
 expect_exit 2 "$PROGRAM" --rate 10G --buffer 1000 missing
 expect_text err 'no such file or folder'
 
