@@ -47,7 +47,11 @@ pub fn Rows.new(lines: Lines, layout: Layout) -> Rows {
 
   (cell, _) = rows.text[rows.at..rows.end].cut(',')
   time = cell.trim().parse_digits(10) else fail Refused {}
-  rows.slot = Size.of((time - layout.start_ns) / layout.slot_ns) else fail Refused {}
+
+  // A damaged time can put the row so far on that counting from it would overflow.
+  slot = (time - layout.start_ns) / layout.slot_ns
+  if not (0 <= slot <= Size.largest() / 2) { fail Refused {} }
+  rows.slot = slot
   if time != layout.exact_time_ns(rows.slot) { fail Refused {} }
   rows.expected.set(cell)
   rows

@@ -97,6 +97,14 @@ test "the parsers agree on rows that are regular but don't follow on" {
   )
 }
 
+test "the parsers agree on a time that's further on than any capture could reach" {
+  time = each(Size.largest() + each(-1, 0, 1), Int.max_value() - 1)
+  expect_parsers_agree(Setting { inputs: 1, start_ns: 0, slot_ns: 1 }, "{time},1\n{time + 1},1\n")
+  layout = Layout { names: ["a"], start_ns: 0, slot_ns: 1 }
+  text = "{time},1\n"
+  expect Rows(Lines { bytes: text.bytes, start: 0, end: text.size }, layout) fails Refused {}
+}
+
 test "the parsers agree on the last slot that ends in time" {
   setting = Setting { inputs: 1, start_ns: Int.max_value() - 50 + each(0, 1), slot_ns: 10 }
   expect_parsers_agree(
