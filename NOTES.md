@@ -34,3 +34,5 @@
   accepted. Only the header's cells can be quoted. Names have to differ, and can't be empty or have
   control characters.
 - Times and the capture's total bytes have to be below 2^63, or it's refused.
+- A file is read up to the size that it had at the start, so it may grow during a run. Parts of it
+  are read twice, and it's refused if it has shrunk or their times or total bytes have changed.

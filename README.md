@@ -61,25 +61,50 @@ with 3 if the output couldn't be written.
   **Several causes:** at least one does, but removing any one input wouldn't be enough.
   **Coincidence:** none does, and the report names the fewest that overload the worst window together.
 
-A minute of 10us slots from 32 inputs (905 MB) takes about a second on four cores, and 0.95 GB of
-memory. The capture is held in memory, at 4 bytes a count and about 25 a slot.
+## Speed
+
+Five minutes of 10us slots from 48 inputs, with 8,444 episodes, is 5.4 GB of CSV. On four cores with
+AVX-512, and the file in the page cache:
+
+| Read from | Time | Memory | |
+|-|-|-|-|
+| A file, named or after `<` | 0.6 to 0.7 s | 31 MB | Only an outline is kept, and the rows near a burst are read again |
+| A pipe | 2.7 to 3.4 s | 1.25 GB | The pipe alone takes 2.4 to 3.2 s. Every count is kept, in about 7 bits |
+
+With AVX2 alone it takes 1.7 times as long. To time it yourself:
+
+    stet build bench/load.stet -o tmp/load && tmp/load 30000000 > tmp/load.csv
+    time tmp/microburst -r 100G -b 2MB tmp/load.csv > tmp/report.txt
+
+The first reading checks every row, and outlines each block of 64 slots. That rules out all but a
+few *stretches* of the capture, which are then examined slot by slot. Two kinds of capture cost more:
+- A stretch is held at 4 bytes a count while one core examines it. If the port is overloaded all the
+  time, the capture above is one stretch, and takes 12 s and 6.2 GB, or 7.4 GB from a pipe.
+- With no bursts, a peak could be anywhere, so the slots' totals are read again and held. That takes
+  1.2 s and 265 MB.
 
 ## What's proved, and what's tested
 
-Proved for any counts, rate and buffer, of the findings that the report is printed from
-(src/findings.stet):
-- Every window that exceeds its allowance, of any length, lies inside an episode.
-- Every slot of an episode is in such a window, and no two episodes overlap.
+Proved for any counts, rate and buffer, of the findings in each stretch (src/findings.stet):
+- Every window in the stretch that exceeds its allowance, of any length, lies inside an episode.
+- Every slot of an episode is in such a window, and no two of the stretch's episodes overlap.
 - Each share is what that input sent, and the shares add up to the episode's bytes exactly.
 - An input is the sole cause only if it would exceed the allowance alone, and the others wouldn't
   without it. A coincidence has no input that would exceed it alone.
 
 Only tested:
-- Reading the options and the capture. The vector parser is compared with a plain one.
-- The table of peaks, whose vector code is compared with a plain sliding total.
+- That no window outside a stretch, or across its edge, exceeds its allowance, and that a stretch
+  is given the right counts and its episodes the right times. So for a whole capture, the points
+  above rest on tests too. Those compare the results with examining all of it at once.
+- Reading the options and the capture. The vector parsers are compared with a plain one, and packed
+  counts with the originals.
+- The table of peaks. Its vector code is compared with a plain sliding total, and the search that
+  skips most windows with trying them all.
 - The choice of the worst window, and of the inputs that a coincidence names. A simulated queue
   drops only inside episodes, and at least the worst window's excess in each.
-- Printing. The printed episodes, shares and sole causes are compared with trying every window.
+- Printing. The printed episodes, shares and sole causes are compared with trying every window, and
+  the tables of shares with those that the library formats.
 
 The proofs cover runs that finish. Overflow and indexes are checked at run time wherever the
-compiler hasn't ruled them out, so a bug there would stop the program.
+compiler hasn't ruled them out, so a bug there would stop the program. The exception is the vector
+code that's only tested, whose arithmetic is unchecked.

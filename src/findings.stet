@@ -1,12 +1,12 @@
 // Everything that's reported about the episodes. The claims here are the spec's three promises,
-// in terms of the counts that were read.
+// in terms of the counts of one stretch. outline.stet chooses the stretches.
 import parallel
 import ./causes { Cause }
 import ./egress { Egress }
 import ./episodes
 import ./traffic { Input, Span, Traffic, sent, sent_by, windows_join }
 
-// A stretch of time, its bytes, and how many of them came from each input.
+// A span of time, its bytes, and how many of them came from each input.
 pub data Breakdown { span: Span, bytes: Int, shares: List<Int> }
 
 // `worst` is the window that's furthest over its allowance. An episode takes in quiet slots around
