@@ -68,8 +68,8 @@ AVX-512, and the file in the page cache:
 
 | Read from | Time | Memory | |
 |-|-|-|-|
-| A file, named or after `<` | 0.6 to 0.7 s | 31 MB | Only an outline is kept, and the rows near a burst are read again |
-| A pipe | 2.7 to 3.4 s | 1.25 GB | The pipe alone takes 2.4 to 3.2 s. Every count is kept, in about 7 bits |
+| A file, named or after `<` | 0.6 to 0.8 s | 31 MB | Only an outline is kept, and the rows near a burst are read again |
+| A pipe | 2.6 to 3.4 s | 1.25 GB | The pipe alone takes 2.4 to 3.2 s. Every count is kept, in about 7 bits |
 
 With AVX2 alone it takes 1.7 times as long. To time it yourself:
 
