@@ -56,6 +56,27 @@ test "a large sender among others that are too much together" with scenarios {
   })
 }
 
+// 200 slots of 1us, which are idle apart from the last of one block and the first of the next.
+fn across_an_edge(before: Int, after: Int) -> Text {
+  var counts = List.filled(200, 0)
+  (counts[63], counts[64]) = (before, after)
+  "time_ns,a\n" + List.filled_by(200, t => "{1000 * t},{counts[t]}\n").join("")
+}
+
+test "an episode that's one byte over, across the edge of a block" with scenarios {
+  with_tool(() => {
+    expect run_command("-r 10G -b 1000", input: across_an_edge(1251, 2250)).stdout
+      .contains("\nWorst window: 2us from time_ns 63000, at 140.0% load and 1 byte over\n")
+  })
+}
+
+test "a quiet peak across the edge of a block" with scenarios {
+  with_tool(() => {
+    result = run_command("-r 10G -b 1000 -w 2us", input: across_an_edge(100, 100))
+    expect result.stdout.lines()[5].words().list() == ["2us", "8.0%", "200", "3,500", "0"]
+  })
+}
+
 test "a mistake gets a message and no report" with scenarios {
   with_tool(() => {
     expect run_command("-r 1G -b 0 x") == refusal("\"x\": no such file or folder")

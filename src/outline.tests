@@ -41,17 +41,35 @@ test "the outline has each block's running total, and each page's busiest slot" 
   )
 }
 
-test "the stretches have just the episodes that the whole capture has" (slots: u16, run_slots: u8) {
-  counts = any_counts(1 + slots % 1500)
-  egress = egress_of(sim.one_of([80, 81, 87, 100]), sim.one_of([0, 5, 40, 300]))
+fn expect_same_episodes(counts: List<u32>, egress: Egress, run_slots: Size) {
   arrived = traffic_of([counts]).arrived
-
   var found = List<Span>()
-  for stretch in outline_of(counts, egress, 1 + run_slots % 80).1 {
+  for stretch in outline_of(counts, egress, run_slots).1 {
     for span in episodes.find(arrived[stretch.start..stretch.end + 1], egress) {
       found.push(Span { start: stretch.start + span.start, end: stretch.start + span.end })
     }
   }
 
   expect found == episodes.find(arrived, egress)
+}
+
+test "the stretches have just the episodes that the whole capture has" (slots: u16, run_slots: u8) {
+  counts = any_counts(1 + slots % 1500)
+  egress = egress_of(sim.one_of([80, 81, 87, 100]), sim.one_of([0, 5, 40, 300]))
+  expect_same_episodes(counts, egress, 1 + run_slots % 80)
+}
+
+// Generated counts are seldom just a byte over, and then hardly ever at the edge of a block.
+test "a window that's one byte over is kept, however it's split across an edge" {
+  (first, last) = each((63, 64), (62, 65), (31, 32), (63, 128), (0, 199))
+  run_slots = each(32, block_slots)
+  for first_surplus in u32(0)..=7 {
+    for last_surplus in u32(0)..=7 {
+      var counts = List.filled(200, u32(0))
+      counts[first..last + 1].fill(10)
+      counts[first] += first_surplus
+      counts[last] += last_surplus
+      expect_same_episodes(counts, egress_of(80, 5), run_slots)
+    }
+  }
 }

@@ -30,6 +30,17 @@ test "a peak is found wherever it meets the edge of a block, a page or the captu
   }
 }
 
+// The floor comes from whole blocks, so it's the ends of a window that a ceiling could miss.
+test "a peak is found when all of it is in its first and last slots" {
+  length = each(2, 3, 64, 65, 66, 130, 512, 513, 514)
+  for start in [0, 1, 62, 63, 64, 510, 511, 512] {
+    var counts = List.filled(3 * page_slots, u32(0))
+    counts[start] = 100
+    counts[start + length - 1] = each(1, 100)
+    _ = pages_read(counts, [length])
+  }
+}
+
 test "matches trying every window" (size: u16) {
   slots = 1 + size % 3000
   _ = pages_read(
