@@ -16,6 +16,13 @@ pub spec fn Egress.is_exceeded(self, bytes: Int, slots: Int) -> Bool {
   (bytes - @buffer_bytes) * 8 * 1_000_000_000 > @bits_per_second * (@slot_ns * slots)
 }
 
+// How far these bytes are over the allowance of a window of this many slots, in nanobits.
+pub spec fn Egress.excess(self, bytes: Int, slots: Int) -> Int {
+  claim (result > 0) == @is_exceeded(bytes, slots)
+
+  (bytes - @buffer_bytes) * 8_000_000_000 - @bits_per_second * (@slot_ns * slots)
+}
+
 // The most bytes that a window of this many slots can hold without a drop.
 pub fn Egress.allowance(self, slots: Size) -> i128 {
   claim every bytes: Int { (bytes > result) == @is_exceeded(bytes, slots) }

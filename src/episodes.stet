@@ -17,6 +17,12 @@ pub spec fn is_overloaded(arrived: [Int], egress: Egress, slot: Int) -> Bool {
   }
 }
 
+pub spec fn is_overloaded_within(arrived: [Int], egress: Egress, span: Span, slot: Int) -> Bool {
+  any start in span.start..=slot {
+    any end in slot + 1..=span.end { overflows(arrived, egress, start, end) }
+  }
+}
+
 spec fn exact_level(arrived: [Int], egress: Egress, t: Int) -> Int {
   (arrived.get(t) else 0) * 8_000_000_000 - egress.bits_per_second * (egress.slot_ns * t)
 }
@@ -43,7 +49,7 @@ pub fn find(arrived: [Int], egress: Egress) -> List<Span> {
 
   claim every span in result {
     span.end < arrived.size
-      and every t in span.start..span.end { is_overloaded(arrived, egress, t) }
+      and every t in span.start..span.end { is_overloaded_within(arrived, egress, span, t) }
   }
 
   claim every i in 1..result.size { result[i - 1].end < result[i].start }
@@ -124,6 +130,7 @@ fn runs(flags: [Bool]) -> List<Span> {
 
 spec fn is_run(flags: [Bool], span: Span) -> Bool {
   span.end <= flags.size
+    and (span.start == 0 or not flags[span.start - 1])
     and (span.end == flags.size or not flags[span.end])
     and every t in span.start..span.end { flags[t] }
 }
@@ -132,15 +139,29 @@ spec fn rise(arrived: [Int], egress: Egress, start: Int, end: Int) -> Int {
   exact_level(arrived, egress, end) - exact_level(arrived, egress, start)
 }
 
-// The window that's furthest over its allowance, or nearest to it. In a tie it's the first to end,
-// and then the shortest.
+pub spec fn excess(arrived: [Int], egress: Egress, start: Int, end: Int) -> Int {
+  claim result == rise(arrived, egress, start, end) - egress.buffer_bytes * 8_000_000_000
+
+  egress.excess((arrived.get(end) else 0) - (arrived.get(start) else 0), end - start)
+}
+
+// Of windows that are equally far over, the worst is the first to end, and then the shortest.
+pub spec fn loses_tie(start: Int, end: Int, worst: Span) -> Bool {
+  worst.end < end or (worst.end == end and start <= worst.start)
+}
+
+pub spec fn is_no_worse(arrived: [Int], egress: Egress, start: Int, end: Int, worst: Span) -> Bool {
+  (this, most) =
+    (excess(arrived, egress, start, end), excess(arrived, egress, worst.start, worst.end))
+  this < most or (this == most and loses_tie(start, end, worst))
+}
+
+// The window that's furthest over its allowance, or nearest to it.
 pub fn worst_window(arrived: [Int], egress: Egress) -> Span {
   require arrived.size >= 2
   claim result.end < arrived.size
   claim every end in 0..arrived.size {
-    every start in 0..end {
-      rise(arrived, egress, start, end) <= rise(arrived, egress, result.start, result.end)
-    }
+    every start in 0..end { is_no_worse(arrived, egress, start, end, result) }
   }
 
   var worst = Span { start: 0, end: 1 }, lowest_at: Size = 0, lowest = level(arrived, egress, 0)
@@ -148,10 +169,12 @@ pub fn worst_window(arrived: [Int], egress: Egress) -> Span {
   for end in 1..arrived.size {
     invariant lowest_at < end and lowest == exact_level(arrived, egress, lowest_at)
     invariant every start in 0..end { lowest <= exact_level(arrived, egress, start) }
-    invariant worst.end < arrived.size
+    invariant every start in lowest_at + 1..end { lowest < exact_level(arrived, egress, start) }
+    invariant worst.end <= end
+      and worst.end < arrived.size
       and worst_rise == rise(arrived, egress, worst.start, worst.end)
     invariant every done in 0..end {
-      every start in 0..done { rise(arrived, egress, start, done) <= worst_rise }
+      every start in 0..done { is_no_worse(arrived, egress, start, done, worst) }
     }
 
     here = level(arrived, egress, end)
@@ -159,6 +182,7 @@ pub fn worst_window(arrived: [Int], egress: Egress) -> Span {
       (worst, worst_rise) = (Span { start: lowest_at, end }, here - lowest)
     }
 
+    prove every start in 0..end { is_no_worse(arrived, egress, start, end, worst) }
     if here <= lowest { (lowest_at, lowest) = (end, here) }
   }
 

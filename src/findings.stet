@@ -19,11 +19,49 @@ pub fn Episode.delay(edit self, slots: Size) {
   @worst.span = Span { start: @worst.span.start + slots, end: @worst.span.end + slots }
 }
 
-spec fn is_violation(traffic: Traffic, egress: Egress, start: Int, end: Int) -> Bool {
-  0 <= start < end <= traffic.slots()
-    and egress.is_exceeded(sent(traffic.inputs, start, end), end - start)
+pub spec fn is_violation(inputs: [Input], egress: Egress, start: Int, end: Int) -> Bool {
+  start < end and egress.is_exceeded(sent(inputs, start, end), end - start)
 }
 
+// Every window that exceeds its allowance lies inside an episode.
+pub spec fn misses_nothing(found: [Episode], traffic: Traffic, egress: Egress) -> Bool {
+  every start in 0..=traffic.slots() {
+    every end in 0..=traffic.slots() {
+      if is_violation(traffic.inputs, egress, start, end) {
+        any episode in found {
+          episode.whole.span.start <= start and end <= episode.whole.span.end
+        }
+      }
+    }
+  }
+}
+
+// The episodes are in order of time, and no two overlap or touch.
+pub spec fn are_apart(found: [Episode]) -> Bool {
+  every i in 1..found.size { found[i - 1].whole.span.end < found[i].whole.span.start }
+}
+
+// All that's said of this episode is true of the traffic.
+pub spec fn is_true_of(episode: Episode, traffic: Traffic, egress: Egress) -> Bool {
+  span = episode.whole.span
+  span.end <= traffic.slots()
+    and is_no_false_alarm(span, traffic.inputs, egress)
+    and adds_up(episode.whole, traffic.inputs)
+    and adds_up(episode.worst, traffic.inputs)
+    and is_worst(episode.worst.span, span, traffic.inputs, egress)
+    and causes.explains(episode.cause, traffic.inputs, egress, span)
+}
+
+// Every slot of the span is in a window there that exceeds its allowance.
+spec fn is_no_false_alarm(span: Span, inputs: [Input], egress: Egress) -> Bool {
+  every t in span.start..span.end {
+    any start in span.start..=t {
+      any end in t + 1..=span.end { is_violation(inputs, egress, start, end) }
+    }
+  }
+}
+
+// The shares are what each input sent, and add up to the bytes.
 spec fn adds_up(part: Breakdown, inputs: [Input]) -> Bool {
   part.shares.sum() == part.bytes
     and part.bytes == sent(inputs, part.span.start, part.span.end)
@@ -33,42 +71,29 @@ spec fn adds_up(part: Breakdown, inputs: [Input]) -> Bool {
     }
 }
 
+// `worst` lies inside the span and exceeds its allowance, and no window there is worse.
+spec fn is_worst(worst: Span, span: Span, inputs: [Input], egress: Egress) -> Bool {
+  span.start <= worst.start
+    and worst.end <= span.end
+    and is_violation(inputs, egress, worst.start, worst.end)
+    and every end in span.start..=span.end {
+      every start in span.start..end { is_no_worse(inputs, egress, start, end, worst) }
+    }
+}
+
+spec fn is_no_worse(inputs: [Input], egress: Egress, start: Int, end: Int, worst: Span) -> Bool {
+  this = egress.excess(sent(inputs, start, end), end - start)
+  most = egress.excess(sent(inputs, worst.start, worst.end), worst.end - worst.start)
+  this < most or (this == most and episodes.loses_tie(start, end, worst))
+}
+
 pub fn examine(traffic: Traffic, egress: Egress) -> List<Episode> {
-  // Every window that exceeds its allowance lies inside an episode.
-  claim every start in 0..=traffic.slots() {
-    every end in 0..=traffic.slots() {
-      if is_violation(traffic, egress, start, end) {
-        any episode in result {
-          episode.whole.span.start <= start and end <= episode.whole.span.end
-        }
-      }
-    }
-  }
-
-  // Every slot of an episode is in such a window, and no slot is reported twice.
-  claim every episode in result {
-    every t in episode.whole.span.start..episode.whole.span.end {
-      any start in 0..=t {
-        any end in t + 1..=traffic.slots() { is_violation(traffic, egress, start, end) }
-      }
-    }
-  }
-
-  claim every i in 1..result.size { result[i - 1].whole.span.end < result[i].whole.span.start }
-
-  // The shares are what each input sent, and add up to the episode's bytes.
-  claim every episode in result {
-    adds_up(episode.whole, traffic.inputs) and adds_up(episode.worst, traffic.inputs)
-  }
-
-  // An input is the sole cause only if it would exceed the allowance alone.
-  claim every episode in result {
-    causes.explains(episode.cause, traffic.inputs, egress, episode.whole.span)
-  }
+  claim misses_nothing(result, traffic, egress) and are_apart(result)
+  claim every episode in result { is_true_of(episode, traffic, egress) }
 
   prove every start in 0..=traffic.slots() {
     every end in start..=traffic.slots() {
-      is_violation(traffic, egress, start, end)
+      is_violation(traffic.inputs, egress, start, end)
         == episodes.overflows(traffic.arrived, egress, start, end)
     }
   } by {
@@ -81,18 +106,35 @@ pub fn examine(traffic: Traffic, egress: Egress) -> List<Episode> {
 fn describe(traffic: Traffic, egress: Egress, span: Span) -> Episode {
   require span.end <= traffic.slots()
   claim result.whole.span == span
-  claim adds_up(result.whole, traffic.inputs) and adds_up(result.worst, traffic.inputs)
-  claim causes.explains(result.cause, traffic.inputs, egress, span)
+  claim if is_no_false_alarm(span, traffic.inputs, egress) { is_true_of(result, traffic, egress) }
 
-  worst = episodes.worst_window(traffic.arrived[span.start..span.end + 1], egress)
   Episode {
     whole: break_down(traffic, span),
-    worst: break_down(traffic, Span {
-      start: span.start + worst.start,
-      end: span.start + worst.end,
-    }),
+    worst: break_down(traffic, worst_in(traffic, egress, span)),
     cause: causes.cause_of(traffic, egress, span),
   }
+}
+
+fn worst_in(traffic: Traffic, egress: Egress, span: Span) -> Span {
+  require span.end <= traffic.slots()
+  claim if is_no_false_alarm(span, traffic.inputs, egress) {
+    is_worst(result, span, traffic.inputs, egress)
+  }
+
+  arrived = traffic.arrived[span.start..span.end + 1]
+  found = episodes.worst_window(arrived, egress)
+  worst = Span { start: span.start + found.start, end: span.start + found.end }
+
+  // The windows of `arrived` are those of the span, counted from its start.
+  prove every end in span.start..=span.end {
+    every start in span.start..end { is_no_worse(traffic.inputs, egress, start, end, worst) }
+  } by {
+    windows_join(traffic.inputs, 0, start, end)
+    windows_join(traffic.inputs, 0, worst.start, worst.end)
+    prove episodes.is_no_worse(arrived, egress, start - span.start, end - span.start, found)
+  }
+
+  worst
 }
 
 fn break_down(traffic: Traffic, span: Span) -> Breakdown {
