@@ -108,24 +108,90 @@ fn running_totals(input: Input, span: Span) -> List<Int> {
   totals
 }
 
+// The larger share comes first, and equal ones are in the header's order.
+spec fn ranks_before(shares: [Int], i: Int, j: Int) -> Bool {
+  (own, other) = (shares.get(i) else 0, shares.get(j) else 0)
+  own > other or (own == other and i < j)
+}
+
 // The positions of the inputs that sent anything, with the largest share first.
 pub fn largest_first(shares: [Int]) -> List<Size> {
+  claim every i in result { i < shares.size }
+  claim every i in 0..shares.size { result.has(i) == (shares[i] > 0) }
+  claim every k in 0..result.size {
+    every j in 0..k { ranks_before(shares, result[j], result[k]) }
+  }
+
   var senders = List<Size>()
   for i, share in shares {
+    invariant every k in 0..senders.size {
+      senders[k] < i and every j in 0..k { senders[j] < senders[k] }
+    }
+
     if share > 0 { senders.push(i) }
   }
 
   senders.sorted_by(i => -shares[i])
 }
 
+// These are positions of inputs, and none is there twice.
+spec fn is_group(group: [Size], shares: [Int]) -> Bool {
+  every k in 0..group.size {
+    group[k] < shares.size and every j in 0..k { group[j] != group[k] }
+  }
+}
+
+spec fn share_of(group: [Size], shares: [Int]) -> Int { group.sum(i => shares.get(i) else 0) }
+
 // The fewest inputs whose shares are together over the allowance. All of the shares have to be.
 pub fn fewest_over(shares: [Int], allowance: i128) -> List<Size> {
-  var chosen = List<Size>(), bytes = 0
-  for i in largest_first(shares) {
-    chosen.push(i)
+  require allowance >= 0
+  claim is_group(result, shares) and share_of(result, shares) > allowance
+  claim every others: List<Size> {
+    if is_group(others, shares) and others.size < result.size {
+      share_of(others, shares) <= allowance
+    }
+  }
+
+  // Of the groups that would do, it's the one with the largest senders.
+  claim result.is_prefix_of(largest_first(shares))
+
+  ranked = largest_first(shares)
+  var bytes = 0
+  for k, i in ranked {
+    invariant bytes == share_of(ranked[..k], shares) and bytes <= allowance
+
+    prove every others: List<Size> {
+      if is_group(others, shares) and others.size <= k { share_of(others, shares) <= bytes }
+    } by {
+      leaders_send_most(ranked[..k], others, shares)
+    }
+
     bytes += shares[i]
-    if bytes > allowance { return chosen }
+    if bytes > allowance { return copy ranked[..k + 1] }
   }
 
   panic("the shares are over the allowance")
+}
+
+// Each of the others can be paired with itself among the leaders, or else with the last leader.
+proof fn leaders_send_most(leaders: [Size], others: [Size], shares: [Int]) {
+  require is_group(leaders, shares), is_group(others, shares), others.size <= leaders.size
+  require every k in 0..leaders.size {
+    shares[leaders[k]] > 0 and every j in 0..k { shares[leaders[j]] >= shares[leaders[k]] }
+  }
+
+  require every other in others {
+    leaders.has(other) or every leader in leaders { shares[other] <= shares[leader] }
+  }
+
+  decreases others.size
+  claim share_of(others, shares) <= share_of(leaders, shares)
+
+  if others.size > 0 {
+    other = others[others.size - 1]
+    paired = leaders.find(other) else leaders.size - 1
+    leaders_send_most(leaders.without(paired), others[..others.size - 1], shares)
+    sum_without(leaders, paired, i => shares.get(i) else 0)
+  }
 }

@@ -35,6 +35,17 @@ test "the fewest inputs that are over an allowance" {
   expect fewest_over([5, 0, 9, 5], 14) == [2, 0, 3]
 }
 
+test "no smaller group is over the allowance" (counts: [SmallCount; 5], spare: u8) {
+  shares = [1] + counts.map(count => Int(count))
+  allowance = spare % shares.sum()
+  fewest = fewest_over(shares, allowance)
+  expect fewest.sum(i => shares[i]) > allowance
+  for group in 0..1 << shares.size {
+    members = List.filled_by(shares.size, i => i).filter(i => (group >> i) & 1 == 1)
+    if members.size < fewest.size { expect members.sum(i => shares[i]) <= allowance }
+  }
+}
+
 test "an input is the sole cause just when it overloads the port and the rest don't" (
   first: [SmallCount; 3],
   rest: List<[SmallCount; 3]>,
