@@ -5,7 +5,7 @@
 // allowance just when the level rises across it by more than the buffer, so two passes do the work
 // of trying every window.
 import ./egress { Egress }
-import ./traffic { Span }
+import ./traffic { Span, runs }
 
 pub spec fn overflows(arrived: [Int], egress: Egress, start: Int, end: Int) -> Bool {
   0 <= start < end < arrived.size and egress.is_exceeded(arrived[end] - arrived[start], end - start)
@@ -97,42 +97,6 @@ fn level(arrived: [Int], egress: Egress, t: Size) -> i128 {
   claim result == exact_level(arrived, egress, t)
 
   egress.backlog(arrived[t], t)
-}
-
-// The longest runs of true.
-fn runs(flags: [Bool]) -> List<Span> {
-  claim every t in 0..flags.size {
-    if flags[t] {
-      any span in result { span.start <= t < span.end }
-    }
-  }
-
-  claim every span in result { is_run(flags, span) }
-  claim every i in 1..result.size { result[i - 1].end < result[i].start }
-
-  var spans = List<Span>(), start: Size = 0
-  for t, is_set in flags {
-    invariant start <= t and (start == 0 or not flags[start - 1])
-    invariant every done in 0..start {
-      if flags[done] {
-        any span in spans { span.start <= done < span.end }
-      }
-    }
-
-    if is_set { continue }
-    if start < t { spans.push(Span { start, end: t }) }
-    start = t + 1
-  }
-
-  if start < flags.size { spans.push(Span { start, end: flags.size }) }
-  spans
-}
-
-spec fn is_run(flags: [Bool], span: Span) -> Bool {
-  span.end <= flags.size
-    and (span.start == 0 or not flags[span.start - 1])
-    and (span.end == flags.size or not flags[span.end])
-    and every t in span.start..span.end { flags[t] }
 }
 
 spec fn rise(arrived: [Int], egress: Egress, start: Int, end: Int) -> Int {

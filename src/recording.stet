@@ -19,15 +19,20 @@ data Run { sketch: Sketch, offset: Size }
 // In `packed`, each run is a byte for its number of slots, and then each input's counts.
 pub type Piece {
   first_slot: Size,
+  drain: Drain,
   lines: Size = 0,
   runs: List<Run> = [],
   packed: Packer = Packer(),
 }
+  claim every run in @runs { run.sketch.drain == @drain }
+
+// The bytes in each slot of these runs.
+spec fn totals_in(runs: [Run]) -> [Int] { runs.flat_map(run => run.sketch.totals) }
 
 // For lines that can be read again from this offset in a file. Returns none if a row is damaged.
 pub fn Piece.in_file(lines: Lines, offset: Size, layout: Layout, drain: Drain) -> Piece? {
   var reader = Rows(lines, layout) catch _ { return none }
-  var piece = Piece { first_slot: reader.slot }, totals = [0; block_slots]
+  var piece = Piece { first_slot: reader.slot, drain }, totals = [0; block_slots]
   while not reader.is_done() {
     at = reader.at
     slots = reader.read_totals(edit totals) catch _ { return none }
@@ -42,7 +47,7 @@ pub fn Piece.in_file(lines: Lines, offset: Size, layout: Layout, drain: Drain) -
 // large enough, so every count has to be kept. Returns none if a row is damaged.
 pub fn Piece.with_counts(lines: Lines, layout: Layout, drain: Drain) -> Piece? {
   var reader = Rows(lines, layout) catch _ { return none }
-  var piece = Piece { first_slot: reader.slot }
+  var piece = Piece { first_slot: reader.slot, drain }
   piece.packed.reserve(lines.text().size / 2)
   while not reader.is_done() {
     offset = piece.packed.size
@@ -65,7 +70,6 @@ pub fn Piece.with_counts(lines: Lines, layout: Layout, drain: Drain) -> Piece? {
 // Puts the pieces together in order. `offsets` has where each block's counts are kept.
 pub type Recorder {
   layout: Layout,
-  egress: Egress,
   outliner: Outliner,
   lines: Size,
   offsets: List<Size> = [],
@@ -74,16 +78,23 @@ pub type Recorder {
 
 // `lines` is the number that come before the first piece.
 pub fn Recorder.new(take layout: Layout, egress: Egress, lines: Size) -> Recorder {
-  Recorder { layout, egress, outliner: Outliner(egress), lines }
+  Recorder { layout, outliner: Outliner(egress), lines }
 }
 
 // Returns false, and changes nothing, unless the piece carries on from those before.
 pub fn Recorder.add(edit self, piece: Piece) -> Bool {
+  require piece.drain == @outliner.drain
+  claim @outliner.outline.totals
+    == old @outliner.outline.totals + if result { totals_in(piece.runs) } else { [] }
+
   if not piece.runs.is_empty() and piece.first_slot != @outliner.outline.slots { return false }
   bytes = piece.runs.sum(run => i128(run.sketch.bytes))
   if bytes + @outliner.outline.bytes() > Int.max_value() { return false }
 
-  for run in piece.runs {
+  for k, run in piece.runs {
+    invariant @outliner.drain == piece.drain
+    invariant @outliner.outline.totals == old @outliner.outline.totals + totals_in(piece.runs[..k])
+
     if @outliner.outline.slots % block_slots == 0 { @offsets.push(@packed.size + run.offset) }
     @outliner.add(run.sketch)
   }
@@ -115,14 +126,14 @@ pub fn Recorder.finish_in_file(take self, take file: io.File, size: Size) -> Rec
 }
 
 fn Recorder.finish(take self, take counts: Counts) -> Recording {
-  Recorder { layout, egress, outliner, offsets, .. } = take self
+  Recorder { layout, outliner, offsets, .. } = take self
+  egress = outliner.egress
   (outlined, stretches) = outliner.finish()
   Recording { layout, egress, outline: outlined, stretches, offsets, counts }
 }
 
 type Counts = in_file(io.File) | in_memory(List<u8>)
 
-// Every window that exceeds its allowance lies inside one of the `stretches`.
 pub type Recording {
   pub readonly layout: Layout,
   pub readonly egress: Egress,
@@ -131,6 +142,7 @@ pub type Recording {
   offsets: List<Size>,
   counts: Counts,
 }
+  claim outline.are_stretches(@stretches, @outline.totals, @egress)
 
 // The counts in a span of whole blocks.
 pub fn Recording.traffic(self, span: Span) -> Traffic {

@@ -23,7 +23,7 @@ test "a piece is added only if it follows on" {
 
 test "the fast parser's total is checked too" {
   var recorder = Recorder(layout, egress_of(80, 5), 1), first = piece_of("100,1,2\n110,3,4\n")
-  first.runs[0].sketch.bytes = Int.max_value() - 5
+  first.runs[0].sketch = Sketch.of([Int.max_value() - 5, 0], 10)
   expect recorder.add(first)
   expect recorder.add(piece_of("120,1,1\n130,1,1\n"))
 

@@ -5,6 +5,42 @@ pub data Span { start: Size, end: Size } where start < end
 
 pub fn Span.slots(self) -> Size { @end - @start }
 
+// The longest runs of true.
+pub fn runs(flags: [Bool]) -> List<Span> {
+  claim every t in 0..flags.size {
+    if flags[t] {
+      any span in result { span.start <= t < span.end }
+    }
+  }
+
+  claim every span in result { is_run(flags, span) }
+  claim every i in 1..result.size { result[i - 1].end < result[i].start }
+
+  var spans = List<Span>(), start: Size = 0
+  for t, is_set in flags {
+    invariant start <= t and (start == 0 or not flags[start - 1])
+    invariant every done in 0..start {
+      if flags[done] {
+        any span in spans { span.start <= done < span.end }
+      }
+    }
+
+    if is_set { continue }
+    if start < t { spans.push(Span { start, end: t }) }
+    start = t + 1
+  }
+
+  if start < flags.size { spans.push(Span { start, end: flags.size }) }
+  spans
+}
+
+pub spec fn is_run(flags: [Bool], span: Span) -> Bool {
+  span.end <= flags.size
+    and (span.start == 0 or not flags[span.start - 1])
+    and (span.end == flags.size or not flags[span.end])
+    and every t in span.start..span.end { flags[t] }
+}
+
 pub data Input { counts: List<u32> }
 
 pub fn Input.bytes(self, span: Span) -> Int {
@@ -36,6 +72,40 @@ pub spec fn sent(inputs: [Input], start: Int, end: Int) -> Int {
 
 pub spec fn sent_by(input: Input, start: Int, end: Int) -> Int {
   if 0 <= start <= end <= input.counts.size { input.counts[start..end].sum() } else { 0 }
+}
+
+// What a window holds, given the bytes in each slot.
+pub spec fn held(totals: [Int], start: Int, end: Int) -> Int {
+  bytes_before(totals, end) - bytes_before(totals, start)
+}
+
+pub spec fn bytes_before(totals: [Int], slot: Int) -> Int {
+  opaque
+  if 0 <= slot <= totals.size { totals[..slot].sum() } else { 0 }
+}
+
+pub proof fn slots_add_up(totals: [Int]) {
+  claim bytes_before(totals, 0) == 0 and bytes_before(totals, totals.size) == totals.sum()
+  claim every t, total in totals {
+    bytes_before(totals, t + 1) == bytes_before(totals, t) + total
+  }
+}
+
+pub proof fn bytes_only_grow(totals: [Int]) {
+  require every total in totals { total >= 0 }
+  claim every end in 0..=totals.size {
+    every start in 0..=end {
+      0 <= bytes_before(totals, start) <= bytes_before(totals, end)
+    }
+  }
+}
+
+pub proof fn totals_join(first: [Int], second: [Int]) {
+  claim every t in 0..=first.size { bytes_before(first + second, t) == bytes_before(first, t) }
+  claim every t in first.size..=first.size + second.size {
+    bytes_before(first + second, t)
+      == bytes_before(first, first.size) + bytes_before(second, t - first.size)
+  }
 }
 
 // Two windows that meet hold the same bytes as the window that spans both.
