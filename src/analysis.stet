@@ -24,7 +24,7 @@ pub fn analyze(recorded: Recording, lengths: [Length]) -> Analysis {
     },
     stretch => examine(recorded, lengths, stretch),
     (edit so_far, take examined) => {
-      for i, tally in examined.tallies { so_far.tallies[i].add(tally) }
+      windows.add_tallies(edit so_far.tallies, examined.tallies)
       so_far.episodes.append(take examined.episodes)
     },
   )

@@ -171,6 +171,47 @@ inline fn add_one(counts: [u32], edit totals: [Int]) {
 
 pub fn Traffic.slots(self) -> Size { @arrived.size - 1 }
 
+// The bytes in each slot.
+pub spec fn Traffic.totals(self) -> [Int] {
+  opaque
+
+  claim result.size == @arrived.size - 1
+  claim every t in 0..result.size { result[t] == sent(@inputs, t, t + 1) and result[t] >= 0 }
+
+  range_list(0, @arrived.size - 1).map(t => sent(@inputs, t, t + 1))
+}
+
+pub proof fn totals_agree(traffic: Traffic) {
+  claim every t, bytes in traffic.arrived {
+    bytes == bytes_before(traffic.totals(), t) and bytes >= 0
+  }
+
+  claim every end in 0..traffic.arrived.size {
+    every start in 0..=end {
+      sent(traffic.inputs, start, end) == held(traffic.totals(), start, end)
+    }
+  }
+
+  slots_add_up(traffic.totals())
+  prove every t in 1..traffic.arrived.size {
+    traffic.arrived[t] == traffic.arrived[t - 1] + traffic.totals()[t - 1]
+  } by {
+    windows_join(traffic.inputs, 0, t - 1, t)
+  }
+
+  prove every t in 0..traffic.arrived.size {
+    traffic.arrived[t] == bytes_before(traffic.totals(), t)
+  }
+
+  prove every end in 0..traffic.arrived.size {
+    every start in 0..=end {
+      sent(traffic.inputs, start, end) == held(traffic.totals(), start, end)
+    }
+  } by {
+    windows_join(traffic.inputs, 0, start, end)
+  }
+}
+
 pub fn Traffic.bytes(self, span: Span) -> Int {
   require span.end <= @slots()
   claim result == sent(@inputs, span.start, span.end)

@@ -1,7 +1,7 @@
 // Sliding totals at many window lengths, which show how an average hides a burst.
 import parallel
 import ./egress { Egress }
-import ./traffic { Traffic }
+import ./traffic { Traffic, bytes_before, held, totals_agree }
 
 // Each block of windows is taken at every length before the next, while it's in the cache.
 const block_windows = 4096
@@ -11,10 +11,83 @@ pub type Length = Size where it >= 1
 // Of the windows of one length: the most bytes in any, and how many exceed the allowance.
 pub data Tally { peak_bytes: Int = 0, violations: Size = 0 }
 
-// Takes in the tally of other windows of the same length.
-pub fn Tally.add(edit self, other: Tally) {
-  @peak_bytes = max(@peak_bytes, other.peak_bytes)
-  @violations += other.violations
+// This is the tally of every window of this length, given the bytes in each slot.
+pub spec fn Tally.is_of(self, totals: [Int], egress: Egress, length: Int) -> Bool {
+  @peak_bytes == peak_of(totals, length)
+    and @violations == count_over(totals, egress, length, 0, totals.size - length + 1)
+}
+
+// The most that any window of this length holds.
+pub spec fn peak_of(totals: [Int], length: Int) -> Int {
+  most_held(totals, length, 0, totals.size - length + 1)
+}
+
+// The same, of the windows that start from `first` up to `end`.
+pub spec fn most_held(totals: [Int], length: Int, first: Int, end: Int) -> Int {
+  decreases end - first
+  claim result >= 0 and every start in first..end { held(totals, start, start + length) <= result }
+  claim result == 0 or any start in first..end { held(totals, start, start + length) == result }
+
+  if end <= first { return 0 }
+  max(most_held(totals, length, first, end - 1), held(totals, end - 1, end - 1 + length))
+}
+
+pub spec fn is_over(totals: [Int], egress: Egress, start: Int, length: Int) -> Bool {
+  egress.is_exceeded(held(totals, start, start + length), length)
+}
+
+// How many of the windows that start from `first` up to `end` exceed their allowance.
+pub spec fn count_over(totals: [Int], egress: Egress, length: Int, first: Int, end: Int) -> Int {
+  decreases end - first
+  claim result >= 0
+  claim (result > 0) == any start in first..end { is_over(totals, egress, start, length) }
+
+  if end <= first { return 0 }
+  count_over(totals, egress, length, first, end - 1) + Int(is_over(totals, egress, end - 1, length))
+}
+
+pub proof fn starts_join(
+  totals: [Int],
+  egress: Egress,
+  length: Int,
+  first: Int,
+  middle: Int,
+  end: Int,
+) {
+  require first <= middle <= end
+  claim most_held(totals, length, first, end)
+    == max(most_held(totals, length, first, middle), most_held(totals, length, middle, end))
+  claim count_over(totals, egress, length, first, end)
+    == count_over(totals, egress, length, first, middle)
+      + count_over(totals, egress, length, middle, end)
+}
+
+pub spec fn Tally.covers(
+  self,
+  totals: [Int],
+  egress: Egress,
+  length: Int,
+  first: Int,
+  end: Int,
+) -> Bool {
+  @peak_bytes == most_held(totals, length, first, end)
+    and @violations == count_over(totals, egress, length, first, end)
+}
+
+// Takes in the tallies of other windows, at the first few of the same lengths.
+pub fn add_tallies(edit tallies: [Tally], others: [Tally]) {
+  require others.size <= tallies.size
+  claim every i, other in others {
+    tallies[i].peak_bytes == max((old tallies)[i].peak_bytes, other.peak_bytes)
+      and tallies[i].violations == (old tallies)[i].violations + other.violations
+  }
+
+  claim every i in others.size..tallies.size { tallies[i] == (old tallies)[i] }
+
+  for i, other in others {
+    tallies[i].peak_bytes = max(tallies[i].peak_bytes, other.peak_bytes)
+    tallies[i].violations += other.violations
+  }
 }
 
 // 1, 2, 5, 10, 20, 50 and so on, and last the whole capture.
@@ -33,44 +106,136 @@ pub fn default_lengths(slots: Length) -> List<Length> {
 // A tally for each length, of the windows that start at every slot.
 pub fn survey(traffic: Traffic, egress: Egress, lengths: [Length]) -> List<Tally> {
   require every length in lengths { length <= traffic.slots() }
+  claim result.size == lengths.size
+  claim every i, length in lengths { result[i].is_of(traffic.totals(), egress, length) }
 
-  // No total is too large for an Int, so none exceeds an allowance that is.
-  allowances = lengths.map(length => Int(min(egress.allowance(length), Int.max_value())))
-  arrived = traffic.arrived[..]
   blocks = parallel.filled_by(traffic.slots().ceil_div(block_windows), block => {
-    List.filled_by(
-      lengths.size,
-      i => tally_block(arrived, block * block_windows, lengths[i], allowances[i]),
-    )
+    lengths.map(length => tally_block(traffic, egress, length, block))
   })
 
+  spec totals = traffic.totals()
   var tallies = List.filled(lengths.size, Tally {})
-  for block in blocks {
-    for i, edit tally in tallies { tally.add(block[i]) }
+  for b, block in blocks {
+    invariant every i, length in lengths {
+      tallies[i].covers(totals, egress, length, 0, block_start(traffic, length, b))
+    }
+
+    spec before = tallies
+    add_tallies(edit tallies, block)
+    prove every i, length in lengths {
+      tallies[i].covers(totals, egress, length, 0, block_start(traffic, length, b + 1))
+    } by {
+      prove is_block(block[i], traffic, egress, length, b)
+      starts_join(
+        totals,
+        egress,
+        length,
+        0,
+        block_start(traffic, length, b),
+        block_start(traffic, length, b + 1),
+      )
+    }
   }
 
   tallies
 }
 
-fn tally_block(arrived: [Int], first: Size, length: Length, allowance: Int) -> Tally {
+// Where this block's windows start, or the number of windows if that's less.
+spec fn block_start(traffic: Traffic, length: Int, block: Int) -> Int {
+  min(block * block_windows, traffic.arrived.size - length)
+}
+
+spec fn is_block(tally: Tally, traffic: Traffic, egress: Egress, length: Int, block: Int) -> Bool {
+  tally.covers(
+    traffic.totals(),
+    egress,
+    length,
+    block_start(traffic, length, block),
+    block_start(traffic, length, block + 1),
+  )
+}
+
+fn tally_block(traffic: Traffic, egress: Egress, length: Length, block: Size) -> Tally {
+  claim is_block(result, traffic, egress, length, block)
+
+  arrived = traffic.arrived[..]
+  first = block * block_windows
   end = min(first + block_windows, arrived.size - length)
   if end <= first { return Tally {} }
-  tally_windows(arrived[first..end], arrived[first + length..end + length], allowance)
+
+  // No total is too large for an Int, so none exceeds an allowance that is.
+  allowance = Int(min(egress.allowance(length), Int.max_value()))
+  (before, after) = (arrived[first..end], arrived[first + length..end + length])
+  proof totals_agree(traffic)
+  prove are_ends(before, after, traffic.totals(), first, length)
+  prove every n in 0..=before.size {
+    count_over(traffic.totals(), egress, length, first, first + n)
+      == count_above(before, after, allowance, n)
+  }
+
+  tally = tally_windows(before, after, allowance)
+  proof ends_give_peak(before, after, traffic.totals(), first, length, tally.peak_bytes)
+  tally
+}
+
+// These are the running totals at both ends of the windows that start from `first` on.
+pub spec fn are_ends(before: [Int], after: [Int], totals: [Int], first: Int, length: Int) -> Bool {
+  before.size == after.size and every i in 0..before.size {
+    before[i] == bytes_before(totals, first + i)
+      and after[i] == bytes_before(totals, first + i + length)
+  }
 }
 
 // The most that any window holds, where window i has `after[i] - before[i]` bytes.
 pub fn peak(before: [Int], after: [Int]) -> Int {
   require before.size == after.size
+  proved require every i in 0..before.size { before[i] >= 0 and after[i] >= 0 }
+  claim is_most(before, after, before.size, result)
 
   tally_windows(before, after, Int.max_value()).peak_bytes
+}
+
+pub spec fn is_most(before: [Int], after: [Int], count: Int, most: Int) -> Bool {
+  count <= before.size == after.size
+    and most >= 0
+    and (every i in 0..count { after[i] - before[i] <= most })
+    and (most == 0 or any i in 0..count { after[i] - before[i] == most })
+}
+
+pub proof fn ends_give_peak(
+  before: [Int],
+  after: [Int],
+  totals: [Int],
+  first: Int,
+  length: Int,
+  most: Int,
+) {
+  require are_ends(before, after, totals, first, length), is_most(before, after, before.size, most)
+  claim most == most_held(totals, length, first, first + before.size)
+
+  prove every start in first..first + before.size {
+    held(totals, start, start + length) == after[start - first] - before[start - first]
+  }
+}
+
+spec fn count_above(before: [Int], after: [Int], allowance: Int, count: Int) -> Int {
+  if count <= 0 or count > before.size or count > after.size { return 0 }
+  count_above(before, after, allowance, count - 1)
+    + Int(after[count - 1] - before[count - 1] > allowance)
 }
 
 // Window i holds `after[i] - before[i]` bytes. Running totals aren't negative, so that can't wrap.
 simd fn tally_windows(before: [Int], after: [Int], allowance: Int) -> Tally {
   require before.size == after.size
+  proved require every i in 0..before.size { before[i] >= 0 and after[i] >= 0 }
+  claim is_most(before, after, before.size, result.peak_bytes)
+  claim result.violations == count_above(before, after, allowance, before.size)
 
   var peak_bytes = 0, violations = 0
   for i in 0..before.size {
+    invariant is_most(before, after, i, peak_bytes)
+    invariant violations == count_above(before, after, allowance, i)
+
     bytes = after[i] -% before[i]
     peak_bytes = max(peak_bytes, bytes)
     violations += Int(bytes > allowance)
