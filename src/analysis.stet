@@ -37,9 +37,8 @@ pub fn analyze(recorded: Recording, lengths: [Length]) -> Analysis {
 data Examined { tallies: List<Tally>, episodes: List<Episode> }
 
 fn examine(recorded: Recording, lengths: [Length], stretch: Span) -> Examined {
-  counts = recorded.traffic(stretch)
-  var episodes = findings.examine(counts, recorded.egress)
-  for edit episode in episodes { episode.delay(stretch.start) }
+  counts = recorded.traffic(stretch).counts
+  episodes = findings.examine_stretch(counts, recorded.egress, stretch)
 
   fitting = lengths[..lengths.partition_point(length => length <= stretch.slots())]
 
@@ -55,7 +54,7 @@ fn find_quiet_peaks(recorded: Recording, lengths: [Length], edit tallies: [Tally
   searches = parallel.map(quiet, i => Search(whole, lengths[i], tallies[i].peak_bytes))
   pages = cores.map(
     peaks.pages_to_read(whole, searches),
-    span => Page(whole, span, recorded.totals(span)),
+    span => Page(whole, span, recorded.totals(span).counts),
   )
   for k, peak in peaks.finish(whole, searches, pages) { tallies[quiet[k]].peak_bytes = peak }
 }

@@ -1,7 +1,9 @@
 // Tells one large sender from several that coincided.
+part proofs/causes
+
 import ./egress { Egress }
 import ./episodes
-import ./traffic { Input, Span, Traffic, sent, sent_by, windows_join }
+import ./traffic { Input, Span, Traffic, sent, sent_by, window_moves, windows_join }
 
 // Inputs are given by their positions.
 pub type Cause =
@@ -172,26 +174,4 @@ pub fn fewest_over(shares: [Int], allowance: i128) -> List<Size> {
   }
 
   panic("the shares are over the allowance")
-}
-
-// Each of the others can be paired with itself among the leaders, or else with the last leader.
-proof fn leaders_send_most(leaders: [Size], others: [Size], shares: [Int]) {
-  require is_group(leaders, shares), is_group(others, shares), others.size <= leaders.size
-  require every k in 0..leaders.size {
-    shares[leaders[k]] > 0 and every j in 0..k { shares[leaders[j]] >= shares[leaders[k]] }
-  }
-
-  require every other in others {
-    leaders.has(other) or every leader in leaders { shares[other] <= shares[leader] }
-  }
-
-  decreases others.size
-  claim share_of(others, shares) <= share_of(leaders, shares)
-
-  if others.size > 0 {
-    other = others[others.size - 1]
-    paired = leaders.find(other) else leaders.size - 1
-    leaders_send_most(leaders.without(paired), others[..others.size - 1], shares)
-    sum_without(leaders, paired, i => shares.get(i) else 0)
-  }
 }

@@ -1,10 +1,12 @@
-// Everything that's reported about the episodes. The claims here are the spec's three promises,
-// in terms of the counts of one stretch. outline.stet chooses the stretches.
+// Everything that's reported about the episodes. The spec functions here state the spec's three
+// promises in terms of the inputs' counts.
+part proofs/findings
+
 import parallel
 import ./causes { Cause }
 import ./egress { Egress }
 import ./episodes
-import ./traffic { Input, Span, Traffic, sent, sent_by, windows_join }
+import ./traffic { Input, Span, Traffic, sent, sent_by, window_moves, windows_join }
 
 // A span of time, its bytes, and how many of them came from each input.
 pub data Breakdown { span: Span, bytes: Int, shares: List<Int> }
@@ -14,20 +16,41 @@ pub data Breakdown { span: Span, bytes: Int, shares: List<Int> }
 pub data Episode { whole: Breakdown, worst: Breakdown, cause: Cause }
 
 // Moves an episode that was found in part of a capture to its place in the whole.
-pub fn Episode.delay(edit self, slots: Size) {
+fn Episode.delay(edit self, slots: Size) {
+  claim is_delayed(self, old self, slots)
+
   @whole.span = Span { start: @whole.span.start + slots, end: @whole.span.end + slots }
   @worst.span = Span { start: @worst.span.start + slots, end: @worst.span.end + slots }
+}
+
+spec fn is_delayed(later: Episode, episode: Episode, slots: Int) -> Bool {
+  is_moved(later.whole, episode.whole, slots)
+    and is_moved(later.worst, episode.worst, slots)
+    and later.cause == episode.cause
+}
+
+spec fn is_moved(later: Breakdown, part: Breakdown, slots: Int) -> Bool {
+  later.span.start == part.span.start + slots
+    and later.span.end == part.span.end + slots
+    and later.bytes == part.bytes
+    and later.shares == part.shares
 }
 
 pub spec fn is_violation(inputs: [Input], egress: Egress, start: Int, end: Int) -> Bool {
   start < end and egress.is_exceeded(sent(inputs, start, end), end - start)
 }
 
-// Every window that exceeds its allowance lies inside an episode.
-pub spec fn misses_nothing(found: [Episode], traffic: Traffic, egress: Egress) -> Bool {
-  every start in 0..=traffic.slots() {
-    every end in 0..=traffic.slots() {
-      if is_violation(traffic.inputs, egress, start, end) {
+// Every window from `first` to `last` that exceeds its allowance lies inside an episode.
+pub spec fn misses_nothing(
+  found: [Episode],
+  inputs: [Input],
+  egress: Egress,
+  first: Int,
+  last: Int,
+) -> Bool {
+  every start in first..=last {
+    every end in first..=last {
+      if is_violation(inputs, egress, start, end) {
         any episode in found {
           episode.whole.span.start <= start and end <= episode.whole.span.end
         }
@@ -54,10 +77,12 @@ pub spec fn is_true_of(episode: Episode, traffic: Traffic, egress: Egress) -> Bo
 
 // Every slot of the span is in a window there that exceeds its allowance.
 spec fn is_no_false_alarm(span: Span, inputs: [Input], egress: Egress) -> Bool {
-  every t in span.start..span.end {
-    any start in span.start..=t {
-      any end in t + 1..=span.end { is_violation(inputs, egress, start, end) }
-    }
+  every t in span.start..span.end { is_in_violation(t, span, inputs, egress) }
+}
+
+spec fn is_in_violation(slot: Int, span: Span, inputs: [Input], egress: Egress) -> Bool {
+  any start in span.start..=slot {
+    any end in slot + 1..=span.end { is_violation(inputs, egress, start, end) }
   }
 }
 
@@ -88,7 +113,7 @@ spec fn is_no_worse(inputs: [Input], egress: Egress, start: Int, end: Int, worst
 }
 
 pub fn examine(traffic: Traffic, egress: Egress) -> List<Episode> {
-  claim misses_nothing(result, traffic, egress) and are_apart(result)
+  claim misses_nothing(result, traffic.inputs, egress, 0, traffic.slots()) and are_apart(result)
   claim every episode in result { is_true_of(episode, traffic, egress) }
 
   prove every start in 0..=traffic.slots() {
@@ -101,6 +126,40 @@ pub fn examine(traffic: Traffic, egress: Egress) -> List<Episode> {
   }
 
   parallel.map(episodes.find(traffic.arrived, egress), span => describe(traffic, egress, span))
+}
+
+// These are the episodes that the whole capture has in a stretch.
+pub spec fn are_those_of(found: [Episode], whole: Traffic, egress: Egress, stretch: Span) -> Bool {
+  misses_nothing(found, whole.inputs, egress, stretch.start, stretch.end)
+    and are_apart(found)
+    and every episode in found {
+      stretch.start <= episode.whole.span.start
+        and episode.whole.span.end <= stretch.end
+        and is_true_of(episode, whole, egress)
+    }
+}
+
+// Examines the counts of one stretch, and gives its episodes their times in the whole capture.
+pub fn examine_stretch(counts: Traffic, egress: Egress, stretch: Span) -> List<Episode> {
+  claim every whole: Traffic {
+    if counts.is_part_of(whole, stretch) { are_those_of(result, whole, egress, stretch) }
+  }
+
+  var found = examine(counts, egress)
+  spec before = found
+  for k, edit episode in found {
+    invariant every done in 0..k { is_delayed(found[done], before[done], stretch.start) }
+
+    episode.delay(stretch.start)
+  }
+
+  prove every whole: Traffic {
+    if counts.is_part_of(whole, stretch) { are_those_of(found, whole, egress, stretch) }
+  } by {
+    episodes_move(found, before, counts, whole, egress, stretch)
+  }
+
+  found
 }
 
 fn describe(traffic: Traffic, egress: Egress, span: Span) -> Episode {

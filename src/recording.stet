@@ -144,8 +144,13 @@ pub type Recording {
 }
   claim outline.are_stretches(@stretches, @outline.totals, @egress)
 
+// What was fetched for a span. Only a Recording can make one, so a proof can use it as a receipt.
+pub type Excerpt<T> { pub readonly span: Span, pub readonly counts: T }
+
 // The counts in a span of whole blocks.
-pub fn Recording.traffic(self, span: Span) -> Traffic {
+pub fn Recording.traffic(self, span: Span) -> Excerpt<Traffic> {
+  claim if succeeds { result.span == span }
+
   var inputs = List.filled(@layout.names.size, Input { counts: [] })
 
   // Lists of just a few sizes leave less memory unused between one stretch and the next.
@@ -162,11 +167,13 @@ pub fn Recording.traffic(self, span: Span) -> Traffic {
   // allow(slow-guard): it looks at each input's size, after all of its counts have been read.
   fetched = Traffic(inputs, span.slots())
   @check_bytes(span, fetched.arrived[span.slots()])
-  fetched
+  Excerpt { span, counts: fetched }
 }
 
 // The bytes in each slot of a span of whole blocks.
-pub fn Recording.totals(self, span: Span) -> List<Int> {
+pub fn Recording.totals(self, span: Span) -> Excerpt<List<Int>> {
+  claim if succeeds { result.span == span }
+
   var totals = List<Int>(), run = [0; block_slots]
   totals.reserve_exact(span.slots())
 
@@ -182,7 +189,7 @@ pub fn Recording.totals(self, span: Span) -> List<Int> {
   }
 
   @check_bytes(span, totals.sum())
-  totals
+  Excerpt { span, counts: totals }
 }
 
 fn Recording.offset(self, slot: Size) -> Size { @offsets[slot.ceil_div(block_slots)] }

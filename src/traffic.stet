@@ -171,6 +171,33 @@ inline fn add_one(counts: [u32], edit totals: [Int]) {
 
 pub fn Traffic.slots(self) -> Size { @arrived.size - 1 }
 
+// This has the counts that the whole has in a span.
+pub spec fn Traffic.is_part_of(self, whole: Traffic, span: Span) -> Bool {
+  span.end < whole.arrived.size
+    and @arrived.size == span.end - span.start + 1
+    and @inputs.size == whole.inputs.size
+    and every i, input in @inputs { input.counts == whole.inputs[i].counts[span.start..span.end] }
+}
+
+// A part's windows are those of the whole, counted from its start.
+pub proof fn window_moves(part: Traffic, whole: Traffic, span: Span, start: Int, end: Int) {
+  require part.is_part_of(whole, span), 0 <= start <= end < part.arrived.size
+  claim every i, input in part.inputs {
+    sent_by(input, start, end) == sent_by(whole.inputs[i], span.start + start, span.start + end)
+  }
+
+  claim sent(part.inputs, start, end) == sent(whole.inputs, span.start + start, span.start + end)
+
+  prove every i, input in part.inputs {
+    input.counts[start..end] == whole.inputs[i].counts[span.start + start..span.start + end]
+  }
+
+  prove every n in 0..=part.inputs.size {
+    sent(part.inputs[..n], start, end)
+      == sent(whole.inputs[..n], span.start + start, span.start + end)
+  }
+}
+
 // The bytes in each slot.
 pub spec fn Traffic.totals(self) -> [Int] {
   opaque

@@ -1,0 +1,84 @@
+part of causes
+
+// `later` is where a span of the part is in the whole.
+pub proof fn cause_moves(
+  cause: Cause,
+  part: Traffic,
+  whole: Traffic,
+  egress: Egress,
+  stretch: Span,
+  span: Span,
+  later: Span,
+) {
+  require part.is_part_of(whole, stretch), span.end <= part.slots()
+  require later.start == stretch.start + span.start, later.end == stretch.start + span.end
+  require explains(cause, part.inputs, egress, span)
+  claim explains(cause, whole.inputs, egress, later)
+
+  prove every i, input in whole.inputs {
+    exceeds_alone(input, egress, later) == exceeds_alone(part.inputs[i], egress, span)
+      and exceeds_without(whole.inputs, input, egress, later)
+        == exceeds_without(part.inputs, part.inputs[i], egress, span)
+  } by {
+    blame_moves(i, part, whole, egress, stretch, span, later)
+  }
+}
+
+proof fn blame_moves(
+  i: Int,
+  part: Traffic,
+  whole: Traffic,
+  egress: Egress,
+  stretch: Span,
+  span: Span,
+  later: Span,
+) {
+  require part.is_part_of(whole, stretch), span.end <= part.slots(), 0 <= i < part.inputs.size
+  require later.start == stretch.start + span.start, later.end == stretch.start + span.end
+  claim exceeds_alone(whole.inputs[i], egress, later) == exceeds_alone(part.inputs[i], egress, span)
+  claim exceeds_without(whole.inputs, whole.inputs[i], egress, later)
+    == exceeds_without(part.inputs, part.inputs[i], egress, span)
+
+  (own, all_own, shift) = (part.inputs[i], whole.inputs[i], stretch.start)
+  prove every end in span.start..=span.end {
+    every start in span.start..end {
+      sent_by(own, start, end) == sent_by(all_own, shift + start, shift + end)
+        and others_exceed(part.inputs, own, egress, start, end)
+          == others_exceed(whole.inputs, all_own, egress, shift + start, shift + end)
+    }
+  } by {
+    window_moves(part, whole, stretch, start, end)
+  }
+
+  prove every end in later.start..=later.end {
+    every start in later.start..end {
+      sent_by(all_own, start, end) == sent_by(own, start - shift, end - shift)
+        and others_exceed(whole.inputs, all_own, egress, start, end)
+          == others_exceed(part.inputs, own, egress, start - shift, end - shift)
+    }
+  } by {
+    window_moves(part, whole, stretch, start - shift, end - shift)
+  }
+}
+
+// Each of the others can be paired with itself among the leaders, or else with the last leader.
+proof fn leaders_send_most(leaders: [Size], others: [Size], shares: [Int]) {
+  require is_group(leaders, shares), is_group(others, shares), others.size <= leaders.size
+  require every k in 0..leaders.size {
+    shares[leaders[k]] > 0 and every j in 0..k { shares[leaders[j]] >= shares[leaders[k]] }
+  }
+
+  require every other in others {
+    leaders.has(other) or every leader in leaders { shares[other] <= shares[leader] }
+  }
+
+  decreases others.size
+  claim share_of(others, shares) <= share_of(leaders, shares)
+
+  if others.size > 0 {
+    other = others[others.size - 1]
+    paired = leaders.find(other) else leaders.size - 1
+    leaders_send_most(leaders.without(paired), others[..others.size - 1], shares)
+    sum_without(leaders, paired, i => shares.get(i) else 0)
+  }
+}

@@ -1,0 +1,76 @@
+// What's true of an episode in part of a capture is true of it in the whole, once it's delayed.
+part of findings
+
+proof fn episodes_move(
+  later: [Episode],
+  found: [Episode],
+  part: Traffic,
+  whole: Traffic,
+  egress: Egress,
+  stretch: Span,
+) {
+  require part.is_part_of(whole, stretch), later.size == found.size
+  require every k, episode in found {
+    is_delayed(later[k], episode, stretch.start) and is_true_of(episode, part, egress)
+  }
+
+  require misses_nothing(found, part.inputs, egress, 0, part.slots()), are_apart(found)
+  claim are_those_of(later, whole, egress, stretch)
+
+  prove every k, episode in later { is_true_of(episode, whole, egress) } by {
+    episode_moves(episode, found[k], part, whole, egress, stretch)
+  }
+
+  prove every start in stretch.start..=stretch.end {
+    every end in stretch.start..=stretch.end {
+      if is_violation(whole.inputs, egress, start, end) {
+        any episode in later {
+          episode.whole.span.start <= start and end <= episode.whole.span.end
+        }
+      }
+    }
+  } by {
+    window_moves(part, whole, stretch, start - stretch.start, end - stretch.start)
+    prove is_violation(part.inputs, egress, start - stretch.start, end - stretch.start)
+  }
+}
+
+proof fn episode_moves(
+  later: Episode,
+  episode: Episode,
+  part: Traffic,
+  whole: Traffic,
+  egress: Egress,
+  stretch: Span,
+) {
+  require part.is_part_of(whole, stretch), is_delayed(later, episode, stretch.start)
+  require is_true_of(episode, part, egress)
+  claim is_true_of(later, whole, egress)
+
+  (shift, span, worst) = (stretch.start, later.whole.span, later.worst.span)
+  window_moves(part, whole, stretch, episode.whole.span.start, episode.whole.span.end)
+  window_moves(part, whole, stretch, episode.worst.span.start, episode.worst.span.end)
+  prove adds_up(later.whole, whole.inputs) and adds_up(later.worst, whole.inputs)
+
+  prove every start in 0..=part.slots() {
+    every end in start..=part.slots() {
+      is_violation(part.inputs, egress, start, end)
+        == is_violation(whole.inputs, egress, shift + start, shift + end)
+    }
+  } by {
+    window_moves(part, whole, stretch, start, end)
+  }
+
+  prove every t in span.start..span.end { is_in_violation(t, span, whole.inputs, egress) } by {
+    prove is_in_violation(t - shift, episode.whole.span, part.inputs, egress)
+  }
+
+  prove every end in span.start..=span.end {
+    every start in span.start..end { is_no_worse(whole.inputs, egress, start, end, worst) }
+  } by {
+    window_moves(part, whole, stretch, start - shift, end - shift)
+    prove is_no_worse(part.inputs, egress, start - shift, end - shift, episode.worst.span)
+  }
+
+  causes.cause_moves(later.cause, part, whole, egress, stretch, episode.whole.span, span)
+}
