@@ -37,7 +37,7 @@ fn plain_analysis(text: [u8], rate: Rate, buffer: BufferSize) -> Analysis {
 
 fn fast_analysis(path: Path?, rate: Rate, buffer: BufferSize, piece_bytes: Size) -> Analysis {
   recorded = reading.read(path, rate, buffer, piece_bytes)
-  analyze(recorded, windows.default_lengths(recorded.outline.slots))
+  analyze(recorded, windows.default_lengths(recorded.outline.slots)).0
 }
 
 fn outcome<E: Shown>(work: fn() -> Analysis fails E) -> Outcome {
@@ -104,10 +104,10 @@ test "a file that's changed between the two readings is refused, unless it only 
   text = "time_ns,a\n0,1\n1,500\n2,3\n"
   Fs.files["in"] = text.bytes
   recorded = reading.read("in", Rate { bits_per_second: 80 }, BufferSize { bytes: 5 })
-  before = analyze(recorded, [1])
+  before = analyze(recorded, [1]).0
 
   Fs.files["in"] = "{text}3,4\n".bytes
-  expect analyze(recorded, [1]) == before
+  expect analyze(recorded, [1]).0 == before
 
   (found, replacement) =
     each(("500", "501"), ("500", "5x0"), ("2,3", "3,3"), ("2,3", "   "), ("3\n", ""))

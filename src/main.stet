@@ -80,12 +80,23 @@ fn print_report(layout: Layout, egress: Egress, lengths: [Length], found: Analys
 }
 
 fn run(options: Options) {
+  // Nothing is printed until the whole capture has been accepted and analyzed.
+  claim before io.write_stdout(_) { reading.read returned _ and analysis.analyze returned _ }
+  claim before print_report(layout, egress, lengths, found) {
+    any analysis.analyze(recorded, asked) returned analyzed {
+      analyzed.0 == found
+        and asked == lengths
+        and recorded.egress == egress
+        and recorded.layout == layout
+    }
+  }
+
   recorded = reading.read(options.file?.path(), options.rate, options.buffer) catch e {
     fail Failure.bad_input("{e}")
   }
 
   lengths = window_lengths(options.windows, recorded)
-  found = analysis.analyze(recorded, lengths) catch e { fail Failure.bad_input("{e}") }
+  (found, _) = analysis.analyze(recorded, lengths) catch e { fail Failure.bad_input("{e}") }
   print_report(recorded.layout, recorded.egress, lengths, found) catch e {
     if e.reason is :closed { fail Failure.reader_gone }
     fail Failure.write_failed("the output is incomplete: {e.text()}")
