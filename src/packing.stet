@@ -5,6 +5,8 @@
 // has been taken off each. The counts are stored in planes, which vectors can fill: every
 // count's lowest byte, then every count's next byte, and so on, and then the odd bits in the same
 // way.
+part proofs/packing
+
 import masks
 
 pub const most_counts = 64
@@ -16,8 +18,19 @@ const is_sparse: u8 = 0x40
 const has_base: u8 = 0x80
 const most_bytes = 1 + 8 + 4 + 4 * most_counts + slack_bytes
 
+// The bytes from `start` up to `end` are these counts, packed.
+pub spec fn is_packed(bytes: [u8], start: Int, end: Int, counts: [u32]) -> Bool {
+  opaque
+  0 <= start < end <= bytes.size
+    and 1 <= counts.size <= most_counts
+    and width_at(bytes, start) <= 32
+    and end == end_at(bytes, start, counts.size)
+    and every k, count in counts { count == count_at(bytes, start, counts.size, k) }
+}
+
 // `buffer` runs on past `size`, so that whole vectors can be stored in it.
 pub type Packer { buffer: List<u8> = [], pub readonly size: Size = 0 }
+  claim @size <= @buffer.size
 
 pub fn Packer.new() -> Packer { Packer {} }
 
@@ -27,6 +40,8 @@ pub fn Packer.reserve(edit self, bytes: Size) { @buffer.reserve(bytes) }
 pub fn Packer.bytes(self) -> [u8] { @buffer[..@size] }
 
 pub fn Packer.add_byte(edit self, byte: u8) {
+  claim @bytes() == (old self).bytes() + [byte]
+
   @make_room()
   @buffer[@size] = byte
   @size += 1
@@ -34,39 +49,39 @@ pub fn Packer.add_byte(edit self, byte: u8) {
 
 pub fn Packer.add(edit self, counts: [u32]) {
   require 1 <= counts.size <= most_counts
+  claim (old self).bytes().is_prefix_of(@bytes())
+  claim is_packed(@bytes(), old @size, @size, counts)
 
   @make_room()
   edit room = @buffer[@size..@size + most_bytes]
-  @size += if counts.size == most_counts {
+  size = if counts.size == most_counts {
     pack(counts, most_counts, edit room)
   } else {
     var padded = [u32(0); most_counts]
     padded[..counts.size].copy_from(counts)
+    prove padded[..counts.size] == counts
     pack(padded, counts.size, edit room)
   }
+
+  proof packing_moves(room, 0, size, @buffer[..@size + size], @size, counts)
+  @size += size
 }
 
 fn Packer.make_room(edit self) {
   if @buffer.size < @size + most_bytes { @buffer.grow_by(4096, 0) }
 }
 
-// Packs the first `size` counts, and returns the bytes that they took. The rest have to be 0.
+// Packs the first `size` counts, and returns the bytes that they took.
 simd fn pack(counts: [u32], size: Size, edit out: [u8]) -> Size {
   require counts.size == most_counts, 1 <= size <= most_counts, out.size == most_bytes
+  proved require every k in size..most_counts { counts[k] == 0 }
+  claim result <= out.size and is_packed(out, 0, result, counts[..size])
 
-  // Taking 1 off makes a 0 the largest, so that it isn't the least.
-  var most: u32 = 0, below_least = u32.max_value()
-  for k in 0..most_counts {
-    most = max(most, counts[k])
-    below_least = min(below_least, counts[k] -% 1)
-  }
+  (least, most) = range_of(counts)
+  nonzero = nonzero_among(counts)
+  proof ones_are_counted(nonzero, size)
 
-  var nonzero: u64 = 0
-  for part in 0..4 {
-    nonzero |= u64(masks.bitmask_x16(k => counts[16 * part + k] != 0)) << (16 * part)
-  }
-
-  var values = [u32(0); most_counts], kept = size, base = below_least +% 1
+  var values = [u32(0); most_counts], kept = size, base = least
   var flags: u8 = 0, at: Size = 1
   zeros = size - nonzero.count_ones()
   if zeros * most.bit_width() > size {
@@ -74,19 +89,24 @@ simd fn pack(counts: [u32], size: Size, edit out: [u8]) -> Size {
     out.store_le64(at, nonzero)
     at += size.ceil_div(8)
     kept = nonzero.count_ones()
-
-    // Going eight at a time makes the loop's end easier to predict. Lanes past `kept` aren't used.
-    for group in 0..(kept + 7) / 8 {
-      for k in 0..8 {
-        values[8 * group + k] = counts[masks.first_set_bit(nonzero) % most_counts]
-        nonzero = masks.clear_first_set_bit(nonzero)
-      }
-    }
+    gather(counts, nonzero, edit values)
   } else {
     for k in 0..most_counts { values[k] = counts[k] }
     if zeros > 0 { base = 0 }
   }
 
+  spec mask = if flags == 0 { first_bits(size) } else { nonzero }
+  proof first_bits_are_counted(size)
+  prove are_kept(counts[..size], mask, values, kept)
+  prove kept >= 1
+  prove base <= most and every j in 0..kept { base <= values[j] <= most }
+
+  spec masked = out
+  prove flags == 0 or every k in 0..size { has_bit(mask, k) == (bit_at(out, 8 + k) == 1) } by {
+    word_has_bits(out, 1)
+  }
+
+  spec base_start = at
   var width = (most - base).bit_width()
   if (most.bit_width() - width) * kept > 32 {
     flags |= has_base
@@ -97,37 +117,224 @@ simd fn pack(counts: [u32], size: Size, edit out: [u8]) -> Size {
   }
 
   out[0] = flags | u8(width)
-  var plane = [u8(0); most_counts]
+  proof bits_move(masked, 1, base_start, out, 1)
+  prove width == width_at(out, 0)
+    and base_start == mask_end(out, 0, size)
+    and at == header_end(out, 0, size)
+  prove base == base_at(out, 0, size)
+  prove is_header(out, 0, size, mask, base, width, at)
+  spec header = out
+
+  spec before = values
   for k in 0..most_counts { values[k] -%= base }
-  for _ in 0..width / 8 {
+  prove every j in 0..kept { values[j] == before[j] - base and values[j] < 1 << width }
+  end = store_planes(values, kept, width, at, edit out)
+  proof header_moves(header, 0, out, size, mask, base, width, at)
+  proof parts_are_packed(out, 0, end, counts[..size], mask, base, width, at, before, kept)
+  end
+}
+
+// The least count that isn't 0, if there is one, and the most.
+inline fn range_of(counts: [u32]) -> (u32, u32) {
+  require counts.size == most_counts
+  claim result.0 <= result.1 and counts.has(result.1)
+  claim every count in counts { count == 0 or result.0 <= count <= result.1 }
+
+  // Taking 1 off makes a 0 the largest, so that it isn't the least.
+  var most: u32 = 0, below_least = u32.max_value()
+  for k in 0..most_counts {
+    invariant below_least +% 1 <= most and (below_least == u32.max_value()) == (most == 0)
+    invariant (k == 0 and most == 0) or counts.has(most)
+    invariant every done in 0..k { counts[done] == 0 or below_least < counts[done] <= most }
+
+    most = max(most, counts[k])
+    below_least = min(below_least, counts[k] -% 1)
+  }
+
+  (below_least +% 1, most)
+}
+
+inline fn nonzero_among(counts: [u32]) -> u64 {
+  require counts.size == most_counts
+  claim every k, count in counts { has_bit(result, k) == (count != 0) }
+
+  var nonzero: u64 = 0
+  for part in 0..4 {
+    invariant every k, count in counts { has_bit(nonzero, k) == (k < 16 * part and count != 0) }
+
+    found = masks.bitmask_x16(k => counts[16 * part + k] != 0)
+    proof quarter_is_added(nonzero, found, part)
+    nonzero |= u64(found) << (16 * part)
+  }
+
+  nonzero
+}
+
+// Moves the counts that the mask picks to the front of `values`.
+inline fn gather(counts: [u32], mask: u64, edit values: [u32; most_counts]) {
+  require counts.size == most_counts
+  claim every k, count in counts {
+    if has_bit(mask, k) {
+      rank(mask, k) < most_counts and values[rank(mask, k)] == count
+    }
+  }
+
+  // Going eight at a time makes the loop's end easier to predict. The spare lanes aren't used.
+  proof ones_are_counted(mask, 64)
+  var left = mask
+  spec var from = 0
+  for group in 0..(mask.count_ones() + 7) / 8 {
+    invariant is_gathered(counts, mask, values, 8 * group, from, left)
+
+    for k in 0..8 {
+      invariant is_gathered(counts, mask, values, 8 * group + k, from, left)
+
+      proof next_bit_is_next(mask, from, left)
+      spec from = min(masks.first_set_bit(left) + 1, 64)
+      values[8 * group + k] = counts[masks.first_set_bit(left) % most_counts]
+      left = masks.clear_first_set_bit(left)
+    }
+  }
+
+  proof ranks_grow(mask)
+}
+
+// Stores the first `kept` values at `at`, and returns where they end.
+inline fn store_planes(
+  take values: [u32; most_counts],
+  kept: Size,
+  width: Size,
+  at: Size,
+  edit out: [u8],
+) -> Size {
+  proved require 1 <= kept <= most_counts, width <= 32, at <= 13, out.size == most_bytes
+  proved require every j in 0..kept { values[j] < 1 << width }
+  claim result == planes_end(at, kept, width) and result <= out.size
+  claim every i in 0..at { out[i] == (old out)[i] }
+  claim every j in 0..kept { value_at(out, at, kept, width, j) == (old values)[j] }
+
+  var plane = [u8(0); most_counts], to = at
+  for byte in 0..width / 8 {
+    invariant to == at + byte * kept and every i in 0..at { out[i] == (old out)[i] }
+    invariant every j in 0..kept {
+      values[j] < 1 << (width - 8 * byte)
+        and low_bytes(out, at + j, kept, byte, values[j]) == (old values)[j]
+    }
+
+    spec (before, higher) = (out, values)
     for k in 0..most_counts { plane[k] = u8.wrap(values[k]) }
     for k in 0..most_counts { values[k] >>= 8 }
-    edit bytes = out[at..at + most_counts]
+    edit bytes = out[to..to + most_counts]
     for k in 0..most_counts { bytes[k] = plane[k] }
-    at += kept
+    prove every j in 0..kept {
+      low_bytes(out, at + j, kept, byte + 1, values[j]) == (old values)[j]
+    } by {
+      prove byte_at(out, at + j + byte * kept) + 256 * values[j] == higher[j]
+      low_bytes_move(before, at + j, out, at + j, kept, byte, higher[j])
+    }
+
+    to += kept
   }
 
   for k in 0..most_counts { plane[k] = u8.wrap(values[k]) }
+  spec before = out
+  end = store_bits(plane, kept, width % 8, to, edit out)
+  prove every j in 0..kept { value_at(out, at, kept, width, j) == (old values)[j] } by {
+    low_bytes_move(before, at + j, out, at + j, kept, width / 8, values[j])
+  }
+
+  end
+}
+
+// Does the same for values of fewer than eight bits.
+inline fn store_bits(
+  take plane: [u8; most_counts],
+  kept: Size,
+  width: Size,
+  at: Size,
+  edit out: [u8],
+) -> Size {
+  proved require 1 <= kept <= most_counts, width < 8, every j in 0..kept { plane[j] < 1 << width }
+  claim result == at + (width * plane_bits(kept)).ceil_div(8)
+  claim every i in 0..min(at, out.size) { out[i] == (old out)[i] }
+  claim every j in 0..kept {
+    low_bits(out, 8 * at + j, plane_bits(kept), width, 0) == (old plane)[j]
+  }
+
   var word: u64 = 0, bits = 0
-  for _ in 0..width % 8 {
-    word |= (masks.bitmask_x64(k => plane[k] & 1 != 0) & first_bits(kept)) <<% (bits & 7)
+  for bit in 0..width {
+    invariant bits == bit * plane_bits(kept) and is_pending(word, out, 8 * at + bits)
+    invariant every i in 0..min(at, out.size) { out[i] == (old out)[i] }
+    invariant every j in 0..kept {
+      plane[j] < 1 << (width - bit)
+        and low_bits(out, 8 * at + j, plane_bits(kept), bit, plane[j]) == (old plane)[j]
+    }
+
+    spec (before, higher) = (out, plane)
+    lowest = masks.bitmask_x64(k => plane[k] & 1 != 0)
     for k in 0..most_counts { plane[k] >>= 1 }
-    out.store_le64(at + (bits >> 3), word)
-    word = if kept > 56 { 0 } else { word >> (((bits & 7) + kept) & 56) }
+    append_bits(lowest, kept, at, bits, edit word, edit out)
+    prove every j in 0..kept {
+      low_bits(out, 8 * at + j, plane_bits(kept), bit + 1, plane[j]) == (old plane)[j]
+    } by {
+      prove bit_at(out, 8 * at + j + bit * plane_bits(kept)) + 2 * plane[j] == higher[j]
+      low_bits_move(before, 8 * at + j, out, 8 * at + j, plane_bits(kept), bit, higher[j])
+    }
+
     bits += plane_bits(kept)
   }
 
   at + bits.ceil_div(8)
 }
 
+// Stores the first `kept` of these bits, `offset` bits on from the byte `at`. `word` has the
+// earlier bits that share a byte with them.
+inline fn append_bits(
+  bits: u64,
+  kept: Size,
+  at: Size,
+  offset: Int,
+  edit word: u64,
+  edit out: [u8],
+) {
+  proved require 1 <= kept <= most_counts, offset >= 0, kept <= 56 or offset % 8 == 0
+  proved require is_pending(word, out, 8 * at + offset)
+  claim is_pending(word, out, 8 * at + offset + plane_bits(kept))
+  claim every i in 0..min(at, out.size) { out[i] == (old out)[i] }
+  claim every i in 0..8 * at + offset { bit_at(out, i) == bit_at(old out, i) }
+  claim every i in 8 * at + offset..8 * at + offset + kept {
+    bit_at(out, i) == Int(has_bit(bits, i - 8 * at - offset))
+  }
+
+  (byte, shift) = (at + (offset >> 3), offset & 7)
+  prove 8 * byte + shift == 8 * at + offset
+  proof bits_are_added(word, bits, kept, shift)
+  word |= (bits & first_bits(kept)) <<% shift
+  out.store_le64(byte, word)
+  proof word_has_bits(out, byte)
+  prove out.load_le64(byte) == word
+  prove every i in 0..8 * byte { bit_at(out, i) == bit_at(old out, i) }
+  prove every q in 0..64 { bit_at(out, 8 * byte + q) == Int(has_bit(word, q)) }
+  prove kept > 56 or (shift + kept) & 56 == (shift + kept) / 8 * 8
+  proof bits_move_down(word, (shift + kept) & 56)
+  word = if kept > 56 { 0 } else { word >> ((shift + kept) & 56) }
+}
+
 // Fills `counts` from the bytes at `start`, and returns where those end.
 pub simd fn unpack(bytes: [u8], start: Size, edit counts: [u32]) -> Size {
   require 1 <= counts.size <= most_counts
+  claim every end: Int {
+    every original: List<u32> {
+      if original.size == counts.size and is_packed(bytes, start, end, original) {
+        counts == original and result == end
+      }
+    }
+  }
 
-  var nonzero = first_bits(counts.size), base: u32 = 0, at = start + 1
+  var mask = first_bits(counts.size), base: u32 = 0, at = start + 1
   flags = bytes[start]
   if flags & is_sparse != 0 {
-    nonzero &= bytes.load_le64(at)
+    mask &= bytes.load_le64(at)
     at += counts.size.ceil_div(8)
   }
 
@@ -136,38 +343,120 @@ pub simd fn unpack(bytes: [u8], start: Size, edit counts: [u32]) -> Size {
     at += 4
   }
 
-  (kept, width) = (nonzero.count_ones(), Int(flags & 0x3f))
-  bits_at = at + kept * (width / 8)
-  var plane = [u8(0); most_counts], values = [u32(0); most_counts]
-  for bit in reverse 0..width % 8 {
-    offset = bit * plane_bits(kept)
-    word = bytes.load_le64(bits_at + (offset >> 3)) >> (offset & 7)
-    for k in 0..most_counts { plane[k] +%= plane[k] }
-    for k in 0..most_counts {
-      plane[k] = if word & (u64(1) << k) != 0 { plane[k] +% 1 } else { plane[k] }
-    }
-  }
-
-  for k in 0..most_counts { values[k] = plane[k] }
-  for byte in reverse 0..width / 8 {
-    from = at + byte * kept
-    lower = bytes[from..from + most_counts]
-    for k in 0..most_counts { values[k] = (values[k] <<% 8) | lower[k] }
-  }
+  (kept, width) = (mask.count_ones(), Int(flags & 0x3f))
+  proof header_is_read(bytes, start, counts.size, mask, base, width, at)
+  proof ones_are_counted(mask, counts.size)
+  var values = load_planes(bytes, at, kept, width)
 
   // Only the lanes that weren't kept can wrap.
   for k in 0..most_counts { values[k] +%= base }
   if kept == counts.size {
     counts.copy_from(values[..kept])
   } else {
-    counts.fill(0)
-    for value in values[..kept] {
-      counts[masks.first_set_bit(nonzero)] = value
-      nonzero = masks.clear_first_set_bit(nonzero)
+    scatter(values[..kept], mask, edit counts)
+  }
+
+  prove are_kept(counts, mask, values, kept)
+  end = at + kept * (width / 8) + (width % 8 * plane_bits(kept)).ceil_div(8)
+  prove every last: Int {
+    every original: List<u32> {
+      if original.size == counts.size and is_packed(bytes, start, last, original) {
+        counts == original and end == last
+      }
+    }
+  } by {
+    parts_are_unpacked(bytes, start, last, original, counts, mask, base, width, at, values, kept)
+  }
+
+  end
+}
+
+inline fn load_planes(bytes: [u8], at: Size, kept: Size, width: Size) -> [u32; most_counts] {
+  proved require kept <= most_counts
+  claim width > 32 or every j in 0..kept { result[j] == value_at(bytes, at, kept, width, j) }
+
+  plane = load_bits(bytes, at + kept * (width / 8), kept, width % 8)
+  var values = [u32(0); most_counts]
+  for k in 0..most_counts { values[k] = plane[k] }
+  for byte in reverse 0..width / 8 {
+    invariant width > 32 or every j in 0..kept {
+      values[j] < 1 << (width - 8 * byte)
+        and low_bytes(bytes, at + j, kept, byte, values[j]) == value_at(bytes, at, kept, width, j)
+    }
+
+    from = at + byte * kept
+    lower = bytes[from..from + most_counts]
+    spec higher = values
+    for k in 0..most_counts { values[k] = (values[k] <<% 8) | lower[k] }
+    prove width > 32 or every j in 0..kept {
+      values[j] == 256 * higher[j] + byte_at(bytes, at + j + byte * kept)
     }
   }
 
-  bits_at + (width % 8 * plane_bits(kept)).ceil_div(8)
+  values
+}
+
+inline fn load_bits(bytes: [u8], at: Size, kept: Size, width: Size) -> [u8; most_counts] {
+  proved require kept <= most_counts, width < 8
+  claim every j in 0..kept {
+    result[j] < 1 << width and result[j] == low_bits(bytes, 8 * at + j, plane_bits(kept), width, 0)
+  }
+
+  var plane = [u8(0); most_counts]
+  for bit in reverse 0..width {
+    invariant every j in 0..kept {
+      plane[j] < 1 << (width - bit)
+        and low_bits(bytes, 8 * at + j, plane_bits(kept), bit, plane[j])
+          == low_bits(bytes, 8 * at + j, plane_bits(kept), width, 0)
+    }
+
+    offset = bit * plane_bits(kept)
+    word = bytes.load_le64(at + (offset >> 3)) >> (offset & 7)
+    proof word_has_bits(bytes, at + (offset >> 3))
+    proof bits_move_down(bytes.load_le64(at + (offset >> 3)), offset & 7)
+    prove every j in 0..kept {
+      Int(word & (u64(1) << j) != 0) == bit_at(bytes, 8 * at + j + offset)
+    } by {
+      prove (word & (u64(1) << j) != 0) == has_bit(word, j)
+    }
+
+    spec higher = plane
+    for k in 0..most_counts { plane[k] +%= plane[k] }
+    for k in 0..most_counts {
+      plane[k] = if word & (u64(1) << k) != 0 { plane[k] +% 1 } else { plane[k] }
+    }
+
+    prove every j in 0..kept {
+      plane[j] == 2 * higher[j] + bit_at(bytes, 8 * at + j + offset)
+    }
+  }
+
+  plane
+}
+
+// Spreads the values over the counts that the mask picks, and makes the others 0.
+inline fn scatter(values: [u32], mask: u64, edit counts: [u32]) {
+  proved require values.size == rank(mask, 64), counts.size <= 64
+  claim every k, count in counts {
+    count == if has_bit(mask, k) { values.get(rank(mask, k)) else 0 } else { 0 }
+  }
+
+  counts.fill(0)
+  var left = mask
+  spec var from = 0
+  for j, value in values {
+    invariant 0 <= from <= 64 and is_rest(left, mask, from) and rank(mask, from) == j
+    invariant every k, count in counts {
+      count == if k < from and has_bit(mask, k) { values.get(rank(mask, k)) else 0 } else { 0 }
+    }
+
+    proof next_bit_is_next(mask, from, left)
+    spec from = masks.first_set_bit(left) + 1
+    counts[masks.first_set_bit(left)] = value
+    left = masks.clear_first_set_bit(left)
+  }
+
+  proof ranks_grow(mask)
 }
 
 // A plane of bits has to fit in a word, even if it starts at the last bit of a byte.
@@ -177,6 +466,7 @@ inline fn plane_bits(kept: Int) -> Int {
 
 inline fn first_bits(count: Size) -> u64 {
   require 1 <= count <= 64
+  claim every k in 0..64 { has_bit(result, k) == (k < count) }
 
   u64.max_value() >> (64 - count)
 }
