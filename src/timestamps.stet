@@ -1,5 +1,8 @@
 // Checks the times of successive rows without parsing them. It keeps the text that the next time
 // has to have, and counts its last eight digits up in decimal.
+part proofs/timestamps
+
+import ./grammar { are_digits, number_in }
 
 const zeros: u64 = 0x3030_3030_3030_3030
 
@@ -14,6 +17,7 @@ pub const prefix_bytes = 25
 // The next time has `digits` digits. `first` and `middle` are those before the last eight, as two
 // words that may overlap, and `mask` picks them out if there are fewer than eight.
 pub type Expected {
+  last_set: ProofOnly<List<u8>> = proof_only([]),
   digits: Digits = 8,
   mask: u64 = 0,
   first: u64 = 0,
@@ -22,26 +26,64 @@ pub type Expected {
   step: u64,
 }
 
+// This matches no time but the given one, and moves on by `slot_ns`.
+pub spec fn Expected.is_for(self, time: Int, slot_ns: Int) -> Bool {
+  opaque
+  is_step(@step, slot_ns)
+    and if @low < carried {
+      has_digits(@low)
+        and @starts_like(@last_set)
+        and time == 100_000_000 * value_to(@last_set, @digits - 8) + value_of(@low)
+    }
+}
+
 // It matches nothing until it has been `set`.
 pub fn Expected.new(slot_ns: Int) -> Expected {
+  require slot_ns >= 0
+  claim every time: Int { result.is_for(time, slot_ns) }
+
   if slot_ns >= 100_000_000 { return Expected { step: carried } }
-  Expected { step: digit_bytes(slot_ns.zero_pad(8).bytes, 0) }
+  padded = slot_ns.zero_pad(8)
+  proof step_has_eight_digits(slot_ns, padded)
+  Expected { step: digit_bytes(padded.bytes, 0) }
 }
 
 // Expects this time, which has to be digits with nothing but spaces around them.
 pub fn Expected.set(edit self, time: [u8]) {
+  claim every slot_ns: Int {
+    if (old self).moves_by(slot_ns) and number_in(time) >= 0 { @is_for(number_in(time), slot_ns) }
+  }
+
   @low = carried
   if time.trim().size != time.size { return }
 
   @digits = Digits.of(time.size) else return
-  @mask = if @digits >= 16 { u64.max_value() } else { (u64(1) << (8 * (@digits - 8))) - 1 }
+  @mask = mask_for(@digits)
   @first = time.load_le64(0) & @mask
   @middle = time.load_le64(max(@digits - 16, 0)) & @mask
   @low = digit_bytes(time, @digits - 8)
+  @last_set = proof_only(time)
+  prove if number_in(time) >= 0 {
+    are_digits(time, 0, time.size)
+      and has_digits(@low)
+      and number_in(time) == 100_000_000 * value_to(time, @digits - 8) + value_of(@low)
+  } by {
+    unfold number_in(time)
+    prove time.trim() == time
+    last_eight_digits(time, @digits)
+  }
+}
+
+pub spec fn Expected.moves_by(self, slot_ns: Int) -> Bool { is_step(@step, slot_ns) }
+
+inline fn mask_for(digits: Digits) -> u64 {
+  if digits >= 16 { u64.max_value() } else { (u64(1) << (8 * (digits - 8))) - 1 }
 }
 
 // Moves on a slot.
 pub inline fn Expected.advance(edit self) {
+  claim self == (old self).advanced()
+
   if @low < carried { @low = decimal_sum(@low, @step) }
 }
 
@@ -49,6 +91,7 @@ pub inline fn Expected.advance(edit self) {
 // that the time is wrong, only that it has to be parsed.
 pub inline fn Expected.comma_in(self, prefix: [u8]) -> Size? {
   require prefix.size == prefix_bytes
+  claim if result is some(comma) { @matches_up_to(prefix, comma) }
 
   differences = ((prefix.load_le64(0) & @mask) ^ @first)
     | ((prefix.load_le64(max(@digits - 16, 0)) & @mask) ^ @middle)
