@@ -1,4 +1,47 @@
 // What a capture's rows are, and what they say. It's all for claims, and none of it is compiled.
+part proofs/grammar
+
+// A row is its cells: a time, and then a count for each input.
+pub type Row = List<List<u8>>
+
+// Every line is a row unless it's blank. The last needn't have a line ending.
+pub spec fn rows_in(text: [u8]) -> List<Row> {
+  opaque
+
+  decreases text.size
+
+  if text.size == 0 { return [] }
+  line = text[..text.find_or_end('\n')]
+  rest = rows_in(text[min(line.size + 1, text.size)..])
+  if line.trim().size == 0 { rest } else { [line.parts(',')] + rest }
+}
+
+// The row isn't damaged, and it's that of the slot at this time.
+pub spec fn is_row(row: Row, time: Int, inputs: Int) -> Bool {
+  row.size == inputs + 1 and row.size >= 1 and number_in(row[0]) == time and are_counts(row[1..])
+}
+
+pub spec fn are_counts(cells: [List<u8>]) -> Bool {
+  every cell in cells { 0 <= number_in(cell) <= u32.max_value() }
+}
+
+pub spec fn count_in(row: Row, input: Int) -> Int { number_in(row.get(input + 1) else []) }
+
+pub spec fn total_in(row: Row) -> Int {
+  if row.size == 0 { 0 } else { sum_of(row[1..]) }
+}
+
+pub spec fn sum_of(cells: [List<u8>]) -> Int { cells.sum(cell => number_in(cell)) }
+
+// What some rows have to be: the first has this time, and each of the others is a slot later.
+pub spec data Pattern { inputs: Int, first_ns: Int, slot_ns: Int }
+
+pub spec fn Pattern.time_ns(self, row: Int) -> Int { @first_ns + @slot_ns * row }
+
+// The first `count` rows are undamaged, and leave out no slot.
+pub spec fn Pattern.fits(self, rows: [Row], count: Int) -> Bool {
+  count <= rows.size and every r in 0..count { is_row(rows[r], @time_ns(r), @inputs) }
+}
 
 // The number in a cell, which may have spaces around it, or -1 if there's anything else.
 pub spec fn number_in(cell: [u8]) -> Int {
@@ -35,40 +78,15 @@ pub spec fn is_line_end(text: [u8], start: Int, end: Int) -> Bool {
     and every at in start..end { text[at] != '\n' }
 }
 
-pub proof fn parsed_number(cell: [u8]) {
-  claim if cell.trim().parse_digits(10) is some(number) { number_in(cell) == number }
+// No line runs on past `end`.
+pub spec fn are_whole_lines(text: [u8], end: Int) -> Bool {
+  end == text.size or (0 < end <= text.size and text[end - 1] == '\n')
 }
 
-// Digits are a cell's number, even with a carriage return after them.
-pub proof fn digits_are_number(text: [u8], start: Int, stop: Int, end: Int) {
-  require start < stop, are_digits(text, start, stop), end <= text.size
-  require end == stop or (end == stop + 1 and text[stop] == '\r')
-  claim number_in(text[start..end]) == value_of_digits(text[start..stop], 10)
+pub spec fn rows_between(text: [u8], start: Int, end: Int) -> List<Row> {
+  opaque
 
-  prove text[start..end].trim() == text[start..stop]
+  claim start < end or result.size == 0
 
-  unfold number_in(text[start..end])
-}
-
-// The first cell stops at the first comma, or else at the end.
-pub proof fn cells_split(text: [u8], start: Int, stop: Int, end: Int) {
-  require 0 <= start <= stop <= end <= text.size, stop == end or text[stop] == ','
-  require every at in start..stop { text[at] != ',' }
-  claim cells_in(text, start, end)
-    == [text[start..stop]] + if stop < end { cells_in(text, stop + 1, end) } else { [] }
-
-  unfold cells_in(text, start, end)
-  unfold cells_in(text, stop + 1, end)
-  prove text[start..end].find_or_end(',') == stop - start
-  unfold text[start..end].parts(',')
-  prove text[start..end][..stop - start] == text[start..stop]
-  prove stop == end or text[start..end][stop - start + 1..] == text[stop + 1..end]
-}
-
-pub proof fn number_has_no_comma(text: [u8], start: Int, end: Int) {
-  require 0 <= start <= end <= text.size, number_in(text[start..end]) >= 0
-  claim every at in start..end { text[at] != ',' }
-
-  unfold number_in(text[start..end])
-  prove not text[start..end].has(',')
+  rows_in(part_of(text, start, end))
 }

@@ -1,6 +1,12 @@
 // Checks and adds up whole rows, 64 bytes at a time, without splitting them into cells. A row's
 // total is the sum of its digits, each times a power of ten that the next few bytes decide.
+part proofs/row_totals
+
 import masks
+import ./grammar {
+  Pattern, are_counts, are_digits, are_whole_lines, cells_in, is_line_end, number_in, rows_between,
+  sum_of, total_in,
+}
 import ./timestamps { Expected, prefix_bytes }
 
 // With counts of up to six digits, a total of this many fits in an i32.
@@ -36,28 +42,49 @@ pub simd fn read(
 
 // Returns the total of the cells after the comma at `start`, and where the next line starts.
 inline fn add_up_cells(text: [u8], start: Size, inputs: Size) -> (Int, Size)? {
+  proved require inputs <= most_inputs, start < text.size, text[start] == ','
+  claim if result is some((total, next)) { is_added_up(text, start, next - 1, inputs, total) }
+
   var sums = Sums {}, at = start, cells = 0
   while at <= text.size - step_bytes {
+    invariant start <= at and is_regular(text, start, at) and cells == commas_in(text, start, at)
+    invariant sums.are_of(text, start, at)
+
     block = text[at..at + step_bytes]
     text.prefetch(at + 1024)
 
     // The comma of an empty cell counts among the others, so the row is refused there.
     commas = masks.bitmask_x64(k => (block[k + 1] >= '0') & (block[k] == ','))
     others = masks.bitmask_x64(k => block[k] -% '0' > 9) ^ commas
+    prove every k in 0..64 { has_bit(commas, k) == starts_cell(text, at + k) }
+    prove every k in 0..64 {
+      has_bit(others, k) == not (is_digit_at(text, at + k) or starts_cell(text, at + k))
+    }
+
+    proof block_is_regular(text, start, at, commas, others)
     if others == 0 {
-      sums.add(block, 64)
+      sums.add(block, 64, proof_only(Place { text, start, at }))
       (at, cells) = (at + 64, cells + commas.count_ones())
       continue
     }
 
     size = masks.first_set_bit(others)
-    sums.add(block, u8(size))
+    sums.add(block, u8(size), proof_only(Place { text, start, at }))
     cells += (commas & (others ^ (others -% 1))).count_ones()
     if cells != inputs or masks.bitmask_x64(k => sums.too_high[k] != 0) != 0 { return none }
+    prove every k in 0..64 { sums.too_high[k] == 0 }
 
     // These are branches so that the next row needn't wait for the byte.
-    if block[size] == '\n' { return (sums.total(), at + size + 1) }
-    if block[size] == '\r' and block[size + 1] == '\n' { return (sums.total(), at + size + 2) }
+    if block[size] == '\n' {
+      proof line_is_added_up(text, start, at + size, at + size)
+      return (sums.total(), at + size + 1)
+    }
+
+    if block[size] == '\r' and block[size + 1] == '\n' {
+      proof line_is_added_up(text, start, at + size, at + size + 1)
+      return (sums.total(), at + size + 2)
+    }
+
     return none
   }
 
@@ -72,8 +99,16 @@ type Sums {
 }
 
 // Adds the digits among the block's first `size` bytes. Every other byte there has to be a comma.
-inline fn Sums.add(edit self, block: [u8], size: u8) {
+inline fn Sums.add(edit self, block: [u8], size: u8, place: ProofOnly<Place>) {
   require block.size == step_bytes
+  spec text = place.text
+  spec start = place.start
+  spec at = place.at
+  proved require size <= 64,
+    0 <= start <= at <= text.size - step_bytes,
+    block == text[at..at + step_bytes]
+  proved require @are_of(text, start, at)
+  claim @are_of(text, start, at + size)
 
   var digits = [u8(0); 64], in_ones = [i8(0); 64], in_thousands = [i8(0); 64]
   for k in 0..64 {
@@ -81,6 +116,20 @@ inline fn Sums.add(edit self, block: [u8], size: u8) {
   }
 
   for k in 0..64 {
+    invariant every done in 0..k {
+      in_ones[done] == ones_weight(text, at + done)
+        and in_thousands[done] == thousands_weight(text, at + done)
+    }
+
+    invariant every j in 0..64 {
+      @too_high[j]
+        == if j < k and following(text, at + j) == 6 {
+          max((old self).too_high[j], digits[j])
+        } else {
+          (old self).too_high[j]
+        }
+    }
+
     // Whether at least this many digits follow. Commas and line endings are all below '0'.
     one = block[k + 1] >= '0'
     two = one & (block[k + 2] >= '0')
@@ -88,6 +137,8 @@ inline fn Sums.add(edit self, block: [u8], size: u8) {
     four = three & (block[k + 4] >= '0')
     five = four & (block[k + 5] >= '0')
     six = five & (block[k + 6] >= '0')
+    prove following(text, at + k)
+      == Int(one) + Int(two) + Int(three) + Int(four) + Int(five) + Int(six)
     in_ones[k] = if three { 0 } else if two { 100 } else if one { 10 } else { 1 }
     in_thousands[k] = if five { 100 } else if four { 10 } else if three { 1 } else { 0 }
     @too_high[k] = if six { max(@too_high[k], digits[k]) } else { @too_high[k] }
@@ -95,10 +146,13 @@ inline fn Sums.add(edit self, block: [u8], size: u8) {
 
   add_products(edit @ones, digits, in_ones)
   add_products(edit @thousands, digits, in_thousands)
+  proof block_is_added(old self, self, text, start, at, size, digits, in_ones, in_thousands)
 }
 
 // These sums can only wrap in a row that has more than `most_inputs` cells, and that's refused.
 inline fn add_products(edit sums: [i32; 16], digits: [u8; 64], weights: [i8; 64]) {
+  claim are_added(sums, old sums, digits, weights)
+
   for k in 0..16 {
     sums[k] +%= i32(digits[4 * k]) * i32(weights[4 * k])
       + i32(digits[4 * k + 1]) * i32(weights[4 * k + 1])
@@ -108,7 +162,15 @@ inline fn add_products(edit sums: [i32; 16], digits: [u8; 64], weights: [i8; 64]
 }
 
 inline fn Sums.total(self) -> Int {
+  claim if @are_positive() and @worth(16) <= i32.max_value() { result == @worth(16) }
+
+  proof lanes_add_up(self)
   var total: i32 = 0
-  for k in 0..16 { total +%= @ones[k] +% 1000 *% @thousands[k] }
+  for k in 0..16 {
+    invariant if @are_positive() and @worth(16) <= i32.max_value() { total == @worth(k) }
+
+    total +%= @ones[k] +% 1000 *% @thousands[k]
+  }
+
   total
 }
