@@ -3,6 +3,7 @@
 import io
 import ./capture { Layout, Loader }
 import ./cells
+import ./columns
 import ./egress { Egress }
 import ./outline { Drain, Outline, Outliner, Sketch }
 import ./packing { Packer }
@@ -51,13 +52,16 @@ pub fn Piece.with_counts(lines: Lines, layout: Layout, drain: Drain) -> Piece? {
   piece.packed.reserve(lines.text().size / 2)
   while not reader.is_done() {
     offset = piece.packed.size
-    var totals = [0; block_slots]
-    slots = reader.read_counts((input, counts) => {
-      if input == 0 { piece.packed.add_byte(u8(counts.size)) }
-      piece.packed.add(counts)
-      cells.add_to_totals(edit totals[..counts.size], counts)
-    }) catch _ {
-      return none
+    var totals = [0; block_slots], run = reader.read_columns() catch _ { return none }
+    slots = run.slots
+    spec rows = run.rows
+    piece.packed.add_byte(u8(slots))
+    while run.read < run.inputs {
+      invariant run.rows == rows and run.slots == slots and run.inputs <= columns.most_inputs
+      invariant columns.are_totals(totals[..slots], rows, run.read)
+
+      run.add_next(edit totals[..slots]) catch _ { return none }
+      piece.packed.add(run.counts())
     }
 
     piece.runs.push(Run { sketch: Sketch.of(totals[..slots], drain), offset })
@@ -160,7 +164,11 @@ pub fn Recording.traffic(self, span: Span) -> Excerpt<Traffic> {
   match @counts {
     :in_memory(packed) => @unpack(packed, span, (i, counts) => inputs[i].counts.extend(counts))
     :in_file(file) => @reread(file, span, (edit reader) => {
-      _ = reader.read_counts((i, counts) => inputs[i].counts.extend(counts))
+      var run = reader.read_columns()
+      for edit input in inputs {
+        run.read_next()
+        input.counts.extend(run.counts())
+      }
     })
   }
 
@@ -212,7 +220,7 @@ inline fn Recording.reread(
   self,
   file: io.File,
   span: Span,
-  read_run: fn(edit Rows) fails rows.Refused,
+  read_run: fn(edit Rows) fails columns.Refused,
 ) {
   for start in span.start..span.end by reread_slots {
     end = min(start + reread_slots, span.end)

@@ -25,14 +25,38 @@ pub simd fn read(
   inputs: Size,
   edit expected: Expected,
   edit totals: [Int],
+  pattern: ProofOnly<Pattern>,
 ) -> Size {
   require inputs <= most_inputs
+  proved require at <= end, are_whole_lines(text, end), inputs == pattern.inputs
+  proved require expected.is_for(pattern.first_ns, pattern.slot_ns)
+  spec rows = rows_between(text, old at, end)
+  claim result <= totals.size and pattern.fits(rows, result)
+  claim every r in 0..result { totals[r] == total_in(rows[r]) }
+  claim at <= end and rows_between(text, at, end) == rows[result..]
+  claim expected.is_for(pattern.time_ns(result), pattern.slot_ns)
 
   var row: Size = 0
   while row < totals.size and at < end and at + prefix_bytes <= text.size {
+    invariant row <= totals.size and pattern.fits(rows, row)
+    invariant every r in 0..row { totals[r] == total_in(rows[r]) }
+    invariant at <= end and rows_between(text, at, end) == rows[row..]
+    invariant expected.is_for(pattern.time_ns(row), pattern.slot_ns)
+
     comma = expected.comma_in(text[at..at + prefix_bytes]) else break
+    proof timestamps.match_has_time(
+      expected,
+      pattern.time_ns(row),
+      pattern.slot_ns,
+      text,
+      at,
+      comma,
+    )
     (total, next) = add_up_cells(text, at + comma, inputs) else break
+    proof row_is_added_up(text, at, at + comma, next, end, pattern.time_ns(row), inputs, total)
+    prove row < rows.size and rows[row] == cells_in(text, at, next - 1)
     totals[row] = total
+    proof timestamps.time_moves_on(expected, pattern.time_ns(row), pattern.slot_ns)
     expected.advance()
     (row, at) = (row + 1, next)
   }

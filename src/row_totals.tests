@@ -4,8 +4,15 @@
 fn totals_of(rows: Str, inputs: Size) -> List<Int> {
   var expected = Expected(10), at: Size = 0, totals = List.filled(8, 0)
   expected.set("10000000")
-  count =
-    read(concat([rows, [0; step_bytes]]), edit at, rows.size, inputs, edit expected, edit totals)
+  count = read(
+    concat([rows, [0; step_bytes]]),
+    edit at,
+    rows.size,
+    inputs,
+    edit expected,
+    edit totals,
+    proof_only(Pattern { inputs, first_ns: 10_000_000, slot_ns: 10 }),
+  )
   totals[..count]
 }
 

@@ -27,14 +27,19 @@ fn plain_outcome(setting: Setting, text: [u8]) -> Outcome {
 fn fast_outcome(setting: Setting, lines: Lines) -> Outcome {
   layout = setting.layout()
   var rows = Rows(lines, layout) catch _ { return none }
-  var columns = List.filled(setting.inputs, List<u32>())
+  var found = List.filled(setting.inputs, List<u32>())
   if not rows.is_done() and rows.slot != setting.slots { return none }
   while not rows.is_done() {
-    _ = rows.read_counts((i, counts) => columns[i].extend(counts)) catch _ { return none }
+    var run = rows.read_columns() catch _ { return none }
+    for edit counts in found {
+      run.read_next() catch _ { return none }
+      counts.extend(run.counts())
+    }
+
     expect rows.is_done() or rows.slot % block_slots == 0
   }
 
-  (columns, rows.lines)
+  (found, rows.lines)
 }
 
 fn fast_totals(setting: Setting, lines: Lines) -> (List<Int>, Int)? {
@@ -53,8 +58,8 @@ fn fast_totals(setting: Setting, lines: Lines) -> (List<Int>, Int)? {
 
 fn expect_outcome(setting: Setting, lines: Lines, expected: Outcome) {
   expect fast_outcome(setting, lines) == expected
-  expect fast_totals(setting, lines) == expected.map(((columns, line_count)) => {
-    (List.filled_by(columns[0].size, t => columns.sum(counts => Int(counts[t]))), line_count)
+  expect fast_totals(setting, lines) == expected.map(((found, line_count)) => {
+    (List.filled_by(found[0].size, t => found.sum(counts => Int(counts[t]))), line_count)
   })
 }
 

@@ -326,3 +326,29 @@ proof fn cell_is_added_up(text: [u8], start: Int, at: Int, stop: Int) {
     cases min(stop - at, 6)
   }
 }
+
+proof fn row_is_added_up(
+  text: [u8],
+  start: Int,
+  comma: Int,
+  next: Int,
+  end: Int,
+  time: Int,
+  inputs: Int,
+  total: Int,
+) {
+  require start < comma < text.size,
+    are_digits(text, start, comma),
+    text[comma] == ',',
+    number_in(text[start..comma]) == time
+  require is_added_up(text, comma, next - 1, inputs, total), start < end, are_whole_lines(text, end)
+
+  spec row = cells_in(text, start, next - 1)
+  claim next <= end and rows_between(text, start, end) == [row] + rows_between(text, next, end)
+  claim grammar.is_row(row, time, inputs) and total_in(row) == total
+
+  grammar.cells_split(text, start, comma, next - 1)
+  prove row[1..] == cells_in(text, comma + 1, next - 1)
+  grammar.digit_is_not_blank(text, start, next - 1)
+  grammar.rows_split(text, start, next - 1, end)
+}
