@@ -31,6 +31,8 @@ pub spec fn total_in(row: Row) -> Int {
   if row.size == 0 { 0 } else { sum_of(row[1..]) }
 }
 
+pub spec fn totals_of(rows: [Row]) -> [Int] { rows.map(row => total_in(row)) }
+
 pub spec fn sum_of(cells: [List<u8>]) -> Int { cells.sum(cell => number_in(cell)) }
 
 // What some rows have to be: the first has this time, and each of the others is a slot later.

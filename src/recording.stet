@@ -1,13 +1,16 @@
 // A capture that has been checked and outlined, and whose counts can be fetched a stretch at a
 // time.
+part proofs/recording
+
 import io
 import ./capture { Layout, Loader }
 import ./cells
 import ./columns
 import ./egress { Egress }
+import ./grammar { Pattern, Row, rows_in, totals_of }
 import ./outline { Drain, Outline, Outliner, Sketch }
 import ./packing { Packer }
-import ./rows { Lines, Rows, block_slots }
+import ./rows { Lines, Rows, block_slots, pattern_from }
 import ./traffic { Input, Span, Traffic }
 
 // This many slots of a file are read again at a time.
@@ -16,93 +19,167 @@ const reread_slots = 16 * block_slots
 // `offset` is where the run is in the file, or else in its piece's packed counts.
 data Run { sketch: Sketch, offset: Size }
 
+// All that a piece takes from the capture's layout and the port.
+data Basis { inputs: Size, start_ns: Int, slot_ns: Int, drain: Drain }
+
+fn Basis.new(layout: Layout, drain: Drain) -> Basis {
+  Basis { inputs: layout.names.size, start_ns: layout.start_ns, slot_ns: layout.slot_ns, drain }
+}
+
 // What some whole lines hold. Pieces can be made on any core, since that needs no earlier lines.
 // In `packed`, each run is a byte for its number of slots, and then each input's counts.
 pub type Piece {
+  pub readonly rows: ProofOnly<List<Row>> = proof_only([]),
+  basis: Basis,
   first_slot: Size,
-  drain: Drain,
   lines: Size = 0,
   runs: List<Run> = [],
   packed: Packer = Packer(),
 }
-  claim every run in @runs { run.sketch.drain == @drain }
-
-// The bytes in each slot of these runs.
-spec fn totals_in(runs: [Run]) -> [Int] { runs.flat_map(run => run.sketch.totals) }
+  claim @basis.pattern(@first_slot).fits(@rows, @rows.size)
+  claim totals_in(@runs) == totals_of(@rows)
+  claim every run in @runs { run.sketch.drain == @basis.drain }
 
 // For lines that can be read again from this offset in a file. Returns none if a row is damaged.
 pub fn Piece.in_file(lines: Lines, offset: Size, layout: Layout, drain: Drain) -> Piece? {
+  claim if result is some(piece) { piece.rows == rows_in(lines.text()) }
+
   var reader = Rows(lines, layout) catch _ { return none }
-  var piece = Piece { first_slot: reader.slot, drain }, totals = [0; block_slots]
+  var runs = List<Run>(), totals = [0; block_slots]
+  first_slot = reader.slot
+  spec first = reader
   while not reader.is_done() {
+    invariant are_sketched(runs, first, reader, drain)
+
+    spec earlier = reader
     at = reader.at
     slots = reader.read_totals(edit totals) catch _ { return none }
-    piece.runs.push(Run { sketch: Sketch.of(totals[..slots], drain), offset: offset + at })
+    run = Run { sketch: Sketch.of(totals[..slots], drain), offset: offset + at }
+    proof run_is_sketched(runs, run, first, earlier, reader, drain)
+    runs.push(run)
   }
 
-  piece.lines = reader.lines
-  piece
+  Piece {
+    rows: proof_only(first.rest()),
+    basis: Basis(layout, drain),
+    first_slot,
+    lines: reader.lines,
+    runs,
+  }
 }
 
 // For lines that can't be read again. Any later burst could draw them into its episode, if it were
 // large enough, so every count has to be kept. Returns none if a row is damaged.
 pub fn Piece.with_counts(lines: Lines, layout: Layout, drain: Drain) -> Piece? {
+  claim if result is some(piece) { piece.rows == rows_in(lines.text()) }
+
   var reader = Rows(lines, layout) catch _ { return none }
-  var piece = Piece { first_slot: reader.slot, drain }
-  piece.packed.reserve(lines.text().size / 2)
+  var runs = List<Run>(), packed = Packer()
+  packed.reserve(lines.text().size / 2)
+  first_slot = reader.slot
+  spec first = reader
   while not reader.is_done() {
-    offset = piece.packed.size
-    var totals = [0; block_slots], run = reader.read_columns() catch _ { return none }
-    slots = run.slots
-    spec rows = run.rows
-    piece.packed.add_byte(u8(slots))
-    while run.read < run.inputs {
-      invariant run.rows == rows and run.slots == slots and run.inputs <= columns.most_inputs
-      invariant columns.are_totals(totals[..slots], rows, run.read)
+    invariant are_sketched(runs, first, reader, drain)
 
-      run.add_next(edit totals[..slots]) catch _ { return none }
-      piece.packed.add(run.counts())
-    }
-
-    piece.runs.push(Run { sketch: Sketch.of(totals[..slots], drain), offset })
+    spec earlier = reader
+    offset = packed.size
+    var totals = [0; block_slots]
+    slots = pack_run(edit reader, edit packed, edit totals) catch _ { return none }
+    run = Run { sketch: Sketch.of(totals[..slots], drain), offset }
+    proof run_is_sketched(runs, run, first, earlier, reader, drain)
+    runs.push(run)
   }
 
-  piece.lines = reader.lines
-  piece
+  Piece {
+    rows: proof_only(first.rest()),
+    basis: Basis(layout, drain),
+    first_slot,
+    lines: reader.lines,
+    runs,
+    packed,
+  }
+}
+
+// Reads a run, packs its counts and puts each row's bytes in `totals`. Returns the number of rows.
+inline fn pack_run(
+  edit reader: Rows,
+  edit packed: Packer,
+  edit totals: [Int; block_slots],
+) -> Size {
+  proved require reader.is_ready(), every total in totals { total == 0 }
+  claim if succeeds {
+    reader.is_after(old reader, result) and rows.are_added_up(old reader, totals, result)
+  }
+
+  var run = reader.read_columns()
+  spec run_rows = run.rows
+  edit sums = totals[..run.slots]
+  packed.add_byte(u8(run.slots))
+  while run.read < run.inputs {
+    invariant run.rows == run_rows and run.inputs == reader.layout.names.size
+    invariant columns.are_totals(sums, run_rows, run.read)
+
+    run.add_next(edit sums)
+    packed.add(run.counts())
+  }
+
+  proof columns.all_are_read(run)
+  proof columns.totals_are_whole(sums, run_rows, run.inputs)
+  prove every r in 0..run_rows.size {
+    (old reader).rest()[r] == run_rows[r] and totals[r] == sums[r]
+  }
+
+  run.slots
+}
+
+// Rule 6: none of the rows is damaged, and they have one slot after another from the first. The
+// outline is that of their totals.
+pub spec fn is_recorded(recorded: [Row], layout: Layout, outlined: Outline) -> Bool {
+  pattern_from(layout, 0).fits(recorded, recorded.size) and outlined.totals == totals_of(recorded)
 }
 
 // Puts the pieces together in order. `offsets` has where each block's counts are kept.
 pub type Recorder {
+  pub readonly rows: ProofOnly<List<Row>> = proof_only([]),
   layout: Layout,
   outliner: Outliner,
   lines: Size,
   offsets: List<Size> = [],
   packed: List<u8> = [],
 }
+  claim is_recorded(@rows, @layout, @outliner.outline)
 
 // `lines` is the number that come before the first piece.
 pub fn Recorder.new(take layout: Layout, egress: Egress, lines: Size) -> Recorder {
+  claim result.rows == []
+
   Recorder { layout, outliner: Outliner(egress), lines }
 }
 
 // Returns false, and changes nothing, unless the piece carries on from those before.
 pub fn Recorder.add(edit self, piece: Piece) -> Bool {
-  require piece.drain == @outliner.drain
-  claim @outliner.outline.totals
-    == old @outliner.outline.totals + if result { totals_in(piece.runs) } else { [] }
+  require piece.basis == Basis(@layout, @outliner.drain)
+  claim @rows == if result { old @rows + piece.rows } else { old @rows }
 
   if not piece.runs.is_empty() and piece.first_slot != @outliner.outline.slots { return false }
   bytes = piece.runs.sum(run => i128(run.sketch.bytes))
   if bytes + @outliner.outline.bytes() > Int.max_value() { return false }
 
   for k, run in piece.runs {
-    invariant @outliner.drain == piece.drain
+    invariant @outliner.drain == piece.basis.drain
     invariant @outliner.outline.totals == old @outliner.outline.totals + totals_in(piece.runs[..k])
 
     if @outliner.outline.slots % block_slots == 0 { @offsets.push(@packed.size + run.offset) }
     @outliner.add(run.sketch)
   }
 
+  proof rows_follow_on(
+    pattern_from(@layout, 0),
+    @rows,
+    piece.basis.pattern(piece.first_slot),
+    piece.rows,
+  )
+  @rows = proof_only(@rows + piece.rows)
   @packed.extend(piece.packed.bytes())
   @lines += piece.lines
   true
@@ -117,6 +194,8 @@ pub fn Recorder.check(self, text: [u8]) {
 
 // For pieces that were made `with_counts`.
 pub fn Recorder.finish_in_memory(take self) -> Recording {
+  claim result.rows == old @rows
+
   var packed = @packed.take()
   @offsets.push(packed.size)
   packed.grow_by(packing.slack_bytes, 0)
@@ -125,20 +204,32 @@ pub fn Recorder.finish_in_memory(take self) -> Recording {
 
 // For pieces that were made `in_file`, of a file that had this size.
 pub fn Recorder.finish_in_file(take self, take file: io.File, size: Size) -> Recording {
+  claim result.rows == old @rows
+
   @offsets.push(size)
   @finish(:in_file(file))
 }
 
 fn Recorder.finish(take self, take counts: Counts) -> Recording {
+  spec recorded = @rows
   Recorder { layout, outliner, offsets, .. } = take self
   egress = outliner.egress
   (outlined, stretches) = outliner.finish()
-  Recording { layout, egress, outline: outlined, stretches, offsets, counts }
+  Recording {
+    rows: proof_only(recorded),
+    layout,
+    egress,
+    outline: outlined,
+    stretches,
+    offsets,
+    counts,
+  }
 }
 
 type Counts = in_file(io.File) | in_memory(List<u8>)
 
 pub type Recording {
+  pub readonly rows: ProofOnly<List<Row>>,
   pub readonly layout: Layout,
   pub readonly egress: Egress,
   pub readonly outline: Outline,
@@ -146,6 +237,7 @@ pub type Recording {
   offsets: List<Size>,
   counts: Counts,
 }
+  claim is_recorded(@rows, @layout, @outline)
   claim outline.are_stretches(@stretches, @outline.totals, @egress)
 
 // What was fetched for a span. Only a Recording can make one, so a proof can use it as a receipt.

@@ -1,0 +1,52 @@
+// How a piece's runs, and then a recording's pieces, come to stand for all of their rows.
+part of recording
+
+spec fn Basis.pattern(self, slot: Int) -> Pattern {
+  Pattern { inputs: @inputs, first_ns: @start_ns + @slot_ns * slot, slot_ns: @slot_ns }
+}
+
+// The bytes in each slot of these runs.
+spec fn totals_in(runs: [Run]) -> [Int] { runs.flat_map(run => run.sketch.totals) }
+
+// The runs are those of the rows that a reader has passed since it was `first`.
+spec fn are_sketched(runs: [Run], first: Rows, reader: Rows, drain: Int) -> Bool {
+  count = reader.slot - first.slot
+  reader.is_after(first, count)
+    and first.pattern().fits(first.rest(), count)
+    and totals_in(runs) == totals_of(first.rest()[..count])
+    and every run in runs { run.sketch.drain == drain }
+}
+
+proof fn run_is_sketched(
+  runs: [Run],
+  run: Run,
+  first: Rows,
+  earlier: Rows,
+  reader: Rows,
+  drain: Int,
+) {
+  require are_sketched(runs, first, earlier, drain), run.sketch.drain == drain
+  require reader.is_after(earlier, run.sketch.slots),
+    rows.are_added_up(earlier, run.sketch.totals, run.sketch.slots)
+  claim are_sketched(runs + [run], first, reader, drain)
+
+  (done, count) = (earlier.slot - first.slot, reader.slot - first.slot)
+  prove every r in done..count {
+    first.rest()[r] == earlier.rest()[r - done]
+      and first.pattern().time_ns(r) == earlier.pattern().time_ns(r - done)
+  }
+
+  prove totals_of(first.rest()[..count]) == totals_of(first.rest()[..done]) + run.sketch.totals
+}
+
+proof fn rows_follow_on(pattern: Pattern, first: [Row], later: Pattern, second: [Row]) {
+  require pattern.fits(first, first.size), later.fits(second, second.size)
+  require second.size == 0 or later == Pattern { ..pattern, first_ns: pattern.time_ns(first.size) }
+  claim pattern.fits(first + second, first.size + second.size)
+  claim totals_of(first + second) == totals_of(first) + totals_of(second)
+
+  prove every r in first.size..first.size + second.size {
+    (first + second)[r] == second[r - first.size]
+      and pattern.time_ns(r) == later.time_ns(r - first.size)
+  }
+}
