@@ -1,6 +1,7 @@
 // Reads the counts in a run of rows, one input after another.
 import ./cells { lanes, most_rows }
 import ./grammar { Pattern, Row, cells_in, count_in, is_line_end, number_in }
+import ./traffic { Input }
 
 pub data Refused {}
 
@@ -225,7 +226,34 @@ pub inline fn Columns.add_next(edit self, edit totals: [Int]) {
   }
 
   @read_next()
-  cells.add_to_totals(edit totals, @counts())
+  add_column(edit totals, @counts(), @rows, @read - 1)
+}
+
+pub inline fn add_column(
+  edit totals: [Int],
+  counts: [u32],
+  rows: ProofOnly<List<Row>>,
+  input: Size,
+) {
+  proved require input < most_inputs, counts == column(rows, input), are_totals(totals, rows, input)
+  claim are_totals(totals, rows, input + 1)
+
+  cells.add_to_totals(edit totals, counts)
+}
+
+// Each input has its counts in these rows.
+pub spec fn have_counts(inputs: [Input], rows: [Row]) -> Bool {
+  every i, input in inputs { input.counts == column(rows, i) }
+}
+
+pub proof fn counts_join(earlier: [Input], inputs: [Input], first: [Row], second: [Row]) {
+  require have_counts(earlier, first), inputs.size == earlier.size
+  require every i, input in inputs { input.counts == earlier[i].counts + column(second, i) }
+  claim have_counts(inputs, first + second)
+
+  prove every i in 0..inputs.size {
+    column(first + second, i) == column(first, i) + column(second, i)
+  }
 }
 
 pub proof fn totals_are_whole(totals: [Int], rows: [Row], inputs: Int) {

@@ -21,6 +21,11 @@ const most_bytes = 1 + 8 + 4 + 4 * most_counts + slack_bytes
 // The bytes from `start` up to `end` are these counts, packed.
 pub spec fn is_packed(bytes: [u8], start: Int, end: Int, counts: [u32]) -> Bool {
   opaque
+
+  claim if result {
+    0 <= start < end <= bytes.size and end == end_at(bytes, start, counts.size)
+  }
+
   0 <= start < end <= bytes.size
     and 1 <= counts.size <= most_counts
     and width_at(bytes, start) <= 32

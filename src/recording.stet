@@ -4,11 +4,11 @@ part proofs/recording
 
 import io
 import ./capture { Layout, Loader }
-import ./cells
-import ./columns
+import ./columns { have_counts }
 import ./egress { Egress }
 import ./grammar { Pattern, Row, rows_in, totals_of }
 import ./outline { Drain, Outline, Outliner, Sketch }
+import ./packed_runs { Contents, Mark, Runs }
 import ./packing { Packer }
 import ./rows { Lines, Rows, block_slots, pattern_from }
 import ./traffic { Input, Span, Traffic }
@@ -27,15 +27,18 @@ fn Basis.new(layout: Layout, drain: Drain) -> Basis {
 }
 
 // What some whole lines hold. Pieces can be made on any core, since that needs no earlier lines.
-// In `packed`, each run is a byte for its number of slots, and then each input's counts.
 pub type Piece {
   pub readonly rows: ProofOnly<List<Row>> = proof_only([]),
   basis: Basis,
   first_slot: Size,
   lines: Size = 0,
   runs: List<Run> = [],
+  has_counts: Bool = false,
   packed: Packer = Packer(),
+  marks: ProofOnly<List<Mark>> = proof_only([]),
 }
+  claim not @has_counts
+    or are_packed(@runs, Contents { inputs: @basis.inputs, rows: @rows, marks: @marks }, @packed)
   claim @basis.pattern(@first_slot).fits(@rows, @rows.size)
   claim totals_in(@runs) == totals_of(@rows)
   claim every run in @runs { run.sketch.drain == @basis.drain }
@@ -76,27 +79,35 @@ pub fn Piece.with_counts(lines: Lines, layout: Layout, drain: Drain) -> Piece? {
   var reader = Rows(lines, layout) catch _ { return none }
   var runs = List<Run>(), packed = Packer()
   packed.reserve(lines.text().size / 2)
+  spec var contents = Contents.empty(layout.names.size)
   first_slot = reader.slot
   spec first = reader
   while not reader.is_done() {
-    invariant are_sketched(runs, first, reader, drain)
+    invariant are_sketched(runs, first, reader, drain) and are_packed(runs, contents, packed)
+    invariant contents.inputs == layout.names.size
+      and contents.rows == first.rest()[..reader.slot - first_slot]
 
-    spec earlier = reader
+    spec (earlier, earlier_bytes) = (reader, packed.bytes())
     offset = packed.size
     var totals = [0; block_slots]
     slots = pack_run(edit reader, edit packed, edit totals) catch _ { return none }
     run = Run { sketch: Sketch.of(totals[..slots], drain), offset }
     proof run_is_sketched(runs, run, first, earlier, reader, drain)
+    proof packed_runs.run_is_added(contents, earlier_bytes, packed.bytes(), earlier.rest()[..slots])
+    spec contents = contents.with_run(earlier.rest()[..slots], packed.size)
     runs.push(run)
   }
 
+  prove contents.rows == first.rest()
   Piece {
     rows: proof_only(first.rest()),
     basis: Basis(layout, drain),
     first_slot,
     lines: reader.lines,
     runs,
+    has_counts: true,
     packed,
+    marks: proof_only(contents.marks),
   }
 }
 
@@ -108,28 +119,27 @@ inline fn pack_run(
 ) -> Size {
   proved require reader.is_ready(), every total in totals { total == 0 }
   claim if succeeds {
-    reader.is_after(old reader, result) and rows.are_added_up(old reader, totals, result)
+    reader.is_after(old reader, result)
+      and rows.are_added_up(old reader, totals, result)
+      and (old packed).bytes().is_prefix_of(packed.bytes())
+      and packed_runs.is_run(
+        packed.bytes(),
+        old packed.size,
+        packed.size,
+        (old reader).rest()[..result],
+        reader.layout.names.size,
+      )
   }
 
-  var run = reader.read_columns()
+  run = reader.read_columns()
+  slots = run.slots
   spec run_rows = run.rows
-  edit sums = totals[..run.slots]
-  packed.add_byte(u8(run.slots))
-  while run.read < run.inputs {
-    invariant run.rows == run_rows and run.inputs == reader.layout.names.size
-    invariant columns.are_totals(sums, run_rows, run.read)
-
-    run.add_next(edit sums)
-    packed.add(run.counts())
+  packed_runs.pack(run, edit packed, edit totals[..slots])
+  prove every r in 0..slots {
+    (old reader).rest()[r] == run_rows[r] and totals[r] == totals[..slots][r]
   }
 
-  proof columns.all_are_read(run)
-  proof columns.totals_are_whole(sums, run_rows, run.inputs)
-  prove every r in 0..run_rows.size {
-    (old reader).rest()[r] == run_rows[r] and totals[r] == sums[r]
-  }
-
-  run.slots
+  slots
 }
 
 // Rule 6: none of the rows is damaged, and they have one slot after another from the first. The
@@ -145,15 +155,22 @@ pub type Recorder {
   outliner: Outliner,
   lines: Size,
   offsets: List<Size> = [],
+  has_counts: Bool = true,
   packed: List<u8> = [],
+  contents: ProofOnly<Contents>,
 }
+  claim 1 <= @layout.names.size <= columns.most_inputs
+    and @offsets.size == @outliner.outline.slots.ceil_div(block_slots)
+  claim not @has_counts or are_kept(@contents, @packed, @packed.size, @offsets, @rows, @layout)
   claim is_recorded(@rows, @layout, @outliner.outline)
 
 // `lines` is the number that come before the first piece.
 pub fn Recorder.new(take layout: Layout, egress: Egress, lines: Size) -> Recorder {
+  require 1 <= layout.names.size <= columns.most_inputs
   claim result.rows == []
 
-  Recorder { layout, outliner: Outliner(egress), lines }
+  spec contents = Contents.empty(layout.names.size)
+  Recorder { layout, outliner: Outliner(egress), lines, contents: proof_only(contents) }
 }
 
 // Returns false, and changes nothing, unless the piece carries on from those before.
@@ -165,7 +182,19 @@ pub fn Recorder.add(edit self, piece: Piece) -> Bool {
   bytes = piece.runs.sum(run => i128(run.sketch.bytes))
   if bytes + @outliner.outline.bytes() > Int.max_value() { return false }
 
+  @has_counts = @has_counts and piece.has_counts
+  spec added = Contents { inputs: piece.basis.inputs, rows: piece.rows, marks: piece.marks }
+  spec contents = @contents.joined(@packed.size, added)
+  proof if @has_counts {
+    packed_runs.contents_join(@contents, @packed, added, piece.packed.bytes())
+  }
+
   for k, run in piece.runs {
+    invariant @offsets.size == @outliner.outline.slots.ceil_div(block_slots)
+    invariant if @has_counts {
+      @outliner.outline.slots == @rows.size + piece.marks[k].slot and are_marked(contents, @offsets)
+    }
+
     invariant @outliner.drain == piece.basis.drain
     invariant @outliner.outline.totals == old @outliner.outline.totals + totals_in(piece.runs[..k])
 
@@ -180,6 +209,7 @@ pub fn Recorder.add(edit self, piece: Piece) -> Bool {
     piece.rows,
   )
   @rows = proof_only(@rows + piece.rows)
+  @contents = proof_only(contents)
   @packed.extend(piece.packed.bytes())
   @lines += piece.lines
   true
@@ -194,40 +224,38 @@ pub fn Recorder.check(self, text: [u8]) {
 
 // For pieces that were made `with_counts`.
 pub fn Recorder.finish_in_memory(take self) -> Recording {
+  require @has_counts
   claim result.rows == old @rows
 
-  var packed = @packed.take()
-  @offsets.push(packed.size)
-  packed.grow_by(packing.slack_bytes, 0)
-  @finish(:in_memory(packed))
+  spec (recorded, contents) = (@rows, @contents)
+  Recorder { layout, outliner, offsets, packed, .. } = take self
+  size = packed.size
+  spec exact = packed
+  var padded = packed
+  padded.grow_by(packing.slack_bytes, 0)
+  proof packed_runs.slack_is_ignored(contents, exact, padded)
+  Recording(
+    proof_only(recorded),
+    layout,
+    outliner,
+    offsets,
+    size,
+    :in_memory(padded, proof_only(contents)),
+  )
 }
 
 // For pieces that were made `in_file`, of a file that had this size.
 pub fn Recorder.finish_in_file(take self, take file: io.File, size: Size) -> Recording {
   claim result.rows == old @rows
 
-  @offsets.push(size)
-  @finish(:in_file(file))
-}
-
-fn Recorder.finish(take self, take counts: Counts) -> Recording {
   spec recorded = @rows
   Recorder { layout, outliner, offsets, .. } = take self
-  egress = outliner.egress
-  (outlined, stretches) = outliner.finish()
-  Recording {
-    rows: proof_only(recorded),
-    layout,
-    egress,
-    outline: outlined,
-    stretches,
-    offsets,
-    counts,
-  }
+  Recording(proof_only(recorded), layout, outliner, offsets, size, :in_file(file))
 }
 
-type Counts = in_file(io.File) | in_memory(List<u8>)
+type Counts = in_file(io.File) | in_memory(List<u8>, ProofOnly<Contents>)
 
+// The last block's counts end at `size`.
 pub type Recording {
   pub readonly rows: ProofOnly<List<Row>>,
   pub readonly layout: Layout,
@@ -235,17 +263,51 @@ pub type Recording {
   pub readonly outline: Outline,
   pub readonly stretches: List<Span>,
   offsets: List<Size>,
+  size: Size,
   counts: Counts,
 }
+  claim 1 <= @layout.names.size <= columns.most_inputs
+    and @offsets.size == @outline.slots.ceil_div(block_slots)
+  claim if @counts is :in_memory(packed, contents) {
+    are_kept(contents, packed, @size, @offsets, @rows, @layout)
+  }
   claim is_recorded(@rows, @layout, @outline)
   claim outline.are_stretches(@stretches, @outline.totals, @egress)
+
+inline fn Recording.new(
+  recorded: ProofOnly<List<Row>>,
+  take layout: Layout,
+  take outliner: Outliner,
+  take offsets: List<Size>,
+  size: Size,
+  take counts: Counts,
+) -> Recording {
+  proved require is_recorded(recorded, layout, outliner.outline),
+    1 <= layout.names.size <= columns.most_inputs
+  proved require offsets.size == outliner.outline.slots.ceil_div(block_slots)
+  proved require if counts is :in_memory(packed, contents) {
+    are_kept(contents, packed, size, offsets, recorded, layout)
+  }
+
+  egress = outliner.egress
+  (outlined, stretches) = outliner.finish()
+  Recording { rows: recorded, layout, egress, outline: outlined, stretches, offsets, size, counts }
+}
 
 // What was fetched for a span. Only a Recording can make one, so a proof can use it as a receipt.
 pub type Excerpt<T> { pub readonly span: Span, pub readonly counts: T }
 
+pub spec fn Recording.is_in_memory(self) -> Bool { @counts is :in_memory(_, _) }
+
 // The counts in a span of whole blocks.
 pub fn Recording.traffic(self, span: Span) -> Excerpt<Traffic> {
+  require span.start % block_slots == 0,
+    span.end <= @outline.slots,
+    span.end % block_slots == 0 or span.end == @outline.slots
   claim if succeeds { result.span == span }
+  claim if succeeds and @is_in_memory() {
+    have_counts(result.counts.inputs, @rows[span.start..span.end])
+  }
 
   var inputs = List.filled(@layout.names.size, Input { counts: [] })
 
@@ -254,7 +316,7 @@ pub fn Recording.traffic(self, span: Span) -> Excerpt<Traffic> {
   for edit input in inputs { input.counts.reserve_exact(capacity) }
 
   match @counts {
-    :in_memory(packed) => @unpack(packed, span, (i, counts) => inputs[i].counts.extend(counts))
+    :in_memory(packed, contents) => @runs_in(packed, contents, span).unpack(edit inputs)
     :in_file(file) => @reread(file, span, (edit reader) => {
       var run = reader.read_columns()
       for edit input in inputs {
@@ -272,16 +334,18 @@ pub fn Recording.traffic(self, span: Span) -> Excerpt<Traffic> {
 
 // The bytes in each slot of a span of whole blocks.
 pub fn Recording.totals(self, span: Span) -> Excerpt<List<Int>> {
+  require span.start % block_slots == 0,
+    span.end <= @outline.slots,
+    span.end % block_slots == 0 or span.end == @outline.slots
   claim if succeeds { result.span == span }
+  claim if succeeds and @is_in_memory() { result.counts == totals_of(@rows[span.start..span.end]) }
 
   var totals = List<Int>(), run = [0; block_slots]
   totals.reserve_exact(span.slots())
 
   match @counts {
-    :in_memory(packed) => @unpack(packed, span, (i, counts) => {
-      if i == 0 { totals.grow_by(counts.size, 0) }
-      cells.add_to_totals(edit totals.last_items(counts.size), counts)
-    })
+    :in_memory(packed, contents) =>
+      @runs_in(packed, contents, span).add_up(@layout.names.size, edit totals)
     :in_file(file) => @reread(file, span, (edit reader) => {
       slots = reader.read_totals(edit run)
       totals.extend(run[..slots])
@@ -292,18 +356,24 @@ pub fn Recording.totals(self, span: Span) -> Excerpt<List<Int>> {
   Excerpt { span, counts: totals }
 }
 
-fn Recording.offset(self, slot: Size) -> Size { @offsets[slot.ceil_div(block_slots)] }
+// Where the counts of the block that starts at this slot are kept, or else where they all end.
+fn Recording.offset(self, slot: Size) -> Size {
+  if slot == @outline.slots { @size } else { @offsets[slot / block_slots] }
+}
 
-// Passes each input's position and counts to `add`, for one run after another.
-inline fn Recording.unpack(self, packed: [u8], span: Span, add: fn(Size, [u32])) {
-  var at = @offset(span.start), counts = [u32(0); block_slots]
-  while at < @offset(span.end) {
-    slots = Int(packed[at])
-    at += 1
-    for input in 0..@layout.names.size {
-      at = packing.unpack(packed, at, edit counts[..slots])
-      add(input, counts[..slots])
-    }
+fn Recording.runs_in(self, packed: [u8], contents: ProofOnly<Contents>, span: Span) -> Runs {
+  proved require are_kept(contents, packed, @size, @offsets, @rows, @layout),
+    outline.is_of_whole_blocks(span, @outline.slots)
+  claim result.are_marked()
+    and result.contents == contents
+    and result.rows() == @rows[span.start..span.end]
+
+  Runs {
+    bytes: packed,
+    start: @offset(span.start),
+    end: @offset(span.end),
+    contents,
+    span: proof_only(span),
   }
 }
 
@@ -317,7 +387,7 @@ inline fn Recording.reread(
   for start in span.start..span.end by reread_slots {
     end = min(start + reread_slots, span.end)
     (from, to) = (@offset(start), @offset(end))
-    size = min(to + rows.slack_bytes, @offset(@outline.slots)) - from
+    size = min(to + rows.slack_bytes, @size) - from
     bytes = file.read_exact(from, size) else fail file.error(:changed)
     lines = Lines { bytes, start: 0, end: to - from }
 

@@ -79,7 +79,8 @@ spec fn count_at(bytes: [u8], start: Int, size: Int, k: Int) -> Int {
     + value_at(bytes, at, kept, width_at(bytes, start), kept_before(bytes, start, k))
 }
 
-spec fn end_at(bytes: [u8], start: Int, size: Int) -> Int {
+pub spec fn end_at(bytes: [u8], start: Int, size: Int) -> Int {
+  opaque
   planes_end(
     header_end(bytes, start, size),
     kept_before(bytes, start, size),

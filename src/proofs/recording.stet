@@ -50,3 +50,34 @@ proof fn rows_follow_on(pattern: Pattern, first: [Row], later: Pattern, second: 
       and pattern.time_ns(r) == later.time_ns(r - first.size)
   }
 }
+
+// Each of a piece's runs starts at its own mark.
+spec fn are_packed(runs: [Run], contents: Contents, packed: Packer) -> Bool {
+  contents.fill(packed.bytes(), packed.size)
+    and contents.marks.size == runs.size + 1
+    and every k, run in runs {
+      contents.marks[k].offset == run.offset
+        and contents.marks[k + 1].slot == contents.marks[k].slot + run.sketch.slots
+    }
+}
+
+// Each block starts at a mark.
+spec fn are_marked(contents: Contents, offsets: [Size]) -> Bool {
+  every block, offset in offsets {
+    contents.marks.has(Mark { slot: block * block_slots, offset })
+  }
+}
+
+spec fn are_kept(
+  contents: Contents,
+  packed: [u8],
+  size: Int,
+  offsets: [Size],
+  recorded: [Row],
+  layout: Layout,
+) -> Bool {
+  contents.fill(packed, size)
+    and are_marked(contents, offsets)
+    and contents.rows == recorded
+    and contents.inputs == layout.names.size
+}
