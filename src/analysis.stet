@@ -7,31 +7,12 @@ import ./egress { Egress }
 import ./findings { Episode, are_apart, is_true_of, misses_nothing }
 import ./outline { are_stretches }
 import ./peaks { Page, Search }
-import ./recording { Excerpt, Recording }
+import ./recording { Fetched, Recording }
 import ./traffic { Span, Traffic, held, sent, totals_agree, window_moves }
 import ./windows { Length, Tally, count_over, is_over, peak_of }
 
 // There's a tally for each window length.
 pub data Analysis { slots: Size, bytes: Int, tallies: List<Tally>, episodes: List<Episode> }
-
-// All that was fetched from the recording, after it had been outlined.
-pub spec data Fetched { counts: List<Excerpt<Traffic>> = [], totals: List<Excerpt<List<Int>>> = [] }
-
-// A file can change between its two readings, and then there's no one capture to be right about.
-// This says that both the outline and all that was fetched later came from `whole`.
-pub spec fn Fetched.is_from(self, recorded: Recording, whole: Traffic) -> Bool {
-  recorded.outline.totals == whole.totals()
-    and (every excerpt in @counts { excerpt.counts.is_part_of(whole, excerpt.span) })
-    and are_totals_of(@totals, whole.totals())
-}
-
-spec fn are_totals_of(excerpts: [Excerpt<List<Int>>], totals: [Int]) -> Bool {
-  every excerpt in excerpts { are_totals(excerpt, totals) }
-}
-
-spec fn are_totals(excerpt: Excerpt<List<Int>>, totals: [Int]) -> Bool {
-  excerpt.span.end <= totals.size and excerpt.counts == totals[excerpt.span.start..excerpt.span.end]
-}
 
 // Rules 1 to 5 in NOTES.md, of the whole capture.
 pub spec fn Analysis.is_right(self, whole: Traffic, egress: Egress, lengths: [Length]) -> Bool {
@@ -44,13 +25,17 @@ pub spec fn Analysis.is_right(self, whole: Traffic, egress: Egress, lengths: [Le
     and every i, length in lengths { @tallies[i].is_of(whole.totals(), egress, length) }
 }
 
-pub fn analyze(recorded: Recording, lengths: [Length]) -> (Analysis, ProofOnly<Fetched>) {
+// The second result is only for proofs. It says that every row that was read twice was the same
+// both times. If a file changes in between, there's no one capture to be right about.
+pub fn analyze(recorded: Recording, lengths: [Length]) -> (Analysis, ProofOnly<Bool>) {
   require lengths.is_sorted(), every length in lengths { length <= recorded.outline.slots }
   claim every whole: Traffic {
-    if succeeds and result.1.is_from(recorded, whole) {
+    if succeeds and result.1 and recorded.is_of(whole) {
       result.0.is_right(whole, recorded.egress, lengths)
     }
   }
+
+  claim if succeeds and recorded.is_in_memory() { result.1 }
 
   examined = examine_all(recorded, lengths)
   spec parts = examined
@@ -64,7 +49,7 @@ pub fn analyze(recorded: Recording, lengths: [Length]) -> (Analysis, ProofOnly<F
   }
 
   spec in_stretches = tallies
-  totals = find_quiet_peaks(recorded, lengths, edit tallies)
+  are_pages_unchanged = find_quiet_peaks(recorded, lengths, edit tallies)
   found = Analysis {
     slots: recorded.outline.slots,
     bytes: recorded.outline.bytes(),
@@ -72,15 +57,12 @@ pub fn analyze(recorded: Recording, lengths: [Length]) -> (Analysis, ProofOnly<F
     episodes,
   }
 
-  spec fetched = Fetched { counts: parts.map(part => part.fetched), totals }
+  spec is_unchanged = are_pages_unchanged and every part in parts { part.is_unchanged }
   prove every whole: Traffic {
-    if fetched.is_from(recorded, whole) { found.is_right(whole, recorded.egress, lengths) }
+    if is_unchanged and recorded.is_of(whole) { found.is_right(whole, recorded.egress, lengths) }
   } by {
+    recording.outline_is_of(recorded, whole)
     totals_agree(whole)
-    prove every k, part in parts {
-      part.fetched == fetched.counts[k] and part.fetched.counts.is_part_of(whole, part.fetched.span)
-    }
-
     prove are_examined(parts, recorded.stretches, whole, recorded.egress, lengths)
     episodes_join(parts, recorded.stretches, whole, recorded.egress, lengths)
     prove every i, length in lengths {
@@ -90,15 +72,11 @@ pub fn analyze(recorded: Recording, lengths: [Length]) -> (Analysis, ProofOnly<F
     }
   }
 
-  (found, proof_only(fetched))
+  (found, proof_only(is_unchanged))
 }
 
 // A stretch has tallies only for the lengths that fit in it.
-data Examined {
-  tallies: List<Tally>,
-  episodes: List<Episode>,
-  fetched: ProofOnly<Excerpt<Traffic>>,
-}
+data Examined { tallies: List<Tally>, episodes: List<Episode>, is_unchanged: ProofOnly<Bool> }
 
 spec fn Examined.is_right(
   self,
@@ -115,12 +93,14 @@ spec fn Examined.is_right(
   }
 }
 
-// It's right about any capture that has the counts that it was given.
-spec fn Examined.follows(self, egress: Egress, lengths: [Length], stretch: Span) -> Bool {
+spec fn Examined.follows(self, recorded: Recording, lengths: [Length], stretch: Span) -> Bool {
   opaque
-  every whole: Traffic {
-    if @fetched.counts.is_part_of(whole, @fetched.span) {
-      @is_right(whole, egress, lengths, stretch)
+
+  claim if result and recorded.is_in_memory() { @is_unchanged }
+
+  (@is_unchanged or not recorded.is_in_memory()) and every whole: Traffic {
+    if @is_unchanged and recorded.is_of(whole) {
+      @is_right(whole, recorded.egress, lengths, stretch)
     }
   }
 }
@@ -128,9 +108,8 @@ spec fn Examined.follows(self, egress: Egress, lengths: [Length], stretch: Span)
 fn examine_all(recorded: Recording, lengths: [Length]) -> List<Examined> {
   proved require lengths.is_sorted()
   claim if succeeds {
-    result.size == recorded.stretches.size and every k, part in result {
-      part.follows(recorded.egress, lengths, recorded.stretches[k])
-    }
+    result.size == recorded.stretches.size
+      and every k, part in result { part.follows(recorded, lengths, recorded.stretches[k]) }
   }
 
   cores.map(recorded.stretches, stretch => examine(recorded, lengths, stretch))
@@ -138,7 +117,7 @@ fn examine_all(recorded: Recording, lengths: [Length]) -> List<Examined> {
 
 fn examine(recorded: Recording, lengths: [Length], stretch: Span) -> Examined {
   proved require lengths.is_sorted()
-  claim if succeeds { result.follows(recorded.egress, lengths, stretch) }
+  claim if succeeds { result.follows(recorded, lengths, stretch) }
 
   fetched = recorded.traffic(stretch)
   episodes = findings.examine_stretch(fetched.counts, recorded.egress, stretch)
@@ -162,19 +141,21 @@ fn examine(recorded: Recording, lengths: [Length], stretch: Span) -> Examined {
     tallies_move(tallies, fitting, fetched.counts, whole, recorded.egress, stretch)
   }
 
-  Examined { tallies, episodes, fetched: proof_only(fetched) }
+  Examined { tallies, episodes, is_unchanged: fetched.is_unchanged }
 }
 
 // The stretches have every window that's over its allowance, and so the peak of any length that
-// has such a window. The other lengths can peak anywhere. Returns what it fetched.
+// has such a window. The other lengths can peak anywhere. Returns whether the rows that it
+// fetched were unchanged.
 fn find_quiet_peaks(
   recorded: Recording,
   lengths: [Length],
   edit tallies: [Tally],
-) -> ProofOnly<List<Excerpt<List<Int>>>> {
+) -> ProofOnly<Bool> {
   require tallies.size == lengths.size
   spec totals = recorded.outline.totals
-  claim if succeeds and are_totals_of(result, totals) {
+  claim if succeeds and recorded.is_in_memory() { result }
+  claim if succeeds and result {
     every i, tally in old tallies {
       tallies[i].violations == tally.violations
         and if tally.violations > 0 {
@@ -189,7 +170,14 @@ fn find_quiet_peaks(
   whole = recorded.outline
   quiet = List.filled_by(lengths.size, i => i).filter(i => tallies[i].violations == 0)
   searches = parallel.map(quiet, i => Search(whole, lengths[i], tallies[i].peak_bytes))
-  (pages, fetched) = read_pages(recorded, peaks.pages_to_read(whole, searches))
+  spans = peaks.pages_to_read(whole, searches)
+  (pages, is_unchanged) = take_pages(read_pages(recorded, spans))
+  prove pages.map(page => page.span) == spans
+  prove if is_unchanged {
+    every page in pages { page.is_of(totals) }
+  }
+
+  prove if recorded.is_in_memory() { is_unchanged }
   found = peaks.finish(whole, searches, pages)
   for k, peak in found {
     invariant every i, tally in old tallies {
@@ -202,41 +190,48 @@ fn find_quiet_peaks(
     tallies[quiet[k]].peak_bytes = peak
   }
 
-  fetched
+  is_unchanged
 }
 
-fn read_pages(
-  recorded: Recording,
-  spans: [Span],
-) -> (List<Page>, ProofOnly<List<Excerpt<List<Int>>>>) {
-  spec totals = recorded.outline.totals
-  claim if succeeds {
-    result.0.map(page => page.span) == spans
-      and if are_totals_of(result.1, totals) {
-        every page in result.0 { page.is_of(totals) }
-      }
-  }
-
-  read = cores.map(spans, span => read_page(recorded, span))
-  spec all = read
-  var pages = List<Page>()
-  for k, (page, _) in take read {
-    invariant pages.size == k and every done in 0..k { pages[done] == all[done].0 }
-
-    pages.push(page)
-  }
-
-  spec fetched = all.map(each => each.1)
-  prove every k, page in pages { page.span == spans[k] and fetched[k] == all[k].1 }
-  (pages, proof_only(fetched))
+spec fn is_page(read: Fetched<Page>, recorded: Recording, span: Span) -> Bool {
+  read.counts.span == span
+    and if read.is_unchanged {
+      read.counts.is_of(recorded.outline.totals)
+    } else {
+      not recorded.is_in_memory()
+    }
 }
 
-fn read_page(recorded: Recording, span: Span) -> (Page, ProofOnly<Excerpt<List<Int>>>) {
-  spec totals = recorded.outline.totals
+fn read_pages(recorded: Recording, spans: [Span]) -> List<Fetched<Page>> {
   claim if succeeds {
-    result.0.span == span and if are_totals(result.1, totals) { result.0.is_of(totals) }
+    result.size == spans.size and every k, read in result { is_page(read, recorded, spans[k]) }
   }
+
+  cores.map(spans, span => read_page(recorded, span))
+}
+
+fn read_page(recorded: Recording, span: Span) -> Fetched<Page> {
+  claim if succeeds { is_page(result, recorded, span) }
 
   fetched = recorded.totals(span)
-  (Page(recorded.outline, span, fetched.counts), proof_only(fetched))
+  Fetched {
+    counts: Page(recorded.outline, span, fetched.counts),
+    is_unchanged: fetched.is_unchanged,
+  }
+}
+
+// Moves the pages, which may be most of the memory that's in use, and doesn't copy them.
+fn take_pages(take read: List<Fetched<Page>>) -> (List<Page>, ProofOnly<Bool>) {
+  spec all = old read
+  claim result.0.size == all.size and every k, page in result.0 { page == all[k].counts }
+  claim result.1 == every each in all { each.is_unchanged }
+
+  var pages = List<Page>()
+  for k, each in take read {
+    invariant pages.size == k and every done in 0..k { pages[done] == all[done].counts }
+
+    pages.push(take each.counts)
+  }
+
+  (pages, proof_only(every each in all { each.is_unchanged }))
 }

@@ -10,6 +10,7 @@ import ./grammar { Pattern, Row, rows_in, totals_of }
 import ./outline { Drain, Outline, Outliner, Sketch }
 import ./packed_runs { Contents, Mark, Runs }
 import ./packing { Packer }
+import ./rereading
 import ./rows { Lines, Rows, block_slots, pattern_from }
 import ./traffic { Input, Span, Traffic }
 
@@ -294,19 +295,23 @@ inline fn Recording.new(
   Recording { rows: recorded, layout, egress, outline: outlined, stretches, offsets, size, counts }
 }
 
-// What was fetched for a span. Only a Recording can make one, so a proof can use it as a receipt.
-pub type Excerpt<T> { pub readonly span: Span, pub readonly counts: T }
+// This is the capture that was recorded, count by count.
+pub spec fn Recording.is_of(self, whole: Traffic) -> Bool {
+  whole.inputs.size == @layout.names.size and have_counts(whole.inputs, @rows)
+}
 
 pub spec fn Recording.is_in_memory(self) -> Bool { @counts is :in_memory(_, _) }
 
+// `is_unchanged` says that the rows were the same as when they were recorded. A file's are only
+// checked by their times and their total, so the proofs have to carry that along as a condition.
+pub data Fetched<T> { counts: T, is_unchanged: ProofOnly<Bool> }
+
 // The counts in a span of whole blocks.
-pub fn Recording.traffic(self, span: Span) -> Excerpt<Traffic> {
-  require span.start % block_slots == 0,
-    span.end <= @outline.slots,
-    span.end % block_slots == 0 or span.end == @outline.slots
-  claim if succeeds { result.span == span }
-  claim if succeeds and @is_in_memory() {
-    have_counts(result.counts.inputs, @rows[span.start..span.end])
+pub fn Recording.traffic(self, span: Span) -> Fetched<Traffic> {
+  require @has_blocks(span)
+  claim if succeeds and @is_in_memory() { result.is_unchanged }
+  claim every whole: Traffic {
+    if succeeds and result.is_unchanged and @is_of(whole) { result.counts.is_part_of(whole, span) }
   }
 
   var inputs = List.filled(@layout.names.size, Input { counts: [] })
@@ -315,45 +320,77 @@ pub fn Recording.traffic(self, span: Span) -> Excerpt<Traffic> {
   capacity = min(1 << (span.slots() - 1).bit_width(), span.slots().round_up(4096))
   for edit input in inputs { input.counts.reserve_exact(capacity) }
 
+  spec recorded = @rows[span.start..span.end]
+  spec var found = recorded
   match @counts {
     :in_memory(packed, contents) => @runs_in(packed, contents, span).unpack(edit inputs)
-    :in_file(file) => @reread(file, span, (edit reader) => {
-      var run = reader.read_columns()
-      for edit input in inputs {
-        run.read_next()
-        input.counts.extend(run.counts())
+    :in_file(file) => {
+      spec found = []
+      for start in span.start..span.end by reread_slots {
+        invariant inputs.size == @layout.names.size and have_counts(inputs, found)
+
+        part = Span { start, end: min(start + reread_slots, span.end) }
+        lines = @reread(file, part)
+        if not rereading.add_counts(lines, @layout, part, edit inputs, proof_only(found)) {
+          fail file.error(:changed)
+        }
+
+        spec found += rows_in(lines.text())
       }
-    })
+    }
   }
 
   // allow(slow-guard): it looks at each input's size, after all of its counts have been read.
-  fetched = Traffic(inputs, span.slots())
-  @check_bytes(span, fetched.arrived[span.slots()])
-  Excerpt { span, counts: fetched }
+  counts = Traffic(inputs, span.slots())
+  @check_bytes(span, counts.arrived[span.slots()])
+  prove every whole: Traffic {
+    if found == recorded and @is_of(whole) { counts.is_part_of(whole, span) }
+  } by {
+    rows_give_part(counts, whole, @rows, span)
+  }
+
+  Fetched { counts, is_unchanged: proof_only(found == recorded) }
 }
 
 // The bytes in each slot of a span of whole blocks.
-pub fn Recording.totals(self, span: Span) -> Excerpt<List<Int>> {
-  require span.start % block_slots == 0,
-    span.end <= @outline.slots,
-    span.end % block_slots == 0 or span.end == @outline.slots
-  claim if succeeds { result.span == span }
-  claim if succeeds and @is_in_memory() { result.counts == totals_of(@rows[span.start..span.end]) }
+pub fn Recording.totals(self, span: Span) -> Fetched<List<Int>> {
+  require @has_blocks(span)
+  claim if succeeds and @is_in_memory() { result.is_unchanged }
+  claim if succeeds and result.is_unchanged {
+    result.counts == @outline.totals[span.start..span.end]
+  }
 
-  var totals = List<Int>(), run = [0; block_slots]
+  var totals = List<Int>()
   totals.reserve_exact(span.slots())
 
+  spec recorded = @rows[span.start..span.end]
+  spec var found = recorded
   match @counts {
     :in_memory(packed, contents) =>
       @runs_in(packed, contents, span).add_up(@layout.names.size, edit totals)
-    :in_file(file) => @reread(file, span, (edit reader) => {
-      slots = reader.read_totals(edit run)
-      totals.extend(run[..slots])
-    })
+    :in_file(file) => {
+      spec found = []
+      for start in span.start..span.end by reread_slots {
+        invariant totals == totals_of(found)
+
+        part = Span { start, end: min(start + reread_slots, span.end) }
+        lines = @reread(file, part)
+        if not rereading.add_totals(lines, @layout, part, edit totals) { fail file.error(:changed) }
+        spec found += rows_in(lines.text())
+      }
+    }
   }
 
   @check_bytes(span, totals.sum())
-  Excerpt { span, counts: totals }
+  Fetched { counts: totals, is_unchanged: proof_only(found == recorded) }
+}
+
+fn Recording.has_blocks(self, span: Span) -> Bool {
+  claim result == outline.is_of_whole_blocks(span, @outline.slots)
+
+  span.start % block_slots == 0
+    and span.end <= @outline.slots
+    and (span.end % block_slots == 0 or span.end == @outline.slots)
 }
 
 // Where the counts of the block that starts at this slot are kept, or else where they all end.
@@ -377,31 +414,12 @@ fn Recording.runs_in(self, packed: [u8], contents: ProofOnly<Contents>, span: Sp
   }
 }
 
-// Has `read_run` read one run after another. Fails if the rows aren't where they were.
-inline fn Recording.reread(
-  self,
-  file: io.File,
-  span: Span,
-  read_run: fn(edit Rows) fails columns.Refused,
-) {
-  for start in span.start..span.end by reread_slots {
-    end = min(start + reread_slots, span.end)
-    (from, to) = (@offset(start), @offset(end))
-    size = min(to + rows.slack_bytes, @size) - from
-    bytes = file.read_exact(from, size) else fail file.error(:changed)
-    lines = Lines { bytes, start: 0, end: to - from }
-
-    is_same = {
-      var reader = Rows(lines, @layout)
-      first = reader.slot
-      while not reader.is_done() { read_run(edit reader) }
-      first == start and reader.slot == end
-    } catch _ {
-      false
-    }
-
-    if not is_same { fail file.error(:changed) }
-  }
+// The lines that are now where the span's rows were.
+fn Recording.reread(self, file: io.File, span: Span) -> Lines {
+  (from, to) = (@offset(span.start), @offset(span.end))
+  size = min(to + rows.slack_bytes, @size) - from
+  bytes = file.read_exact(from, size) else fail file.error(:changed)
+  Lines { bytes, start: 0, end: to - from }
 }
 
 // A file that was changed after it was outlined mustn't get a report that mixes old and new rows.

@@ -81,3 +81,34 @@ spec fn are_kept(
     and contents.rows == recorded
     and contents.inputs == layout.names.size
 }
+
+proof fn rows_give_part(counts: Traffic, whole: Traffic, recorded: [Row], span: Span) {
+  require span.end <= recorded.size, counts.inputs.size == whole.inputs.size >= 1
+  require have_counts(whole.inputs, recorded),
+    have_counts(counts.inputs, recorded[span.start..span.end])
+  claim counts.is_part_of(whole, span)
+
+  prove whole.inputs[0].counts.size == recorded.size
+    and counts.inputs[0].counts.size == span.end - span.start
+  prove every i, input in counts.inputs {
+    input.counts == whole.inputs[i].counts[span.start..span.end]
+  }
+}
+
+// Adding up a row's cells is the same as adding up the inputs' counts in its slot.
+pub proof fn outline_is_of(recorded: Recording, whole: Traffic) {
+  require recorded.is_of(whole)
+  claim recorded.outline.totals == whole.totals()
+
+  prove whole.inputs[0].counts.size == recorded.rows.size
+  prove every t, row in recorded.rows { grammar.total_in(row) == whole.totals()[t] } by {
+    prove grammar.is_row(row, pattern_from(recorded.layout, 0).time_ns(t), whole.inputs.size)
+    prove every i, input in whole.inputs {
+      traffic.sent_by(input, t, t + 1) == grammar.number_in(row[1..][i])
+    }
+
+    prove every n in 0..=whole.inputs.size {
+      traffic.sent(whole.inputs[..n], t, t + 1) == grammar.sum_of(row[1..][..n])
+    }
+  }
+}
