@@ -68,6 +68,16 @@ test "a missing slot is refused wherever the pieces meet" {
   expect_plain_outcome(text, 80, 5, each(1..=text.size))
 }
 
+// A line that was skipped where two pieces meet would leave no gap in the times to give it away.
+test "a damaged line is refused wherever it is, and wherever the pieces meet" {
+  var lines: List<Text> = ["time_ns,a", "100,1", "110,2", "120,3", "130,4"]
+  lines.insert(each(1..=lines.size), each("x", "7", "140,", "120,3,"))
+  text = lines.join("\n") + each("", "\n")
+  (rate, buffer) = (Rate { bits_per_second: 80 }, BufferSize { bytes: 5 })
+  expect outcome(() => plain_analysis(text, rate, buffer)) is :refused(_)
+  for piece_bytes in 1..=text.size { expect_plain_outcome(text, 80, 5, piece_bytes) }
+}
+
 test "lines that are longer than a piece" {
   padding = each("0", " ").repeat(5000)
   text = "time_ns,a,b\n0,9,{padding}1\n1,2,3\n{" ".repeat(3000)}\n2,{padding}40,5{each("", "\n")}"

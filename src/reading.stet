@@ -1,7 +1,10 @@
 // Reads a capture once through on all cores, to check every row and outline it.
+part proofs/reading
+
 import cores
 import io
 import ./egress { Egress }
+import ./grammar { Row, rows_in }
 import ./outline
 import ./recording { Piece, Recorder, Recording }
 import ./rows { Lines }
@@ -105,9 +108,33 @@ fn read_file(
 // `header_end` is the position of the line feed after the header.
 type Source { file: io.File, size: Size, piece_bytes: Size, header_end: Size }
 
+// Where the piece that would start at `at` really does: after the next line feed, but not before
+// the header's.
+spec fn Source.cut(self, contents: [u8], at: Int) -> Int {
+  claim 0 <= result <= @size
+
+  from = max(at, @header_end)
+  if from >= @size or @size > contents.size { return @size }
+  min(from + contents[from..@size].find_or_end('\n') + 1, @size)
+}
+
+spec fn Source.piece(self, contents: [u8], number: Int) -> [u8] {
+  (start, end) =
+    (@cut(contents, number * @piece_bytes), @cut(contents, (number + 1) * @piece_bytes))
+  grammar.part_of(contents, start, end)
+}
+
 // A piece's lines are those that start after one of its line feeds. They replace `lines`, and
 // reuse its memory.
 fn Source.read_piece(self, number: Size, edit lines: Lines) {
+  require number * @piece_bytes < @size
+  claim never uses files except [files.read]
+  claim every contents: List<u8> {
+    if succeeds and io.holds(@file.name, contents) and @size <= contents.size {
+      lines.text() == @piece(contents, number)
+    }
+  }
+
   var buffer = replace(edit lines, Lines.empty()).bytes
   from = number * @piece_bytes
   length = min(@piece_bytes, @size - from)
@@ -115,12 +142,48 @@ fn Source.read_piece(self, number: Size, edit lines: Lines) {
 
   header = (@header_end - from).clamp(0, length)
   start = header + buffer[header..length].find_or_end('\n') + 1
-  if start > length { return }
+  prove every i in header..start - 1 { buffer[i] != '\n' }
+  if start > length {
+    prove every contents: List<u8> {
+      if io.holds(@file.name, contents) and @size <= contents.size {
+        @piece(contents, number).size == 0
+      }
+    } by {
+      prove every i in from + header..from + length {
+        contents[i] == buffer[i - from] and contents[i] != '\n'
+      }
+
+      cut_is_at(self, contents, from)
+      cut_is_at(self, contents, from + @piece_bytes)
+    }
+
+    return
+  }
 
   var end = length + buffer[length..filled].find_or_end('\n')
   while end + rows.slack_bytes >= filled and from + filled < @size {
+    invariant length <= end <= filled <= buffer.size and from + filled <= @size
+    invariant grammar.is_line_end(buffer[..filled], length, end)
+      and grammar.is_line_end(buffer[..filled], header, start - 1)
+    invariant every contents: List<u8> {
+      if io.holds(@file.name, contents) { is_copy(buffer, filled, contents, from) }
+    }
+
     filled = @read_into(edit buffer, from, filled, 2 * filled - length)
     end += buffer[end..filled].find_or_end('\n')
+  }
+
+  prove every contents: List<u8> {
+    if io.holds(@file.name, contents) and @size <= contents.size {
+      @piece(contents, number) == buffer[start..min(end + 1, filled)]
+    }
+  } by {
+    prove every i in from..from + filled { contents[i] == buffer[..filled][i - from] }
+    cut_is_at(self, contents, from)
+    cut_is_at(self, contents, from + @piece_bytes)
+    prove contents[from + start - 1] == '\n' and (end == filled or contents[from + end] == '\n')
+    prove @cut(contents, from) == from + start
+    prove @cut(contents, from + @piece_bytes) == from + min(end + 1, filled)
   }
 
   lines = Lines { bytes: buffer, start, end: min(end + 1, filled) }
@@ -129,6 +192,18 @@ fn Source.read_piece(self, number: Size, edit lines: Lines) {
 // Fills the buffer, which starts at `from` in the file, between `filled` and `wanted` or the end of
 // the file. Returns how far it's filled. It fails as an `io.Reader` does if the file has shrunk.
 fn Source.read_into(self, edit buffer: List<u8>, from: Size, filled: Size, wanted: Size) -> Size {
+  claim if succeeds {
+    result == min(wanted, @size - from) and filled <= result <= buffer.size
+  }
+
+  claim if succeeds and filled <= (old buffer).size { buffer[..filled] == (old buffer)[..filled] }
+  claim every contents: List<u8> {
+    if succeeds and io.holds(@file.name, contents) and result > filled {
+      from + result <= contents.size
+        and buffer[filled..result] == contents[from + filled..from + result]
+    }
+  }
+
   end = min(wanted, @size - from)
   buffer.grow_to(end, 0)
   if filled + @file.read_at(from + filled, edit buffer[filled..end]) < end {

@@ -6,8 +6,9 @@ import ./rows { Lines, slack_bytes }
 // A capture with more inputs than this gets larger pieces.
 const inputs_per_piece = 2000
 
-// `buffer[..size]` has been read, and not yet handed out.
+// `buffer[..size]` has been read, and not yet handed out. `received` is all that has been read.
 pub type Stream {
+  received: ProofOnly<List<u8>> = proof_only([]),
   reader: io.Reader,
   is_stdin: Bool,
   piece_bytes: Size,
@@ -15,6 +16,11 @@ pub type Stream {
   size: Size = 0,
   is_ended: Bool = false,
 }
+  claim @size <= min(@buffer.size, @received.size)
+    and @buffer[..@size] == @received[@received.size - @size..]
+
+// How many bytes have been handed out, or were the header.
+spec fn Stream.taken(self) -> Int { @received.size - @size }
 
 pub fn Stream.of(take reader: io.Reader, piece_bytes: Size) -> Stream {
   Stream { reader, is_stdin: false, piece_bytes }
@@ -51,7 +57,22 @@ pub fn Stream.read_head(edit self) -> Head {
 
 // Returns about a piece's worth of whole lines, or none at the end of the input.
 pub fn Stream.next(edit self) -> Lines? {
-  while @size < @piece_bytes and not @is_ended { @read_more() }
+  claim (old @received).is_prefix_of(@received)
+
+  // No byte is lost or repeated, and no line is split.
+  claim if succeeds and result is some(lines) {
+    lines.text() == @received[(old self).taken()..@taken()]
+      and (lines.text().ends_with("\n") or (@is_ended and @size == 0))
+  }
+
+  claim if succeeds and result is none { @is_ended and (old self).taken() == @received.size }
+
+  while @size < @piece_bytes and not @is_ended {
+    invariant @has_read_on(old self)
+
+    @read_more()
+  }
+
   end = if @buffer[..@size].find_last('\n') is some(last) { last + 1 } else { @end_of_line(0) }
   if end == 0 { return none }
 
@@ -62,8 +83,16 @@ pub fn Stream.next(edit self) -> Lines? {
 
 // Reads until the line at `from` is whole, and returns where the next one starts.
 fn Stream.end_of_line(edit self, from: Size) -> Size {
+  claim @has_read_on(old self)
+  claim if succeeds {
+    result <= @size
+      and ((result > 0 and @buffer[result - 1] == '\n') or (@is_ended and result == @size))
+  }
+
   var searched = from
   loop {
+    invariant @has_read_on(old self)
+
     if @buffer[searched..@size].find('\n') is some(k) { return searched + k + 1 }
     if @is_ended { return @size }
     searched = @size
@@ -71,7 +100,13 @@ fn Stream.end_of_line(edit self, from: Size) -> Size {
   }
 }
 
+spec fn Stream.has_read_on(self, earlier: Stream) -> Bool {
+  earlier.received.is_prefix_of(@received) and @taken() == earlier.taken()
+}
+
 fn Stream.read_more(edit self) {
+  claim @has_read_on(old self)
+
   if @buffer.size <= @size + slack_bytes { @buffer.grow_to(@size + @piece_bytes + slack_bytes, 0) }
 
   edit room = @buffer[@size..@buffer.size - slack_bytes]
@@ -81,6 +116,7 @@ fn Stream.read_more(edit self) {
     copy_from(edit @reader, edit room)
   }
 
+  @received = proof_only(@received + @buffer[@size..@size + count])
   @size += count
   @is_ended = count == 0
 }

@@ -61,3 +61,24 @@ pub proof fn digit_is_not_blank(text: [u8], start: Int, stop: Int) {
   require 0 <= start < stop <= text.size, '0' <= text[start] <= '9'
   claim text[start..stop].trim().size > 0
 }
+
+// Cutting a text after a line feed, or at its end, doesn't change its rows.
+pub proof fn rows_join(first: [u8], second: [u8]) {
+  require first.size == 0 or second.size == 0 or first[first.size - 1] == '\n'
+  decreases first.size
+  claim rows_in(first + second) == rows_in(first) + rows_in(second)
+
+  unfold rows_in(first)
+  if second.size == 0 {
+    unfold rows_in(second)
+  } else {
+    if first.size > 0 {
+      end = first.find_or_end('\n')
+      prove end < first.size and (first + second).find_or_end('\n') == end
+      prove (first + second)[..end] == first[..end]
+      prove (first + second)[end + 1..] == first[end + 1..] + second
+      unfold rows_in(first + second)
+      rows_join(first[end + 1..], second)
+    }
+  }
+}
