@@ -102,24 +102,120 @@ test "the largest times, counts and options" with scenarios {
 }
 
 // What a reader would take from an episode's text: its slots, and each row's bytes.
-data Printed { start: Int, end: Int, bytes: Map<Text, Int>, is_sole: List<Bool> }
+data Printed {
+  start: Int,
+  end: Int,
+  bytes: Map<Text, Int>,
+  is_sole: List<Bool>,
+  worst: Worst,
+  together: List<Text>,
+}
+
+data Worst { start: Int, end: Int, bytes_over: Int, bytes: Map<Text, Int> }
 
 fn number_in(word: Str) -> Int {
-  word.trim_suffix("s").replace(",", "").to_int() else panic("a number")
+  word.trim_suffix(",").trim_suffix("s").replace(",", "").to_int() else panic("a number")
 }
+
+const names: List<Text> = ["a", "b", "c"]
 
 // The slots have to be a second long.
 fn read_episode(text: Str) -> Printed {
   lines = text.lines()
   [_, length, _, _, time] = lines[0].words().list() else panic("an episode's first line")
-  start = number_in(time) / 1_000_000_000
+  [_, _, worst_length, _, _, worst_time, _, _, _, _, over, ..] =
+    lines[1].words().list() else panic("its second")
+  (start, worst_start) = (number_in(time) / 1_000_000_000, number_in(worst_time) / 1_000_000_000)
   rows = lines[4..].map(line => line.words().list())
+  together = lines[2].strip_prefix("Coincidence: no input is too much alone, but ") else ""
   Printed {
     start,
     end: start + number_in(length),
     bytes: Map.of(rows, row => ("{row[0]}", number_in(row[1]))),
-    is_sole: ["a", "b", "c"].map(name => lines[2] == "Sole cause: {name}"),
+    is_sole: names.map(name => lines[2] == "Sole cause: {name}"),
+    worst: Worst {
+      start: worst_start,
+      end: worst_start + number_in(worst_length),
+      bytes_over: number_in(over),
+      bytes: Map.of(rows, row => ("{row[0]}", number_in(row[3]))),
+    },
+    together: together.words()
+      .map(word => "{word.trim_suffix(",")}")
+      .filter(word => names.has(word)),
   }
+}
+
+// Each row of the table of peaks, without its load.
+fn read_peaks(overview: Str) -> List<List<Int>> {
+  lines = overview.lines()
+  lines[5..lines.size - 2].map(line => {
+    cells = line.words().list()
+    [0, 2, 3, 4].map(k => number_in(cells[k]))
+  })
+}
+
+fn slow_peaks(totals: [u32], rate: Int, buffer: Int) -> List<List<Int>> {
+  violations = slow_violations(totals, rate, buffer)
+  windows.default_lengths(totals.size).map(
+    length => List<Int>() + [
+      length,
+      List.filled_by(totals.size - length + 1, t => bytes_of(totals[t..t + length])).max() else 0,
+      buffer + rate * length / 8,
+      violations.count(((start, end)) => end - start == length),
+    ]
+  )
+}
+
+fn bytes_of(counts: [u32]) -> Int { counts.sum(count => Int(count)) }
+
+// Of the windows that are furthest over, it's the first to end, and then the shortest.
+fn slow_worst(totals: [u32], rate: Int, buffer: Int) -> (Int, Int) {
+  slow_violations(totals, rate, buffer).min_by(((start, end)) => {
+    (rate * (end - start) - 8 * bytes_of(totals[start..end]), end, -start)
+  }) else panic("an episode has a window that's over")
+}
+
+// The episode that's made of these rows, the first of which is that of the slot `start`.
+fn slow_episode(rows: [[SmallCount; 3]], start: Int, rate: Int, buffer: Int) -> Printed {
+  totals = rows.map(row => u32(row[0]) + row[1] + row[2])
+  (first, end) = slow_worst(totals, rate, buffer)
+  allowance = buffer + rate * (end - first) / 8
+  var printed = Printed {
+    start,
+    end: start + rows.size,
+    bytes: Map.of_pairs([("(total)", bytes_of(totals))]),
+    is_sole: [],
+    worst: Worst {
+      start: start + first,
+      end: start + end,
+      bytes_over: bytes_of(totals[first..end]) - allowance,
+      bytes: Map.of_pairs([("(total)", bytes_of(totals[first..end]))]),
+    },
+    together: [],
+  }
+
+  var is_coincidence = true
+  for i, name in names {
+    own = rows.map(row => u32(row[i]))
+    others = List.filled_by(own.size, k => totals[k] - own[k])
+    if own.sum() > 0 {
+      printed.bytes[name] = bytes_of(own)
+      printed.worst.bytes[name] = bytes_of(own[first..end])
+    }
+
+    is_too_much = slow_violations(own, rate, buffer).size > 0
+    printed.is_sole.push(is_too_much and slow_violations(others, rate, buffer).is_empty())
+    if is_too_much { is_coincidence = false }
+  }
+
+  var named_bytes = 0
+  for name in names.sorted_by(name => -(printed.worst.bytes.get(name) else 0)) {
+    if not is_coincidence or named_bytes > allowance { break }
+    printed.together.push(name)
+    named_bytes += printed.worst.bytes[name]
+  }
+
+  printed
 }
 
 test "what's printed matches trying every window" (
@@ -130,30 +226,31 @@ test "what's printed matches trying every window" (
 ) with scenarios {
   rows = [first[0], first[1]] + rest
   rate = 3 * third_of_rate
-  var input = "time_ns,a,b,c\n", expected = List<Printed>()
+  var input = "time_ns,a,b,c\n"
   for t, row in rows {
     input.add("{t * 1_000_000_000},{row[0]},{row[1]},{row[2]}\n")
   }
 
   totals = rows.map(row => u32(row[0]) + row[1] + row[2])
-  for (start, end) in slow_merge(slow_violations(totals, rate, buffer)) {
-    var printed = Printed { start, end, bytes: Map(), is_sole: List.filled(3, false) }
-    printed.bytes["(total)"] = totals[start..end].sum(count => Int(count))
-    for i, name in ["a", "b", "c"] {
-      own = rows[start..end].map(row => u32(row[i]))
-      others = List.filled_by(own.size, k => totals[start + k] - own[k])
-      if own.sum() > 0 { printed.bytes[name] = own.sum(count => Int(count)) }
-      printed.is_sole[i] = slow_violations(own, rate, buffer).size > 0
-        and slow_violations(others, rate, buffer).is_empty()
-    }
-
-    expected.push(printed)
-  }
-
+  expected = slow_merge(slow_violations(totals, rate, buffer))
+    .map(((start, end)) => slow_episode(rows[start..end], start, rate, buffer))
   with_tool(() => {
     result = run_command("-r {rate} -b {buffer}", input: input)
+    parts = result.stdout.split_text("\nEpisode ")
     expect result.exit_code == 0
-    expect result.stdout.split_text("\nEpisode ")[1..].map(text => read_episode(text)) == expected
+    expect read_peaks(parts[0]) == slow_peaks(totals, rate, buffer)
+    expect parts[1..].map(text => read_episode(text)) == expected
+  })
+}
+
+test "a coincidence names the largest senders of the worst window, and not of the episode"
+    with scenarios {
+  counts = ["0,0,9", "0,0,9", "12,13,0", "0,0,9", "0,0,9"]
+  input = "time_ns,a,b,c\n" + List.filled_by(5, t => "{t * 1_000_000_000},{counts[t]}\n").join("")
+  with_tool(() => {
+    printed =
+      read_episode(run_command("-r 104 -b 0", input: input).stdout.split_text("\nEpisode ")[1])
+    expect printed.bytes["c"] == 36 and printed.together == ["b", "a"]
   })
 }
 
