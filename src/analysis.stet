@@ -63,7 +63,6 @@ pub fn analyze(recorded: Recording, lengths: [Length]) -> (Analysis, ProofOnly<B
   } by {
     recording.outline_is_of(recorded, whole)
     totals_agree(whole)
-    prove are_examined(parts, recorded.stretches, whole, recorded.egress, lengths)
     episodes_join(parts, recorded.stretches, whole, recorded.egress, lengths)
     prove every i, length in lengths {
       found.tallies[i].is_of(whole.totals(), recorded.egress, length)
@@ -227,11 +226,7 @@ fn take_pages(take read: List<Fetched<Page>>) -> (List<Page>, ProofOnly<Bool>) {
   claim result.1 == every each in all { each.is_unchanged }
 
   var pages = List<Page>()
-  for k, each in take read {
-    invariant pages.size == k and every done in 0..k { pages[done] == all[done].counts }
-
-    pages.push(take each.counts)
-  }
+  for each in take read { pages.push(take each.counts) }
 
   (pages, proof_only(every each in all { each.is_unchanged }))
 }

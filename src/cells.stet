@@ -36,8 +36,6 @@ pub simd fn find_line_ends(text: [u8], from: Size, edit ends: [Int]) -> Size {
     text.prefetch(at + 1024)
     var found = masks.bitmask_x64(k => block[k] == '\n')
 
-    prove is_rest(found, text, at, next_start(from, ends, count))
-
     // Whether a block has a line's end can't be predicted, so the first is stored either way.
     ends[count] = at + masks.first_set_bit(found)
     count += Int(found != 0)
@@ -55,7 +53,6 @@ pub simd fn find_line_ends(text: [u8], from: Size, edit ends: [Int]) -> Size {
   }
 
   while count < ends.size and (count == 0 or ends[count - 1] + 1 < text.size) {
-    invariant count <= ends.size and are_line_ends(text, from, ends, count)
     invariant count == ends.size or is_searched(text, next_start(from, ends, count), at)
 
     end = at + text[at..].find_or_end('\n')
@@ -133,11 +130,9 @@ pub fn read_column(
     size = if is_last { rest.size } else { rest.find(',') else return false }
     counts[row] = parse_count(rest[..size].trim()) else return false
     next[row] = start + size + 1
-    prove rest[..size] == text[start..start + size]
     proof grammar.parsed_number(rest[..size])
     proof grammar.number_has_no_comma(text, start, start + size)
     proof grammar.cells_split(text, start, start + size, ends[row])
-    prove is_read(text, start, ends[row], counts[row], is_last, next[row])
   }
 
   true
@@ -209,10 +204,6 @@ pub simd fn add_to_totals(edit totals: [Int], counts: [u32]) {
 
   // Most runs are full, and their loop can be unrolled into the widest vectors.
   for group in 0..most_rows / lanes {
-    invariant every row, total in old totals {
-      totals[row] == if row < group * lanes { total +% counts[row] } else { total }
-    }
-
     var sums = [0; lanes]
     for k in 0..lanes {
       sums[k] = totals[group * lanes + k] +% counts[group * lanes + k]
@@ -324,24 +315,6 @@ simd fn read_long_numbers(
     }
 
     for k in 0..lanes { next[first + k] = starts[first + k] +% sizes[k] }
-    prove if faults.is_clean() and all_numbers <= u32.max_value() {
-      every row in first..first + lanes {
-        is_number(text, starts[row], ending, counts[row], next[row])
-      }
-    } by {
-      prove every row in first..first + lanes {
-        is_number(text, starts[row], ending, counts[row], next[row])
-      } by {
-        prove is_long_cell(
-          text,
-          starts[row],
-          ending,
-          head[row - first],
-          tail[row - first],
-          sizes[row - first],
-        )
-      }
-    }
   }
 
   faults.are_none() and all_numbers <= u32.max_value()
@@ -470,11 +443,6 @@ simd fn read_short_pairs(
     lefts[group] = left_words
     rights[group] = right_words
     for k in 0..lanes { next[first + k] = starts[first + k] +% Int(bits[k] >> 3) }
-    prove if faults.is_clean() {
-      every row in first..first + lanes {
-        are_paired(text, starts[row], left_words[row - first], right_words[row - first], next[row])
-      }
-    }
   }
 
   // In one loop, the chain of steps would be too long for the processor to overlap the groups.
@@ -486,11 +454,6 @@ simd fn read_short_pairs(
     numbers = join_digits(lefts[group], rights[group])
     for k in 0..lanes { left[group * lanes + k] = numbers[k] }
     for k in 0..lanes { right[group * lanes + k] = numbers[lanes + k] }
-    prove if faults.is_clean() {
-      every row in group * lanes..(group + 1) * lanes {
-        is_pair(text, starts[row], left[row], right[row], next[row])
-      }
-    }
   }
 
   faults.are_none()
@@ -530,14 +493,6 @@ inline fn isolate_pairs(text: [u8], starts: [Int], edit faults: Faults) -> (Word
       short_number(text, start, ',', low[k], left[k], left_bits[k])
       word_between(text, start, low[k], high[k], left_bits[k], fetched[k])
       short_number(text, start + (left_bits[k] >> 3), ',', fetched[k], right[k], right_bits[k])
-      numbers_pair(
-        text,
-        start,
-        start + (left_bits[k] >> 3),
-        value_of(left[k]),
-        value_of(right[k]),
-        start + (bits[k] >> 3),
-      )
     }
   }
 
@@ -553,11 +508,6 @@ inline fn fetch_two_words(text: [u8], starts: [Int]) -> (Words, Words) {
 
   var fetched = [[u64(0); lanes]; 2], low = [u64(0); lanes], high = [u64(0); lanes]
   for k in 0..lanes {
-    invariant every done in 0..k {
-      is_word_at(fetched[done / 4][2 * (done % 4)] ^ zeros, text, starts[done])
-        and is_word_at(fetched[done / 4][2 * (done % 4) + 1] ^ zeros, text, starts[done] + 8)
-    }
-
     both = text[starts[k]..starts[k] + 16]
     for j in 0..2 { fetched[k / 4][2 * (k % 4) + j] = both.load_le64(8 * j) }
   }
@@ -598,15 +548,8 @@ inline fn isolate_digits(edit words: Words, ending: u8, edit faults: Faults) -> 
 
   var bits = [u64(0); lanes]
   for k in 0..lanes {
-    invariant every later in k..lanes { words[later] == (old words)[later] }
     invariant if faults.is_clean() {
       (old faults).is_clean() and every done in 0..k { bits[done] > 8 }
-    }
-
-    invariant every done in 0..k {
-      if faults.endings[done] >> 56 == 0 {
-        is_isolated((old words)[done], ending, words[done], bits[done])
-      }
     }
 
     stops = stops_in(words[k])
@@ -616,12 +559,8 @@ inline fn isolate_digits(edit words: Words, ending: u8, edit faults: Faults) -> 
     spec earlier = faults
     faults.endings[k] |= cell ^ (u64(ending ^ '0') << 56)
     faults.stops[k] |= stops
-    prove if faults.endings[k] >> 56 == 0 {
-      earlier.endings[k] >> 56 == 0 and (cell ^ (u64(ending ^ '0') << 56)) >> 56 == 0
-    }
 
     prove if faults.stops[k] & 0x80 == 0 { earlier.stops[k] & 0x80 == 0 and stops & 0x80 == 0 }
-    prove if faults.is_clean() { earlier.is_clean() and bits[k] > 8 }
     words[k] = cell <<% 8
   }
 

@@ -123,68 +123,10 @@ inline fn Columns.parse(edit self) {
     or cells.read_column(@text, from, to, @read == @inputs - 1, edit after, edit @left[..filled])
   if not is_read { fail Refused {} }
 
-  prove every r, row in @rows {
-    is_parsed(row, @read + 1 + Int(is_pair), @inputs, @text, @next[r], @ends[r])
-      and @left[r] == count_in(row, @read)
-      and if is_pair { @right[r] == count_in(row, @read + 1) }
-  } by {
-    if is_pair {
-      pair_is_parsed(
-        row,
-        @read,
-        @inputs,
-        @text,
-        @starts[r],
-        @ends[r],
-        @left[r],
-        @right[r],
-        @next[r],
-      )
-    } else {
-      cell_is_parsed(row, @read, @inputs, @text, @starts[r], @ends[r], @left[r], @next[r])
-    }
-  }
-
   swap(edit @starts, edit @next)
   @is_pair = is_pair
   @parsed += 1 + Int(is_pair)
   @read += 1
-}
-
-proof fn cell_is_parsed(
-  row: Row,
-  input: Int,
-  inputs: Int,
-  text: [u8],
-  start: Int,
-  end: Int,
-  count: u32,
-  next: Int,
-) {
-  require input < inputs, is_parsed(row, input, inputs, text, start, end)
-  require cells.is_read(text, start, end, count, input == inputs - 1, next)
-  claim is_parsed(row, input + 1, inputs, text, next, end) and count == count_in(row, input)
-
-  unfold cells.is_read(text, start, end, count, input == inputs - 1, next)
-}
-
-proof fn pair_is_parsed(
-  row: Row,
-  input: Int,
-  inputs: Int,
-  text: [u8],
-  start: Int,
-  end: Int,
-  left: u32,
-  right: u32,
-  next: Int,
-) {
-  require input + 2 < inputs, is_parsed(row, input, inputs, text, start, end)
-  require cells.is_pair_read(text, start, end, left, right, next)
-  claim is_parsed(row, input + 2, inputs, text, next, end)
-  claim left == count_in(row, input) and right == count_in(row, input + 1)
-
-  unfold cells.is_pair_read(text, start, end, left, right, next)
 }
 
 // Every row has a count for each input, and nothing more.
@@ -192,11 +134,6 @@ pub spec fn are_whole(rows: [Row], inputs: Int) -> Bool {
   every row in rows {
     row.size == inputs + 1 and inputs >= 0 and grammar.are_counts(row[1..])
   }
-}
-
-pub proof fn all_are_read(columns: Columns) {
-  require columns.read == columns.inputs
-  claim are_whole(columns.rows, columns.inputs)
 }
 
 // With more inputs than this, a row's total might not fit in an Int.
@@ -250,10 +187,6 @@ pub proof fn counts_join(earlier: [Input], inputs: [Input], first: [Row], second
   require have_counts(earlier, first), inputs.size == earlier.size
   require every i, input in inputs { input.counts == earlier[i].counts + column(second, i) }
   claim have_counts(inputs, first + second)
-
-  prove every i in 0..inputs.size {
-    column(first + second, i) == column(first, i) + column(second, i)
-  }
 }
 
 pub proof fn totals_are_whole(totals: [Int], rows: [Row], inputs: Int) {

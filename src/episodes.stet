@@ -132,6 +132,8 @@ pub fn worst_window(arrived: [Int], egress: Egress) -> Span {
   var worst_rise = level(arrived, egress, 1) - lowest
   for end in 1..arrived.size {
     invariant lowest_at < end and lowest == exact_level(arrived, egress, lowest_at)
+
+    // It's the last of the lowest levels so far, which gives the shortest window in a tie.
     invariant every start in 0..end { lowest <= exact_level(arrived, egress, start) }
     invariant every start in lowest_at + 1..end { lowest < exact_level(arrived, egress, start) }
     invariant worst.end <= end

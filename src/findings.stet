@@ -147,11 +147,7 @@ pub fn examine_stretch(counts: Traffic, egress: Egress, stretch: Span) -> List<E
 
   var found = examine(counts, egress)
   spec before = found
-  for k, edit episode in found {
-    invariant every done in 0..k { is_delayed(found[done], before[done], stretch.start) }
-
-    episode.delay(stretch.start)
-  }
+  for edit episode in found { episode.delay(stretch.start) }
 
   prove every whole: Traffic {
     if counts.is_part_of(whole, stretch) { are_those_of(found, whole, egress, stretch) }

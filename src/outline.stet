@@ -5,7 +5,7 @@
 // allowance if that's more than the buffer. Gains here may be too high, which only costs time.
 import ./egress { ByteCount, Egress }
 import ./rows { block_slots }
-import ./traffic { Span, bytes_before, bytes_only_grow, held, slots_add_up, totals_join }
+import ./traffic { Span, bytes_before, bytes_only_grow, held, slots_add_up }
 
 pub const page_blocks = 8
 pub const page_slots = page_blocks * block_slots
@@ -109,7 +109,6 @@ spec fn surplus_of(totals: [Int], drain: Int) -> Int { totals.sum(total => max(t
 proof fn surplus_limits_gains(totals: [Int], drain: Int) {
   claim limits_among(totals, drain, -1, totals.size, surplus_of(totals, drain))
 
-  slots_add_up(totals)
   prove every end in 0..=totals.size {
     limits_to(totals, drain, end, surplus_of(totals[..end], drain))
   }
@@ -119,10 +118,11 @@ fn exact_sketch(totals: [Int], drain: Drain, busiest: ByteCount) -> Sketch {
   proved require is_busiest(totals, busiest)
   claim result.totals == totals and result.drain == drain
 
-  proof slots_add_up(totals)
   var bytes = 0, first_gain = 0, last_gain = 0, any_gain = 0
   for k, total in totals {
     invariant bytes == bytes_before(totals, k)
+
+    // The gains are those of a sketch of the slots so far.
     invariant limits_from(totals, drain, 0, k, first_gain)
     invariant limits_to(totals, drain, k, last_gain)
     invariant limits_among(totals, drain, 0, k, any_gain)
@@ -178,8 +178,6 @@ fn Outline.add(edit self, sketch: Sketch) {
   require 1 <= sketch.slots <= block_slots - @slots % block_slots
   claim @totals == old @totals + sketch.totals
 
-  proof totals_join(@totals, sketch.totals)
-  proof slots_add_up(sketch.totals)
   (block, page) = (@slots / block_slots, @slots / page_slots)
   bytes = @bytes() + sketch.bytes
   if @slots % block_slots == 0 { @arrived.push(bytes) } else { @arrived[block + 1] = bytes }
@@ -256,7 +254,6 @@ pub fn Outliner.add(edit self, sketch: Sketch) {
     room: if is_over { -1 } else { @egress.buffer_bytes - gain },
   }
 
-  prove limits_to(after, @drain, after.size, gain)
   prove limits_among(
     after,
     @drain,
@@ -265,9 +262,6 @@ pub fn Outliner.add(edit self, sketch: Sketch) {
     max(sketch.any_gain, @gain + sketch.first_gain),
   )
   prove are_edges(edges, after, @drain, @egress.buffer_bytes, block)
-  prove every done in 0..block {
-    are_edges(@edges[done], after, @drain, @egress.buffer_bytes, done)
-  }
 
   if is_new_block { @edges.push(edges) } else { @edges[block] = edges }
   @gain = gain
@@ -280,8 +274,6 @@ proof fn levels_join(first: [Int], second: [Int], drain: Int) {
     level(first + second, drain, t)
       == level(first, drain, first.size) + level(second, drain, t - first.size)
   }
-
-  totals_join(first, second)
 }
 
 // Every window that exceeds its allowance lies inside one of the stretches. They're in order and

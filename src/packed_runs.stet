@@ -40,19 +40,12 @@ pub inline fn pack(take run: Columns, edit packed: Packer, edit totals: [Int]) {
 
   packed.add_byte(u8(run.slots))
   while run.read < run.inputs {
-    invariant run.rows == rows
-      and run.inputs == old run.inputs
-      and are_totals(totals, rows, run.read)
-    invariant (old packed).bytes().is_prefix_of(packed.bytes())
-    invariant is_run(packed.bytes(), old packed.size, packed.size, rows, run.read)
-
     spec earlier = packed.bytes()
     run.add_next(edit totals)
     packed.add(run.counts())
     proof column_is_added(earlier, packed.bytes(), old packed.size, rows, run.read - 1)
   }
 
-  proof columns.all_are_read(run)
   proof columns.totals_are_whole(totals, rows, run.inputs)
 }
 
@@ -82,25 +75,18 @@ pub fn Runs.unpack(self, edit inputs: [Input]) {
   var at = @start, counts = [u32(0); most_counts]
   spec var slot = @span.start
   while at < @end {
-    invariant @is_at(slot, at) and have_counts(inputs, @rows_before(slot))
-
     proof next_run_is_there(self, slot, at)
     slots = Int(@bytes[at])
     spec (start, run, earlier) = (at, @contents.rows[slot..slot + slots], inputs)
     at += 1
     for i, edit input in inputs {
       invariant at == columns_end(@bytes, start, slots, i)
-      invariant every k, before in earlier {
-        inputs[k].counts == if k < i { before.counts + column(run, k) } else { before.counts }
-      }
 
-      prove is_packed(@bytes, at, columns_end(@bytes, start, slots, i + 1), column(run, i))
       at = packing.unpack(@bytes, at, edit counts[..slots])
       input.counts.extend(counts[..slots])
     }
 
     proof columns.counts_join(earlier, inputs, @rows_before(slot), run)
-    prove @rows_before(slot + slots) == @rows_before(slot) + run
     spec slot += slots
   }
 
@@ -127,15 +113,11 @@ pub fn Runs.add_up(self, inputs: Size, edit totals: List<Int>) {
     for i in 0..inputs {
       invariant at == columns_end(@bytes, start, slots, i) and are_totals(sums, run, i)
 
-      prove is_packed(@bytes, at, columns_end(@bytes, start, slots, i + 1), column(run, i))
       at = packing.unpack(@bytes, at, edit counts[..slots])
-      prove counts[..slots] == column(run, i)
       columns.add_column(edit sums, counts[..slots], proof_only(run), i)
     }
 
     proof columns.totals_are_whole(sums, run, inputs)
-    prove sums == totals_of(run)
-    prove @rows_before(slot + slots) == @rows_before(slot) + run
     totals.extend(sums)
     spec slot += slots
   }

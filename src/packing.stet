@@ -64,7 +64,6 @@ pub fn Packer.add(edit self, counts: [u32]) {
   } else {
     var padded = [u32(0); most_counts]
     padded[..counts.size].copy_from(counts)
-    prove padded[..counts.size] == counts
     pack(padded, counts.size, edit room)
   }
 
@@ -150,7 +149,6 @@ inline fn range_of(counts: [u32]) -> (u32, u32) {
   for k in 0..most_counts {
     invariant below_least +% 1 <= most and (below_least == u32.max_value()) == (most == 0)
     invariant (k == 0 and most == 0) or counts.has(most)
-    invariant every done in 0..k { counts[done] == 0 or below_least < counts[done] <= most }
 
     most = max(most, counts[k])
     below_least = min(below_least, counts[k] -% 1)
@@ -168,7 +166,6 @@ inline fn nonzero_among(counts: [u32]) -> u64 {
     invariant every k, count in counts { has_bit(nonzero, k) == (k < 16 * part and count != 0) }
 
     found = masks.bitmask_x16(k => counts[16 * part + k] != 0)
-    proof quarter_is_added(nonzero, found, part)
     nonzero |= u64(found) << (16 * part)
   }
 
@@ -234,7 +231,6 @@ inline fn store_planes(
     prove every j in 0..kept {
       low_bytes(out, at + j, kept, byte + 1, values[j]) == (old values)[j]
     } by {
-      prove byte_at(out, at + j + byte * kept) + 256 * values[j] == higher[j]
       low_bytes_move(before, at + j, out, at + j, kept, byte, higher[j])
     }
 
@@ -269,7 +265,6 @@ inline fn store_bits(
   var word: u64 = 0, bits = 0
   for bit in 0..width {
     invariant bits == bit * plane_bits(kept) and is_pending(word, out, 8 * at + bits)
-    invariant every i in 0..min(at, out.size) { out[i] == (old out)[i] }
     invariant every j in 0..kept {
       plane[j] < 1 << (width - bit)
         and low_bits(out, 8 * at + j, plane_bits(kept), bit, plane[j]) == (old plane)[j]
@@ -282,7 +277,6 @@ inline fn store_bits(
     prove every j in 0..kept {
       low_bits(out, 8 * at + j, plane_bits(kept), bit + 1, plane[j]) == (old plane)[j]
     } by {
-      prove bit_at(out, 8 * at + j + bit * plane_bits(kept)) + 2 * plane[j] == higher[j]
       low_bits_move(before, 8 * at + j, out, 8 * at + j, plane_bits(kept), bit, higher[j])
     }
 
@@ -312,16 +306,10 @@ inline fn append_bits(
   }
 
   (byte, shift) = (at + (offset >> 3), offset & 7)
-  prove 8 * byte + shift == 8 * at + offset
-  proof bits_are_added(word, bits, kept, shift)
   word |= (bits & first_bits(kept)) <<% shift
   out.store_le64(byte, word)
   proof word_has_bits(out, byte)
   prove out.load_le64(byte) == word
-  prove every i in 0..8 * byte { bit_at(out, i) == bit_at(old out, i) }
-  prove every q in 0..64 { bit_at(out, 8 * byte + q) == Int(has_bit(word, q)) }
-  prove kept > 56 or (shift + kept) & 56 == (shift + kept) / 8 * 8
-  proof bits_move_down(word, (shift + kept) & 56)
   word = if kept > 56 { 0 } else { word >> ((shift + kept) & 56) }
 }
 
@@ -361,7 +349,6 @@ pub simd fn unpack(bytes: [u8], start: Size, edit counts: [u32]) -> Size {
     scatter(values[..kept], mask, edit counts)
   }
 
-  prove are_kept(counts, mask, values, kept)
   end = at + kept * (width / 8) + (width % 8 * plane_bits(kept)).ceil_div(8)
   prove every last: Int {
     every original: List<u32> {
@@ -391,11 +378,7 @@ inline fn load_planes(bytes: [u8], at: Size, kept: Size, width: Size) -> [u32; m
 
     from = at + byte * kept
     lower = bytes[from..from + most_counts]
-    spec higher = values
     for k in 0..most_counts { values[k] = (values[k] <<% 8) | lower[k] }
-    prove width > 32 or every j in 0..kept {
-      values[j] == 256 * higher[j] + byte_at(bytes, at + j + byte * kept)
-    }
   }
 
   values
@@ -418,21 +401,10 @@ inline fn load_bits(bytes: [u8], at: Size, kept: Size, width: Size) -> [u8; most
     offset = bit * plane_bits(kept)
     word = bytes.load_le64(at + (offset >> 3)) >> (offset & 7)
     proof word_has_bits(bytes, at + (offset >> 3))
-    proof bits_move_down(bytes.load_le64(at + (offset >> 3)), offset & 7)
-    prove every j in 0..kept {
-      Int(word & (u64(1) << j) != 0) == bit_at(bytes, 8 * at + j + offset)
-    } by {
-      prove (word & (u64(1) << j) != 0) == has_bit(word, j)
-    }
 
-    spec higher = plane
     for k in 0..most_counts { plane[k] +%= plane[k] }
     for k in 0..most_counts {
       plane[k] = if word & (u64(1) << k) != 0 { plane[k] +% 1 } else { plane[k] }
-    }
-
-    prove every j in 0..kept {
-      plane[j] == 2 * higher[j] + bit_at(bytes, 8 * at + j + offset)
     }
   }
 
@@ -460,8 +432,6 @@ inline fn scatter(values: [u32], mask: u64, edit counts: [u32]) {
     counts[masks.first_set_bit(left)] = value
     left = masks.clear_first_set_bit(left)
   }
-
-  proof ranks_grow(mask)
 }
 
 // A plane of bits has to fit in a word, even if it starts at the last bit of a byte.

@@ -47,13 +47,9 @@ fn floor_of(outline: Outline, length: Length) -> Int {
   proof bytes_only_grow(totals)
   blocks = length / block_slots
   (before, after) = (outline.arrived[..outline.arrived.size - blocks], outline.arrived[blocks..])
-  prove every b in 0..before.size { after[b] - before[b] <= peak_of(totals, length) } by {
-    shorter_holds_less(totals, length, edge(b, totals.size), edge(b + blocks, totals.size))
-  }
 
   prove every t, total in totals { total <= peak_of(totals, length) } by {
     shorter_holds_less(totals, length, t, t + 1)
-    slots_add_up(totals)
   }
 
   max(windows.peak(before, after), outline.busiest.max() else 0)
@@ -65,8 +61,6 @@ proof fn shorter_holds_less(totals: [Int], length: Int, start: Int, end: Int) {
   claim held(totals, start, end) <= peak_of(totals, length)
 
   bytes_only_grow(totals)
-  first = min(start, totals.size - length)
-  prove held(totals, start, end) <= held(totals, first, first + length)
 }
 
 // Whether a window that starts in this page might hold more than these bytes.
@@ -82,7 +76,6 @@ fn may_beat(outline: Outline, length: Length, page: Size, bytes: Int) -> Bool {
       if start / page_slots == page { held(totals, start, start + length) <= busiest * length }
     } by {
       prove every t in start..start + length { totals[t] <= busiest }
-      busiest_limits_window(totals, start, length, busiest)
     }
 
     if i128(busiest) * length <= bytes { return false }
@@ -101,15 +94,6 @@ fn may_beat(outline: Outline, length: Length, page: Size, bytes: Int) -> Bool {
   }
 
   false
-}
-
-proof fn busiest_limits_window(totals: [Int], start: Int, length: Int, busiest: Int) {
-  require 0 <= start <= start + length <= totals.size
-  require every t in start..start + length { totals[t] <= busiest }
-  claim held(totals, start, start + length) <= busiest * length
-
-  slots_add_up(totals)
-  prove every n in 0..=length { held(totals, start, start + n) <= busiest * n }
 }
 
 // The starts of the windows that have to be tried in this page, if there are any.
@@ -141,7 +125,6 @@ pub fn pages_to_read(outline: Outline, searches: [Search]) -> List<Span> {
     invariant every done in searches[..i] { has_marked(is_needed, done, done.is_open.size) }
 
     for page in 0..search.is_open.size {
-      invariant every done in searches[..i] { has_marked(is_needed, done, done.is_open.size) }
       invariant has_marked(is_needed, search, page)
 
       starts = search.starts_in(outline, page) else continue
@@ -191,8 +174,6 @@ pub fn Page.new(outline: Outline, span: Span, totals: [Int]) -> Page {
   claim result.span == span
   claim if totals == outline.totals[span.start..span.end] { result.is_of(outline.totals) }
 
-  proof slots_add_up(outline.totals)
-  proof bytes_only_grow(outline.totals)
   var arrived = List.filled(totals.size + 1, outline.arrived[span.start / block_slots])
   for k, total in totals {
     invariant if totals == outline.totals[span.start..span.end] {
@@ -237,7 +218,6 @@ pub fn finish(outline: Outline, searches: [Search], pages: [Page]) -> List<Int> 
   spec is_read = are_read(pages, totals)
   var peaks = searches.map(search => search.floor)
   for part, others in found {
-    invariant peaks.size == searches.size
     invariant if is_read {
       every i, search in searches {
         peaks[i] >= search.floor
@@ -309,10 +289,6 @@ fn slide_over_pages(
 
   var peaks = List.filled(searches.size, 0)
   for position in first..end {
-    invariant if are_read(pages, totals) {
-      every i, search in searches { is_best_of(peaks[i], search, totals, pages, first, position) }
-    }
-
     for i, search in searches {
       invariant if are_read(pages, totals) {
         every k, other in searches {
@@ -340,7 +316,6 @@ fn Search.slide(self, outline: Outline, page: Page, pages: [Page], positions: [I
   starts = @starts_in(outline, page.span.start / page_slots) else return 0
   var start = starts.start, most = 0
   while start < starts.end {
-    invariant starts.start <= start <= starts.end
     invariant if is_read {
       most <= peak_of(totals, @length)
         and every done in starts.start..start { held(totals, done, done + @length) <= most }
@@ -351,11 +326,6 @@ fn Search.slide(self, outline: Outline, page: Page, pages: [Page], positions: [I
       last_page.arrived[start + @length - last_page.span.start..].first_items(starts.end - start)
     before = page.arrived[start - starts.start..][..after.size]
     here = windows.peak(before, after)
-    prove if is_read {
-      here == windows.most_held(totals, @length, start, start + after.size)
-    } by {
-      windows.ends_give_peak(before, after, totals, start, @length, here)
-    }
 
     most = max(most, here)
     start += after.size

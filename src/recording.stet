@@ -53,6 +53,7 @@ pub fn Piece.in_file(lines: Lines, offset: Size, layout: Layout, drain: Drain) -
   first_slot = reader.slot
   spec first = reader
   while not reader.is_done() {
+    // The runs stand for just the rows that have been read.
     invariant are_sketched(runs, first, reader, drain)
 
     spec earlier = reader
@@ -99,7 +100,6 @@ pub fn Piece.with_counts(lines: Lines, layout: Layout, drain: Drain) -> Piece? {
     runs.push(run)
   }
 
-  prove contents.rows == first.rest()
   Piece {
     rows: proof_only(first.rest()),
     basis: Basis(layout, drain),
@@ -134,12 +134,7 @@ inline fn pack_run(
 
   run = reader.read_columns()
   slots = run.slots
-  spec run_rows = run.rows
   packed_runs.pack(run, edit packed, edit totals[..slots])
-  prove every r in 0..slots {
-    (old reader).rest()[r] == run_rows[r] and totals[r] == totals[..slots][r]
-  }
-
   slots
 }
 
@@ -196,19 +191,12 @@ pub fn Recorder.add(edit self, piece: Piece) -> Bool {
       @outliner.outline.slots == @rows.size + piece.marks[k].slot and are_marked(contents, @offsets)
     }
 
-    invariant @outliner.drain == piece.basis.drain
     invariant @outliner.outline.totals == old @outliner.outline.totals + totals_in(piece.runs[..k])
 
     if @outliner.outline.slots % block_slots == 0 { @offsets.push(@packed.size + run.offset) }
     @outliner.add(run.sketch)
   }
 
-  proof rows_follow_on(
-    pattern_from(@layout, 0),
-    @rows,
-    piece.basis.pattern(piece.first_slot),
-    piece.rows,
-  )
   @rows = proof_only(@rows + piece.rows)
   @contents = proof_only(contents)
   @packed.extend(piece.packed.bytes())

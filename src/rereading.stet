@@ -31,7 +31,6 @@ pub fn add_counts(
     spec added = run.rows
     add_run(run, edit inputs) catch _ { return false }
     proof columns.counts_join(before, inputs, earlier + all[..from], added)
-    prove earlier + all[..from] + added == earlier + all[..reader.slot - span.start]
   }
 
   reader.slot == span.end
@@ -45,9 +44,6 @@ inline fn add_run(take run: Columns, edit inputs: [Input]) {
 
   for i, edit input in inputs {
     invariant run.read == i and run.rows == old run.rows
-    invariant every k, before in old inputs {
-      inputs[k].counts == if k < i { before.counts + column(run.rows, k) } else { before.counts }
-    }
 
     run.read_next()
     input.counts.extend(run.counts())
@@ -68,9 +64,7 @@ pub fn add_totals(lines: Lines, layout: Layout, span: Span, edit totals: List<In
 
     invariant reader.is_after(first, done) and totals == old totals + totals_of(all[..done])
 
-    spec from = done
     slots = reader.read_totals(edit run) catch _ { return false }
-    prove totals_of(all[..from + slots]) == totals_of(all[..from]) + run[..slots]
     totals.extend(run[..slots])
   }
 

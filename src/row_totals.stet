@@ -38,10 +38,7 @@ pub simd fn read(
 
   var row: Size = 0
   while row < totals.size and at < end and at + prefix_bytes <= text.size {
-    invariant row <= totals.size and pattern.fits(rows, row)
-    invariant every r in 0..row { totals[r] == total_in(rows[r]) }
     invariant at <= end and rows_between(text, at, end) == rows[row..]
-    invariant expected.is_for(pattern.time_ns(row), pattern.slot_ns)
 
     comma = expected.comma_in(text[at..at + prefix_bytes]) else break
     proof timestamps.match_has_time(
@@ -54,7 +51,6 @@ pub simd fn read(
     )
     (total, next) = add_up_cells(text, at + comma, inputs) else break
     proof row_is_added_up(text, at, at + comma, next, end, pattern.time_ns(row), inputs, total)
-    prove row < rows.size and rows[row] == cells_in(text, at, next - 1)
     totals[row] = total
     proof timestamps.time_moves_on(expected, pattern.time_ns(row), pattern.slot_ns)
     expected.advance()
@@ -72,7 +68,6 @@ inline fn add_up_cells(text: [u8], start: Size, inputs: Size) -> (Int, Size)? {
   var sums = Sums {}, at = start, cells = 0
   while at <= text.size - step_bytes {
     invariant start <= at and is_regular(text, start, at) and cells == commas_in(text, start, at)
-    invariant sums.are_of(text, start, at)
 
     block = text[at..at + step_bytes]
     text.prefetch(at + 1024)
@@ -80,10 +75,6 @@ inline fn add_up_cells(text: [u8], start: Size, inputs: Size) -> (Int, Size)? {
     // The comma of an empty cell counts among the others, so the row is refused there.
     commas = masks.bitmask_x64(k => (block[k + 1] >= '0') & (block[k] == ','))
     others = masks.bitmask_x64(k => block[k] -% '0' > 9) ^ commas
-    prove every k in 0..64 { has_bit(commas, k) == starts_cell(text, at + k) }
-    prove every k in 0..64 {
-      has_bit(others, k) == not (is_digit_at(text, at + k) or starts_cell(text, at + k))
-    }
 
     proof block_is_regular(text, start, at, commas, others)
     if others == 0 {
@@ -96,7 +87,6 @@ inline fn add_up_cells(text: [u8], start: Size, inputs: Size) -> (Int, Size)? {
     sums.add(block, u8(size), proof_only(Place { text, start, at }))
     cells += (commas & (others ^ (others -% 1))).count_ones()
     if cells != inputs or masks.bitmask_x64(k => sums.too_high[k] != 0) != 0 { return none }
-    prove every k in 0..64 { sums.too_high[k] == 0 }
 
     // These are branches so that the next row needn't wait for the byte.
     if block[size] == '\n' {
@@ -145,15 +135,6 @@ inline fn Sums.add(edit self, block: [u8], size: u8, place: ProofOnly<Place>) {
         and in_thousands[done] == thousands_weight(text, at + done)
     }
 
-    invariant every j in 0..64 {
-      @too_high[j]
-        == if j < k and following(text, at + j) == 6 {
-          max((old self).too_high[j], digits[j])
-        } else {
-          (old self).too_high[j]
-        }
-    }
-
     // Whether at least this many digits follow. Commas and line endings are all below '0'.
     one = block[k + 1] >= '0'
     two = one & (block[k + 2] >= '0')
@@ -161,8 +142,6 @@ inline fn Sums.add(edit self, block: [u8], size: u8, place: ProofOnly<Place>) {
     four = three & (block[k + 4] >= '0')
     five = four & (block[k + 5] >= '0')
     six = five & (block[k + 6] >= '0')
-    prove following(text, at + k)
-      == Int(one) + Int(two) + Int(three) + Int(four) + Int(five) + Int(six)
     in_ones[k] = if three { 0 } else if two { 100 } else if one { 10 } else { 1 }
     in_thousands[k] = if five { 100 } else if four { 10 } else if three { 1 } else { 0 }
     @too_high[k] = if six { max(@too_high[k], digits[k]) } else { @too_high[k] }
@@ -188,13 +167,8 @@ inline fn add_products(edit sums: [i32; 16], digits: [u8; 64], weights: [i8; 64]
 inline fn Sums.total(self) -> Int {
   claim if @are_positive() and @worth(16) <= i32.max_value() { result == @worth(16) }
 
-  proof lanes_add_up(self)
   var total: i32 = 0
-  for k in 0..16 {
-    invariant if @are_positive() and @worth(16) <= i32.max_value() { total == @worth(k) }
-
-    total +%= @ones[k] +% 1000 *% @thousands[k]
-  }
+  for k in 0..16 { total +%= @ones[k] +% 1000 *% @thousands[k] }
 
   total
 }

@@ -82,10 +82,6 @@ pub fn Rows.new(lines: Lines, layout: Layout) -> Rows {
     expected: Expected(layout.slot_ns),
   }
 
-  prove rows.text[..rows.end] == lines.text()
-  proof unfold rows_between(rows.text, 0, rows.end)
-  prove rows.expected.is_for(layout.start_ns, layout.slot_ns)
-  proof timestamps.time_moves_on(rows.expected, layout.start_ns, layout.slot_ns)
   rows.skip_blank_lines()
   if rows.is_done() { return rows }
 
@@ -138,14 +134,7 @@ pub fn Rows.read_totals(edit self, edit totals: [Int; block_slots]) -> Size {
   regular = @add_up_regular_rows(edit wanted)
   if regular == wanted.size or @is_done() { return regular }
 
-  // Splitting rows into columns is slower, but takes all that are valid.
-  spec (middle, first_totals) = (self, wanted)
   others = @add_up_columns(edit wanted[regular..])
-  prove every r in regular..regular + others {
-    (old self).rest()[r] == middle.rest()[r - regular]
-      and (old self).pattern().time_ns(r) == middle.pattern().time_ns(r - regular)
-      and wanted[r] == wanted[regular..][r - regular]
-  }
 
   regular + others
 }
@@ -184,17 +173,9 @@ fn Rows.add_up_columns(edit self, edit totals: [Int]) -> Size {
   spec rows = run.rows
   edit sums = totals[..run.slots]
   sums.fill(0)
-  while run.read < run.inputs {
-    invariant run.rows == rows
-      and run.inputs == @layout.names.size
-      and columns.are_totals(sums, rows, run.read)
+  while run.read < run.inputs { run.add_next(edit sums) }
 
-    run.add_next(edit sums)
-  }
-
-  proof columns.all_are_read(run)
   proof columns.totals_are_whole(sums, rows, run.inputs)
-  prove every r in 0..rows.size { (old self).rest()[r] == rows[r] and totals[r] == sums[r] }
   run.slots
 }
 
@@ -210,27 +191,19 @@ fn Rows.find_rows(edit self, edit starts: [Int], edit ends: [Int]) -> Size {
   wanted = block_slots - @slot % block_slots
   var count: Size = 0
   while count < wanted and not @is_done() {
-    invariant @text == old @text and @layout == old @layout and @slot == old @slot
     invariant count <= wanted and @has_found(rows, count, starts, ends)
 
     first = count
     found = cells.find_line_ends(@text[..@end], @at, edit ends[first..wanted])
     spec (from, line_ends, text_end) = (@at, ends[first..wanted], @end)
     for line in first..first + found {
-      invariant @text == old @text
-        and @layout == old @layout
-        and @slot == old @slot
-        and @end == text_end
       invariant count <= line and @has_found(rows, count, starts, ends)
       invariant @at == min(cells.next_start(from, line_ends, line - first), @end)
       invariant every later in line..first + found { ends[later] == line_ends[later - first] }
 
       end = ends[line]
-      prove @at < @end and is_line_end(@text[..@end], @at, end)
-      prove is_line_end(@text, @at, end)
       proof grammar.rows_split(@text, @at, end, @end)
       if @after_time(@at, end, count) is some(comma) {
-        prove count < rows.size and rows[count] == cells_in(@text, @at, end)
         (starts[count], ends[count]) = (comma + 1, end)
         count += 1
       }
@@ -266,7 +239,6 @@ inline fn Rows.after_time(edit self, start: Size, end: Size, row: Size) -> Size?
   spec time = @pattern().time_ns(row)
   proof timestamps.match_has_time(@expected, time, @layout.slot_ns, @text, start, comma)
   proof timestamps.time_moves_on(@expected, time, @layout.slot_ns)
-  prove start + comma < end
   proof time_is_cut(@text, start, start + comma, end)
   @expected.advance()
   start + comma
@@ -290,7 +262,6 @@ proof fn time_is_cut(text: [u8], start: Int, comma: Int, end: Int) {
   claim has_time(row, number_in(text[start..comma])) and is_rest(row, 1, text, comma + 1, end)
 
   grammar.cells_split(text, start, comma, end)
-  prove text[start..end][comma - start] == ','
 }
 
 fn Rows.parse_time(edit self, start: Size, end: Size, row: Size) -> Size? {
@@ -309,7 +280,6 @@ fn Rows.parse_time(edit self, start: Size, end: Size, row: Size) -> Size? {
   proof time_is_cut(@text, start, start + cell.size, end)
   proof timestamps.time_moves_on(@expected, time, @layout.slot_ns)
   @expected.set(cell)
-  proof timestamps.time_moves_on(@expected, time, @layout.slot_ns)
   @expected.advance()
   start + cell.size
 }
@@ -332,12 +302,8 @@ fn Rows.skip_blank_lines(edit self) {
   claim @at <= @end and @rest() == (old self).rest()
 
   while not @is_done() and not @text[@at].is_digit() {
-    invariant self == Rows { ..old self, at: @at, lines: @lines }
-    invariant @at <= @end and @rest() == (old self).rest()
-
     (line, _) = @text[@at..@end].cut('\n')
     if not line.trim().is_empty() { return }
-    prove line == @text[@at..@at + line.size] and is_line_end(@text, @at, @at + line.size)
     proof grammar.rows_split(@text, @at, @at + line.size, @end)
     @at = min(@at + line.size + 1, @end)
     @lines += 1

@@ -67,11 +67,7 @@ pub fn Stream.next(edit self) -> Lines? {
 
   claim if succeeds and result is none { @is_ended and (old self).taken() == @received.size }
 
-  while @size < @piece_bytes and not @is_ended {
-    invariant @has_read_on(old self)
-
-    @read_more()
-  }
+  while @size < @piece_bytes and not @is_ended { @read_more() }
 
   end = if @buffer[..@size].find_last('\n') is some(last) { last + 1 } else { @end_of_line(0) }
   if end == 0 { return none }
@@ -91,8 +87,6 @@ fn Stream.end_of_line(edit self, from: Size) -> Size {
 
   var searched = from
   loop {
-    invariant @has_read_on(old self)
-
     if @buffer[searched..@size].find('\n') is some(k) { return searched + k + 1 }
     if @is_ended { return @size }
     searched = @size

@@ -68,8 +68,6 @@ pub fn Expected.set(edit self, time: [u8]) {
       and has_digits(@low)
       and number_in(time) == 100_000_000 * value_to(time, @digits - 8) + value_of(@low)
   } by {
-    unfold number_in(time)
-    prove time.trim() == time
     last_eight_digits(time, @digits)
   }
 }

@@ -100,14 +100,6 @@ pub proof fn bytes_only_grow(totals: [Int]) {
   }
 }
 
-pub proof fn totals_join(first: [Int], second: [Int]) {
-  claim every t in 0..=first.size { bytes_before(first + second, t) == bytes_before(first, t) }
-  claim every t in first.size..=first.size + second.size {
-    bytes_before(first + second, t)
-      == bytes_before(first, first.size) + bytes_before(second, t - first.size)
-  }
-}
-
 // Two windows that meet hold the same bytes as the window that spans both.
 pub proof fn windows_join(inputs: [Input], start: Int, middle: Int, end: Int) {
   require 0 <= start <= middle <= end, every input in inputs { end <= input.counts.size }
@@ -187,15 +179,6 @@ pub proof fn window_moves(part: Traffic, whole: Traffic, span: Span, start: Int,
   }
 
   claim sent(part.inputs, start, end) == sent(whole.inputs, span.start + start, span.start + end)
-
-  prove every i, input in part.inputs {
-    input.counts[start..end] == whole.inputs[i].counts[span.start + start..span.start + end]
-  }
-
-  prove every n in 0..=part.inputs.size {
-    sent(part.inputs[..n], start, end)
-      == sent(whole.inputs[..n], span.start + start, span.start + end)
-  }
 }
 
 // The bytes in each slot.

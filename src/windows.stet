@@ -122,19 +122,6 @@ pub fn survey(traffic: Traffic, egress: Egress, lengths: [Length]) -> List<Tally
 
     spec before = tallies
     add_tallies(edit tallies, block)
-    prove every i, length in lengths {
-      tallies[i].covers(totals, egress, length, 0, block_start(traffic, length, b + 1))
-    } by {
-      prove is_block(block[i], traffic, egress, length, b)
-      starts_join(
-        totals,
-        egress,
-        length,
-        0,
-        block_start(traffic, length, b),
-        block_start(traffic, length, b + 1),
-      )
-    }
   }
 
   tallies
@@ -174,7 +161,6 @@ fn tally_block(traffic: Traffic, egress: Egress, length: Length, block: Size) ->
   }
 
   tally = tally_windows(before, after, allowance)
-  proof ends_give_peak(before, after, traffic.totals(), first, length, tally.peak_bytes)
   tally
 }
 
@@ -202,22 +188,6 @@ pub spec fn is_most(before: [Int], after: [Int], count: Int, most: Int) -> Bool 
     and (most == 0 or any i in 0..count { after[i] - before[i] == most })
 }
 
-pub proof fn ends_give_peak(
-  before: [Int],
-  after: [Int],
-  totals: [Int],
-  first: Int,
-  length: Int,
-  most: Int,
-) {
-  require are_ends(before, after, totals, first, length), is_most(before, after, before.size, most)
-  claim most == most_held(totals, length, first, first + before.size)
-
-  prove every start in first..first + before.size {
-    held(totals, start, start + length) == after[start - first] - before[start - first]
-  }
-}
-
 spec fn count_above(before: [Int], after: [Int], allowance: Int, count: Int) -> Int {
   if count <= 0 or count > before.size or count > after.size { return 0 }
   count_above(before, after, allowance, count - 1)
@@ -233,9 +203,6 @@ simd fn tally_windows(before: [Int], after: [Int], allowance: Int) -> Tally {
 
   var peak_bytes = 0, violations = 0
   for i in 0..before.size {
-    invariant is_most(before, after, i, peak_bytes)
-    invariant violations == count_above(before, after, allowance, i)
-
     bytes = after[i] -% before[i]
     peak_bytes = max(peak_bytes, bytes)
     violations += Int(bytes > allowance)

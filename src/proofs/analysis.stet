@@ -32,10 +32,6 @@ proof fn episodes_join(
     are_apart(episodes_in(parts[..n])) and every episode in episodes_in(parts[..n]) {
       n > 0 and episode.whole.span.end <= stretches[n - 1].end
     }
-  } by {
-    if n > 0 {
-      prove episodes_in(parts[..n]) == episodes_in(parts[..n - 1]) + parts[n - 1].episodes
-    }
   }
 
   prove every start in 0..=whole.slots() {
@@ -56,7 +52,6 @@ proof fn episodes_join(
       stretches[k].start,
       stretches[k].end,
     )
-    prove every episode in parts[k].episodes { episodes_in(parts).has(episode) }
   }
 }
 
@@ -152,15 +147,8 @@ proof fn tallies_join(
 
   (totals, length) = (whole.totals(), lengths[i])
   first_tallies_join(parts.size, i, parts, stretches, whole, egress, lengths)
-  done = starts_done(stretches, parts.size, length)
   gap_is_quiet(stretches, parts.size, totals, egress, length, totals.size - length + 1)
-  windows.starts_join(totals, egress, length, 0, done, totals.size - length + 1)
-  if tally.violations > 0 {
-    prove egress.is_exceeded(peak_of(totals, length), length)
-    prove any start in 0..done {
-      held(totals, start, start + length) == peak_of(totals, length)
-    }
-  }
+  if tally.violations > 0 { prove egress.is_exceeded(peak_of(totals, length), length) }
 }
 
 // The number of windows that end by the end of the first `count` stretches.
@@ -195,7 +183,6 @@ proof fn first_tallies_join(
     (earlier, first) =
       (starts_done(stretches, count - 1, length), min(stretches[count - 1].start, done))
     prove parts[count - 1].is_right(whole, egress, lengths, stretches[count - 1])
-    prove tally_at(parts, count - 1, i).covers(totals, egress, length, first, done)
     gap_is_quiet(stretches, count - 1, totals, egress, length, first)
     windows.starts_join(totals, egress, length, 0, earlier, first)
     windows.starts_join(totals, egress, length, 0, first, done)

@@ -46,8 +46,6 @@ proof fn blame_moves(
         and others_exceed(part.inputs, own, egress, start, end)
           == others_exceed(whole.inputs, all_own, egress, shift + start, shift + end)
     }
-  } by {
-    window_moves(part, whole, stretch, start, end)
   }
 
   prove every end in later.start..=later.end {
@@ -56,8 +54,6 @@ proof fn blame_moves(
         and others_exceed(whole.inputs, all_own, egress, start, end)
           == others_exceed(part.inputs, own, egress, start - shift, end - shift)
     }
-  } by {
-    window_moves(part, whole, stretch, start - shift, end - shift)
   }
 }
 
@@ -79,6 +75,5 @@ proof fn leaders_send_most(leaders: [Size], others: [Size], shares: [Int]) {
     other = others[others.size - 1]
     paired = leaders.find(other) else leaders.size - 1
     leaders_send_most(leaders.without(paired), others[..others.size - 1], shares)
-    sum_without(leaders, paired, i => shares.get(i) else 0)
   }
 }

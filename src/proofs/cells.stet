@@ -34,11 +34,6 @@ spec fn is_pair(text: [u8], start: Int, left: Int, right: Int, next: Int) -> Boo
   }
 }
 
-proof fn numbers_pair(text: [u8], start: Int, middle: Int, left: Int, right: Int, next: Int) {
-  require is_number(text, start, ',', left, middle), is_number(text, middle, ',', right, next)
-  claim is_pair(text, start, left, right, next) and 0 <= start < next <= text.size
-}
-
 spec fn are_paired(text: [u8], start: Int, left: u64, right: u64, next: Int) -> Bool {
   has_digits(left)
     and has_digits(right)
@@ -50,29 +45,11 @@ proof fn number_is_read(text: [u8], start: Int, end: Int, ending: u8, value: Int
   require is_line_end(text, start, end), is_number(text, start, ending, value, next)
   require ending is ',' | '\n' or (ending == '\r' and next == end)
   claim is_read(text, start, end, value, ending != ',', next)
-
-  stop = if ending == '\r' { end } else { next - 1 }
-  prove stop <= end
-  grammar.digits_are_number(text, start, next - 1, stop)
-  grammar.cells_split(text, start, stop, end)
-  unfold value_between(text, start, next - 1)
 }
 
 proof fn pair_is_read(text: [u8], start: Int, end: Int, left: Int, right: Int, next: Int) {
   require is_line_end(text, start, end), is_pair(text, start, left, right, next)
   claim is_pair_read(text, start, end, left, right, next)
-
-  unfold is_pair(text, start, left, right, next)
-  prove every middle in start..next {
-    if is_number(text, start, ',', left, middle) and is_number(text, middle, ',', right, next) {
-      is_pair_read(text, start, end, left, right, next)
-    }
-  } by {
-    number_is_read(text, start, end, ',', left, middle)
-    unfold is_read(text, start, end, left, false, middle)
-    number_is_read(text, middle, end, ',', right, next)
-    unfold is_read(text, middle, end, right, false, next)
-  }
 }
 
 spec fn Faults.is_clean(self) -> Bool {
@@ -106,8 +83,6 @@ spec fn is_word_at(word: u64, text: [u8], at: Int) -> Bool {
 proof fn word_has_bytes(word: u64, text: [u8], at: Int) {
   require is_word_at(word, text, at)
   claim every k in at..at + 8 { byte_of(word, k - at) == text[k] ^ '0' }
-
-  prove every k in at..at + 8 { byte_of(word, k - at) == text[k] ^ '0' } by { cases k - at }
 }
 
 // `word` has digits and then the ending, in this many bits. `digits` has just those, at its top.
@@ -130,19 +105,6 @@ proof fn stop_ends_digits(word: u64, ending: u8, bits: u64, cell: u64) {
   }
 
   claim if stops_in(word) & 0x80 == 0 { bits > 8 }
-
-  prove bits % 8 == 0 and 8 <= bits <= 64 by bits
-  prove if stops_in(word) & 0x80 == 0 { bits > 8 } by bits
-  prove every k in 0..8 { k >= Int(bits >> 3) - 1 or byte_of(word, k) <= 9 } by bits
-  prove every k in 0..8 {
-    byte_of(cell <<% 8, k) == byte_of(word, k + Int(bits >> 3) - 9)
-  } by bits
-
-  prove if (cell ^ (u64(ending ^ '0') << 56)) >> 56 == 0 {
-    byte_of(word, Int(bits >> 3) - 1) == ending ^ '0'
-  } by bits
-
-  unfold is_isolated(word, ending, cell <<% 8, bits)
 }
 
 // The digit at `at` of a number that has any number of zeros before its `start`.
@@ -157,25 +119,6 @@ proof fn word_adds_digits(text: [u8], start: Int, end: Int, word: u64) {
   claim has_digits(word)
   claim value_between(text, start, end)
     == 100_000_000 * value_between(text, start, end - 8) + value_of(word)
-
-  digit_is_added(text, start, end - 8)
-  digit_is_added(text, start, end - 7)
-  digit_is_added(text, start, end - 6)
-  digit_is_added(text, start, end - 5)
-  digit_is_added(text, start, end - 4)
-  digit_is_added(text, start, end - 3)
-  digit_is_added(text, start, end - 2)
-  digit_is_added(text, start, end - 1)
-}
-
-proof fn digit_is_added(text: [u8], start: Int, at: Int) {
-  require at < start or are_digits(text, start, at + 1)
-  claim value_between(text, start, at + 1)
-    == 10 * value_between(text, start, at) + digit_at(text, start, at)
-
-  unfold value_between(text, start, at + 1)
-  unfold value_between(text, start, at)
-  if at >= start { prove text[start..at + 1][..at - start] == text[start..at] }
 }
 
 proof fn no_digits(text: [u8], start: Int, end: Int) {
@@ -191,7 +134,6 @@ proof fn short_number(text: [u8], start: Int, ending: u8, word: u64, digits: u64
   stop = start + (bits >> 3) - 1
   isolated_text(text, start, ending, word, digits, bits)
   word_adds_digits(text, start, stop, digits)
-  no_digits(text, start, stop - 8)
 }
 
 proof fn isolated_text(text: [u8], start: Int, ending: u8, word: u64, digits: u64, bits: u64) {
@@ -201,12 +143,10 @@ proof fn isolated_text(text: [u8], start: Int, ending: u8, word: u64, digits: u6
   claim 8 <= bits <= 64 and bits % 8 == 0 and are_digits(text, start, stop) and text[stop] == ending
   claim every k in 0..8 { byte_of(digits, k) == digit_at(text, start, stop - 8 + k) }
 
-  unfold is_isolated(word, ending, digits, bits)
   word_has_bytes(word, text, start)
   prove every at in start..stop {
     '0' <= text[at] <= '9' and byte_of(word, at - start) == text[at] - '0'
   } by {
-    prove byte_of(word, at - start) <= 9
     digit_is_its_value(text[at])
   }
 }
@@ -232,14 +172,6 @@ proof fn word_between(text: [u8], start: Int, low: u64, high: u64, bits: u64, wo
     byte_of(word, k)
       == if k + size < 8 { byte_of(low, k + size) } else { byte_of(high, k + size - 8) }
   } by bits
-
-  prove every at in start + size..start + size + 8 {
-    byte_of(word, at - start - size) == text[at] ^ '0'
-  }
-
-  prove every k in 0..8 { byte_of(word, k) == byte_of(wanted, k) } by {
-    prove byte_of(word, k) == text[start + size + k] ^ '0'
-  }
 
   same_bytes(word, wanted)
 }
@@ -285,12 +217,10 @@ proof fn long_number(
   word_has_bytes(low, text, start)
   if has_head {
     isolated_text(text, start + 8, ending, high, isolated, bits)
-    prove has_digits(low) by bits
     prove every at in start..start + 8 {
       '0' <= text[at] <= '9' and byte_of(low, at - start) == text[at] - '0'
     } by {
       prove byte_of(low, at - start) <= 9
-      digit_is_its_value(text[at])
     }
 
     head_is_split(low, isolated, Int(bits >> 3) - 1)
@@ -299,7 +229,6 @@ proof fn long_number(
     word_adds_digits(text, start, stop - 8, head)
     no_digits(text, start, stop - 16)
   } else {
-    isolated_text(text, start, ending, low, isolated, bits)
     prove byte_of(low, 0) <= 9 by bits
     short_number(text, start, ending, low, isolated, bits)
     prove head == 0 and tail == isolated

@@ -31,7 +31,6 @@ proof fn episodes_move(
     }
   } by {
     window_moves(part, whole, stretch, start - stretch.start, end - stretch.start)
-    prove is_violation(part.inputs, egress, start - stretch.start, end - stretch.start)
   }
 }
 
@@ -50,7 +49,6 @@ proof fn episode_moves(
   (shift, span, worst) = (stretch.start, later.whole.span, later.worst.span)
   window_moves(part, whole, stretch, episode.whole.span.start, episode.whole.span.end)
   window_moves(part, whole, stretch, episode.worst.span.start, episode.worst.span.end)
-  prove adds_up(later.whole, whole.inputs) and adds_up(later.worst, whole.inputs)
 
   prove every start in 0..=part.slots() {
     every end in start..=part.slots() {
@@ -69,7 +67,6 @@ proof fn episode_moves(
     every start in span.start..end { is_no_worse(whole.inputs, egress, start, end, worst) }
   } by {
     window_moves(part, whole, stretch, start - shift, end - shift)
-    prove is_no_worse(part.inputs, egress, start - shift, end - shift, episode.worst.span)
   }
 
   causes.cause_moves(later.cause, part, whole, egress, stretch, episode.whole.span, span)

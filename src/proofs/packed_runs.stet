@@ -60,7 +60,6 @@ proof fn run_moves(
     middle = columns_end(from, start, rows.size, inputs - 1)
     counts = column(rows, inputs - 1)
     prove every i in 0..=inputs { start < columns_end(from, start, rows.size, i) }
-    prove is_packed(from, middle, end, counts)
     run_moves(from, start, middle, to, shift, rows, inputs - 1)
     packing.packing_moves(from, middle, end, to, middle + shift, counts)
   }
@@ -103,9 +102,6 @@ pub proof fn run_is_added(contents: Contents, earlier: [u8], bytes: [u8], rows: 
       Mark { slot: 0, offset: 0 },
     )
   }
-
-  prove all.rows[contents.rows.size..all.rows.size] == rows
-  unfold all.has_run(bytes, all.marks[last - 1], all.marks[last], bytes.size)
 }
 
 pub spec fn Mark.after(self, first: Mark) -> Mark {
@@ -131,9 +127,6 @@ proof fn marked_run_moves(
   require all.rows[first.slot..first.slot + some_of.rows.size] == some_of.rows
   claim all.has_run(all_bytes, from.after(first), to.after(first), all_end)
 
-  unfold some_of.has_run(bytes, from, to, end)
-  unfold all.has_run(all_bytes, from.after(first), to.after(first), all_end)
-  prove all.rows[first.slot + from.slot..first.slot + to.slot] == some_of.rows[from.slot..to.slot]
   run_moves(
     bytes,
     from.offset,
@@ -167,7 +160,6 @@ pub proof fn contents_join(first: Contents, bytes: [u8], second: Contents, more:
   claim every mark in second.marks { all.marks.has(mark.after(middle)) }
 
   (end, last) = (bytes.size + more.size, first.marks.size - 1)
-  prove every k, mark in second.marks { all.marks[last + k] == mark.after(middle) }
   prove every k in 1..all.marks.size {
     all.has_run(bytes + more, all.marks[k - 1], all.marks[k], end)
   } by {
@@ -220,16 +212,6 @@ pub proof fn slack_is_ignored(contents: Contents, bytes: [u8], longer: [u8]) {
   }
 }
 
-proof fn marks_rise(contents: Contents, bytes: [u8], end: Int) {
-  require contents.fill(bytes, end)
-  claim every k in 0..contents.marks.size {
-    every j in 0..k {
-      contents.marks[j].slot < contents.marks[k].slot
-        and contents.marks[j].offset < contents.marks[k].offset
-    }
-  }
-}
-
 spec fn Runs.rows_before(self, slot: Int) -> [Row] {
   if @span.start <= slot <= @contents.rows.size { @contents.rows[@span.start..slot] } else { [] }
 }
@@ -248,18 +230,12 @@ proof fn next_run_is_there(runs: Runs, slot: Int, at: Int) {
 
   marks = runs.contents.marks
   end = marks[marks.size - 1].offset
-  marks_rise(runs.contents, runs.bytes, end)
   k = marks.find(Mark { slot, offset: at }) else never
   last = marks.find(Mark { slot: runs.span.end, offset: runs.end }) else never
   prove k < last and runs.contents.has_run(runs.bytes, marks[k], marks[k + 1], end)
-  unfold runs.contents.has_run(runs.bytes, marks[k], marks[k + 1], end)
-  prove marks[k + 1] == Mark { slot: slot + slots, offset: next }
 }
 
 proof fn last_run_is_done(runs: Runs, slot: Int, at: Int) {
   require runs.are_marked(), runs.is_at(slot, at), at >= runs.end
   claim slot == runs.span.end
-
-  marks = runs.contents.marks
-  marks_rise(runs.contents, runs.bytes, marks[marks.size - 1].offset)
 }

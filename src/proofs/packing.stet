@@ -94,24 +94,17 @@ pub proof fn packing_moves(from: [u8], start: Int, end: Int, to: [u8], at: Int, 
   require every i in start..end { byte_at(from, i) == byte_at(to, at + i - start) }
   claim is_packed(to, at, at + end - start, counts)
 
-  unfold is_packed(from, start, end, counts)
   (size, shift) = (counts.size, at - start)
   (planes, kept, width) =
     (header_end(from, start, size), kept_before(from, start, size), width_at(from, start))
   prove start < planes <= planes + kept * (width / 8) <= end
-  prove byte_at(from, start) == byte_at(to, at)
-  bits_move(from, start, end, to, at)
-  prove every k in 0..size { is_kept_at(from, start, k) == is_kept_at(to, at, k) }
   prove every k in 0..=size { kept_before(from, start, k) == kept_before(to, at, k) }
-  prove base_at(from, start, size) == base_at(to, at, size)
   prove every k in 0..size { count_at(from, start, size, k) == count_at(to, at, size, k) } by {
     if is_kept_at(from, start, k) {
       prove every n in k + 1..=size { kept_before(from, start, k) < kept_before(from, start, n) }
       value_moves(from, planes, to, planes + shift, kept, width, kept_before(from, start, k))
     }
   }
-
-  unfold is_packed(to, at, at + end - start, counts)
 }
 
 proof fn bits_move(from: [u8], start: Int, end: Int, to: [u8], at: Int) {
@@ -129,18 +122,8 @@ proof fn value_moves(from: [u8], start: Int, to: [u8], at: Int, kept: Int, width
 
   claim value_at(from, start, kept, width, j) == value_at(to, at, kept, width, j)
 
-  bits_move(from, start, planes_end(start, kept, width), to, at)
   (bits, later_bits) = (8 * (start + kept * (width / 8)) + j, 8 * (at + kept * (width / 8)) + j)
   low_bits_move(from, bits, to, later_bits, bit_stride(kept), width % 8, 0)
-  low_bytes_move(
-    from,
-    start + j,
-    to,
-    at + j,
-    kept,
-    width / 8,
-    low_bits(from, bits, bit_stride(kept), width % 8, 0),
-  )
 }
 
 proof fn low_bytes_move(
@@ -232,8 +215,6 @@ proof fn header_moves(
   require start >= 0, 1 <= size <= most_counts, is_header(from, start, size, mask, base, width, at)
   require every i in start..at { byte_at(from, i) == byte_at(to, i) }
   claim is_header(to, start, size, mask, base, width, at)
-
-  bits_move(from, start, at, to, start)
 }
 
 proof fn header_is_read(
@@ -295,8 +276,6 @@ proof fn parts_are_packed(
   claim is_packed(bytes, start, end, counts)
 
   prove every k in 0..=counts.size { kept_before(bytes, start, k) == rank(mask, k) }
-
-  unfold is_packed(bytes, start, end, counts)
 }
 
 proof fn parts_are_unpacked(
@@ -321,9 +300,7 @@ proof fn parts_are_unpacked(
 
   claim counts == original and end == planes_end(at, kept, width)
 
-  unfold is_packed(bytes, start, end, original)
   prove every k in 0..=counts.size { kept_before(bytes, start, k) == rank(mask, k) }
-  prove every k, count in counts { count == original[k] }
 }
 
 // The number of bits that are set below bit k.
@@ -354,10 +331,7 @@ proof fn ones_are_counted(mask: u64, size: Int) {
     if has_bit(mask, k) { rank(mask, k) < rank(mask, size) }
   }
 
-  prove mask.count_ones() == rank(mask, 64) by { unfold rank(mask, 64) 65 }
   prove every k in size..=64 { rank(mask, k) == rank(mask, size) }
-
-  ranks_grow(mask)
 }
 
 proof fn first_bits_are_counted(size: Size) {
@@ -400,14 +374,6 @@ spec fn is_gathered(
     }
 }
 
-proof fn quarter_is_added(mask: u64, quarter: u16, part: Int) {
-  require 0 <= part < 4
-  claim every k in 0..64 {
-    has_bit(mask | (u64(quarter) <<% (16 * part)), k)
-      == (has_bit(mask, k) or has_bit(quarter, k - 16 * part))
-  }
-}
-
 // `word` has the bits that come before bit `at` in its byte, and no others.
 spec fn is_pending(word: u64, bytes: [u8], at: Int) -> Bool {
   every q in 0..64 {
@@ -422,27 +388,8 @@ proof fn word_has_bits(bytes: [u8], at: Int) {
   }
 
   word = bytes.load_le64(at)
-  prove every byte in 0..8 { bytes[at + byte] == u8.wrap(word >> (8 * byte)) } by { cases byte }
+  prove every byte in 0..8 { bytes[at + byte] == u8.wrap(word >> (8 * byte)) }
   prove every i in 8 * at..8 * at + 64 { bit_at(bytes, i) == Int(has_bit(word, i - 8 * at)) } by {
     unfold bit_at(bytes, i)
-    byte_has_bit(word, i / 8 - at, i % 8)
   }
-}
-
-proof fn byte_has_bit(word: u64, byte: Int, bit: Int) {
-  require 0 <= byte < 8, 0 <= bit < 8
-  claim has_bit(u8.wrap(word >> (8 * byte)), bit) == has_bit(word, 8 * byte + bit) by bits
-}
-
-proof fn bits_are_added(word: u64, bits: u64, kept: Size, shift: Int) {
-  require 1 <= kept <= 64, 0 <= shift < 8
-  claim every q in 0..64 {
-    has_bit(word | ((bits & first_bits(kept)) <<% shift), q)
-      == (has_bit(word, q) or (q - shift < kept and has_bit(bits, q - shift)))
-  }
-}
-
-proof fn bits_move_down(word: u64, shift: Int) {
-  require 0 <= shift < 64
-  claim every q in 0..64 { has_bit(word >> shift, q) == has_bit(word, q + shift) }
 }

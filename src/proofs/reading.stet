@@ -18,22 +18,8 @@ pub proof fn pieces_have_every_row(source: Source, contents: [u8], count: Int) {
   if count > 0 {
     pieces_have_every_row(source, contents, count - 1)
     middle = source.cut(contents, (count - 1) * source.piece_bytes)
-    cuts_rise(source, contents, (count - 1) * source.piece_bytes, count * source.piece_bytes)
     grammar.rows_join(contents[start..middle], contents[middle..end])
-    prove contents[start..end] == contents[start..middle] + contents[middle..end]
-  } else {
-    unfold rows_in(contents[start..end])
   }
-}
-
-proof fn cuts_rise(source: Source, contents: [u8], at: Int, later: Int) {
-  require source.size <= contents.size, at <= later
-
-  spec cut = source.cut(contents, at)
-  claim cut <= source.cut(contents, later) and (cut == source.size or contents[cut - 1] == '\n')
-
-  cut_is_at(source, contents, at)
-  cut_is_at(source, contents, later)
 }
 
 proof fn cut_is_at(source: Source, contents: [u8], at: Int) {
@@ -43,8 +29,6 @@ proof fn cut_is_at(source: Source, contents: [u8], at: Int) {
   spec cut = source.cut(contents, at)
   claim cut == source.size or (cut > from and contents[cut - 1] == '\n')
   claim every i in from..cut - 1 { contents[i] != '\n' }
-
-  prove every i in from..cut - 1 { contents[from..source.size][i - from] == contents[i] }
 }
 
 // The buffer starts with `filled` bytes from this place in the file.

@@ -29,26 +29,6 @@ proof fn run_is_sketched(
   require reader.is_after(earlier, run.sketch.slots),
     rows.are_added_up(earlier, run.sketch.totals, run.sketch.slots)
   claim are_sketched(runs + [run], first, reader, drain)
-
-  (done, count) = (earlier.slot - first.slot, reader.slot - first.slot)
-  prove every r in done..count {
-    first.rest()[r] == earlier.rest()[r - done]
-      and first.pattern().time_ns(r) == earlier.pattern().time_ns(r - done)
-  }
-
-  prove totals_of(first.rest()[..count]) == totals_of(first.rest()[..done]) + run.sketch.totals
-}
-
-proof fn rows_follow_on(pattern: Pattern, first: [Row], later: Pattern, second: [Row]) {
-  require pattern.fits(first, first.size), later.fits(second, second.size)
-  require second.size == 0 or later == Pattern { ..pattern, first_ns: pattern.time_ns(first.size) }
-  claim pattern.fits(first + second, first.size + second.size)
-  claim totals_of(first + second) == totals_of(first) + totals_of(second)
-
-  prove every r in first.size..first.size + second.size {
-    (first + second)[r] == second[r - first.size]
-      and pattern.time_ns(r) == later.time_ns(r - first.size)
-  }
 }
 
 // Each of a piece's runs starts at its own mark.
@@ -87,12 +67,6 @@ proof fn rows_give_part(counts: Traffic, whole: Traffic, recorded: [Row], span: 
   require have_counts(whole.inputs, recorded),
     have_counts(counts.inputs, recorded[span.start..span.end])
   claim counts.is_part_of(whole, span)
-
-  prove whole.inputs[0].counts.size == recorded.size
-    and counts.inputs[0].counts.size == span.end - span.start
-  prove every i, input in counts.inputs {
-    input.counts == whole.inputs[i].counts[span.start..span.end]
-  }
 }
 
 // Adding up a row's cells is the same as adding up the inputs' counts in its slot.
@@ -105,10 +79,6 @@ pub proof fn outline_is_of(recorded: Recording, whole: Traffic) {
     prove grammar.is_row(row, pattern_from(recorded.layout, 0).time_ns(t), whole.inputs.size)
     prove every i, input in whole.inputs {
       traffic.sent_by(input, t, t + 1) == grammar.number_in(row[1..][i])
-    }
-
-    prove every n in 0..=whole.inputs.size {
-      traffic.sent(whole.inputs[..n], t, t + 1) == grammar.sum_of(row[1..][..n])
     }
   }
 }

@@ -97,14 +97,6 @@ spec fn Sums.are_positive(self) -> Bool {
   every k in 0..16 { @ones[k] >= 0 and @thousands[k] >= 0 }
 }
 
-proof fn lanes_add_up(sums: Sums) {
-  claim if sums.are_positive() {
-    every k in 0..=16 { 0 <= sums.worth(k) <= sums.worth(16) }
-  }
-
-  unfold sums.worth(16) 17
-}
-
 spec fn Sums.are_of(self, text: [u8], start: Int, end: Int) -> Bool {
   (worth_in(text, start, end) > i32.max_value()
       or (@are_positive() and @worth(16) == worth_in(text, start, end)))
@@ -158,23 +150,8 @@ proof fn block_is_added(
   require are_added(after.thousands, before.thousands, digits, in_thousands)
   claim after.are_of(text, start, at + size)
 
-  if every k in 0..64 { after.too_high[k] == 0 } {
-    prove every k in 0..64 { before.too_high[k] == 0 }
-    prove every i in at..at + size { following(text, i) < 6 or digit_at(text, i) == 0 } by {
-      prove after.too_high[i - at] == 0 and digits[i - at] == digit_at(text, i)
-    }
-  }
-
   if worth_in(text, start, at + size) <= i32.max_value() {
     bytes_join(text, start, at, at + size)
-    prove every k in 0..64 {
-      product(digits, in_ones, k) >= 0
-        and product(digits, in_thousands, k) >= 0
-        and product(digits, in_ones, k) + 1000 * product(digits, in_thousands, k)
-          == worth_in(text, at, at + min(k + 1, size)) - worth_in(text, at, at + min(k, size))
-    } by {
-      unfold worth_at(text, at + k)
-    }
 
     lanes_are_added(before, after, text, at, size, digits, in_ones, in_thousands, 16)
   }
@@ -208,13 +185,9 @@ proof fn lanes_are_added(
   if lanes > 0 {
     lane = lanes - 1
     lanes_are_added(before, after, text, at, size, digits, in_ones, in_thousands, lane)
-    lanes_add_up(before)
     bytes_join(text, at, at + min(4 * lanes, size), at + size)
     (ones, thousands) = (lane_sum(digits, in_ones, lane), lane_sum(digits, in_thousands, lane))
     prove ones >= 0 and thousands >= 0
-    prove ones + 1000 * thousands
-      == worth_in(text, at, at + min(4 * lanes, size))
-        - worth_in(text, at, at + min(4 * lane, size))
     prove after.ones[lane] == before.ones[lane] + ones
       and after.thousands[lane] == before.thousands[lane] + thousands
   }
@@ -224,9 +197,7 @@ spec fn bits_below(mask: u64, k: Int) -> Int {
   if k <= 0 { 0 } else { bits_below(mask, k - 1) + Int(has_bit(mask, k - 1)) }
 }
 
-proof fn ones_are_counted(mask: u64) {
-  claim mask.count_ones() == bits_below(mask, 64) by { unfold bits_below(mask, 64) 65 }
-}
+proof fn ones_are_counted(mask: u64) { claim mask.count_ones() == bits_below(mask, 64) }
 
 proof fn block_is_regular(text: [u8], start: Int, at: Int, commas: u64, others: u64) {
   require start <= at, is_regular(text, start, at)
@@ -239,10 +210,6 @@ proof fn block_is_regular(text: [u8], start: Int, at: Int, commas: u64, others: 
   spec counted = commas & (others ^ (others -% 1))
   claim is_regular(text, start, at + size) and (others != 0 or counted == commas)
   claim commas_in(text, start, at + size) == commas_in(text, start, at) + counted.count_ones()
-
-  prove every i in at..at + size { is_digit_at(text, i) or starts_cell(text, i) } by {
-    prove not has_bit(others, i - at)
-  }
 
   prove every k in 0..64 { has_bit(counted, k) == (k <= size and has_bit(commas, k)) } by bits
   prove size == 64 or not has_bit(commas, size)
@@ -272,21 +239,11 @@ proof fn line_is_added_up(text: [u8], start: Int, stop: Int, end: Int) {
   claim is_added_up(text, start, end, commas_in(text, start, stop), worth_in(text, start, stop))
   claim worth_in(text, start, stop) <= 999_999 * commas_in(text, start, stop)
 
-  prove start < stop and starts_cell(text, start)
-  prove every at in start + 1..end { text[at] != '\n' } by {
-    prove at >= stop or is_digit_at(text, at) or starts_cell(text, at)
-  }
-
   next = start + 1 + text[start + 1..stop].find_or_end(',')
-  prove every at in start + 1..next { '0' <= text[at] <= '9' } by {
-    prove text[start + 1..stop][at - start - 1] != ','
-  }
 
-  prove next > start + 1 and (next == stop or text[next] == ',')
   cell_is_added_up(text, start + 1, next, next)
   bytes_join(text, start, start + 1, next)
   bytes_join(text, start, next, stop)
-  prove worth_in(text, start, start + 1) == 0 by { unfold worth_at(text, start) }
   cell_end = if next == stop { end } else { next }
   grammar.digits_are_number(text, start + 1, next, cell_end)
   grammar.cells_split(text, start + 1, cell_end, end)
@@ -317,14 +274,7 @@ proof fn cell_is_added_up(text: [u8], start: Int, at: Int, stop: Int) {
   claim worth_in(text, start, at) == scaled(value, stop - at) and commas_in(text, start, at) == 0
   claim if stop - at >= 6 { value == 0 } else { scaled(value + 1, stop - at) <= 1_000_000 }
 
-  if at > start {
-    cell_is_added_up(text, start, at - 1, stop)
-    prove text[start..at][..at - 1 - start] == text[start..at - 1]
-    prove value == 10 * value_of_digits(text[start..at - 1], 10) + digit_at(text, at - 1)
-    prove following(text, at - 1) == min(stop - at, 6)
-    unfold worth_at(text, at - 1)
-    cases min(stop - at, 6)
-  }
+  if at > start { cell_is_added_up(text, start, at - 1, stop) }
 }
 
 proof fn row_is_added_up(
@@ -348,7 +298,5 @@ proof fn row_is_added_up(
   claim grammar.is_row(row, time, inputs) and total_in(row) == total
 
   grammar.cells_split(text, start, comma, next - 1)
-  prove row[1..] == cells_in(text, comma + 1, next - 1)
-  grammar.digit_is_not_blank(text, start, next - 1)
   grammar.rows_split(text, start, next - 1, end)
 }

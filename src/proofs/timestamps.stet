@@ -62,8 +62,6 @@ pub proof fn time_moves_on(expected: Expected, time: Int, slot_ns: Int) {
   require expected.is_for(time, slot_ns)
   claim expected.advanced().is_for(time + slot_ns, slot_ns) and expected.moves_by(slot_ns)
 
-  unfold expected.is_for(time, slot_ns)
-  unfold expected.advanced().is_for(time + slot_ns, slot_ns)
   if expected.low < carried { digits_add(expected.low, expected.step) }
 }
 
@@ -94,10 +92,6 @@ proof fn digits_add(a: u64, b: u64) {
 proof fn word_has_bytes(text: [u8], at: Int) {
   require 0 <= at <= text.size - 8
   claim every i in at..at + 8 { digit(digit_bytes(text, at), at + 7 - i) == text[i] ^ '0' }
-
-  prove every i in at..at + 8 { digit(digit_bytes(text, at), at + 7 - i) == text[i] ^ '0' } by {
-    cases i - at
-  }
 }
 
 proof fn digit_is_its_value(byte: u8) {
@@ -108,11 +102,6 @@ proof fn digit_is_its_value(byte: u8) {
 proof fn digit_is_added(text: [u8], at: Int) {
   require 0 <= at < text.size, '0' <= text[at] <= '9'
   claim value_to(text, at + 1) == 10 * value_to(text, at) + (text[at] ^ '0') and text[at] ^ '0' <= 9
-
-  digit_is_its_value(text[at])
-  unfold value_to(text, at + 1)
-  unfold value_to(text, at)
-  prove text[..at + 1][..at] == text[..at]
 }
 
 proof fn last_eight_digits(text: [u8], end: Int) {
@@ -123,7 +112,6 @@ proof fn last_eight_digits(text: [u8], end: Int) {
   claim value_of_digits(text[..end], 10) == 100_000_000 * value_to(text, end - 8) + value_of(low)
 
   word_has_bytes(text, end - 8)
-  digit_is_added(text, end - 8)
   digit_is_added(text, end - 7)
   digit_is_added(text, end - 6)
   digit_is_added(text, end - 5)
@@ -131,17 +119,13 @@ proof fn last_eight_digits(text: [u8], end: Int) {
   digit_is_added(text, end - 3)
   digit_is_added(text, end - 2)
   digit_is_added(text, end - 1)
-  unfold value_to(text, end)
 }
 
 proof fn step_has_eight_digits(slot_ns: Int, padded: [u8]) {
   require 0 <= slot_ns < 100_000_000, padded == zero_padded(slot_ns, 8)
   claim padded.size == 8 and is_step(digit_bytes(padded, 0), slot_ns)
 
-  number_reads_back(slot_ns, 8)
-  prove decimal(slot_ns).size <= 8 by { unfold decimal(slot_ns) 9 }
   last_eight_digits(padded, 8)
-  unfold value_to(padded, 0)
 }
 
 proof fn masked_words_agree(a: [u8], b: [u8], at: Int, digits: Digits) {
@@ -151,9 +135,6 @@ proof fn masked_words_agree(a: [u8], b: [u8], at: Int, digits: Digits) {
 
   (x, y) = (a.load_le64(at), b.load_le64(at))
   prove every k in 0..8 { k >= digits - 8 or digit(x, k) == digit(y, k) } by bits
-  prove every i in at..at + 8 { a[i] == digit(x, i - at) and b[i] == digit(y, i - at) } by {
-    cases i - at
-  }
 }
 
 // The row at `start` has the time, in digits, and then a comma.
@@ -188,5 +169,4 @@ pub proof fn match_has_time(
   unfold value_to(prefix, comma - 8)
   unfold value_to(known, comma - 8)
   prove prefix[..comma] == text[start..start + comma]
-  grammar.digits_are_number(text, start, start + comma, start + comma)
 }
