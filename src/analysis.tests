@@ -124,3 +124,22 @@ test "a file that's changed between the two readings is refused, unless it only 
   Fs.files["in"] = text.replace(found, replacement).bytes
   expect analyze(recorded, [1]) fails io.Error { reason: :changed, .. }
 }
+
+// With a large buffer there's no stretch, and the rows are only read again to find a peak.
+test "a change to the times or the total is refused, whichever reading finds it" {
+  text = "time_ns,a\n10,1\n11,500\n12,3\n"
+  Fs.files["in"] = text.bytes
+  buffer = BufferSize { bytes: each(5, 5000) }
+  recorded = reading.read("in", Rate { bits_per_second: 80 }, buffer)
+  expect analyze(recorded, [2]).0.tallies[0].peak_bytes == 503
+
+  changed_rows = each(
+    "10,1\n11,499\n12,3\n",
+    "10,1\n11,501\n12,3\n",
+    "11,1\n12,500\n13,3\n",
+    "    \n11,501\n12,3\n",
+    "10,1\n11,503\n    \n",
+  )
+  Fs.files["in"] = "time_ns,a\n{changed_rows}".bytes
+  expect analyze(recorded, [2]) fails io.Error { reason: :changed, .. }
+}
