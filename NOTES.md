@@ -28,6 +28,8 @@
 - If worst windows tie, the first to end is shown, and then the shortest.
 - Inputs are listed by their bytes in the episode, with ties in the header's order. One that sent
   nothing is left out. Percentages are rounded, so only the bytes add up exactly.
+- If several groups of the fewest inputs would do, a coincidence names the worst window's largest
+  senders, with ties in the header's order.
 - A `--window` that isn't a multiple of the slot, or is longer than the capture, is refused.
 - An amount that doesn't come to a whole number of bits a second, bytes or nanoseconds is refused.
 - Blank lines, spaces around cells, CR LF, a byte-order mark and a last row with no line ending are
@@ -35,4 +37,5 @@
   control characters.
 - Times and the capture's total bytes have to be below 2^63, or it's refused.
 - A file is read up to the size that it had at the start, so it may grow during a run. Parts of it
-  are read twice, and it's refused if it has shrunk or their times or total bytes have changed.
+  are read twice, and it's refused if it has shrunk or their times or total bytes have changed. An
+  edit that keeps both goes unnoticed.

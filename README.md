@@ -68,7 +68,7 @@ AVX-512, and the file in the page cache:
 
 | Read from | Time | Memory | |
 |-|-|-|-|
-| A file, named or after `<` | 0.6 to 0.8 s | 31 MB | Only an outline is kept, and the rows near a burst are read again |
+| A file, named or after `<` | 0.6 to 0.8 s | 32 MB | Only an outline is kept, and the rows near a burst are read again |
 | A pipe | 2.6 to 3.4 s | 1.25 GB | The pipe alone takes 2.4 to 3.2 s. Every count is kept, in about 7 bits |
 
 With AVX2 alone it takes 1.7 times as long. To time it yourself:
@@ -85,26 +85,49 @@ few *stretches* of the capture, which are then examined slot by slot. Two kinds 
 
 ## What's proved, and what's tested
 
-Proved for any counts, rate and buffer, of the findings in each stretch (src/findings.stet):
-- Every window in the stretch that exceeds its allowance, of any length, lies inside an episode.
-- Every slot of an episode is in such a window, and no two of the stretch's episodes overlap.
-- Each share is what that input sent, and the shares add up to the episode's bytes exactly.
+The proofs cover runs that finish with a report. A program that refused every capture would meet
+them too, so it's only tested that a valid one is accepted.
+
+**Proved of the findings,** for the whole capture and any counts, rate and buffer (`analyze` in
+src/analysis.stet, whose result is what main prints):
+- Every window that exceeds its allowance, of any length, lies inside an episode.
+- Every slot of an episode is in such a window. Episodes are in order, and don't overlap or touch.
+- Each share is what that input sent in that time, and the shares add up to the bytes exactly.
 - An input is the sole cause only if it would exceed the allowance alone, and the others wouldn't
-  without it. A coincidence has no input that would exceed it alone.
+  without it. "Several causes" lists just those that would, and a coincidence has none.
+- An episode's worst window lies inside it and is over its allowance. No window there is further
+  over, and in a tie it's the first to end, and then the shortest.
+- The peak at each length is the most that any window of that length holds, and the number of
+  windows over is exact.
 
-Only tested:
-- That no window outside a stretch, or across its edge, exceeds its allowance, and that a stretch
-  is given the right counts and its episodes the right times. So for a whole capture, the points
-  above rest on tests too. Those compare the results with examining all of it at once.
-- Reading the options and the capture. The vector parsers are compared with a plain one, and packed
-  counts with the originals.
-- The table of peaks. Its vector code is compared with a plain sliding total, and the search that
-  skips most windows with trying them all.
-- The choice of the worst window, and of the inputs that a coincidence names. A simulated queue
-  drops only inside episodes, and at least the worst window's excess in each.
-- Printing. The printed episodes, shares and sole causes are compared with trying every window, and
-  the tables of shares with those that the library formats.
+For a file, those assume that the rows which are read a second time are the same as at first. That's
+checked at run time, but only by their times and their total bytes. A pipe needs no such condition,
+since packed counts are proved to come back as they were.
 
-The proofs cover runs that finish. Overflow and indexes are checked at run time wherever the
-compiler hasn't ruled them out, so a bug there would stop the program. The exception is the vector
-code that's only tested, whose arithmetic is unchecked.
+**Proved of reading** (src/grammar.stet says what a row is):
+- Every line that's recorded is blank, or is a row with a whole number for its time and a count in
+  range for each input. The rows have one slot after another, with none missing.
+- The counts that the findings are about are the numbers in those rows. That covers both vector
+  parsers, and their unchecked arithmetic.
+- Cutting a pipe, or a file that doesn't change, into pieces loses no line and splits none.
+- No report is begun until reading and analyzing have both succeeded.
+
+**Proved of a coincidence:** given shares and an allowance, the inputs that are picked are over it
+together, no smaller group is, and they're the largest senders. That the report gives it the worst
+window's is only tested.
+
+**Only tested:**
+- Reading the options, the header, and the first time and slot length from the first two rows.
+- That src/reading.stet hands every piece after the header to the recorder, and stops at one that's
+  refused. So the refusal of a damaged capture rests on tests there. They compare the whole run with
+  a plain parser's, with a damaged line at each place and pieces of every size.
+- That no valid row is refused, the limits of 2^63, and what a refusal says.
+- Where a file's rows are found for the second reading. A wrong place would fail the check above.
+- The choice of window lengths, and printing, with its loads and percentages. The printed peaks,
+  episodes, worst windows, shares, sole causes and coincidences are compared with trying every
+  window, and the tables of shares with those that the library formats.
+- That a simulated queue drops only inside episodes, and at least the worst window's excess in each.
+
+**Checked at run time:** overflow and indexes, wherever the compiler hasn't ruled them out, and each
+plain `require`. A bug there would stop the program. The proofs also take it that Stet's `cores.map`
+gives the results of a plain loop.
