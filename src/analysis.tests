@@ -3,6 +3,7 @@
 import io
 import sim
 import system { FakeDisk, FakeStdin }
+import tasks
 import ./capture { Loader }
 import ./egress { Egress }
 import ./helpers { any_counts }
@@ -142,4 +143,29 @@ test "a change to the times or the total is refused, whichever reading finds it"
   )
   Fs.files["in"] = "time_ns,a\n{changed_rows}".bytes
   expect analyze(recorded, [2]) fails io.Error { reason: :changed, .. }
+}
+
+// What comes of reading a file just after a collector has written the first of these parts. It adds
+// each of the others after a pause.
+fn outcome_while_written(parts: [Text], pause: Duration) -> Outcome {
+  (rate, buffer) = (Rate { bits_per_second: 80 }, BufferSize { bytes: 5 })
+  collector = io.open_to_write("in")
+  collector.add(parts[0])
+  (found, _) = tasks.all(
+    () => outcome(() => fast_analysis("in", rate, buffer, 4096)),
+    () => {
+      for part in parts[1..] {
+        _ = tasks.sleep(pause)
+        collector.add(part)
+      }
+    },
+  )
+
+  found
+}
+
+test "a row that's half written when the run starts is read whole" {
+  parts: List<Text> = ["time_ns,a\n0,1\n1000000000,2\n2000000000,5", "00\n"]
+  :analyzed(found) = outcome_while_written(parts, 5ms) else panic("the rows are whole")
+  expect found.bytes == 503 and found.episodes.size == 1
 }
