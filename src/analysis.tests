@@ -169,3 +169,21 @@ test "a row that's half written when the run starts is read whole" {
   :analyzed(found) = outcome_while_written(parts, 5ms) else panic("the rows are whole")
   expect found.bytes == 503 and found.episodes.size == 1
 }
+
+test "a file that's being written is taken as whole lines, wherever its writes end" (
+  cuts: [u8; 4],
+  pause_ms: u16,
+) {
+  text = any_capture(6).utf8_lossy()
+  ends = cuts.map(cut => 1 + Int(cut) % text.size).sorted() + [text.size]
+  parts = List.filled_by(ends.size, k => "{text[(ends.get(k - 1) else 0)..ends[k]]}")
+
+  // Four pauses come to less than a second, even if nothing is written between them.
+  found = outcome_while_written(parts, Duration.from_ms(pause_ms % 240))
+
+  (rate, buffer) = (Rate { bits_per_second: 80 }, BufferSize { bytes: 5 })
+  line_ends = List.filled_by(text.size, at => at + 1).filter(end => text[end - 1] == '\n')
+  expect line_ends.any(end => {
+    end >= ends[0] and found == outcome(() => plain_analysis(text[..end], rate, buffer))
+  })
+}
