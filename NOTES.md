@@ -9,6 +9,10 @@
   slowing that one sender wouldn't end the drops.
 - **What do the counters look like?** The spec gives no format. They're read as CSV, with the bytes
   of each slot and not a counter's running value.
+- **Should a last row with no line ending be refused?** CSV allows one, so it's accepted. But a
+  capture that was cut off inside its last count looks the same, as when a pipe's writer dies or a
+  disk fills. Then 500 is read as 5, and a burst in the last slot can be missed. Refusing such a row
+  would rule that out, and would also turn away sound captures from programs that write them so.
 
 ## Rules that must always hold
 1. Every window that exceeds its allowance lies inside a reported episode.
@@ -36,6 +40,7 @@
   accepted. Only the header's cells can be quoted. Names have to differ, and can't be empty or have
   control characters.
 - Times and the capture's total bytes have to be below 2^63, or it's refused.
-- A file is read up to the size that it had at the start, so it may grow during a run. Parts of it
-  are read twice, and it's refused if it has shrunk or their times or total bytes have changed. An
-  edit that keeps both goes unnoticed.
+- A file may grow during a run. It's read to the end of the line that it had reached at the start.
+  If that line has no ending, the run waits for one, until the file has been still for a second.
+- Parts of a file are read twice, and it's refused if it has shrunk or their times or total bytes
+  have changed. An edit that keeps both goes unnoticed.

@@ -122,6 +122,7 @@ window's is only tested.
   refused. So the refusal of a damaged capture rests on tests there. They compare the whole run with
   a plain parser's, with a damaged line at each place and pieces of every size.
 - That no valid row is refused, the limits of 2^63, and what a refusal says.
+- That a file that's still being written is read to the end of a line.
 - Where a file's rows are found for the second reading. A wrong place would fail the check above.
 - The choice of window lengths, and printing, with its loads and percentages. The printed peaks,
   episodes, worst windows, shares, sole causes and coincidences are compared with trying every

@@ -5,6 +5,7 @@ import cores
 import io
 import ./egress { Egress }
 import ./grammar { Row, rows_in }
+import ./growth
 import ./outline
 import ./recording { Piece, Recorder, Recording }
 import ./rows { Lines }
@@ -33,7 +34,8 @@ pub fn read(
   // Files such as those in /proc have no size, and can only be read in order.
   stat = file.stat()
   if stat.kind is :file and stat.size > 0 {
-    read_file(file, stat.size, rate, buffer, piece_bytes)
+    size = growth.size_to_read(file, stat.size)
+    read_file(file, size, rate, buffer, piece_bytes)
   } else {
     read_stream(Stream.of(file.into_reader(), piece_bytes), rate, buffer)
   }

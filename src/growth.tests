@@ -1,0 +1,32 @@
+import sim
+import system { FakeDisk }
+
+with Fs, Disk, FileInfo, FileControl = FakeDisk.new()
+
+// How much is read of a file that had this size, and the time that it takes to tell.
+fn timed_size(size: Size) -> (Size, Duration) {
+  sim.set_max_delay(0ms)
+  start = Clock.monotonic()
+  found = size_to_read(io.open("in"), size)
+  (found, Clock.monotonic() - start)
+}
+
+test "a line that has its ending by now is read to there, with no wait" {
+  line = "7".repeat(each(0, 1, chunk_bytes - 1, chunk_bytes, 3 * chunk_bytes))
+  Fs.write_file("in", "{line}\n8")
+  expect timed_size(each(1, line.size + 1)) == (line.size + 1, 0s)
+}
+
+test "a last line with no ending is taken once the file has been still for a second" {
+  Fs.write_file("in", "7\n88")
+  (age, wait) = each((0s, 1s), (600ms, 400ms), (1s, 0s), (24h, 0s))
+  _ = tasks.sleep(age)
+  expect timed_size(each(3, 4)) == (4, wait)
+}
+
+test "a file whose time is in the future is only waited for a second" {
+  Fs.time = Int.max_value() / 2
+  Fs.files["in"] = "7\n88".bytes
+  expect io.open("in").stat().modified.moment() > Clock.now() + 24h
+  expect timed_size(4) == (4, 1s)
+}
