@@ -187,3 +187,12 @@ test "a file that's being written is taken as whole lines, wherever its writes e
     end >= ends[0] and found == outcome(() => plain_analysis(text[..end], rate, buffer))
   })
 }
+
+test "a file that's exported again with its columns swapped doesn't get the wrong input blamed" {
+  Fs.files["in"] = "time_ns,a,b\n0,1,1\n1,500,1\n2,1,1\n".bytes
+  recorded = reading.read("in", Rate { bits_per_second: 80_000_000_000 }, BufferSize { bytes: 5 })
+
+  _ = tasks.sleep(10ms)
+  io.open_to_write("in").write_at(0, "time_ns,b,a\n0,1,1\n1,1,500\n2,1,1\n")
+  expect analyze(recorded, [1]) fails io.Error { reason: :changed, .. }
+}
