@@ -1,5 +1,7 @@
 // These tests run the real main on a simulated machine.
-import server/scenarios { CommandResult, run_command, start_command }
+import sim
+import tasks
+import server/scenarios { CommandResult, run_command, start_command, write_file }
 import ./helpers { SmallBuffer, SmallCount, SmallRate, slow_merge, slow_violations }
 
 const example: [u8] = embed "../examples/three-bursts.csv"
@@ -259,5 +261,37 @@ test "a reader that goes away ends the tool with 141" with scenarios {
     process = start_command("-r 10G -b 1000 in")
     process.close_output()
     expect process.wait_for_exit(1m) == 141
+  })
+}
+
+// The two versions have the same size, times and total bytes, so no check of those can tell them
+// apart. The second has the inputs and the rows' counts in another order.
+test "a file that's rewritten at any point in a run gets one version's report, or none" (
+  rows: [(u8, u8); 3],
+  buffer: u8,
+) with scenarios {
+  old_text = "time_ns,a,b\n" + List.filled_by(3, t => "{t},{rows[t].0},{rows[t].1}\n").join("")
+  new_text =
+    "time_ns,b,a\n" + List.filled_by(3, t => "{t},{rows[2 - t].1},{rows[2 - t].0}\n").join("")
+  options = "-r 400G -b {buffer}"
+  with_tool(() => {
+    reports = [old_text, new_text].map(text => run_command(options, input: text))
+    for operation in 1..=Int.max_value() {
+      write_file("in", old_text)
+      _ = tasks.sleep(10ms)
+      (result, rewrite) = sim.pause_at_file_operation(
+        operation,
+        1m,
+        () => run_command("{options} in"),
+        _ => write_file("in", new_text),
+      )
+
+      if rewrite is none {
+        expect result == reports[0] and operation > 1
+        break
+      }
+
+      expect reports.has(result) or result == refusal("\"in\": it changed while it was being read")
+    }
   })
 }
