@@ -13,6 +13,10 @@
   capture that was cut off inside its last count looks the same, as when a pipe's writer dies or a
   disk fills. Then 500 is read as 5, and a burst in the last slot can be missed. Refusing such a row
   would rule that out, and would also turn away sound captures from programs that write them so.
+- **Does a file have to be readable while it grows?** It is, and the price is that an edit of its
+  old rows can go unnoticed if the file grows in the same run. The report could then mix two
+  versions, and blame the wrong input. Refusing any file that's written during a run would leave
+  only an edit that keeps the modification time. A live capture would then have to be copied first.
 
 ## Rules that must always hold
 1. Every window that exceeds its allowance lies inside a reported episode.
@@ -42,5 +46,6 @@
 - Times and the capture's total bytes have to be below 2^63, or it's refused.
 - A file may grow during a run. It's read to the end of the line that it had reached at the start.
   If that line has no ending, the run waits for one, until the file has been still for a second.
-- Parts of a file are read twice, and it's refused if it has shrunk or their times or total bytes
-  have changed. An edit that keeps both goes unnoticed.
+- A file is refused if it has shrunk by the end of the run, or has a new modification time and is no
+  longer than it was. Parts of it are read twice, and it's also refused if their times or total
+  bytes have changed.

@@ -101,8 +101,9 @@ src/analysis.stet, whose result is what main prints):
   windows over is exact.
 
 For a file, those assume that the rows which are read a second time are the same as at first. That's
-checked at run time, but only by their times and their total bytes. A pipe needs no such condition,
-since packed counts are proved to come back as they were.
+checked at run time, by their times, their total bytes and the file's modification time. Those can
+miss an edit if the file also grows, or keeps its time. A pipe needs no such condition, since packed
+counts are proved to come back as they were.
 
 **Proved of reading** (src/grammar.stet says what a row is):
 - Every line that's recorded is blank, or is a row with a whole number for its time and a count in
@@ -122,7 +123,8 @@ window's is only tested.
   refused. So the refusal of a damaged capture rests on tests there. They compare the whole run with
   a plain parser's, with a damaged line at each place and pieces of every size.
 - That no valid row is refused, the limits of 2^63, and what a refusal says.
-- That a file that's still being written is read to the end of a line.
+- That a file that's still being written is read to the end of a line, and that one that's
+  rewritten at any point in a run gets one version's report or none.
 - Where a file's rows are found for the second reading. A wrong place would fail the check above.
 - The choice of window lengths, and printing, with its loads and percentages. The printed peaks,
   episodes, worst windows, shares, sole causes and coincidences are compared with trying every

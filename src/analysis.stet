@@ -50,6 +50,7 @@ pub fn analyze(recorded: Recording, lengths: [Length]) -> (Analysis, ProofOnly<B
 
   spec in_stretches = tallies
   are_pages_unchanged = find_quiet_peaks(recorded, lengths, edit tallies)
+  recorded.check_not_rewritten()
   found = Analysis {
     slots: recorded.outline.slots,
     bytes: recorded.outline.bytes(),

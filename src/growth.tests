@@ -30,3 +30,34 @@ test "a file whose time is in the future is only waited for a second" {
   expect io.open("in").stat().modified.moment() > Clock.now() + 24h
   expect timed_size(4) == (4, 1s)
 }
+
+test "a file may be left alone or get longer, and any other write is refused" {
+  Fs.write_file("in", "7\n8\n")
+  file = io.open("in")
+  opened = file.stat()
+  _ = tasks.sleep(10ms)
+  check_not_rewritten(file, opened)
+
+  Fs.write_file("in", "7\n8\n9")
+  check_not_rewritten(file, opened)
+
+  Fs.write_file("in", each("8\n7\n", "7\n8", ""))
+  expect check_not_rewritten(file, opened) fails io.Error { reason: :changed, .. }
+}
+
+test "an append that has set the file's time, but not yet its size, isn't taken for a rewrite" {
+  Fs.write_file("in", "7\n")
+  file = io.open("in")
+  opened = file.stat()
+  _ = tasks.sleep(10ms)
+  Fs.write_file("in", "7\n")
+  expect file.stat().modified != opened.modified
+
+  _ = tasks.all(
+    () => check_not_rewritten(file, opened),
+    () => {
+      _ = tasks.sleep(50ms)
+      Fs.write_file("in", "7\n8\n")
+    },
+  )
+}

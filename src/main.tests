@@ -291,7 +291,7 @@ test "a file that's rewritten at any point in a run gets one version's report, o
         break
       }
 
-      expect reports.has(result) or result == refusal("\"in\": it changed while it was being read")
+      expect reports.has(result) or result == refusal("\"in\": it has changed since it was read")
     }
   })
 }

@@ -34,8 +34,7 @@ pub fn read(
   // Files such as those in /proc have no size, and can only be read in order.
   stat = file.stat()
   if stat.kind is :file and stat.size > 0 {
-    size = growth.size_to_read(file, stat.size)
-    read_file(file, size, rate, buffer, piece_bytes)
+    read_file(file, stat, rate, buffer, piece_bytes)
   } else {
     read_stream(Stream.of(file.into_reader(), piece_bytes), rate, buffer)
   }
@@ -68,14 +67,15 @@ fn read_stream(take source: Stream, rate: Rate, buffer: BufferSize) -> Recording
   recorder.finish_in_memory()
 }
 
-// Whatever is added to the file after the first `size` bytes is left out.
+// Lines that the file hadn't begun when it was `opened` are left out.
 fn read_file(
   take file: io.File,
-  size: Size,
+  opened: io.Stat,
   rate: Rate,
   buffer: BufferSize,
   piece_bytes: Size,
 ) -> Recording {
+  size = growth.size_to_read(file, opened.size)
   var opening = Stream.of(file.reader(max_bytes: size), overrun_bytes)
   head = opening.read_head()
   egress = egress_for(head, rate, buffer)
@@ -104,7 +104,7 @@ fn read_file(
       }
     },
   )
-  recorder.finish_in_file(take source.file, size)
+  recorder.finish_in_file(take source.file, opened, size)
 }
 
 // `header_end` is the position of the line feed after the header.

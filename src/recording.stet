@@ -7,6 +7,7 @@ import ./capture { Layout, Loader }
 import ./columns { have_counts }
 import ./egress { Egress }
 import ./grammar { Pattern, Row, rows_in, totals_of }
+import ./growth
 import ./outline { Drain, Outline, Outliner, Sketch }
 import ./packed_runs { Contents, Mark, Runs }
 import ./packing { Packer }
@@ -233,16 +234,21 @@ pub fn Recorder.finish_in_memory(take self) -> Recording {
   )
 }
 
-// For pieces that were made `in_file`, of a file that had this size.
-pub fn Recorder.finish_in_file(take self, take file: io.File, size: Size) -> Recording {
+// For pieces that were made `in_file`, of the first `size` bytes of a file.
+pub fn Recorder.finish_in_file(
+  take self,
+  take file: io.File,
+  opened: io.Stat,
+  size: Size,
+) -> Recording {
   claim result.rows == old @rows
 
   spec recorded = @rows
   Recorder { layout, outliner, offsets, .. } = take self
-  Recording(proof_only(recorded), layout, outliner, offsets, size, :in_file(file))
+  Recording(proof_only(recorded), layout, outliner, offsets, size, :in_file(file, opened))
 }
 
-type Counts = in_file(io.File) | in_memory(List<u8>, ProofOnly<Contents>)
+type Counts = in_file(io.File, opened: io.Stat) | in_memory(List<u8>, ProofOnly<Contents>)
 
 // The last block's counts end at `size`.
 pub type Recording {
@@ -290,8 +296,8 @@ pub spec fn Recording.is_of(self, whole: Traffic) -> Bool {
 
 pub spec fn Recording.is_in_memory(self) -> Bool { @counts is :in_memory(_, _) }
 
-// `is_unchanged` says that the rows were the same as when they were recorded. A file's are only
-// checked by their times and their total, so the proofs have to carry that along as a condition.
+// `is_unchanged` says that the rows were the same as when they were recorded. No check of a file is
+// sure to notice a change, so the proofs have to carry that along as a condition.
 pub data Fetched<T> { counts: T, is_unchanged: ProofOnly<Bool> }
 
 // The counts in a span of whole blocks.
@@ -312,7 +318,7 @@ pub fn Recording.traffic(self, span: Span) -> Fetched<Traffic> {
   spec var found = recorded
   match @counts {
     :in_memory(packed, contents) => @runs_in(packed, contents, span).unpack(edit inputs)
-    :in_file(file) => {
+    :in_file(file, _) => {
       spec found = []
       for start in span.start..span.end by reread_slots {
         invariant inputs.size == @layout.names.size and have_counts(inputs, found)
@@ -356,7 +362,7 @@ pub fn Recording.totals(self, span: Span) -> Fetched<List<Int>> {
   match @counts {
     :in_memory(packed, contents) =>
       @runs_in(packed, contents, span).add_up(@layout.names.size, edit totals)
-    :in_file(file) => {
+    :in_file(file, _) => {
       spec found = []
       for start in span.start..span.end by reread_slots {
         invariant totals == totals_of(found)
@@ -371,6 +377,11 @@ pub fn Recording.totals(self, span: Span) -> Fetched<List<Int>> {
 
   @check_bytes(span, totals.sum())
   Fetched { counts: totals, is_unchanged: proof_only(found == recorded) }
+}
+
+// This has to come after the last counts have been fetched.
+pub fn Recording.check_not_rewritten(self) {
+  if @counts is :in_file(file, opened) { growth.check_not_rewritten(file, opened) }
 }
 
 fn Recording.has_blocks(self, span: Span) -> Bool {
@@ -413,6 +424,6 @@ fn Recording.reread(self, file: io.File, span: Span) -> Lines {
 // A file that was changed after it was outlined mustn't get a report that mixes old and new rows.
 fn Recording.check_bytes(self, span: Span, bytes: Int) {
   if bytes == @outline.bytes_in(span) { return }
-  :in_file(file) = @counts else panic("packed counts don't change")
+  :in_file(file, _) = @counts else panic("packed counts don't change")
   fail file.error(:changed)
 }
