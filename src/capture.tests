@@ -52,3 +52,11 @@ test "numbers too large to add up are refused" {
   loader.add_lines(two_rows)
   expect loader.add_lines("120,0,1\n") fails :at_line(4, :too_many_bytes)
 }
+
+test "a quoted name can have spaces around it" {
+  expect load("time_ns, \"b, Inc\" , \"c\"\n100,1,2\n110,3,4\n").layout.names == ["b, Inc", "c"]
+}
+
+test "a byte-order mark can come before a blank line" {
+  expect load("\u{feff}\r\n{two_rows}") == load(two_rows)
+}
