@@ -1,3 +1,5 @@
+import sim
+
 data Loaded { layout: Layout, columns: List<List<u32>> }
 
 fn load(text: [u8]) -> Loaded {
@@ -59,4 +61,35 @@ test "a quoted name can have spaces around it" {
 
 test "a byte-order mark can come before a blank line" {
   expect load("\u{feff}\r\n{two_rows}") == load(two_rows)
+}
+
+fn any_padding() -> Text { sim.one_of(["", "", " ", "  ", "\t"]) }
+
+// The cells as a line, with any spaces around them and any blank lines before it.
+fn any_line(cells: [Text], ending: Str) -> Text {
+  blank_lines = List.filled_by(Sim.below(3), _ => "{any_padding()}{ending}").join("")
+  blank_lines + cells.map(cell => "{any_padding()}{cell}{any_padding()}").join(",")
+}
+
+fn any_spelling(name: Str) -> Text {
+  is_quoted = name.has(',') or name.has('"') or Sim.below(2) == 0
+  if is_quoted { "\"{name.replace("\"", "\"\"")}\"" } else { name }
+}
+
+test "a capture reads the same with any mix of what a spreadsheet or an editor adds" (
+  counts: [u32; 4],
+) {
+  names: List<Text> = [sim.one_of(["a", "Köln", "a b"]), sim.one_of(["b", "b, Inc", "\"b\" , c"])]
+  ending = sim.one_of(["\n", "\r\n"])
+  lines = [
+    any_line([any_spelling("time_ns"), any_spelling(names[0]), any_spelling(names[1])], ending),
+    any_line(["100", "{counts[0]}", "{counts[1]}"], ending),
+    any_line(["110", "{counts[2]}", "{counts[3]}"], ending),
+  ]
+
+  text = "{sim.one_of(["", "\u{feff}"])}{lines.join(ending)}{sim.one_of(["", ending])}"
+  expect load(text) == Loaded {
+    layout: Layout { names, start_ns: 100, slot_ns: 10 },
+    columns: [[counts[0], counts[2]], [counts[1], counts[3]]],
+  }
 }
