@@ -4,6 +4,8 @@ import csv
 import ./egress { ByteCount, Positive }
 import ./traffic { Input }
 
+const byte_order_mark = "\u{feff}"
+
 pub type Time = Int where it >= 0
 
 // What the header and the first two rows say about all the rest.
@@ -85,7 +87,8 @@ pub fn Loader.resume(layout: Layout, slots: Size, lines: Size, total_bytes: Byte
 pub fn Loader.add_lines(edit self, text: [u8]) {
   for line in text.lines() {
     @lines += 1
-    @add_line(line) catch problem { fail Error.at_line(@lines, problem) }
+    unmarked = if @lines == 1 { line.strip_prefix(byte_order_mark) else line } else { line }
+    @add_line(unmarked) catch problem { fail Error.at_line(@lines, problem) }
   }
 }
 
@@ -122,7 +125,8 @@ fn parse_count(cell: [u8]) -> u32? { u32.of(try cell.parse_digits(10)) }
 
 fn parse_header(line: [u8]) -> List<Text> {
   text = line.utf8() else fail Problem.bad_header
-  rows = csv.rows(text, ',') catch _ { fail Problem.bad_header }
+  tidy = csv.repair(text, ',', csv.Leniency { trim_around_quotes: true })
+  rows = csv.rows(tidy, ',') catch _ { fail Problem.bad_header }
   [cells] = rows else fail Problem.bad_header
   if cells.size < 2 or cells[0].trim() != "time_ns" { fail Problem.bad_header }
 
