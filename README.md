@@ -110,7 +110,8 @@ counts are proved to come back as they were.
   range for each input. The rows have one slot after another, with none missing.
 - The counts that the findings are about are the numbers in those rows. That covers both vector
   parsers, and their unchecked arithmetic.
-- Cutting a pipe, or a file that doesn't change, into pieces loses no line and splits none.
+- Cutting what was read from a pipe, or a file that doesn't change, into pieces loses no line and
+  splits none. The step that reads a pipe doesn't take a short or failed read for its end.
 - No report is begun until reading and analyzing have both succeeded.
 
 **Proved of a coincidence:** given shares and an allowance, the inputs that are picked are over it
@@ -122,6 +123,8 @@ window's is only tested.
 - That src/reading.stet hands every piece after the header to the recorder, and stops at one that's
   refused. So the refusal of a damaged capture rests on tests there. They compare the whole run with
   a plain parser's, with a damaged line at each place and pieces of every size.
+- That all of a pipe's bytes reach the pieces, and that a failed read ends the run.
+- That the findings are worked out for the rate, buffer and slot length that were read.
 - That no valid row is refused, the limits of 2^63, and what a refusal says.
 - That a file that's still being written is read to the end of a line, and that one that's
   rewritten at any point in a run gets one version's report or none.

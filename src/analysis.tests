@@ -196,3 +196,28 @@ test "a file that's exported again with its columns swapped doesn't get the wron
   io.open_to_write("in").write_at(0, "time_ns,b,a\n0,1,1\n1,1,500\n2,1,1\n")
   expect analyze(recorded, [1]) fails io.Error { reason: :changed, .. }
 }
+
+test "a pipe is read to its end, however little each read gives" {
+  (rate, buffer) = (Rate { bits_per_second: 10_000_000_000 }, BufferSize { bytes: 1000 })
+  for k, part in example.chunks(each(1, 2, 7, 100)) { Stdin.after(1s * k, part) }
+  expect fast_analysis(none, rate, buffer, each(16, 4096)) == plain_analysis(example, rate, buffer)
+}
+
+// The lines before the fault would make a sound capture, which lacks the later bursts.
+test "a pipe that fails after any line is refused, and not taken to have ended" {
+  (rate, buffer) = (Rate { bits_per_second: 10_000_000_000 }, BufferSize { bytes: 1000 })
+  Stdin.stays_open = true
+  for line in example.lines()[..each(0..=example.lines().size)] {
+    Stdin.after(1s * (1 + Stdin.scheduled.size), concat([line, "\n"]))
+  }
+
+  expect tasks.within(1h, () => fast_analysis(none, rate, buffer, 4096)) fails io.Error { .. }
+}
+
+test "a pipe's own failure is passed on" {
+  Stdin.read_into.answer_next(:failed(:denied))
+  expect reading.read(none, Rate { bits_per_second: 80 }, BufferSize { bytes: 5 }) fails io.Error {
+    reason: :denied,
+    ..,
+  }
+}

@@ -101,6 +101,11 @@ spec fn Stream.has_read_on(self, earlier: Stream) -> Bool {
 fn Stream.read_more(edit self) {
   claim @has_read_on(old self)
 
+  // A read that's short, or that fails, is never taken for the end of the capture.
+  claim if succeeds and @is_ended {
+    Stdin.read_into returned :closed or io.Reader.fill(_, 1) returned 0
+  }
+
   if @buffer.size <= @size + slack_bytes { @buffer.grow_to(@size + @piece_bytes + slack_bytes, 0) }
 
   edit room = @buffer[@size..@buffer.size - slack_bytes]
@@ -117,6 +122,8 @@ fn Stream.read_more(edit self) {
 
 // A Reader would copy the bytes once more, and a pipe's writer has to wait for that.
 fn read_stdin(name: Str, edit room: [u8]) -> Size {
+  claim if succeeds and result == 0 { Stdin.read_into returned :closed }
+
   match Stdin.read_into(edit room) {
     :ok(count) => count
     :closed => 0
@@ -126,6 +133,9 @@ fn read_stdin(name: Str, edit room: [u8]) -> Size {
 }
 
 fn copy_from(edit reader: io.Reader, edit room: [u8]) -> Size {
+  require room.size > 0
+  claim if succeeds and result == 0 { io.Reader.fill(_, 1) returned 0 }
+
   count = min(reader.fill(1), room.size)
   room[..count].copy_from(reader.buffered()[..count])
   reader.skip(count)
