@@ -109,6 +109,7 @@ data Printed {
   end: Int,
   bytes: Map<Text, Int>,
   is_sole: List<Bool>,
+  several: List<Text>,
   worst: Worst,
   together: List<Text>,
 }
@@ -121,6 +122,10 @@ fn number_in(word: Str) -> Int {
 
 const names: List<Text> = ["a", "b", "c"]
 
+fn names_in(sentence: Str) -> List<Text> {
+  sentence.words().map(word => "{word.trim_suffix(",")}").filter(word => names.has(word))
+}
+
 // The slots have to be a second long.
 fn read_episode(text: Str) -> Printed {
   lines = text.lines()
@@ -130,20 +135,20 @@ fn read_episode(text: Str) -> Printed {
   (start, worst_start) = (number_in(time) / 1_000_000_000, number_in(worst_time) / 1_000_000_000)
   rows = lines[4..].map(line => line.words().list())
   together = lines[2].strip_prefix("Coincidence: no input is too much alone, but ") else ""
+  several = lines[2].strip_prefix("Several causes: ") else ""
   Printed {
     start,
     end: start + number_in(length),
     bytes: Map.of(rows, row => ("{row[0]}", number_in(row[1]))),
     is_sole: names.map(name => lines[2] == "Sole cause: {name}"),
+    several: names_in(several),
     worst: Worst {
       start: worst_start,
       end: worst_start + number_in(worst_length),
       bytes_over: number_in(over),
       bytes: Map.of(rows, row => ("{row[0]}", number_in(row[3]))),
     },
-    together: together.words()
-      .map(word => "{word.trim_suffix(",")}")
-      .filter(word => names.has(word)),
+    together: names_in(together),
   }
 }
 
@@ -187,6 +192,7 @@ fn slow_episode(rows: [[SmallCount; 3]], start: Int, rate: Int, buffer: Int) -> 
     end: start + rows.size,
     bytes: Map.of_pairs([("(total)", bytes_of(totals))]),
     is_sole: [],
+    several: [],
     worst: Worst {
       start: start + first,
       end: start + end,
@@ -208,6 +214,7 @@ fn slow_episode(rows: [[SmallCount; 3]], start: Int, rate: Int, buffer: Int) -> 
     is_too_much = slow_violations(own, rate, buffer).size > 0
     printed.is_sole.push(is_too_much and slow_violations(others, rate, buffer).is_empty())
     if is_too_much { is_coincidence = false }
+    if is_too_much and not printed.is_sole[i] { printed.several.push(name) }
   }
 
   var named_bytes = 0
