@@ -112,7 +112,8 @@ counts are proved to come back as they were.
   parsers, and their unchecked arithmetic.
 - Cutting what was read from a pipe, or a file that doesn't change, into pieces loses no line and
   splits none. The step that reads a pipe doesn't take a short or failed read for its end.
-- No report is begun until reading and analyzing have both succeeded.
+- No report is begun until reading and analyzing have both succeeded. Analyzing ends with the check
+  for a rewrite, after its last read of the file. What that check decides is only tested.
 
 **Proved of a coincidence:** given shares and an allowance, the inputs that are picked are over it
 together, no smaller group is, and they're the largest senders. That the report gives it the worst

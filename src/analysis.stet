@@ -37,6 +37,12 @@ pub fn analyze(recorded: Recording, lengths: [Length]) -> (Analysis, ProofOnly<B
 
   claim if succeeds and recorded.is_in_memory() { result.1 }
 
+  // A file is checked for a rewrite, and none of it is read after that.
+  claim if succeeds { Recording.check_not_rewritten returned _ }
+  claim before examine_all(_, _) { Recording.check_not_rewritten never called }
+  claim before find_quiet_peaks(_, _, _) { Recording.check_not_rewritten never called }
+  claim never uses files except [examine_all, find_quiet_peaks, Recording.check_not_rewritten]
+
   examined = examine_all(recorded, lengths)
   spec parts = examined
   var tallies = List.filled(lengths.size, Tally {}), episodes = List<Episode>()

@@ -82,6 +82,7 @@ fn print_report(layout: Layout, egress: Egress, lengths: [Length], found: Analys
 fn run(options: Options) {
   // Nothing is printed until the whole capture has been accepted and analyzed.
   claim before io.write_stdout(_) { reading.read returned _ and analysis.analyze returned _ }
+  claim never uses Stdout except [print_report]
   claim before print_report(layout, egress, lengths, found) {
     any analysis.analyze(recorded, asked) returned analyzed {
       analyzed.0 == found
