@@ -17,6 +17,9 @@
   old rows can go unnoticed if the file grows in the same run. The report could then mix two
   versions, and blame the wrong input. Refusing any file that's written during a run would leave
   only an edit that keeps the modification time. A live capture would then have to be copied first.
+- **Should names that look alike be refused?** Names are compared byte for byte, so two spellings of
+  Köln, a name that's only a no-break space, and an input called `(total)` are all accepted. The
+  figures are right, but a reader may not be able to tell whose they are.
 
 ## Rules that must always hold
 1. Every window that exceeds its allowance lies inside a reported episode.

@@ -46,8 +46,8 @@ damaged row is refused, with its line number.
 | `-b`, `--buffer` | The bytes that it can queue, with kB, MB, GB, KiB, MiB or GiB, as in `512KiB` |
 | `-w`, `--window` | A length for the table of peaks, with ns, us, ms or s. Repeat it for more. The default is 1, 2, 5, 10, 20... slots, and the whole capture |
 
-It exits with 0 after a report, with or without episodes, with 2 for a bad option or capture, and
-with 3 if the output couldn't be written.
+It exits with 0 after a report, with or without episodes, with 2 for a bad option or capture, with 3
+if the output couldn't be written, and with 141 if its reader went away, as after `| head`.
 
 ## Reading the report
 
