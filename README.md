@@ -131,8 +131,8 @@ window's is only tested.
   rewritten at any point in a run gets one version's report or none.
 - Where a file's rows are found for the second reading. A wrong place would fail the check above.
 - The choice of window lengths, and printing, with its loads and percentages. The printed peaks,
-  episodes, worst windows, shares and the inputs that each cause names are compared with trying every
-  window, and the tables of shares with those that the library formats.
+  episodes, worst windows, shares and the inputs that each cause names are compared with trying
+  every window, and the tables of shares with those that the library formats.
 - That a simulated queue drops only inside episodes, and at least the worst window's excess in each.
 
 **Checked at run time:** overflow and indexes, wherever the compiler hasn't ruled them out, and each
