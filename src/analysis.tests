@@ -97,6 +97,43 @@ fn any_capture(slots: Size) -> List<u8> {
   text.into_bytes()
 }
 
+// The lines of a sound capture, with their endings and with any spaces and blank lines.
+fn any_untidy_lines(slots: Size) -> List<Text> {
+  any_capture(slots).utf8_lossy().lines().flat_map(line => {
+    ending = sim.one_of(["\n", "\r\n"])
+    padded = "{sim.one_of(["", "", " \t"])}{line}{sim.one_of(["", "", " \t"])}{ending}"
+    List<Text>() + [padded] + List.filled(Sim.below(2), "{sim.one_of(["", "  "])}{ending}")
+  })
+}
+
+// The plain parser is only given whole lines here, so it can't share a mistake about the cut one.
+test "wherever a capture is cut, it's refused or is taken as the whole lines before the cut" (
+  slots: u8,
+  piece_bytes: u8,
+) {
+  (rate, buffer) = (Rate { bits_per_second: 240 }, BufferSize { bytes: 5 })
+  lines = any_untidy_lines(2 + slots % 4)
+  for k, line in lines {
+    before = lines[..k].join("")
+    of_whole_lines = outcome(() => plain_analysis(before, rate, buffer))
+    cut_off = "line {k + 1}: the last row has no line ending, so the capture may have been cut off"
+    for kept in 0..line.size {
+      Stdin.input = "{before}{line[..kept]}".bytes
+      Fs.files["in"] = Stdin.input
+      found = outcome(() => fast_analysis(none, rate, buffer, 1 + Int(piece_bytes)))
+      expect outcome(() => fast_analysis("in", rate, buffer, 1 + Int(piece_bytes))) == found
+
+      if line[..kept].is_blank() {
+        expect found == of_whole_lines
+      } else if k == 0 {
+        expect found is :refused(_)
+      } else {
+        expect found == :refused(cut_off)
+      }
+    }
+  }
+}
+
 test "generated captures, with and without damage" (size: u16, damage: (u16, u8)?) {
   var text = any_capture(size % 1200)
   if damage is some((at, byte)) {
@@ -168,6 +205,17 @@ test "a row that's half written when the run starts is read whole" {
   parts: List<Text> = ["time_ns,a\n0,1\n1000000000,2\n2000000000,5", "00\n"]
   :analyzed(found) = outcome_while_written(parts, 5ms) else panic("the rows are whole")
   expect found.bytes == 503 and found.episodes.size == 1
+}
+
+test "a half-written row is waited for until the file has been still for a second" {
+  parts: List<Text> = ["time_ns,a\n0,1\n1000000000,2\n2000000000,5", "00", "\r", "\n"]
+  (pause, is_in_time) = each((900ms, true), (1100ms, false))
+  sim.set_max_delay(0ms)
+  match outcome_while_written(parts, pause) {
+    :analyzed(found) => expect is_in_time and found.bytes == 503
+    :refused(why) =>
+      expect not is_in_time and why.starts_with("line 4: the last row has no line ending")
+  }
 }
 
 test "a file that's being written is taken as whole lines, wherever its writes end" (

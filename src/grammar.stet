@@ -16,6 +16,13 @@ pub spec fn rows_in(text: [u8]) -> List<Row> {
   if line.trim().size == 0 { rest } else { [line.parts(',')] + rest }
 }
 
+// No count can have been cut short, since every digit has a line feed somewhere after it.
+pub spec fn has_whole_counts(text: [u8]) -> Bool {
+  every at, byte in text {
+    if '0' <= byte <= '9' { any later in at..text.size { text[later] == '\n' } }
+  }
+}
+
 // The row isn't damaged, and it's that of the slot at this time.
 pub spec fn is_row(row: Row, time: Int, inputs: Int) -> Bool {
   row.size == inputs + 1 and row.size >= 1 and number_in(row[0]) == time and are_counts(row[1..])

@@ -74,6 +74,9 @@ pub fn Rows.new(lines: Lines, layout: Layout) -> Rows {
     result.is_ready() and result.layout == layout and result.rest() == rows_in(lines.text())
   }
 
+  // Every reading of counts starts here, so none of them can take part of a count.
+  claim if succeeds { grammar.has_whole_counts(lines.text()) }
+
   // Whatever comes after a line with no ending mustn't be taken for more of it.
   var rows = Rows {
     text: if lines.text().ends_with("\n") { lines.bytes[lines.start..] } else { lines.text() },
