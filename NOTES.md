@@ -9,10 +9,6 @@
   slowing that one sender wouldn't end the drops.
 - **What do the counters look like?** The spec gives no format. They're read as CSV, with the bytes
   of each slot and not a counter's running value.
-- **Should a last row with no line ending be refused?** CSV allows one, so it's accepted. But a
-  capture that was cut off inside its last count looks the same, as when a pipe's writer dies or a
-  disk fills. Then 500 is read as 5, and a burst in the last slot can be missed. Refusing such a row
-  would rule that out, and would also turn away sound captures from programs that write them so.
 - **Does a file have to be readable while it grows?** It is, and the price is that an edit of its
   old rows can go unnoticed if the file grows in the same run. The report could then mix two
   versions, and blame the wrong input. Refusing any file that's written during a run would leave
@@ -28,6 +24,8 @@
 4. An input is named as the sole cause only if it would exceed the allowance alone.
 5. The peak that's shown for a window length is the most that any window of that length holds.
 6. A capture with a missing slot or a damaged row is refused, and never gets a report.
+7. Wherever a sound capture is cut, it's either refused or gets exactly the report of the whole lines
+   before the cut. No report ever uses part of a count.
 
 ## Other rules
 - The port's queue is taken to be empty when the capture starts, and all of the buffer to be its own.
@@ -43,12 +41,14 @@
   senders, with ties in the header's order.
 - A `--window` that isn't a multiple of the slot, or is longer than the capture, is refused.
 - An amount that doesn't come to a whole number of bits a second, bytes or nanoseconds is refused.
-- Blank lines, spaces around cells, CR LF, a byte-order mark and a last row with no line ending are
-  accepted. Only the header's cells can be quoted. Names have to differ, and can't be empty or have
-  control characters.
+- Blank lines, spaces around cells and a byte-order mark are accepted. Only the header's cells can
+  be quoted. Names have to differ, and can't be empty or have control characters.
+- A refusal names the first line that's at fault. A last row with no line ending is refused for
+  that, whatever else is wrong with it.
 - Times and the capture's total bytes have to be below 2^63, or it's refused.
 - A file may grow during a run. It's read to the end of the line that it had reached at the start.
-  If that line has no ending, the run waits for one, until the file has been still for a second.
+  If that line has no ending, the run waits for one. Once the file has been still for a second
+  without it, the capture is refused, unless the line is blank.
 - A file is refused if it has shrunk by the end of the run, or has a new modification time and is no
   longer than it was. Parts of it are read twice, and it's also refused if their times or total
   bytes have changed.

@@ -21,6 +21,7 @@ pub type Problem =
   | bad_header
   | bad_name
   | repeated_name(Text)
+  | no_line_ending
   | wrong_width(expected: Size, found: Size)
   | bad_time
   | time_not_later
@@ -45,6 +46,7 @@ fn Problem.message(self) -> Text {
     :bad_header => "expected a header such as time_ns,input1,input2"
     :bad_name => "an input's name is empty or has a control character"
     :repeated_name(name) => "two inputs are named {name}"
+    :no_line_ending => "the last row has no line ending, so the capture may have been cut off"
     :wrong_width(expected, found) => "expected {expected} cells, but found {found}"
     :bad_time => "the time has to be a whole number of nanoseconds, from 0 to 2^63 - 1"
     :time_not_later => "the time has to be later than the first row's"
@@ -85,10 +87,12 @@ pub fn Loader.resume(layout: Layout, slots: Size, lines: Size, total_bytes: Byte
 
 // The text has to end at the end of a line, or of the capture.
 pub fn Loader.add_lines(edit self, text: [u8]) {
-  for line in text.lines() {
+  lines = text.lines()
+  for k, line in lines {
     @lines += 1
+    has_ending = k < lines.size - 1 or text.ends_with("\n")
     unmarked = if @lines == 1 { line.strip_prefix(byte_order_mark) else line } else { line }
-    @add_line(unmarked) catch problem { fail Error.at_line(@lines, problem) }
+    @add_line(unmarked, has_ending) catch problem { fail Error.at_line(@lines, problem) }
   }
 }
 
@@ -101,13 +105,16 @@ pub fn Loader.layout(self) -> Layout {
   Layout { names: @names, start_ns, slot_ns }
 }
 
-fn Loader.add_line(edit self, line: [u8]) {
+fn Loader.add_line(edit self, line: [u8], has_ending: Bool) {
   if line.trim().is_empty() { return }
   if not @has_header() {
     @names = parse_header(line)
     @inputs = List.filled(@names.size, Input { counts: [] })
     return
   }
+
+  // A count that was cut short can't be told from a small one.
+  if not has_ending { fail Problem.no_line_ending }
 
   cells = line.split(',').list()
   if cells.size != @inputs.size + 1 { fail Problem.wrong_width(@inputs.size + 1, cells.size) }

@@ -17,7 +17,7 @@ test "the header names the inputs, and the times give the slot" {
 }
 
 test "what a spreadsheet or an editor adds is accepted" {
-  capture = load("\u{feff}time_ns, Köln ,\"b, Inc\"\r\n\r\n100, 1,002\r\n110,3,4294967295")
+  capture = load("\u{feff}time_ns, Köln ,\"b, Inc\"\r\n\r\n100, 1,002\r\n110,3,4294967295\r\n")
   expect capture.layout.names == ["Köln", "b, Inc"]
   expect capture.columns == [[1, 3], [2, 4294967295]]
 }
@@ -39,11 +39,16 @@ test "a missing, repeated or misplaced slot is refused" {
 }
 
 test "a damaged row is refused" {
-  expect load("{two_rows}120,1") fails :at_line(4, :wrong_width(3, 2))
-  expect load("{two_rows}120,1,2,") fails :at_line(4, :wrong_width(3, 4))
-  expect load("{two_rows}1.2e2,1,2") fails :at_line(4, :bad_time)
+  expect load("{two_rows}120,1\n") fails :at_line(4, :wrong_width(3, 2))
+  expect load("{two_rows}120,1,2,\n") fails :at_line(4, :wrong_width(3, 4))
+  expect load("{two_rows}1.2e2,1,2\n") fails :at_line(4, :bad_time)
   count = each("", "-1", "1.5", "1 2", "4294967296")
-  expect load("{two_rows}120,1,{count}") fails :at_line(4, :bad_count("b"))
+  expect load("{two_rows}120,1,{count}\n") fails :at_line(4, :bad_count("b"))
+}
+
+test "a last row with no line ending is refused, whatever else is wrong with it" {
+  row = each("120,1,2", "120,1,2\r", "120,1,2 ", "120,1", "120,1,2,", "1.2e2,1,2", "120,1,")
+  expect load("{two_rows}{row}") fails :at_line(4, :no_line_ending)
 }
 
 test "numbers too large to add up are refused" {
@@ -87,7 +92,7 @@ test "a capture reads the same with any mix of what a spreadsheet or an editor a
     any_line(["110", "{counts[2]}", "{counts[3]}"], ending),
   ]
 
-  text = "{sim.one_of(["", "\u{feff}"])}{lines.join(ending)}{sim.one_of(["", ending])}"
+  text = "{sim.one_of(["", "\u{feff}"])}{lines.join(ending)}{ending}{any_padding()}"
   expect load(text) == Loaded {
     layout: Layout { names, start_ns: 100, slot_ns: 10 },
     columns: [[counts[0], counts[2]], [counts[1], counts[3]]],

@@ -4,7 +4,7 @@ part proofs/grammar
 // A row is its cells: a time, and then a count for each input.
 pub type Row = List<List<u8>>
 
-// Every line is a row unless it's blank. The last needn't have a line ending.
+// Every line is a row unless it's blank, even a last one that was cut off.
 pub spec fn rows_in(text: [u8]) -> List<Row> {
   opaque
 
@@ -19,7 +19,9 @@ pub spec fn rows_in(text: [u8]) -> List<Row> {
 // No count can have been cut short, since every digit has a line feed somewhere after it.
 pub spec fn has_whole_counts(text: [u8]) -> Bool {
   every at, byte in text {
-    if '0' <= byte <= '9' { any later in at..text.size { text[later] == '\n' } }
+    if '0' <= byte <= '9' {
+      any later in at..text.size { text[later] == '\n' }
+    }
   }
 }
 

@@ -17,7 +17,7 @@ test "a line that has its ending by now is read to there, with no wait" {
   expect timed_size(each(1, line.size + 1)) == (line.size + 1, 0s)
 }
 
-test "a last line with no ending is taken once the file has been still for a second" {
+test "the wait for a line's ending stops once the file has been still for a second" {
   Fs.write_file("in", "7\n88")
   (age, wait) = each((0s, 1s), (600ms, 400ms), (1s, 0s), (24h, 0s))
   _ = tasks.sleep(age)

@@ -48,7 +48,7 @@ pub type Piece {
 // For lines that can be read again from this offset in a file. Returns none if a row is damaged.
 pub fn Piece.in_file(lines: Lines, offset: Size, layout: Layout, drain: Drain) -> Piece? {
   claim if result is some(piece) { piece.rows == rows_in(lines.text()) }
-  claim if result is some(_) { has_whole_counts(lines.text()) }
+  claim if result is not none { has_whole_counts(lines.text()) }
 
   var reader = Rows(lines, layout) catch _ { return none }
   var runs = List<Run>(), totals = [0; block_slots]
@@ -79,7 +79,7 @@ pub fn Piece.in_file(lines: Lines, offset: Size, layout: Layout, drain: Drain) -
 // large enough, so every count has to be kept. Returns none if a row is damaged.
 pub fn Piece.with_counts(lines: Lines, layout: Layout, drain: Drain) -> Piece? {
   claim if result is some(piece) { piece.rows == rows_in(lines.text()) }
-  claim if result is some(_) { has_whole_counts(lines.text()) }
+  claim if result is not none { has_whole_counts(lines.text()) }
 
   var reader = Rows(lines, layout) catch _ { return none }
   var runs = List<Run>(), packed = Packer()

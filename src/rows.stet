@@ -77,6 +77,10 @@ pub fn Rows.new(lines: Lines, layout: Layout) -> Rows {
   // Every reading of counts starts here, so none of them can take part of a count.
   claim if succeeds { grammar.has_whole_counts(lines.text()) }
 
+  // Only a blank line may have no ending.
+  last_feed = lines.text().find_last('\n') else -1
+  if not lines.text()[last_feed + 1..].trim().is_empty() { fail Refused {} }
+
   // Whatever comes after a line with no ending mustn't be taken for more of it.
   var rows = Rows {
     text: if lines.text().ends_with("\n") { lines.bytes[lines.start..] } else { lines.text() },
