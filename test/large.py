@@ -19,10 +19,11 @@ def capture(inputs, slots, usual, special):
     return lines
 
 
-def run(lines, buffer):
+def run(lines, buffer, cut_bytes=0):
     """A pipe and a file are read in different ways, so this tries both, and they have to agree."""
     command = [os.environ["PROGRAM"], "--rate", "100G", "--buffer", buffer]
     text = "\n".join(lines) + "\n"
+    text = text[: len(text) - cut_bytes]
     with open("capture.csv", "w") as file:
         file.write(text)
 
@@ -124,9 +125,20 @@ def rows_longer_than_a_piece():
     assert len(episode) == 4 + 150_000 + 1
 
 
+def captures_that_are_cut_off_in_the_last_count():
+    for inputs, slots in [(2, 1_000_000), (150_000, 5)]:
+        result = run(capture(inputs, slots, [500] * inputs, {}), "0", cut_bytes=3)
+        assert (result.returncode, result.stdout) == (2, "")
+        assert result.stderr == (
+            f"microburst: line {slots + 1}: the last row has no line ending,"
+            " so the capture may have been cut off\n"
+        )
+
+
 bursts_on_a_half_empty_port()
 one_episode_as_long_as_the_capture()
 an_episode_in_every_third_slot()
 peaks_on_a_quiet_port()
 a_last_burst_that_draws_in_the_whole_capture()
 rows_longer_than_a_piece()
+captures_that_are_cut_off_in_the_last_count()

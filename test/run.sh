@@ -33,6 +33,21 @@ cat "$examples/three-bursts.csv" > pipe &
 expect_exit 0 "$PROGRAM" --rate 10G --buffer 1000 pipe
 diff "$examples/three-bursts.txt" out
 
+# A capture that's cut off is refused however it arrives, and README.md's two ways to go on work.
+printf 'time_ns,a\n0,1\n1000,2\n2000,30' > cut.csv
+for command in '"$0" "$@" cut.csv' '"$0" "$@" < cut.csv' 'cat cut.csv | "$0" "$@"'; do
+  expect_exit 2 sh -c "$command" "$PROGRAM" --rate 10G --buffer 1000
+  expect_text err 'line 4: the last row has no line ending'
+  test ! -s out
+done
+
+sed '$d' cut.csv | expect_exit 0 "$PROGRAM" --rate 10G --buffer 1000
+expect_text out 'Capture: 2 slots'
+
+echo >> cut.csv
+expect_exit 0 "$PROGRAM" --rate 10G --buffer 1000 cut.csv
+expect_text out 'Capture: 3 slots'
+
 expect_exit 2 "$PROGRAM" --rate 10G --buffer 1000 missing
 expect_text err 'no such file or folder'
 
