@@ -118,6 +118,8 @@ counts are proved to come back as they were.
 **Proved of reading** (src/grammar.stet says what a row is):
 - Every line that's recorded is blank, or is a row with a whole number for its time and a count in
   range for each input. The rows have one slot after another, with none missing.
+- No piece of the capture is taken, at either reading, if it has a digit after its last line feed.
+  So no part of a count is used.
 - The counts that the findings are about are the numbers in those rows. That covers both vector
   parsers, and their unchecked arithmetic.
 - Cutting what was read from a pipe, or a file that doesn't change, into pieces loses no line and
@@ -137,8 +139,10 @@ window's is only tested.
 - That all of a pipe's bytes reach the pieces, and that a failed read ends the run.
 - That the findings are worked out for the rate, buffer and slot length that were read.
 - That no valid row is refused, the limits of 2^63, and what a refusal says.
-- That a file that's still being written is read to the end of a line, and that one that's
-  rewritten at any point in a run gets one version's report or none.
+- That a capture that's cut at any byte is refused, or gets the findings of the whole lines before
+  the cut, by file and by pipe.
+- That a file that's still being written is read to the end of a line, or refused if that doesn't
+  come, and that one that's rewritten at any point in a run gets one version's report or none.
 - Where a file's rows are found for the second reading. A wrong place would fail the check above.
 - The choice of window lengths, and printing, with its loads and percentages. The printed peaks,
   episodes, worst windows, shares and the inputs that each cause names are compared with trying
