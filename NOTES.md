@@ -1,21 +1,7 @@
 # Notes
 
 ## Open questions about the spec
-- **Which windows does "every window" mean?** It could be only those of the lengths that were
-  examined. But a burst can overflow the buffer at 3 slots and fit at both 2 and 5, so it's taken
-  to mean every window of any length. The lengths that are examined only shape the table of peaks.
-- **Is an input the sole cause if the others would have overloaded the port without it?** The spec
-  only says that it must exceed the allowance alone. It isn't named as the sole cause then, since
-  slowing that one sender wouldn't end the drops.
-- **What do the counters look like?** The spec gives no format. They're read as CSV, with the bytes
-  of each slot and not a counter's running value.
-- **Does a file have to be readable while it grows?** It is, and the price is that an edit of its
-  old rows can go unnoticed if the file grows in the same run. The report could then mix two
-  versions, and blame the wrong input. Refusing any file that's written during a run would leave
-  only an edit that keeps the modification time. A live capture would then have to be copied first.
-- **Should names that look alike be refused?** Names are compared byte for byte, so two spellings of
-  Köln, a name that's only a no-break space, and an input called `(total)` are all accepted. The
-  figures are right, but a reader may not be able to tell whose they are.
+None.
 
 ## Rules that must always hold
 1. Every window that exceeds its allowance lies inside a reported episode.
@@ -43,6 +29,8 @@
 - An amount that doesn't come to a whole number of bits a second, bytes or nanoseconds is refused.
 - Blank lines, spaces around cells and a byte-order mark are accepted. Only the header's cells can
   be quoted. Names have to differ, and can't be empty or have control characters.
+- Names are compared byte for byte, so those that look alike are accepted: two spellings of Köln, a
+  name that's only a no-break space, or an input called `(total)`.
 - A refusal names the first line that's at fault. A last row with no line ending is refused for
   that, whatever else is wrong with it.
 - Times and the capture's total bytes have to be below 2^63, or it's refused.
