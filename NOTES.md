@@ -10,8 +10,8 @@ None.
 4. An input is named as the sole cause only if it would exceed the allowance alone.
 5. The peak that's shown for a window length is the most that any window of that length holds.
 6. A capture with a missing slot or a damaged row is refused, and never gets a report.
-7. Wherever a sound capture is cut, it's either refused or gets exactly the report of the whole lines
-   before the cut. No report ever uses part of a count.
+7. Wherever a sound capture is cut, it's either refused or gets exactly the report of the whole
+   lines before the cut. No report ever uses part of a count.
 
 ## Other rules
 - The port's queue is taken to be empty when the capture starts, and all of the buffer to be its own.

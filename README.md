@@ -40,15 +40,16 @@ Each row has the time at which a slot starts, in nanoseconds, and the bytes that
 that slot, up to 4,294,967,295. The first two rows give the slot's length. A missing slot or a
 damaged row is refused, with its line number.
 
-**Every row needs its line ending, the last one too,** since a count that was cut short can't be told
-from a small one. An ending is LF or CR LF, and a blank last line needs none. A file that's still
-being written is waited for, until it has been still for a second. Without the ending, you get:
+**Every row needs its line ending, the last one too,** since a count that was cut short can't be
+told from a small one. An ending is LF or CR LF, and a blank last line needs none. A file that's
+still being written is waited for, until it has been still for a second. Without the ending, you
+get:
 
     microburst: line 3: the last row has no line ending, so the capture may have been cut off
 
-If you know that the row is whole, add the ending, as with `echo >> capture.csv`. Otherwise drop that
-row, as with `sed '$d' capture.csv | microburst ...`. A capture that's cut just after a line ending
-looks like a shorter one, and gets the report of the rows that it has.
+If you know that the row is whole, add the ending, as with `echo >> capture.csv`. Otherwise drop
+that row, as with `sed '$d' capture.csv | microburst ...`. A capture that's cut just after a line
+ending looks like a shorter one, and gets the report of the rows that it has.
 
 | Option | Meaning |
 |-|-|
