@@ -12,6 +12,10 @@ None.
 6. A capture with a missing slot or a damaged row is refused, and never gets a report.
 7. Wherever a sound capture is cut, it's either refused or gets exactly the report of the whole
    lines before the cut. No report ever uses part of a count.
+8. Each saving in a summary is exactly how far Dropped falls in a run with that input's counts set
+   to 0.
+9. Every episode drops something, and the episodes' drops add up to Dropped exactly.
+10. A run with the buffer for no drops has no episode, and any smaller buffer gives some.
 
 ## Other rules
 - The port's queue is taken to be empty when the capture starts, and all of the buffer to be its own.
@@ -25,6 +29,8 @@ None.
   nothing is left out. Percentages are rounded, so only the bytes add up exactly.
 - If several groups of the fewest inputs would do, a coincidence names the worst window's largest
   senders, with ties in the header's order.
+- In a summary, the tie for a worst episode's input is among those that sent in it.
+- `--worst` takes a whole number of any size, written with no point, commas or unit.
 - A `--window` that isn't a multiple of the slot, or is longer than the capture, is refused.
 - An amount that doesn't come to a whole number of bits a second, bytes or nanoseconds is refused.
 - Blank lines, spaces around cells and a byte-order mark are accepted. Only the header's cells can
