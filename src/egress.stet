@@ -5,7 +5,7 @@ pub type Positive = Int where it >= 1
 pub type ByteCount = Int where it >= 0
 
 // A rate in bits a second, times a time in nanoseconds, is an amount in nanobits.
-const nanobits_per_byte = 8_000_000_000
+pub const nanobits_per_byte = 8_000_000_000
 
 // The port that the inputs feed, and the length of the slots in which they're counted.
 pub data Egress { bits_per_second: Positive, buffer_bytes: ByteCount, slot_ns: Positive }

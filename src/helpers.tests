@@ -50,6 +50,25 @@ pub fn slow_merge(windows: [(Int, Int)]) -> List<(Int, Int)> {
   merged
 }
 
+// The bytes that are dropped in each slot, found by dropping one at a time until the rest fit.
+pub fn slow_drops(columns: [List<u32>], bits_per_slot: Int, buffer_bytes: Int) -> List<Int> {
+  var queued_bits = 0, drops = List<Int>()
+  for t in 0..columns[0].size {
+    bytes = columns.sum(counts => Int(counts[t]))
+    var kept = bytes
+    while queued_bits + 8 * kept - bits_per_slot > 8 * buffer_bytes { kept -= 1 }
+    queued_bits = max(queued_bits + 8 * kept - bits_per_slot, 0)
+    drops.push(bytes - kept)
+  }
+
+  drops
+}
+
+// The same counts, with this input's set to 0.
+pub fn silenced(columns: [List<u32>], input: Size) -> List<List<u32>> {
+  List.filled_by(columns.size, i => columns[i].map(count => if i == input { 0 } else { count }))
+}
+
 // The outline of these totals and its stretches, made from runs of up to `run_slots`.
 pub fn outline_of(
   totals: [u32],
