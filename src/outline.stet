@@ -174,6 +174,24 @@ pub fn Outline.bytes_in(self, span: Span) -> Int {
   @arrived[span.end.ceil_div(block_slots)] - @arrived[span.start / block_slots]
 }
 
+// The spans of the pages that are marked, in order.
+pub fn Outline.pages(self, is_marked: [Bool]) -> List<Span> {
+  var pages = List<Span>()
+  for page, is_set in is_marked {
+    invariant every done in 0..page {
+      if is_marked[done] {
+        any span in pages { span.start == done * page_slots }
+      }
+    }
+
+    if is_set {
+      pages.push(Span { start: page * page_slots, end: min((page + 1) * page_slots, @slots) })
+    }
+  }
+
+  pages
+}
+
 fn Outline.add(edit self, sketch: Sketch) {
   require 1 <= sketch.slots <= block_slots - @slots % block_slots
   claim @totals == old @totals + sketch.totals

@@ -134,23 +134,7 @@ pub fn pages_to_read(outline: Outline, searches: [Search]) -> List<Span> {
     }
   }
 
-  var pages = List<Span>()
-  for page, is_set in is_needed {
-    invariant every done in 0..page {
-      if is_needed[done] {
-        any span in pages { span.start == done * page_slots }
-      }
-    }
-
-    if is_set {
-      pages.push(Span {
-        start: page * page_slots,
-        end: min((page + 1) * page_slots, outline.slots),
-      })
-    }
-  }
-
-  pages
+  outline.pages(is_needed)
 }
 
 spec fn has_marked(is_needed: [Bool], search: Search, pages: Int) -> Bool {
@@ -160,7 +144,7 @@ spec fn has_marked(is_needed: [Bool], search: Search, pages: Int) -> Bool {
 }
 
 // `arrived[k]` is the capture's bytes before the slot `span.start + k`, up to the span's end.
-pub type Page { pub readonly span: Span, arrived: List<Int> }
+pub type Page { pub readonly span: Span, pub readonly arrived: List<Int> }
   claim every bytes in @arrived { bytes >= 0 }
 
 pub spec fn Page.is_of(self, totals: [Int]) -> Bool {
