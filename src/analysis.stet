@@ -3,16 +3,25 @@ part proofs/analysis
 
 import cores
 import parallel
+import ./depth { Swing }
+import ./drops { Drops }
 import ./egress { Egress }
 import ./findings { Episode, are_apart, is_true_of, misses_nothing }
 import ./outline { are_stretches }
 import ./peaks { Page, Search }
 import ./recording { Fetched, Recording }
+import ./summary { Summary }
 import ./traffic { Span, Traffic, held, sent, totals_agree, window_moves }
 import ./windows { Length, Tally, count_over, is_over, peak_of }
 
 // There's a tally for each window length.
-pub data Analysis { slots: Size, bytes: Int, tallies: List<Tally>, episodes: List<Episode> }
+pub data Analysis {
+  slots: Size,
+  bytes: Int,
+  tallies: List<Tally>,
+  episodes: List<Episode>,
+  summary: Summary? = none,
+}
 
 // Rules 1 to 5 in NOTES.md, of the whole capture.
 pub spec fn Analysis.is_right(self, whole: Traffic, egress: Egress, lengths: [Length]) -> Bool {
@@ -27,7 +36,11 @@ pub spec fn Analysis.is_right(self, whole: Traffic, egress: Egress, lengths: [Le
 
 // The second result is only for proofs. It says that every row that was read twice was the same
 // both times. If a file changes in between, there's no one capture to be right about.
-pub fn analyze(recorded: Recording, lengths: [Length]) -> (Analysis, ProofOnly<Bool>) {
+pub fn analyze(
+  recorded: Recording,
+  lengths: [Length],
+  wants_summary: Bool = false,
+) -> (Analysis, ProofOnly<Bool>) {
   require lengths.is_sorted(), every length in lengths { length <= recorded.outline.slots }
   claim every whole: Traffic {
     if succeeds and result.1 and recorded.is_of(whole) {
@@ -39,29 +52,40 @@ pub fn analyze(recorded: Recording, lengths: [Length]) -> (Analysis, ProofOnly<B
 
   // A file is checked for a rewrite, and none of it is read after that.
   claim if succeeds { Recording.check_not_rewritten returned _ }
-  claim before examine_all(_, _) { Recording.check_not_rewritten never called }
+  claim before examine_all(_, _, _) { Recording.check_not_rewritten never called }
   claim before find_quiet_peaks(_, _, _) { Recording.check_not_rewritten never called }
-  claim never uses files except [examine_all, find_quiet_peaks, Recording.check_not_rewritten]
+  claim before find_needed_buffer(_, _) { Recording.check_not_rewritten never called }
+  claim never uses files except [
+    examine_all,
+    find_quiet_peaks,
+    find_needed_buffer,
+    Recording.check_not_rewritten,
+  ]
 
-  examined = examine_all(recorded, lengths)
+  examined = examine_all(recorded, lengths, wants_summary)
   spec parts = examined
   var tallies = List.filled(lengths.size, Tally {}), episodes = List<Episode>()
+  var all_drops = List<Drops>()
   for k, part in take examined {
     invariant episodes == episodes_in(parts[..k]) and tallies.size == lengths.size
     invariant every i, tally in tallies { is_sum_of(tally, parts, i, k) }
 
     windows.add_tallies(edit tallies, part.tallies)
     episodes.append(take part.episodes)
+    all_drops.append(take part.drops)
   }
 
   spec in_stretches = tallies
   are_pages_unchanged = find_quiet_peaks(recorded, lengths, edit tallies)
+  needed_buffer = if wants_summary { find_needed_buffer(recorded, episodes) } else { none }
   recorded.check_not_rewritten()
+  summed = if needed_buffer is some(needed) { Summary(all_drops, needed) } else { none }
   found = Analysis {
     slots: recorded.outline.slots,
     bytes: recorded.outline.bytes(),
     tallies,
     episodes,
+    summary: summed,
   }
 
   spec is_unchanged = are_pages_unchanged and every part in parts { part.is_unchanged }
@@ -81,8 +105,13 @@ pub fn analyze(recorded: Recording, lengths: [Length]) -> (Analysis, ProofOnly<B
   (found, proof_only(is_unchanged))
 }
 
-// A stretch has tallies only for the lengths that fit in it.
-data Examined { tallies: List<Tally>, episodes: List<Episode>, is_unchanged: ProofOnly<Bool> }
+// A stretch has tallies only for the lengths that fit in it, and drops only for a summary.
+data Examined {
+  tallies: List<Tally>,
+  episodes: List<Episode>,
+  drops: List<Drops>,
+  is_unchanged: ProofOnly<Bool>,
+}
 
 spec fn Examined.is_right(
   self,
@@ -111,17 +140,17 @@ spec fn Examined.follows(self, recorded: Recording, lengths: [Length], stretch: 
   }
 }
 
-fn examine_all(recorded: Recording, lengths: [Length]) -> List<Examined> {
+fn examine_all(recorded: Recording, lengths: [Length], wants_drops: Bool) -> List<Examined> {
   proved require lengths.is_sorted()
   claim if succeeds {
     result.size == recorded.stretches.size
       and every k, part in result { part.follows(recorded, lengths, recorded.stretches[k]) }
   }
 
-  cores.map(recorded.stretches, stretch => examine(recorded, lengths, stretch))
+  cores.map(recorded.stretches, stretch => examine(recorded, lengths, stretch, wants_drops))
 }
 
-fn examine(recorded: Recording, lengths: [Length], stretch: Span) -> Examined {
+fn examine(recorded: Recording, lengths: [Length], stretch: Span, wants_drops: Bool) -> Examined {
   proved require lengths.is_sorted()
   claim if succeeds { result.follows(recorded, lengths, stretch) }
 
@@ -147,7 +176,13 @@ fn examine(recorded: Recording, lengths: [Length], stretch: Span) -> Examined {
     tallies_move(tallies, fitting, fetched.counts, whole, recorded.egress, stretch)
   }
 
-  Examined { tallies, episodes, is_unchanged: fetched.is_unchanged }
+  lost = if wants_drops {
+    drops.in_stretch(episodes, fetched.counts, recorded.egress, stretch)
+  } else {
+    []
+  }
+
+  Examined { tallies, episodes, drops: lost, is_unchanged: fetched.is_unchanged }
 }
 
 // The stretches have every window that's over its allowance, and so the peak of any length that
@@ -197,6 +232,17 @@ fn find_quiet_peaks(
   }
 
   is_unchanged
+}
+
+// The window that needs the largest buffer is an episode's worst, if there are any. Otherwise it
+// can be anywhere.
+fn find_needed_buffer(recorded: Recording, episodes: [Episode]) -> Int {
+  if not episodes.is_empty() { return summary.buffer_to_end(episodes, recorded.egress) }
+
+  search = depth.Search(recorded.outline, recorded.egress)
+  search.finish(
+    cores.map(search.pages, span => Swing.of(read_page(recorded, span).counts, recorded.egress))
+  )
 }
 
 spec fn is_page(read: Fetched<Page>, recorded: Recording, span: Span) -> Bool {

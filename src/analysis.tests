@@ -6,7 +6,7 @@ import system { FakeDisk, FakeStdin }
 import tasks
 import ./capture { Loader }
 import ./egress { Egress }
-import ./helpers { any_counts }
+import ./helpers { any_counts, silenced, slow_depth, slow_drops }
 import ./reading
 import ./traffic { Traffic }
 import ./units { BufferSize, Rate }
@@ -86,11 +86,12 @@ test "lines that are longer than a piece" {
 }
 
 // Three inputs, on a port that sends about 30 bytes in each slot of a second.
-fn any_capture(slots: Size) -> List<u8> {
-  columns = List.filled_by(3, _ => any_counts(slots))
+fn any_capture(slots: Size) -> List<u8> { capture_of(List.filled_by(3, _ => any_counts(slots))) }
+
+fn capture_of(columns: [List<u32>]) -> List<u8> {
   ending = sim.one_of(["\n", "\r\n"])
   var text = "time_ns,a,b,c{ending}"
-  for t in 0..slots {
+  for t in 0..columns[0].size {
     text.add("{t * 1_000_000_000},{columns[0][t]},{columns[1][t]},{columns[2][t]}{ending}")
   }
 
@@ -146,6 +147,53 @@ test "generated captures, with and without damage" (size: u16, damage: (u16, u8)
     sim.one_of([0, 15, 300, 100_000]),
     sim.one_of([500, 3000, 100_000]),
   )
+}
+
+// A pipe and a file have to give the same summary.
+fn summed_up(columns: [List<u32>], rate: Int, buffer: Int) -> (List<Episode>, Summary) {
+  Stdin.input = capture_of(columns)
+  Fs.files["in"] = Stdin.input
+  paths: List<Path?> = [none, "in"]
+  found = paths.map(path => {
+    recorded = reading.read(path, Rate { bits_per_second: rate }, BufferSize { bytes: buffer })
+    analyze(recorded, [1], wants_summary: true).0
+  })
+
+  expect found[0] == found[1]
+  (found[0].episodes, found[0].summary else panic("it was asked for"))
+}
+
+test "a summary of many stretches, or of none, matches one long queue" (size: u16) {
+  columns = List.filled_by(3, _ => any_counts(2 + size % 1200))
+  (rate, buffer) = (sim.one_of([170, 240, 243, 800]), sim.one_of([0, 15, 300, 100_000]))
+  (episodes, summed) = summed_up(columns, rate, buffer)
+
+  all = slow_drops(columns, rate, buffer)
+  without = List.filled_by(3, i => slow_drops(silenced(columns, i), rate, buffer))
+  expect summed.dropped == all.sum()
+  expect summed.drops == episodes.map(episode => {
+    (start, end) = (episode.whole.span.start, episode.whole.span.end)
+    Drops { bytes: all[start..end].sum(), without: without.map(each => each[start..end].sum()) }
+  })
+
+  totals = List.filled_by(all.size, t => u32(columns.sum(counts => counts[t])))
+  expect summed.needed_buffer == slow_depth(totals, rate)
+}
+
+test "the buffer for no drops gives no episode, and a byte less gives some" (size: u16) {
+  columns = List.filled_by(3, _ => any_counts(2 + size % 1200))
+  rate = sim.one_of([170, 240, 243, 800])
+  needed = summed_up(columns, rate, sim.one_of([0, 300, 100_000])).1.needed_buffer
+  expect summed_up(columns, rate, needed).0.is_empty()
+  if needed > 0 { expect not summed_up(columns, rate, needed - 1).0.is_empty() }
+}
+
+// The peak at one slot is in the outline, so only the summary reads any rows again.
+test "a change that's found while looking for the buffer for no drops is refused" {
+  Fs.files["in"] = "time_ns,a\n10,1\n11,500\n12,3\n".bytes
+  recorded = reading.read("in", Rate { bits_per_second: 80 }, BufferSize { bytes: 5000 })
+  Fs.files["in"] = "time_ns,a\n10,1\n11,499\n12,3\n".bytes
+  expect analyze(recorded, [1], wants_summary: true) fails io.Error { reason: :changed, .. }
 }
 
 test "a file that's changed between the two readings is refused, unless it only grew" {

@@ -1,16 +1,5 @@
 import sim
-import ./helpers { any_counts, egress_of, outline_of }
-
-// The deepest that a queue with no limit gets, in whole bytes.
-fn slow_depth(counts: [u32], bits_per_slot: Int) -> Int {
-  var queued_bits = 0, most_bits = 0
-  for count in counts {
-    queued_bits = max(queued_bits + 8 * Int(count) - bits_per_slot, 0)
-    most_bits = max(most_bits, queued_bits)
-  }
-
-  most_bits.ceil_div(8)
-}
+import ./helpers { any_counts, egress_of, outline_of, slow_depth }
 
 // Checks the depth against running a queue, and returns the number of pages that were read.
 fn pages_read(counts: [u32], bits_per_slot: Int) -> Size {

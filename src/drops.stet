@@ -2,13 +2,31 @@
 //
 // The queue is empty when an episode starts, or a window that's over could start sooner. So each
 // episode can be run by itself.
+import parallel
 import ./egress { ByteCount, Egress, nanobits_per_byte }
+import ./findings { Episode }
 import ./traffic { Span, Traffic }
 
 // The bytes that an episode drops, and what it would drop without each input.
 pub data Drops { bytes: Int, without: List<Int> }
 
-pub fn Drops.of(traffic: Traffic, egress: Egress, span: Span) -> Drops {
+// The drops of a stretch's episodes, which have their times in the whole capture.
+pub fn in_stretch(
+  episodes: [Episode],
+  counts: Traffic,
+  egress: Egress,
+  stretch: Span,
+) -> List<Drops> {
+  parallel.map(episodes, episode => {
+    span = episode.whole.span
+    Drops.of(counts, egress, Span {
+      start: span.start - stretch.start,
+      end: span.end - stretch.start,
+    })
+  })
+}
+
+fn Drops.of(traffic: Traffic, egress: Egress, span: Span) -> Drops {
   require span.end <= traffic.slots()
 
   arrived = traffic.arrived[span.start..span.end + 1]

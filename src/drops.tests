@@ -1,4 +1,3 @@
-import ./findings
 import ./helpers { SmallBuffer, SmallCount, SmallRate, egress_of, silenced, slow_drops, traffic_of }
 
 fn drops_of(columns: [List<u32>], egress: Egress) -> Drops {

@@ -15,6 +15,11 @@ pub data Breakdown { span: Span, bytes: Int, shares: List<Int> }
 // a burst, so the shares there can differ a lot from those of the whole.
 pub data Episode { whole: Breakdown, worst: Breakdown, cause: Cause }
 
+// How far the worst window is over its allowance.
+pub fn Episode.bytes_over(self, egress: Egress) -> Int {
+  Int(@worst.bytes - egress.allowance(@worst.span.slots()))
+}
+
 // Moves an episode that was found in part of a capture to its place in the whole.
 fn Episode.delay(edit self, slots: Size) {
   claim is_delayed(self, old self, slots)

@@ -64,6 +64,17 @@ pub fn slow_drops(columns: [List<u32>], bits_per_slot: Int, buffer_bytes: Int) -
   drops
 }
 
+// The deepest that a queue with no limit gets, in whole bytes.
+pub fn slow_depth(counts: [u32], bits_per_slot: Int) -> Int {
+  var queued_bits = 0, most_bits = 0
+  for count in counts {
+    queued_bits = max(queued_bits + 8 * Int(count) - bits_per_slot, 0)
+    most_bits = max(most_bits, queued_bits)
+  }
+
+  most_bits.ceil_div(8)
+}
+
 // The same counts, with this input's set to 0.
 pub fn silenced(columns: [List<u32>], input: Size) -> List<List<u32>> {
   List.filled_by(columns.size, i => columns[i].map(count => if i == input { 0 } else { count }))

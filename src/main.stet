@@ -1,4 +1,4 @@
-// microburst --rate RATE --buffer SIZE [--window TIME]... [FILE]
+// microburst --rate RATE --buffer SIZE [--window TIME]... [--summary] [FILE]
 import cli
 import cores
 import io
@@ -24,13 +24,16 @@ data Options {
   buffer: BufferSize,     // the bytes that the port can queue, such as 500kB or 2MiB
   // show the peak at this length, in place of 1, 2, 5... slots
   windows: List<TimeSpan>,
+  // sum up the drops and who caused them, in place of listing each episode
+  summary: Bool,
 }
 
 Options is cli.Cli {
   file as "FILE",
   rate as "-r --rate RATE",
   buffer as "-b --buffer SIZE",
-  windows as "-w --window TIME"
+  windows as "-w --window TIME",
+  summary as "-s --summary"
 }
 
 // The ways that a run can fail. The text is the message for the user.
@@ -63,6 +66,11 @@ fn print_report(layout: Layout, egress: Egress, lengths: [Length], found: Analys
   labels = layout.names.map(name => Label(name))
   episodes = found.episodes
   io.write_stdout(report.overview(layout, egress, lengths, found))
+  if found.summary is some(summed) {
+    io.write_stdout(report.summary_text(found, summed))
+    return
+  }
+
   cores.fold(
     List.filled_by(episodes.size.ceil_div(batch_episodes), batch => batch * batch_episodes),
     :in_order,
@@ -84,7 +92,7 @@ fn run(options: Options) {
   claim before io.write_stdout(_) { reading.read returned _ and analysis.analyze returned _ }
   claim never uses Stdout except [print_report]
   claim before print_report(layout, egress, lengths, found) {
-    any analysis.analyze(recorded, asked) returned analyzed {
+    any analysis.analyze(recorded, asked, _) returned analyzed {
       analyzed.0 == found
         and asked == lengths
         and recorded.egress == egress
@@ -97,7 +105,10 @@ fn run(options: Options) {
   }
 
   lengths = window_lengths(options.windows, recorded)
-  (found, _) = analysis.analyze(recorded, lengths) catch e { fail Failure.bad_input("{e}") }
+  (found, _) = analysis.analyze(recorded, lengths, options.summary) catch e {
+    fail Failure.bad_input("{e}")
+  }
+
   print_report(recorded.layout, recorded.egress, lengths, found) catch e {
     if e.reason is :closed { fail Failure.reader_gone }
     fail Failure.write_failed("the output is incomplete: {e.text()}")

@@ -389,3 +389,48 @@ test "a file that's rewritten at any point in a run gets one version's report, o
     }
   })
 }
+
+test "a summary with no episodes shows how close the port came" with scenarios {
+  input =
+    "time_ns,a,b\n0,2000,0\n1000,0,0\n2000,1000,700\n3000,1000,200\n4000,1000,800\n5000,100,0\n"
+  expected = """
+    Port: 10G bits a second, with a buffer of 5,000 bytes
+    Capture: 6 slots of 1us from 2 inputs
+    Average load: 90.7%
+
+    Window  Peak load  Peak bytes  Allowance  Windows over
+       1us     160.0%       2,000      6,250             0
+       2us     120.0%       3,000      7,500             0
+       5us     107.2%       6,700     11,250             0
+       6us      90.7%       6,800     12,500             0
+
+    Episodes: 0
+    Dropped: 0 bytes of 6,800
+    Buffer for no drops: 950 bytes
+
+    """
+  with_tool(() => {
+    expect run_command("-r 10G -b 5000 -s", input: input) == CommandResult { stdout: expected }
+    expect run_command("-r 100G -b 0 --summary", input: input).stdout
+      .ends_with(" no drops: 0 bytes\n")
+  })
+}
+
+test "a summary of a damaged capture is refused" with scenarios {
+  with_tool(() => {
+    expect run_command("-r 10G -b 1000 -s", input: "time_ns,a\n0,100\n1000,3000\n3000,100\n")
+      == refusal("line 4: expected the slot at 2000, but found 3000")
+  })
+}
+
+test "a summary of the largest times, counts and options" with scenarios {
+  most = Int.max_value()
+  input = "time_ns,a\n1,4294967295\n{1 << 62},4294967295\n"
+  with_tool(() => {
+    expect run_command("-s -r {most} -b {most}", input: input).stdout
+      .ends_with("\nDropped: 0 bytes of 8,589,934,590\nBuffer for no drops: 0 bytes\n")
+    expect run_command("-s -r 1 -b 0", input: input).stdout.contains(
+      "\nDropped: 7,437,013,086 bytes of 8,589,934,590\nBuffer for no drops: 7,437,013,086 bytes\n"
+    )
+  })
+}

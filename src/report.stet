@@ -6,6 +6,7 @@ import ./causes
 import ./egress { Egress }
 import ./findings { Episode }
 import ./share_table { Label }
+import ./summary { Summary }
 import ./traffic { Span }
 import ./units { Rate, TimeSpan }
 import ./windows { Length }
@@ -35,6 +36,15 @@ pub fn overview(layout: Layout, egress: Egress, lengths: [Length], found: Analys
     """
 }
 
+// What follows the overview in a summary.
+pub fn summary_text(found: Analysis, summed: Summary) -> Text {
+  """
+    Dropped: {counted(summed.dropped, "byte")} of {found.bytes.with_commas()}
+    Buffer for no drops: {counted(summed.needed_buffer, "byte")}
+
+    """
+}
+
 // Episodes are numbered from 1. There's a label for each input.
 pub fn write_episode(
   edit out: List<u8>,
@@ -45,7 +55,7 @@ pub fn write_episode(
   found: Episode,
 ) {
   worst = found.worst
-  excess = Int(worst.bytes - egress.allowance(worst.span.slots()))
+  excess = found.bytes_over(egress)
   load = percent(egress.load(worst.bytes, worst.span.slots()))
   heading = """
 
