@@ -79,7 +79,12 @@ pub fn analyze(
   are_pages_unchanged = find_quiet_peaks(recorded, lengths, edit tallies)
   needed_buffer = if wants_summary { find_needed_buffer(recorded, episodes) } else { none }
   recorded.check_not_rewritten()
-  summed = if needed_buffer is some(needed) { Summary(all_drops, needed) } else { none }
+  summed = if needed_buffer is some(needed) {
+    Summary(episodes, all_drops, recorded.layout.names.size, needed)
+  } else {
+    none
+  }
+
   found = Analysis {
     slots: recorded.outline.slots,
     bytes: recorded.outline.bytes(),

@@ -188,6 +188,16 @@ test "the buffer for no drops gives no episode, and a byte less gives some" (siz
   if needed > 0 { expect not summed_up(columns, rate, needed - 1).0.is_empty() }
 }
 
+test "a saving is how far Dropped falls in a run with that input's counts set to 0" (size: u16) {
+  columns = List.filled_by(3, _ => any_counts(2 + size % 1200))
+  (rate, buffer) = (sim.one_of([170, 240, 243]), sim.one_of([0, 15, 300]))
+  (_, summed) = summed_up(columns, rate, buffer)
+  for i, effect in summed.effects {
+    expect effect.saved == summed.dropped - summed_up(silenced(columns, i), rate, buffer).1.dropped
+    expect effect.saved >= effect.ended >= effect.sole
+  }
+}
+
 // The peak at one slot is in the outline, so only the summary reads any rows again.
 test "a change that's found while looking for the buffer for no drops is refused" {
   Fs.files["in"] = "time_ns,a\n10,1\n11,500\n12,3\n".bytes

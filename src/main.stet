@@ -67,7 +67,7 @@ fn print_report(layout: Layout, egress: Egress, lengths: [Length], found: Analys
   episodes = found.episodes
   io.write_stdout(report.overview(layout, egress, lengths, found))
   if found.summary is some(summed) {
-    io.write_stdout(report.summary_text(found, summed))
+    io.write_stdout(report.summary_text(layout, found, summed))
     return
   }
 

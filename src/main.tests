@@ -416,6 +416,44 @@ test "a summary with no episodes shows how close the port came" with scenarios {
   })
 }
 
+test "a sender that bursts over steady traffic ends the episode, but isn't its sole cause"
+    with scenarios {
+  input = """
+    time_ns,small,steady,bursty,idle
+    5000,100,400,0,0
+    6000,100,400,1250,0
+    7000,100,400,1250,0
+    8000,100,400,1250,0
+    9000,100,400,1250,0
+    10000,100,400,0,0
+    11000,100,400,0,0
+    12000,100,400,0,0
+
+    """
+  expected = """
+    Port: 10G bits a second, with a buffer of 1,000 bytes
+    Capture: 8 slots of 1us from 4 inputs
+    Average load: 90.0%
+
+    Window  Peak load  Peak bytes  Allowance  Windows over
+       2us     140.0%       3,500      3,500             0
+
+    Episodes: 1
+    Dropped: 1,000 bytes of 9,000
+    Buffer for no drops: 2,000 bytes
+
+    Input   Saved without it   Share  Episodes ended  Sole cause
+    steady             1,000  100.0%               1           0
+    bursty             1,000  100.0%               1           0
+    small                400   40.0%               0           0
+
+    """
+  with_tool(() => {
+    expect run_command("-s -r 10G -b 1000 -w 2us", input: input)
+      == CommandResult { stdout: expected }
+  })
+}
+
 test "a summary of a damaged capture is refused" with scenarios {
   with_tool(() => {
     expect run_command("-r 10G -b 1000 -s", input: "time_ns,a\n0,100\n1000,3000\n3000,100\n")

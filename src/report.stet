@@ -37,12 +37,32 @@ pub fn overview(layout: Layout, egress: Egress, lengths: [Length], found: Analys
 }
 
 // What follows the overview in a summary.
-pub fn summary_text(found: Analysis, summed: Summary) -> Text {
-  """
+pub fn summary_text(layout: Layout, found: Analysis, summed: Summary) -> Text {
+  totals = """
     Dropped: {counted(summed.dropped, "byte")} of {found.bytes.with_commas()}
     Buffer for no drops: {counted(summed.needed_buffer, "byte")}
 
     """
+  if found.episodes.is_empty() { return totals }
+  "{totals}\n{savings_table(layout, summed)}"
+}
+
+fn savings_table(layout: Layout, summed: Summary) -> Text {
+  var rows: List<List<Text>> = [
+    ["Input", "Saved without it", "Share", "Episodes ended", "Sole cause"],
+  ]
+  for i in summed.savers() {
+    effect = summed.effects[i]
+    rows.push([
+      layout.names[i],
+      effect.saved.with_commas(),
+      percent(F64(effect.saved) / F64(summed.dropped)),
+      effect.ended.with_commas(),
+      effect.sole.with_commas(),
+    ])
+  }
+
+  unicode.format_table(rows, [:left, :right, :right, :right, :right])
 }
 
 // Episodes are numbered from 1. There's a label for each input.

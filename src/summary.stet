@@ -1,13 +1,34 @@
 // Sums up the episodes: how much was dropped, what buffer would do, and whom to call.
+import ./causes
 import ./drops { Drops }
 import ./egress { Egress }
 import ./findings { Episode }
 
-// `drops` has those of each episode.
-pub data Summary { dropped: Int, needed_buffer: Int, drops: List<Drops> }
+// `drops` has those of each episode, and `effects` that of each input.
+pub data Summary { dropped: Int, needed_buffer: Int, drops: List<Drops>, effects: List<Effect> }
 
-pub fn Summary.new(take drops: List<Drops>, needed_buffer: Int) -> Summary {
-  Summary { dropped: drops.sum(each => each.bytes), needed_buffer, drops }
+// Of one input: the bytes that are saved without it, the episodes that then drop nothing, and those
+// of which it's the sole cause.
+pub data Effect { saved: Int, ended: Size, sole: Size }
+
+pub fn Summary.new(
+  episodes: [Episode],
+  take drops: List<Drops>,
+  inputs: Size,
+  needed_buffer: Int,
+) -> Summary {
+  effects = List.filled_by(inputs, i => Effect {
+    saved: drops.sum(each => each.bytes - each.without[i]),
+    ended: drops.count(each => each.without[i] == 0),
+    sole: episodes.count(episode => episode.cause == :sole(i)),
+  })
+
+  Summary { dropped: drops.sum(each => each.bytes), needed_buffer, drops, effects }
+}
+
+// The inputs that save anything, with the largest saving first and ties in the header's order.
+pub fn Summary.savers(self) -> List<Size> {
+  causes.largest_first(@effects.map(effect => effect.saved))
 }
 
 // The smallest buffer that would leave none of these episodes, given that there are some.
