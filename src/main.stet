@@ -1,20 +1,22 @@
-// microburst --rate RATE --buffer SIZE [--window TIME]... [--summary] [FILE]
+// microburst --rate RATE --buffer SIZE [--window TIME]... [--summary [--worst N]] [FILE]
 import cli
 import cores
 import io
 import system
 import ./analysis { Analysis }
 import ./capture { Layout }
-import ./egress { Egress }
+import ./egress { Egress, Positive }
 import ./reading
 import ./recording { Recording }
 import ./report
 import ./share_table { Label }
-import ./units { BufferSize, Rate, TimeSpan }
+import ./units { BufferSize, Count, Rate, TimeSpan }
 import ./windows { Length }
 
 // A core makes the text of this many episodes at a time, and they're written together.
 const batch_episodes = 32
+
+const default_worst = 10
 
 // Finds the brief overloads of a port that averages hide, and shows which inputs contributed.
 // Reads CSV with a header such as time_ns,input1,input2, and a row of byte counts for each slot.
@@ -26,14 +28,16 @@ data Options {
   windows: List<TimeSpan>,
   // sum up the drops and who caused them, in place of listing each episode
   summary: Bool,
-}
+  worst: Count?,  // list this many of the worst episodes in a summary, in place of 10
+} where summary or worst is none, "--worst needs --summary"
 
 Options is cli.Cli {
   file as "FILE",
   rate as "-r --rate RATE",
   buffer as "-b --buffer SIZE",
   windows as "-w --window TIME",
-  summary as "-s --summary"
+  summary as "-s --summary",
+  worst as "--worst N"
 }
 
 // The ways that a run can fail. The text is the message for the user.
@@ -62,12 +66,18 @@ fn window_lengths(asked: [TimeSpan], recorded: Recording) -> List<Length> {
   lengths.sorted()
 }
 
-fn print_report(layout: Layout, egress: Egress, lengths: [Length], found: Analysis) {
+fn print_report(
+  layout: Layout,
+  egress: Egress,
+  lengths: [Length],
+  found: Analysis,
+  worst: Positive,
+) {
   labels = layout.names.map(name => Label(name))
   episodes = found.episodes
   io.write_stdout(report.overview(layout, egress, lengths, found))
   if found.summary is some(summed) {
-    io.write_stdout(report.summary_text(layout, found, summed))
+    io.write_stdout(report.summary_text(layout, egress, found, summed, worst))
     return
   }
 
@@ -91,7 +101,7 @@ fn run(options: Options) {
   // Nothing is printed until the whole capture has been accepted and analyzed.
   claim before io.write_stdout(_) { reading.read returned _ and analysis.analyze returned _ }
   claim never uses Stdout except [print_report]
-  claim before print_report(layout, egress, lengths, found) {
+  claim before print_report(layout, egress, lengths, found, _) {
     any analysis.analyze(recorded, asked, _) returned analyzed {
       analyzed.0 == found
         and asked == lengths
@@ -109,7 +119,8 @@ fn run(options: Options) {
     fail Failure.bad_input("{e}")
   }
 
-  print_report(recorded.layout, recorded.egress, lengths, found) catch e {
+  worst = options.worst?.number else default_worst
+  print_report(recorded.layout, recorded.egress, lengths, found, worst) catch e {
     if e.reason is :closed { fail Failure.reader_gone }
     fail Failure.write_failed("the output is incomplete: {e.text()}")
   }

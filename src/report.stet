@@ -3,10 +3,11 @@ import unicode
 import ./analysis { Analysis }
 import ./capture { Layout }
 import ./causes
-import ./egress { Egress }
+import ./drops { Drops }
+import ./egress { Egress, Positive }
 import ./findings { Episode }
 import ./share_table { Label }
-import ./summary { Summary }
+import ./summary { Blame, Summary }
 import ./traffic { Span }
 import ./units { Rate, TimeSpan }
 import ./windows { Length }
@@ -36,15 +37,27 @@ pub fn overview(layout: Layout, egress: Egress, lengths: [Length], found: Analys
     """
 }
 
-// What follows the overview in a summary.
-pub fn summary_text(layout: Layout, found: Analysis, summed: Summary) -> Text {
+// What follows the overview in a summary, which lists up to `worst` episodes.
+pub fn summary_text(
+  layout: Layout,
+  egress: Egress,
+  found: Analysis,
+  summed: Summary,
+  worst: Positive,
+) -> Text {
   totals = """
     Dropped: {counted(summed.dropped, "byte")} of {found.bytes.with_commas()}
     Buffer for no drops: {counted(summed.needed_buffer, "byte")}
 
     """
   if found.episodes.is_empty() { return totals }
-  "{totals}\n{savings_table(layout, summed)}"
+
+  var text = "{totals}\n{savings_table(layout, summed)}\nWorst episodes:\n"
+  for k in summed.worst(worst) {
+    text.add(episode_line(layout, egress, k + 1, found.episodes[k], summed.drops[k]))
+  }
+
+  text
 }
 
 fn savings_table(layout: Layout, summed: Summary) -> Text {
@@ -63,6 +76,14 @@ fn savings_table(layout: Layout, summed: Summary) -> Text {
   }
 
   unicode.format_table(rows, [:left, :right, :right, :right, :right])
+}
+
+fn episode_line(layout: Layout, egress: Egress, number: Size, found: Episode, lost: Drops) -> Text {
+  blame = Blame.of(found.whole.shares, lost.without)
+  span = when(layout, egress, found.whole.span)
+  without = "{lost.without[blame.input].with_commas()} without {layout.names[blame.input]}"
+  tie = if blame.ties == 0 { "" } else { " (tied with {counted(blame.ties, "other")})" }
+  "Episode {number}: {span}, drops {counted(lost.bytes, "byte")}, or {without}{tie}\n"
 }
 
 // Episodes are numbered from 1. There's a label for each input.

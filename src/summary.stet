@@ -1,7 +1,7 @@
 // Sums up the episodes: how much was dropped, what buffer would do, and whom to call.
 import ./causes
 import ./drops { Drops }
-import ./egress { Egress }
+import ./egress { Egress, Positive }
 import ./findings { Episode }
 
 // `drops` has those of each episode, and `effects` that of each input.
@@ -29,6 +29,22 @@ pub fn Summary.new(
 // The inputs that save anything, with the largest saving first and ties in the header's order.
 pub fn Summary.savers(self) -> List<Size> {
   causes.largest_first(@effects.map(effect => effect.saved))
+}
+
+// The positions of the episodes that drop most, with the largest first and the earlier in a tie.
+pub fn Summary.worst(self, count: Positive) -> List<Size> {
+  copy causes.largest_first(@drops.map(each => each.bytes)).first_items(count)
+}
+
+// The input without which an episode drops least, and how many others that sent would do as well.
+pub data Blame { input: Size, ties: Size }
+
+// `shares` has what each input sent in the episode. A tie goes to the one that sent most, and then
+// to the first in the header.
+pub fn Blame.of(shares: [Int], without: [Int]) -> Blame {
+  senders = causes.largest_first(shares)
+  input = senders.min_by(i => without[i]) else panic("some input sends in an episode")
+  Blame { input, ties: senders.count(i => i != input and without[i] == without[input]) }
 }
 
 // The smallest buffer that would leave none of these episodes, given that there are some.

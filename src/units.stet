@@ -62,6 +62,24 @@ pub TimeSpan is FromText {
   }
 }
 
+// How many of something to list, at most.
+pub data Count { number: Positive }
+
+pub Count is Shown {
+  fn text(self) -> Text { "{@number}" }
+}
+
+pub Count is FromText {
+  misfit = "must be a whole number above 0"
+  fn read(text: Str) -> Count? {
+    digits = text.trim_prefix("+")
+    if digits.is_empty() or not digits.bytes.all(byte => byte.is_digit()) { return none }
+
+    // A number that's too large for an Int asks for all of any list, just as the largest Int does.
+    Count { number: try Positive.of(digits.parse_digits(10) else Int.max_value()) }
+  }
+}
+
 // Returns none unless the amount is a whole number that fits in an Int.
 fn read_amount(text: Str, units: Units) -> ByteCount? {
   number = text[..text.skip(0, ascii_set("0123456789."))]
