@@ -2,7 +2,9 @@
 import sim
 import tasks
 import server/scenarios { CommandResult, run_command, start_command, write_file }
-import ./helpers { SmallBuffer, SmallCount, SmallRate, slow_merge, slow_violations }
+import ./helpers {
+  SmallBuffer, SmallCount, SmallRate, silenced, slow_depth, slow_drops, slow_merge, slow_violations,
+}
 
 const example: [u8] = embed "../examples/three-bursts.csv"
 const example_report: [u8] = embed "../examples/three-bursts.txt"
@@ -315,6 +317,14 @@ fn slow_episode(rows: [[SmallCount; 3]], start: Int, rate: Int, buffer: Int) -> 
   printed
 }
 
+// The slots are a second long.
+fn capture_of(rows: [[SmallCount; 3]]) -> Text {
+  var text = "time_ns,a,b,c\n"
+  for t, row in rows { text.add("{t * 1_000_000_000},{row[0]},{row[1]},{row[2]}\n") }
+
+  text
+}
+
 test "what's printed matches trying every window" (
   first: [[SmallCount; 3]; 2],
   rest: List<[SmallCount; 3]>,
@@ -323,11 +333,7 @@ test "what's printed matches trying every window" (
 ) with scenarios {
   rows = [first[0], first[1]] + rest
   rate = 3 * third_of_rate
-  var input = "time_ns,a,b,c\n"
-  for t, row in rows {
-    input.add("{t * 1_000_000_000},{row[0]},{row[1]},{row[2]}\n")
-  }
-
+  input = capture_of(rows)
   totals = rows.map(row => u32(row[0]) + row[1] + row[2])
   expected = slow_merge(slow_violations(totals, rate, buffer))
     .map(((start, end)) => slow_episode(rows[start..end], start, rate, buffer))
@@ -586,5 +592,76 @@ test "a summary of the largest times, counts and options" with scenarios {
     expect run_command("-s -r 1 -b 0", input: input).stdout.contains(
       "\nDropped: 7,437,013,086 bytes of 8,589,934,590\nBuffer for no drops: 7,437,013,086 bytes\n"
     )
+  })
+}
+
+fn slow_bytes(bytes: Int) -> Text { bytes.with_noun("byte", "bytes") }
+
+// The line of the episode at position k, given what's dropped in each slot with and without each
+// input.
+fn slow_worst_line(
+  k: Size,
+  span: (Int, Int),
+  columns: [List<u32>],
+  all: [Int],
+  without: [List<Int>],
+) -> Text {
+  (start, end) = span
+  left = without.map(drops => drops[start..end].sum())
+  shares = columns.map(counts => bytes_of(counts[start..end]))
+  senders = [0, 1, 2].filter(i => shares[i] > 0).sorted_by(i => (left[i], -shares[i], i))
+  ties = senders[1..].count(i => left[i] == left[senders[0]])
+  tie = ["", " (tied with 1 other)", " (tied with 2 others)"][ties]
+  "Episode {k + 1}: {end - start}s from time_ns {start * 1_000_000_000}, drops "
+    + "{slow_bytes(all[start..end].sum())}, or {left[senders[0]].with_commas()} "
+    + "without {names[senders[0]]}{tie}"
+}
+
+// The lines that follow the number of episodes, with one space between the table's cells.
+fn slow_summary(rows: [[SmallCount; 3]], rate: Int, buffer: Int, worst: Size) -> List<Text> {
+  columns = List.filled_by(3, i => rows.map(row => u32(row[i])))
+  totals = rows.map(row => u32(row[0]) + row[1] + row[2])
+  spans = slow_merge(slow_violations(totals, rate, buffer))
+  all = slow_drops(columns, rate, buffer)
+  without = List.filled_by(3, i => slow_drops(silenced(columns, i), rate, buffer))
+  var lines: List<Text> = [
+    "Dropped: {slow_bytes(all.sum())} of {bytes_of(totals).with_commas()}",
+    "Buffer for no drops: {slow_bytes(slow_depth(totals, rate))}",
+  ]
+  if spans.is_empty() { return lines }
+
+  lines += ["", "Input Saved without it Share Episodes ended Sole cause"]
+  for i in [0, 1, 2].sorted_by(i => (without[i].sum(), i)) {
+    saved = all.sum() - without[i].sum()
+    if saved == 0 { continue }
+    share = (100.0 * (F64(saved) / F64(all.sum()))).to_fixed(1)
+    ended = spans.count(((start, end)) => without[i][start..end].sum() == 0)
+    sole =
+      spans.count(((start, end)) => slow_episode(rows[start..end], start, rate, buffer).is_sole[i])
+    lines.push("{names[i]} {saved.with_commas()} {share}% {ended} {sole}")
+  }
+
+  lines += ["", "Worst episodes:"]
+  ranked =
+    List.filled_by(spans.size, k => k).sorted_by(k => (-all[spans[k].0..spans[k].1].sum(), k))
+  lines + ranked.first_items(worst).map(k => slow_worst_line(k, spans[k], columns, all, without))
+}
+
+test "a summary matches running one long queue, with and without each input" (
+  first: [[SmallCount; 3]; 2],
+  rest: List<[SmallCount; 3]>,
+  third_of_rate: SmallRate,
+  buffer: SmallBuffer,
+) with scenarios {
+  rows = [first[0], first[1]] + rest
+  (rate, worst) = (3 * third_of_rate - Sim.below(3), 1 + Sim.below(5))
+  input = capture_of(rows)
+  with_tool(() => {
+    overview = run_command("-r {rate} -b {buffer}", input: input).stdout.split_text("\nEpisode ")[0]
+    result = run_command("-r {rate} -b {buffer} -s --worst {worst}", input: input)
+    summed = result.stdout.strip_prefix(overview) else panic("it begins as the full report does")
+    expect result.exit_code == 0
+    expect summed.lines().map(line => line.words().list().join(" "))
+      == slow_summary(rows, rate, buffer, worst)
   })
 }

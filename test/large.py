@@ -19,9 +19,9 @@ def capture(inputs, slots, usual, special):
     return lines
 
 
-def run(lines, buffer, cut_bytes=0):
+def run(lines, buffer, cut_bytes=0, options=()):
     """A pipe and a file are read in different ways, so this tries both, and they have to agree."""
-    command = [os.environ["PROGRAM"], "--rate", "100G", "--buffer", buffer]
+    command = [os.environ["PROGRAM"], "--rate", "100G", "--buffer", buffer, *options]
     text = "\n".join(lines) + "\n"
     text = text[: len(text) - cut_bytes]
     with open("capture.csv", "w") as file:
@@ -42,6 +42,14 @@ def episodes(result):
         *shares, total = [int(row.split()[1].replace(",", "")) for row in lines[4:]]
         assert sum(shares) == total, lines
     return found
+
+
+def summary(lines, buffer, *options):
+    """Returns the lines after the number of episodes, with one space between the table's cells."""
+    result = run(lines, buffer, options=["--summary", *options])
+    assert (result.returncode, result.stderr) == (0, ""), result.stderr
+    _, *rest = result.stdout.split("\nEpisodes: ")[1].splitlines()
+    return [" ".join(line.split()) for line in rest]
 
 
 def bursts_on_a_half_empty_port():
@@ -74,6 +82,25 @@ def bursts_on_a_half_empty_port():
             else "Sole cause: as0",
         ], found[n]
 
+    # Without one of the four, a burst is 1,218,750 more than the port sends. Without a steady
+    # input, it's 31,250 less than it was. There are 51 bursts from as0, and 50 from the four.
+    totals = f"of {62_500 * 1_000_000 + 2_500_000 * 101:,}", "Buffer for no drops: 1,875,000 bytes"
+    assert summary(lines, "1MB", "--worst", "2") == [
+        f"Dropped: 88,375,000 bytes {totals[0]}",
+        totals[1],
+        "",
+        "Input Saved without it Share Episodes ended Sole cause",
+        "as0 46,187,500 52.3% 51 51",
+        *[f"as{i} 34,406,250 38.9% 0 0" for i in range(16, 20)],
+        *[f"as{i} 3,156,250 3.6% 0 0" for i in range(1, 16)],
+        "",
+        "Worst episodes:",
+        f"Episode {found[0][0]}, drops 875,000 bytes, or 0 without as0",
+        f"Episode {found[1][0]}, drops 875,000 bytes, or 218,750 without as16 (tied with 3 others)",
+    ]
+    assert summary(lines, "1875000") == [f"Dropped: 0 bytes {totals[0]}", totals[1]]
+    assert summary(lines, "1874999")[0] == f"Dropped: 101 bytes {totals[0]}"
+
     # A slot that's missing deep in the capture is reported at its own line.
     del lines[700_001]
     result = run(lines, "1MB")
@@ -85,9 +112,12 @@ def bursts_on_a_half_empty_port():
 
 
 def one_episode_as_long_as_the_capture():
-    [episode] = episodes(run(capture(2, 1_000_000, [125_001, 7], {}), "0"))
+    lines = capture(2, 1_000_000, [125_001, 7], {})
+    [episode] = episodes(run(lines, "0"))
     assert episode[0] == f"1: 10s from time_ns {START_NS}"
     assert episode[2] == "Sole cause: as0"
+    assert summary(lines, "0")[4:6] == ["as0 8,000,000 100.0% 1 1", "as1 7,000,000 87.5% 0 0"]
+    assert summary(lines, "1GB")[1] == "Buffer for no drops: 8,000,000 bytes"
 
 
 def an_episode_in_every_third_slot():
@@ -95,6 +125,9 @@ def an_episode_in_every_third_slot():
     found = episodes(run(capture(2, 150_000, [0, 0], special), "0"))
     assert [lines[0] for lines in found] == [
         f"{n + 1}: 10us from time_ns {START_NS + t * SLOT_NS}" for n, t in enumerate(special)
+    ]
+    assert summary(capture(2, 150_000, [0, 0], special), "0", "--worst", "50000")[8:] == [
+        f"Episode {lines[0]}, drops 1 byte, or 0 without as0 (tied with 1 other)" for lines in found
     ]
 
 
@@ -121,8 +154,10 @@ def a_last_burst_that_draws_in_the_whole_capture():
 
 
 def rows_longer_than_a_piece():
-    [episode] = episodes(run(capture(150_000, 5, [0] * 150_000, {2: [1] * 150_000}), "0"))
+    lines = capture(150_000, 5, [0] * 150_000, {2: [1] * 150_000})
+    [episode] = episodes(run(lines, "0"))
     assert len(episode) == 4 + 150_000 + 1
+    assert summary(lines, "0")[-1].endswith("or 24,999 without as0 (tied with 149,999 others)")
 
 
 def captures_that_are_cut_off_in_the_last_count():

@@ -33,6 +33,11 @@ cat "$examples/three-bursts.csv" > pipe &
 expect_exit 0 "$PROGRAM" --rate 10G --buffer 1000 pipe
 diff "$examples/three-bursts.txt" out
 
+for command in '"$0" -s "$@"' '"$0" -s "$1" "$2" < "$3"' 'cat "$3" | "$0" -s "$1" "$2"'; do
+  expect_exit 0 sh -c "$command" "$PROGRAM" -r10G -b1000 "$examples/three-bursts.csv"
+  diff "$examples/three-bursts-summary.txt" out
+done
+
 # A capture that's cut off is refused however it arrives, and README.md's two ways to go on work.
 printf 'time_ns,a\n0,1\n1000,2\n2000,30' > cut.csv
 for command in '"$0" "$@" cut.csv' '"$0" "$@" < cut.csv' 'cat cut.csv | "$0" "$@"'; do
