@@ -246,7 +246,10 @@ fn find_needed_buffer(recorded: Recording, episodes: [Episode]) -> Int {
 
   search = depth.Search(recorded.outline, recorded.egress)
   search.finish(
-    cores.map(search.pages, span => Swing.of(read_page(recorded, span).counts, recorded.egress))
+    cores.map(
+      search.pages,
+      span => Swing.of(read_page(recorded, span).counts, recorded.egress, search.totals),
+    )
   )
 }
 

@@ -7,7 +7,8 @@ fn pages_read(counts: [u32], bits_per_slot: Int) -> Size {
   (outline, _) = outline_of(counts, egress)
   search = Search(outline, egress)
   swings = search.pages.map(span => {
-    Swing.of(Page(outline, span, counts[span.start..span.end].map(count => Int(count))), egress)
+    page = Page(outline, span, counts[span.start..span.end].map(count => Int(count)))
+    Swing.of(page, egress, outline.totals)
   })
 
   expect search.finish(swings) == slow_depth(counts, bits_per_slot)

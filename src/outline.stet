@@ -176,8 +176,24 @@ pub fn Outline.bytes_in(self, span: Span) -> Int {
 
 // The spans of the pages that are marked, in order.
 pub fn Outline.pages(self, is_marked: [Bool]) -> List<Span> {
+  require is_marked.size == @busiest.size
+  claim every span in result {
+    span.start % page_slots == 0 and span.end == min(span.start + page_slots, @slots)
+  }
+
+  claim every k in 0..result.size {
+    every j in 0..k { result[j].end <= result[k].start }
+  }
+
+  claim every page, is_set in is_marked {
+    if is_set {
+      any span in result { span.start == page * page_slots }
+    }
+  }
+
   var pages = List<Span>()
   for page, is_set in is_marked {
+    invariant every span in pages { span.end <= page * page_slots }
     invariant every done in 0..page {
       if is_marked[done] {
         any span in pages { span.start == done * page_slots }
