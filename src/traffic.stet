@@ -191,6 +191,19 @@ pub spec fn Traffic.totals(self) -> [Int] {
   range_list(0, @arrived.size - 1).map(t => sent(@inputs, t, t + 1))
 }
 
+// The same, if this input's counts were all 0.
+pub spec fn Traffic.totals_without(self, input: Int) -> [Int] {
+  opaque
+
+  claim result.size == @arrived.size - 1
+  claim if 0 <= input < @inputs.size {
+    every t in 0..result.size { result[t] == @totals()[t] - @inputs[input].counts[t] }
+  }
+
+  if input < 0 or input >= @inputs.size { return @totals() }
+  range_list(0, @arrived.size - 1).map(t => @totals()[t] - @inputs[input].counts[t])
+}
+
 pub proof fn totals_agree(traffic: Traffic) {
   claim every t, bytes in traffic.arrived {
     bytes == bytes_before(traffic.totals(), t) and bytes >= 0
