@@ -7,6 +7,7 @@ import ./depth { Swing }
 import ./drops { Drops }
 import ./egress { Egress }
 import ./findings { Episode, are_apart, is_true_of, misses_nothing }
+import ./gains
 import ./outline { are_stretches }
 import ./peaks { Page, Search }
 import ./recording { Fetched, Recording }
@@ -23,13 +24,14 @@ pub data Analysis {
   summary: Summary? = none,
 }
 
-// Rules 1 to 5 in NOTES.md, of the whole capture.
+// Rules 1 to 5 in NOTES.md, and any summary's figures, of the whole capture.
 pub spec fn Analysis.is_right(self, whole: Traffic, egress: Egress, lengths: [Length]) -> Bool {
   @slots == whole.slots()
     and @bytes == sent(whole.inputs, 0, @slots)
     and misses_nothing(@episodes, whole.inputs, egress, 0, @slots)
     and are_apart(@episodes)
     and (every episode in @episodes { is_true_of(episode, whole, egress) })
+    and (if @summary is some(summed) { summed.is_right(@episodes, whole, egress) })
     and @tallies.size == lengths.size
     and every i, length in lengths { @tallies[i].is_of(whole.totals(), egress, length) }
 }
@@ -49,16 +51,17 @@ pub fn analyze(
   }
 
   claim if succeeds and recorded.is_in_memory() { result.1 }
+  claim if succeeds { (result.0.summary is not none) == wants_summary }
 
   // A file is checked for a rewrite, and none of it is read after that.
   claim if succeeds { Recording.check_not_rewritten returned _ }
   claim before examine_all(_, _, _) { Recording.check_not_rewritten never called }
   claim before find_quiet_peaks(_, _, _) { Recording.check_not_rewritten never called }
-  claim before find_needed_buffer(_, _) { Recording.check_not_rewritten never called }
+  claim before sum_up(_, _, _) { Recording.check_not_rewritten never called }
   claim never uses files except [
     examine_all,
     find_quiet_peaks,
-    find_needed_buffer,
+    sum_up,
     Recording.check_not_rewritten,
   ]
 
@@ -68,6 +71,7 @@ pub fn analyze(
   var all_drops = List<Drops>()
   for k, part in take examined {
     invariant episodes == episodes_in(parts[..k]) and tallies.size == lengths.size
+    invariant all_drops == drops_in(parts[..k])
     invariant every i, tally in tallies { is_sum_of(tally, parts, i, k) }
 
     windows.add_tallies(edit tallies, part.tallies)
@@ -77,14 +81,12 @@ pub fn analyze(
 
   spec in_stretches = tallies
   are_pages_unchanged = find_quiet_peaks(recorded, lengths, edit tallies)
-  needed_buffer = if wants_summary { find_needed_buffer(recorded, episodes) } else { none }
-  recorded.check_not_rewritten()
-  summed = if needed_buffer is some(needed) {
-    Summary(episodes, all_drops, recorded.layout.names.size, needed)
-  } else {
-    none
+  var summed: Summary? = none, is_sum_unchanged: ProofOnly<Bool> = proof_only(true)
+  if wants_summary {
+    (summed, is_sum_unchanged) = sum_up(recorded, episodes, all_drops)
   }
 
+  recorded.check_not_rewritten()
   found = Analysis {
     slots: recorded.outline.slots,
     bytes: recorded.outline.bytes(),
@@ -93,13 +95,16 @@ pub fn analyze(
     summary: summed,
   }
 
-  spec is_unchanged = are_pages_unchanged and every part in parts { part.is_unchanged }
+  spec is_unchanged = are_pages_unchanged
+    and is_sum_unchanged
+    and every part in parts { part.is_unchanged }
   prove every whole: Traffic {
     if is_unchanged and recorded.is_of(whole) { found.is_right(whole, recorded.egress, lengths) }
   } by {
     recording.outline_is_of(recorded, whole)
     totals_agree(whole)
     episodes_join(parts, recorded.stretches, whole, recorded.egress, lengths)
+    if wants_summary { drops_join(parts, whole, recorded.egress) }
     prove every i, length in lengths {
       found.tallies[i].is_of(whole.totals(), recorded.egress, length)
     } by {
@@ -133,7 +138,13 @@ spec fn Examined.is_right(
   }
 }
 
-spec fn Examined.follows(self, recorded: Recording, lengths: [Length], stretch: Span) -> Bool {
+spec fn Examined.follows(
+  self,
+  recorded: Recording,
+  lengths: [Length],
+  stretch: Span,
+  wants_drops: Bool,
+) -> Bool {
   opaque
 
   claim if result and recorded.is_in_memory() { @is_unchanged }
@@ -141,6 +152,9 @@ spec fn Examined.follows(self, recorded: Recording, lengths: [Length], stretch: 
   (@is_unchanged or not recorded.is_in_memory()) and every whole: Traffic {
     if @is_unchanged and recorded.is_of(whole) {
       @is_right(whole, recorded.egress, lengths, stretch)
+        and if wants_drops {
+          drops.are_those_of(@drops, @episodes, whole, recorded.egress)
+        }
     }
   }
 }
@@ -148,8 +162,9 @@ spec fn Examined.follows(self, recorded: Recording, lengths: [Length], stretch: 
 fn examine_all(recorded: Recording, lengths: [Length], wants_drops: Bool) -> List<Examined> {
   proved require lengths.is_sorted()
   claim if succeeds {
-    result.size == recorded.stretches.size
-      and every k, part in result { part.follows(recorded, lengths, recorded.stretches[k]) }
+    result.size == recorded.stretches.size and every k, part in result {
+      part.follows(recorded, lengths, recorded.stretches[k], wants_drops)
+    }
   }
 
   cores.map(recorded.stretches, stretch => examine(recorded, lengths, stretch, wants_drops))
@@ -157,7 +172,7 @@ fn examine_all(recorded: Recording, lengths: [Length], wants_drops: Bool) -> Lis
 
 fn examine(recorded: Recording, lengths: [Length], stretch: Span, wants_drops: Bool) -> Examined {
   proved require lengths.is_sorted()
-  claim if succeeds { result.follows(recorded, lengths, stretch) }
+  claim if succeeds { result.follows(recorded, lengths, stretch, wants_drops) }
 
   fetched = recorded.traffic(stretch)
   episodes = findings.examine_stretch(fetched.counts, recorded.egress, stretch)
@@ -239,18 +254,80 @@ fn find_quiet_peaks(
   is_unchanged
 }
 
-// The window that needs the largest buffer is an episode's worst, if there are any. Otherwise it
-// can be anywhere.
-fn find_needed_buffer(recorded: Recording, episodes: [Episode]) -> Int {
-  if not episodes.is_empty() { return summary.buffer_to_end(episodes, recorded.egress) }
+// Also returns whether the rows that it fetched were unchanged.
+fn sum_up(
+  recorded: Recording,
+  episodes: [Episode],
+  take all_drops: List<Drops>,
+) -> (Summary, ProofOnly<Bool>) {
+  spec egress = recorded.egress
+  claim if succeeds and recorded.is_in_memory() { result.1 }
+  claim every whole: Traffic {
+    if succeeds
+        and result.1
+        and recorded.is_of(whole)
+        and summary.are_right(episodes, whole, egress)
+        and drops.are_those_of(old all_drops, episodes, whole, egress) {
+      result.0.is_right(episodes, whole, egress)
+    }
+  }
+
+  // The window that needs the largest buffer is an episode's worst, if there are any.
+  (needed_buffer, is_unchanged) = if episodes.is_empty() {
+    find_depth(recorded)
+  } else {
+    (summary.buffer_to_end(episodes, recorded.egress), proof_only(true))
+  }
+
+  prove every whole: Traffic {
+    if recorded.is_of(whole) { recorded.outline.totals == whole.totals() }
+  } by {
+    recording.outline_is_of(recorded, whole)
+  }
+
+  (Summary(episodes, all_drops, recorded.layout.names.size, needed_buffer), is_unchanged)
+}
+
+fn find_depth(recorded: Recording) -> (Int, ProofOnly<Bool>) {
+  claim if succeeds and recorded.is_in_memory() { result.1 }
+  claim if succeeds and result.1 {
+    result.0 == gains.least_buffer(recorded.outline.totals, recorded.egress)
+  }
 
   search = depth.Search(recorded.outline, recorded.egress)
-  search.finish(
-    cores.map(
-      search.pages,
-      span => Swing.of(read_page(recorded, span).counts, recorded.egress, search.totals),
-    )
+  read = read_swings(recorded, search.pages)
+  (
+    search.finish(read.map(each => each.counts)),
+    proof_only(every each in read { each.is_unchanged }),
   )
+}
+
+spec fn is_swing(read: Fetched<Swing>, recorded: Recording, span: Span) -> Bool {
+  if read.is_unchanged {
+    span.end > recorded.outline.slots
+      or read.counts.is_of(recorded.outline.totals, recorded.egress, span.start, span.end)
+  } else {
+    not recorded.is_in_memory()
+  }
+}
+
+fn read_swings(recorded: Recording, spans: [Span]) -> List<Fetched<Swing>> {
+  claim if succeeds {
+    result.size == spans.size and every k, read in result { is_swing(read, recorded, spans[k]) }
+  }
+
+  cores.map(spans, span => read_swing(recorded, span))
+}
+
+// The page isn't kept, so memory hardly grows with the number that are read.
+fn read_swing(recorded: Recording, span: Span) -> Fetched<Swing> {
+  claim if succeeds { is_swing(result, recorded, span) }
+
+  page = read_page(recorded, span)
+  Fetched {
+    counts: Swing.of(page.counts, recorded.egress, recorded.outline.totals),
+    is_unchanged: page.is_unchanged,
+  }
 }
 
 spec fn is_page(read: Fetched<Page>, recorded: Recording, span: Span) -> Bool {

@@ -111,7 +111,7 @@ fn running_totals(input: Input, span: Span) -> List<Int> {
 }
 
 // The larger share comes first, and equal ones are in the header's order.
-spec fn ranks_before(shares: [Int], i: Int, j: Int) -> Bool {
+pub spec fn ranks_before(shares: [Int], i: Int, j: Int) -> Bool {
   (own, other) = (shares.get(i) else 0, shares.get(j) else 0)
   own > other or (own == other and i < j)
 }

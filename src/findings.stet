@@ -85,7 +85,7 @@ spec fn is_no_false_alarm(span: Span, inputs: [Input], egress: Egress) -> Bool {
   every t in span.start..span.end { is_in_violation(t, span, inputs, egress) }
 }
 
-spec fn is_in_violation(slot: Int, span: Span, inputs: [Input], egress: Egress) -> Bool {
+pub spec fn is_in_violation(slot: Int, span: Span, inputs: [Input], egress: Egress) -> Bool {
   any start in span.start..=slot {
     any end in slot + 1..=span.end { is_violation(inputs, egress, start, end) }
   }
@@ -111,7 +111,13 @@ spec fn is_worst(worst: Span, span: Span, inputs: [Input], egress: Egress) -> Bo
     }
 }
 
-spec fn is_no_worse(inputs: [Input], egress: Egress, start: Int, end: Int, worst: Span) -> Bool {
+pub spec fn is_no_worse(
+  inputs: [Input],
+  egress: Egress,
+  start: Int,
+  end: Int,
+  worst: Span,
+) -> Bool {
   this = egress.excess(sent(inputs, start, end), end - start)
   most = egress.excess(sent(inputs, worst.start, worst.end), worst.end - worst.start)
   this < most or (this == most and episodes.loses_tie(start, end, worst))

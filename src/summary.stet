@@ -1,8 +1,13 @@
 // Sums up the episodes: how much was dropped, what buffer would do, and whom to call.
-import ./causes
+part proofs/summary
+
+import ./causes { ranks_before }
 import ./drops { Drops }
 import ./egress { Egress, Positive }
-import ./findings { Episode }
+import ./findings { Episode, are_apart, is_true_of, is_violation, misses_nothing }
+import ./gains { gain, least_buffer, most_gain }
+import ./queue { are_episodes, dropped, dropped_in }
+import ./traffic { Span, Traffic, held, totals_agree }
 
 // `drops` has those of each episode, and `effects` that of each input.
 pub data Summary { dropped: Int, needed_buffer: Int, drops: List<Drops>, effects: List<Effect> }
@@ -11,28 +16,115 @@ pub data Summary { dropped: Int, needed_buffer: Int, drops: List<Drops>, effects
 // of which it's the sole cause.
 pub data Effect { saved: Int, ended: Size, sole: Size }
 
+// These are the capture's episodes.
+pub spec fn are_right(episodes: [Episode], whole: Traffic, egress: Egress) -> Bool {
+  misses_nothing(episodes, whole.inputs, egress, 0, whole.slots())
+    and are_apart(episodes)
+    and every episode in episodes { is_true_of(episode, whole, egress) }
+}
+
+// Every figure is that of one queue that's run through the whole capture.
+pub spec fn Summary.is_right(self, episodes: [Episode], whole: Traffic, egress: Egress) -> Bool {
+  @dropped == dropped(whole.totals(), egress)
+    and @needed_buffer == least_buffer(whole.totals(), egress)
+    and @drops.size == episodes.size
+    and (every k, episode in episodes { are_in(@drops[k], episode.whole.span, whole, egress) })
+    and @drops.sum(each => each.bytes) == @dropped
+    and @effects.size == whole.inputs.size
+    and every i, effect in @effects {
+      effect.saved == @dropped - dropped(whole.totals_without(i), egress)
+        and effect.ended == @drops.count(each => each.without.get(i) == 0)
+        and effect.sole == episodes.count(episode => episode.cause == :sole(i))
+    }
+}
+
+// That queue drops these bytes in the span's slots, and they're more than none.
+spec fn are_in(lost: Drops, span: Span, whole: Traffic, egress: Egress) -> Bool {
+  lost.bytes == dropped_in(whole.totals(), egress, span)
+    and lost.bytes > 0
+    and lost.without.size == whole.inputs.size
+    and every i, bytes in lost.without {
+      bytes == dropped_in(whole.totals_without(i), egress, span)
+    }
+}
+
 pub fn Summary.new(
   episodes: [Episode],
-  take drops: List<Drops>,
+  take all_drops: List<Drops>,
   inputs: Size,
   needed_buffer: Int,
 ) -> Summary {
-  effects = List.filled_by(inputs, i => Effect {
-    saved: drops.sum(each => each.bytes - each.without[i]),
-    ended: drops.count(each => each.without[i] == 0),
-    sole: episodes.count(episode => episode.cause == :sole(i)),
-  })
+  spec given = old all_drops
+  claim every whole: Traffic {
+    every egress: Egress {
+      if are_right(episodes, whole, egress)
+          and drops.are_those_of(given, episodes, whole, egress)
+          and inputs == whole.inputs.size
+          and needed_buffer == least_buffer(whole.totals(), egress) {
+        result.is_right(episodes, whole, egress)
+      }
+    }
+  }
 
-  Summary { dropped: drops.sum(each => each.bytes), needed_buffer, drops, effects }
+  total = all_drops.sum(each => each.bytes)
+  effects = List.filled_by(inputs, i => Effect.of(i, episodes, all_drops, total))
+  summed = Summary { dropped: total, needed_buffer, drops: all_drops, effects }
+  prove every whole: Traffic {
+    every egress: Egress {
+      if are_right(episodes, whole, egress)
+          and drops.are_those_of(given, episodes, whole, egress)
+          and inputs == whole.inputs.size
+          and needed_buffer == least_buffer(whole.totals(), egress) {
+        summed.is_right(episodes, whole, egress)
+      }
+    }
+  } by {
+    drops_join(given, episodes, whole, egress)
+  }
+
+  summed
+}
+
+fn Effect.of(input: Size, episodes: [Episode], all_drops: [Drops], total: Int) -> Effect {
+  claim result.saved == total - all_drops.sum(each => each.without.get(input) else 0)
+  claim result.ended == all_drops.count(each => each.without.get(input) == 0)
+  claim result.sole == episodes.count(episode => episode.cause == :sole(input))
+
+  Effect {
+    saved: total - all_drops.sum(each => each.without[input]),
+    ended: all_drops.count(each => each.without[input] == 0),
+    sole: episodes.count(episode => episode.cause == :sole(input)),
+  }
 }
 
 // The inputs that save anything, with the largest saving first and ties in the header's order.
 pub fn Summary.savers(self) -> List<Size> {
+  claim every i in result { i < @effects.size }
+  claim every i, effect in @effects { result.has(i) == (effect.saved > 0) }
+  claim every k in 0..result.size {
+    every j in 0..k {
+      ranks_before(@effects.map(effect => effect.saved), result[j], result[k])
+    }
+  }
+
   causes.largest_first(@effects.map(effect => effect.saved))
 }
 
 // The positions of the episodes that drop most, with the largest first and the earlier in a tie.
 pub fn Summary.worst(self, count: Positive) -> List<Size> {
+  spec amounts = @drops.map(each => each.bytes)
+  claim result.size <= count and every k in result { k < @drops.size }
+  claim every k in 0..result.size {
+    every j in 0..k { ranks_before(amounts, result[j], result[k]) }
+  }
+
+  // One that drops anything is left out only if the list is full of worse ones.
+  claim every k, each in @drops {
+    if each.bytes > 0 and not result.has(k) {
+      result.size == count and every listed in result { ranks_before(amounts, listed, k) }
+    }
+  }
+
   copy causes.largest_first(@drops.map(each => each.bytes)).first_items(count)
 }
 
@@ -42,6 +134,15 @@ pub data Blame { input: Size, ties: Size }
 // `shares` has what each input sent in the episode. A tie goes to the one that sent most, and then
 // to the first in the header.
 pub fn Blame.of(shares: [Int], without: [Int]) -> Blame {
+  require shares.size == without.size
+  claim result.input < shares.size and shares[result.input] > 0
+  claim every i, share in shares {
+    if share > 0 and i != result.input {
+      without[result.input] < without[i]
+        or (without[result.input] == without[i] and ranks_before(shares, result.input, i))
+    }
+  }
+
   senders = causes.largest_first(shares)
   input = senders.min_by(i => without[i]) else panic("some input sends in an episode")
   Blame { input, ties: senders.count(i => i != input and without[i] == without[input]) }
@@ -49,7 +150,19 @@ pub fn Blame.of(shares: [Int], without: [Int]) -> Blame {
 
 // The smallest buffer that would leave none of these episodes, given that there are some.
 pub fn buffer_to_end(episodes: [Episode], egress: Egress) -> Int {
-  var most_over = 0
-  for episode in episodes { most_over = max(most_over, episode.bytes_over(egress)) }
+  require not episodes.is_empty()
+  claim every whole: Traffic {
+    if are_right(episodes, whole, egress) { result == least_buffer(whole.totals(), egress) }
+  }
+
+  most_over = episodes.map(episode => episode.bytes_over(egress)).max() else panic("there are some")
+  prove every whole: Traffic {
+    if are_right(episodes, whole, egress) {
+      egress.buffer_bytes + most_over == least_buffer(whole.totals(), egress)
+    }
+  } by {
+    worst_needs_most(episodes, whole, egress, egress.buffer_bytes + most_over)
+  }
+
   egress.buffer_bytes + most_over
 }

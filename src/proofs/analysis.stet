@@ -3,6 +3,8 @@ part of analysis
 
 spec fn episodes_in(parts: [Examined]) -> [Episode] { parts.flat_map(part => part.episodes) }
 
+spec fn drops_in(parts: [Examined]) -> [Drops] { parts.flat_map(part => part.drops) }
+
 spec fn are_examined(
   parts: [Examined],
   stretches: [Span],
@@ -53,6 +55,13 @@ proof fn episodes_join(
       stretches[k].end,
     )
   }
+}
+
+proof fn drops_join(parts: [Examined], whole: Traffic, egress: Egress) {
+  require every part in parts { drops.are_those_of(part.drops, part.episodes, whole, egress) }
+  claim drops.are_those_of(drops_in(parts), episodes_in(parts), whole, egress)
+
+  if parts.size > 0 { drops_join(parts[..parts.size - 1], whole, egress) }
 }
 
 proof fn tallies_move(
