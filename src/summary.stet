@@ -23,7 +23,8 @@ pub spec fn are_right(episodes: [Episode], whole: Traffic, egress: Egress) -> Bo
     and every episode in episodes { is_true_of(episode, whole, egress) }
 }
 
-// Every figure is that of one queue that's run through the whole capture.
+// Every figure is that of one queue that's run through the whole capture. This includes rule 9 in
+// NOTES.md, and rules 8 and 10 follow from it at the end of this file.
 pub spec fn Summary.is_right(self, episodes: [Episode], whole: Traffic, egress: Egress) -> Bool {
   @dropped == dropped(whole.totals(), egress)
     and @needed_buffer == least_buffer(whole.totals(), egress)
@@ -165,4 +166,67 @@ pub fn buffer_to_end(episodes: [Episode], egress: Egress) -> Int {
   }
 
   egress.buffer_bytes + most_over
+}
+
+// Rule 8 in NOTES.md. `rest` is the same capture with one input's counts set to 0.
+pub proof fn saving_is_how_far_dropped_falls(
+  summed: Summary,
+  episodes: [Episode],
+  whole: Traffic,
+  again: Summary,
+  fewer: [Episode],
+  rest: Traffic,
+  egress: Egress,
+  input: Size,
+) {
+  require summed.is_right(episodes, whole, egress), again.is_right(fewer, rest, egress)
+  require input < whole.inputs.size,
+    rest.inputs.size == whole.inputs.size,
+    rest.slots() == whole.slots()
+  require every i, each in rest.inputs {
+    if i == input {
+      every count in each.counts { count == 0 }
+    } else {
+      each == whole.inputs[i]
+    }
+  }
+
+  claim summed.effects[input].saved == summed.dropped - again.dropped
+
+  prove every t in 0..whole.slots() { rest.totals()[t] == whole.totals_without(input)[t] } by {
+    prove every n in 0..=whole.inputs.size {
+      traffic.sent(rest.inputs[..n], t, t + 1)
+        == traffic.sent(whole.inputs[..n], t, t + 1)
+          - if input < n { whole.inputs[input].counts[t] } else { 0 }
+    }
+  }
+
+  prove rest.totals() == whole.totals_without(input)
+}
+
+// Rule 10. `others` are the episodes of a run that differs only in its buffer.
+pub proof fn needed_buffer_is_the_least_with_no_episode(
+  summed: Summary,
+  episodes: [Episode],
+  whole: Traffic,
+  egress: Egress,
+  others: [Episode],
+  changed: Egress,
+) {
+  require summed.is_right(episodes, whole, egress), are_right(others, whole, changed)
+  require changed.bits_per_second == egress.bits_per_second, changed.slot_ns == egress.slot_ns
+  claim (others.size == 0) == (changed.buffer_bytes >= summed.needed_buffer)
+
+  totals = whole.totals()
+  violations_are_gains(whole, changed)
+  gains.buffer_is_ignored(totals, egress, changed)
+  if others.size > 0 {
+    worst = others[0].worst.span
+    prove is_violation(whole.inputs, changed, worst.start, worst.end)
+    prove gain(totals, changed, worst.start, worst.end) <= most_gain(totals, changed)
+  } else {
+    prove every end in 0..=totals.size {
+      every start in 0..end { not is_violation(whole.inputs, changed, start, end) }
+    }
+  }
 }
