@@ -42,10 +42,6 @@ pub fn Search.new(outline: Outline, egress: Egress) -> Search {
   open_ends(outline, egress, floor, edit is_open)
   open_starts(outline, egress, floor, edit is_open)
   pages = outline.pages(is_open)
-  prove every t in 0..outline.slots {
-    if is_open[t / page_slots] { has_slot(pages, t) }
-  }
-
   Search { totals: outline.totals, egress, floor, pages }
 }
 
@@ -56,7 +52,6 @@ fn floor_of(outline: Outline, egress: Egress) -> i128 {
 
   proof gains.slots_gain(totals, egress)
   busiest = outline.busiest.max() else 0
-  prove busiest == 0 or totals.has(busiest)
   prove every t in 0..totals.size { gain(totals, egress, t, t + 1) <= most_gain(totals, egress) }
   var most = max(egress.backlog(busiest, 1), 0), lowest = i128(0)
   for block in 0..outline.blocks() {
@@ -169,7 +164,6 @@ proof fn slots_limit_gain(totals: [Int], egress: Egress, start: Int, end: Int, m
   decreases end - start
   claim gain(totals, egress, start, end) <= most * (end - start)
 
-  gains.slots_gain(totals, egress)
   if start < end { slots_limit_gain(totals, egress, start, end - 1, most) }
 }
 

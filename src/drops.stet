@@ -60,7 +60,6 @@ fn in_episode(span: Span, counts: Traffic, egress: Egress, stretch: Span) -> Dro
       window_moves(counts, whole, stretch, t, t + 1)
     }
 
-    prove counts.totals()[part.start..part.end] == whole.totals()[span.start..span.end]
     prove every i in 0..counts.inputs.size {
       counts.totals_without(i)[part.start..part.end]
         == whole.totals_without(i)[span.start..span.end]
@@ -102,11 +101,7 @@ inline fn drops_without(traffic: Traffic, input: Size, egress: Egress, span: Spa
 }
 
 proof fn arrivals_are_totals(traffic: Traffic) {
-  claim every t, total in traffic.totals() {
-    traffic.arrived[t + 1] - traffic.arrived[t] == total
-  } by {
-    windows_join(traffic.inputs, 0, t, t + 1)
-  }
+  claim every t, total in traffic.totals() { traffic.arrived[t + 1] - traffic.arrived[t] == total }
 }
 
 // Returns the bytes that are dropped. Some slot of an episode has more than the port sends in one,
@@ -129,7 +124,6 @@ inline fn run_queue(
   for t in 0..slots {
     invariant 0 <= begun < nanobits_per_byte
     invariant waiting * nanobits_per_byte - begun == queued_after(totals[..t], egress)
-    invariant lost == dropped(totals[..t], egress)
 
     is_finished = begun + nanobits >= nanobits_per_byte
     left = waiting + bytes_in(t) - whole_bytes - Int(is_finished)

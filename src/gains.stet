@@ -62,13 +62,9 @@ pub proof fn slots_gain(totals: [Int], egress: Egress) {
     level(totals, egress, t + 1)
       == level(totals, egress, t) + total * 8_000_000_000 - egress.bits_per_second * egress.slot_ns
   }
-
-  slots_add_up(totals)
 }
 
 pub proof fn buffer_is_ignored(totals: [Int], egress: Egress, other: Egress) {
   require other.bits_per_second == egress.bits_per_second, other.slot_ns == egress.slot_ns
   claim most_gain(totals, egress) == most_gain(totals, other)
-
-  prove every t in 0..=totals.size { level(totals, egress, t) == level(totals, other, t) }
 }

@@ -194,11 +194,6 @@ pub fn Outline.pages(self, is_marked: [Bool]) -> List<Span> {
   var pages = List<Span>()
   for page, is_set in is_marked {
     invariant every span in pages { span.end <= page * page_slots }
-    invariant every done in 0..page {
-      if is_marked[done] {
-        any span in pages { span.start == done * page_slots }
-      }
-    }
 
     if is_set {
       pages.push(Span { start: page * page_slots, end: min((page + 1) * page_slots, @slots) })

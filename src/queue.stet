@@ -1,4 +1,4 @@
-// What the port's queue drops, in the ticket's words and only for claims. `totals` has the bytes
+// What the port's queue drops, stated plainly and only for claims. `totals` has the bytes
 // that arrive in each slot, and what the queue holds is in nanobits.
 part proofs/queue
 

@@ -200,8 +200,6 @@ pub proof fn saving_is_how_far_dropped_falls(
           - if input < n { whole.inputs[input].counts[t] } else { 0 }
     }
   }
-
-  prove rest.totals() == whole.totals_without(input)
 }
 
 // Rule 10. `others` are the episodes of a run that differs only in its buffer.
@@ -223,10 +221,5 @@ pub proof fn needed_buffer_is_the_least_with_no_episode(
   if others.size > 0 {
     worst = others[0].worst.span
     prove is_violation(whole.inputs, changed, worst.start, worst.end)
-    prove gain(totals, changed, worst.start, worst.end) <= most_gain(totals, changed)
-  } else {
-    prove every end in 0..=totals.size {
-      every start in 0..end { not is_violation(whole.inputs, changed, start, end) }
-    }
   }
 }

@@ -40,7 +40,6 @@ proof fn holds_less(lighter: [Int], totals: [Int], egress: Egress, slot: Int) {
   if slot > 0 {
     holds_less(lighter, totals, egress, slot - 1)
     gains.slots_gain(totals, egress)
-    prove lighter[..slot][..slot - 1] == lighter[..slot - 1]
   }
 }
 
@@ -63,18 +62,6 @@ proof fn gap_drops_nothing(
   if start < end {
     gap_drops_nothing(spans, lighter, totals, egress, start, end - 1)
     holds_less(lighter, totals, egress, end)
-    prove every first in 0..end { not is_over(totals, egress, first, end) }
-  }
-}
-
-// With a backlog, the episode's first window would also be over if it started sooner.
-proof fn episode_starts_empty(spans: [Span], totals: [Int], egress: Egress, k: Int) {
-  require are_episodes(spans, totals, egress), 0 <= k < spans.size
-  claim backlog_at(totals, egress, spans[k].start) == 0
-
-  span = spans[k]
-  prove every end in span.start + 1..=span.end {
-    every start in 0..span.start { not is_over(totals, egress, start, end) }
   }
 }
 
@@ -85,11 +72,7 @@ proof fn empty_queue_forgets(totals: [Int], egress: Egress, start: Int, end: Int
   claim dropped(totals[..end], egress)
     == dropped(totals[..start], egress) + dropped(totals[start..end], egress)
 
-  if start < end {
-    empty_queue_forgets(totals, egress, start, end - 1)
-    prove totals[..end][..end - 1] == totals[..end - 1]
-    prove totals[start..end][..end - 1 - start] == totals[start..end - 1]
-  }
+  if start < end { empty_queue_forgets(totals, egress, start, end - 1) }
 }
 
 pub proof fn episode_stands_alone(
@@ -102,7 +85,9 @@ pub proof fn episode_stands_alone(
   require are_episodes(spans, totals, egress), is_lighter(lighter, totals), 0 <= k < spans.size
   claim dropped_in(lighter, egress, spans[k]) == dropped_afresh(lighter, egress, spans[k])
 
-  episode_starts_empty(spans, totals, egress, k)
+  // With a backlog, the episode's first window would also be over if it started sooner.
+  prove backlog_at(totals, egress, spans[k].start) == 0
+
   holds_less(lighter, totals, egress, spans[k].start)
   empty_queue_forgets(lighter, egress, spans[k].start, spans[k].end)
 }
@@ -122,7 +107,6 @@ pub proof fn drops_add_up(
   claim amounts.sum() == dropped(lighter, egress)
 
   first_drops_add_up(amounts, spans, lighter, totals, egress, spans.size)
-  prove lighter[..lighter.size] == lighter
 }
 
 proof fn first_drops_add_up(
@@ -167,11 +151,7 @@ proof fn gain_is_dropped_or_queued(totals: [Int], egress: Egress, start: Int, en
     and gain(totals, egress, start, end)
       <= lost * 8_000_000_000 + queued_after(totals[..end], egress)
 
-  if start < end {
-    gain_is_dropped_or_queued(totals, egress, start, end - 1)
-    gains.slots_gain(totals, egress)
-    prove totals[..end][..end - 1] == totals[..end - 1]
-  }
+  if start < end { gain_is_dropped_or_queued(totals, egress, start, end - 1) }
 }
 
 pub proof fn episode_drops_something(spans: [Span], totals: [Int], egress: Egress, k: Int) {
@@ -182,7 +162,6 @@ pub proof fn episode_drops_something(spans: [Span], totals: [Int], egress: Egres
   prove every end in span.start + 1..=span.end {
     if is_over(totals, egress, span.start, end) { dropped_in(totals, egress, span) > 0 }
   } by {
-    gain_is_dropped_or_queued(totals, egress, span.start, end)
     gain_is_dropped_or_queued(totals, egress, end, span.end)
   }
 }

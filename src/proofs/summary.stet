@@ -13,7 +13,6 @@ proof fn violations_are_gains(whole: Traffic, egress: Egress) {
     }
   } by {
     totals_agree(whole)
-    gains.gain_is_of_bytes(whole.totals(), egress, start, end)
   }
 }
 
@@ -104,7 +103,6 @@ proof fn worst_needs_most(episodes: [Episode], whole: Traffic, egress: Egress, m
       ) else never
       worst = episodes[k].worst.span
       prove findings.is_no_worse(whole.inputs, egress, start, end, worst)
-      prove gain(totals, egress, start, end) <= gain(totals, egress, worst.start, worst.end)
     }
   }
 }
