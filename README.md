@@ -56,6 +56,8 @@ ending looks like a shorter one, and gets the report of the rows that it has.
 | `-r`, `--rate` | The port's speed in bits a second, with k, M, G or T, as in `2.5G` |
 | `-b`, `--buffer` | The bytes that it can queue, with kB, MB, GB, KiB, MiB or GiB, as in `512KiB` |
 | `-w`, `--window` | A length for the table of peaks, with ns, us, ms or s. Repeat it for more. The default is 1, 2, 5, 10, 20... slots, and the whole capture |
+| `-s`, `--summary` | Sum up the drops and show whom to call, in place of listing every episode |
+| `--worst` | How many episodes a summary lists, as a whole number above 0. The default is 10. It needs `--summary` |
 
 It exits with 0 after a report, with or without episodes, with 2 for a bad option or capture, with 3
 if the output couldn't be written, and with 141 if its reader went away, as after `| head`.
@@ -71,6 +73,44 @@ if the output couldn't be written, and with 141 if its reader went away, as afte
 - **Sole cause:** one input exceeds the allowance alone, and the others don't without it.
   **Several causes:** at least one does, but removing any one input wouldn't be enough.
   **Coincidence:** none does, and the report names the fewest that overload the worst window together.
+
+## Reading a summary
+
+With `--summary`, the report is the same through the `Episodes:` line, and this replaces the rest:
+
+    Dropped: 4,700 bytes of 14,000
+    Buffer for no drops: 3,450 bytes
+
+    Input  Saved without it  Share  Episodes ended  Sole cause
+    cloud             4,650  98.9%               2           1
+    cdn               3,700  78.7%               1           0
+    isp                 300   6.4%               0           0
+
+    Worst episodes:
+    Episode 3: 2us from time_ns 11000, drops 2,450 bytes, or 50 without cloud
+    Episode 2: 4us from time_ns 5000, drops 1,300 bytes, or 0 without cloud (tied with 1 other)
+    Episode 1: 3us from time_ns 0, drops 950 bytes, or 0 without cloud
+
+The figures come from running the port's queue, which starts empty. In each slot it gains the slot's
+bytes and loses what the port can send, fractions of a byte included, and it never goes below empty.
+The fewest whole bytes that let it end the slot within the buffer are dropped on arrival. *Without*
+an input means with all of its counts set to 0.
+
+- **Dropped** is the total of those bytes, beside all of the capture's. An episode's drops are those
+  in its slots, which can be more than its worst window's excess.
+- **Buffer for no drops** is the smallest whole buffer that gives no episode at this rate, and may
+  be 0. With no episodes it shows how close the port came, and the summary ends there.
+- **Saved without it** is how far Dropped falls without that input, and **Share** is that as a part
+  of Dropped. Savings overlap, so they needn't add up to Dropped. The largest comes first, with ties
+  in the header's order, and an input that saves nothing is left out.
+- **Episodes ended** counts the episodes in whose slots nothing is dropped without it.
+- **Sole cause** counts those where the full report names it so. Ending an episode doesn't make an
+  input its sole cause, which also has to exceed the allowance alone. Above, episode 2 would end
+  without either cloud or cdn, but neither is too much alone.
+- **Worst episodes** are those that drop most, with the earlier first in a tie. Each keeps its
+  number and span from the full report. Of the inputs that sent in it, the line names the one
+  without which it drops least. In a tie, that's the one that sent most in the episode, and then the
+  first in the header. `--worst` only changes this list, and the other figures cover every episode.
 
 ## Speed
 
@@ -94,6 +134,11 @@ few *stretches* of the capture, which are then examined slot by slot. Two kinds 
 - With no bursts, a peak could be anywhere, so the slots' totals are read again and held. That takes
   1.2 s and 265 MB.
 
+A summary of the capture above takes about 1.3 times as long as its full report and 1.1 times the
+memory, or much the same of both from a pipe. If most of a capture is in episodes, it's about 1.6
+times as long. With no episodes, the rows that might need the largest buffer are read again, and not
+held. On a noisy port that can be all of them, which takes up to about twice as long.
+
 ## What's proved, and what's tested
 
 The proofs cover runs that finish with a report. A program that refused every capture would meet
@@ -111,10 +156,20 @@ src/analysis.stet, whose result is what main prints):
 - The peak at each length is the most that any window of that length holds, and the number of
   windows over is exact.
 
-For a file, those assume that the rows which are read a second time are the same as at first. That's
-checked at run time, by their times, their total bytes and the file's modification time. Those can
-miss an edit if the file also grows, or keeps its time. A pipe needs no such condition, since packed
-counts are proved to come back as they were.
+**Proved of a summary,** against one queue that's run through the whole capture (src/queue.stet):
+- Dropped is what that queue drops. Each episode's drops, with and without each input, are what it
+  drops in those slots, and the counts of episodes ended and of sole causes are exact.
+- Each saving is how far Dropped falls in a run with that input's counts set to 0.
+- Every episode drops something, and the episodes' drops add up to Dropped exactly.
+- A run with the buffer for no drops, or more, has no episode, and any smaller buffer gives some.
+- Given those figures, the inputs and the worst episodes are picked and ordered as described above,
+  and so is the input that's named for an episode. That the report prints those picks, and the
+  number of others in a tie, are only tested.
+
+For a file, all of those assume that the rows which are read a second time are the same as at first.
+That's checked at run time, by their times, their total bytes and the file's modification time.
+Those can miss an edit if the file also grows, or keeps its time. A pipe needs no such condition,
+since packed counts are proved to come back as they were.
 
 **Proved of reading** (src/grammar.stet says what a row is):
 - Every line that's recorded is blank, or is a row with a whole number for its time and a count in
@@ -148,6 +203,7 @@ window's is only tested.
 - The choice of window lengths, and printing, with its loads and percentages. The printed peaks,
   episodes, worst windows, shares and the inputs that each cause names are compared with trying
   every window, and the tables of shares with those that the library formats.
+- What a summary prints, which is compared with running a plain queue with and without each input.
 - That a simulated queue drops only inside episodes, and at least the worst window's excess in each.
 
 **Checked at run time:** overflow and indexes, wherever the compiler hasn't ruled them out, and each

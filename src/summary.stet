@@ -7,7 +7,7 @@ import ./egress { Egress, Positive }
 import ./findings { Episode, are_apart, is_true_of, is_violation, misses_nothing }
 import ./gains { gain, least_buffer, most_gain }
 import ./queue { are_episodes, dropped, dropped_in }
-import ./traffic { Span, Traffic, held, totals_agree }
+import ./traffic { Span, Traffic, totals_agree }
 
 // `drops` has those of each episode, and `effects` that of each input.
 pub data Summary { dropped: Int, needed_buffer: Int, drops: List<Drops>, effects: List<Effect> }
