@@ -1,12 +1,14 @@
 # Notes
 
 ## Open questions about the spec
-None.
+- Is an `(others)` row what you want under `--top`? Its ticket speaks only of the N inputs and
+  `(total)`, but those alone wouldn't add up, which breaks rule 3. So an episode's table that leaves
+  out a sender has one more row, for all that it leaves out. Without it, rule 3 would have to go.
 
 ## Rules that must always hold
 1. Every window that exceeds its allowance lies inside a reported episode.
 2. There are no false alarms: every slot of an episode is in a window that exceeds its allowance.
-3. The inputs' shares add up to the episode's bytes exactly.
+3. The inputs' shares add up to the episode's bytes exactly, in the printed table too.
 4. An input is named as the sole cause only if it would exceed the allowance alone.
 5. The peak that's shown for a window length is the most that any window of that length holds.
 6. A capture with a missing slot or a damaged row is refused, and never gets a report.
@@ -16,6 +18,9 @@ None.
    to 0.
 9. Every episode drops something, and the episodes' drops add up to Dropped exactly.
 10. A run with the buffer for no drops has no episode, and any smaller buffer gives some.
+11. With `--top N`, the inputs that a table names are the first N that it names without it, or all
+    of them if there are fewer.
+12. `--top` never changes an episode, its cause, or a listed input's figures.
 
 ## Other rules
 - The port's queue is taken to be empty when the capture starts, and all of the buffer to be its own.
@@ -30,13 +35,13 @@ None.
 - If several groups of the fewest inputs would do, a coincidence names the worst window's largest
   senders, with ties in the header's order.
 - In a summary, the tie for a worst episode's input is among those that sent in it.
-- `--worst` takes a whole number of any size, written with no point, commas or unit.
+- `--worst` and `--top` take a whole number of any size, written with no point, commas or unit.
 - A `--window` that isn't a multiple of the slot, or is longer than the capture, is refused.
 - An amount that doesn't come to a whole number of bits a second, bytes or nanoseconds is refused.
 - Blank lines, spaces around cells and a byte-order mark are accepted. Only the header's cells can
   be quoted. Names have to differ, and can't be empty or have control characters.
 - Names are compared byte for byte, so those that look alike are accepted: two spellings of Köln, a
-  name that's only a no-break space, or an input called `(total)`.
+  name that's only a no-break space, or an input called `(total)` or `(others)`.
 - A refusal names the first line that's at fault. A last row with no line ending is refused for
   that, whatever else is wrong with it.
 - Times and the capture's total bytes have to be below 2^63, or it's refused.
