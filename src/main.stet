@@ -1,4 +1,4 @@
-// microburst --rate RATE --buffer SIZE [--window TIME]... [--summary [--worst N]] [FILE]
+// microburst --rate RATE --buffer SIZE [--window TIME]... [--summary [--worst N]] [--top N] [FILE]
 import cli
 import cores
 import io
@@ -29,6 +29,7 @@ data Options {
   // sum up the drops and who caused them, in place of listing each episode
   summary: Bool,
   worst: Count?,  // list this many of the worst episodes in a summary, in place of 10
+  top: Count?,    // name only this many of the largest inputs in each table
 } where summary or worst is none, "--worst needs --summary"
 
 Options is cli.Cli {
@@ -37,7 +38,8 @@ Options is cli.Cli {
   buffer as "-b --buffer SIZE",
   windows as "-w --window TIME",
   summary as "-s --summary",
-  worst as "--worst N"
+  worst as "--worst N",
+  top as "--top N"
 }
 
 // The ways that a run can fail. The text is the message for the user.
@@ -72,12 +74,13 @@ fn print_report(
   lengths: [Length],
   found: Analysis,
   worst: Positive,
+  top: Positive,
 ) {
   labels = layout.names.map(name => Label(name))
   episodes = found.episodes
   io.write_stdout(report.overview(layout, egress, lengths, found))
   if found.summary is some(summed) {
-    io.write_stdout(report.summary_text(layout, egress, found, summed, worst))
+    io.write_stdout(report.summary_text(layout, egress, found, summed, worst, top))
     return
   }
 
@@ -101,7 +104,7 @@ fn run(options: Options) {
   // Nothing is printed until the whole capture has been accepted and analyzed.
   claim before io.write_stdout(_) { reading.read returned _ and analysis.analyze returned _ }
   claim never uses Stdout except [print_report]
-  claim before print_report(layout, egress, lengths, found, _) {
+  claim before print_report(layout, egress, lengths, found, _, _) {
     any analysis.analyze(recorded, asked, _) returned analyzed {
       analyzed.0 == found
         and asked == lengths
@@ -120,7 +123,8 @@ fn run(options: Options) {
   }
 
   worst = options.worst?.number else default_worst
-  print_report(recorded.layout, recorded.egress, lengths, found, worst) catch e {
+  top = options.top?.number else Int.max_value()
+  print_report(recorded.layout, recorded.egress, lengths, found, worst, top) catch e {
     if e.reason is :closed { fail Failure.reader_gone }
     fail Failure.write_failed("the output is incomplete: {e.text()}")
   }

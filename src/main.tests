@@ -618,7 +618,13 @@ fn slow_worst_line(
 }
 
 // The lines that follow the number of episodes, with one space between the table's cells.
-fn slow_summary(rows: [[SmallCount; 3]], rate: Int, buffer: Int, worst: Size) -> List<Text> {
+fn slow_summary(
+  rows: [[SmallCount; 3]],
+  rate: Int,
+  buffer: Int,
+  worst: Size,
+  top: Size,
+) -> List<Text> {
   columns = List.filled_by(3, i => rows.map(row => u32(row[i])))
   totals = rows.map(row => u32(row[0]) + row[1] + row[2])
   spans = slow_merge(slow_violations(totals, rate, buffer))
@@ -631,7 +637,7 @@ fn slow_summary(rows: [[SmallCount; 3]], rate: Int, buffer: Int, worst: Size) ->
   if spans.is_empty() { return lines }
 
   lines += ["", "Input Saved without it Share Episodes ended Sole cause"]
-  for i in [0, 1, 2].sorted_by(i => (without[i].sum(), i)) {
+  for i in [0, 1, 2].sorted_by(i => (without[i].sum(), i)).first_items(top) {
     saved = all.sum() - without[i].sum()
     if saved == 0 { continue }
     share = (100.0 * (F64(saved) / F64(all.sum()))).to_fixed(1)
@@ -655,13 +661,123 @@ test "a summary matches running one long queue, with and without each input" (
 ) with scenarios {
   rows = [first[0], first[1]] + rest
   (rate, worst) = (3 * third_of_rate - Sim.below(3), 1 + Sim.below(5))
+  top = 1 + Sim.below(4)
   input = capture_of(rows)
   with_tool(() => {
     overview = run_command("-r {rate} -b {buffer}", input: input).stdout.split_text("\nEpisode ")[0]
-    result = run_command("-r {rate} -b {buffer} -s --worst {worst}", input: input)
-    summed = result.stdout.strip_prefix(overview) else panic("it begins as the full report does")
-    expect result.exit_code == 0
-    expect summed.lines().map(line => line.words().list().join(" "))
-      == slow_summary(rows, rate, buffer, worst)
+    for (option, listed) in [("", names.size), (" --top {top}", top)] {
+      result = run_command("-r {rate} -b {buffer} -s --worst {worst}{option}", input: input)
+      summed = result.stdout.strip_prefix(overview) else panic("it begins as the full report does")
+      expect result.exit_code == 0
+      expect summed.lines().map(line => line.words().list().join(" "))
+        == slow_summary(rows, rate, buffer, worst, listed)
+    }
+  })
+}
+
+test "--top shortens a summary's table, and nothing else" with scenarios {
+  last_row = "isp                 300   6.4%               0           0\n"
+  expect example_summary.contains(last_row)
+  with_tool(() => {
+    expect run_command("-r 10G -b 1000 -s --top 2 in")
+      == CommandResult { stdout: example_summary.utf8_lossy().replace(last_row, "") }
+  })
+}
+
+test "a worst episode can name an input that --top leaves out" with scenarios {
+  input = """
+    time_ns,cdn,cloud,isp,university
+    0,2650,0,0,0
+    1000,0,0,0,0
+    2000,0,0,0,0
+    3000,0,0,0,0
+    4000,0,0,2950,0
+    5000,0,0,0,0
+    6000,0,0,0,0
+    7000,0,0,0,0
+    8000,0,0,0,2650
+    9000,0,0,0,0
+    10000,0,0,0,0
+    11000,0,0,0,0
+    12000,0,2350,0,0
+
+    """
+  expected = """
+    Port: 10G bits a second, with a buffer of 1,000 bytes
+    Capture: 13 slots of 1us from 4 inputs
+    Average load: 65.2%
+
+    Window  Peak load  Peak bytes  Allowance  Windows over
+       1us     236.0%       2,950      2,250             4
+
+    Episodes: 4
+    Dropped: 1,600 bytes of 10,600
+    Buffer for no drops: 1,700 bytes
+
+    Input  Saved without it  Share  Episodes ended  Sole cause
+    isp                 700  43.8%               1           1
+    cdn                 400  25.0%               1           1
+
+    Worst episodes:
+    Episode 2: 1us from time_ns 4000, drops 700 bytes, or 0 without isp
+    Episode 1: 1us from time_ns 0, drops 400 bytes, or 0 without cdn
+    Episode 3: 1us from time_ns 8000, drops 400 bytes, or 0 without university
+
+    """
+  with_tool(() => {
+    expect run_command("-r 10G -b 1000 --summary --top 2 --worst 3 -w 1us", input: input)
+      == CommandResult { stdout: expected }
+  })
+}
+
+test "--worst doesn't shorten the table, and --top can be of any size" with scenarios {
+  input = """
+    time_ns,cdn,cloud,isp,university
+    0,1200,0,0,0
+    1000,0,0,0,0
+    2000,1200,0,0,0
+    3000,0,0,0,0
+    4000,1200,0,0,0
+    5000,0,0,0,0
+    6000,100,0,2600,0
+    7000,0,0,0,0
+    8000,0,0,0,0
+    9000,0,0,0,0
+    10000,0,2400,0,0
+
+    """
+  expected = """
+    Port: 10G bits a second, with a buffer of 1,000 bytes
+    Capture: 11 slots of 1us from 4 inputs
+    Average load: 63.3%
+
+    Window  Peak load  Peak bytes  Allowance  Windows over
+       1us     216.0%       2,700      2,250             2
+
+    Episodes: 2
+    Dropped: 600 bytes of 8,700
+    Buffer for no drops: 1,450 bytes
+
+    Input  Saved without it  Share  Episodes ended  Sole cause
+    isp                 450  75.0%               1           1
+    cloud               150  25.0%               1           1
+    cdn                 100  16.7%               0           0
+
+    Worst episodes:
+    Episode 1: 1us from time_ns 6000, drops 450 bytes, or 0 without isp
+
+    """
+  with_tool(() => {
+    expect run_command(
+      "-r 10G -b 1000 -s --worst 1 --top 99999999999999999999 -w 1us",
+      input: input,
+    ) == CommandResult { stdout: expected }
+  })
+}
+
+test "--top is refused unless it's a whole number above 0" with scenarios {
+  with_tool(() => {
+    expect run_command("-r 10G -b 1000{each("", " -s")} --top {each("0", "-1", "2.5", "ten")} in")
+      == refusal("--top must be a whole number above 0 (see --help)")
   })
 }

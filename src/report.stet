@@ -37,13 +37,14 @@ pub fn overview(layout: Layout, egress: Egress, lengths: [Length], found: Analys
     """
 }
 
-// What follows the overview in a summary, which lists up to `worst` episodes.
+// What follows the overview in a summary, which lists up to `top` inputs and `worst` episodes.
 pub fn summary_text(
   layout: Layout,
   egress: Egress,
   found: Analysis,
   summed: Summary,
   worst: Positive,
+  top: Positive,
 ) -> Text {
   totals = """
     Dropped: {counted(summed.dropped, "byte")} of {found.bytes.with_commas()}
@@ -52,7 +53,7 @@ pub fn summary_text(
     """
   if found.episodes.is_empty() { return totals }
 
-  var text = "{totals}\n{savings_table(layout, summed)}\nWorst episodes:\n"
+  var text = "{totals}\n{savings_table(layout, summed, top)}\nWorst episodes:\n"
   for k in summed.worst(worst) {
     text.add(episode_line(layout, egress, k + 1, found.episodes[k], summed.drops[k]))
   }
@@ -60,11 +61,11 @@ pub fn summary_text(
   text
 }
 
-fn savings_table(layout: Layout, summed: Summary) -> Text {
+fn savings_table(layout: Layout, summed: Summary, top: Positive) -> Text {
   var rows: List<List<Text>> = [
     ["Input", "Saved without it", "Share", "Episodes ended", "Sole cause"],
   ]
-  for i in summed.savers() {
+  for i in summed.savers().first_items(top) {
     effect = summed.effects[i]
     rows.push([
       layout.names[i],
