@@ -91,7 +91,7 @@ fn print_report(
     first => {
       var text = List<u8>()
       for k, episode in episodes[first..].first_items(batch_episodes) {
-        report.write_episode(edit text, layout, labels, egress, first + k + 1, episode)
+        report.write_episode(edit text, layout, labels, egress, first + k + 1, episode, top)
       }
 
       text

@@ -87,7 +87,7 @@ fn episode_line(layout: Layout, egress: Egress, number: Size, found: Episode, lo
   "Episode {number}: {span}, drops {counted(lost.bytes, "byte")}, or {without}{tie}\n"
 }
 
-// Episodes are numbered from 1. There's a label for each input.
+// Episodes are numbered from 1. There's a label for each input, and up to `top` are listed.
 pub fn write_episode(
   edit out: List<u8>,
   layout: Layout,
@@ -95,6 +95,7 @@ pub fn write_episode(
   egress: Egress,
   number: Size,
   found: Episode,
+  top: Positive,
 ) {
   worst = found.worst
   excess = found.bytes_over(egress)
@@ -107,7 +108,7 @@ pub fn write_episode(
 
     """
   out.extend(heading)
-  share_table.write(edit out, labels, found)
+  share_table.write(edit out, labels, found, top)
 }
 
 fn verdict(layout: Layout, egress: Egress, found: Episode) -> Text {

@@ -2,6 +2,7 @@
 // written straight into place, with no text made for each cell.
 import unicode
 import ./causes
+import ./egress { Positive }
 import ./findings { Episode }
 
 // A row's first cell as it's printed, and the terminal columns that it takes.
@@ -14,30 +15,46 @@ pub fn Label.new(name: Str) -> Label {
 }
 
 const input_heading = Label { text: "  Input", width: 7 }
+const others_label = Label { text: "  (others)", width: 10 }
 const total_label = Label { text: "  (total)", width: 9 }
 const gap = 2
 const percent_width = "100.0%".size
 
 data Widths { label: Size, bytes: Size, worst_bytes: Size }
 
-// Only inputs that sent nothing are left out, so the rows add up to the total.
-pub fn write(edit out: List<u8>, labels: [Label], found: Episode) {
-  senders = causes.largest_first(found.whole.shares)
+// The inputs that a table names, and those that sent something but aren't named.
+data Listing { named: List<Size>, others: List<Size> }
+
+fn Listing.of(shares: [Int], top: Positive) -> Listing {
+  var named = causes.largest_first(shares)
+  others = named.split_off(min(top, named.size))
+  Listing { named, others }
+}
+
+// Names up to `top` inputs. Any other senders share one row, so the rows add up to the total.
+pub fn write(edit out: List<u8>, labels: [Label], found: Episode, top: Positive) {
+  Listing { named, others } = Listing.of(found.whole.shares, top)
 
   // No number is wider than its column's total.
   var widths = Widths {
-    label: total_label.width,
+    label: if others.is_empty() { total_label.width } else { others_label.width },
     bytes: max("Bytes".size, found.whole.bytes.with_commas().size),
     worst_bytes: max("In worst window".size, found.worst.bytes.with_commas().size),
   }
 
-  for i in senders { widths.label = max(widths.label, labels[i].width) }
+  for i in named { widths.label = max(widths.label, labels[i].width) }
 
   write_label(edit out, input_heading, widths)
   out.extend("  {"Bytes".pad_start(widths.bytes)}   Share")
   out.extend("  {"In worst window".pad_start(widths.worst_bytes)}   Share\n")
-  for i in senders {
+  for i in named {
     write_row(edit out, labels[i], found.whole.shares[i], found.worst.shares[i], found, widths)
+  }
+
+  if not others.is_empty() {
+    bytes = others.sum(i => found.whole.shares[i])
+    worst_bytes = others.sum(i => found.worst.shares[i])
+    write_row(edit out, others_label, bytes, worst_bytes, found, widths)
   }
 
   write_row(edit out, total_label, found.whole.bytes, found.worst.bytes, found, widths)

@@ -2,10 +2,17 @@ import ./findings { Breakdown }
 import ./traffic { Span }
 
 // Makes a text for each cell, and leaves the rounding and the layout to the libraries.
-fn plain_table(names: [Text], found: Episode) -> Text {
+fn plain_table(names: [Text], found: Episode, top: Positive) -> Text {
   var rows: List<List<Text>> = [["  Input", "Bytes", "Share", "In worst window", "Share"]]
-  for i in causes.largest_first(found.whole.shares) {
+  var bytes_left = found.whole.bytes, worst_bytes_left = found.worst.bytes
+  for i in causes.largest_first(found.whole.shares).first_items(top) {
     rows.push(plain_row(names[i], found.whole.shares[i], found.worst.shares[i], found))
+    bytes_left -= found.whole.shares[i]
+    worst_bytes_left -= found.worst.shares[i]
+  }
+
+  if bytes_left > 0 {
+    rows.push(plain_row("(others)", bytes_left, worst_bytes_left, found))
   }
 
   rows.push(plain_row("(total)", found.whole.bytes, found.worst.bytes, found))
@@ -26,11 +33,15 @@ fn breakdown_of(shares: List<Int>) -> Breakdown {
   Breakdown { span: Span { start: 0, end: 1 }, bytes: shares.sum(), shares }
 }
 
+// Tries each length of the list, and no limit.
 fn expect_plain_table(names: [Text], whole: List<Int>, worst: List<Int>) {
   found = Episode { whole: breakdown_of(whole), worst: breakdown_of(worst), cause: :coincidence }
-  var text = List<u8>()
-  write(edit text, names.map(name => Label(name)), found)
-  expect text.utf8_lossy() == plain_table(names, found)
+  labels = names.map(name => Label(name))
+  for top in List.filled_by(names.size, k => k + 1) + [Int.max_value()] {
+    var text = List<u8>()
+    write(edit text, labels, found, top)
+    expect text.utf8_lossy() == plain_table(names, found, top)
+  }
 }
 
 test "names that are wide, invisible, long or silent" {
