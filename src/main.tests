@@ -913,3 +913,39 @@ test "a tie for the last place goes by the header, and a name that's left out ta
     expect run_command("-r 10G -b 1000 --top 2", input: input).stdout.ends_with(expected)
   })
 }
+
+// The cells of the rows above an episode's total, and those of the total.
+fn read_table(episode: Str) -> (List<List<Text>>, List<Text>) {
+  var rows = episode.lines()[4..].map(line => line.words().map(word => "{word}"))
+  total = rows.pop() else panic("a table has a total")
+  (rows, total)
+}
+
+test "--top keeps the first rows of each table and every line outside them, and the rows add up" (
+  first: [[SmallCount; 3]; 2],
+  rest: List<[SmallCount; 3]>,
+  third_of_rate: SmallRate,
+  buffer: SmallBuffer,
+) with scenarios {
+  input = capture_of([first[0], first[1]] + rest)
+  (options, top) = ("-r {3 * third_of_rate} -b {buffer}", 1 + Sim.below(4))
+  with_tool(() => {
+    full = run_command(options, input: input).stdout.split_text("\nEpisode ")
+    result = run_command("{options} --top {top}", input: input)
+    short = result.stdout.split_text("\nEpisode ")
+    expect result.exit_code == 0 and short.size == full.size and short[0] == full[0]
+    for k in 1..full.size {
+      expect short[k].lines()[..3] == full[k].lines()[..3]
+
+      (senders, total) = read_table(full[k])
+      (rows, last) = read_table(short[k])
+      named = senders.first_items(top)
+      expect rows[..named.size] == named and last == total
+      expect rows[named.size..].map(row => row[0]).join(" ")
+        == if senders.size > top { "(others)" } else { "" }
+      for column in [1, 3] {
+        expect rows.sum(row => number_in(row[column])) == number_in(total[column])
+      }
+    }
+  })
+}

@@ -82,6 +82,13 @@ def bursts_on_a_half_empty_port():
             else "Sole cause: as0",
         ], found[n]
 
+    # With --top, the rest of the 20 inputs share a row, and the causes name whom they did.
+    for full, short in zip(found, episodes(run(lines, "1MB", options=["--top", "3"])), strict=True):
+        assert short[:3] == full[:3]
+        assert [row.split() for row in short[3:7] + short[8:]] == [
+            row.split() for row in full[3:7] + full[-1:]
+        ]
+
     # Without one of the four, a burst is 1,218,750 more than the port sends. Without a steady
     # input, it's 31,250 less than it was. There are 51 bursts from as0, and 50 from the four.
     totals = f"of {62_500 * 1_000_000 + 2_500_000 * 101:,}", "Buffer for no drops: 1,875,000 bytes"
@@ -158,6 +165,15 @@ def rows_longer_than_a_piece():
     [episode] = episodes(run(lines, "0"))
     assert len(episode) == 4 + 150_000 + 1
     assert summary(lines, "0")[-1].endswith("or 24,999 without as0 (tied with 149,999 others)")
+
+    [episode] = episodes(run(lines, "0", options=["--top", "2"]))
+    assert [row.split()[:2] for row in episode[4:]] == [
+        ["as0", "1"],
+        ["as1", "1"],
+        ["(others)", "149,998"],
+        ["(total)", "150,000"],
+    ]
+    assert summary(lines, "0", "--top", "2")[4:7] == ["as0 1 0.0% 0 0", "as1 1 0.0% 0 0", ""]
 
 
 def captures_that_are_cut_off_in_the_last_count():
