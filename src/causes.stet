@@ -124,10 +124,16 @@ pub fn largest_first(shares: [Int]) -> List<Size> {
     every j in 0..k { ranks_before(shares, result[j], result[k]) }
   }
 
+  claim if every share in shares { share >= 0 } { share_of(result, shares) == shares.sum() }
+
   var senders = List<Size>()
   for i, share in shares {
     invariant every k in 0..senders.size {
       senders[k] < i and every j in 0..k { senders[j] < senders[k] }
+    }
+
+    invariant if every each in shares { each >= 0 } {
+      share_of(senders, shares) == shares[..i].sum()
     }
 
     if share > 0 { senders.push(i) }
@@ -143,7 +149,7 @@ spec fn is_group(group: [Size], shares: [Int]) -> Bool {
   }
 }
 
-spec fn share_of(group: [Size], shares: [Int]) -> Int { group.sum(i => shares.get(i) else 0) }
+pub spec fn share_of(group: [Size], shares: [Int]) -> Int { group.sum(i => shares.get(i) else 0) }
 
 // The fewest inputs whose shares are together over the allowance. All of the shares have to be.
 pub fn fewest_over(shares: [Int], allowance: i128) -> List<Size> {

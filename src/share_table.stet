@@ -26,6 +26,16 @@ data Widths { label: Size, bytes: Size, worst_bytes: Size }
 data Listing { named: List<Size>, others: List<Size> }
 
 fn Listing.of(shares: [Int], top: Positive) -> Listing {
+  // Rule 11 in NOTES.md.
+  claim result.named == causes.largest_first(shares).first_items(top)
+
+  // Rule 3. No sender's bytes are lost or counted twice.
+  claim every i, share in shares { (result.named.has(i) or result.others.has(i)) == (share > 0) }
+
+  claim if every share in shares { share >= 0 } {
+    causes.share_of(result.named, shares) + causes.share_of(result.others, shares) == shares.sum()
+  }
+
   var named = causes.largest_first(shares)
   others = named.split_off(min(top, named.size))
   Listing { named, others }
