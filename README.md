@@ -58,6 +58,7 @@ ending looks like a shorter one, and gets the report of the rows that it has.
 | `-w`, `--window` | A length for the table of peaks, with ns, us, ms or s. Repeat it for more. The default is 1, 2, 5, 10, 20... slots, and the whole capture |
 | `-s`, `--summary` | Sum up the drops and show whom to call, in place of listing every episode |
 | `--worst` | How many episodes a summary lists, as a whole number above 0. The default is 10. It needs `--summary` |
+| `--top` | How many inputs each table names, as a whole number above 0. The default is all of them |
 
 It exits with 0 after a report, with or without episodes, with 2 for a bad option or capture, with 3
 if the output couldn't be written, and with 141 if its reader went away, as after `| head`.
@@ -111,6 +112,23 @@ an input means with all of its counts set to 0.
   number and span from the full report. Of the inputs that sent in it, the line names the one
   without which it drops least. In a tie, that's the one that sent most in the episode, and then the
   first in the header. `--worst` only changes this list, and the other figures cover every episode.
+
+## Listing only the largest inputs
+
+With `--top N`, each table of inputs names the first N that it would have: those that sent most in
+an episode, or that save most in a summary. Their figures don't change, and nor does any line
+outside the tables, so a cause or a worst episode can name an input that isn't listed.
+
+If an episode has more than N senders, the rest share an `(others)` row, so that the bytes still add
+up to the total. With `--top 1`, the example's first table is:
+
+      Input     Bytes   Share  In worst window   Share
+      cloud     3,400   85.0%            3,000   93.8%
+      (others)    600   15.0%              200    6.3%
+      (total)   4,000  100.0%            3,200  100.0%
+
+A summary's table has no such row, since savings don't add up. `--top` and `--worst` can be given
+together, and neither changes the other's list.
 
 ## Speed
 
@@ -187,6 +205,10 @@ since packed counts are proved to come back as they were.
 together, no smaller group is, and they're the largest senders. That the report gives it the worst
 window's is only tested.
 
+**Proved of `--top`:** given an episode's shares, the inputs that are picked are the first N of the
+whole list, or all if there are fewer. Their bytes and those of the other senders add up to the sum
+of the shares. That the table prints those, and its worst window's column, are only tested.
+
 **Only tested:**
 - Reading the options, the header, and the first time and slot length from the first two rows.
 - That src/reading.stet hands every piece after the header to the recorder, and stops at one that's
@@ -204,6 +226,8 @@ window's is only tested.
   episodes, worst windows, shares and the inputs that each cause names are compared with trying
   every window, and the tables of shares with those that the library formats.
 - What a summary prints, which is compared with running a plain queue with and without each input.
+- That `--top` shortens a summary's table to its first N, and changes no listed input's figures and
+  no line outside the tables.
 - That a simulated queue drops only inside episodes, and at least the worst window's excess in each.
 
 **Checked at run time:** overflow and indexes, wherever the compiler hasn't ruled them out, and each
