@@ -160,15 +160,18 @@ held. On a noisy port that can be all of them, which takes up to about twice as 
 ## What's proved, and what's tested
 
 The proofs cover runs that finish with a report. A program that refused every capture would meet
-them too, so it's only tested that a valid one is accepted.
+them too, so it's only tested that a valid one is accepted. The proofs also take a window to be
+whole slots, and the queue to start empty. So a burst that's shorter than a slot can cause drops
+that no report shows.
 
 **Proved of the findings,** for the whole capture and any counts, rate and buffer (`analyze` in
 src/analysis.stet, whose result is what main prints):
-- Every window that exceeds its allowance, of any length, lies inside an episode.
+- Every window that exceeds its allowance, of any number of slots, lies inside an episode.
 - Every slot of an episode is in such a window. Episodes are in order, and don't overlap or touch.
 - Each share is what that input sent in that time, and the shares add up to the bytes exactly.
 - An input is the sole cause only if it would exceed the allowance alone, and the others wouldn't
-  without it. "Several causes" lists just those that would, and a coincidence has none.
+  without it. "Several causes" lists just the inputs that exceed it alone, and a coincidence has no
+  such input.
 - An episode's worst window lies inside it and is over its allowance. No window there is further
   over, and in a tie it's the first to end, and then the shortest.
 - The peak at each length is the most that any window of that length holds, and the number of
@@ -181,13 +184,14 @@ src/analysis.stet, whose result is what main prints):
 - Every episode drops something, and the episodes' drops add up to Dropped exactly.
 - A run with the buffer for no drops, or more, has no episode, and any smaller buffer gives some.
 - Given those figures, the inputs and the worst episodes are picked and ordered as described above,
-  and so is the input that's named for an episode. That the report prints those picks, and the
-  number of others in a tie, are only tested.
+  and so is the input that's named for an episode. The count in "tied with 2 others" is only tested.
 
-For a file, all of those assume that the rows which are read a second time are the same as at first.
-That's checked at run time, by their times, their total bytes and the file's modification time.
-Those can miss an edit if the file also grows, or keeps its time. A pipe needs no such condition,
-since packed counts are proved to come back as they were.
+**For a file, all of that assumes that nothing already in it changes during the run,** since parts
+of it are read twice. The run checks those rows' times and total bytes, and the file's size and
+modification time. But it can miss a rewrite that leaves the file longer, or keeps its time. The
+report can then mix the two versions and blame the wrong input, with no warning. So replace a
+capture by renaming a new file over it. A pipe is read only once, and its counts are proved to be
+kept as they were.
 
 **Proved of reading** (src/grammar.stet says what a row is):
 - Every line that's recorded is blank, or is a row with a whole number for its time and a count in
@@ -198,36 +202,39 @@ since packed counts are proved to come back as they were.
   parsers, and their unchecked arithmetic.
 - Cutting what was read from a pipe, or a file that doesn't change, into pieces loses no line and
   splits none. The step that reads a pipe doesn't take a short or failed read for its end.
-- No report is begun until reading and analyzing have both succeeded. Analyzing ends with the check
-  for a rewrite, after its last read of the file. What that check decides is only tested.
+- No report is begun until reading and analyzing have both succeeded. The check for a rewrite comes
+  after the last read of the file. What that check decides is only tested.
 
-**Proved of a coincidence:** given shares and an allowance, the inputs that are picked are over it
-together, no smaller group is, and they're the largest senders. That the report gives it the worst
-window's is only tested.
+**Proved of a coincidence:** given a window's shares and allowance, the inputs that are picked are
+over it together, no smaller group is, and they're the largest senders. It's only tested that the
+window used is the episode's worst.
 
 **Proved of `--top`:** given an episode's shares, the inputs that are picked are the first N of the
 whole list, or all if there are fewer. Their bytes and those of the other senders add up to the sum
-of the shares. That the table prints those, and its worst window's column, are only tested.
+of the shares. The figures that are printed in the `(others)` row are only tested.
 
 **Only tested:**
 - Reading the options, the header, and the first time and slot length from the first two rows.
 - That src/reading.stet hands every piece after the header to the recorder, and stops at one that's
   refused. So the refusal of a damaged capture rests on tests there. They compare the whole run with
   a plain parser's, with a damaged line at each place and pieces of every size.
-- That all of a pipe's bytes reach the pieces, and that a failed read ends the run.
+- That a file or a pipe is read all the way to its end, and that a failed read ends the run.
 - That the findings are worked out for the rate, buffer and slot length that were read.
 - That no valid row is refused, the limits of 2^63, and what a refusal says.
 - That a capture that's cut at any byte is refused, or gets the findings of the whole lines before
   the cut, by file and by pipe.
 - That a file that's still being written is read to the end of a line, or refused if that doesn't
-  come, and that one that's rewritten at any point in a run gets one version's report or none.
-- Where a file's rows are found for the second reading. A wrong place would fail the check above.
+  come.
+- That a file that's rewritten during a run gets one version's report or none, if it gets a new
+  modification time and is no longer than it was.
+- Where a file's rows are found for the second reading. A wrong place would give wrong times, and
+  the file would be refused.
 - The choice of window lengths, and printing, with its loads and percentages. The printed peaks,
   episodes, worst windows, shares and the inputs that each cause names are compared with trying
   every window, and the tables of shares with those that the library formats.
 - What a summary prints, which is compared with running a plain queue with and without each input.
-- That `--top` shortens a summary's table to its first N, and changes no listed input's figures and
-  no line outside the tables.
+- That with `--top` each printed table names its first N, in a summary too, and that no listed
+  input's figures and no line outside the tables change.
 - That a simulated queue drops only inside episodes, and at least the worst window's excess in each.
 
 **Checked at run time:** overflow and indexes, wherever the compiler hasn't ruled them out, and each
