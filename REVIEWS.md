@@ -45,3 +45,46 @@ All are with `-r 10G -b 1000`.
    its worst episode and exits with 0. Only the `Capture:` line shows it.
 5. **An input called `(others)` can't be told from that row.** With inputs `(others),b,c` and rows
    of `3000,500,500` and `0,0,0`, `--top 1` prints two `(others)` rows. The figures are right.
+
+## 2027-01-07, at e8f2b7a
+
+A second review, of what the first didn't try. **No bug found.** There are two more gaps for the
+owner, and the five above still stand, since the code is the same.
+
+### What I tried
+- Every peak, episode, worst window, kind of cause, share, saving and buffer for no drops of
+  README.md's 5.4 GB capture, against a separate model in exact arithmetic. That was at four rates,
+  with 0 to 10,978 episodes. The model above stopped at 30,000 slots.
+- 12,000 captures, most with a few bytes changed, added or lost, often at the edge of a piece. They
+  had padded numbers, stray CRs and lines longer than a piece. Each went by file and by pipe through
+  a plain build, one without AVX-512 and a release. All six runs agreed: 7,499 captures were refused
+  at the right line, and the rest got the report of the same numbers written plainly.
+- Signals, a run that's suspended for two minutes, one core, closed standard streams, a limit on the
+  output's size, and files dated from 1901 to 2440. Input came from a terminal, a named pipe whose
+  writer is late, a file that's partly read, and a connection that's reset, which is refused. With
+  only 8 file descriptors the runtime stops partway with exit code 102, and 12 are enough.
+- Ten other shapes of large capture, such as 100 million slots, exactly the line rate, slow ramps,
+  10ns slots, 3,000 inputs and 8-digit counts. None took much over 3 s. A total just below 2^63 is
+  exact, and one row more is refused. `--top` takes no longer than a run without it.
+
+I didn't try a processor without AVX2.
+
+### More gaps for the owner to decide, worst first
+Both are with `-r 10G -b 1000`.
+
+6. **"Several causes: each of…" can name the wrong members to call.** It lists the inputs that are
+   too much alone, and doesn't say when the others are also too much together, as it does if there's
+   only one. With inputs `a,b,c,d`, take 1us rows of `2300,0,0,0` and `0,2300,0,0`, two of
+   `0,0,0,0`, and then twenty of `0,0,1200,1200`. The report has:
+
+       Worst window: 20us from time_ns 4000, at 192.0% load and 22,000 bytes over
+       Several causes: each of a and b is too much alone
+
+   But `a` and `b` sent nothing in that window. Without either, 1,050 of the 23,100 dropped bytes
+   are saved, and without `c` or `d`, 22,000. The line is true, and it's what README.md describes.
+   On README.md's large capture (at 100G and 2MB), 426 episodes have such a line. In 25 of them, as
+   in episode 82, the worst window would still be over without all the inputs that it names.
+7. **A counter's running values are taken for each slot's bytes, with no warning.** With inputs
+   `a,b` and 1us rows of `4000000000,100`, `4000000100,5100` and `4000000200,5200`, `a` really sends
+   100 bytes a slot. It's named as too much alone, with a share of 100.0% and exit code 0. README.md
+   says what a row holds, and the average load of 320000285.3% gives the mistake away.
