@@ -299,7 +299,7 @@ test "a file that's exported again with its columns swapped doesn't get the wron
   recorded = reading.read("in", Rate { bits_per_second: 80_000_000_000 }, BufferSize { bytes: 5 })
 
   _ = tasks.sleep(10ms)
-  io.open_to_write("in").write_at(0, "time_ns,b,a\n0,1,1\n1,1,500\n2,1,1\n")
+  io.open_to_write("in").write_at(0, "time_ns,b,a\n0,1,1\n1,1,500\n2,1,1\n{each("", "3,1,1\n")}")
   expect analyze(recorded, [1]) fails io.Error { reason: :changed, .. }
 }
 

@@ -365,6 +365,22 @@ test "a reader that goes away ends the tool with 141" with scenarios {
   })
 }
 
+const has_changed = "\"in\": it has changed since it was read"
+
+test "a file that shrinks while it's first read is said to have changed" with scenarios {
+  with_tool(() => {
+    _ = tasks.sleep(10ms)
+    (result, _) = sim.pause_at_file_operation(
+      each(3..=7),
+      1m,
+      () => run_command("-r 10G -b 1000 in"),
+      _ => write_file("in", example[..100]),
+    )
+
+    expect result == refusal(has_changed)
+  })
+}
+
 // The two versions have the same size, times and total bytes, so no check of those can tell them
 // apart. The second has the inputs and the rows' counts in another order.
 test "a file that's rewritten at any point in a run gets one version's report, or none" (
@@ -392,7 +408,7 @@ test "a file that's rewritten at any point in a run gets one version's report, o
         break
       }
 
-      expect reports.has(result) or result == refusal("\"in\": it has changed since it was read")
+      expect reports.has(result) or result == refusal(has_changed)
     }
   })
 }

@@ -1,7 +1,9 @@
 #!/usr/bin/env python3
 # Runs the built program, $PROGRAM, on large captures whose answers are known.
 import os
+import signal
 import subprocess
+import time
 
 START_NS = 1_799_312_400_000_000_000
 SLOT_NS = 10_000  # At 100G, the port sends 125,000 bytes in each.
@@ -186,6 +188,34 @@ def captures_that_are_cut_off_in_the_last_count():
         )
 
 
+def a_file_that_is_written_during_a_run():
+    def text(header, burst, slots):
+        return "\n".join([header] + capture(2, slots, [100, 100], {1000: burst})[1:] + [""]).encode()
+
+    old = text("time_ns,a,b", [500_000, 100], 2_000_000)
+    appended = text("time_ns,a,b", [500_000, 100], 2_000_010)
+    swapped = text("time_ns,b,a", [100, 500_000], 2_000_010)
+    command = [os.environ["PROGRAM"], "--rate", "100G", "--buffer", "1000", "live.csv"]
+    changed = (2, "", 'microburst: "live.csv": it has changed since it was read\n')
+    for new in [appended, swapped, old[: old.index(b"\n", len(old) // 2) + 1]]:
+        for delay in [0.002, 0.005, 0.01, 0.02]:
+            with open("live.csv", "wb") as file:
+                file.write(old)
+
+            process = subprocess.Popen(command, stdout=subprocess.PIPE, stderr=subprocess.PIPE, text=True)
+            time.sleep(delay)
+            process.send_signal(signal.SIGSTOP)
+            with open("live.csv", "r+b") as file:
+                file.write(new)
+                file.truncate()
+
+            process.send_signal(signal.SIGCONT)
+            out, err = process.communicate()
+            if new is appended or (process.returncode, out, err) != changed:
+                [episode] = episodes(subprocess.CompletedProcess(command, process.returncode, out, err))
+                assert episode[2] == "Sole cause: a", episode
+
+
 bursts_on_a_half_empty_port()
 one_episode_as_long_as_the_capture()
 an_episode_in_every_third_slot()
@@ -193,3 +223,4 @@ peaks_on_a_quiet_port()
 a_last_burst_that_draws_in_the_whole_capture()
 rows_longer_than_a_piece()
 captures_that_are_cut_off_in_the_last_count()
+a_file_that_is_written_during_a_run()
