@@ -3,7 +3,8 @@ import sim
 import tasks
 import server/scenarios { CommandResult, run_command, start_command, write_file }
 import ./helpers {
-  SmallBuffer, SmallCount, SmallRate, silenced, slow_depth, slow_drops, slow_merge, slow_violations,
+  SmallBuffer, SmallCount, SmallRate, any_counts, silenced, slow_depth, slow_drops, slow_merge,
+  slow_violations,
 }
 
 const example: [u8] = embed "../examples/three-bursts.csv"
@@ -409,6 +410,78 @@ test "a file that's rewritten at any point in a run gets one version's report, o
       }
 
       expect reports.has(result) or result == refusal(has_changed)
+    }
+  })
+}
+
+fn rows_of(columns: [List<u32>]) -> List<Text> {
+  List.filled_by(columns[0].size, t => "{t},{columns.map(counts => "{counts[t]}").join(",")}\n")
+}
+
+type Edit = swap_columns | reverse_rows | new_counts | blank_out | replace_a_row | leave_rows
+
+// Two versions of a file. After the edit, the second is usually added to or cut short.
+fn any_versions(slots: Size, change: Edit) -> (Text, Text) {
+  var columns = List.filled_by(3, _ => any_counts(slots))
+  columns[0][Sim.below(slots)] += 100
+  var header = "time_ns,a,b,c\n", rows = rows_of(columns)
+  if Sim.below(8) == 0 { rows[Sim.below(slots)] = "x\n" }
+
+  // A long blank line can put the end of the first piece among the rows.
+  (blank_at, blank) = (Sim.below(slots), " ".repeat(sim.one_of([0, 128 * 1024 - 40])))
+  old_text = header + rows[..blank_at].join("") + "{blank}\n" + rows[blank_at..].join("")
+
+  match change {
+    :swap_columns => (header, rows) = ("time_ns,c,b,a\n", rows_of(columns.reversed()))
+    :reverse_rows => rows = rows_of(columns.map(counts => counts.reversed()))
+    :new_counts => rows = rows_of(List.filled_by(3, _ => any_counts(slots)))
+    :blank_out => rows = rows.map(row => " ".repeat(row.size - 1) + "\n")
+    :replace_a_row => rows[Sim.below(slots)] = sim.one_of(["x\n", "", "\n"])
+    :leave_rows => {}
+  }
+
+  rows.insert(blank_at, "{blank}\n")
+  new_text = header + rows.join("") + sim.one_of(["", "\n", "{slots},1,2,3\n", "{slots},1"])
+  if Sim.below(5) == 0 { return (old_text, "{new_text[..Sim.below(new_text.size)]}") }
+  (if Sim.below(20) == 0 { "" } else { old_text }, new_text)
+}
+
+// The text as far as the end of the line that a file of this size would have reached.
+fn to_line_end(text: Str, size: Size) -> Text {
+  last = (size - 1).clamp(0, text.size)
+  text.first_bytes(last + text.bytes[last..].find_or_end('\n') + 1)
+}
+
+// A pipe can't change, so it says what each version should get, even if that's a refusal.
+test "whatever is written during a run, it goes by one version or says that the file has changed" (
+  size: u8,
+) with scenarios {
+  slots = 2 + size % 150
+  (old_text, new_text) = any_versions(slots, each(Edit.all))
+  options = "-r 240G -b {sim.one_of([15, 100_000])}{sim.one_of(["", " -s", " -w {slots}ns"])}"
+  with_tool(() => {
+    var allowed = [old_text, new_text, to_line_end(new_text, old_text.size)].map(
+      text => run_command(options, input: text)
+    )
+    is_appended_to = new_text.size > old_text.size and new_text.starts_with(old_text)
+    if not is_appended_to { allowed.push(refusal(has_changed)) }
+
+    for operation in 1..=Int.max_value() {
+      write_file("in", old_text)
+      _ = tasks.sleep(10ms)
+      (result, write) = sim.pause_at_file_operation(
+        operation,
+        1m,
+        () => run_command("{options} in"),
+        _ => write_file("in", new_text),
+      )
+
+      if write is none {
+        expect result == allowed[0] and operation > 1
+        break
+      }
+
+      expect allowed.has(result)
     }
   })
 }
