@@ -1,6 +1,11 @@
 # Notes
 
 ## Open questions about the spec
+- Should a run stop at the line that a growing file had reached at the start? It still does. But a
+  rewrite that makes the file longer, and changes nothing that has been read yet, can't be told from
+  an append. Its report is of the new version alone, as far as that point, as if the run had begun
+  partway through the copy. Reading on to the file's latest end would take in the rest, and would
+  change the report of a file that's only appended to.
 - Is an `(others)` row what you want under `--top`? Its ticket speaks only of the N inputs and
   `(total)`, but those alone wouldn't add up, which breaks rule 3. So an episode's table that leaves
   out a sender has one more row, for all that it leaves out. Without it, rule 3 would have to go.
@@ -21,6 +26,8 @@
 11. With `--top N`, the inputs that a table names are the first N that it names without it, or all
     of them if there are fewer.
 12. `--top` never changes an episode, its cause, or a listed input's figures.
+13. A report never mixes two versions of a file, header included, unless the rewrite keeps both its
+    size and its modification time, or is undone before the run ends.
 
 ## Other rules
 - The port's queue is taken to be empty when the capture starts, and all of the buffer to be its own.
@@ -48,6 +55,7 @@
 - A file may grow during a run. It's read to the end of the line that it had reached at the start.
   If that line has no ending, the run waits for one. Once the file has been still for a second
   without it, the capture is refused, unless the line is blank.
-- A file is refused if it has shrunk by the end of the run, or has a new modification time and is no
-  longer than it was. Parts of it are read twice, and it's also refused if their times or total
-  bytes have changed.
+- A file that has a new modification time, and is no longer than it was, is refused as changed even
+  if its bytes are the same.
+- If a file has been rewritten, the refusal says that it has changed, and doesn't blame a line or a
+  `--window` that was only wrong for a mix of two versions.

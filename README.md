@@ -51,6 +51,17 @@ If you know that the row is whole, add the ending, as with `echo >> capture.csv`
 that row, as with `sed '$d' capture.csv | microburst ...`. A capture that's cut just after a line
 ending looks like a shorter one, and gets the report of the rows that it has.
 
+**A file may be appended to during a run,** and is read to the end of the line that it had reached
+at the start. If it shrinks, or anything that has been read of it is overwritten, header included,
+the run is refused:
+
+    microburst: "live.csv": it has changed since it was read
+
+So a report is of what the file held at one moment. But a rewrite can be missed if the file has the
+same size and modification time at the end of the run as at the start, or if it's undone before the
+run ends. Renaming a new file over a capture is always safe. A file on standard input is taken as a
+pipe, with no such check, if it has been partly read already or is open for writing too.
+
 | Option | Meaning |
 |-|-|
 | `-r`, `--rate` | The port's speed in bits a second, with k, M, G or T, as in `2.5G` |
@@ -140,7 +151,8 @@ AVX-512, and the file in the page cache:
 | A file, named or after `<` | 0.6 to 0.8 s | 32 MB | Only an outline is kept, and the rows near a burst are read again |
 | A pipe | 2.6 to 3.4 s | 1.25 GB | The pipe alone takes 2.4 to 3.2 s. Every count is kept, in about 7 bits |
 
-With AVX2 alone it takes 1.7 times as long. To time it yourself:
+With AVX2 alone it takes 1.7 times as long. A file that grows during the run is read once more, to
+check that it was only appended to, and takes about 1.5 times as long. To time it yourself:
 
     stet build bench/load.stet -o tmp/load && tmp/load 30000000 > tmp/load.csv
     time tmp/microburst -r 100G -b 2MB tmp/load.csv > tmp/report.txt
@@ -187,11 +199,9 @@ src/analysis.stet, whose result is what main prints):
   and so is the input that's named for an episode. The count in "tied with 2 others" is only tested.
 
 **For a file, all of that assumes that nothing already in it changes during the run,** since parts
-of it are read twice. The run checks those rows' times and total bytes, and the file's size and
-modification time. But it can miss a rewrite that leaves the file longer, or keeps its time. The
-report can then mix the two versions and blame the wrong input, with no warning. So replace a
-capture by renaming a new file over it. A pipe is read only once, and its counts are proved to be
-kept as they were.
+of it are read twice. That's checked at the end of each run, within the limit that's given under
+Input: by the file's size and modification time, and if it has grown, by a 64-bit checksum of each
+piece that was read. A pipe is read only once, and its counts are proved to be kept as they were.
 
 **Proved of reading** (src/grammar.stet says what a row is):
 - Every line that's recorded is blank, or is a row with a whole number for its time and a count in
@@ -225,8 +235,8 @@ of the shares. The figures that are printed in the `(others)` row are only teste
   the cut, by file and by pipe.
 - That a file that's still being written is read to the end of a line, or refused if that doesn't
   come.
-- That a file that's rewritten during a run gets one version's report or none, if it gets a new
-  modification time and is no longer than it was.
+- That a file that's written at any point in a run gets what one version would, or is refused as
+  changed, and that one that's only appended to isn't refused for that.
 - Where a file's rows are found for the second reading. A wrong place would give wrong times, and
   the file would be refused.
 - The choice of window lengths, and printing, with its loads and percentages. The printed peaks,

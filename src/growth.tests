@@ -7,7 +7,9 @@ with Fs, Disk, FileInfo, FileControl = FakeDisk.new()
 fn timed_size(size: Size) -> (Size, Duration) {
   sim.set_max_delay(0ms)
   start = Clock.monotonic()
-  found = size_to_read(io.open("in"), size)
+  file = io.open("in")
+  var version = Version { opened: io.Stat { ..file.stat(), size } }
+  found = size_to_read(file, edit version)
   (found, Clock.monotonic() - start)
 }
 
@@ -34,27 +36,41 @@ test "a file whose time is in the future is only waited for a second" {
 test "a file may be left alone or get longer, and any other write is refused" {
   Fs.write_file("in", "7\n8\n")
   file = io.open("in")
-  opened = file.stat()
+  version = Version { opened: file.stat() }
   _ = tasks.sleep(10ms)
-  check_not_rewritten(file, opened)
+  check_not_rewritten(file, version)
 
   Fs.write_file("in", "7\n8\n9")
-  check_not_rewritten(file, opened)
+  check_not_rewritten(file, version)
 
   Fs.write_file("in", each("8\n7\n", "7\n8", ""))
-  expect check_not_rewritten(file, opened) fails io.Error { reason: :changed, .. }
+  expect check_not_rewritten(file, version) fails io.Error { reason: :changed, .. }
+}
+
+test "a file that gets longer is refused if any byte that was read is different" {
+  text = "0123456789".repeat(2 * job_excerpts + 1)
+  Fs.write_file("in", text)
+  file = io.open("in")
+  excerpts = List.filled_by(text.size / 10, k => Excerpt.of(10 * k, text[10 * k..10 * k + 10]))
+  version = Version { opened: file.stat(), excerpts }
+  file_to_write = io.open_to_write("in")
+  file_to_write.add("\n")
+  check_not_rewritten(file, version)
+
+  file_to_write.write_at(each(0..text.size), "x")
+  expect check_not_rewritten(file, version) fails io.Error { reason: :changed, .. }
 }
 
 test "an append that has set the file's time, but not yet its size, isn't taken for a rewrite" {
   Fs.write_file("in", "7\n")
   file = io.open("in")
-  opened = file.stat()
+  version = Version { opened: file.stat() }
   _ = tasks.sleep(10ms)
   Fs.write_file("in", "7\n")
-  expect file.stat().modified != opened.modified
+  expect file.stat().modified != version.opened.modified
 
   _ = tasks.all(
-    () => check_not_rewritten(file, opened),
+    () => check_not_rewritten(file, version),
     () => {
       _ = tasks.sleep(50ms)
       Fs.write_file("in", "7\n8\n")

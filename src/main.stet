@@ -117,7 +117,12 @@ fn run(options: Options) {
     fail Failure.bad_input("{e}")
   }
 
-  lengths = window_lengths(options.windows, recorded)
+  lengths = window_lengths(options.windows, recorded) catch misfit {
+    // A window is only blamed if the rows are from one version of the file.
+    recorded.check_not_rewritten() catch e { fail Failure.bad_input("{e}") }
+    fail misfit
+  }
+
   (found, _) = analysis.analyze(recorded, lengths, options.summary) catch e {
     fail Failure.bad_input("{e}")
   }

@@ -3,9 +3,10 @@ part proofs/reading
 
 import cores
 import io
+import ./capture
 import ./egress { Egress }
 import ./grammar { Row, rows_in }
-import ./growth
+import ./growth { Excerpt, Version }
 import ./outline
 import ./recording { Piece, Recorder, Recording }
 import ./rows { Lines }
@@ -31,12 +32,21 @@ pub fn read(
   opened = if path is some(named) { io.open(named) } else { io.open_stdin() }
   file = take opened else return read_stream(Stream.of_stdin(piece_bytes), rate, buffer)
 
-  // Files such as those in /proc have no size, and can only be read in order.
   stat = file.stat()
-  if stat.kind is :file and stat.size > 0 {
-    read_file(file, stat, rate, buffer, piece_bytes)
-  } else {
-    read_stream(Stream.of(file.into_reader(), piece_bytes), rate, buffer)
+  if stat.kind is not :file {
+    return read_stream(Stream.of(file.into_reader(), piece_bytes), rate, buffer)
+  }
+
+  if stat.size > 0 { return read_file(file, stat, rate, buffer, piece_bytes) }
+
+  // Files such as those in /proc have no size, and can only be read in order. One that gains a size
+  // meanwhile was only empty, and is read again as any other.
+  file.fail_if_changed(
+    () => read_stream(Stream.of(file.reader(), piece_bytes), rate, buffer)
+  ) catch e {
+    later = file.stat()
+    if later.size == 0 { fail e }
+    read_file(file, later, rate, buffer, piece_bytes)
   }
 }
 
@@ -75,36 +85,65 @@ fn read_file(
   buffer: BufferSize,
   piece_bytes: Size,
 ) -> Recording {
-  size = growth.size_to_read(file, opened.size)
-  var opening = Stream.of(file.reader(max_bytes: size), overrun_bytes)
-  head = opening.read_head()
+  var version = Version { opened }
+  size = growth.size_to_read(file, edit version)
+  head = read_file_head(file, size, edit version)
   egress = egress_for(head, rate, buffer)
   drain = outline.drain_of(egress)
   source = Source { file, size, piece_bytes, header_end: head.bytes - 1 }
   pieces = size.ceil_div(piece_bytes)
-  recorder = cores.fold(
+  done = cores.fold(
     List.filled_by(pieces.ceil_div(job_pieces), job => job * job_pieces),
     :in_order,
-    Recorder(head.layout, egress, head.lines),
+    Progress { recorder: Recorder(head.layout, egress, head.lines), version },
     first => {
       var lines = Lines.empty()
       List.filled_by(min(job_pieces, pieces - first), k => {
-        source.read_piece(first + k, edit lines)
+        excerpt = source.read_piece(first + k, edit lines)
         offset = (first + k) * piece_bytes + lines.start
-        (first + k, Piece.in_file(lines, offset, head.layout, drain))
+        (first + k, excerpt, Piece.in_file(lines, offset, head.layout, drain))
       })
     },
     (edit so_far, take job) => {
-      for (number, made) in job {
-        if made is some(piece) and so_far.add(piece) { continue }
+      for (number, excerpt, made) in job {
+        so_far.version.excerpts.push(excerpt)
+        if made is some(piece) and so_far.recorder.add(piece) { continue }
         var lines = Lines.empty()
-        source.read_piece(number, edit lines)
-        so_far.check(lines.text())
+        so_far.version.excerpts.push(source.read_piece(number, edit lines))
+        so_far.recorder.check(lines.text()) catch error {
+          fail Damage { error, version: so_far.version }
+        }
+
         fail source.file.error(:changed)
       }
     },
-  )
-  recorder.finish_in_file(take source.file, opened, size)
+  ) catch Damage(damage) {
+    growth.check_not_rewritten(source.file, damage.version)
+    fail damage.error
+  }
+
+  // The head had two rows.
+  if done.recorder.slots() < 2 { fail source.file.error(:changed) }
+  (take done.recorder).finish_in_file(take source.file, take done.version, size)
+}
+
+data Progress { recorder: Recorder, version: Version }
+
+// A line seems to be at fault, but only is if all that's been read is from one version of the file.
+data Damage { error: capture.Error, version: Version }
+
+fn read_file_head(file: io.File, size: Size, edit version: Version) -> Head {
+  var opening = Stream.of(file.reader(max_bytes: size), overrun_bytes)
+  head = opening.peek_head() catch e {
+    // That's what a Reader says of a file that has shrunk.
+    if e is io.Error { reason: :busy, .. } { fail file.error(:changed) }
+    version.excerpts.push(Excerpt.of(0, opening.buffered()))
+    growth.check_not_rewritten(file, version)
+    fail e
+  }
+
+  version.excerpts.push(Excerpt.of(0, opening.buffered()))
+  head
 }
 
 // `header_end` is the position of the line feed after the header.
@@ -127,8 +166,8 @@ spec fn Source.piece(self, contents: [u8], number: Int) -> [u8] {
 }
 
 // A piece's lines are those that start after one of its line feeds. They replace `lines`, and
-// reuse its memory.
-fn Source.read_piece(self, number: Size, edit lines: Lines) {
+// reuse its memory. Returns an excerpt of all that it read.
+fn Source.read_piece(self, number: Size, edit lines: Lines) -> Excerpt {
   require number * @piece_bytes < @size
   claim never uses files except [files.read]
   claim every contents: List<u8> {
@@ -159,7 +198,7 @@ fn Source.read_piece(self, number: Size, edit lines: Lines) {
       cut_is_at(self, contents, from + @piece_bytes)
     }
 
-    return
+    return Excerpt.of(from, buffer[..filled])
   }
 
   var end = length + buffer[length..filled].find_or_end('\n')
@@ -189,10 +228,11 @@ fn Source.read_piece(self, number: Size, edit lines: Lines) {
   }
 
   lines = Lines { bytes: buffer, start, end: min(end + 1, filled) }
+  Excerpt.of(from, lines.bytes[..filled])
 }
 
 // Fills the buffer, which starts at `from` in the file, between `filled` and `wanted` or the end of
-// the file. Returns how far it's filled. It fails as an `io.Reader` does if the file has shrunk.
+// the file. Returns how far it's filled. It fails if the file has shrunk.
 fn Source.read_into(self, edit buffer: List<u8>, from: Size, filled: Size, wanted: Size) -> Size {
   claim if succeeds {
     result == min(wanted, @size - from) and filled <= result <= buffer.size
@@ -209,7 +249,7 @@ fn Source.read_into(self, edit buffer: List<u8>, from: Size, filled: Size, wante
   end = min(wanted, @size - from)
   buffer.grow_to(end, 0)
   if filled + @file.read_at(from + filled, edit buffer[filled..end]) < end {
-    fail @file.error(:busy)
+    fail @file.error(:changed)
   }
 
   end

@@ -7,7 +7,7 @@ import ./capture { Layout, Loader }
 import ./columns { have_counts }
 import ./egress { Egress }
 import ./grammar { Pattern, Row, has_whole_counts, rows_in, totals_of }
-import ./growth
+import ./growth { Version }
 import ./outline { Drain, Outline, Outliner, Sketch }
 import ./packed_runs { Contents, Mark, Runs }
 import ./packing { Packer }
@@ -207,6 +207,8 @@ pub fn Recorder.add(edit self, piece: Piece) -> Bool {
   true
 }
 
+pub fn Recorder.slots(self) -> Size { @outliner.outline.slots }
+
 // Fails with what's wrong with these lines, if they were to come next.
 pub fn Recorder.check(self, text: [u8]) {
   so_far = @outliner.outline
@@ -240,17 +242,17 @@ pub fn Recorder.finish_in_memory(take self) -> Recording {
 pub fn Recorder.finish_in_file(
   take self,
   take file: io.File,
-  opened: io.Stat,
+  take version: Version,
   size: Size,
 ) -> Recording {
   claim result.rows == old @rows
 
   spec recorded = @rows
   Recorder { layout, outliner, offsets, .. } = take self
-  Recording(proof_only(recorded), layout, outliner, offsets, size, :in_file(file, opened))
+  Recording(proof_only(recorded), layout, outliner, offsets, size, :in_file(file, version))
 }
 
-type Counts = in_file(io.File, opened: io.Stat) | in_memory(List<u8>, ProofOnly<Contents>)
+type Counts = in_file(io.File, Version) | in_memory(List<u8>, ProofOnly<Contents>)
 
 // The last block's counts end at `size`.
 pub type Recording {
@@ -383,7 +385,7 @@ pub fn Recording.totals(self, span: Span) -> Fetched<List<Int>> {
 
 // This has to come after the last counts have been fetched.
 pub fn Recording.check_not_rewritten(self) {
-  if @counts is :in_file(file, opened) { growth.check_not_rewritten(file, opened) }
+  if @counts is :in_file(file, version) { growth.check_not_rewritten(file, version) }
 }
 
 fn Recording.has_blocks(self, span: Span) -> Bool {

@@ -33,8 +33,22 @@ pub fn Stream.of_stdin(piece_bytes: Size) -> Stream {
 // `lines` and `bytes` are those up to the end of the header.
 pub data Head { layout: Layout, lines: Size, bytes: Size }
 
+// What has been read, and not yet handed out.
+pub fn Stream.buffered(self) -> [u8] { @buffer[..@size] }
+
 // Takes the header. It looks at the first two rows too, but leaves those for `next`.
 pub fn Stream.read_head(edit self) -> Head {
+  head = @peek_head()
+  @buffer.remove_range(0, head.bytes)
+  @size -= head.bytes
+
+  // Counts pack badly in runs of only a few rows.
+  @piece_bytes *= head.layout.names.size.ceil_div(inputs_per_piece)
+  head
+}
+
+// Looks at the header and the first two rows, and takes nothing.
+pub fn Stream.peek_head(edit self) -> Head {
   var loader = Loader(), at: Size = 0, lines: Size = 0, bytes: Size = 0
   while not loader.has_layout() {
     end = @end_of_line(at)
@@ -46,13 +60,7 @@ pub fn Stream.read_head(edit self) -> Head {
     at = end
   }
 
-  @buffer.remove_range(0, bytes)
-  @size -= bytes
-  layout = loader.layout()
-
-  // Counts pack badly in runs of only a few rows.
-  @piece_bytes *= layout.names.size.ceil_div(inputs_per_piece)
-  Head { layout, lines, bytes }
+  Head { layout: loader.layout(), lines, bytes }
 }
 
 // Returns about a piece's worth of whole lines, or none at the end of the input.
