@@ -303,6 +303,23 @@ test "a file that's exported again with its columns swapped doesn't get the wron
   expect analyze(recorded, [1]) fails io.Error { reason: :changed, .. }
 }
 
+// The peak at one slot is in the outline, so no row is read again but by the check itself.
+test "a file that has grown is refused if any byte has changed since its first reading" {
+  text = capture_of(List.filled(3, List.filled(500, u32(1))))
+  Fs.write_file("in", text)
+  (rate, buffer) = (Rate { bits_per_second: 80 }, BufferSize { bytes: 5 })
+  recorded = reading.read("in", rate, buffer, each(100, 3000, 100_000))
+  writer = io.open_to_write("in")
+  writer.add("\n")
+  for at, byte in text {
+    writer.write_at(at, [byte ^ 1])
+    expect analyze(recorded, [1]) fails io.Error { reason: :changed, .. }
+    writer.write_at(at, [byte])
+  }
+
+  expect analyze(recorded, [1]).0 == analyze(reading.read("in", rate, buffer), [1]).0
+}
+
 test "a pipe is read to its end, however little each read gives" {
   (rate, buffer) = (Rate { bits_per_second: 10_000_000_000 }, BufferSize { bytes: 1000 })
   for k, part in example.chunks(each(1, 2, 7, 100)) { Stdin.after(1s * k, part) }
