@@ -1038,3 +1038,64 @@ test "--top keeps the first rows of each table and every line outside them, and 
     }
   })
 }
+
+test "a slot that's long enough to hide a burst gets a warning with its all-clear" with scenarios {
+  input = "time_ns,a\n0,5000\n4000,0\n"
+  expected = """
+    Port: 10G bits a second, with a buffer of 1,000 bytes
+    Capture: 2 slots of 4us from 1 input
+    Average load: 50.0%
+
+    Window  Peak load  Peak bytes  Allowance  Windows over
+       4us     100.0%       5,000      6,000             0
+       8us      50.0%       5,000     11,000             0
+
+    Episodes: 0
+    Warning: a slot is longer than the buffer takes to drain, so a burst inside one could go unseen
+
+    """
+  with_tool(() => {
+    expect run_command("-r 10G -b 1000", input: input) == CommandResult { stdout: expected }
+  })
+}
+
+test "a summary ends with the warning, even for a fraction of a byte" with scenarios {
+  input = "time_ns,a,b\n0,1000,500\n1001,100,100\n"
+  expected = """
+    Port: 10G bits a second, with a buffer of 1,251 bytes
+    Capture: 2 slots of 1.001us from 2 inputs
+    Average load: 67.9%
+
+     Window  Peak load  Peak bytes  Allowance  Windows over
+    1.001us     119.9%       1,500      2,502             0
+    2.002us      67.9%       1,700      3,753             0
+
+    Episodes: 0
+    Dropped: 0 bytes of 1,700
+    Buffer for no drops: 249 bytes
+    Warning: a slot is longer than the buffer takes to drain, so a burst inside one could go unseen
+
+    """
+  with_tool(() => {
+    expect run_command("-r 10G -b 1251 -s", input: input) == CommandResult { stdout: expected }
+  })
+}
+
+test "a slot that sends just what the buffer holds gets no warning" with scenarios {
+  input = "time_ns,a\n0,5000\n4000,0\n"
+  expected = """
+    Port: 10G bits a second, with a buffer of 5,000 bytes
+    Capture: 2 slots of 4us from 1 input
+    Average load: 50.0%
+
+    Window  Peak load  Peak bytes  Allowance  Windows over
+       4us     100.0%       5,000     10,000             0
+       8us      50.0%       5,000     15,000             0
+
+    Episodes: 0
+
+    """
+  with_tool(() => {
+    expect run_command("-r 10G -b 5000", input: input) == CommandResult { stdout: expected }
+  })
+}
