@@ -243,6 +243,18 @@ fn read_episode(text: Str) -> Printed {
   }
 }
 
+const warning_line = "Warning: a slot is longer than the buffer takes to drain, so a burst inside one could go unseen\n"
+
+// The output without its warning, which it has to end with just when there's no episode and the
+// port can send more in a slot than it can buffer. The slots have to be a second long.
+fn without_warning(output: Str, totals: [u32], rate: Int, buffer: Int) -> Text {
+  is_due = slow_violations(totals, rate, buffer).is_empty() and rate > 8 * buffer
+  expect output.ends_with("\n{warning_line}") == is_due
+  rest = output.trim_suffix(warning_line)
+  expect not rest.contains("Warning")
+  rest
+}
+
 // Each row of the table of peaks, without its load.
 fn read_peaks(overview: Str) -> List<List<Int>> {
   lines = overview.lines()
@@ -340,7 +352,7 @@ test "what's printed matches trying every window" (
     .map(((start, end)) => slow_episode(rows[start..end], start, rate, buffer))
   with_tool(() => {
     result = run_command("-r {rate} -b {buffer}", input: input)
-    parts = result.stdout.split_text("\nEpisode ")
+    parts = without_warning(result.stdout, totals, rate, buffer).split_text("\nEpisode ")
     expect result.exit_code == 0
     expect read_peaks(parts[0]) == slow_peaks(totals, rate, buffer)
     expect parts[1..].map(text => read_episode(text)) == expected
@@ -752,11 +764,14 @@ test "a summary matches running one long queue, with and without each input" (
   (rate, worst) = (3 * third_of_rate - Sim.below(3), 1 + Sim.below(5))
   top = 1 + Sim.below(4)
   input = capture_of(rows)
+  totals = rows.map(row => u32(row[0]) + row[1] + row[2])
   with_tool(() => {
-    overview = run_command("-r {rate} -b {buffer}", input: input).stdout.split_text("\nEpisode ")[0]
+    full = run_command("-r {rate} -b {buffer}", input: input).stdout
+    overview = without_warning(full, totals, rate, buffer).split_text("\nEpisode ")[0]
     for (option, listed) in [("", names.size), (" --top {top}", top)] {
       result = run_command("-r {rate} -b {buffer} -s --worst {worst}{option}", input: input)
-      summed = result.stdout.strip_prefix(overview) else panic("it begins as the full report does")
+      output = without_warning(result.stdout, totals, rate, buffer)
+      summed = output.strip_prefix(overview) else panic("it begins as the full report does")
       expect result.exit_code == 0
       expect summed.lines().map(line => line.words().list().join(" "))
         == slow_summary(rows, rate, buffer, worst, listed)
@@ -1097,5 +1112,24 @@ test "a slot that sends just what the buffer holds gets no warning" with scenari
     """
   with_tool(() => {
     expect run_command("-r 10G -b 5000", input: input) == CommandResult { stdout: expected }
+  })
+}
+
+test "an all-clear has the warning just when a slot outlasts the buffer, at any rate and slot" (
+  rate: u32,
+  slot: u32,
+) with scenarios {
+  (bits_per_second, slot_ns) = (1 + Int(rate) * sim.one_of([1, 1000]), 1 + Int(slot))
+  nanobits = i128(bits_per_second) * slot_ns
+  sent = Int(nanobits / 8_000_000_000)
+  options = sim.one_of(["", " -s", " --top 1", " -s --worst 1", " -w {2 * slot_ns}ns"])
+  with_tool(() => {
+    for buffer in max(sent - 1, 0)..=sent + 1 {
+      command = "-r {bits_per_second} -b {buffer}{options}"
+      result = run_command(command, input: "time_ns,a\n0,0\n{slot_ns},0\n")
+      expect result.exit_code == 0
+      expect result.stdout.ends_with("\n{warning_line}")
+        == (nanobits > i128(buffer) * 8_000_000_000)
+    }
   })
 }
