@@ -28,6 +28,8 @@
 12. `--top` never changes an episode, its cause, or a listed input's figures.
 13. A report never mixes two versions of a file, header included, unless the rewrite keeps both its
     size and its modification time, or is undone before the run ends.
+14. A report or a summary ends with the warning about long slots exactly when there's no episode and
+    the port can send more in one slot than its buffer holds. It changes no other line.
 
 ## Other rules
 - The port's queue is taken to be empty when the capture starts, and all of the buffer to be its own.

@@ -86,6 +86,20 @@ if the output couldn't be written, and with 141 if its reader went away, as afte
   **Several causes:** at least one does, but removing any one input wouldn't be enough.
   **Coincidence:** none does, and the report names the fewest that overload the worst window together.
 
+## Choosing a slot's length
+
+A burst inside one slot is seen only by that slot's total. At 10G with a buffer of 1,000 bytes,
+5,000 bytes in a 1us slot drop 2,750, but the same bytes in a 4us slot give no episode. So if there's
+no episode, and the port can send more in one slot than its buffer holds, the report or summary ends
+with this line, and still exits with 0:
+
+    Warning: a slot is longer than the buffer takes to drain, so a burst inside one could go unseen
+
+Fractions of a byte count, and equal amounts get no warning. Choose a slot that's no longer than the
+buffer takes to drain, which is its bytes times 8, divided by the rate: 800ns for 1,000 bytes at
+10G, or 160us for 2MB at 100G. Shorter is better still. **Short slots lessen the risk, but don't end
+it,** since a slot's bytes can still arrive all at once.
+
 ## Reading a summary
 
 With `--summary`, the report is the same through the `Episodes:` line, and this replaces the rest:
@@ -111,7 +125,7 @@ an input means with all of its counts set to 0.
 - **Dropped** is the total of those bytes, beside all of the capture's. An episode's drops are those
   in its slots, which can be more than its worst window's excess.
 - **Buffer for no drops** is the smallest whole buffer that gives no episode at this rate, and may
-  be 0. With no episodes it shows how close the port came, and the summary ends there.
+  be 0. With no episodes it shows how close the port came, and only a warning can follow.
 - **Saved without it** is how far Dropped falls without that input, and **Share** is that as a part
   of Dropped. Savings overlap, so they needn't add up to Dropped. The largest comes first, with ties
   in the header's order, and an input that saves nothing is left out.
@@ -218,6 +232,9 @@ piece that was read. A pipe is read only once, and its counts are proved to be k
 **Proved of a coincidence:** given a window's shares and allowance, the inputs that are picked are
 over it together, no smaller group is, and they're the largest senders. It's only tested that the
 window used is the episode's worst.
+
+**Proved of the warning:** given the findings and the port, there's one just when its rule says.
+That it's printed last, and changes no other line, is only tested.
 
 **Proved of `--top`:** given an episode's shares, the inputs that are picked are the first N of the
 whole list, or all if there are fewer. Their bytes and those of the other senders add up to the sum

@@ -40,6 +40,9 @@ pub fn Egress.backlog(self, bytes: Int, slots: Size) -> i128 {
 // The largest backlog that the buffer can hold.
 pub fn Egress.max_backlog(self) -> i128 { i128(@buffer_bytes) * nanobits_per_byte }
 
+// Whether the port can send more in one slot than its buffer holds.
+pub fn Egress.has_long_slots(self) -> Bool { @sendable(1) > @max_backlog() }
+
 // The bytes as a share of what the port can send in this many slots, where 1 is the line rate.
 pub fn Egress.load(self, bytes: Int, slots: Size) -> F64 {
   F64(bytes) * F64(nanobits_per_byte) / (F64(@bits_per_second) * F64(@slot_ns) * F64(slots))

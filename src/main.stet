@@ -6,6 +6,7 @@ import system
 import ./analysis { Analysis }
 import ./capture { Layout }
 import ./egress { Egress, Positive }
+import ./findings { Episode }
 import ./reading
 import ./recording { Recording }
 import ./report
@@ -76,14 +77,18 @@ fn print_report(
   worst: Positive,
   top: Positive,
 ) {
-  labels = layout.names.map(name => Label(name))
-  episodes = found.episodes
   io.write_stdout(report.overview(layout, egress, lengths, found))
   if found.summary is some(summed) {
     io.write_stdout(report.summary_text(layout, egress, found, summed, worst, top))
-    return
+  } else {
+    print_episodes(layout, egress, found.episodes, top)
   }
 
+  if report.warning(egress, found) is some(line) { io.write_stdout(line) }
+}
+
+fn print_episodes(layout: Layout, egress: Egress, episodes: [Episode], top: Positive) {
+  labels = layout.names.map(name => Label(name))
   cores.fold(
     List.filled_by(episodes.size.ceil_div(batch_episodes), batch => batch * batch_episodes),
     :in_order,

@@ -43,7 +43,7 @@ test "chosen windows are sorted, and a quiet port has no episodes" with scenario
     """
   with_tool(() => {
     expect run_command("-r 100G -b 1 -w 3us -w 1us -w 3000ns in")
-      == CommandResult { stdout: expected }
+      == CommandResult { stdout: expected + warning_line }
   })
 }
 
@@ -189,7 +189,8 @@ test "the largest times, counts and options" with scenarios {
   most = Int.max_value()
   input = "time_ns,a\n1,4294967295\n{1 << 62},4294967295\n"
   with_tool(() => {
-    expect run_command("-r {most} -b {most}", input: input).stdout.ends_with("\nEpisodes: 0\n")
+    expect run_command("-r {most} -b {most}", input: input).stdout
+      .ends_with("\nEpisodes: 0\n{warning_line}")
     expect run_command("-r 1 -b 0", input: input).stdout.contains("\nSole cause: a\n")
   })
 }
@@ -529,7 +530,7 @@ test "a summary with no episodes shows how close the port came" with scenarios {
   with_tool(() => {
     expect run_command("-r 10G -b 5000 -s", input: input) == CommandResult { stdout: expected }
     expect run_command("-r 100G -b 0 --summary", input: input).stdout
-      .ends_with(" no drops: 0 bytes\n")
+      .ends_with(" no drops: 0 bytes\n{warning_line}")
   })
 }
 
@@ -688,8 +689,9 @@ test "a summary of the largest times, counts and options" with scenarios {
   most = Int.max_value()
   input = "time_ns,a\n1,4294967295\n{1 << 62},4294967295\n"
   with_tool(() => {
-    expect run_command("-s -r {most} -b {most}", input: input).stdout
-      .ends_with("\nDropped: 0 bytes of 8,589,934,590\nBuffer for no drops: 0 bytes\n")
+    expect run_command("-s -r {most} -b {most}", input: input).stdout.ends_with(
+      "\nDropped: 0 bytes of 8,589,934,590\nBuffer for no drops: 0 bytes\n{warning_line}"
+    )
     expect run_command("-s -r 1 -b 0", input: input).stdout.contains(
       "\nDropped: 7,437,013,086 bytes of 8,589,934,590\nBuffer for no drops: 7,437,013,086 bytes\n"
     )

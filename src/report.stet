@@ -61,6 +61,17 @@ pub fn summary_text(
   text
 }
 
+// The last line of a report or a summary, if its all-clear could be due to the slot's length.
+pub fn warning(egress: Egress, found: Analysis) -> Text? {
+  // Rule 14 in NOTES.md.
+  claim (result is not none)
+    == (found.episodes.size == 0
+      and egress.bits_per_second * egress.slot_ns > egress.buffer_bytes * 8 * 1_000_000_000)
+
+  if not found.episodes.is_empty() or not egress.has_long_slots() { return none }
+  "Warning: a slot is longer than the buffer takes to drain, so a burst inside one could go unseen\n"
+}
+
 fn savings_table(layout: Layout, summed: Summary, top: Positive) -> Text {
   var rows: List<List<Text>> = [
     ["Input", "Saved without it", "Share", "Episodes ended", "Sole cause"],

@@ -7,6 +7,7 @@ import time
 
 START_NS = 1_799_312_400_000_000_000
 SLOT_NS = 10_000  # At 100G, the port sends 125,000 bytes in each.
+WARNING = "Warning: a slot is longer than the buffer takes to drain, so a burst inside one could go unseen"
 
 
 def capture(inputs, slots, usual, special):
@@ -144,7 +145,8 @@ def peaks_on_a_quiet_port():
     special = {700_001: [60_000, 1], 300_511: [40_000, 0], 300_512: [0, 40_000]}
     result = run(capture(2, 1_000_000, [1000, 1000], special), "0")
     assert episodes(result) == []
-    peaks = {row[0]: row[2] for row in map(str.split, result.stdout.splitlines()[5:-2])}
+    assert result.stdout.endswith(f"\nEpisodes: 0\n{WARNING}\n")
+    peaks = {row[0]: row[2] for row in map(str.split, result.stdout.splitlines()[5:-3])}
     assert [peaks[length] for length in ["10us", "20us", "1ms", "2s", "5s", "10s"]] == [
         "60,001",
         "80,000",
