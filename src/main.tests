@@ -1135,3 +1135,86 @@ test "an all-clear has the warning just when a slot outlasts the buffer, at any 
     }
   })
 }
+
+test "several causes don't leave out the others, who did most of the harm" with scenarios {
+  var counts = List.filled(24, "0,0,1200,1200")
+  (counts[0], counts[1], counts[2], counts[3]) = ("2300,0,0,0", "0,2300,0,0", "0,0,0,0", "0,0,0,0")
+  input = "time_ns,a,b,c,d\n" + List.filled_by(24, t => "{1000 * t},{counts[t]}\n").join("")
+  expected = """
+    Port: 10G bits a second, with a buffer of 1,000 bytes
+    Capture: 24 slots of 1us from 4 inputs
+    Average load: 175.3%
+
+    Window  Peak load  Peak bytes  Allowance  Windows over
+       1us     192.0%       2,400      2,250            22
+       2us     192.0%       4,800      3,500            20
+       5us     192.0%      12,000      7,250            17
+      10us     192.0%      24,000     13,500            15
+      20us     192.0%      48,000     26,000             5
+      24us     175.3%      52,600     31,000             1
+
+    Episodes: 1
+
+    Episode 1: 24us from time_ns 0
+    Worst window: 20us from time_ns 4000, at 192.0% load and 22,000 bytes over
+    Several causes: each of a and b is too much alone, and so are the others together
+      Input     Bytes   Share  In worst window   Share
+      c        24,000   45.6%           24,000   50.0%
+      d        24,000   45.6%           24,000   50.0%
+      a         2,300    4.4%                0    0.0%
+      b         2,300    4.4%                0    0.0%
+      (total)  52,600  100.0%           48,000  100.0%
+
+    """
+  with_tool(() => {
+    write_file("port.csv", input)
+    expect run_command("-r 10G -b 1000 port.csv") == CommandResult { stdout: expected }
+  })
+}
+
+test "the others are too much together if they're a byte over in any window of that episode"
+    with scenarios {
+  var counts = List.filled(17, "0,0,0,0,0")
+  (counts[0], counts[1]) = ("2300,2300,0,0,0", "0,0,0,1125,1125")
+  (counts[14], counts[15], counts[16]) = ("2300,2400,2500,0,0", "0,0,0,900,900", "0,0,0,850,851")
+  input = "time_ns,a,b,c,d,e\n" + List.filled_by(17, t => "{1000 * t},{counts[t]}\n").join("")
+  expected = """
+    Port: 10G bits a second, with a buffer of 1,000 bytes
+    Capture: 17 slots of 1us from 5 inputs
+    Average load: 82.6%
+
+    Window  Peak load  Peak bytes  Allowance  Windows over
+       1us     576.0%       7,200      2,250             2
+       2us     360.0%       9,000      3,500             4
+       5us     171.2%      10,701      7,250             2
+      10us      85.6%      10,701     13,500             0
+      17us      82.6%      17,551     22,250             0
+
+    Episodes: 2
+
+    Episode 1: 4us from time_ns 0
+    Worst window: 2us from time_ns 0, at 274.0% load and 3,350 bytes over
+    Several causes: each of a and b is too much alone
+      Input    Bytes   Share  In worst window   Share
+      a        2,300   33.6%            2,300   33.6%
+      b        2,300   33.6%            2,300   33.6%
+      d        1,125   16.4%            1,125   16.4%
+      e        1,125   16.4%            1,125   16.4%
+      (total)  6,850  100.0%            6,850  100.0%
+
+    Episode 2: 7us from time_ns 10000
+    Worst window: 3us from time_ns 14000, at 285.4% load and 5,951 bytes over
+    Several causes: each of a, b and c is too much alone, and so are the others together
+      Input     Bytes   Share  In worst window   Share
+      c         2,500   23.4%            2,500   23.4%
+      b         2,400   22.4%            2,400   22.4%
+      a         2,300   21.5%            2,300   21.5%
+      e         1,751   16.4%            1,751   16.4%
+      d         1,750   16.4%            1,750   16.4%
+      (total)  10,701  100.0%           10,701  100.0%
+
+    """
+  with_tool(() => {
+    expect run_command("-r 10G -b 1000", input: input) == CommandResult { stdout: expected }
+  })
+}
