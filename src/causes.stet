@@ -7,9 +7,13 @@ import ./traffic { Input, Span, Traffic, sent, sent_by, window_moves, windows_jo
 
 // Inputs are given by their positions.
 pub type Cause =
-  | sole(Size)           // This input exceeds the allowance alone, and the rest don't without it.
-  | several(List<Size>)  // These exceed it alone, but removing any one input wouldn't be enough.
-  | coincidence          // No input exceeds it alone.
+  // This input exceeds the allowance alone, and the rest don't without it.
+  | sole(Size)
+  // These exceed it alone, but removing any one input wouldn't be enough. `others_too` says whether
+  // the rest exceed it together, without all of these.
+  | several(List<Size>, others_too: Bool)
+  // No input exceeds it alone.
+  | coincidence
 
 pub spec fn exceeds_alone(input: Input, egress: Egress, span: Span) -> Bool {
   any end in span.start..=span.end {
@@ -17,26 +21,40 @@ pub spec fn exceeds_alone(input: Input, egress: Egress, span: Span) -> Bool {
   }
 }
 
-pub spec fn exceeds_without(inputs: [Input], input: Input, egress: Egress, span: Span) -> Bool {
+pub spec fn exceeds_without(inputs: [Input], group: [Size], egress: Egress, span: Span) -> Bool {
   any end in span.start..=span.end {
-    any start in span.start..end { others_exceed(inputs, input, egress, start, end) }
+    any start in span.start..end { others_exceed(inputs, group, egress, start, end) }
   }
 }
 
-spec fn others_exceed(inputs: [Input], input: Input, egress: Egress, start: Int, end: Int) -> Bool {
-  egress.is_exceeded(sent(inputs, start, end) - sent_by(input, start, end), end - start)
+spec fn others_exceed(
+  inputs: [Input],
+  group: [Size],
+  egress: Egress,
+  start: Int,
+  end: Int,
+) -> Bool {
+  egress.is_exceeded(
+    sent(inputs, start, end) - sent_by_group(inputs, group, start, end),
+    end - start,
+  )
+}
+
+spec fn sent_by_group(inputs: [Input], group: [Size], start: Int, end: Int) -> Int {
+  group.sum(i => if i < inputs.size { sent_by(inputs[i], start, end) } else { 0 })
 }
 
 pub spec fn explains(cause: Cause, inputs: [Input], egress: Egress, span: Span) -> Bool {
   match cause {
     :sole(i) => i < inputs.size
       and exceeds_alone(inputs[i], egress, span)
-      and not exceeds_without(inputs, inputs[i], egress, span)
-    :several(heavy) => heavy.size > 0
+      and not exceeds_without(inputs, [i], egress, span)
+    :several(heavy, others_too) => heavy.size > 0
       and (every i in heavy { i < inputs.size })
       and (every k in 1..heavy.size { heavy[k - 1] < heavy[k] })
       and (every i, input in inputs { heavy.has(i) == exceeds_alone(input, egress, span) })
-      and (heavy.size > 1 or exceeds_without(inputs, inputs[heavy[0]], egress, span))
+      and others_too == exceeds_without(inputs, heavy, egress, span)
+      and (heavy.size > 1 or others_too)
     :coincidence => every input in inputs { not exceeds_alone(input, egress, span) }
   }
 }
@@ -51,11 +69,8 @@ pub fn cause_of(traffic: Traffic, egress: Egress, span: Span) -> Cause {
   }
 
   if heavy.is_empty() { return :coincidence }
-  if heavy.size == 1 and not overflows_without(traffic, traffic.inputs[heavy[0]], egress, span) {
-    return :sole(heavy[0])
-  }
-
-  :several(heavy)
+  others_too = heavy.size == 1 and overflows_without(traffic, heavy[0], egress, span)
+  if heavy.size == 1 and not others_too { :sole(heavy[0]) } else { :several(heavy, others_too) }
 }
 
 fn overflows_alone(input: Input, egress: Egress, span: Span) -> Bool {
@@ -75,18 +90,18 @@ simd fn largest(counts: [u32]) -> u32 {
   most
 }
 
-fn overflows_without(traffic: Traffic, input: Input, egress: Egress, span: Span) -> Bool {
-  require span.end <= traffic.slots(), span.end <= input.counts.size
-  claim result == exceeds_without(traffic.inputs, input, egress, span)
+fn overflows_without(traffic: Traffic, i: Size, egress: Egress, span: Span) -> Bool {
+  require span.end <= traffic.slots(), i < traffic.inputs.size
+  claim result == exceeds_without(traffic.inputs, [i], egress, span)
 
-  own = running_totals(input, span)
+  own = running_totals(traffic.inputs[i], span)
   others = List.filled_by(own.size, k => traffic.arrived[span.start + k] - own[k])
 
   // The windows of `others` are those of the span, counted from its start.
   prove every end in 0..others.size {
     every start in 0..end {
       episodes.overflows(others, egress, start, end)
-        == others_exceed(traffic.inputs, input, egress, span.start + start, span.start + end)
+        == others_exceed(traffic.inputs, [i], egress, span.start + start, span.start + end)
     }
   } by {
     windows_join(traffic.inputs, 0, span.start + start, span.start + end)

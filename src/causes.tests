@@ -16,11 +16,11 @@ test "the sole cause needn't have the largest share" {
 }
 
 test "two senders that are each too large are both named" {
-  expect cause([[16, 0], [1, 1], [0, 16]]) == :several([0, 2])
+  expect cause([[16, 0], [1, 1], [0, 16]]) == :several([0, 2], false)
 }
 
 test "a large sender isn't the sole cause if the others overload the port too" {
-  expect cause([[50], [8], [8]]) == :several([0])
+  expect cause([[50], [8], [8]]) == :several([0], true)
   expect cause([[50], [8], [7]]) == :sole(0)
 }
 

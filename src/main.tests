@@ -1218,3 +1218,57 @@ test "the others are too much together if they're a byte over in any window of t
     expect run_command("-r 10G -b 1000", input: input) == CommandResult { stdout: expected }
   })
 }
+
+// Inputs a, b and c are often too much alone, and d, e and f more often only together.
+test "several causes name the others just when they're too much together, within the episode" (
+  size: u8,
+  buffer: SmallBuffer,
+) with scenarios {
+  (slots, rate) = (2 + size % 40, 80 + Sim.below(8))
+  columns = List.filled_by(6, i => List.filled_by(slots, _ => {
+    u32(
+      if i < 3 {
+        sim.one_of([0, 0, 0, 0, 0, 0, 0, 1]) * (buffer + 9 + Sim.below(4))
+      } else {
+        Sim.below(2) * Sim.below(11)
+      }
+    )
+  }))
+
+  letters: List<Text> = ["a", "b", "c", "d", "e", "f"]
+  input = "time_ns,{letters.join(",")}\n"
+    + List
+      .filled_by(
+        slots,
+        t => "{t * 1_000_000_000},{columns.map(counts => "{counts[t]}").join(",")}\n",
+      )
+      .join("")
+
+  totals = List.filled_by(slots, t => u32(columns.sum(counts => counts[t])))
+  expected = slow_merge(slow_violations(totals, rate, buffer)).map(((start, end)) => {
+    var named = List<Text>(), others = List.filled(end - start, u32(0))
+    for i, counts in columns {
+      if slow_violations(counts[start..end], rate, buffer).is_empty() {
+        for k, edit total in others { total += counts[start + k] }
+      } else {
+        named.push(letters[i])
+      }
+    }
+
+    (named, not named.is_empty() and not slow_violations(others, rate, buffer).is_empty())
+  })
+
+  with_tool(() => {
+    lines = run_command("-r {rate} -b {buffer}", input: input).stdout
+      .split_text("\nEpisode ")[1..]
+      .map(text => "{text.lines()[2]}")
+    expect lines.size == expected.size
+    for k, (named, others_too) in expected {
+      expect lines[k].ends_with(" is too much alone, and so are the others together") == others_too
+      expect lines[k].starts_with("Several causes: ") == (named.size > 1 or others_too)
+      if not named.is_empty() {
+        expect letters.filter(name => lines[k].replace(",", "").words().has(name)) == named
+      }
+    }
+  })
+}

@@ -125,10 +125,10 @@ pub fn write_episode(
 fn verdict(layout: Layout, egress: Egress, found: Episode) -> Text {
   match found.cause {
     :sole(input) => "Sole cause: {names(layout, [input])}"
-    :several(heavy) => if heavy.size == 1 {
-      "Several causes: {names(layout, heavy)} is too much alone, and so are the others together"
-    } else {
-      "Several causes: each of {names(layout, heavy)} is too much alone"
+    :several(heavy, others_too) => {
+      each_of = if heavy.size > 1 { "each of " } else { "" }
+      others = if others_too { ", and so are the others together" } else { "" }
+      "Several causes: {each_of}{names(layout, heavy)} is too much alone{others}"
     }
     :coincidence => {
       fewest = causes.fewest_over(found.worst.shares, egress.allowance(found.worst.span.slots()))

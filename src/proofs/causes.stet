@@ -17,10 +17,14 @@ pub proof fn cause_moves(
 
   prove every i, input in whole.inputs {
     exceeds_alone(input, egress, later) == exceeds_alone(part.inputs[i], egress, span)
-      and exceeds_without(whole.inputs, input, egress, later)
-        == exceeds_without(part.inputs, part.inputs[i], egress, span)
   } by {
     blame_moves(i, part, whole, egress, stretch, span, later)
+  }
+
+  match cause {
+    :sole(i) => others_move([i], part, whole, egress, stretch, span, later)
+    :several(heavy, _) => others_move(heavy, part, whole, egress, stretch, span, later)
+    :coincidence => {}
   }
 }
 
@@ -36,24 +40,52 @@ proof fn blame_moves(
   require part.is_part_of(whole, stretch), span.end <= part.slots(), 0 <= i < part.inputs.size
   require later.start == stretch.start + span.start, later.end == stretch.start + span.end
   claim exceeds_alone(whole.inputs[i], egress, later) == exceeds_alone(part.inputs[i], egress, span)
-  claim exceeds_without(whole.inputs, whole.inputs[i], egress, later)
-    == exceeds_without(part.inputs, part.inputs[i], egress, span)
 
   (own, all_own, shift) = (part.inputs[i], whole.inputs[i], stretch.start)
   prove every end in span.start..=span.end {
     every start in span.start..end {
       sent_by(own, start, end) == sent_by(all_own, shift + start, shift + end)
-        and others_exceed(part.inputs, own, egress, start, end)
-          == others_exceed(whole.inputs, all_own, egress, shift + start, shift + end)
     }
   }
 
   prove every end in later.start..=later.end {
     every start in later.start..end {
       sent_by(all_own, start, end) == sent_by(own, start - shift, end - shift)
-        and others_exceed(whole.inputs, all_own, egress, start, end)
-          == others_exceed(part.inputs, own, egress, start - shift, end - shift)
     }
+  }
+}
+
+proof fn others_move(
+  group: [Size],
+  part: Traffic,
+  whole: Traffic,
+  egress: Egress,
+  stretch: Span,
+  span: Span,
+  later: Span,
+) {
+  require part.is_part_of(whole, stretch), span.end <= part.slots()
+  require later.start == stretch.start + span.start, later.end == stretch.start + span.end
+  claim exceeds_without(whole.inputs, group, egress, later)
+    == exceeds_without(part.inputs, group, egress, span)
+
+  shift = stretch.start
+  prove every end in span.start..=span.end {
+    every start in span.start..end {
+      others_exceed(part.inputs, group, egress, start, end)
+        == others_exceed(whole.inputs, group, egress, shift + start, shift + end)
+    }
+  } by {
+    window_moves(part, whole, stretch, start, end)
+  }
+
+  prove every end in later.start..=later.end {
+    every start in later.start..end {
+      others_exceed(whole.inputs, group, egress, start, end)
+        == others_exceed(part.inputs, group, egress, start - shift, end - shift)
+    }
+  } by {
+    window_moves(part, whole, stretch, start - shift, end - shift)
   }
 }
 
