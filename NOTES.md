@@ -30,6 +30,8 @@
     size and its modification time, or is undone before the run ends.
 14. A report or a summary ends with the warning about long slots exactly when there's no episode and
     the port can send more in one slot than its buffer holds. It changes no other line.
+15. "Several causes" says that the others are too much together exactly when the inputs that it
+    doesn't name together exceed the allowance, in some window within that episode.
 
 ## Other rules
 - The port's queue is taken to be empty when the capture starts, and all of the buffer to be its own.

@@ -83,7 +83,9 @@ if the output couldn't be written, and with 141 if its reader went away, as afte
 - Its **worst window** is the one that's furthest over, which is the burst itself. The port had to
   drop at least that excess.
 - **Sole cause:** one input exceeds the allowance alone, and the others don't without it.
-  **Several causes:** at least one does, but removing any one input wouldn't be enough.
+  **Several causes:** at least one does, but removing any one input wouldn't be enough. The line
+  names each that does. It ends with "and so are the others together" if the rest, without all of
+  those, exceed the allowance in any window within the episode.
   **Coincidence:** none does, and the report names the fewest that overload the worst window together.
 
 ## Choosing a slot's length
@@ -196,8 +198,8 @@ src/analysis.stet, whose result is what main prints):
 - Every slot of an episode is in such a window. Episodes are in order, and don't overlap or touch.
 - Each share is what that input sent in that time, and the shares add up to the bytes exactly.
 - An input is the sole cause only if it would exceed the allowance alone, and the others wouldn't
-  without it. "Several causes" lists just the inputs that exceed it alone, and a coincidence has no
-  such input.
+  without it. "Several causes" lists just the inputs that exceed it alone, and has the others as too
+  much together just when they are, within the episode. In a coincidence, no input exceeds it alone.
 - An episode's worst window lies inside it and is over its allowance. No window there is further
   over, and in a tie it's the first to end, and then the shortest.
 - The peak at each length is the most that any window of that length holds, and the number of
@@ -257,8 +259,8 @@ of the shares. The figures that are printed in the `(others)` row are only teste
 - Where a file's rows are found for the second reading. A wrong place would give wrong times, and
   the file would be refused.
 - The choice of window lengths, and printing, with its loads and percentages. The printed peaks,
-  episodes, worst windows, shares and the inputs that each cause names are compared with trying
-  every window, and the tables of shares with those that the library formats.
+  episodes, worst windows, shares, the inputs that each cause names and what it says of the others
+  are compared with trying every window, and the tables of shares with those that the library formats.
 - What a summary prints, which is compared with running a plain queue with and without each input.
 - That with `--top` each printed table names its first N, in a summary too, and that no listed
   input's figures and no line outside the tables change.

@@ -69,7 +69,7 @@ pub fn cause_of(traffic: Traffic, egress: Egress, span: Span) -> Cause {
   }
 
   if heavy.is_empty() { return :coincidence }
-  others_too = heavy.size == 1 and overflows_without(traffic, heavy[0], egress, span)
+  others_too = overflows_without(traffic, heavy, egress, span)
   if heavy.size == 1 and not others_too { :sole(heavy[0]) } else { :several(heavy, others_too) }
 }
 
@@ -90,24 +90,48 @@ simd fn largest(counts: [u32]) -> u32 {
   most
 }
 
-fn overflows_without(traffic: Traffic, i: Size, egress: Egress, span: Span) -> Bool {
-  require span.end <= traffic.slots(), i < traffic.inputs.size
-  claim result == exceeds_without(traffic.inputs, [i], egress, span)
+fn overflows_without(traffic: Traffic, group: [Size], egress: Egress, span: Span) -> Bool {
+  require span.end <= traffic.slots(), every i in group { i < traffic.inputs.size }
+  claim result == exceeds_without(traffic.inputs, group, egress, span)
 
-  own = running_totals(traffic.inputs[i], span)
-  others = List.filled_by(own.size, k => traffic.arrived[span.start + k] - own[k])
+  var others = copy traffic.arrived[span.start..span.end + 1]
+  for done, i in group {
+    invariant others.size == span.slots() + 1
+    invariant every k in 0..others.size {
+      others[k]
+        == traffic.arrived[span.start + k]
+          - sent_by_group(traffic.inputs, group[..done], span.start, span.start + k)
+    }
+
+    take_out(traffic.inputs[i], span, edit others)
+  }
 
   // The windows of `others` are those of the span, counted from its start.
   prove every end in 0..others.size {
     every start in 0..end {
       episodes.overflows(others, egress, start, end)
-        == others_exceed(traffic.inputs, [i], egress, span.start + start, span.start + end)
+        == others_exceed(traffic.inputs, group, egress, span.start + start, span.start + end)
     }
   } by {
     windows_join(traffic.inputs, 0, span.start + start, span.start + end)
+    group_windows_join(traffic.inputs, group, span.start, span.start + start, span.start + end)
   }
 
   episodes.has_overflow(others, egress)
+}
+
+// Subtracts the input's own running totals from these.
+fn take_out(input: Input, span: Span, edit totals: [Int]) {
+  require span.end <= input.counts.size, totals.size == span.slots() + 1
+  claim every k in 0..totals.size {
+    totals[k] == (old totals)[k] - sent_by(input, span.start, span.start + k)
+  }
+
+  var own = 0
+  for k in 0..span.slots() {
+    own += input.counts[span.start + k]
+    totals[k + 1] -= own
+  }
 }
 
 // The input's bytes from the start of the span up to each of its slots, and up to its end.

@@ -89,6 +89,12 @@ proof fn others_move(
   }
 }
 
+proof fn group_windows_join(inputs: [Input], group: [Size], start: Int, middle: Int, end: Int) {
+  require 0 <= start <= middle <= end, every input in inputs { end <= input.counts.size }
+  claim sent_by_group(inputs, group, start, end)
+    == sent_by_group(inputs, group, start, middle) + sent_by_group(inputs, group, middle, end)
+}
+
 // Each of the others can be paired with itself among the leaders, or else with the last leader.
 proof fn leaders_send_most(leaders: [Size], others: [Size], shares: [Int]) {
   require is_group(leaders, shares), is_group(others, shares), others.size <= leaders.size
