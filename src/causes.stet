@@ -78,8 +78,37 @@ fn overflows_alone(input: Input, egress: Egress, span: Span) -> Bool {
   claim result == exceeds_alone(input, egress, span)
 
   // Most inputs never send faster than the port, and those can't fill its buffer.
-  if egress.backlog(largest(input.counts[span.start..span.end]), 1) <= 0 { return false }
-  episodes.has_overflow(running_totals(input, span), egress)
+  counts = input.counts[span.start..span.end]
+  if egress.backlog(largest(counts), 1) <= 0 { return false }
+
+  // `queued` is the most that any window that ends here is ahead of the port.
+  var queued = i128(0)
+  for k, count in counts {
+    spec t = span.start + k
+
+    invariant every start in span.start..=t { ahead(input, egress, start, t) <= queued }
+    invariant any start in span.start..=t { ahead(input, egress, start, t) == queued }
+    invariant every end in span.start..=t {
+      every start in span.start..end {
+        not egress.is_exceeded(sent_by(input, start, end), end - start)
+      }
+    }
+
+    prove every start in span.start..=t {
+      ahead(input, egress, start, t + 1)
+        == ahead(input, egress, start, t) + ahead(input, egress, t, t + 1)
+    }
+
+    queued = max(queued + egress.backlog(count, 1), 0)
+    if queued > egress.max_backlog() { return true }
+  }
+
+  false
+}
+
+// How far the input's bytes in a window are ahead of what the port can send, in nanobits.
+spec fn ahead(input: Input, egress: Egress, start: Int, end: Int) -> Int {
+  egress.excess(sent_by(input, start, end), end - start) + egress.buffer_bytes * 8_000_000_000
 }
 
 simd fn largest(counts: [u32]) -> u32 {
@@ -120,7 +149,7 @@ fn overflows_without(traffic: Traffic, group: [Size], egress: Egress, span: Span
   episodes.has_overflow(others, egress)
 }
 
-// Subtracts the input's own running totals from these.
+// Takes the input's bytes out of running totals that begin at the start of the span.
 fn take_out(input: Input, span: Span, edit totals: [Int]) {
   require span.end <= input.counts.size, totals.size == span.slots() + 1
   claim every k in 0..totals.size {
@@ -128,25 +157,10 @@ fn take_out(input: Input, span: Span, edit totals: [Int]) {
   }
 
   var own = 0
-  for k in 0..span.slots() {
-    own += input.counts[span.start + k]
+  for k, count in input.counts[span.start..span.end] {
+    own += count
     totals[k + 1] -= own
   }
-}
-
-// The input's bytes from the start of the span up to each of its slots, and up to its end.
-fn running_totals(input: Input, span: Span) -> List<Int> {
-  require span.end <= input.counts.size
-  claim result.size == span.slots() + 1
-  claim every k in 0..result.size { result[k] == sent_by(input, span.start, span.start + k) }
-
-  var totals = List.filled(span.slots() + 1, 0), total = 0
-  for k in 0..span.slots() {
-    total += input.counts[span.start + k]
-    totals[k + 1] = total
-  }
-
-  totals
 }
 
 // The larger share comes first, and equal ones are in the header's order.
