@@ -1272,3 +1272,43 @@ test "several causes name the others just when they're too much together, within
     }
   })
 }
+
+test "an input can't pass for a table's own row" with scenarios {
+  with_tool(() => {
+    expect run_command(
+      "-r 10G -b 1000 --top 1",
+      input: "time_ns,(others),b,c\n0,3000,500,500\n1000,0,0,0\n",
+    ) == refusal("line 1: an input can't be named (others)")
+    expect run_command(
+      "-r 10G -b 1000 -s",
+      input: "\ntime_ns,a, \"(total)\"\n0,3000,500\n1000,0,0\n",
+    ) == refusal("line 2: an input can't be named (total)")
+  })
+}
+
+test "a name that's only like a table's own row is accepted" with scenarios {
+  input = "time_ns,others,(Total),c\n0,3000,500,500\n1000,0,0,0\n"
+  expected = """
+    Port: 10G bits a second, with a buffer of 1,000 bytes
+    Capture: 2 slots of 1us from 3 inputs
+    Average load: 160.0%
+
+    Window  Peak load  Peak bytes  Allowance  Windows over
+       1us     320.0%       4,000      2,250             1
+       2us     160.0%       4,000      3,500             1
+
+    Episodes: 1
+
+    Episode 1: 2us from time_ns 0
+    Worst window: 1us from time_ns 0, at 320.0% load and 1,750 bytes over
+    Sole cause: others
+      Input     Bytes   Share  In worst window   Share
+      others    3,000   75.0%            3,000   75.0%
+      (others)  1,000   25.0%            1,000   25.0%
+      (total)   4,000  100.0%            4,000  100.0%
+
+    """
+  with_tool(() => {
+    expect run_command("-r 10G -b 1000 --top 1", input: input) == CommandResult { stdout: expected }
+  })
+}
