@@ -1312,3 +1312,28 @@ test "a name that's only like a table's own row is accepted" with scenarios {
     expect run_command("-r 10G -b 1000 --top 1", input: input) == CommandResult { stdout: expected }
   })
 }
+
+// The names come from a printed table, so this covers any row that a table may gain.
+test "each row that a table adds has a name that no input can have, however it's written"
+    with scenarios {
+  rows = "0,3000,500,500\n1000,0,0,0\n"
+  spelling = each("NAME", " NAME\t", "\"NAME\"", " \" NAME \" ")
+  with_tool(() => {
+    printed = run_command("-r 10G -b 1000 --top 1", input: "time_ns,a,b,c\n{rows}").stdout
+    (above, total) = read_table(printed.split_text("\nEpisode ")[1])
+    own_names = (above + [total]).map(row => row[0]).filter(name => not names.has(name))
+    expect own_names.size >= 2
+    for name in own_names {
+      for column in 0..names.size {
+        var header = copy names
+        header[column] = spelling.replace("NAME", name)
+        capture = "time_ns,{header.join(",")}\n{rows}"
+        expected = refusal("line 1: an input can't be named {name}")
+        expect run_both_ways(capture) == expected
+        for options in ["-b 1000 -s", "-b 1000 --top 1", "-b 1MB"] {
+          expect run_command("-r 10G {options}", input: capture) == expected
+        }
+      }
+    }
+  })
+}
