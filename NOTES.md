@@ -51,8 +51,8 @@
 - An amount that doesn't come to a whole number of bits a second, bytes or nanoseconds is refused.
 - Blank lines, spaces around cells and a byte-order mark are accepted. Only the header's cells can
   be quoted. Names have to differ, and can't be empty or have control characters.
-- Names are compared byte for byte, so those that look alike are accepted: two spellings of Köln, a
-  name that's only a no-break space, or an input called `(total)` or `(others)`.
+- Names are compared byte for byte, so those that look alike are accepted: two spellings of Köln, or a
+  name that's only a no-break space.
 - A refusal names the first line that's at fault. A last row with no line ending is refused for
   that, whatever else is wrong with it.
 - Times and the capture's total bytes have to be below 2^63, or it's refused.

@@ -38,7 +38,9 @@ A CSV file, or standard input, with a column for each input that feeds the port:
 
 Each row has the time at which a slot starts, in nanoseconds, and the bytes that each input sent in
 that slot, up to 4,294,967,295. The first two rows give the slot's length. A missing slot or a
-damaged row is refused, with its line number.
+damaged row is refused, with its line number. So is a header that names an input `(others)` or
+`(total)`, which are rows of the report's tables. Names are compared byte for byte, once quotes and
+surrounding spaces are gone, so `others` and `(Total)` are fine.
 
 **Every row needs its line ending, the last one too,** since a count that was cut short can't be
 told from a small one. An ending is LF or CR LF, and a blank last line needs none. A file that's

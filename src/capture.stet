@@ -6,6 +6,10 @@ import ./traffic { Input }
 
 const byte_order_mark = "\u{feff}"
 
+// A table of shares has rows of its own with these names, so no input can have them.
+pub const others_name = "(others)"
+pub const total_name = "(total)"
+
 pub type Time = Int where it >= 0
 
 // What the header and the first two rows say about all the rest.
@@ -20,6 +24,7 @@ pub fn Layout.exact_time_ns(self, slot: Size) -> i128 { i128(@slot_ns) * slot + 
 pub type Problem =
   | bad_header
   | bad_name
+  | reserved_name(Text)
   | repeated_name(Text)
   | no_line_ending
   | wrong_width(expected: Size, found: Size)
@@ -45,6 +50,7 @@ fn Problem.message(self) -> Text {
   match self {
     :bad_header => "expected a header such as time_ns,input1,input2"
     :bad_name => "an input's name is empty or has a control character"
+    :reserved_name(name) => "an input can't be named {name}"
     :repeated_name(name) => "two inputs are named {name}"
     :no_line_ending => "the last row has no line ending, so the capture may have been cut off"
     :wrong_width(expected, found) => "expected {expected} cells, but found {found}"
@@ -144,6 +150,7 @@ fn parse_header(line: [u8]) -> List<Text> {
       fail Problem.bad_name
     }
 
+    if name == others_name or name == total_name { fail Problem.reserved_name(name) }
     if names.has(name) { fail Problem.repeated_name(name) }
     names.add(name)
   }

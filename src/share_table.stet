@@ -1,6 +1,7 @@
 // An episode's table of shares. These are nearly all of a report's lines, so their numbers are
 // written straight into place, with no text made for each cell.
 import unicode
+import ./capture
 import ./causes
 import ./egress { Positive }
 import ./findings { Episode }
@@ -15,8 +16,8 @@ pub fn Label.new(name: Str) -> Label {
 }
 
 const input_heading = Label { text: "  Input", width: 7 }
-const others_label = Label { text: "  (others)", width: 10 }
-const total_label = Label { text: "  (total)", width: 9 }
+const others_label = Label(capture.others_name)
+const total_label = Label(capture.total_name)
 const gap = 2
 const percent_width = "100.0%".size
 
