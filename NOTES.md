@@ -6,14 +6,12 @@
   an append. Its report is of the new version alone, as far as that point, as if the run had begun
   partway through the copy. Reading on to the file's latest end would take in the rest, and would
   change the report of a file that's only appended to.
-- Is an `(others)` row what you want under `--top`? Its ticket speaks only of the N inputs and
-  `(total)`, but those alone wouldn't add up, which breaks rule 3. So an episode's table that leaves
-  out a sender has one more row, for all that it leaves out. Without it, rule 3 would have to go.
 
 ## Rules that must always hold
 1. Every window that exceeds its allowance lies inside a reported episode.
 2. There are no false alarms: every slot of an episode is in a window that exceeds its allowance.
-3. The inputs' shares add up to the episode's bytes exactly, in the printed table too.
+3. The inputs' shares add up to the episode's bytes exactly, in the printed table too. So a table
+   that `--top` shortens has an `(others)` row, for all the senders that it leaves out.
 4. An input is named as the sole cause only if it would exceed the allowance alone.
 5. The peak that's shown for a window length is the most that any window of that length holds.
 6. A capture with a missing slot or a damaged row is refused, and never gets a report.
@@ -37,7 +35,6 @@
 - The port's queue is taken to be empty when the capture starts, and all of the buffer to be its own.
 - Counts are compared as they are. They have to include preambles and gaps between frames if those
   are to count against the rate.
-- A burst inside one slot is seen only by that slot's total.
 - A window that holds exactly its allowance isn't over it.
 - Whether an input is too much alone is judged within the episode, at every window length.
 - If worst windows tie, the first to end is shown, and then the shortest.
