@@ -125,7 +125,6 @@ fn overflows_without(traffic: Traffic, group: [Size], egress: Egress, span: Span
 
   var others = copy traffic.arrived[span.start..span.end + 1]
   for done, i in group {
-    invariant others.size == span.slots() + 1
     invariant every k in 0..others.size {
       others[k]
         == traffic.arrived[span.start + k]

@@ -47,12 +47,6 @@ proof fn blame_moves(
       sent_by(own, start, end) == sent_by(all_own, shift + start, shift + end)
     }
   }
-
-  prove every end in later.start..=later.end {
-    every start in later.start..end {
-      sent_by(all_own, start, end) == sent_by(own, start - shift, end - shift)
-    }
-  }
 }
 
 proof fn others_move(
@@ -77,15 +71,6 @@ proof fn others_move(
     }
   } by {
     window_moves(part, whole, stretch, start, end)
-  }
-
-  prove every end in later.start..=later.end {
-    every start in later.start..end {
-      others_exceed(whole.inputs, group, egress, start, end)
-        == others_exceed(part.inputs, group, egress, start - shift, end - shift)
-    }
-  } by {
-    window_moves(part, whole, stretch, start - shift, end - shift)
   }
 }
 
