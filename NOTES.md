@@ -6,6 +6,8 @@
   an append. Its report is of the new version alone, as far as that point, as if the run had begun
   partway through the copy. Reading on to the file's latest end would take in the rest, and would
   change the report of a file that's only appended to.
+- Does rule 13 have to cover a file on standard input that's partly read already, or is open for
+  writing too? Stet gives that to the program as a pipe, with no size or time, so it isn't checked.
 
 ## Rules that must always hold
 1. Every window that exceeds its allowance lies inside a reported episode.
@@ -48,8 +50,8 @@
 - An amount that doesn't come to a whole number of bits a second, bytes or nanoseconds is refused.
 - Blank lines, spaces around cells and a byte-order mark are accepted. Only the header's cells can
   be quoted. Names have to differ, and can't be empty or have control characters.
-- Names are compared byte for byte, so those that look alike are accepted: two spellings of Köln, or a
-  name that's only a no-break space.
+- Names are compared byte for byte, so those that look alike are accepted: two spellings of Köln, or
+  a name that's only a no-break space.
 - A refusal names the first line that's at fault. A last row with no line ending is refused for
   that, whatever else is wrong with it.
 - Times and the capture's total bytes have to be below 2^63, or it's refused.

@@ -61,8 +61,10 @@ the run is refused:
 
 So a report is of what the file held at one moment. But a rewrite can be missed if the file has the
 same size and modification time at the end of the run as at the start, or if it's undone before the
-run ends. Renaming a new file over a capture is always safe. A file on standard input is taken as a
-pipe, with no such check, if it has been partly read already or is open for writing too.
+run ends. One that makes the file longer, and only changes what hasn't been read yet, looks like an
+append: the report is then of the new version, as far as the old one reached. Renaming a new file
+over a capture is always safe. A file on standard input is taken as a pipe, with no such check, if
+it has been partly read already or is open for writing too.
 
 | Option | Meaning |
 |-|-|
@@ -93,9 +95,9 @@ if the output couldn't be written, and with 141 if its reader went away, as afte
 ## Choosing a slot's length
 
 A burst inside one slot is seen only by that slot's total. At 10G with a buffer of 1,000 bytes,
-5,000 bytes in a 1us slot drop 2,750, but the same bytes in a 4us slot give no episode. So if there's
-no episode, and the port can send more in one slot than its buffer holds, the report or summary ends
-with this line, and still exits with 0:
+5,000 bytes in a 1us slot drop 2,750, but the same bytes in a 4us slot give no episode. So if
+there's no episode, and the port can send more in one slot than its buffer holds, the report or
+summary ends with this line, and still exits with 0:
 
     Warning: a slot is longer than the buffer takes to drain, so a burst inside one could go unseen
 
@@ -256,13 +258,14 @@ of the shares. The figures that are printed in the `(others)` row are only teste
   the cut, by file and by pipe.
 - That a file that's still being written is read to the end of a line, or refused if that doesn't
   come.
-- That a file that's written at any point in a run gets what one version would, or is refused as
-  changed, and that one that's only appended to isn't refused for that.
+- That a file that's written at any point in a run gets what one version would, within the limits
+  under Input, or is refused as changed. One that's only appended to isn't refused for that.
 - Where a file's rows are found for the second reading. A wrong place would give wrong times, and
   the file would be refused.
 - The choice of window lengths, and printing, with its loads and percentages. The printed peaks,
   episodes, worst windows, shares, the inputs that each cause names and what it says of the others
-  are compared with trying every window, and the tables of shares with those that the library formats.
+  are compared with trying every window, and the tables of shares with those that the library
+  formats.
 - What a summary prints, which is compared with running a plain queue with and without each input.
 - That with `--top` each printed table names its first N, in a summary too, and that no listed
   input's figures and no line outside the tables change.
