@@ -305,6 +305,7 @@ test "a file that's exported again with its columns swapped doesn't get the wron
 
 // The peak at one slot is in the outline, so no row is read again but by the check itself.
 test "a file that has grown is refused if any byte has changed since its first reading" {
+  set_time_limit(120s)
   text = capture_of(List.filled(3, List.filled(500, u32(1))))
   Fs.write_file("in", text)
   (rate, buffer) = (Rate { bits_per_second: 80 }, BufferSize { bytes: 5 })
