@@ -63,7 +63,7 @@ pub fn summary_text(
 
 // The last line of a report or a summary, if its all-clear could be due to the slot's length.
 pub fn warning(egress: Egress, found: Analysis) -> Text? {
-  // Rule 14 in NOTES.md.
+  // Rule 12 in NOTES.md.
   claim (result is not none)
     == (found.episodes.size == 0
       and egress.bits_per_second * egress.slot_ns > egress.buffer_bytes * 8 * 1_000_000_000)

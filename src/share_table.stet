@@ -27,7 +27,7 @@ data Widths { label: Size, bytes: Size, worst_bytes: Size }
 data Listing { named: List<Size>, others: List<Size> }
 
 fn Listing.of(shares: [Int], top: Positive) -> Listing {
-  // Rule 11 in NOTES.md.
+  // Rule 10 in NOTES.md.
   claim result.named == causes.largest_first(shares).first_items(top)
 
   // Rule 3. No sender's bytes are lost or counted twice.

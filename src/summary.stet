@@ -23,8 +23,8 @@ pub spec fn are_right(episodes: [Episode], whole: Traffic, egress: Egress) -> Bo
     and every episode in episodes { is_true_of(episode, whole, egress) }
 }
 
-// Every figure is that of one queue that's run through the whole capture. This includes rule 9 in
-// NOTES.md, and rules 8 and 10 follow from it at the end of this file.
+// Every figure is that of one queue that's run through the whole capture. This includes rule 8 in
+// NOTES.md, and rules 7 and 9 follow from it at the end of this file.
 pub spec fn Summary.is_right(self, episodes: [Episode], whole: Traffic, egress: Egress) -> Bool {
   @dropped == dropped(whole.totals(), egress)
     and @needed_buffer == least_buffer(whole.totals(), egress)
@@ -168,7 +168,7 @@ pub fn buffer_to_end(episodes: [Episode], egress: Egress) -> Int {
   egress.buffer_bytes + most_over
 }
 
-// Rule 8 in NOTES.md. `rest` is the same capture with one input's counts set to 0.
+// Rule 7 in NOTES.md. `rest` is the same capture with one input's counts set to 0.
 pub proof fn saving_is_how_far_dropped_falls(
   summed: Summary,
   episodes: [Episode],
@@ -202,7 +202,7 @@ pub proof fn saving_is_how_far_dropped_falls(
   }
 }
 
-// Rule 10. `others` are the episodes of a run that differs only in its buffer.
+// Rule 9. `others` are the episodes of a run that differs only in its buffer.
 pub proof fn needed_buffer_is_the_least_with_no_episode(
   summed: Summary,
   episodes: [Episode],
