@@ -5,6 +5,7 @@ import sim
 import system { FakeDisk, FakeStdin }
 import tasks
 import ./capture { Loader }
+import ./captures { capture_of, totals_of }
 import ./egress { Egress }
 import ./helpers { any_counts, silenced, slow_depth, slow_drops }
 import ./reading
@@ -86,16 +87,12 @@ test "lines that are longer than a piece" {
 }
 
 // Three inputs, on a port that sends about 30 bytes in each slot of a second.
-fn any_capture(slots: Size) -> List<u8> { capture_of(List.filled_by(3, _ => any_counts(slots))) }
+fn any_capture(slots: Size) -> List<u8> {
+  with_either_ending(capture_of(List.filled_by(3, _ => any_counts(slots))))
+}
 
-fn capture_of(columns: [List<u32>]) -> List<u8> {
-  ending = sim.one_of(["\n", "\r\n"])
-  var text = "time_ns,a,b,c{ending}"
-  for t in 0..columns[0].size {
-    text.add("{t * 1_000_000_000},{columns[0][t]},{columns[1][t]},{columns[2][t]}{ending}")
-  }
-
-  text.into_bytes()
+fn with_either_ending(text: Str) -> List<u8> {
+  text.replace("\n", sim.one_of(["\n", "\r\n"])).into_bytes()
 }
 
 // The lines of a sound capture, with their endings and with any spaces and blank lines.
@@ -151,7 +148,7 @@ test "generated captures, with and without damage" (size: u16, damage: (u16, u8)
 
 // A pipe and a file have to give the same summary.
 fn summed_up(columns: [List<u32>], rate: Int, buffer: Int) -> (List<Episode>, Summary) {
-  Stdin.input = capture_of(columns)
+  Stdin.input = with_either_ending(capture_of(columns))
   Fs.files["in"] = Stdin.input
   paths: List<Path?> = [none, "in"]
   found = paths.map(path => {
@@ -176,8 +173,7 @@ test "a summary of many stretches, or of none, matches one long queue" (size: u1
     Drops { bytes: all[start..end].sum(), without: without.map(each => each[start..end].sum()) }
   })
 
-  totals = List.filled_by(all.size, t => u32(columns.sum(counts => counts[t])))
-  expect summed.needed_buffer == slow_depth(totals, rate)
+  expect summed.needed_buffer == slow_depth(totals_of(columns), rate)
 }
 
 test "the buffer for no drops gives no episode, and a byte less gives some" (size: u16) {
@@ -306,7 +302,7 @@ test "a file that's exported again with its columns swapped doesn't get the wron
 // The peak at one slot is in the outline, so no row is read again but by the check itself.
 test "a file that has grown is refused if any byte has changed since its first reading" {
   set_time_limit(120s)
-  text = capture_of(List.filled(3, List.filled(500, u32(1))))
+  text = with_either_ending(capture_of(List.filled(3, List.filled(500, u32(1)))))
   Fs.write_file("in", text)
   (rate, buffer) = (Rate { bits_per_second: 80 }, BufferSize { bytes: 5 })
   recorded = reading.read("in", rate, buffer, each(100, 3000, 100_000))

@@ -2,6 +2,7 @@
 import sim
 import tasks
 import server/scenarios { CommandResult, run_command, start_command, write_file }
+import ./captures { capture_of, columns_of, header_of, idle_but_for, letters, rows_of, totals_of }
 import ./helpers {
   SmallBuffer, SmallCount, SmallRate, any_counts, silenced, slow_depth, slow_drops, slow_merge,
   slow_violations,
@@ -62,23 +63,19 @@ test "a large sender among others that are too much together" with scenarios {
   })
 }
 
-// 200 slots of 1us, which are idle apart from the last of one block and the first of the next.
-fn across_an_edge(before: Int, after: Int) -> Text {
-  var counts = List.filled(200, 0)
-  (counts[63], counts[64]) = (before, after)
-  "time_ns,a\n" + List.filled_by(200, t => "{1000 * t},{counts[t]}\n").join("")
-}
-
+// Slot 63 is the last of one block, and 64 is the first of the next.
 test "an episode that's one byte over, across the edge of a block" with scenarios {
+  input = capture_of(idle_but_for(200, [(63, [1251]), (64, [2250])]), 1000)
   with_tool(() => {
-    expect run_command("-r 10G -b 1000", input: across_an_edge(1251, 2250)).stdout
+    expect run_command("-r 10G -b 1000", input: input).stdout
       .contains("\nWorst window: 2us from time_ns 63000, at 140.0% load and 1 byte over\n")
   })
 }
 
 test "a quiet peak across the edge of a block" with scenarios {
+  input = capture_of(idle_but_for(200, [(63, [100]), (64, [100])]), 1000)
   with_tool(() => {
-    result = run_command("-r 10G -b 1000 -w 2us", input: across_an_edge(100, 100))
+    result = run_command("-r 10G -b 1000 -w 2us", input: input)
     expect result.stdout.lines()[5].words().list() == ["2us", "8.0%", "200", "3,500", "0"]
   })
 }
@@ -288,7 +285,7 @@ fn slow_worst(totals: [u32], rate: Int, buffer: Int) -> (Int, Int) {
 
 // The episode that's made of these rows, the first of which is that of the slot `start`.
 fn slow_episode(rows: [[SmallCount; 3]], start: Int, rate: Int, buffer: Int) -> Printed {
-  totals = rows.map(row => u32(row[0]) + row[1] + row[2])
+  totals = totals_of(columns_of(rows))
   (first, end) = slow_worst(totals, rate, buffer)
   allowance = buffer + rate * (end - first) / 8
   var printed = Printed {
@@ -331,14 +328,6 @@ fn slow_episode(rows: [[SmallCount; 3]], start: Int, rate: Int, buffer: Int) -> 
   printed
 }
 
-// The slots are a second long.
-fn capture_of(rows: [[SmallCount; 3]]) -> Text {
-  var text = "time_ns,a,b,c\n"
-  for t, row in rows { text.add("{t * 1_000_000_000},{row[0]},{row[1]},{row[2]}\n") }
-
-  text
-}
-
 test "what's printed matches trying every window" (
   first: [[SmallCount; 3]; 2],
   rest: List<[SmallCount; 3]>,
@@ -347,8 +336,7 @@ test "what's printed matches trying every window" (
 ) with scenarios {
   rows = [first[0], first[1]] + rest
   rate = 3 * third_of_rate
-  input = capture_of(rows)
-  totals = rows.map(row => u32(row[0]) + row[1] + row[2])
+  (input, totals) = (capture_of(columns_of(rows)), totals_of(columns_of(rows)))
   expected = slow_merge(slow_violations(totals, rate, buffer))
     .map(((start, end)) => slow_episode(rows[start..end], start, rate, buffer))
   with_tool(() => {
@@ -362,8 +350,7 @@ test "what's printed matches trying every window" (
 
 test "a coincidence names the largest senders of the worst window, and not of the episode"
     with scenarios {
-  counts = ["0,0,9", "0,0,9", "12,13,0", "0,0,9", "0,0,9"]
-  input = "time_ns,a,b,c\n" + List.filled_by(5, t => "{t * 1_000_000_000},{counts[t]}\n").join("")
+  input = capture_of([[0, 0, 12, 0, 0], [0, 0, 13, 0, 0], [9, 9, 0, 9, 9]])
   with_tool(() => {
     printed =
       read_episode(run_command("-r 104 -b 0", input: input).stdout.split_text("\nEpisode ")[1])
@@ -401,9 +388,9 @@ test "a file that's rewritten at any point in a run gets one version's report, o
   rows: [(u8, u8); 3],
   buffer: u8,
 ) with scenarios {
-  old_text = "time_ns,a,b\n" + List.filled_by(3, t => "{t},{rows[t].0},{rows[t].1}\n").join("")
-  new_text =
-    "time_ns,b,a\n" + List.filled_by(3, t => "{t},{rows[2 - t].1},{rows[2 - t].0}\n").join("")
+  (a, b) = (rows.map(row => u32(row.0)), rows.map(row => u32(row.1)))
+  old_text = capture_of([a, b], 1)
+  new_text = header_of(["b", "a"]) + rows_of([b.reversed(), a.reversed()], 1).join("")
   options = "-r 400G -b {buffer}"
   with_tool(() => {
     reports = [old_text, new_text].map(text => run_command(options, input: text))
@@ -427,17 +414,13 @@ test "a file that's rewritten at any point in a run gets one version's report, o
   })
 }
 
-fn rows_of(columns: [List<u32>]) -> List<Text> {
-  List.filled_by(columns[0].size, t => "{t},{columns.map(counts => "{counts[t]}").join(",")}\n")
-}
-
 type Edit = swap_columns | reverse_rows | new_counts | blank_out | replace_a_row | leave_rows
 
 // Two versions of a file. After the edit, the second is usually added to or cut short.
 fn any_versions(slots: Size, change: Edit) -> (Text, Text) {
   var columns = List.filled_by(3, _ => any_counts(slots))
   columns[0][Sim.below(slots)] += 100
-  var header = "time_ns,a,b,c\n", rows = rows_of(columns)
+  var header = header_of(["a", "b", "c"]), rows = rows_of(columns, 1)
   if Sim.below(8) == 0 { rows[Sim.below(slots)] = "x\n" }
 
   // A long blank line can put the end of the first piece among the rows.
@@ -445,9 +428,9 @@ fn any_versions(slots: Size, change: Edit) -> (Text, Text) {
   old_text = header + rows[..blank_at].join("") + "{blank}\n" + rows[blank_at..].join("")
 
   match change {
-    :swap_columns => (header, rows) = ("time_ns,c,b,a\n", rows_of(columns.reversed()))
-    :reverse_rows => rows = rows_of(columns.map(counts => counts.reversed()))
-    :new_counts => rows = rows_of(List.filled_by(3, _ => any_counts(slots)))
+    :swap_columns => (header, rows) = (header_of(["c", "b", "a"]), rows_of(columns.reversed(), 1))
+    :reverse_rows => rows = rows_of(columns.map(counts => counts.reversed()), 1)
+    :new_counts => rows = rows_of(List.filled_by(3, _ => any_counts(slots)), 1)
     :blank_out => rows = rows.map(row => " ".repeat(row.size - 1) + "\n")
     :replace_a_row => rows[Sim.below(slots)] = sim.one_of(["x\n", "", "\n"])
     :leave_rows => {}
@@ -576,9 +559,9 @@ test "a sender that bursts over steady traffic ends the episode, but isn't its s
 }
 
 test "--worst shortens the list, and the other figures cover every episode" with scenarios {
-  var counts = List.filled(17, "0,0,0")
-  (counts[0], counts[6], counts[9], counts[16]) = ("0,0,3500", "4000,0,0", "0,3000,0", "3500,0,0")
-  input = "time_ns,a,b,c\n" + List.filled_by(17, t => "{1000 * t},{counts[t]}\n").join("")
+  columns =
+    idle_but_for(17, [(0, [0, 0, 3500]), (6, [4000, 0, 0]), (9, [0, 3000, 0]), (16, [3500, 0, 0])])
+  input = capture_of(columns, 1000)
   expected = """
     Port: 10G bits a second, with a buffer of 1,000 bytes
     Capture: 17 slots of 1us from 3 inputs
@@ -656,8 +639,7 @@ test "a summary of a port that sends half a byte more in each slot" with scenari
 }
 
 test "ten episodes are listed unless --worst says otherwise" with scenarios {
-  input = "time_ns,a\n"
-    + List.filled_by(48, t => "{1000 * t},{if t % 4 == 0 { 1300 } else { 0 }}\n").join("")
+  input = capture_of([List.filled_by(48, t => if t % 4 == 0 { u32(1300) } else { 0 })], 1000)
   lines = List.filled_by(
     12,
     k => "Episode {k + 1}: 1us from time_ns {4000 * k}, drops 50 bytes, or 0 without a\n",
@@ -728,8 +710,8 @@ fn slow_summary(
   worst: Size,
   top: Size,
 ) -> List<Text> {
-  columns = List.filled_by(3, i => rows.map(row => u32(row[i])))
-  totals = rows.map(row => u32(row[0]) + row[1] + row[2])
+  columns = columns_of(rows)
+  totals = totals_of(columns)
   spans = slow_merge(slow_violations(totals, rate, buffer))
   all = slow_drops(columns, rate, buffer)
   without = List.filled_by(3, i => slow_drops(silenced(columns, i), rate, buffer))
@@ -765,8 +747,7 @@ test "a summary matches running one long queue, with and without each input" (
   rows = [first[0], first[1]] + rest
   (rate, worst) = (3 * third_of_rate - Sim.below(3), 1 + Sim.below(5))
   top = 1 + Sim.below(4)
-  input = capture_of(rows)
-  totals = rows.map(row => u32(row[0]) + row[1] + row[2])
+  (input, totals) = (capture_of(columns_of(rows)), totals_of(columns_of(rows)))
   with_tool(() => {
     full = run_command("-r {rate} -b {buffer}", input: input).stdout
     overview = without_warning(full, totals, rate, buffer).split_text("\nEpisode ")[0]
@@ -1033,7 +1014,7 @@ test "--top keeps the first rows of each table and every line outside them, and 
   third_of_rate: SmallRate,
   buffer: SmallBuffer,
 ) with scenarios {
-  input = capture_of([first[0], first[1]] + rest)
+  input = capture_of(columns_of([first[0], first[1]] + rest))
   (options, top) = ("-r {3 * third_of_rate} -b {buffer}", 1 + Sim.below(4))
   with_tool(() => {
     full = run_command(options, input: input).stdout.split_text("\nEpisode ")
@@ -1137,9 +1118,9 @@ test "an all-clear has the warning just when a slot outlasts the buffer, at any 
 }
 
 test "several causes don't leave out the others, who did most of the harm" with scenarios {
-  var counts = List.filled(24, "0,0,1200,1200")
-  (counts[0], counts[1], counts[2], counts[3]) = ("2300,0,0,0", "0,2300,0,0", "0,0,0,0", "0,0,0,0")
-  input = "time_ns,a,b,c,d\n" + List.filled_by(24, t => "{1000 * t},{counts[t]}\n").join("")
+  var columns = idle_but_for(24, [(0, [2300, 0, 0, 0]), (1, [0, 2300, 0, 0])])
+  for i in [2, 3] { columns[i][4..].fill(1200) }
+  input = capture_of(columns, 1000)
   expected = """
     Port: 10G bits a second, with a buffer of 1,000 bytes
     Capture: 24 slots of 1us from 4 inputs
@@ -1174,10 +1155,14 @@ test "several causes don't leave out the others, who did most of the harm" with 
 
 test "the others are too much together if they're a byte over in any window of that episode"
     with scenarios {
-  var counts = List.filled(17, "0,0,0,0,0")
-  (counts[0], counts[1]) = ("2300,2300,0,0,0", "0,0,0,1125,1125")
-  (counts[14], counts[15], counts[16]) = ("2300,2400,2500,0,0", "0,0,0,900,900", "0,0,0,850,851")
-  input = "time_ns,a,b,c,d,e\n" + List.filled_by(17, t => "{1000 * t},{counts[t]}\n").join("")
+  columns = idle_but_for(17, [
+    (0, [2300, 2300, 0, 0, 0]),
+    (1, [0, 0, 0, 1125, 1125]),
+    (14, [2300, 2400, 2500, 0, 0]),
+    (15, [0, 0, 0, 900, 900]),
+    (16, [0, 0, 0, 850, 851]),
+  ])
+  input = capture_of(columns, 1000)
   expected = """
     Port: 10G bits a second, with a buffer of 1,000 bytes
     Capture: 17 slots of 1us from 5 inputs
@@ -1235,16 +1220,7 @@ test "several causes name the others just when they're too much together, within
     )
   }))
 
-  letters: List<Text> = ["a", "b", "c", "d", "e", "f"]
-  input = "time_ns,{letters.join(",")}\n"
-    + List
-      .filled_by(
-        slots,
-        t => "{t * 1_000_000_000},{columns.map(counts => "{counts[t]}").join(",")}\n",
-      )
-      .join("")
-
-  totals = List.filled_by(slots, t => u32(columns.sum(counts => counts[t])))
+  (input, totals) = (capture_of(columns), totals_of(columns))
   expected = slow_merge(slow_violations(totals, rate, buffer)).map(((start, end)) => {
     var named = List<Text>(), others = List.filled(end - start, u32(0))
     for i, counts in columns {
@@ -1327,7 +1303,7 @@ test "each row that a table adds has a name that no input can have, however it's
       for column in 0..names.size {
         var header = copy names
         header[column] = spelling.replace("NAME", name)
-        capture = "time_ns,{header.join(",")}\n{rows}"
+        capture = header_of(header) + rows
         expected = refusal("line 1: an input can't be named {name}")
         expect run_both_ways(capture) == expected
         for options in ["-b 1000 -s", "-b 1000 --top 1", "-b 1MB"] {
