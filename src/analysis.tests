@@ -18,14 +18,20 @@ const example: [u8] = embed "../examples/three-bursts.csv"
 
 type Outcome = analyzed(Analysis) | refused(Text)
 
-fn plain_analysis(text: [u8], rate: Rate, buffer: BufferSize) -> Analysis {
+// Here a rate is in bits a second, and a buffer is in bytes.
+fn record(
+  path: Path?,
+  rate: Int,
+  buffer: Int,
+  piece_bytes: Size = reading.usual_piece_bytes,
+) -> Recording {
+  reading.read(path, Rate { bits_per_second: rate }, BufferSize { bytes: buffer }, piece_bytes)
+}
+
+fn plain_analysis(text: [u8], rate: Int, buffer: Int) -> Analysis {
   var loader = Loader()
   loader.add_lines(text)
-  egress = Egress {
-    bits_per_second: rate.bits_per_second,
-    buffer_bytes: buffer.bytes,
-    slot_ns: loader.layout().slot_ns,
-  }
+  egress = Egress { bits_per_second: rate, buffer_bytes: buffer, slot_ns: loader.layout().slot_ns }
 
   slots = loader.inputs[0].counts.size
   whole = Traffic(loader.inputs, slots)
@@ -37,8 +43,8 @@ fn plain_analysis(text: [u8], rate: Rate, buffer: BufferSize) -> Analysis {
   }
 }
 
-fn fast_analysis(path: Path?, rate: Rate, buffer: BufferSize, piece_bytes: Size) -> Analysis {
-  recorded = reading.read(path, rate, buffer, piece_bytes)
+fn fast_analysis(path: Path?, rate: Int, buffer: Int, piece_bytes: Size) -> Analysis {
+  recorded = record(path, rate, buffer, piece_bytes)
   analyze(recorded, windows.default_lengths(recorded.outline.slots)).0
 }
 
@@ -46,8 +52,7 @@ fn outcome<E: Shown>(work: fn() -> Analysis fails E) -> Outcome {
   :analyzed(work() catch e { return :refused("{e}") })
 }
 
-fn expect_plain_outcome(text: [u8], bits_per_second: Int, buffer_bytes: Int, piece_bytes: Size) {
-  (rate, buffer) = (Rate { bits_per_second }, BufferSize { bytes: buffer_bytes })
+fn expect_plain_outcome(text: [u8], rate: Int, buffer: Int, piece_bytes: Size) {
   expected = outcome(() => plain_analysis(text, rate, buffer))
 
   Stdin.input = text
@@ -75,9 +80,9 @@ test "a damaged line is refused wherever it is, and wherever the pieces meet" {
   var lines: List<Text> = ["time_ns,a", "100,1", "110,2", "120,3", "130,4"]
   lines.insert(each(1..=lines.size), each("x", "7", "140,", "120,3,"))
   text = lines.join("\n") + each("", "\n")
-  (rate, buffer) = (Rate { bits_per_second: 80 }, BufferSize { bytes: 5 })
+  (rate, buffer) = (80, 5)
   expect outcome(() => plain_analysis(text, rate, buffer)) is :refused(_)
-  for piece_bytes in 1..=text.size { expect_plain_outcome(text, 80, 5, piece_bytes) }
+  for piece_bytes in 1..=text.size { expect_plain_outcome(text, rate, buffer, piece_bytes) }
 }
 
 test "lines that are longer than a piece" {
@@ -109,7 +114,7 @@ test "wherever a capture is cut, it's refused or is taken as the whole lines bef
   slots: u8,
   piece_bytes: u8,
 ) {
-  (rate, buffer) = (Rate { bits_per_second: 240 }, BufferSize { bytes: 5 })
+  (rate, buffer) = (240, 5)
   lines = any_untidy_lines(2 + slots % 4)
   for k, line in lines {
     before = lines[..k].join("")
@@ -152,7 +157,7 @@ fn summed_up(columns: [List<u32>], rate: Int, buffer: Int) -> (List<Episode>, Su
   Fs.files["in"] = Stdin.input
   paths: List<Path?> = [none, "in"]
   found = paths.map(path => {
-    recorded = reading.read(path, Rate { bits_per_second: rate }, BufferSize { bytes: buffer })
+    recorded = record(path, rate, buffer)
     analyze(recorded, [1], wants_summary: true).0
   })
 
@@ -197,7 +202,7 @@ test "a saving is how far Dropped falls in a run with that input's counts set to
 // The peak at one slot is in the outline, so only the summary reads any rows again.
 test "a change that's found while looking for the buffer for no drops is refused" {
   Fs.files["in"] = "time_ns,a\n10,1\n11,500\n12,3\n".bytes
-  recorded = reading.read("in", Rate { bits_per_second: 80 }, BufferSize { bytes: 5000 })
+  recorded = record("in", 80, 5000)
   Fs.files["in"] = "time_ns,a\n10,1\n11,499\n12,3\n".bytes
   expect analyze(recorded, [1], wants_summary: true) fails io.Error { reason: :changed, .. }
 }
@@ -205,7 +210,7 @@ test "a change that's found while looking for the buffer for no drops is refused
 test "a file that's changed between the two readings is refused, unless it only grew" {
   text = "time_ns,a\n0,1\n1,500\n2,3\n"
   Fs.files["in"] = text.bytes
-  recorded = reading.read("in", Rate { bits_per_second: 80 }, BufferSize { bytes: 5 })
+  recorded = record("in", 80, 5)
   before = analyze(recorded, [1]).0
 
   Fs.files["in"] = "{text}3,4\n".bytes
@@ -221,8 +226,8 @@ test "a file that's changed between the two readings is refused, unless it only 
 test "a change to the times or the total is refused, whichever reading finds it" {
   text = "time_ns,a\n10,1\n11,500\n12,3\n"
   Fs.files["in"] = text.bytes
-  buffer = BufferSize { bytes: each(5, 5000) }
-  recorded = reading.read("in", Rate { bits_per_second: 80 }, buffer)
+  buffer = each(5, 5000)
+  recorded = record("in", 80, buffer)
   expect analyze(recorded, [2]).0.tallies[0].peak_bytes == 503
 
   changed_rows = each(
@@ -239,7 +244,7 @@ test "a change to the times or the total is refused, whichever reading finds it"
 // What comes of reading a file just after a collector has written the first of these parts. It adds
 // each of the others after a pause.
 fn outcome_while_written(parts: [Text], pause: Duration) -> Outcome {
-  (rate, buffer) = (Rate { bits_per_second: 80 }, BufferSize { bytes: 5 })
+  (rate, buffer) = (80, 5)
   collector = io.open_to_write("in")
   collector.add(parts[0])
   (found, _) = tasks.all(
@@ -283,7 +288,7 @@ test "a file that's being written is taken as whole lines, wherever its writes e
   // Four pauses come to less than a second, even if nothing is written between them.
   found = outcome_while_written(parts, Duration.from_ms(pause_ms % 240))
 
-  (rate, buffer) = (Rate { bits_per_second: 80 }, BufferSize { bytes: 5 })
+  (rate, buffer) = (80, 5)
   line_ends = List.filled_by(text.size, at => at + 1).filter(end => text[end - 1] == '\n')
   expect line_ends.any(end => {
     end >= ends[0] and found == outcome(() => plain_analysis(text[..end], rate, buffer))
@@ -292,7 +297,7 @@ test "a file that's being written is taken as whole lines, wherever its writes e
 
 test "a file that's exported again with its columns swapped doesn't get the wrong input blamed" {
   Fs.files["in"] = "time_ns,a,b\n0,1,1\n1,500,1\n2,1,1\n".bytes
-  recorded = reading.read("in", Rate { bits_per_second: 80_000_000_000 }, BufferSize { bytes: 5 })
+  recorded = record("in", 80_000_000_000, 5)
 
   _ = tasks.sleep(10ms)
   io.open_to_write("in").write_at(0, "time_ns,b,a\n0,1,1\n1,1,500\n2,1,1\n{each("", "3,1,1\n")}")
@@ -304,8 +309,8 @@ test "a file that has grown is refused if any byte has changed since its first r
   set_time_limit(120s)
   text = with_either_ending(capture_of(List.filled(3, List.filled(500, u32(1)))))
   Fs.write_file("in", text)
-  (rate, buffer) = (Rate { bits_per_second: 80 }, BufferSize { bytes: 5 })
-  recorded = reading.read("in", rate, buffer, each(100, 3000, 100_000))
+  (rate, buffer) = (80, 5)
+  recorded = record("in", rate, buffer, each(100, 3000, 100_000))
   writer = io.open_to_write("in")
   writer.add("\n")
   for at, byte in text {
@@ -314,18 +319,18 @@ test "a file that has grown is refused if any byte has changed since its first r
     writer.write_at(at, [byte])
   }
 
-  expect analyze(recorded, [1]).0 == analyze(reading.read("in", rate, buffer), [1]).0
+  expect analyze(recorded, [1]).0 == analyze(record("in", rate, buffer), [1]).0
 }
 
 test "a pipe is read to its end, however little each read gives" {
-  (rate, buffer) = (Rate { bits_per_second: 10_000_000_000 }, BufferSize { bytes: 1000 })
+  (rate, buffer) = (10_000_000_000, 1000)
   for k, part in example.chunks(each(1, 2, 7, 100)) { Stdin.after(1s * k, part) }
   expect fast_analysis(none, rate, buffer, each(16, 4096)) == plain_analysis(example, rate, buffer)
 }
 
 // The lines before the fault would make a sound capture, which lacks the later bursts.
 test "a pipe that fails after any line is refused, and not taken to have ended" {
-  (rate, buffer) = (Rate { bits_per_second: 10_000_000_000 }, BufferSize { bytes: 1000 })
+  (rate, buffer) = (10_000_000_000, 1000)
   Stdin.stays_open = true
   for line in example.lines()[..each(0..=example.lines().size)] {
     Stdin.after(1s * (1 + Stdin.scheduled.size), concat([line, "\n"]))
@@ -336,8 +341,5 @@ test "a pipe that fails after any line is refused, and not taken to have ended" 
 
 test "a pipe's own failure is passed on" {
   Stdin.read_into.answer_next(:failed(:denied))
-  expect reading.read(none, Rate { bits_per_second: 80 }, BufferSize { bytes: 5 }) fails io.Error {
-    reason: :denied,
-    ..,
-  }
+  expect record(none, 80, 5) fails io.Error { reason: :denied, .. }
 }

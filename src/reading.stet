@@ -14,7 +14,7 @@ import ./stream { Head, Stream }
 import ./units { BufferSize, Rate }
 
 // Pieces of this size stay in a core's cache between being read and being parsed.
-const usual_piece_bytes = 128 * 1024
+pub const usual_piece_bytes = 128 * 1024
 
 // A core takes this many pieces of a file at a time, and reads them all into one buffer.
 const job_pieces = 32
