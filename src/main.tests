@@ -215,6 +215,13 @@ fn names_in(sentence: Str) -> List<Text> {
   sentence.words().map(word => "{word.trim_suffix(",")}").filter(word => names.has(word))
 }
 
+// The cells of the rows above an episode's total, and those of the total.
+fn read_table(episode: Str) -> (List<List<Text>>, List<Text>) {
+  var rows = episode.lines()[4..].map(line => line.words().map(word => "{word}"))
+  total = rows.pop() else panic("a table has a total")
+  (rows, total)
+}
+
 // The slots have to be a second long.
 fn read_episode(text: Str) -> Printed {
   lines = text.lines()
@@ -222,20 +229,21 @@ fn read_episode(text: Str) -> Printed {
   [_, _, worst_length, _, _, worst_time, _, _, _, _, over, ..] =
     lines[1].words().list() else panic("its second")
   (start, worst_start) = (number_in(time) / 1_000_000_000, number_in(worst_time) / 1_000_000_000)
-  rows = lines[4..].map(line => line.words().list())
+  (above, total) = read_table(text)
+  rows = above + [total]
   together = lines[2].strip_prefix("Coincidence: no input is too much alone, but ") else ""
   several = lines[2].strip_prefix("Several causes: ") else ""
   Printed {
     start,
     end: start + number_in(length),
-    bytes: Map.of(rows, row => ("{row[0]}", number_in(row[1]))),
+    bytes: Map.of(rows, row => (row[0], number_in(row[1]))),
     is_sole: names.map(name => lines[2] == "Sole cause: {name}"),
     several: names_in(several),
     worst: Worst {
       start: worst_start,
       end: worst_start + number_in(worst_length),
       bytes_over: number_in(over),
-      bytes: Map.of(rows, row => ("{row[0]}", number_in(row[3]))),
+      bytes: Map.of(rows, row => (row[0], number_in(row[3]))),
     },
     together: names_in(together),
   }
@@ -382,6 +390,33 @@ test "a file that shrinks while it's first read is said to have changed" with sc
   })
 }
 
+// Runs the tool on a file once for each of its file operations, and writes the new text just before
+// that one. Returns those results, and last that of a run that ended before any write.
+fn rewrite_at_each_operation(
+  options: Str,
+  old_text: Str,
+  new_text: Str,
+) -> (List<CommandResult>, CommandResult) {
+  var results = List<CommandResult>()
+  loop {
+    write_file("in", old_text)
+    _ = tasks.sleep(10ms)
+    (result, write) = sim.pause_at_file_operation(
+      results.size + 1,
+      1m,
+      () => run_command("{options} in"),
+      _ => write_file("in", new_text),
+    )
+
+    if write is none {
+      expect not results.is_empty()
+      return (results, result)
+    }
+
+    results.push(result)
+  }
+}
+
 // The two versions have the same size, times and total bytes, so no check of those can tell them
 // apart. The second has the inputs and the rows' counts in another order.
 test "a file that's rewritten at any point in a run gets one version's report, or none" (
@@ -394,23 +429,9 @@ test "a file that's rewritten at any point in a run gets one version's report, o
   options = "-r 400G -b {buffer}"
   with_tool(() => {
     reports = [old_text, new_text].map(text => run_command(options, input: text))
-    for operation in 1..=Int.max_value() {
-      write_file("in", old_text)
-      _ = tasks.sleep(10ms)
-      (result, rewrite) = sim.pause_at_file_operation(
-        operation,
-        1m,
-        () => run_command("{options} in"),
-        _ => write_file("in", new_text),
-      )
-
-      if rewrite is none {
-        expect result == reports[0] and operation > 1
-        break
-      }
-
-      expect reports.has(result) or result == refusal(has_changed)
-    }
+    (rewritten, undisturbed) = rewrite_at_each_operation(options, old_text, new_text)
+    expect undisturbed == reports[0]
+    for result in rewritten { expect reports.has(result) or result == refusal(has_changed) }
   })
 }
 
@@ -462,23 +483,9 @@ test "whatever is written during a run, it goes by one version or says that the 
     is_appended_to = new_text.size > old_text.size and new_text.starts_with(old_text)
     if not is_appended_to { allowed.push(refusal(has_changed)) }
 
-    for operation in 1..=Int.max_value() {
-      write_file("in", old_text)
-      _ = tasks.sleep(10ms)
-      (result, write) = sim.pause_at_file_operation(
-        operation,
-        1m,
-        () => run_command("{options} in"),
-        _ => write_file("in", new_text),
-      )
-
-      if write is none {
-        expect result == allowed[0] and operation > 1
-        break
-      }
-
-      expect allowed.has(result)
-    }
+    (rewritten, undisturbed) = rewrite_at_each_operation(options, old_text, new_text)
+    expect undisturbed == allowed[0]
+    for result in rewritten { expect allowed.has(result) }
   })
 }
 
@@ -999,13 +1006,6 @@ test "a tie for the last place goes by the header, and a name that's left out ta
   with_tool(() => {
     expect run_command("-r 10G -b 1000 --top 2", input: input).stdout.ends_with(expected)
   })
-}
-
-// The cells of the rows above an episode's total, and those of the total.
-fn read_table(episode: Str) -> (List<List<Text>>, List<Text>) {
-  var rows = episode.lines()[4..].map(line => line.words().map(word => "{word}"))
-  total = rows.pop() else panic("a table has a total")
-  (rows, total)
 }
 
 test "--top keeps the first rows of each table and every line outside them, and the rows add up" (
