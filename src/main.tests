@@ -3,9 +3,10 @@ import sim
 import tasks
 import server/scenarios { CommandResult, run_command, start_command, write_file }
 import ./captures { capture_of, columns_of, header_of, idle_but_for, letters, rows_of, totals_of }
-import ./helpers {
-  SmallBuffer, SmallCount, SmallRate, any_counts, silenced, slow_depth, slow_drops, slow_merge,
-  slow_violations,
+import ./helpers { SmallBuffer, SmallCount, SmallRate, any_counts, slow_merge, slow_violations }
+import ./end_to_end/model { slow_episode, slow_peaks, slow_summary, without_warning }
+import ./end_to_end/printed {
+  Worst, names, number_in, read_episode, read_peaks, read_table, warning_line,
 }
 
 const example: [u8] = embed "../examples/three-bursts.csv"
@@ -190,150 +191,6 @@ test "the largest times, counts and options" with scenarios {
       .ends_with("\nEpisodes: 0\n{warning_line}")
     expect run_command("-r 1 -b 0", input: input).stdout.contains("\nSole cause: a\n")
   })
-}
-
-// What a reader would take from an episode's text: its slots, and each row's bytes.
-data Printed {
-  start: Int,
-  end: Int,
-  bytes: Map<Text, Int>,
-  is_sole: List<Bool>,
-  several: List<Text>,
-  worst: Worst,
-  together: List<Text>,
-}
-
-data Worst { start: Int, end: Int, bytes_over: Int, bytes: Map<Text, Int> }
-
-fn number_in(word: Str) -> Int {
-  word.trim_suffix(",").trim_suffix("s").replace(",", "").to_int() else panic("a number")
-}
-
-const names: List<Text> = ["a", "b", "c"]
-
-fn names_in(sentence: Str) -> List<Text> {
-  sentence.words().map(word => "{word.trim_suffix(",")}").filter(word => names.has(word))
-}
-
-// The cells of the rows above an episode's total, and those of the total.
-fn read_table(episode: Str) -> (List<List<Text>>, List<Text>) {
-  var rows = episode.lines()[4..].map(line => line.words().map(word => "{word}"))
-  total = rows.pop() else panic("a table has a total")
-  (rows, total)
-}
-
-// The slots have to be a second long.
-fn read_episode(text: Str) -> Printed {
-  lines = text.lines()
-  [_, length, _, _, time] = lines[0].words().list() else panic("an episode's first line")
-  [_, _, worst_length, _, _, worst_time, _, _, _, _, over, ..] =
-    lines[1].words().list() else panic("its second")
-  (start, worst_start) = (number_in(time) / 1_000_000_000, number_in(worst_time) / 1_000_000_000)
-  (above, total) = read_table(text)
-  rows = above + [total]
-  together = lines[2].strip_prefix("Coincidence: no input is too much alone, but ") else ""
-  several = lines[2].strip_prefix("Several causes: ") else ""
-  Printed {
-    start,
-    end: start + number_in(length),
-    bytes: Map.of(rows, row => (row[0], number_in(row[1]))),
-    is_sole: names.map(name => lines[2] == "Sole cause: {name}"),
-    several: names_in(several),
-    worst: Worst {
-      start: worst_start,
-      end: worst_start + number_in(worst_length),
-      bytes_over: number_in(over),
-      bytes: Map.of(rows, row => (row[0], number_in(row[3]))),
-    },
-    together: names_in(together),
-  }
-}
-
-const warning_line = "Warning: a slot is longer than the buffer takes to drain, so a burst inside one could go unseen\n"
-
-// The output without its warning, which it has to end with just when there's no episode and the
-// port can send more in a slot than it can buffer. The slots have to be a second long.
-fn without_warning(output: Str, totals: [u32], rate: Int, buffer: Int) -> Text {
-  is_due = slow_violations(totals, rate, buffer).is_empty() and rate > 8 * buffer
-  expect output.ends_with("\n{warning_line}") == is_due
-  rest = output.trim_suffix(warning_line)
-  expect not rest.contains("Warning")
-  rest
-}
-
-// Each row of the table of peaks, without its load.
-fn read_peaks(overview: Str) -> List<List<Int>> {
-  lines = overview.lines()
-  lines[5..lines.size - 2].map(line => {
-    cells = line.words().list()
-    [0, 2, 3, 4].map(k => number_in(cells[k]))
-  })
-}
-
-fn slow_peaks(totals: [u32], rate: Int, buffer: Int) -> List<List<Int>> {
-  violations = slow_violations(totals, rate, buffer)
-  windows.default_lengths(totals.size).map(
-    length => List<Int>() + [
-      length,
-      List.filled_by(totals.size - length + 1, t => bytes_of(totals[t..t + length])).max() else 0,
-      buffer + rate * length / 8,
-      violations.count(((start, end)) => end - start == length),
-    ]
-  )
-}
-
-fn bytes_of(counts: [u32]) -> Int { counts.sum(count => Int(count)) }
-
-// Of the windows that are furthest over, it's the first to end, and then the shortest.
-fn slow_worst(totals: [u32], rate: Int, buffer: Int) -> (Int, Int) {
-  slow_violations(totals, rate, buffer).min_by(((start, end)) => {
-    (rate * (end - start) - 8 * bytes_of(totals[start..end]), end, -start)
-  }) else panic("an episode has a window that's over")
-}
-
-// The episode that's made of these rows, the first of which is that of the slot `start`.
-fn slow_episode(rows: [[SmallCount; 3]], start: Int, rate: Int, buffer: Int) -> Printed {
-  totals = totals_of(columns_of(rows))
-  (first, end) = slow_worst(totals, rate, buffer)
-  allowance = buffer + rate * (end - first) / 8
-  var printed = Printed {
-    start,
-    end: start + rows.size,
-    bytes: Map.of_pairs([("(total)", bytes_of(totals))]),
-    is_sole: [],
-    several: [],
-    worst: Worst {
-      start: start + first,
-      end: start + end,
-      bytes_over: bytes_of(totals[first..end]) - allowance,
-      bytes: Map.of_pairs([("(total)", bytes_of(totals[first..end]))]),
-    },
-    together: [],
-  }
-
-  var is_coincidence = true
-  for i, name in names {
-    own = rows.map(row => u32(row[i]))
-    others = List.filled_by(own.size, k => totals[k] - own[k])
-    if own.sum() > 0 {
-      printed.bytes[name] = bytes_of(own)
-      printed.worst.bytes[name] = bytes_of(own[first..end])
-    }
-
-    is_too_much = slow_violations(own, rate, buffer).size > 0
-    printed.is_sole.push(is_too_much and slow_violations(others, rate, buffer).is_empty())
-    if is_too_much { is_coincidence = false }
-    if is_too_much and not printed.is_sole[i] { printed.several.push(name) }
-  }
-
-  var named_bytes = 0
-  for name in names.sorted_by(name => -(printed.worst.bytes.get(name) else 0)) {
-    if not is_coincidence or named_bytes > allowance { break }
-    printed.together.push(name)
-    named_bytes += printed.worst.bytes[name]
-  }
-
-  printed
 }
 
 test "what's printed matches trying every window" (
@@ -685,64 +542,6 @@ test "a summary of the largest times, counts and options" with scenarios {
       "\nDropped: 7,437,013,086 bytes of 8,589,934,590\nBuffer for no drops: 7,437,013,086 bytes\n"
     )
   })
-}
-
-fn slow_bytes(bytes: Int) -> Text { bytes.with_noun("byte", "bytes") }
-
-// The line of the episode at position k, given what's dropped in each slot with and without each
-// input.
-fn slow_worst_line(
-  k: Size,
-  span: (Int, Int),
-  columns: [List<u32>],
-  all: [Int],
-  without: [List<Int>],
-) -> Text {
-  (start, end) = span
-  left = without.map(drops => drops[start..end].sum())
-  shares = columns.map(counts => bytes_of(counts[start..end]))
-  senders = [0, 1, 2].filter(i => shares[i] > 0).sorted_by(i => (left[i], -shares[i], i))
-  ties = senders[1..].count(i => left[i] == left[senders[0]])
-  tie = ["", " (tied with 1 other)", " (tied with 2 others)"][ties]
-  "Episode {k + 1}: {end - start}s from time_ns {start * 1_000_000_000}, drops "
-    + "{slow_bytes(all[start..end].sum())}, or {left[senders[0]].with_commas()} "
-    + "without {names[senders[0]]}{tie}"
-}
-
-// The lines that follow the number of episodes, with one space between the table's cells.
-fn slow_summary(
-  rows: [[SmallCount; 3]],
-  rate: Int,
-  buffer: Int,
-  worst: Size,
-  top: Size,
-) -> List<Text> {
-  columns = columns_of(rows)
-  totals = totals_of(columns)
-  spans = slow_merge(slow_violations(totals, rate, buffer))
-  all = slow_drops(columns, rate, buffer)
-  without = List.filled_by(3, i => slow_drops(silenced(columns, i), rate, buffer))
-  var lines: List<Text> = [
-    "Dropped: {slow_bytes(all.sum())} of {bytes_of(totals).with_commas()}",
-    "Buffer for no drops: {slow_bytes(slow_depth(totals, rate))}",
-  ]
-  if spans.is_empty() { return lines }
-
-  lines += ["", "Input Saved without it Share Episodes ended Sole cause"]
-  for i in [0, 1, 2].sorted_by(i => (without[i].sum(), i)).first_items(top) {
-    saved = all.sum() - without[i].sum()
-    if saved == 0 { continue }
-    share = (100.0 * (F64(saved) / F64(all.sum()))).to_fixed(1)
-    ended = spans.count(((start, end)) => without[i][start..end].sum() == 0)
-    sole =
-      spans.count(((start, end)) => slow_episode(rows[start..end], start, rate, buffer).is_sole[i])
-    lines.push("{names[i]} {saved.with_commas()} {share}% {ended} {sole}")
-  }
-
-  lines += ["", "Worst episodes:"]
-  ranked =
-    List.filled_by(spans.size, k => k).sorted_by(k => (-all[spans[k].0..spans[k].1].sum(), k))
-  lines + ranked.first_items(worst).map(k => slow_worst_line(k, spans[k], columns, all, without))
 }
 
 test "a summary matches running one long queue, with and without each input" (
