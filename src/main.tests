@@ -1,23 +1,22 @@
 // These tests run the real main on a simulated machine.
 import sim
-import tasks
 import server/scenarios { CommandResult, run_command, start_command, write_file }
-import ./captures { capture_of, columns_of, header_of, idle_but_for, letters, rows_of, totals_of }
-import ./helpers { SmallBuffer, SmallCount, SmallRate, any_counts, slow_merge, slow_violations }
+import ./captures { capture_of, columns_of, idle_but_for, letters, totals_of }
+import ./helpers { SmallBuffer, SmallCount, SmallRate, slow_merge, slow_violations }
 import ./end_to_end/model { slow_episode, slow_peaks, slow_summary, without_warning }
 import ./end_to_end/printed {
   Worst, names, number_in, read_episode, read_peaks, read_table, warning_line,
 }
 
-const example: [u8] = embed "../examples/three-bursts.csv"
-const example_report: [u8] = embed "../examples/three-bursts.txt"
-const example_summary: [u8] = embed "../examples/three-bursts-summary.txt"
+pub const example: [u8] = embed "../examples/three-bursts.csv"
+pub const example_report: [u8] = embed "../examples/three-bursts.txt"
+pub const example_summary: [u8] = embed "../examples/three-bursts-summary.txt"
 
-fn with_tool(scene: fn()) {
+pub fn with_tool(scene: fn()) {
   scenarios.run(main, autostart: false, files: [("in", example.utf8_lossy())], scene)
 }
 
-fn refusal(message: Str) -> CommandResult {
+pub fn refusal(message: Str) -> CommandResult {
   CommandResult { exit_code: 2, stderr: "microburst: {message}\n" }
 }
 
@@ -97,90 +96,11 @@ test "a mistake gets a message and no report" with scenarios {
 }
 
 // The capture comes from a pipe and from a file, and the two have to agree.
-fn run_both_ways(capture: Str) -> CommandResult {
+pub fn run_both_ways(capture: Str) -> CommandResult {
   write_file("capture", capture)
   piped = run_command("-r 10G -b 1000", input: capture)
   expect run_command("-r 10G -b 1000 capture") == piped
   piped
-}
-
-fn cut_off_at(line: Int) -> CommandResult {
-  refusal("line {line}: the last row has no line ending, so the capture may have been cut off")
-}
-
-test "a capture that's cut off inside its last count doesn't get the wrong input blamed"
-    with scenarios {
-  whole_report = """
-    Port: 10G bits a second, with a buffer of 1,000 bytes
-    Capture: 2 slots of 1us from 2 inputs
-    Average load: 1328.0%
-
-    Window  Peak load  Peak bytes  Allowance  Windows over
-       1us    2640.0%      33,000      2,250             1
-       2us    1328.0%      33,200      3,500             1
-
-    Episodes: 1
-
-    Episode 1: 2us from time_ns 0
-    Worst window: 1us from time_ns 1000, at 2640.0% load and 30,750 bytes over
-    Several causes: each of a and b is too much alone
-      Input     Bytes   Share  In worst window   Share
-      b        30,100   90.7%           30,000   90.9%
-      a         3,100    9.3%            3,000    9.1%
-      (total)  33,200  100.0%           33,000  100.0%
-
-    """
-  with_tool(() => {
-    expect run_both_ways("time_ns,a,b\n0,100,100\n1000,3000,30000\n")
-      == CommandResult { stdout: whole_report }
-    expect run_both_ways("time_ns,a,b\n0,100,100\n1000,3000,30") == cut_off_at(3)
-  })
-}
-
-test "a last row with no line ending is refused at its own line" with scenarios {
-  with_tool(() => {
-    expect run_both_ways("time_ns,a\n0,100\n\n1000,200\n2000,100\n3000,50") == cut_off_at(6)
-  })
-}
-
-test "a CR alone isn't a line ending, and nor are spaces" with scenarios {
-  capture = "time_ns,a,b\r\n0,100,100\r\n1000,100,100\r\n2000,100,3000{each("\r", " ", " \t\r")}"
-  with_tool(() => { expect run_both_ways(capture) == cut_off_at(4) })
-}
-
-test "a blank last line needs no ending" with scenarios {
-  capture = "time_ns,a,b\r\n0,100,100\r\n1000,100,100\r\n2000,100,3000\r\n{each("  ", "\r")}"
-  expected = """
-    Port: 10G bits a second, with a buffer of 1,000 bytes
-    Capture: 3 slots of 1us from 2 inputs
-    Average load: 93.3%
-
-    Window  Peak load  Peak bytes  Allowance  Windows over
-       1us     248.0%       3,100      2,250             1
-       2us     132.0%       3,300      3,500             0
-       3us      93.3%       3,500      4,750             0
-
-    Episodes: 1
-
-    Episode 1: 1us from time_ns 2000
-    Worst window: 1us from time_ns 2000, at 248.0% load and 850 bytes over
-    Sole cause: b
-      Input    Bytes   Share  In worst window   Share
-      b        3,000   96.8%            3,000   96.8%
-      a          100    3.2%              100    3.2%
-      (total)  3,100  100.0%            3,100  100.0%
-
-    """
-  with_tool(() => {
-    expect run_both_ways(capture) == CommandResult { stdout: expected }
-  })
-}
-
-test "a damaged line is reported in place of a later cut" with scenarios {
-  with_tool(() => {
-    expect run_both_ways("time_ns,a,b\n0,100,100\n1000,100,100\n2000,x,100\n3000,100,10")
-      == refusal("line 4: the count for a has to be a whole number from 0 to 4294967295")
-  })
 }
 
 test "the largest times, counts and options" with scenarios {
@@ -228,121 +148,6 @@ test "a reader that goes away ends the tool with 141" with scenarios {
     process = start_command("-r 10G -b 1000 in")
     process.close_output()
     expect process.wait_for_exit(1m) == 141
-  })
-}
-
-const has_changed = "\"in\": it has changed since it was read"
-
-test "a file that shrinks while it's first read is said to have changed" with scenarios {
-  with_tool(() => {
-    _ = tasks.sleep(10ms)
-    (result, _) = sim.pause_at_file_operation(
-      each(3..=7),
-      1m,
-      () => run_command("-r 10G -b 1000 in"),
-      _ => write_file("in", example[..100]),
-    )
-
-    expect result == refusal(has_changed)
-  })
-}
-
-// Runs the tool on a file once for each of its file operations, and writes the new text just before
-// that one. Returns those results, and last that of a run that ended before any write.
-fn rewrite_at_each_operation(
-  options: Str,
-  old_text: Str,
-  new_text: Str,
-) -> (List<CommandResult>, CommandResult) {
-  var results = List<CommandResult>()
-  loop {
-    write_file("in", old_text)
-    _ = tasks.sleep(10ms)
-    (result, write) = sim.pause_at_file_operation(
-      results.size + 1,
-      1m,
-      () => run_command("{options} in"),
-      _ => write_file("in", new_text),
-    )
-
-    if write is none {
-      expect not results.is_empty()
-      return (results, result)
-    }
-
-    results.push(result)
-  }
-}
-
-// The two versions have the same size, times and total bytes, so no check of those can tell them
-// apart. The second has the inputs and the rows' counts in another order.
-test "a file that's rewritten at any point in a run gets one version's report, or none" (
-  rows: [(u8, u8); 3],
-  buffer: u8,
-) with scenarios {
-  (a, b) = (rows.map(row => u32(row.0)), rows.map(row => u32(row.1)))
-  old_text = capture_of([a, b], 1)
-  new_text = header_of(["b", "a"]) + rows_of([b.reversed(), a.reversed()], 1).join("")
-  options = "-r 400G -b {buffer}"
-  with_tool(() => {
-    reports = [old_text, new_text].map(text => run_command(options, input: text))
-    (rewritten, undisturbed) = rewrite_at_each_operation(options, old_text, new_text)
-    expect undisturbed == reports[0]
-    for result in rewritten { expect reports.has(result) or result == refusal(has_changed) }
-  })
-}
-
-type Edit = swap_columns | reverse_rows | new_counts | blank_out | replace_a_row | leave_rows
-
-// Two versions of a file. After the edit, the second is usually added to or cut short.
-fn any_versions(slots: Size, change: Edit) -> (Text, Text) {
-  var columns = List.filled_by(3, _ => any_counts(slots))
-  columns[0][Sim.below(slots)] += 100
-  var header = header_of(["a", "b", "c"]), rows = rows_of(columns, 1)
-  if Sim.below(8) == 0 { rows[Sim.below(slots)] = "x\n" }
-
-  // A long blank line can put the end of the first piece among the rows.
-  (blank_at, blank) = (Sim.below(slots), " ".repeat(sim.one_of([0, 128 * 1024 - 40])))
-  old_text = header + rows[..blank_at].join("") + "{blank}\n" + rows[blank_at..].join("")
-
-  match change {
-    :swap_columns => (header, rows) = (header_of(["c", "b", "a"]), rows_of(columns.reversed(), 1))
-    :reverse_rows => rows = rows_of(columns.map(counts => counts.reversed()), 1)
-    :new_counts => rows = rows_of(List.filled_by(3, _ => any_counts(slots)), 1)
-    :blank_out => rows = rows.map(row => " ".repeat(row.size - 1) + "\n")
-    :replace_a_row => rows[Sim.below(slots)] = sim.one_of(["x\n", "", "\n"])
-    :leave_rows => {}
-  }
-
-  rows.insert(blank_at, "{blank}\n")
-  new_text = header + rows.join("") + sim.one_of(["", "\n", "{slots},1,2,3\n", "{slots},1"])
-  if Sim.below(5) == 0 { return (old_text, "{new_text[..Sim.below(new_text.size)]}") }
-  (if Sim.below(20) == 0 { "" } else { old_text }, new_text)
-}
-
-// The text as far as the end of the line that a file of this size would have reached.
-fn to_line_end(text: Str, size: Size) -> Text {
-  last = (size - 1).clamp(0, text.size)
-  text.first_bytes(last + text.bytes[last..].find_or_end('\n') + 1)
-}
-
-// A pipe can't change, so it says what each version should get, even if that's a refusal.
-test "whatever is written during a run, it goes by one version or says that the file has changed" (
-  size: u8,
-) with scenarios {
-  slots = 2 + size % 150
-  (old_text, new_text) = any_versions(slots, each(Edit.all))
-  options = "-r 240G -b {sim.one_of([15, 100_000])}{sim.one_of(["", " -s", " -w {slots}ns"])}"
-  with_tool(() => {
-    var allowed = [old_text, new_text, to_line_end(new_text, old_text.size)].map(
-      text => run_command(options, input: text)
-    )
-    is_appended_to = new_text.size > old_text.size and new_text.starts_with(old_text)
-    if not is_appended_to { allowed.push(refusal(has_changed)) }
-
-    (rewritten, undisturbed) = rewrite_at_each_operation(options, old_text, new_text)
-    expect undisturbed == allowed[0]
-    for result in rewritten { expect allowed.has(result) }
   })
 }
 
@@ -521,13 +326,6 @@ test "--worst is refused without --summary, or unless it's a whole number above 
       == refusal("--worst needs --summary (see --help)")
     expect run_command("-r 10G -b 1000 -s --worst {each("0", "-1", "1.5", "ten")} in")
       == refusal("--worst must be a whole number above 0 (see --help)")
-  })
-}
-
-test "a summary of a damaged capture is refused" with scenarios {
-  with_tool(() => {
-    expect run_command("-r 10G -b 1000 -s", input: "time_ns,a\n0,100\n1000,3000\n3000,100\n")
-      == refusal("line 4: expected the slot at 2000, but found 3000")
   })
 }
 
@@ -1043,71 +841,6 @@ test "several causes name the others just when they're too much together, within
       expect lines[k].starts_with("Several causes: ") == (named.size > 1 or others_too)
       if not named.is_empty() {
         expect letters.filter(name => lines[k].replace(",", "").words().has(name)) == named
-      }
-    }
-  })
-}
-
-test "an input can't pass for a table's own row" with scenarios {
-  with_tool(() => {
-    expect run_command(
-      "-r 10G -b 1000 --top 1",
-      input: "time_ns,(others),b,c\n0,3000,500,500\n1000,0,0,0\n",
-    ) == refusal("line 1: an input can't be named (others)")
-    expect run_command(
-      "-r 10G -b 1000 -s",
-      input: "\ntime_ns,a, \"(total)\"\n0,3000,500\n1000,0,0\n",
-    ) == refusal("line 2: an input can't be named (total)")
-  })
-}
-
-test "a name that's only like a table's own row is accepted" with scenarios {
-  input = "time_ns,others,(Total),c\n0,3000,500,500\n1000,0,0,0\n"
-  expected = """
-    Port: 10G bits a second, with a buffer of 1,000 bytes
-    Capture: 2 slots of 1us from 3 inputs
-    Average load: 160.0%
-
-    Window  Peak load  Peak bytes  Allowance  Windows over
-       1us     320.0%       4,000      2,250             1
-       2us     160.0%       4,000      3,500             1
-
-    Episodes: 1
-
-    Episode 1: 2us from time_ns 0
-    Worst window: 1us from time_ns 0, at 320.0% load and 1,750 bytes over
-    Sole cause: others
-      Input     Bytes   Share  In worst window   Share
-      others    3,000   75.0%            3,000   75.0%
-      (others)  1,000   25.0%            1,000   25.0%
-      (total)   4,000  100.0%            4,000  100.0%
-
-    """
-  with_tool(() => {
-    expect run_command("-r 10G -b 1000 --top 1", input: input) == CommandResult { stdout: expected }
-  })
-}
-
-// The names come from a printed table, so this covers any row that a table may gain.
-test "each row that a table adds has a name that no input can have, however it's written"
-    with scenarios {
-  rows = "0,3000,500,500\n1000,0,0,0\n"
-  spelling = each("NAME", " NAME\t", "\"NAME\"", " \" NAME \" ")
-  with_tool(() => {
-    printed = run_command("-r 10G -b 1000 --top 1", input: "time_ns,a,b,c\n{rows}").stdout
-    (above, total) = read_table(printed.split_text("\nEpisode ")[1])
-    own_names = (above + [total]).map(row => row[0]).filter(name => not names.has(name))
-    expect own_names.size >= 2
-    for name in own_names {
-      for column in 0..names.size {
-        var header = copy names
-        header[column] = spelling.replace("NAME", name)
-        capture = header_of(header) + rows
-        expected = refusal("line 1: an input can't be named {name}")
-        expect run_both_ways(capture) == expected
-        for options in ["-b 1000 -s", "-b 1000 --top 1", "-b 1MB"] {
-          expect run_command("-r 10G {options}", input: capture) == expected
-        }
       }
     }
   })
