@@ -37,6 +37,9 @@ test "a mistake gets a message and no report" with scenarios {
     expect run_command("-r 1G -b 0 x") == refusal("\"x\": no such file or folder")
     expect run_command("-r 1G -b 0 -w 1.5us in")
       == refusal("--window 1.5us isn't a multiple of the slot, which is 1us")
+    write_file("port.csv", "time_ns,a\n0,100\n1000,3000\n2000,0\n")
+    expect run_command("-r 10G -b 1000 -w 1.5us port.csv")
+      == refusal("--window 1.5us isn't a multiple of the slot, which is 1us")
     expect run_command("-r 1G -b 0 -w 14us in")
       == refusal("--window 14us is longer than the capture")
     expect run_command("-r 1G -b 0", input: "time_ns,a\n0,9999\n10,1\n30,1\n")
@@ -62,5 +65,38 @@ test "a reader that goes away ends the tool with 141" with scenarios {
     process = start_command("-r 10G -b 1000 in")
     process.close_output()
     expect process.wait_for_exit(1m) == 141
+  })
+}
+
+test "an untidy export, with a byte-order mark, quotes, spaces and wide names" with scenarios {
+  counts = [0, 1400, 0, 0, 0]
+  rows = List.filled_by(5, t => "{1_799_312_400_000_000_000 + 2000 * t}, 100 ,050,{counts[t]}\r\n")
+  input = "\u{feff}time_ns, Köln ,\"b, Inc\",東京\r\n\r\n{rows.join("")}"
+  expected = """
+    Port: 2.5G bits a second, with a buffer of 512 bytes
+    Capture: 5 slots of 2us from 3 inputs
+    Average load: 68.8%
+
+    Window  Peak load  Peak bytes  Allowance  Windows over
+       2us     248.0%       1,550      1,137             1
+       4us     136.0%       1,700      1,762             0
+      10us      68.8%       2,150      3,637             0
+
+    Episodes: 1
+
+    Episode 1: 2us from time_ns 1799312400000002000
+    Worst window: 2us from time_ns 1799312400000002000, at 248.0% load and 413 bytes over
+    Sole cause: 東京
+      Input    Bytes   Share  In worst window   Share
+      東京     1,400   90.3%            1,400   90.3%
+      Köln       100    6.5%              100    6.5%
+      b, Inc      50    3.2%               50    3.2%
+      (total)  1,550  100.0%            1,550  100.0%
+
+    """
+  with_tool(() => {
+    write_file("export.csv", input)
+    expect run_command("--rate 2.5G --buffer 0.5KiB export.csv")
+      == CommandResult { stdout: expected }
   })
 }

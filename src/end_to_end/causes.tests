@@ -25,6 +25,51 @@ test "a large sender among others that are too much together" with scenarios {
   })
 }
 
+test "a coincidence amid steady traffic, and then one sender that isn't the sole cause"
+    with scenarios {
+  columns = idle_but_for(11, [
+    (0, [0, 0, 1200]),
+    (1, [0, 0, 1200]),
+    (2, [1200, 1300, 0]),
+    (3, [0, 0, 1200]),
+    (4, [0, 0, 1200]),
+    (10, [1200, 2300, 1100]),
+  ])
+  input = capture_of(columns, 1000)
+  expected = """
+    Port: 10G bits a second, with a buffer of 1,000 bytes
+    Capture: 11 slots of 1us from 3 inputs
+    Average load: 86.5%
+
+    Window  Peak load  Peak bytes  Allowance  Windows over
+       1us     368.0%       4,600      2,250             2
+
+    Episodes: 2
+
+    Episode 1: 5us from time_ns 0
+    Worst window: 1us from time_ns 2000, at 200.0% load and 250 bytes over
+    Coincidence: no input is too much alone, but b and a are together
+      Input    Bytes   Share  In worst window   Share
+      c        4,800   65.8%                0    0.0%
+      b        1,300   17.8%            1,300   52.0%
+      a        1,200   16.4%            1,200   48.0%
+      (total)  7,300  100.0%            2,500  100.0%
+
+    Episode 2: 2us from time_ns 9000
+    Worst window: 1us from time_ns 10000, at 368.0% load and 2,350 bytes over
+    Several causes: b is too much alone, and so are the others together
+      Input    Bytes   Share  In worst window   Share
+      b        2,300   50.0%            2,300   50.0%
+      a        1,200   26.1%            1,200   26.1%
+      c        1,100   23.9%            1,100   23.9%
+      (total)  4,600  100.0%            4,600  100.0%
+
+    """
+  with_tool(() => {
+    expect run_command("-r 10G -b 1000 -w 1us", input: input) == CommandResult { stdout: expected }
+  })
+}
+
 test "several causes don't leave out the others, who did most of the harm" with scenarios {
   var columns = idle_but_for(24, [(0, [2300, 0, 0, 0]), (1, [0, 2300, 0, 0])])
   for i in [2, 3] { columns[i][4..].fill(1200) }

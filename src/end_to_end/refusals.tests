@@ -90,6 +90,13 @@ test "a summary of a damaged capture is refused" with scenarios {
   })
 }
 
+test "two inputs can't have one name, however it's written" with scenarios {
+  with_tool(() => {
+    expect run_both_ways("time_ns,cdn,isp, \"cdn\"\n0,1,2,3\n1000,4,5,6\n")
+      == refusal("line 1: two inputs are named cdn")
+  })
+}
+
 test "an input can't pass for a table's own row" with scenarios {
   with_tool(() => {
     expect run_command(

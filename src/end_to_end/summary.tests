@@ -139,6 +139,35 @@ test "a summary of the largest times, counts and options" with scenarios {
   })
 }
 
+test "a summary of the largest counts, on a fast port with a large buffer" with scenarios {
+  input = "time_ns,a,b\n0,4294967295,4294967295\n20000000,4294967295,0\n40000000,0,7\n"
+  expected = """
+    Port: 1.6T bits a second, with a buffer of 2,147,483,648 bytes
+    Capture: 3 slots of 20ms from 2 inputs
+    Average load: 107.4%
+
+    Window  Peak load      Peak bytes       Allowance  Windows over
+      20ms     214.7%   8,589,934,590   6,147,483,648             1
+      40ms     161.1%  12,884,901,885  10,147,483,648             1
+      60ms     107.4%  12,884,901,892  14,147,483,648             0
+
+    Episodes: 1
+    Dropped: 2,737,418,237 bytes of 12,884,901,892
+    Buffer for no drops: 4,884,901,885 bytes
+
+    Input  Saved without it   Share  Episodes ended  Sole cause
+    a         2,737,418,237  100.0%               1           0
+    b         2,737,418,237  100.0%               1           0
+
+    Worst episodes:
+    Episode 1: 40ms from time_ns 0, drops 2,737,418,237 bytes, or 0 without a (tied with 1 other)
+
+    """
+  with_tool(() => {
+    expect run_command("-r 1.6T -b 2GiB -s", input: input) == CommandResult { stdout: expected }
+  })
+}
+
 test "--worst shortens the list, and the other figures cover every episode" with scenarios {
   columns =
     idle_but_for(17, [(0, [0, 0, 3500]), (6, [4000, 0, 0]), (9, [0, 3000, 0]), (16, [3500, 0, 0])])

@@ -49,6 +49,34 @@ test "the senders that --top leaves out share a row, and a cause can still name 
   })
 }
 
+test "--top can leave the sole cause out of its table" with scenarios {
+  input = "time_ns,steady,burst\n0,1200,0\n1000,1200,0\n2000,1200,0\n3000,1200,3000\n"
+  expected = """
+    Port: 10G bits a second, with a buffer of 1,000 bytes
+    Capture: 4 slots of 1us from 2 inputs
+    Average load: 156.0%
+
+    Window  Peak load  Peak bytes  Allowance  Windows over
+       1us     336.0%       4,200      2,250             1
+       2us     216.0%       5,400      3,500             1
+       4us     156.0%       7,800      6,000             1
+
+    Episodes: 1
+
+    Episode 1: 4us from time_ns 0
+    Worst window: 1us from time_ns 3000, at 336.0% load and 1,950 bytes over
+    Sole cause: burst
+      Input     Bytes   Share  In worst window   Share
+      steady    4,800   61.5%            1,200   28.6%
+      (others)  3,000   38.5%            3,000   71.4%
+      (total)   7,800  100.0%            4,200  100.0%
+
+    """
+  with_tool(() => {
+    expect run_command("-r 10G -b 1000 --top 1", input: input) == CommandResult { stdout: expected }
+  })
+}
+
 test "a tie for the last place goes by the header, and a name that's left out takes no room"
     with scenarios {
   input = "time_ns,idle,b,a-very-long-name,c\n0,0,100,100,3000\n" + "1000,0,0,0,0\n2000,0,0,0,0\n"
