@@ -1,5 +1,5 @@
 // A file's pieces fit together.
-part of reading
+part of file_pieces
 
 spec fn Source.rows_of_pieces(self, contents: [u8], count: Int) -> List<Row> {
   if count <= 0 { return [] }
