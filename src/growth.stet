@@ -23,17 +23,24 @@ pub fn Excerpt.of(at: Size, bytes: [u8]) -> Excerpt {
 // been read of it for the first time.
 pub data Version { opened: io.Stat, excerpts: List<Excerpt> = [] }
 
-// How much to read of a file: up to the end of the line that it had reached when it was opened. A
+// Gathers a Version during a file's first reading. It's a port so that any core can add to it, and
+// so that it outlasts a failure there.
+pub locked port Watch = Version { note, version }
+
+pub fn Version.note(edit self, excerpt: Excerpt) { @excerpts.push(excerpt) }
+
+pub fn Version.version(self) -> Version { self }
+
+// How much to read of a file: up to the end of the line that it had reached at this size. A
 // collector's writes can end anywhere, and half of a count would look like a smaller one. So if the
 // line has no ending, this waits for that, or else for the file to be finished.
-pub fn size_to_read(file: io.File, edit version: Version) -> Size {
-  require version.opened.size > 0
+pub fn size_to_read(file: io.File, size: Size) -> Size {
+  require size > 0
 
-  size = version.opened.size
   var seen = size - 1, chunk = [u8(0); chunk_bytes]
   loop {
     count = file.read_at(seen, edit chunk)
-    version.excerpts.push(Excerpt.of(seen, chunk[..count]))
+    Watch.note(Excerpt.of(seen, chunk[..count]))
     if chunk[..count].find('\n') is some(k) { return seen + k + 1 }
     seen += count
 
@@ -63,6 +70,13 @@ pub fn check_not_rewritten(file: io.File, version: Version) {
       }
     },
   )
+}
+
+// Fails with a fault that was found in what has been read, unless the file has been rewritten. The
+// fault may then come from a mix of two versions, so it says that the file has changed instead.
+pub fn refuse<E>(file: io.File, version: Version, take fault: E) -> never fails E | io.Error {
+  check_not_rewritten(file, version)
+  fail fault
 }
 
 // Waits until the file is longer than this, or is finished.

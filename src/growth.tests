@@ -8,8 +8,10 @@ fn timed_size(size: Size) -> (Size, Duration) {
   sim.set_max_delay(0ms)
   start = Clock.monotonic()
   file = io.open("in")
-  var version = Version { opened: io.Stat { ..file.stat(), size } }
-  found = size_to_read(file, edit version)
+  found = with Watch = Version { opened: io.Stat { ..file.stat(), size } } {
+    size_to_read(file, size)
+  }
+
   (found, Clock.monotonic() - start)
 }
 

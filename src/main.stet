@@ -46,27 +46,39 @@ Options is cli.Cli {
 // The ways that a run can fail. The text is the message for the user.
 type Failure = bad_input(Text) | write_failed(Text) | reader_gone
 
+// A --window that doesn't suit the capture.
+type Misfit = not_a_multiple(window: TimeSpan, slot: TimeSpan) | too_long(window: TimeSpan)
+
+Misfit is Shown {
+  fn text(self) -> Text {
+    match self {
+      :not_a_multiple(window, slot) =>
+        "--window {window} isn't a multiple of the slot, which is {slot}"
+      :too_long(window) => "--window {window} is longer than the capture"
+    }
+  }
+}
+
 fn window_lengths(asked: [TimeSpan], recorded: Recording) -> List<Length> {
   (slots, slot_ns) = (recorded.outline.slots, recorded.layout.slot_ns)
   if asked.is_empty() { return windows.default_lengths(slots) }
 
   var lengths = List<Length>()
   for window in asked {
-    if window.ns % slot_ns != 0 {
-      fail Failure.bad_input(
-        "--window {window} isn't a multiple of the slot, which is {TimeSpan { ns: slot_ns }}"
-      )
-    }
-
+    if window.ns % slot_ns != 0 { fail Misfit.not_a_multiple(window, TimeSpan { ns: slot_ns }) }
     length = window.ns / slot_ns
-    if length > slots {
-      fail Failure.bad_input("--window {window} is longer than the capture")
-    }
-
+    if length > slots { fail Misfit.too_long(window) }
     lengths.push_unique(length)
   }
 
   lengths.sorted()
+}
+
+fn read_and_analyze(options: Options) -> (Recording, List<Length>, Analysis) {
+  recorded = reading.read(options.file?.path(), options.rate, options.buffer)
+  lengths = window_lengths(options.windows, recorded) catch misfit { recorded.refuse(misfit) }
+  (found, _) = analysis.analyze(recorded, lengths, options.summary)
+  (recorded, lengths, found)
 }
 
 fn print_report(
@@ -118,20 +130,7 @@ fn run(options: Options) {
     }
   }
 
-  recorded = reading.read(options.file?.path(), options.rate, options.buffer) catch e {
-    fail Failure.bad_input("{e}")
-  }
-
-  lengths = window_lengths(options.windows, recorded) catch misfit {
-    // A window is only blamed if the rows are from one version of the file.
-    recorded.check_not_rewritten() catch e { fail Failure.bad_input("{e}") }
-    fail misfit
-  }
-
-  (found, _) = analysis.analyze(recorded, lengths, options.summary) catch e {
-    fail Failure.bad_input("{e}")
-  }
-
+  (recorded, lengths, found) = read_and_analyze(options) catch e { fail Failure.bad_input("{e}") }
   worst = options.worst?.number else default_worst
   top = options.top?.number else Int.max_value()
   print_report(recorded.layout, recorded.egress, lengths, found, worst, top) catch e {

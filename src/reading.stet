@@ -1,11 +1,11 @@
 // Reads a capture once through on all cores, to check every row and outline it.
 import cores
 import io
-import ./capture
+import ./capture { Layout }
 import ./egress { Egress }
 import ./file_pieces { Source }
-import ./growth { Excerpt, Version }
-import ./outline
+import ./growth { Excerpt, Version, Watch }
+import ./outline { Drain }
 import ./recording { Piece, Recorder, Recording }
 import ./rows { Lines }
 import ./stream { Head, Stream }
@@ -84,63 +84,76 @@ fn read_file(
   buffer: BufferSize,
   piece_bytes: Size,
 ) -> Recording {
-  var version = Version { opened }
-  size = growth.size_to_read(file, edit version)
-  head = read_file_head(file, size, edit version)
-  egress = egress_for(head, rate, buffer)
-  drain = outline.drain_of(egress)
-  source = Source { file, size, piece_bytes, header_end: head.bytes - 1 }
-  pieces = size.ceil_div(piece_bytes)
-  done = cores.fold(
-    List.filled_by(pieces.ceil_div(job_pieces), job => job * job_pieces),
-    :in_order,
-    Progress { recorder: Recorder(head.layout, egress, head.lines), version },
-    first => {
-      var lines = Lines.empty()
-      List.filled_by(min(job_pieces, pieces - first), k => {
-        excerpt = source.read_piece(first + k, edit lines)
-        offset = (first + k) * piece_bytes + lines.start
-        (first + k, excerpt, Piece.in_file(lines, offset, head.layout, drain))
-      })
-    },
-    (edit so_far, take job) => {
-      for (number, excerpt, made) in job {
-        so_far.version.excerpts.push(excerpt)
-        if made is some(piece) and so_far.recorder.add(piece) { continue }
-        var lines = Lines.empty()
-        so_far.version.excerpts.push(source.read_piece(number, edit lines))
-        so_far.recorder.check(lines.text()) catch error {
-          fail Damage { error, version: so_far.version }
-        }
+  with Watch = Version { opened } {
+    size = growth.size_to_read(file, opened.size)
+    head = read_file_head(file, size)
+    source = Source { file, size, piece_bytes, header_end: head.bytes - 1 }
+    recorder = record_pieces(source, head, egress_for(head, rate, buffer)) catch capture.Error(e) {
+      growth.refuse(source.file, Watch.version(), e)
+    }
 
-        fail source.file.error(:changed)
-      }
-    },
-  ) catch Damage(damage) {
-    growth.check_not_rewritten(source.file, damage.version)
-    fail damage.error
+    // The head had two rows.
+    if recorder.slots() < 2 { fail source.file.error(:changed) }
+    recorder.finish_in_file(take source.file, Watch.version(), size)
   }
-
-  // The head had two rows.
-  if done.recorder.slots() < 2 { fail source.file.error(:changed) }
-  (take done.recorder).finish_in_file(take source.file, take done.version, size)
 }
 
-data Progress { recorder: Recorder, version: Version }
-
-// A line seems to be at fault, but only is if all that's been read is from one version of the file.
-data Damage { error: capture.Error, version: Version }
-
-fn read_file_head(file: io.File, size: Size, edit version: Version) -> Head {
+fn read_file_head(file: io.File, size: Size) -> Head {
   var opening = Stream.of(file.reader(max_bytes: size), head_step_bytes)
   head = opening.peek_head() catch e {
     // That's what a Reader says of a file that has shrunk.
     if e is io.Error { reason: :busy, .. } { fail file.error(:changed) }
-    version.excerpts.push(Excerpt.of(0, opening.buffered()))
-    growth.check_not_rewritten(file, version)
-    fail e
+    Watch.note(Excerpt.of(0, opening.buffered()))
+    growth.refuse(file, Watch.version(), e)
   }
 
-  version.excerpts.push(Excerpt.of(0, opening.buffered()))
+  Watch.note(Excerpt.of(0, opening.buffered()))
   head
+}
+
+// The pieces are parsed on all cores, and recorded in order.
+fn record_pieces(source: Source, head: Head, egress: Egress) -> Recorder {
+  drain = outline.drain_of(egress)
+  pieces = source.size.ceil_div(source.piece_bytes)
+  cores.fold(
+    List.filled_by(pieces.ceil_div(job_pieces), job => job * job_pieces),
+    :in_order,
+    Recorder(head.layout, egress, head.lines),
+    first => parse_pieces(source, first, min(job_pieces, pieces - first), head.layout, drain),
+    (edit recorder, take job) => {
+      for parsed in job { record_piece(source, parsed, edit recorder) }
+    },
+  )
+}
+
+// What a core makes of a file's piece. `piece` is none if a row is damaged.
+data Parsed { number: Size, excerpt: Excerpt, piece: Piece? }
+
+fn parse_pieces(
+  source: Source,
+  first: Size,
+  count: Size,
+  layout: Layout,
+  drain: Drain,
+) -> List<Parsed> {
+  var lines = Lines.empty()
+  List.filled_by(count, k => {
+    number = first + k
+    excerpt = source.read_piece(number, edit lines)
+    offset = number * source.piece_bytes + lines.start
+    Parsed { number, excerpt, piece: Piece.in_file(lines, offset, layout, drain) }
+  })
+}
+
+fn record_piece(source: Source, parsed: Parsed, edit recorder: Recorder) {
+  Watch.note(parsed.excerpt)
+  if parsed.piece is some(piece) and recorder.add(piece) { return }
+
+  // The piece's text wasn't kept, so it's read again for the plain parser to say what's wrong.
+  var lines = Lines.empty()
+  Watch.note(source.read_piece(parsed.number, edit lines))
+  recorder.check(lines.text())
+
+  // The two parsers refuse the same rows, so they were given different ones.
+  fail source.file.error(:changed)
 }

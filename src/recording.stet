@@ -388,6 +388,12 @@ pub fn Recording.check_not_rewritten(self) {
   if @counts is :in_file(file, version) { growth.check_not_rewritten(file, version) }
 }
 
+// Fails with a fault that was found in the capture, unless its file has been rewritten.
+pub fn Recording.refuse<E>(self, take fault: E) -> never fails E | io.Error {
+  if @counts is :in_file(file, version) { growth.refuse(file, version, fault) }
+  fail fault
+}
+
 fn Recording.has_blocks(self, span: Span) -> Bool {
   claim result == outline.is_of_whole_blocks(span, @outline.slots)
 
