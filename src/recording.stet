@@ -340,7 +340,7 @@ pub fn Recording.traffic(self, span: Span) -> Fetched<Traffic> {
 
   // allow(slow-guard): it looks at each input's size, after all of its counts have been read.
   counts = Traffic(inputs, span.slots())
-  @check_bytes(span, counts.arrived[span.slots()])
+  @check_total_is_as_outlined(span, counts.arrived[span.slots()])
   prove every whole: Traffic {
     if found == recorded and @is_of(whole) { counts.is_part_of(whole, span) }
   } by {
@@ -379,11 +379,11 @@ pub fn Recording.totals(self, span: Span) -> Fetched<List<Int>> {
     }
   }
 
-  @check_bytes(span, totals.sum())
+  @check_total_is_as_outlined(span, totals.sum())
   Fetched { counts: totals, is_unchanged: proof_only(found == recorded) }
 }
 
-// This has to come after the last counts have been fetched.
+// Rule 11 in NOTES.md. This has to come after the last counts have been fetched.
 pub fn Recording.check_not_rewritten(self) {
   if @counts is :in_file(file, version) { growth.check_not_rewritten(file, version) }
 }
@@ -431,8 +431,10 @@ fn Recording.reread(self, file: io.File, span: Span) -> Lines {
   Lines { bytes, start: 0, end: to - from }
 }
 
-// A file that was changed after it was outlined mustn't get a report that mixes old and new rows.
-fn Recording.check_bytes(self, span: Span, bytes: Int) {
+// The main defense against a rewrite is `check_not_rewritten`, but that comes only at the end of a
+// run, and trusts a file that has its old size and time. This also catches a rewrite that keeps
+// both, or is undone later, if it changes a span's total. It can't see counts that have only moved.
+fn Recording.check_total_is_as_outlined(self, span: Span, bytes: Int) {
   if bytes == @outline.bytes_in(span) { return }
   :in_file(file, _) = @counts else panic("packed counts don't change")
   fail file.error(:changed)
