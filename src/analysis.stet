@@ -6,11 +6,12 @@ import parallel
 import ./depth { Swing }
 import ./drops { Drops }
 import ./egress { Egress }
+import ./fetched { Fetched }
 import ./findings { Episode, are_apart, is_true_of, misses_nothing }
 import ./gains
 import ./outline { are_stretches }
 import ./peaks { Page, Search }
-import ./recording { Fetched, Recording }
+import ./recording { Recording }
 import ./summary { Summary }
 import ./traffic { Span, Traffic, held, sent, totals_agree, window_moves }
 import ./windows { Length, Tally, count_over, is_over, peak_of }
@@ -36,22 +37,21 @@ pub spec fn Analysis.is_right(self, whole: Traffic, egress: Egress, lengths: [Le
     and every i, length in lengths { @tallies[i].is_of(whole.totals(), egress, length) }
 }
 
-// The second result is only for proofs. It says that every row that was read twice was the same
-// both times. If a file changes in between, there's no one capture to be right about.
+// If a file changes between its two readings, there's no one capture to be right about.
 pub fn analyze(
   recorded: Recording,
   lengths: [Length],
   wants_summary: Bool = false,
-) -> (Analysis, ProofOnly<Bool>) {
+) -> Fetched<Analysis> {
   require lengths.is_sorted(), every length in lengths { length <= recorded.outline.slots }
   claim every whole: Traffic {
-    if succeeds and result.1 and recorded.is_of(whole) {
-      result.0.is_right(whole, recorded.egress, lengths)
+    if succeeds and result.is_unchanged and recorded.is_of(whole) {
+      result.value.is_right(whole, recorded.egress, lengths)
     }
   }
 
-  claim if succeeds and recorded.is_in_memory() { result.1 }
-  claim if succeeds { (result.0.summary is not none) == wants_summary }
+  claim if succeeds and recorded.is_in_memory() { result.is_unchanged }
+  claim if succeeds { (result.value.summary is not none) == wants_summary }
 
   // A file is checked for a rewrite, and none of it is read after that.
   claim if succeeds { Recording.check_not_rewritten returned _ }
@@ -65,11 +65,12 @@ pub fn analyze(
     Recording.check_not_rewritten,
   ]
 
-  examined = examine_all(recorded, lengths, wants_summary)
-  spec parts = examined
+  examined = fetched.gather(examine_all(recorded, lengths, wants_summary))
+  spec parts = examined.value
+  spec var is_unchanged = examined.is_unchanged
   var tallies = List.filled(lengths.size, Tally {}), episodes = List<Episode>()
   var all_drops = List<Drops>()
-  for k, part in take examined {
+  for k, part in take examined.value {
     invariant episodes == episodes_in(parts[..k]) and tallies.size == lengths.size
     invariant all_drops == drops_in(parts[..k])
     invariant every i, tally in tallies { is_sum_of(tally, parts, i, k) }
@@ -80,24 +81,22 @@ pub fn analyze(
   }
 
   spec in_stretches = tallies
-  are_pages_unchanged = find_quiet_peaks(recorded, lengths, edit tallies)
-  var summed: Summary? = none, is_sum_unchanged: ProofOnly<Bool> = proof_only(true)
+  completed = find_quiet_peaks(recorded, lengths, tallies)
+  spec is_unchanged = is_unchanged and completed.is_unchanged
+  var found = Analysis {
+    slots: recorded.outline.slots,
+    bytes: recorded.outline.bytes(),
+    tallies: take completed.value,
+    episodes,
+  }
+
   if wants_summary {
-    (summed, is_sum_unchanged) = sum_up(recorded, episodes, all_drops)
+    summed = sum_up(recorded, found.episodes, all_drops)
+    spec is_unchanged = is_unchanged and summed.is_unchanged
+    found.summary = take summed.value
   }
 
   recorded.check_not_rewritten()
-  found = Analysis {
-    slots: recorded.outline.slots,
-    bytes: recorded.outline.bytes(),
-    tallies,
-    episodes,
-    summary: summed,
-  }
-
-  spec is_unchanged = are_pages_unchanged
-    and is_sum_unchanged
-    and every part in parts { part.is_unchanged }
   prove every whole: Traffic {
     if is_unchanged and recorded.is_of(whole) { found.is_right(whole, recorded.egress, lengths) }
   } by {
@@ -112,16 +111,11 @@ pub fn analyze(
     }
   }
 
-  (found, proof_only(is_unchanged))
+  Fetched { value: found, is_unchanged: proof_only(is_unchanged) }
 }
 
 // A stretch has tallies only for the lengths that fit in it, and drops only for a summary.
-data Examined {
-  tallies: List<Tally>,
-  episodes: List<Episode>,
-  drops: List<Drops>,
-  is_unchanged: ProofOnly<Bool>,
-}
+data Examined { tallies: List<Tally>, episodes: List<Episode>, drops: List<Drops> }
 
 spec fn Examined.is_right(
   self,
@@ -138,50 +132,59 @@ spec fn Examined.is_right(
   }
 }
 
-spec fn Examined.follows(
-  self,
+spec fn follows(
+  part: Fetched<Examined>,
   recorded: Recording,
   lengths: [Length],
   stretch: Span,
-  wants_drops: Bool,
+  wants_summary: Bool,
 ) -> Bool {
   opaque
 
-  claim if result and recorded.is_in_memory() { @is_unchanged }
+  claim if result and recorded.is_in_memory() { part.is_unchanged }
 
-  (@is_unchanged or not recorded.is_in_memory()) and every whole: Traffic {
-    if @is_unchanged and recorded.is_of(whole) {
-      @is_right(whole, recorded.egress, lengths, stretch)
-        and if wants_drops {
-          drops.are_those_of(@drops, @episodes, whole, recorded.egress)
+  (part.is_unchanged or not recorded.is_in_memory()) and every whole: Traffic {
+    if part.is_unchanged and recorded.is_of(whole) {
+      part.value.is_right(whole, recorded.egress, lengths, stretch)
+        and if wants_summary {
+          drops.are_those_of(part.value.drops, part.value.episodes, whole, recorded.egress)
         }
     }
   }
 }
 
-fn examine_all(recorded: Recording, lengths: [Length], wants_drops: Bool) -> List<Examined> {
+fn examine_all(
+  recorded: Recording,
+  lengths: [Length],
+  wants_summary: Bool,
+) -> List<Fetched<Examined>> {
   proved require lengths.is_sorted()
   claim if succeeds {
     result.size == recorded.stretches.size and every k, part in result {
-      part.follows(recorded, lengths, recorded.stretches[k], wants_drops)
+      follows(part, recorded, lengths, recorded.stretches[k], wants_summary)
     }
   }
 
-  cores.map(recorded.stretches, stretch => examine(recorded, lengths, stretch, wants_drops))
+  cores.map(recorded.stretches, stretch => examine(recorded, lengths, stretch, wants_summary))
 }
 
-fn examine(recorded: Recording, lengths: [Length], stretch: Span, wants_drops: Bool) -> Examined {
+fn examine(
+  recorded: Recording,
+  lengths: [Length],
+  stretch: Span,
+  wants_summary: Bool,
+) -> Fetched<Examined> {
   proved require lengths.is_sorted()
-  claim if succeeds { result.follows(recorded, lengths, stretch, wants_drops) }
+  claim if succeeds { follows(result, recorded, lengths, stretch, wants_summary) }
 
-  fetched = recorded.traffic(stretch)
-  episodes = findings.examine_stretch(fetched.counts, recorded.egress, stretch)
+  counts = recorded.traffic(stretch)
+  episodes = findings.examine_stretch(counts.value, recorded.egress, stretch)
   fitting = lengths[..lengths.partition_point(length => length <= stretch.slots())]
 
   // allow(slow-guard): it looks at each length once for all of the stretch's windows.
-  tallies = windows.survey(fetched.counts, recorded.egress, fitting)
+  tallies = windows.survey(counts.value, recorded.egress, fitting)
   prove every whole: Traffic {
-    if fetched.counts.is_part_of(whole, stretch) {
+    if counts.value.is_part_of(whole, stretch) {
       every i, length in fitting {
         tallies[i].covers(
           whole.totals(),
@@ -193,53 +196,52 @@ fn examine(recorded: Recording, lengths: [Length], stretch: Span, wants_drops: B
       }
     }
   } by {
-    tallies_move(tallies, fitting, fetched.counts, whole, recorded.egress, stretch)
+    tallies_move(tallies, fitting, counts.value, whole, recorded.egress, stretch)
   }
 
-  lost = if wants_drops {
-    drops.in_stretch(episodes, fetched.counts, recorded.egress, stretch)
+  lost = if wants_summary {
+    drops.in_stretch(episodes, counts.value, recorded.egress, stretch)
   } else {
     []
   }
 
-  Examined { tallies, episodes, drops: lost, is_unchanged: fetched.is_unchanged }
+  Fetched { value: Examined { tallies, episodes, drops: lost }, is_unchanged: counts.is_unchanged }
 }
 
 // The stretches have every window that's over its allowance, and so the peak of any length that
-// has such a window. The other lengths can peak anywhere. Returns whether the rows that it
-// fetched were unchanged.
+// has such a window. The other lengths can peak anywhere, and this fills in their peaks.
 fn find_quiet_peaks(
   recorded: Recording,
   lengths: [Length],
-  edit tallies: [Tally],
-) -> ProofOnly<Bool> {
+  take tallies: List<Tally>,
+) -> Fetched<List<Tally>> {
   require tallies.size == lengths.size
   spec totals = recorded.outline.totals
-  claim if succeeds and recorded.is_in_memory() { result }
-  claim if succeeds and result {
-    every i, tally in old tallies {
-      tallies[i].violations == tally.violations
+  claim if succeeds and recorded.is_in_memory() { result.is_unchanged }
+  claim if succeeds and result.is_unchanged {
+    result.value.size == lengths.size and every i, tally in old tallies {
+      result.value[i].violations == tally.violations
         and if tally.violations > 0 {
-          tallies[i].peak_bytes == tally.peak_bytes
+          result.value[i].peak_bytes == tally.peak_bytes
         } else {
           tally.peak_bytes > peak_of(totals, lengths[i])
-            or tallies[i].peak_bytes == peak_of(totals, lengths[i])
+            or result.value[i].peak_bytes == peak_of(totals, lengths[i])
         }
     }
   }
 
-  whole = recorded.outline
+  outlined = recorded.outline
   quiet = List.filled_by(lengths.size, i => i).filter(i => tallies[i].violations == 0)
-  searches = parallel.map(quiet, i => Search(whole, lengths[i], tallies[i].peak_bytes))
-  spans = peaks.pages_to_read(whole, searches)
-  (pages, is_unchanged) = take_pages(read_pages(recorded, spans))
-  prove pages.map(page => page.span) == spans
-  prove if is_unchanged {
-    every page in pages { page.is_of(totals) }
+  searches = parallel.map(quiet, i => Search(outlined, lengths[i], tallies[i].peak_bytes))
+  spans = peaks.pages_to_read(outlined, searches)
+  pages = fetched.gather(read_pages(recorded, spans))
+  prove pages.value.map(page => page.span) == spans
+  prove if pages.is_unchanged {
+    every page in pages.value { page.is_of(totals) }
   }
 
-  prove if recorded.is_in_memory() { is_unchanged }
-  found = peaks.finish(whole, searches, pages)
+  prove if recorded.is_in_memory() { pages.is_unchanged }
+  found = peaks.finish(outlined, searches, pages.value)
   for k, peak in found {
     invariant every i, tally in old tallies {
       tallies[i].violations == tally.violations
@@ -251,32 +253,34 @@ fn find_quiet_peaks(
     tallies[quiet[k]].peak_bytes = peak
   }
 
-  is_unchanged
+  Fetched { value: tallies, is_unchanged: pages.is_unchanged }
 }
 
-// Also returns whether the rows that it fetched were unchanged.
 fn sum_up(
   recorded: Recording,
   episodes: [Episode],
   take all_drops: List<Drops>,
-) -> (Summary, ProofOnly<Bool>) {
+) -> Fetched<Summary> {
   spec egress = recorded.egress
-  claim if succeeds and recorded.is_in_memory() { result.1 }
+  claim if succeeds and recorded.is_in_memory() { result.is_unchanged }
   claim every whole: Traffic {
     if succeeds
-        and result.1
+        and result.is_unchanged
         and recorded.is_of(whole)
         and summary.are_right(episodes, whole, egress)
         and drops.are_those_of(old all_drops, episodes, whole, egress) {
-      result.0.is_right(episodes, whole, egress)
+      result.value.is_right(episodes, whole, egress)
     }
   }
 
   // The window that needs the largest buffer is an episode's worst, if there are any.
-  (needed_buffer, is_unchanged) = if episodes.is_empty() {
+  needed_buffer = if episodes.is_empty() {
     find_depth(recorded)
   } else {
-    (summary.buffer_to_end(episodes, recorded.egress), proof_only(true))
+    Fetched {
+      value: summary.buffer_to_end(episodes, recorded.egress),
+      is_unchanged: proof_only(true),
+    }
   }
 
   prove every whole: Traffic {
@@ -285,27 +289,25 @@ fn sum_up(
     recording.outline_is_of(recorded, whole)
   }
 
-  (Summary(episodes, all_drops, recorded.layout.names.size, needed_buffer), is_unchanged)
+  summed = Summary(episodes, all_drops, recorded.layout.names.size, needed_buffer.value)
+  Fetched { value: summed, is_unchanged: needed_buffer.is_unchanged }
 }
 
-fn find_depth(recorded: Recording) -> (Int, ProofOnly<Bool>) {
-  claim if succeeds and recorded.is_in_memory() { result.1 }
-  claim if succeeds and result.1 {
-    result.0 == gains.least_buffer(recorded.outline.totals, recorded.egress)
+fn find_depth(recorded: Recording) -> Fetched<Int> {
+  claim if succeeds and recorded.is_in_memory() { result.is_unchanged }
+  claim if succeeds and result.is_unchanged {
+    result.value == gains.least_buffer(recorded.outline.totals, recorded.egress)
   }
 
   search = depth.Search(recorded.outline, recorded.egress)
-  read = read_swings(recorded, search.pages)
-  (
-    search.finish(read.map(each => each.counts)),
-    proof_only(every each in read { each.is_unchanged }),
-  )
+  swings = fetched.gather(read_swings(recorded, search.pages))
+  Fetched { value: search.finish(swings.value), is_unchanged: swings.is_unchanged }
 }
 
 spec fn is_swing(read: Fetched<Swing>, recorded: Recording, span: Span) -> Bool {
   if read.is_unchanged {
     span.end > recorded.outline.slots
-      or read.counts.is_of(recorded.outline.totals, recorded.egress, span.start, span.end)
+      or read.value.is_of(recorded.outline.totals, recorded.egress, span.start, span.end)
   } else {
     not recorded.is_in_memory()
   }
@@ -325,15 +327,15 @@ fn read_swing(recorded: Recording, span: Span) -> Fetched<Swing> {
 
   page = read_page(recorded, span)
   Fetched {
-    counts: Swing.of(page.counts, recorded.egress, recorded.outline.totals),
+    value: Swing.of(page.value, recorded.egress, recorded.outline.totals),
     is_unchanged: page.is_unchanged,
   }
 }
 
 spec fn is_page(read: Fetched<Page>, recorded: Recording, span: Span) -> Bool {
-  read.counts.span == span
+  read.value.span == span
     and if read.is_unchanged {
-      read.counts.is_of(recorded.outline.totals)
+      read.value.is_of(recorded.outline.totals)
     } else {
       not recorded.is_in_memory()
     }
@@ -350,21 +352,6 @@ fn read_pages(recorded: Recording, spans: [Span]) -> List<Fetched<Page>> {
 fn read_page(recorded: Recording, span: Span) -> Fetched<Page> {
   claim if succeeds { is_page(result, recorded, span) }
 
-  fetched = recorded.totals(span)
-  Fetched {
-    counts: Page(recorded.outline, span, fetched.counts),
-    is_unchanged: fetched.is_unchanged,
-  }
-}
-
-// Moves the pages, which may be most of the memory that's in use, and doesn't copy them.
-fn take_pages(take read: List<Fetched<Page>>) -> (List<Page>, ProofOnly<Bool>) {
-  spec all = old read
-  claim result.0.size == all.size and every k, page in result.0 { page == all[k].counts }
-  claim result.1 == every each in all { each.is_unchanged }
-
-  var pages = List<Page>()
-  for each in take read { pages.push(take each.counts) }
-
-  (pages, proof_only(every each in all { each.is_unchanged }))
+  totals = recorded.totals(span)
+  Fetched { value: Page(recorded.outline, span, totals.value), is_unchanged: totals.is_unchanged }
 }

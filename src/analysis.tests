@@ -45,7 +45,7 @@ fn plain_analysis(text: [u8], rate: Int, buffer: Int) -> Analysis {
 
 fn fast_analysis(path: Path?, rate: Int, buffer: Int, piece_bytes: Size) -> Analysis {
   recorded = record(path, rate, buffer, piece_bytes)
-  analyze(recorded, windows.default_lengths(recorded.outline.slots)).0
+  analyze(recorded, windows.default_lengths(recorded.outline.slots)).value
 }
 
 fn outcome<E: Shown>(work: fn() -> Analysis fails E) -> Outcome {
@@ -158,7 +158,7 @@ fn summed_up(columns: [List<u32>], rate: Int, buffer: Int) -> (List<Episode>, Su
   paths: List<Path?> = [none, "in"]
   found = paths.map(path => {
     recorded = record(path, rate, buffer)
-    analyze(recorded, [1], wants_summary: true).0
+    analyze(recorded, [1], wants_summary: true).value
   })
 
   expect found[0] == found[1]
@@ -211,10 +211,10 @@ test "a file that's changed between the two readings is refused, unless it only 
   text = "time_ns,a\n0,1\n1,500\n2,3\n"
   Fs.files["in"] = text.bytes
   recorded = record("in", 80, 5)
-  before = analyze(recorded, [1]).0
+  before = analyze(recorded, [1]).value
 
   Fs.files["in"] = "{text}3,4\n".bytes
-  expect analyze(recorded, [1]).0 == before
+  expect analyze(recorded, [1]).value == before
 
   (found, replacement) =
     each(("500", "501"), ("500", "5x0"), ("2,3", "3,3"), ("2,3", "   "), ("3\n", ""))
@@ -228,7 +228,7 @@ test "a change to the times or the total is refused, whichever reading finds it"
   Fs.files["in"] = text.bytes
   buffer = each(5, 5000)
   recorded = record("in", 80, buffer)
-  expect analyze(recorded, [2]).0.tallies[0].peak_bytes == 503
+  expect analyze(recorded, [2]).value.tallies[0].peak_bytes == 503
 
   changed_rows = each(
     "10,1\n11,499\n12,3\n",
@@ -319,7 +319,7 @@ test "a file that has grown is refused if any byte has changed since its first r
     writer.write_at(at, [byte])
   }
 
-  expect analyze(recorded, [1]).0 == analyze(record("in", rate, buffer), [1]).0
+  expect analyze(recorded, [1]).value == analyze(record("in", rate, buffer), [1]).value
 }
 
 test "a pipe is read to its end, however little each read gives" {

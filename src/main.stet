@@ -77,8 +77,8 @@ fn window_lengths(asked: [TimeSpan], recorded: Recording) -> List<Length> {
 fn read_and_analyze(options: Options) -> (Recording, List<Length>, Analysis) {
   recorded = reading.read(options.file?.path(), options.rate, options.buffer)
   lengths = window_lengths(options.windows, recorded) catch misfit { recorded.refuse(misfit) }
-  (found, _) = analysis.analyze(recorded, lengths, options.summary)
-  (recorded, lengths, found)
+  found = analysis.analyze(recorded, lengths, options.summary)
+  (recorded, lengths, take found.value)
 }
 
 fn print_report(
@@ -123,7 +123,7 @@ fn run(options: Options) {
   claim never uses Stdout except [print_report]
   claim before print_report(layout, egress, lengths, found, _, _) {
     any analysis.analyze(recorded, asked, _) returned analyzed {
-      analyzed.0 == found
+      analyzed.value == found
         and asked == lengths
         and recorded.egress == egress
         and recorded.layout == layout

@@ -6,6 +6,7 @@ import io
 import ./capture { Layout, Loader }
 import ./columns { have_counts }
 import ./egress { Egress }
+import ./fetched { Fetched }
 import ./grammar { Pattern, Row, has_whole_counts, rows_in, totals_of }
 import ./growth { Version }
 import ./outline { Drain, Outline, Outliner, Sketch }
@@ -300,16 +301,12 @@ pub spec fn Recording.is_of(self, whole: Traffic) -> Bool {
 
 pub spec fn Recording.is_in_memory(self) -> Bool { @counts is :in_memory(_, _) }
 
-// `is_unchanged` says that the rows were the same as when they were recorded. No check of a file is
-// sure to notice a change, so the proofs have to carry that along as a condition.
-pub data Fetched<T> { counts: T, is_unchanged: ProofOnly<Bool> }
-
 // The counts in a span of whole blocks.
 pub fn Recording.traffic(self, span: Span) -> Fetched<Traffic> {
   require @has_blocks(span)
   claim if succeeds and @is_in_memory() { result.is_unchanged }
   claim every whole: Traffic {
-    if succeeds and result.is_unchanged and @is_of(whole) { result.counts.is_part_of(whole, span) }
+    if succeeds and result.is_unchanged and @is_of(whole) { result.value.is_part_of(whole, span) }
   }
 
   var inputs = List.filled(@layout.names.size, Input { counts: [] })
@@ -347,7 +344,7 @@ pub fn Recording.traffic(self, span: Span) -> Fetched<Traffic> {
     rows_give_part(counts, whole, @rows, span)
   }
 
-  Fetched { counts, is_unchanged: proof_only(found == recorded) }
+  Fetched { value: counts, is_unchanged: proof_only(found == recorded) }
 }
 
 // The bytes in each slot of a span of whole blocks.
@@ -355,7 +352,7 @@ pub fn Recording.totals(self, span: Span) -> Fetched<List<Int>> {
   require @has_blocks(span)
   claim if succeeds and @is_in_memory() { result.is_unchanged }
   claim if succeeds and result.is_unchanged {
-    result.counts == @outline.totals[span.start..span.end]
+    result.value == @outline.totals[span.start..span.end]
   }
 
   var totals = List<Int>()
@@ -380,7 +377,7 @@ pub fn Recording.totals(self, span: Span) -> Fetched<List<Int>> {
   }
 
   @check_total_is_as_outlined(span, totals.sum())
-  Fetched { counts: totals, is_unchanged: proof_only(found == recorded) }
+  Fetched { value: totals, is_unchanged: proof_only(found == recorded) }
 }
 
 // Rule 11 in NOTES.md. This has to come after the last counts have been fetched.

@@ -17,8 +17,8 @@ test "a piece is added only if it follows on" {
 
   recorded = recorder.finish_in_memory()
   span = Span { start: 0, end: 3 }
-  expect recorded.traffic(span).counts.inputs.map(input => input.counts) == [[1, 3, 5], [2, 4, 6]]
-  expect recorded.totals(span).counts == [3, 7, 11]
+  expect recorded.traffic(span).value.inputs.map(input => input.counts) == [[1, 3, 5], [2, 4, 6]]
+  expect recorded.totals(span).value == [3, 7, 11]
 }
 
 test "the fast parser's total is checked too" {
