@@ -6,6 +6,7 @@ import system { FakeDisk, FakeStdin }
 import tasks
 import ./capture { Loader }
 import ./captures { capture_of, totals_of }
+import ./drops { Drops }
 import ./egress { Egress }
 import ./helpers { any_counts, silenced, slow_depth, slow_drops }
 import ./reading

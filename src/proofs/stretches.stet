@@ -1,5 +1,5 @@
 // Why the findings in the stretches, put together, are those of the whole capture.
-part of analysis
+part of stretches
 
 spec fn episodes_in(parts: [Examined]) -> [Episode] { parts.flat_map(part => part.episodes) }
 
@@ -15,6 +15,34 @@ spec fn are_examined(
   parts.size == stretches.size
     and are_stretches(stretches, whole.totals(), egress)
     and every k, part in parts { part.is_right(whole, egress, lengths, stretches[k]) }
+}
+
+// `all` has taken in the first `count` parts.
+spec fn is_join_of(all: Examined, parts: [Examined], count: Int) -> Bool {
+  0 <= count <= parts.size
+    and all.episodes == episodes_in(parts[..count])
+    and all.drops == drops_in(parts[..count])
+    and every i, tally in all.tallies { is_sum_of(tally, parts, i, count) }
+}
+
+proof fn parts_join(
+  all: Examined,
+  parts: [Examined],
+  stretches: [Span],
+  whole: Traffic,
+  egress: Egress,
+  lengths: [Length],
+) {
+  require are_examined(parts, stretches, whole, egress, lengths), is_join_of(all, parts, parts.size)
+  require all.tallies.size == lengths.size, every length in lengths { length <= whole.slots() }
+  claim all.is_all_of(whole, egress, lengths)
+
+  episodes_join(parts, stretches, whole, egress, lengths)
+  prove every i, length in lengths {
+    has_every_violation(all.tallies[i], whole.totals(), egress, length)
+  } by {
+    tallies_join(all.tallies[i], i, parts, stretches, whole, egress, lengths)
+  }
 }
 
 proof fn episodes_join(
