@@ -3,6 +3,7 @@ part proofs/causes
 
 import ./egress { Egress }
 import ./episodes
+import ./ranking { largest_first, total_of }
 import ./traffic { Input, Span, Traffic, sent, sent_by, window_moves, windows_join }
 
 // Inputs are given by their positions.
@@ -162,38 +163,6 @@ fn take_out(input: Input, span: Span, edit totals: [Int]) {
   }
 }
 
-// The larger share comes first, and equal ones are in the header's order.
-pub spec fn ranks_before(shares: [Int], i: Int, j: Int) -> Bool {
-  (own, other) = (shares.get(i) else 0, shares.get(j) else 0)
-  own > other or (own == other and i < j)
-}
-
-// The positions of the inputs that sent anything, with the largest share first.
-pub fn largest_first(shares: [Int]) -> List<Size> {
-  claim every i in result { i < shares.size }
-  claim every i in 0..shares.size { result.has(i) == (shares[i] > 0) }
-  claim every k in 0..result.size {
-    every j in 0..k { ranks_before(shares, result[j], result[k]) }
-  }
-
-  claim if every share in shares { share >= 0 } { share_of(result, shares) == shares.sum() }
-
-  var senders = List<Size>()
-  for i, share in shares {
-    invariant every k in 0..senders.size {
-      senders[k] < i and every j in 0..k { senders[j] < senders[k] }
-    }
-
-    invariant if every each in shares { each >= 0 } {
-      share_of(senders, shares) == shares[..i].sum()
-    }
-
-    if share > 0 { senders.push(i) }
-  }
-
-  senders.sorted_by(i => -shares[i])
-}
-
 // These are positions of inputs, and none is there twice.
 spec fn is_group(group: [Size], shares: [Int]) -> Bool {
   every k in 0..group.size {
@@ -201,15 +170,13 @@ spec fn is_group(group: [Size], shares: [Int]) -> Bool {
   }
 }
 
-pub spec fn share_of(group: [Size], shares: [Int]) -> Int { group.sum(i => shares.get(i) else 0) }
-
 // The fewest inputs whose shares are together over the allowance. All of the shares have to be.
 pub fn fewest_over(shares: [Int], allowance: i128) -> List<Size> {
   require allowance >= 0
-  claim is_group(result, shares) and share_of(result, shares) > allowance
+  claim is_group(result, shares) and total_of(result, shares) > allowance
   claim every others: List<Size> {
     if is_group(others, shares) and others.size < result.size {
-      share_of(others, shares) <= allowance
+      total_of(others, shares) <= allowance
     }
   }
 
@@ -219,10 +186,10 @@ pub fn fewest_over(shares: [Int], allowance: i128) -> List<Size> {
   ranked = largest_first(shares)
   var bytes = 0
   for k, i in ranked {
-    invariant bytes == share_of(ranked[..k], shares) and bytes <= allowance
+    invariant bytes == total_of(ranked[..k], shares) and bytes <= allowance
 
     prove every others: List<Size> {
-      if is_group(others, shares) and others.size <= k { share_of(others, shares) <= bytes }
+      if is_group(others, shares) and others.size <= k { total_of(others, shares) <= bytes }
     } by {
       leaders_send_most(ranked[..k], others, shares)
     }

@@ -30,7 +30,6 @@ test "what a sender does outside the episode doesn't count" {
 }
 
 test "the fewest inputs that are over an allowance" {
-  expect largest_first([5, 0, 9, 5]) == [2, 0, 3]
   expect fewest_over([5, 0, 9, 5], 13) == [2, 0]
   expect fewest_over([5, 0, 9, 5], 14) == [2, 0, 3]
 }

@@ -2,9 +2,9 @@
 // written straight into place, with no text made for each cell.
 import unicode
 import ./capture
-import ./causes
 import ./egress { Positive }
 import ./findings { Episode }
+import ./ranking { largest_first, total_of }
 
 // A row's first cell as it's printed, and the terminal columns that it takes.
 pub type Label { text: Text, width: Size }
@@ -28,16 +28,16 @@ data Listing { named: List<Size>, others: List<Size> }
 
 fn Listing.of(shares: [Int], top: Positive) -> Listing {
   // Rule 10 in NOTES.md.
-  claim result.named == causes.largest_first(shares).first_items(top)
+  claim result.named == largest_first(shares).first_items(top)
 
   // Rule 3. No sender's bytes are lost or counted twice.
   claim every i, share in shares { (result.named.has(i) or result.others.has(i)) == (share > 0) }
 
   claim if every share in shares { share >= 0 } {
-    causes.share_of(result.named, shares) + causes.share_of(result.others, shares) == shares.sum()
+    total_of(result.named, shares) + total_of(result.others, shares) == shares.sum()
   }
 
-  var named = causes.largest_first(shares)
+  var named = largest_first(shares)
   others = named.split_off(min(top, named.size))
   Listing { named, others }
 }

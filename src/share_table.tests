@@ -5,7 +5,7 @@ import ./traffic { Span }
 fn plain_table(names: [Text], found: Episode, top: Positive) -> Text {
   var rows: List<List<Text>> = [["  Input", "Bytes", "Share", "In worst window", "Share"]]
   var bytes_left = found.whole.bytes, worst_bytes_left = found.worst.bytes
-  for i in causes.largest_first(found.whole.shares).first_items(top) {
+  for i in largest_first(found.whole.shares).first_items(top) {
     rows.push(plain_row(names[i], found.whole.shares[i], found.worst.shares[i], found))
     bytes_left -= found.whole.shares[i]
     worst_bytes_left -= found.worst.shares[i]

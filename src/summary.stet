@@ -1,12 +1,12 @@
 // Sums up the episodes: how much was dropped, what buffer would do, and whom to call.
 part proofs/summary
 
-import ./causes { ranks_before }
 import ./drops { Drops }
 import ./egress { Egress, Positive }
 import ./findings { Episode, are_apart, is_true_of, is_violation, misses_nothing }
 import ./gains { gain, least_buffer, most_gain }
 import ./queue { are_episodes, dropped, dropped_in }
+import ./ranking { largest_first, ranks_before }
 import ./traffic { Span, Traffic, totals_agree }
 
 // `drops` has those of each episode, and `effects` that of each input.
@@ -108,7 +108,7 @@ pub fn Summary.savers(self) -> List<Size> {
     }
   }
 
-  causes.largest_first(@effects.map(effect => effect.saved))
+  largest_first(@effects.map(effect => effect.saved))
 }
 
 // The positions of the episodes that drop most, with the largest first and the earlier in a tie.
@@ -126,7 +126,7 @@ pub fn Summary.worst(self, count: Positive) -> List<Size> {
     }
   }
 
-  copy causes.largest_first(@drops.map(each => each.bytes)).first_items(count)
+  copy largest_first(@drops.map(each => each.bytes)).first_items(count)
 }
 
 // The input without which an episode drops least, and how many others that sent would do as well.
@@ -144,7 +144,7 @@ pub fn Blame.of(shares: [Int], without: [Int]) -> Blame {
     }
   }
 
-  senders = causes.largest_first(shares)
+  senders = largest_first(shares)
   input = senders.min_by(i => without[i]) else panic("some input sends in an episode")
   Blame { input, ties: senders.count(i => i != input and without[i] == without[input]) }
 }

@@ -1,5 +1,7 @@
 part of causes
 
+import ../ranking
+
 // `later` is where a span of the part is in the whole.
 pub proof fn cause_moves(
   cause: Cause,
@@ -92,7 +94,7 @@ proof fn leaders_send_most(leaders: [Size], others: [Size], shares: [Int]) {
   }
 
   decreases others.size
-  claim share_of(others, shares) <= share_of(leaders, shares)
+  claim total_of(others, shares) <= total_of(leaders, shares)
 
   if others.size > 0 {
     other = others[others.size - 1]
