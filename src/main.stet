@@ -5,19 +5,19 @@ import io
 import system
 import ./analysis { Analysis }
 import ./capture { Layout }
-import ./egress { Egress, Positive }
+import ./egress { Egress }
 import ./findings { Episode }
 import ./reading
 import ./recording { Recording }
 import ./report
 import ./share_table { Label }
-import ./units { BufferSize, Count, Rate, TimeSpan }
+import ./units { BufferSize, Limit, Rate, TimeSpan }
 import ./windows { Length }
 
 // A core makes the text of this many episodes at a time, and they're written together.
 const batch_episodes = 32
 
-const default_worst = 10
+const default_worst = Limit.at_most(10)
 
 // Finds the brief overloads of a port that averages hide, and shows which inputs contributed.
 // Reads CSV with a header such as time_ns,input1,input2, and a row of byte counts for each slot.
@@ -29,8 +29,8 @@ data Options {
   windows: List<TimeSpan>,
   // sum up the drops and who caused them, in place of listing each episode
   summary: Bool,
-  worst: Count?,  // list this many of the worst episodes in a summary, in place of 10
-  top: Count?,    // name only this many of the largest inputs in each table
+  worst: Limit?,  // list this many of the worst episodes in a summary, in place of 10
+  top: Limit?,    // name only this many of the largest inputs in each table
 } where summary or worst is none, "--worst needs --summary"
 
 Options is cli.Cli {
@@ -86,8 +86,8 @@ fn print_report(
   egress: Egress,
   lengths: [Length],
   found: Analysis,
-  worst: Positive,
-  top: Positive,
+  worst: Limit,
+  top: Limit,
 ) {
   io.write_stdout(report.overview(layout, egress, lengths, found))
   if found.summary is some(summed) {
@@ -99,7 +99,7 @@ fn print_report(
   if report.warning(egress, found) is some(line) { io.write_stdout(line) }
 }
 
-fn print_episodes(layout: Layout, egress: Egress, episodes: [Episode], top: Positive) {
+fn print_episodes(layout: Layout, egress: Egress, episodes: [Episode], top: Limit) {
   labels = layout.names.map(name => Label(name))
   cores.fold(
     List.filled_by(episodes.size.ceil_div(batch_episodes), batch => batch * batch_episodes),
@@ -131,8 +131,8 @@ fn run(options: Options) {
   }
 
   (recorded, lengths, found) = read_and_analyze(options) catch e { fail Failure.bad_input("{e}") }
-  worst = options.worst?.number else default_worst
-  top = options.top?.number else Int.max_value()
+  worst = options.worst else default_worst
+  top = options.top else Limit.all
   print_report(recorded.layout, recorded.egress, lengths, found, worst, top) catch e {
     if e.reason is :closed { fail Failure.reader_gone }
     fail Failure.write_failed("the output is incomplete: {e.text()}")

@@ -4,12 +4,12 @@ import ./analysis { Analysis }
 import ./capture { Layout }
 import ./causes
 import ./drops { Drops }
-import ./egress { Egress, Positive }
+import ./egress { Egress }
 import ./findings { Episode }
 import ./share_table { Label }
 import ./summary { Blame, Summary }
 import ./traffic { Span }
-import ./units { Rate, TimeSpan }
+import ./units { Limit, Rate, TimeSpan }
 import ./windows { Length }
 
 // The port, the peak at each window length, and the number of episodes.
@@ -43,8 +43,8 @@ pub fn summary_text(
   egress: Egress,
   found: Analysis,
   summed: Summary,
-  worst: Positive,
-  top: Positive,
+  worst: Limit,
+  top: Limit,
 ) -> Text {
   totals = """
     Dropped: {counted(summed.dropped, "byte")} of {found.bytes.with_commas()}
@@ -54,7 +54,7 @@ pub fn summary_text(
   if found.episodes.is_empty() { return totals }
 
   var text = "{totals}\n{savings_table(layout, summed, top)}\nWorst episodes:\n"
-  for k in summed.worst(worst) {
+  for k in summed.most_dropping(worst) {
     text.add(episode_line(layout, egress, k + 1, found.episodes[k], summed.drops[k]))
   }
 
@@ -72,11 +72,12 @@ pub fn warning(egress: Egress, found: Analysis) -> Text? {
   "Warning: a slot is longer than the buffer takes to drain, so a burst inside one could go unseen\n"
 }
 
-fn savings_table(layout: Layout, summed: Summary, top: Positive) -> Text {
+fn savings_table(layout: Layout, summed: Summary, top: Limit) -> Text {
   var rows: List<List<Text>> = [
     ["Input", "Saved without it", "Share", "Episodes ended", "Sole cause"],
   ]
-  for i in summed.savers().first_items(top) {
+  savers = summed.savers()
+  for i in savers[..top.out_of(savers.size)] {
     effect = summed.effects[i]
     rows.push([
       layout.names[i],
@@ -106,7 +107,7 @@ pub fn write_episode(
   egress: Egress,
   number: Size,
   found: Episode,
-  top: Positive,
+  top: Limit,
 ) {
   worst = found.worst
   excess = found.bytes_over(egress)

@@ -2,9 +2,9 @@
 // written straight into place, with no text made for each cell.
 import unicode
 import ./capture
-import ./egress { Positive }
 import ./findings { Episode }
 import ./ranking { largest_first, total_of }
+import ./units { Limit }
 
 // A row's first cell as it's printed, and the terminal columns that it takes.
 pub type Label { text: Text, width: Size }
@@ -26,9 +26,12 @@ data Widths { label: Size, bytes: Size, worst_bytes: Size }
 // The inputs that a table names, and those that sent something but aren't named.
 data Listing { named: List<Size>, others: List<Size> }
 
-fn Listing.of(shares: [Int], top: Positive) -> Listing {
+fn Listing.of(shares: [Int], top: Limit) -> Listing {
   // Rule 10 in NOTES.md.
-  claim result.named == largest_first(shares).first_items(top)
+  claim result.named == match top {
+    :all => largest_first(shares)[..]
+    :at_most(count) => largest_first(shares).first_items(count)
+  }
 
   // Rule 3. No sender's bytes are lost or counted twice.
   claim every i, share in shares { (result.named.has(i) or result.others.has(i)) == (share > 0) }
@@ -38,12 +41,12 @@ fn Listing.of(shares: [Int], top: Positive) -> Listing {
   }
 
   var named = largest_first(shares)
-  others = named.split_off(min(top, named.size))
+  others = named.split_off(top.out_of(named.size))
   Listing { named, others }
 }
 
 // Names up to `top` inputs. Any other senders share one row, so the rows add up to the total.
-pub fn write(edit out: List<u8>, labels: [Label], found: Episode, top: Positive) {
+pub fn write(edit out: List<u8>, labels: [Label], found: Episode, top: Limit) {
   Listing { named, others } = Listing.of(found.whole.shares, top)
 
   // No number is wider than its column's total.

@@ -2,7 +2,7 @@ import ./findings { Breakdown }
 import ./traffic { Span }
 
 // Makes a text for each cell, and leaves the rounding and the layout to the libraries.
-fn plain_table(names: [Text], found: Episode, top: Positive) -> Text {
+fn plain_table(names: [Text], found: Episode, top: Size) -> Text {
   var rows: List<List<Text>> = [["  Input", "Bytes", "Share", "In worst window", "Share"]]
   var bytes_left = found.whole.bytes, worst_bytes_left = found.worst.bytes
   for i in largest_first(found.whole.shares).first_items(top) {
@@ -37,10 +37,12 @@ fn breakdown_of(shares: List<Int>) -> Breakdown {
 fn expect_plain_table(names: [Text], whole: List<Int>, worst: List<Int>) {
   found = Episode { whole: breakdown_of(whole), worst: breakdown_of(worst), cause: :coincidence }
   labels = names.map(name => Label(name))
-  for top in List.filled_by(names.size, k => k + 1) + [Int.max_value()] {
+  limits = List.filled_by(names.size, k => (Limit.at_most(k + 1), k + 1))
+  for (top, listed) in limits
+      + [(Limit.at_most(Int.max_value()), names.size), (Limit.all, names.size)] {
     var text = List<u8>()
     write(edit text, labels, found, top)
-    expect text.utf8_lossy() == plain_table(names, found, top)
+    expect text.utf8_lossy() == plain_table(names, found, listed)
   }
 }
 

@@ -2,12 +2,13 @@
 part proofs/summary
 
 import ./drops { Drops }
-import ./egress { Egress, Positive }
+import ./egress { Egress }
 import ./findings { Episode, are_apart, is_true_of, is_violation, misses_nothing }
 import ./gains { gain, least_buffer, most_gain }
 import ./queue { are_episodes, dropped, dropped_in }
 import ./ranking { largest_first, ranks_before }
 import ./traffic { Span, Traffic, totals_agree }
+import ./units { Limit }
 
 // `drops` has those of each episode, and `effects` that of each input.
 pub data Summary { dropped: Int, needed_buffer: Int, drops: List<Drops>, effects: List<Effect> }
@@ -112,9 +113,10 @@ pub fn Summary.savers(self) -> List<Size> {
 }
 
 // The positions of the episodes that drop most, with the largest first and the earlier in a tie.
-pub fn Summary.worst(self, count: Positive) -> List<Size> {
+pub fn Summary.most_dropping(self, limit: Limit) -> List<Size> {
   spec amounts = @drops.map(each => each.bytes)
-  claim result.size <= count and every k in result { k < @drops.size }
+  claim if limit is :at_most(count) { result.size <= count }
+  claim every k in result { k < @drops.size }
   claim every k in 0..result.size {
     every j in 0..k { ranks_before(amounts, result[j], result[k]) }
   }
@@ -122,11 +124,13 @@ pub fn Summary.worst(self, count: Positive) -> List<Size> {
   // One that drops anything is left out only if the list is full of worse ones.
   claim every k, each in @drops {
     if each.bytes > 0 and not result.has(k) {
-      result.size == count and every listed in result { ranks_before(amounts, listed, k) }
+      (limit is :at_most(count) and result.size == count)
+        and every listed in result { ranks_before(amounts, listed, k) }
     }
   }
 
-  copy largest_first(@drops.map(each => each.bytes)).first_items(count)
+  ranked = largest_first(@drops.map(each => each.bytes))
+  copy ranked[..limit.out_of(ranked.size)]
 }
 
 // The input without which an episode drops least, and how many others that sent would do as well.

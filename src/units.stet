@@ -62,21 +62,32 @@ pub TimeSpan is FromText {
   }
 }
 
-// How many of something to list, at most.
-pub data Count { number: Positive }
+// How many of something to list.
+pub type Limit = all | at_most(Positive)
 
-pub Count is Shown {
-  fn text(self) -> Text { "{@number}" }
+// How many are listed, if there are this many.
+pub fn Limit.out_of(self, available: Size) -> Size {
+  match self {
+    :all => available
+    :at_most(count) => min(count, available)
+  }
 }
 
-pub Count is FromText {
+pub Limit is Shown {
+  fn text(self) -> Text {
+    if self is :at_most(count) { "{count}" } else { "all" }
+  }
+}
+
+pub Limit is FromText {
   misfit = "must be a whole number above 0"
-  fn read(text: Str) -> Count? {
+  fn read(text: Str) -> Limit? {
     digits = text.trim_prefix("+")
     if digits.is_empty() or not digits.bytes.all(byte => byte.is_digit()) { return none }
 
-    // A number that's too large for an Int asks for all of any list, just as the largest Int does.
-    Count { number: try Positive.of(digits.parse_digits(10) else Int.max_value()) }
+    // A number that's too large for an Int is more than any list has.
+    count = digits.parse_digits(10) else return Limit.all
+    Limit.at_most(try Positive.of(count))
   }
 }
 

@@ -13,10 +13,10 @@ test "an amount that's unclear, inexact or out of range is refused" {
   expect TimeSpan.read(each("10", "0s", "0.5ns", "9223372036.854775808s")) is none
 }
 
-test "a count is any whole number above 0" {
-  expect Count.read(each("7", "007", "+7")) == Count { number: 7 }
-  expect Count.read("9".repeat(30)) == Count { number: Int.max_value() }
-  expect Count.read(each("", "+", "0", "0".repeat(30), "-1", "1.5", "1k", "1,000", " 1", "ten"))
+test "a limit is any whole number above 0" {
+  expect Limit.read(each("7", "007", "+7")) == Limit.at_most(7)
+  expect Limit.read("9".repeat(30)) == Limit.all
+  expect Limit.read(each("", "+", "0", "0".repeat(30), "-1", "1.5", "1k", "1,000", " 1", "ten"))
     is none
 }
 
