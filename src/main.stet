@@ -4,12 +4,9 @@ import cores
 import io
 import system
 import ./analysis { Analysis }
-import ./capture { Layout }
-import ./egress { Egress }
-import ./findings { Episode }
 import ./reading
 import ./recording { Recording }
-import ./report
+import ./report { Report }
 import ./share_table { Label }
 import ./units { BufferSize, Limit, Rate, TimeSpan }
 import ./windows { Length }
@@ -17,7 +14,7 @@ import ./windows { Length }
 // A core makes the text of this many episodes at a time, and they're written together.
 const batch_episodes = 32
 
-const default_worst = Limit.at_most(10)
+const default_most_episodes = Limit.at_most(10)
 
 // Finds the brief overloads of a port that averages hide, and shows which inputs contributed.
 // Reads CSV with a header such as time_ns,input1,input2, and a row of byte counts for each slot.
@@ -29,9 +26,9 @@ data Options {
   windows: List<TimeSpan>,
   // sum up the drops and who caused them, in place of listing each episode
   summary: Bool,
-  worst: Limit?,  // list this many of the worst episodes in a summary, in place of 10
-  top: Limit?,    // name only this many of the largest inputs in each table
-} where summary or worst is none, "--worst needs --summary"
+  most_episodes: Limit?,  // list this many of the worst episodes in a summary, in place of 10
+  top: Limit?,            // name only this many of the largest inputs in each table
+} where summary or most_episodes is none, "--worst needs --summary"
 
 Options is cli.Cli {
   file as "FILE",
@@ -39,7 +36,7 @@ Options is cli.Cli {
   buffer as "-b --buffer SIZE",
   windows as "-w --window TIME",
   summary as "-s --summary",
-  worst as "--worst N",
+  most_episodes as "--worst N",
   top as "--top N"
 }
 
@@ -81,34 +78,28 @@ fn read_and_analyze(options: Options) -> (Recording, List<Length>, Analysis) {
   (recorded, lengths, take found.value)
 }
 
-fn print_report(
-  layout: Layout,
-  egress: Egress,
-  lengths: [Length],
-  found: Analysis,
-  worst: Limit,
-  top: Limit,
-) {
-  io.write_stdout(report.overview(layout, egress, lengths, found))
-  if found.summary is some(summed) {
-    io.write_stdout(report.summary_text(layout, egress, found, summed, worst, top))
+fn print_report(report: Report) {
+  io.write_stdout(report.overview())
+  if report.found.summary is some(summed) {
+    io.write_stdout(report.summary_text(summed))
   } else {
-    print_episodes(layout, egress, found.episodes, top)
+    print_episodes(report)
   }
 
-  if report.warning(egress, found) is some(line) { io.write_stdout(line) }
+  if report.warning() is some(line) { io.write_stdout(line) }
 }
 
-fn print_episodes(layout: Layout, egress: Egress, episodes: [Episode], top: Limit) {
-  labels = layout.names.map(name => Label(name))
+fn print_episodes(report: Report) {
+  labels = report.layout.names.map(name => Label(name))
+  episodes = report.found.episodes.size
   cores.fold(
-    List.filled_by(episodes.size.ceil_div(batch_episodes), batch => batch * batch_episodes),
+    List.filled_by(episodes.ceil_div(batch_episodes), batch => batch * batch_episodes),
     :in_order,
     (),
     first => {
       var text = List<u8>()
-      for k, episode in episodes[first..].first_items(batch_episodes) {
-        report.write_episode(edit text, layout, labels, egress, first + k + 1, episode, top)
+      for k in first..min(first + batch_episodes, episodes) {
+        report.write_episode(k, labels, edit text)
       }
 
       text
@@ -121,19 +112,26 @@ fn run(options: Options) {
   // Nothing is printed until the whole capture has been accepted and analyzed.
   claim before io.write_stdout(_) { reading.read returned _ and analysis.analyze returned _ }
   claim never uses Stdout except [print_report]
-  claim before print_report(layout, egress, lengths, found, _, _) {
+  claim before print_report(printed) {
     any analysis.analyze(recorded, asked, _) returned analyzed {
-      analyzed.value == found
-        and asked == lengths
-        and recorded.egress == egress
-        and recorded.layout == layout
+      analyzed.value == printed.found
+        and asked == printed.lengths
+        and recorded.egress == printed.egress
+        and recorded.layout == printed.layout
     }
   }
 
   (recorded, lengths, found) = read_and_analyze(options) catch e { fail Failure.bad_input("{e}") }
-  worst = options.worst else default_worst
-  top = options.top else Limit.all
-  print_report(recorded.layout, recorded.egress, lengths, found, worst, top) catch e {
+  report = Report {
+    layout: recorded.layout,
+    egress: recorded.egress,
+    lengths,
+    found,
+    top: options.top else Limit.all,
+    most_episodes: options.most_episodes else default_most_episodes,
+  }
+
+  print_report(report) catch e {
     if e.reason is :closed { fail Failure.reader_gone }
     fail Failure.write_failed("the output is incomplete: {e.text()}")
   }
