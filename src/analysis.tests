@@ -40,7 +40,7 @@ fn plain_analysis(text: [u8], rate: Int, buffer: Int) -> Analysis {
     slots,
     bytes: whole.arrived[slots],
     tallies: windows.survey(whole, egress, windows.default_lengths(slots)),
-    episodes: findings.examine(whole, egress),
+    episodes: findings.find_episodes(whole, egress),
   }
 }
 
@@ -175,7 +175,7 @@ test "a summary of many stretches, or of none, matches one long queue" (size: u1
   without = List.filled_by(3, i => slow_drops(silenced(columns, i), rate, buffer))
   expect summed.dropped == all.sum()
   expect summed.drops == episodes.map(episode => {
-    (start, end) = (episode.whole.span.start, episode.whole.span.end)
+    (start, end) = (episode.overall.span.start, episode.overall.span.end)
     Drops { bytes: all[start..end].sum(), without: without.map(each => each[start..end].sum()) }
   })
 

@@ -11,7 +11,7 @@ import ./rows { block_slots }
 import ./traffic { Span, bytes_only_grow }
 
 // The most that a window gains is `floor`, unless one that starts and ends in `pages` gains more.
-pub type Search {
+pub type DepthSearch {
   pub readonly totals: ProofOnly<List<Int>>,
   pub readonly egress: Egress,
   floor: i128,
@@ -34,7 +34,7 @@ spec fn has_slot(pages: [Span], slot: Int) -> Bool {
   any page in pages { page.start <= slot < page.end }
 }
 
-pub fn Search.new(outline: Outline, egress: Egress) -> Search {
+pub fn DepthSearch.new(outline: Outline, egress: Egress) -> DepthSearch {
   claim result.totals == outline.totals and result.egress == egress
 
   floor = floor_of(outline, egress)
@@ -42,7 +42,7 @@ pub fn Search.new(outline: Outline, egress: Egress) -> Search {
   open_ends(outline, egress, floor, edit is_open)
   open_starts(outline, egress, floor, edit is_open)
   pages = outline.pages(is_open)
-  Search { totals: outline.totals, egress, floor, pages }
+  DepthSearch { totals: outline.totals, egress, floor, pages }
 }
 
 // The most that one slot gains, or any whole blocks do.
@@ -216,13 +216,13 @@ inline fn page_level(page: Page, egress: Egress, k: Size, totals: ProofOnly<List
   egress.backlog(page.arrived[k], page.span.start + k)
 }
 
-pub spec fn Search.has_swings(self, swings: [Swing]) -> Bool {
+pub spec fn DepthSearch.has_swings(self, swings: [Swing]) -> Bool {
   swings.size == @pages.size
     and every k, page in @pages { swings[k].is_of(@totals, @egress, page.start, page.end) }
 }
 
 // The depth in whole bytes, given the swing of each of the search's pages.
-pub fn Search.finish(self, swings: [Swing]) -> Int {
+pub fn DepthSearch.finish(self, swings: [Swing]) -> Int {
   claim if @has_swings(swings) { result == least_buffer(@totals, @egress) }
 
   proof gains.slots_gain(@totals, @egress)

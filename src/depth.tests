@@ -5,7 +5,7 @@ import ./helpers { any_counts, egress_of, outline_of, slow_depth }
 fn pages_read(counts: [u32], bits_per_slot: Int) -> Size {
   egress = egress_of(bits_per_slot, 1 << 40)
   (outline, _) = outline_of(counts, egress)
-  search = Search(outline, egress)
+  search = DepthSearch(outline, egress)
   swings = search.pages.map(span => {
     page = Page(outline, span, counts[span.start..span.end].map(count => Int(count)))
     Swing.of(page, egress, outline.totals)

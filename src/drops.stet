@@ -27,7 +27,7 @@ pub spec fn are_those_of(
   egress: Egress,
 ) -> Bool {
   all.size == episodes.size
-    and every k, episode in episodes { all[k].are_of(whole, egress, episode.whole.span) }
+    and every k, episode in episodes { all[k].are_of(whole, egress, episode.overall.span) }
 }
 
 // The drops of a stretch's episodes, which have their times in the whole capture.
@@ -41,7 +41,7 @@ pub fn in_stretch(
     if counts.is_part_of(whole, stretch) { are_those_of(result, episodes, whole, egress) }
   }
 
-  parallel.map(episodes, episode => in_episode(episode.whole.span, counts, egress, stretch))
+  parallel.map(episodes, episode => in_episode(episode.overall.span, counts, egress, stretch))
 }
 
 fn in_episode(span: Span, counts: Traffic, egress: Egress, stretch: Span) -> Drops {

@@ -29,8 +29,8 @@ test "the episodes, each run by itself, have all that one long queue drops" (
   without = List.filled_by(3, i => slow_drops(silenced(columns, i), rate, buffer))
   egress = egress_of(rate, buffer)
   var found = List<Drops>()
-  for episode in findings.examine(traffic, egress) {
-    span = episode.whole.span
+  for episode in findings.find_episodes(traffic, egress) {
+    span = episode.overall.span
     drops = Drops.of(traffic, egress, span)
     expect drops.bytes == all[span.start..span.end].sum() and drops.bytes > 0
     expect drops.without == without.map(each => each[span.start..span.end].sum())

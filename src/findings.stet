@@ -11,9 +11,9 @@ import ./traffic { Input, Span, Traffic, sent, sent_by, window_moves, windows_jo
 // A span of time, its bytes, and how many of them came from each input.
 pub data Breakdown { span: Span, bytes: Int, shares: List<Int> }
 
-// `worst` is the window that's furthest over its allowance. An episode takes in quiet slots around
-// a burst, so the shares there can differ a lot from those of the whole.
-pub data Episode { whole: Breakdown, worst: Breakdown, cause: Cause }
+// `overall` is all of the episode's slots, and `worst` is the window that's furthest over its
+// allowance. An episode takes in quiet slots around a burst, so their shares can differ a lot.
+pub data Episode { overall: Breakdown, worst: Breakdown, cause: Cause }
 
 // How far the worst window is over its allowance.
 pub fn Episode.bytes_over(self, egress: Egress) -> Int {
@@ -24,12 +24,12 @@ pub fn Episode.bytes_over(self, egress: Egress) -> Int {
 fn Episode.delay(edit self, slots: Size) {
   claim is_delayed(self, old self, slots)
 
-  @whole.span = Span { start: @whole.span.start + slots, end: @whole.span.end + slots }
+  @overall.span = Span { start: @overall.span.start + slots, end: @overall.span.end + slots }
   @worst.span = Span { start: @worst.span.start + slots, end: @worst.span.end + slots }
 }
 
 spec fn is_delayed(later: Episode, episode: Episode, slots: Int) -> Bool {
-  is_moved(later.whole, episode.whole, slots)
+  is_moved(later.overall, episode.overall, slots)
     and is_moved(later.worst, episode.worst, slots)
     and later.cause == episode.cause
 }
@@ -57,7 +57,7 @@ pub spec fn misses_nothing(
     every end in first..=last {
       if is_violation(inputs, egress, start, end) {
         any episode in found {
-          episode.whole.span.start <= start and end <= episode.whole.span.end
+          episode.overall.span.start <= start and end <= episode.overall.span.end
         }
       }
     }
@@ -66,15 +66,15 @@ pub spec fn misses_nothing(
 
 // The episodes are in order of time, and no two overlap or touch.
 pub spec fn are_apart(found: [Episode]) -> Bool {
-  every i in 1..found.size { found[i - 1].whole.span.end < found[i].whole.span.start }
+  every i in 1..found.size { found[i - 1].overall.span.end < found[i].overall.span.start }
 }
 
 // All that's said of this episode is true of the traffic.
 pub spec fn is_true_of(episode: Episode, traffic: Traffic, egress: Egress) -> Bool {
-  span = episode.whole.span
+  span = episode.overall.span
   span.end <= traffic.slots()
     and is_no_false_alarm(span, traffic.inputs, egress)
-    and adds_up(episode.whole, traffic.inputs)
+    and adds_up(episode.overall, traffic.inputs)
     and adds_up(episode.worst, traffic.inputs)
     and is_worst(episode.worst.span, span, traffic.inputs, egress)
     and causes.explains(episode.cause, traffic.inputs, egress, span)
@@ -123,7 +123,7 @@ pub spec fn is_no_worse(
   this < most or (this == most and episodes.loses_tie(start, end, worst))
 }
 
-pub fn examine(traffic: Traffic, egress: Egress) -> List<Episode> {
+pub fn find_episodes(traffic: Traffic, egress: Egress) -> List<Episode> {
   claim misses_nothing(result, traffic.inputs, egress, 0, traffic.slots()) and are_apart(result)
   claim every episode in result { is_true_of(episode, traffic, egress) }
 
@@ -144,19 +144,19 @@ pub spec fn are_those_of(found: [Episode], whole: Traffic, egress: Egress, stret
   misses_nothing(found, whole.inputs, egress, stretch.start, stretch.end)
     and are_apart(found)
     and every episode in found {
-      stretch.start <= episode.whole.span.start
-        and episode.whole.span.end <= stretch.end
+      stretch.start <= episode.overall.span.start
+        and episode.overall.span.end <= stretch.end
         and is_true_of(episode, whole, egress)
     }
 }
 
 // Examines the counts of one stretch, and gives its episodes their times in the whole capture.
-pub fn examine_stretch(counts: Traffic, egress: Egress, stretch: Span) -> List<Episode> {
+pub fn in_stretch(counts: Traffic, egress: Egress, stretch: Span) -> List<Episode> {
   claim every whole: Traffic {
     if counts.is_part_of(whole, stretch) { are_those_of(result, whole, egress, stretch) }
   }
 
-  var found = examine(counts, egress)
+  var found = find_episodes(counts, egress)
   spec before = found
   for edit episode in found { episode.delay(stretch.start) }
 
@@ -171,11 +171,11 @@ pub fn examine_stretch(counts: Traffic, egress: Egress, stretch: Span) -> List<E
 
 fn describe(traffic: Traffic, egress: Egress, span: Span) -> Episode {
   require span.end <= traffic.slots()
-  claim result.whole.span == span
+  claim result.overall.span == span
   claim if is_no_false_alarm(span, traffic.inputs, egress) { is_true_of(result, traffic, egress) }
 
   Episode {
-    whole: break_down(traffic, span),
+    overall: break_down(traffic, span),
     worst: break_down(traffic, worst_in(traffic, egress, span)),
     cause: causes.cause_of(traffic, egress, span),
   }

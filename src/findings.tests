@@ -2,14 +2,14 @@ import ./helpers { SmallBuffer, SmallCount, SmallRate, egress_of, traffic_of }
 
 test "one large sender, and then two that coincide" {
   traffic = traffic_of([[1, 1, 26, 1, 0, 0, 0, 8], [0, 2, 0, 2, 0, 0, 0, 9]])
-  expect examine(traffic, egress_of(80, 5)) == [
+  expect find_episodes(traffic, egress_of(80, 5)) == [
     Episode {
-      whole: Breakdown { span: Span { start: 1, end: 4 }, bytes: 32, shares: [28, 4] },
+      overall: Breakdown { span: Span { start: 1, end: 4 }, bytes: 32, shares: [28, 4] },
       worst: Breakdown { span: Span { start: 2, end: 3 }, bytes: 26, shares: [26, 0] },
       cause: :sole(0),
     },
     Episode {
-      whole: Breakdown { span: Span { start: 7, end: 8 }, bytes: 17, shares: [8, 9] },
+      overall: Breakdown { span: Span { start: 7, end: 8 }, bytes: 17, shares: [8, 9] },
       worst: Breakdown { span: Span { start: 7, end: 8 }, bytes: 17, shares: [8, 9] },
       cause: :coincidence,
     },
@@ -31,11 +31,11 @@ test "a real queue drops only inside episodes, and at least the worst window's e
 
   egress = egress_of(rate, buffer)
   var explained_bits = 0
-  for episode in examine(
+  for episode in find_episodes(
     traffic_of([rows.map(row => u32(row.0)), rows.map(row => u32(row.1))]),
     egress,
   ) {
-    dropped = dropped_bits[episode.whole.span.start..episode.whole.span.end].sum()
+    dropped = dropped_bits[episode.overall.span.start..episode.overall.span.end].sum()
     excess = episode.worst.bytes - egress.allowance(episode.worst.span.slots())
     expect 0 < excess <= dropped.ceil_div(8)
     explained_bits += dropped

@@ -12,9 +12,9 @@ import ./windows { Length, peak_of }
 const parts = 32
 
 // The peak is `floor`, unless a window that starts in a page marked `is_open` holds more.
-pub type Search { pub readonly length: Length, floor: Int, is_open: List<Bool> }
+pub type PeakSearch { pub readonly length: Length, floor: Int, is_open: List<Bool> }
 
-pub spec fn Search.is_right_for(self, totals: [Int]) -> Bool {
+pub spec fn PeakSearch.is_right_for(self, totals: [Int]) -> Bool {
   @length <= totals.size
     and 0 <= @floor <= peak_of(totals, @length)
     and @is_open.size == (totals.size - @length + 1).ceil_div(page_slots)
@@ -24,14 +24,14 @@ pub spec fn Search.is_right_for(self, totals: [Int]) -> Bool {
 }
 
 // Some window of this length has to hold at least `known_bytes`.
-pub fn Search.new(outline: Outline, length: Length, known_bytes: Int) -> Search {
+pub fn PeakSearch.new(outline: Outline, length: Length, known_bytes: Int) -> PeakSearch {
   require length <= outline.slots
   claim result.length == length
   claim if known_bytes <= peak_of(outline.totals, length) { result.is_right_for(outline.totals) }
 
   floor = max(known_bytes, floor_of(outline, length))
   pages = (outline.slots - length + 1).ceil_div(page_slots)
-  Search {
+  PeakSearch {
     length,
     floor,
     is_open: List.filled_by(pages, page => may_beat(outline, length, page, floor)),
@@ -97,13 +97,13 @@ fn may_beat(outline: Outline, length: Length, page: Size, bytes: Int) -> Bool {
 }
 
 // The starts of the windows that have to be tried in this page, if there are any.
-fn Search.starts_in(self, outline: Outline, page: Size) -> Span? {
+fn PeakSearch.starts_in(self, outline: Outline, page: Size) -> Span? {
   if page >= @is_open.size or not @is_open[page] { return none }
   Span { start: page * page_slots, end: min((page + 1) * page_slots, outline.slots - @length + 1) }
 }
 
 // Each of the spans is a page, and every page that a search has left open is among them.
-pub spec fn are_enough(spans: [Span], searches: [Search], slots: Int) -> Bool {
+pub spec fn are_enough(spans: [Span], searches: [PeakSearch], slots: Int) -> Bool {
   (every span in spans {
     span.start % page_slots == 0 and span.end == min(span.start + page_slots, slots)
   })
@@ -117,7 +117,7 @@ pub spec fn are_enough(spans: [Span], searches: [Search], slots: Int) -> Bool {
 }
 
 // The pages in which those windows start or end, in order.
-pub fn pages_to_read(outline: Outline, searches: [Search]) -> List<Span> {
+pub fn pages_to_read(outline: Outline, searches: [PeakSearch]) -> List<Span> {
   claim are_enough(result, searches, outline.slots)
 
   var is_needed = List.filled(outline.busiest.size, false)
@@ -137,7 +137,7 @@ pub fn pages_to_read(outline: Outline, searches: [Search]) -> List<Span> {
   outline.pages(is_needed)
 }
 
-spec fn has_marked(is_needed: [Bool], search: Search, pages: Int) -> Bool {
+spec fn has_marked(is_needed: [Bool], search: PeakSearch, pages: Int) -> Bool {
   every page in 0..pages {
     if search.is_open.get(page) == true { is_needed.get(page) == true }
   }
@@ -173,7 +173,7 @@ pub fn Page.new(outline: Outline, span: Span, totals: [Int]) -> Page {
 }
 
 // The peak of each search, given the pages that `pages_to_read` asked for.
-pub fn finish(outline: Outline, searches: [Search], pages: [Page]) -> List<Int> {
+pub fn finish(outline: Outline, searches: [PeakSearch], pages: [Page]) -> List<Int> {
   spec totals = outline.totals
   claim result.size == searches.size
   claim if are_enough(pages.map(page => page.span), searches, outline.slots)
@@ -232,7 +232,7 @@ spec fn are_read(pages: [Page], totals: [Int]) -> Bool {
 // `most` isn't above the peak, and no window that has to be tried in these pages holds more.
 spec fn is_best_of(
   most: Int,
-  search: Search,
+  search: PeakSearch,
   totals: [Int],
   pages: [Page],
   first: Int,
@@ -247,7 +247,7 @@ spec fn is_best_of(
   }
 }
 
-spec fn limits_page(most: Int, search: Search, totals: [Int], page: Int) -> Bool {
+spec fn limits_page(most: Int, search: PeakSearch, totals: [Int], page: Int) -> Bool {
   if search.is_open.get(page) == true {
     every start in page * page_slots
         ..min((page + 1) * page_slots, totals.size - search.length + 1) {
@@ -259,7 +259,7 @@ spec fn limits_page(most: Int, search: Search, totals: [Int], page: Int) -> Bool
 // Each page is taken at every length before the next, while it's in the cache.
 fn slide_over_pages(
   outline: Outline,
-  searches: [Search],
+  searches: [PeakSearch],
   pages: [Page],
   positions: [Int],
   first: Size,
@@ -288,7 +288,7 @@ fn slide_over_pages(
 }
 
 // The most in any window that has to be tried in this page. It may end in either of two others.
-fn Search.slide(self, outline: Outline, page: Page, pages: [Page], positions: [Int]) -> Int {
+fn PeakSearch.slide(self, outline: Outline, page: Page, pages: [Page], positions: [Int]) -> Int {
   spec totals = outline.totals
   spec is_read =
     are_read(pages, totals) and page.is_of(totals) and page.span.start % page_slots == 0

@@ -5,7 +5,7 @@ import ./helpers { any_counts, egress_of, outline_of, traffic_of }
 fn pages_read(counts: List<u32>, lengths: [Length]) -> Size {
   egress = egress_of(80, 5)
   (outline, _) = outline_of(counts, egress)
-  searches = lengths.map(length => Search(outline, length, 0))
+  searches = lengths.map(length => PeakSearch(outline, length, 0))
   pages = pages_to_read(outline, searches)
     .map(span => Page(outline, span, counts[span.start..span.end].map(count => Int(count))))
   expect finish(outline, searches, pages)

@@ -3,7 +3,7 @@
 import parallel
 import ./fetched { Fetched }
 import ./pages { read_pages }
-import ./peaks { Search }
+import ./peaks { PeakSearch }
 import ./recording { Recording }
 import ./windows { Length, Tally, peak_of }
 
@@ -30,7 +30,7 @@ pub fn fill_in(
 
   outlined = recorded.outline
   quiet = List.filled_by(lengths.size, i => i).filter(i => tallies[i].violations == 0)
-  searches = parallel.map(quiet, i => Search(outlined, lengths[i], tallies[i].peak_bytes))
+  searches = parallel.map(quiet, i => PeakSearch(outlined, lengths[i], tallies[i].peak_bytes))
   spans = peaks.pages_to_read(outlined, searches)
   pages = fetched.gather(read_pages(recorded, spans))
   prove pages.value.map(page => page.span) == spans

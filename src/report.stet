@@ -95,8 +95,8 @@ fn Report.savings_table(self, summed: Summary) -> Text {
 // Here and below, `k` is an episode's position. They're numbered from 1.
 fn Report.episode_line(self, k: Size, lost: Drops) -> Text {
   episode = @found.episodes[k]
-  blame = Blame.of(episode.whole.shares, lost.without)
-  span = @when(episode.whole.span)
+  blame = Blame.of(episode.overall.shares, lost.without)
+  span = @when(episode.overall.span)
   without = "{lost.without[blame.input].with_commas()} without {@layout.names[blame.input]}"
   tie = if blame.ties == 0 { "" } else { " (tied with {counted(blame.ties, "other")})" }
   "Episode {k + 1}: {span}, drops {counted(lost.bytes, "byte")}, or {without}{tie}\n"
@@ -110,7 +110,7 @@ pub fn Report.write_episode(self, k: Size, labels: [Label], edit out: List<u8>) 
   load = percent(@egress.load(worst.bytes, worst.span.slots()))
   heading = """
 
-    Episode {k + 1}: {@when(episode.whole.span)}
+    Episode {k + 1}: {@when(episode.overall.span)}
     Worst window: {@when(worst.span)}, at {load} load and {counted(excess, "byte")} over
     {@verdict(episode)}
 

@@ -47,12 +47,12 @@ fn Listing.of(shares: [Int], top: Limit) -> Listing {
 
 // Names up to `top` inputs. Any other senders share one row, so the rows add up to the total.
 pub fn write(edit out: List<u8>, labels: [Label], found: Episode, top: Limit) {
-  Listing { named, others } = Listing.of(found.whole.shares, top)
+  Listing { named, others } = Listing.of(found.overall.shares, top)
 
   // No number is wider than its column's total.
   var widths = Widths {
     label: if others.is_empty() { total_label.width } else { others_label.width },
-    bytes: max("Bytes".size, found.whole.bytes.with_commas().size),
+    bytes: max("Bytes".size, found.overall.bytes.with_commas().size),
     worst_bytes: max("In worst window".size, found.worst.bytes.with_commas().size),
   }
 
@@ -62,16 +62,16 @@ pub fn write(edit out: List<u8>, labels: [Label], found: Episode, top: Limit) {
   out.extend("  {"Bytes".pad_start(widths.bytes)}   Share")
   out.extend("  {"In worst window".pad_start(widths.worst_bytes)}   Share\n")
   for i in named {
-    write_row(edit out, labels[i], found.whole.shares[i], found.worst.shares[i], found, widths)
+    write_row(edit out, labels[i], found.overall.shares[i], found.worst.shares[i], found, widths)
   }
 
   if not others.is_empty() {
-    bytes = others.sum(i => found.whole.shares[i])
+    bytes = others.sum(i => found.overall.shares[i])
     worst_bytes = others.sum(i => found.worst.shares[i])
     write_row(edit out, others_label, bytes, worst_bytes, found, widths)
   }
 
-  write_row(edit out, total_label, found.whole.bytes, found.worst.bytes, found, widths)
+  write_row(edit out, total_label, found.overall.bytes, found.worst.bytes, found, widths)
 }
 
 fn write_row(
@@ -83,7 +83,7 @@ fn write_row(
   widths: Widths,
 ) {
   write_label(edit out, label, widths)
-  write_share(edit out, bytes, found.whole.bytes, widths.bytes)
+  write_share(edit out, bytes, found.overall.bytes, widths.bytes)
   write_share(edit out, worst_bytes, found.worst.bytes, widths.worst_bytes)
   out.push('\n')
 }

@@ -4,10 +4,10 @@ import ./traffic { Span }
 // Makes a text for each cell, and leaves the rounding and the layout to the libraries.
 fn plain_table(names: [Text], found: Episode, top: Size) -> Text {
   var rows: List<List<Text>> = [["  Input", "Bytes", "Share", "In worst window", "Share"]]
-  var bytes_left = found.whole.bytes, worst_bytes_left = found.worst.bytes
-  for i in largest_first(found.whole.shares).first_items(top) {
-    rows.push(plain_row(names[i], found.whole.shares[i], found.worst.shares[i], found))
-    bytes_left -= found.whole.shares[i]
+  var bytes_left = found.overall.bytes, worst_bytes_left = found.worst.bytes
+  for i in largest_first(found.overall.shares).first_items(top) {
+    rows.push(plain_row(names[i], found.overall.shares[i], found.worst.shares[i], found))
+    bytes_left -= found.overall.shares[i]
     worst_bytes_left -= found.worst.shares[i]
   }
 
@@ -15,7 +15,7 @@ fn plain_table(names: [Text], found: Episode, top: Size) -> Text {
     rows.push(plain_row("(others)", bytes_left, worst_bytes_left, found))
   }
 
-  rows.push(plain_row("(total)", found.whole.bytes, found.worst.bytes, found))
+  rows.push(plain_row("(total)", found.overall.bytes, found.worst.bytes, found))
   unicode.format_table(rows, [:left, :right, :right, :right, :right])
 }
 
@@ -23,7 +23,7 @@ fn plain_row(name: Str, bytes: Int, worst_bytes: Int, found: Episode) -> List<Te
   [
     "  {name}",
     bytes.with_commas(),
-    "{(100.0 * (F64(bytes) / F64(found.whole.bytes))).to_fixed(1)}%",
+    "{(100.0 * (F64(bytes) / F64(found.overall.bytes))).to_fixed(1)}%",
     worst_bytes.with_commas(),
     "{(100.0 * (F64(worst_bytes) / F64(found.worst.bytes))).to_fixed(1)}%",
   ]
@@ -34,8 +34,13 @@ fn breakdown_of(shares: List<Int>) -> Breakdown {
 }
 
 // Tries each length of the list, and no limit.
-fn expect_plain_table(names: [Text], whole: List<Int>, worst: List<Int>) {
-  found = Episode { whole: breakdown_of(whole), worst: breakdown_of(worst), cause: :coincidence }
+fn expect_plain_table(names: [Text], overall: List<Int>, worst: List<Int>) {
+  found = Episode {
+    overall: breakdown_of(overall),
+    worst: breakdown_of(worst),
+    cause: :coincidence,
+  }
+
   labels = names.map(name => Label(name))
   limits = List.filled_by(names.size, k => (Limit.at_most(k + 1), k + 1))
   for (top, listed) in limits
@@ -64,6 +69,6 @@ test "every percentage that's near a tie" {
 
 test "generated names and shares" (rows: List<(Text, u32, u32)>, shift: u8) {
   worst = [1] + rows.map(row => Int(row.1) << (shift % 16))
-  whole = [1] + rows.map(row => (Int(row.1) + row.2) << (shift % 16))
-  expect_plain_table(["first"] + rows.map(row => row.0), whole, worst)
+  overall = [1] + rows.map(row => (Int(row.1) + row.2) << (shift % 16))
+  expect_plain_table(["first"] + rows.map(row => row.0), overall, worst)
 }

@@ -146,7 +146,7 @@ fn examine(
   claim if succeeds { follows(result, recorded, lengths, stretch, wants_summary) }
 
   counts = recorded.traffic(stretch)
-  episodes = findings.examine_stretch(counts.value, recorded.egress, stretch)
+  episodes = findings.in_stretch(counts.value, recorded.egress, stretch)
   fitting = lengths[..lengths.partition_point(length => length <= stretch.slots())]
 
   // allow(slow-guard): it looks at each length once for all of the stretch's windows.

@@ -30,7 +30,7 @@ pub spec fn Summary.is_right(self, episodes: [Episode], whole: Traffic, egress: 
   @dropped == dropped(whole.totals(), egress)
     and @needed_buffer == least_buffer(whole.totals(), egress)
     and @drops.size == episodes.size
-    and (every k, episode in episodes { are_in(@drops[k], episode.whole.span, whole, egress) })
+    and (every k, episode in episodes { are_in(@drops[k], episode.overall.span, whole, egress) })
     and @drops.sum(each => each.bytes) == @dropped
     and @effects.size == whole.inputs.size
     and every i, effect in @effects {

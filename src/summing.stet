@@ -54,7 +54,7 @@ fn find_depth(recorded: Recording) -> Fetched<Int> {
     result.value == gains.least_buffer(recorded.outline.totals, recorded.egress)
   }
 
-  search = depth.Search(recorded.outline, recorded.egress)
+  search = depth.DepthSearch(recorded.outline, recorded.egress)
   swings = fetched.gather(read_swings(recorded, search.pages))
   Fetched { value: search.finish(swings.value), is_unchanged: swings.is_unchanged }
 }

@@ -95,7 +95,7 @@ pub Limit is FromText {
 fn read_amount(text: Str, units: Units) -> ByteCount? {
   number = text[..text.skip(0, ascii_set("0123456789."))]
   (_, scale) = try units.first_where(((name, _)) => name == text[number.size..])
-  (whole, after_point) = number.cut('.')
+  (before_point, after_point) = number.cut('.')
   fraction = after_point else "0"
 
   // The fraction is scaled from its last digit up, so it can have any number of them.
@@ -106,7 +106,7 @@ fn read_amount(text: Str, units: Units) -> ByteCount? {
     scaled_fraction = tenths / 10
   }
 
-  try (try (try whole.parse_digits(10)).checked_mul(scale)).checked_add(scaled_fraction)
+  try (try (try before_point.parse_digits(10)).checked_mul(scale)).checked_add(scaled_fraction)
 }
 
 // Uses the largest unit that fits. The units have to be rising powers of ten.

@@ -25,7 +25,7 @@ proof fn episodes_move(
     every end in stretch.start..=stretch.end {
       if is_violation(whole.inputs, egress, start, end) {
         any episode in later {
-          episode.whole.span.start <= start and end <= episode.whole.span.end
+          episode.overall.span.start <= start and end <= episode.overall.span.end
         }
       }
     }
@@ -46,8 +46,8 @@ proof fn episode_moves(
   require is_true_of(episode, part, egress)
   claim is_true_of(later, whole, egress)
 
-  (shift, span, worst) = (stretch.start, later.whole.span, later.worst.span)
-  window_moves(part, whole, stretch, episode.whole.span.start, episode.whole.span.end)
+  (shift, span, worst) = (stretch.start, later.overall.span, later.worst.span)
+  window_moves(part, whole, stretch, episode.overall.span.start, episode.overall.span.end)
   window_moves(part, whole, stretch, episode.worst.span.start, episode.worst.span.end)
 
   prove every start in 0..=part.slots() {
@@ -60,7 +60,7 @@ proof fn episode_moves(
   }
 
   prove every t in span.start..span.end { is_in_violation(t, span, whole.inputs, egress) } by {
-    prove is_in_violation(t - shift, episode.whole.span, part.inputs, egress)
+    prove is_in_violation(t - shift, episode.overall.span, part.inputs, egress)
   }
 
   prove every end in span.start..=span.end {
@@ -69,5 +69,5 @@ proof fn episode_moves(
     window_moves(part, whole, stretch, start - shift, end - shift)
   }
 
-  causes.cause_moves(later.cause, part, whole, egress, stretch, episode.whole.span, span)
+  causes.cause_moves(later.cause, part, whole, egress, stretch, episode.overall.span, span)
 }

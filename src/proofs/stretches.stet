@@ -60,7 +60,7 @@ proof fn episodes_join(
   totals_agree(whole)
   prove every n in 0..=parts.size {
     are_apart(episodes_in(parts[..n])) and every episode in episodes_in(parts[..n]) {
-      n > 0 and episode.whole.span.end <= stretches[n - 1].end
+      n > 0 and episode.overall.span.end <= stretches[n - 1].end
     }
   }
 
@@ -68,7 +68,7 @@ proof fn episodes_join(
     every end in 0..=whole.slots() {
       if findings.is_violation(whole.inputs, egress, start, end) {
         any episode in episodes_in(parts) {
-          episode.whole.span.start <= start and end <= episode.whole.span.end
+          episode.overall.span.start <= start and end <= episode.overall.span.end
         }
       }
     }

@@ -1,7 +1,7 @@
 // Why the episodes, each run by itself, give the figures of the whole capture.
 part of summary
 
-spec fn spans_of(episodes: [Episode]) -> [Span] { episodes.map(episode => episode.whole.span) }
+spec fn spans_of(episodes: [Episode]) -> [Span] { episodes.map(episode => episode.overall.span) }
 
 proof fn violations_are_gains(whole: Traffic, egress: Egress) {
   claim every end in 0..=whole.slots() {
@@ -25,19 +25,21 @@ proof fn spans_are_episodes(episodes: [Episode], whole: Traffic, egress: Egress)
   claim are_episodes(spans_of(episodes), whole.totals(), egress)
 
   violations_are_gains(whole, egress)
-  prove every episode in episodes { starts_over(episode.whole.span, whole, egress) } by {
-    span = episode.whole.span
+  prove every episode in episodes { starts_over(episode.overall.span, whole, egress) } by {
+    span = episode.overall.span
     prove findings.is_in_violation(span.start, span, whole.inputs, egress)
   }
 
   prove every k in 0..episodes.size {
-    every j in 0..k { episodes[j].whole.span.end < episodes[k].whole.span.start }
+    every j in 0..k {
+      episodes[j].overall.span.end < episodes[k].overall.span.start
+    }
   }
 }
 
 proof fn drops_join(all_drops: [Drops], episodes: [Episode], whole: Traffic, egress: Egress) {
   require are_right(episodes, whole, egress), drops.are_those_of(all_drops, episodes, whole, egress)
-  claim every k, episode in episodes { are_in(all_drops[k], episode.whole.span, whole, egress) }
+  claim every k, episode in episodes { are_in(all_drops[k], episode.overall.span, whole, egress) }
   claim all_drops.sum(each => each.bytes) == dropped(whole.totals(), egress)
   claim every i in 0..whole.inputs.size {
     all_drops.sum(each => each.without.get(i) else 0) == dropped(whole.totals_without(i), egress)
@@ -46,7 +48,7 @@ proof fn drops_join(all_drops: [Drops], episodes: [Episode], whole: Traffic, egr
   (spans, totals) = (spans_of(episodes), whole.totals())
   spans_are_episodes(episodes, whole, egress)
   prove every k, episode in episodes {
-    are_in(all_drops[k], episode.whole.span, whole, egress)
+    are_in(all_drops[k], episode.overall.span, whole, egress)
   } by {
     queue.episode_stands_alone(spans, totals, totals, egress, k)
     queue.episode_drops_something(spans, totals, egress, k)
@@ -99,7 +101,7 @@ proof fn worst_needs_most(episodes: [Episode], whole: Traffic, egress: Egress, m
   } by {
     if is_violation(whole.inputs, egress, start, end) {
       k = episodes.find_where(
-        episode => episode.whole.span.start <= start and end <= episode.whole.span.end
+        episode => episode.overall.span.start <= start and end <= episode.overall.span.end
       ) else never
       worst = episodes[k].worst.span
       prove findings.is_no_worse(whole.inputs, egress, start, end, worst)
