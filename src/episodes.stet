@@ -23,7 +23,8 @@ pub spec fn is_overloaded_within(arrived: [Int], egress: Egress, span: Span, slo
   }
 }
 
-spec fn exact_level(arrived: [Int], egress: Egress, t: Int) -> Int {
+// This is `gains.level`, in nanobits, but from running totals.
+spec fn exact_arrivals_level(arrived: [Int], egress: Egress, t: Int) -> Int {
   (arrived.get(t) else 0) * 8_000_000_000 - egress.bits_per_second * (egress.slot_ns * t)
 }
 
@@ -31,7 +32,7 @@ proof fn overflow_is_a_rise(arrived: [Int], egress: Egress, start: Int, end: Int
   about overflows(arrived, egress, start, end)
   claim if 0 <= start < end < arrived.size {
     overflows(arrived, egress, start, end)
-      == (exact_level(arrived, egress, end) - exact_level(arrived, egress, start)
+      == (exact_arrivals_level(arrived, egress, end) - exact_arrivals_level(arrived, egress, start)
         > egress.buffer_bytes * 8_000_000_000)
   }
 }
@@ -65,7 +66,7 @@ fn overloaded_slots(arrived: [Int], egress: Egress) -> List<Bool> {
   claim every t in 0..result.size { result[t] == is_overloaded(arrived, egress, t) }
 
   slots = arrived.size - 1
-  var highest_after = List.filled(slots, i128(0)), highest = level(arrived, egress, slots)
+  var highest_after = List.filled(slots, i128(0)), highest = arrivals_level(arrived, egress, slots)
   for t in reverse 0..slots {
     invariant is_highest_from(arrived, egress, t, highest)
     invariant every done in t..slots {
@@ -73,15 +74,15 @@ fn overloaded_slots(arrived: [Int], egress: Egress) -> List<Bool> {
     }
 
     highest_after[t] = highest
-    highest = max(highest, level(arrived, egress, t))
+    highest = max(highest, arrivals_level(arrived, egress, t))
   }
 
-  var overloaded = List.filled(slots, false), lowest = level(arrived, egress, 0)
+  var overloaded = List.filled(slots, false), lowest = arrivals_level(arrived, egress, 0)
   for t in 0..slots {
-    invariant every start in 0..t { lowest <= exact_level(arrived, egress, start) }
-    invariant any start in 0..=t { lowest == exact_level(arrived, egress, start) }
+    invariant every start in 0..t { lowest <= exact_arrivals_level(arrived, egress, start) }
+    invariant any start in 0..=t { lowest == exact_arrivals_level(arrived, egress, start) }
 
-    lowest = min(lowest, level(arrived, egress, t))
+    lowest = min(lowest, arrivals_level(arrived, egress, t))
     overloaded[t] = highest_after[t] - lowest > egress.max_backlog()
   }
 
@@ -89,18 +90,18 @@ fn overloaded_slots(arrived: [Int], egress: Egress) -> List<Bool> {
 }
 
 spec fn is_highest_from(arrived: [Int], egress: Egress, from: Int, highest: Int) -> Bool {
-  (every end in from..arrived.size { exact_level(arrived, egress, end) <= highest })
-    and (any end in from..arrived.size { exact_level(arrived, egress, end) == highest })
+  (every end in from..arrived.size { exact_arrivals_level(arrived, egress, end) <= highest })
+    and (any end in from..arrived.size { exact_arrivals_level(arrived, egress, end) == highest })
 }
 
-fn level(arrived: [Int], egress: Egress, t: Size) -> i128 {
-  claim result == exact_level(arrived, egress, t)
+fn arrivals_level(arrived: [Int], egress: Egress, t: Size) -> i128 {
+  claim result == exact_arrivals_level(arrived, egress, t)
 
   egress.backlog(arrived[t], t)
 }
 
 spec fn rise(arrived: [Int], egress: Egress, start: Int, end: Int) -> Int {
-  exact_level(arrived, egress, end) - exact_level(arrived, egress, start)
+  exact_arrivals_level(arrived, egress, end) - exact_arrivals_level(arrived, egress, start)
 }
 
 pub spec fn excess(arrived: [Int], egress: Egress, start: Int, end: Int) -> Int {
@@ -114,7 +115,14 @@ pub spec fn loses_tie(start: Int, end: Int, worst: Span) -> Bool {
   worst.end < end or (worst.end == end and start <= worst.start)
 }
 
-pub spec fn is_no_worse(arrived: [Int], egress: Egress, start: Int, end: Int, worst: Span) -> Bool {
+// This is `findings.is_no_worse`, but from running totals.
+pub spec fn is_no_worse_in_arrivals(
+  arrived: [Int],
+  egress: Egress,
+  start: Int,
+  end: Int,
+  worst: Span,
+) -> Bool {
   (this, most) =
     (excess(arrived, egress, start, end), excess(arrived, egress, worst.start, worst.end))
   this < most or (this == most and loses_tie(start, end, worst))
@@ -125,30 +133,35 @@ pub fn worst_window(arrived: [Int], egress: Egress) -> Span {
   require arrived.size >= 2
   claim result.end < arrived.size
   claim every end in 0..arrived.size {
-    every start in 0..end { is_no_worse(arrived, egress, start, end, result) }
+    every start in 0..end { is_no_worse_in_arrivals(arrived, egress, start, end, result) }
   }
 
-  var worst = Span { start: 0, end: 1 }, lowest_at: Size = 0, lowest = level(arrived, egress, 0)
-  var worst_rise = level(arrived, egress, 1) - lowest
+  var worst = Span { start: 0, end: 1 }
+  var lowest_at: Size = 0
+  var lowest = arrivals_level(arrived, egress, 0)
+  var worst_rise = arrivals_level(arrived, egress, 1) - lowest
   for end in 1..arrived.size {
-    invariant lowest_at < end and lowest == exact_level(arrived, egress, lowest_at)
+    invariant lowest_at < end and lowest == exact_arrivals_level(arrived, egress, lowest_at)
 
     // It's the last of the lowest levels so far, which gives the shortest window in a tie.
-    invariant every start in 0..end { lowest <= exact_level(arrived, egress, start) }
-    invariant every start in lowest_at + 1..end { lowest < exact_level(arrived, egress, start) }
+    invariant every start in 0..end { lowest <= exact_arrivals_level(arrived, egress, start) }
+    invariant every start in lowest_at + 1..end {
+      lowest < exact_arrivals_level(arrived, egress, start)
+    }
+
     invariant worst.end <= end
       and worst.end < arrived.size
       and worst_rise == rise(arrived, egress, worst.start, worst.end)
     invariant every done in 0..end {
-      every start in 0..done { is_no_worse(arrived, egress, start, done, worst) }
+      every start in 0..done { is_no_worse_in_arrivals(arrived, egress, start, done, worst) }
     }
 
-    here = level(arrived, egress, end)
+    here = arrivals_level(arrived, egress, end)
     if here - lowest > worst_rise {
       (worst, worst_rise) = (Span { start: lowest_at, end }, here - lowest)
     }
 
-    prove every start in 0..end { is_no_worse(arrived, egress, start, end, worst) }
+    prove every start in 0..end { is_no_worse_in_arrivals(arrived, egress, start, end, worst) }
     if here <= lowest { (lowest_at, lowest) = (end, here) }
   }
 
@@ -162,17 +175,17 @@ pub fn has_overflow(arrived: [Int], egress: Egress) -> Bool {
     any start in 0..end { overflows(arrived, egress, start, end) }
   }
 
-  var lowest = level(arrived, egress, 0)
+  var lowest = arrivals_level(arrived, egress, 0)
   for end in 1..arrived.size {
-    invariant every start in 0..end { lowest <= exact_level(arrived, egress, start) }
-    invariant any start in 0..end { lowest == exact_level(arrived, egress, start) }
+    invariant every start in 0..end { lowest <= exact_arrivals_level(arrived, egress, start) }
+    invariant any start in 0..end { lowest == exact_arrivals_level(arrived, egress, start) }
 
     // No window that has ended so far overflows.
     invariant every done in 0..end {
       every start in 0..done { not overflows(arrived, egress, start, done) }
     }
 
-    here = level(arrived, egress, end)
+    here = arrivals_level(arrived, egress, end)
     if here - lowest > egress.max_backlog() { return true }
     lowest = min(lowest, here)
   }

@@ -65,7 +65,7 @@ pub fn Source.read_piece(self, number: Size, edit lines: Lines) -> Excerpt {
   }
 
   var end = length + buffer[length..filled].find_or_end('\n')
-  while end + rows.slack_bytes >= filled and from + filled < @size {
+  while end + rows.line_slack_bytes >= filled and from + filled < @size {
     invariant length <= end <= filled <= buffer.size and from + filled <= @size
     invariant grammar.is_line_end(buffer[..filled], length, end)
       and grammar.is_line_end(buffer[..filled], header, start - 1)

@@ -197,7 +197,13 @@ fn worst_in(traffic: Traffic, egress: Egress, span: Span) -> Span {
   } by {
     windows_join(traffic.inputs, 0, start, end)
     windows_join(traffic.inputs, 0, worst.start, worst.end)
-    prove episodes.is_no_worse(arrived, egress, start - span.start, end - span.start, found)
+    prove episodes.is_no_worse_in_arrivals(
+      arrived,
+      egress,
+      start - span.start,
+      end - span.start,
+      found,
+    )
   }
 
   worst

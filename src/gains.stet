@@ -4,7 +4,7 @@
 import ./egress { Egress }
 import ./traffic { bytes_before, held, slots_add_up }
 
-// The gain from the capture's start to this slot's.
+// The gain from the capture's start to this slot's, in nanobits.
 pub spec fn level(totals: [Int], egress: Egress, slot: Int) -> Int {
   opaque
   bytes_before(totals, slot) * 8_000_000_000 - egress.bits_per_second * (egress.slot_ns * slot)

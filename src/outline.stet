@@ -21,22 +21,23 @@ pub fn drain_of(egress: Egress) -> Drain {
   Int(min(egress.allowance(1) - egress.buffer_bytes, most_drain))
 }
 
-// A window's gain is how far this rises across it.
-spec fn level(totals: [Int], drain: Int, slot: Int) -> Int {
+// A window's gain is how far this rises across it. It's in bytes and goes by the rounded drain,
+// where `gains.level` is exact and in nanobits.
+spec fn rough_level(totals: [Int], drain: Int, slot: Int) -> Int {
   bytes_before(totals, slot) - drain * slot
 }
 
 // No window that starts here, and ends by `last`, gains more than `most`.
 spec fn limits_from(totals: [Int], drain: Int, start: Int, last: Int, most: Int) -> Bool {
   every end in start..=last {
-    level(totals, drain, end) - level(totals, drain, start) <= most
+    rough_level(totals, drain, end) - rough_level(totals, drain, start) <= most
   }
 }
 
 // No window that ends here gains more than `most`.
 spec fn limits_to(totals: [Int], drain: Int, end: Int, most: Int) -> Bool {
   every start in 0..=end {
-    level(totals, drain, end) - level(totals, drain, start) <= most
+    rough_level(totals, drain, end) - rough_level(totals, drain, start) <= most
   }
 }
 
@@ -220,7 +221,8 @@ fn Outline.add(edit self, sketch: Sketch) {
 fn Outline.gain_in(self, block: Size, drain: Drain) -> Int {
   require block < @blocks()
   claim result
-    == level(@totals, drain, edge(block + 1, @slots)) - level(@totals, drain, block * block_slots)
+    == rough_level(@totals, drain, edge(block + 1, @slots))
+      - rough_level(@totals, drain, block * block_slots)
 
   @arrived[block + 1] - @arrived[block] - drain * min(block_slots, @slots - block * block_slots)
 }
@@ -298,10 +300,13 @@ pub fn Outliner.add(edit self, sketch: Sketch) {
 }
 
 proof fn levels_join(first: [Int], second: [Int], drain: Int) {
-  claim every t in 0..=first.size { level(first + second, drain, t) == level(first, drain, t) }
+  claim every t in 0..=first.size {
+    rough_level(first + second, drain, t) == rough_level(first, drain, t)
+  }
+
   claim every t in first.size..=first.size + second.size {
-    level(first + second, drain, t)
-      == level(first, drain, first.size) + level(second, drain, t - first.size)
+    rough_level(first + second, drain, t)
+      == rough_level(first, drain, first.size) + rough_level(second, drain, t - first.size)
   }
 }
 
@@ -359,7 +364,8 @@ pub fn Outliner.finish(take self) -> (Outline, List<Span>) {
     }
   } by {
     excess_is_a_gain(@egress, @drain, held(totals, start, end), end - start)
-    prove level(totals, @drain, end) - level(totals, @drain, start) > @egress.buffer_bytes
+    prove rough_level(totals, @drain, end) - rough_level(totals, @drain, start)
+      > @egress.buffer_bytes
     prove every block in start / block_slots..=(end - 1) / block_slots { is_kept[block] }
     prove any run in runs {
       run.start <= start / block_slots and (end - 1) / block_slots < run.end
@@ -373,7 +379,7 @@ pub fn Outliner.finish(take self) -> (Outline, List<Span>) {
 spec fn is_ruled_out(totals: [Int], drain: Int, buffer: Int, block: Int) -> Bool {
   every end in block * block_slots + 1..=totals.size {
     every start in 0..min(end, (block + 1) * block_slots) {
-      level(totals, drain, end) - level(totals, drain, start) <= buffer
+      rough_level(totals, drain, end) - rough_level(totals, drain, start) <= buffer
     }
   }
 }

@@ -12,11 +12,11 @@ import masks
 pub const most_counts = 64
 
 // Unpacking reads whole vectors, so it needs this many bytes after the last counts.
-pub const slack_bytes = most_counts
+pub const packed_slack_bytes = most_counts
 
 const is_sparse: u8 = 0x40
 const has_base: u8 = 0x80
-const most_bytes = 1 + 8 + 4 + 4 * most_counts + slack_bytes
+const most_bytes = 1 + 8 + 4 + 4 * most_counts + packed_slack_bytes
 
 // The bytes from `start` up to `end` are these counts, packed.
 pub spec fn is_packed(bytes: [u8], start: Int, end: Int, counts: [u32]) -> Bool {

@@ -5,7 +5,7 @@ fn round_trip(runs: [List<u32>]) -> Size {
   var packer = Packer()
   for counts in runs { packer.add(counts) }
 
-  bytes = concat([packer.bytes(), [0xff; slack_bytes]])
+  bytes = concat([packer.bytes(), [0xff; packed_slack_bytes]])
   var at: Size = 0
   for counts in runs {
     var unpacked = List.filled(counts.size, u32(7))

@@ -227,7 +227,7 @@ pub fn Recorder.finish_in_memory(take self) -> Recording {
   size = packed.size
   spec exact = packed
   var padded = packed
-  padded.grow_by(packing.slack_bytes, 0)
+  padded.grow_by(packing.packed_slack_bytes, 0)
   proof packed_runs.slack_is_ignored(contents, exact, padded)
   Recording(
     proof_only(recorded),
@@ -423,7 +423,7 @@ fn Recording.runs_in(self, packed: [u8], contents: ProofOnly<Contents>, span: Sp
 // The lines that are now where the span's rows were.
 fn Recording.reread(self, file: io.File, span: Span) -> Lines {
   (from, to) = (@offset(span.start), @offset(span.end))
-  size = min(to + rows.slack_bytes, @size) - from
+  size = min(to + rows.line_slack_bytes, @size) - from
   bytes = file.read_exact(from, size) else fail file.error(:changed)
   Lines { bytes, start: 0, end: to - from }
 }

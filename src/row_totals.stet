@@ -10,7 +10,7 @@ import ./grammar {
 import ./timestamps { Expected, prefix_bytes }
 
 // With counts of up to six digits, a total of this many fits in an i32.
-pub const most_inputs = 2000
+pub const most_regular_inputs = 2000
 
 // A step looks at this many bytes: its own, and the six after its last.
 pub const step_bytes = 70
@@ -27,7 +27,7 @@ pub simd fn read(
   edit totals: [Int],
   pattern: ProofOnly<Pattern>,
 ) -> Size {
-  require inputs <= most_inputs
+  require inputs <= most_regular_inputs
   proved require at <= end, are_whole_lines(text, end), inputs == pattern.inputs
   proved require expected.is_for(pattern.first_ns, pattern.slot_ns)
   spec rows = rows_between(text, old at, end)
@@ -62,7 +62,7 @@ pub simd fn read(
 
 // Returns the total of the cells after the comma at `start`, and where the next line starts.
 inline fn add_up_cells(text: [u8], start: Size, inputs: Size) -> (Int, Size)? {
-  proved require inputs <= most_inputs, start < text.size, text[start] == ','
+  proved require inputs <= most_regular_inputs, start < text.size, text[start] == ','
   claim if result is some((total, next)) { is_added_up(text, start, next - 1, inputs, total) }
 
   var sums = Sums {}, at = start, cells = 0
@@ -152,7 +152,8 @@ inline fn Sums.add(edit self, block: [u8], size: u8, place: ProofOnly<Place>) {
   proof block_is_added(old self, self, text, start, at, size, digits, in_ones, in_thousands)
 }
 
-// These sums can only wrap in a row that has more than `most_inputs` cells, and that's refused.
+// These sums can only wrap in a row that has more than `most_regular_inputs` cells, and that's
+// refused.
 inline fn add_products(edit sums: [i32; 16], digits: [u8; 64], weights: [i8; 64]) {
   claim are_added(sums, old sums, digits, weights)
 

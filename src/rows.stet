@@ -14,7 +14,7 @@ pub const block_slots = cells.most_rows
 
 // The vector code needs this many bytes after the last line, whatever they are. It's slower
 // without.
-pub const slack_bytes = row_totals.step_bytes
+pub const line_slack_bytes = row_totals.step_bytes
 
 // Whole lines, which are `bytes[start..end]`. Only the capture's last can have no line ending.
 pub data Lines { bytes: List<u8>, start: Size, end: Size } where start <= end <= bytes.size
@@ -160,7 +160,7 @@ fn Rows.add_up_regular_rows(edit self, edit totals: [Int]) -> Size {
   }
 
   inputs = @layout.names.size
-  if inputs > row_totals.most_inputs { return 0 }
+  if inputs > row_totals.most_regular_inputs { return 0 }
 
   spec pattern = @pattern()
   count =

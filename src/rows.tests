@@ -67,7 +67,7 @@ fn expect_outcome(setting: Setting, lines: Lines, expected: Outcome) {
 fn expect_parsers_agree(setting: Setting, text: [u8]) {
   expected = plain_outcome(setting, text)
   expect_outcome(setting, Lines { bytes: text, start: 0, end: text.size }, expected)
-  bytes = concat(["1,2\n", text, "1\n12,3\n".repeat(slack_bytes)])
+  bytes = concat(["1,2\n", text, "1\n12,3\n".repeat(line_slack_bytes)])
   expect_outcome(setting, Lines { bytes, start: 4, end: 4 + text.size }, expected)
 }
 
@@ -149,7 +149,7 @@ test "the parsers agree on whatever falls across the edge of a vector" {
 }
 
 test "the parsers agree on the widest rows that vectors add up" {
-  inputs = row_totals.most_inputs + each(0, 1, 200)
+  inputs = row_totals.most_regular_inputs + each(0, 1, 200)
   setting = Setting { inputs, start_ns: 10_000_000, slot_ns: 1 }
   expect_parsers_agree(setting, "{setting.time(0)}{",999999".repeat(inputs)}\n")
 }

@@ -1,7 +1,7 @@
 // Cuts a file or standard input into pieces of whole lines, as it's read in order.
 import io
 import ./capture { Layout, Loader }
-import ./rows { Lines, slack_bytes }
+import ./rows { Lines, line_slack_bytes }
 
 // A capture with more inputs than this gets larger pieces.
 const inputs_per_piece = 2000
@@ -114,9 +114,11 @@ fn Stream.read_more(edit self) {
     Stdin.read_into returned :closed or io.Reader.fill(_, 1) returned 0
   }
 
-  if @buffer.size <= @size + slack_bytes { @buffer.grow_to(@size + @piece_bytes + slack_bytes, 0) }
+  if @buffer.size <= @size + line_slack_bytes {
+    @buffer.grow_to(@size + @piece_bytes + line_slack_bytes, 0)
+  }
 
-  edit room = @buffer[@size..@buffer.size - slack_bytes]
+  edit room = @buffer[@size..@buffer.size - line_slack_bytes]
   count = if @is_stdin {
     read_stdin(@reader.name, edit room)
   } else {
