@@ -66,15 +66,15 @@ pub fn cause_of(traffic: Traffic, egress: Egress, span: Span) -> Cause {
 
   var heavy = List<Size>()
   for i, input in traffic.inputs {
-    if overflows_alone(input, egress, span) { heavy.push(i) }
+    if is_too_much_alone(input, egress, span) { heavy.push(i) }
   }
 
   if heavy.is_empty() { return :coincidence }
-  others_too = overflows_without(traffic, heavy, egress, span)
+  others_too = are_too_much_without(traffic, heavy, egress, span)
   if heavy.size == 1 and not others_too { :sole(heavy[0]) } else { :several(heavy, others_too) }
 }
 
-fn overflows_alone(input: Input, egress: Egress, span: Span) -> Bool {
+fn is_too_much_alone(input: Input, egress: Egress, span: Span) -> Bool {
   require span.end <= input.counts.size
   claim result == exceeds_alone(input, egress, span)
 
@@ -120,7 +120,7 @@ simd fn largest(counts: [u32]) -> u32 {
   most
 }
 
-fn overflows_without(traffic: Traffic, group: [Size], egress: Egress, span: Span) -> Bool {
+fn are_too_much_without(traffic: Traffic, group: [Size], egress: Egress, span: Span) -> Bool {
   require span.end <= traffic.slots(), every i in group { i < traffic.inputs.size }
   claim result == exceeds_without(traffic.inputs, group, egress, span)
 
@@ -138,7 +138,7 @@ fn overflows_without(traffic: Traffic, group: [Size], egress: Egress, span: Span
   // The windows of `others` are those of the span, counted from its start.
   prove every end in 0..others.size {
     every start in 0..end {
-      episodes.overflows(others, egress, start, end)
+      episodes.arrivals_exceed(others, egress, start, end)
         == others_exceed(traffic.inputs, group, egress, span.start + start, span.start + end)
     }
   } by {
@@ -146,7 +146,7 @@ fn overflows_without(traffic: Traffic, group: [Size], egress: Egress, span: Span
     group_windows_join(traffic.inputs, group, span.start, span.start + start, span.start + end)
   }
 
-  episodes.has_overflow(others, egress)
+  episodes.any_window_exceeds(others, egress)
 }
 
 // Takes the input's bytes out of running totals that begin at the start of the span.

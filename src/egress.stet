@@ -11,7 +11,14 @@ pub const nanobits_per_byte = 8_000_000_000
 pub data Egress { bits_per_second: Positive, buffer_bytes: ByteCount, slot_ns: Positive }
 
 // The rule, in the spec's words: these bytes are more than the port could send or buffer in a
-// window of this many slots.
+// window of this many slots. Such a window is *over* its allowance, and is counted as
+// a *violation*.
+//
+// These are all the same rule for one window, and differ only in where they get its bytes:
+// - `findings.counts_exceed` adds up each input's counts. The spec's promises are stated with it.
+// - `windows.totals_exceed` adds up each slot's total.
+// - `episodes.arrivals_exceed` subtracts one running total from another.
+// - `queue.gain_exceeds` goes by the window's gain, which `gains.gain_is_of_bytes` ties to this.
 pub spec fn Egress.is_exceeded(self, bytes: Int, slots: Int) -> Bool {
   (bytes - @buffer_bytes) * 8 * 1_000_000_000 > @bits_per_second * (@slot_ns * slots)
 }

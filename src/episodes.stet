@@ -7,19 +7,19 @@
 import ./egress { Egress }
 import ./traffic { Span, runs }
 
-pub spec fn overflows(arrived: [Int], egress: Egress, start: Int, end: Int) -> Bool {
+pub spec fn arrivals_exceed(arrived: [Int], egress: Egress, start: Int, end: Int) -> Bool {
   0 <= start < end < arrived.size and egress.is_exceeded(arrived[end] - arrived[start], end - start)
 }
 
 pub spec fn is_overloaded(arrived: [Int], egress: Egress, slot: Int) -> Bool {
   any start in 0..=slot {
-    any end in slot + 1..arrived.size { overflows(arrived, egress, start, end) }
+    any end in slot + 1..arrived.size { arrivals_exceed(arrived, egress, start, end) }
   }
 }
 
 pub spec fn is_overloaded_within(arrived: [Int], egress: Egress, span: Span, slot: Int) -> Bool {
   any start in span.start..=slot {
-    any end in slot + 1..=span.end { overflows(arrived, egress, start, end) }
+    any end in slot + 1..=span.end { arrivals_exceed(arrived, egress, start, end) }
   }
 }
 
@@ -28,10 +28,10 @@ spec fn exact_arrivals_level(arrived: [Int], egress: Egress, t: Int) -> Int {
   (arrived.get(t) else 0) * 8_000_000_000 - egress.bits_per_second * (egress.slot_ns * t)
 }
 
-proof fn overflow_is_a_rise(arrived: [Int], egress: Egress, start: Int, end: Int) {
-  about overflows(arrived, egress, start, end)
+proof fn exceeding_is_a_rise(arrived: [Int], egress: Egress, start: Int, end: Int) {
+  about arrivals_exceed(arrived, egress, start, end)
   claim if 0 <= start < end < arrived.size {
-    overflows(arrived, egress, start, end)
+    arrivals_exceed(arrived, egress, start, end)
       == (exact_arrivals_level(arrived, egress, end) - exact_arrivals_level(arrived, egress, start)
         > egress.buffer_bytes * 8_000_000_000)
   }
@@ -42,7 +42,7 @@ pub fn find(arrived: [Int], egress: Egress) -> List<Span> {
   require arrived.size >= 1
   claim every start in 0..arrived.size {
     every end in 0..arrived.size {
-      if overflows(arrived, egress, start, end) {
+      if arrivals_exceed(arrived, egress, start, end) {
         any span in result { span.start <= start and end <= span.end }
       }
     }
@@ -169,10 +169,10 @@ pub fn worst_window(arrived: [Int], egress: Egress) -> Span {
 }
 
 // Whether any window exceeds its allowance.
-pub fn has_overflow(arrived: [Int], egress: Egress) -> Bool {
+pub fn any_window_exceeds(arrived: [Int], egress: Egress) -> Bool {
   require arrived.size >= 2
   claim result == any end in 0..arrived.size {
-    any start in 0..end { overflows(arrived, egress, start, end) }
+    any start in 0..end { arrivals_exceed(arrived, egress, start, end) }
   }
 
   var lowest = arrivals_level(arrived, egress, 0)
@@ -180,9 +180,9 @@ pub fn has_overflow(arrived: [Int], egress: Egress) -> Bool {
     invariant every start in 0..end { lowest <= exact_arrivals_level(arrived, egress, start) }
     invariant any start in 0..end { lowest == exact_arrivals_level(arrived, egress, start) }
 
-    // No window that has ended so far overflows.
+    // No window that has ended so far exceeds its allowance.
     invariant every done in 0..end {
-      every start in 0..done { not overflows(arrived, egress, start, done) }
+      every start in 0..done { not arrivals_exceed(arrived, egress, start, done) }
     }
 
     here = arrivals_level(arrived, egress, end)

@@ -49,5 +49,5 @@ test "matches trying every window" (
   windows = slow_violations(counts, rate, buffer)
   found = find(arrived, egress_of(rate, buffer))
   expect found.map(span => (Int(span.start), Int(span.end))) == slow_merge(windows)
-  expect has_overflow(arrived, egress_of(rate, buffer)) == (windows.size > 0)
+  expect any_window_exceeds(arrived, egress_of(rate, buffer)) == (windows.size > 0)
 }

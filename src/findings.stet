@@ -41,7 +41,7 @@ spec fn is_moved(later: Breakdown, part: Breakdown, slots: Int) -> Bool {
     and later.shares == part.shares
 }
 
-pub spec fn is_violation(inputs: [Input], egress: Egress, start: Int, end: Int) -> Bool {
+pub spec fn counts_exceed(inputs: [Input], egress: Egress, start: Int, end: Int) -> Bool {
   start < end and egress.is_exceeded(sent(inputs, start, end), end - start)
 }
 
@@ -55,7 +55,7 @@ pub spec fn misses_nothing(
 ) -> Bool {
   every start in first..=last {
     every end in first..=last {
-      if is_violation(inputs, egress, start, end) {
+      if counts_exceed(inputs, egress, start, end) {
         any episode in found {
           episode.overall.span.start <= start and end <= episode.overall.span.end
         }
@@ -82,12 +82,12 @@ pub spec fn is_true_of(episode: Episode, traffic: Traffic, egress: Egress) -> Bo
 
 // Every slot of the span is in a window there that exceeds its allowance.
 spec fn is_no_false_alarm(span: Span, inputs: [Input], egress: Egress) -> Bool {
-  every t in span.start..span.end { is_in_violation(t, span, inputs, egress) }
+  every t in span.start..span.end { is_in_exceeding_window(t, span, inputs, egress) }
 }
 
-pub spec fn is_in_violation(slot: Int, span: Span, inputs: [Input], egress: Egress) -> Bool {
+pub spec fn is_in_exceeding_window(slot: Int, span: Span, inputs: [Input], egress: Egress) -> Bool {
   any start in span.start..=slot {
-    any end in slot + 1..=span.end { is_violation(inputs, egress, start, end) }
+    any end in slot + 1..=span.end { counts_exceed(inputs, egress, start, end) }
   }
 }
 
@@ -105,7 +105,7 @@ spec fn adds_up(part: Breakdown, inputs: [Input]) -> Bool {
 spec fn is_worst(worst: Span, span: Span, inputs: [Input], egress: Egress) -> Bool {
   span.start <= worst.start
     and worst.end <= span.end
-    and is_violation(inputs, egress, worst.start, worst.end)
+    and counts_exceed(inputs, egress, worst.start, worst.end)
     and every end in span.start..=span.end {
       every start in span.start..end { is_no_worse(inputs, egress, start, end, worst) }
     }
@@ -129,8 +129,8 @@ pub fn find_episodes(traffic: Traffic, egress: Egress) -> List<Episode> {
 
   prove every start in 0..=traffic.slots() {
     every end in start..=traffic.slots() {
-      is_violation(traffic.inputs, egress, start, end)
-        == episodes.overflows(traffic.arrived, egress, start, end)
+      counts_exceed(traffic.inputs, egress, start, end)
+        == episodes.arrivals_exceed(traffic.arrived, egress, start, end)
     }
   } by {
     windows_join(traffic.inputs, 0, start, end)

@@ -277,12 +277,12 @@ pub fn Outliner.add(edit self, sketch: Sketch) {
   is_new_block = @outline.slots % block_slots == 0
   so_far = if is_new_block { Edges { first_gain: 0, room: 0 } } else { @edges[block] }
   gain_so_far = if is_new_block { 0 } else { @outline.gain_in(block, @drain) }
-  is_over =
+  may_exceed =
     so_far.room < 0 or max(sketch.any_gain, @gain + sketch.first_gain) > @egress.buffer_bytes
   gain = max(sketch.last_gain, @gain + sketch.bytes - @drain * sketch.slots)
   edges = Edges {
     first_gain: max(so_far.first_gain, gain_so_far + sketch.first_gain),
-    room: if is_over { -1 } else { @egress.buffer_bytes - gain },
+    room: if may_exceed { -1 } else { @egress.buffer_bytes - gain },
   }
 
   prove limits_among(

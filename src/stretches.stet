@@ -9,7 +9,7 @@ import ./findings { Episode, are_apart, is_true_of, misses_nothing }
 import ./outline { are_stretches }
 import ./recording { Recording }
 import ./traffic { Span, Traffic, held, totals_agree, window_moves }
-import ./windows { Length, Tally, count_over, is_over, peak_of }
+import ./windows { Length, Tally, count_over, totals_exceed, peak_of }
 
 // What's found in one stretch, or in all of them. One has tallies only for the lengths that fit in
 // it, and there are drops only for a summary.

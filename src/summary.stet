@@ -3,7 +3,7 @@ part proofs/summary
 
 import ./drops { Drops }
 import ./egress { Egress }
-import ./findings { Episode, are_apart, is_true_of, is_violation, misses_nothing }
+import ./findings { Episode, are_apart, is_true_of, counts_exceed, misses_nothing }
 import ./gains { gain, least_buffer, most_gain }
 import ./queue { are_episodes, dropped, dropped_in }
 import ./ranking { largest_first, ranks_before }
@@ -220,10 +220,10 @@ pub proof fn needed_buffer_is_the_least_with_no_episode(
   claim (others.size == 0) == (changed.buffer_bytes >= summed.needed_buffer)
 
   totals = whole.totals()
-  violations_are_gains(whole, changed)
+  exceeding_is_a_gain(whole, changed)
   gains.buffer_is_ignored(totals, egress, changed)
   if others.size > 0 {
     worst = others[0].worst.span
-    prove is_violation(whole.inputs, changed, worst.start, worst.end)
+    prove counts_exceed(whole.inputs, changed, worst.start, worst.end)
   }
 }

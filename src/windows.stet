@@ -32,7 +32,7 @@ pub spec fn most_held(totals: [Int], length: Int, first: Int, end: Int) -> Int {
   max(most_held(totals, length, first, end - 1), held(totals, end - 1, end - 1 + length))
 }
 
-pub spec fn is_over(totals: [Int], egress: Egress, start: Int, length: Int) -> Bool {
+pub spec fn totals_exceed(totals: [Int], egress: Egress, start: Int, length: Int) -> Bool {
   egress.is_exceeded(held(totals, start, start + length), length)
 }
 
@@ -40,10 +40,11 @@ pub spec fn is_over(totals: [Int], egress: Egress, start: Int, length: Int) -> B
 pub spec fn count_over(totals: [Int], egress: Egress, length: Int, first: Int, end: Int) -> Int {
   decreases end - first
   claim result >= 0
-  claim (result > 0) == any start in first..end { is_over(totals, egress, start, length) }
+  claim (result > 0) == any start in first..end { totals_exceed(totals, egress, start, length) }
 
   if end <= first { return 0 }
-  count_over(totals, egress, length, first, end - 1) + Int(is_over(totals, egress, end - 1, length))
+  count_over(totals, egress, length, first, end - 1)
+    + Int(totals_exceed(totals, egress, end - 1, length))
 }
 
 pub proof fn starts_join(

@@ -23,7 +23,7 @@ proof fn episodes_move(
 
   prove every start in stretch.start..=stretch.end {
     every end in stretch.start..=stretch.end {
-      if is_violation(whole.inputs, egress, start, end) {
+      if counts_exceed(whole.inputs, egress, start, end) {
         any episode in later {
           episode.overall.span.start <= start and end <= episode.overall.span.end
         }
@@ -52,15 +52,17 @@ proof fn episode_moves(
 
   prove every start in 0..=part.slots() {
     every end in start..=part.slots() {
-      is_violation(part.inputs, egress, start, end)
-        == is_violation(whole.inputs, egress, shift + start, shift + end)
+      counts_exceed(part.inputs, egress, start, end)
+        == counts_exceed(whole.inputs, egress, shift + start, shift + end)
     }
   } by {
     window_moves(part, whole, stretch, start, end)
   }
 
-  prove every t in span.start..span.end { is_in_violation(t, span, whole.inputs, egress) } by {
-    prove is_in_violation(t - shift, episode.overall.span, part.inputs, egress)
+  prove every t in span.start..span.end {
+    is_in_exceeding_window(t, span, whole.inputs, egress)
+  } by {
+    prove is_in_exceeding_window(t - shift, episode.overall.span, part.inputs, egress)
   }
 
   prove every end in span.start..=span.end {

@@ -1,7 +1,7 @@
 // Why each episode can be run by itself, with or without any of the traffic.
 part of queue
 
-spec fn is_over(totals: [Int], egress: Egress, start: Int, end: Int) -> Bool {
+spec fn gain_exceeds(totals: [Int], egress: Egress, start: Int, end: Int) -> Bool {
   gain(totals, egress, start, end) > egress.buffer_bytes * 8_000_000_000
 }
 
@@ -10,14 +10,14 @@ spec fn is_over(totals: [Int], egress: Egress, start: Int, end: Int) -> Bool {
 pub spec fn are_episodes(spans: [Span], totals: [Int], egress: Egress) -> Bool {
   (every span in spans {
     span.end <= totals.size
-      and any end in span.start + 1..=span.end { is_over(totals, egress, span.start, end) }
+      and any end in span.start + 1..=span.end { gain_exceeds(totals, egress, span.start, end) }
   })
     and (every k in 0..spans.size {
       every j in 0..k { spans[j].end < spans[k].start }
     })
     and every end in 0..=totals.size {
       every start in 0..end {
-        if is_over(totals, egress, start, end) {
+        if gain_exceeds(totals, egress, start, end) {
           any span in spans { span.start <= start and end <= span.end }
         }
       }
@@ -160,7 +160,7 @@ pub proof fn episode_drops_something(spans: [Span], totals: [Int], egress: Egres
 
   span = spans[k]
   prove every end in span.start + 1..=span.end {
-    if is_over(totals, egress, span.start, end) { dropped_in(totals, egress, span) > 0 }
+    if gain_exceeds(totals, egress, span.start, end) { dropped_in(totals, egress, span) > 0 }
   } by {
     gain_is_dropped_or_queued(totals, egress, end, span.end)
   }

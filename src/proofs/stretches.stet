@@ -66,7 +66,7 @@ proof fn episodes_join(
 
   prove every start in 0..=whole.slots() {
     every end in 0..=whole.slots() {
-      if findings.is_violation(whole.inputs, egress, start, end) {
+      if findings.counts_exceed(whole.inputs, egress, start, end) {
         any episode in episodes_in(parts) {
           episode.overall.span.start <= start and end <= episode.overall.span.end
         }
@@ -209,7 +209,7 @@ proof fn first_tallies_join(
   claim violations_in(parts, i, count) == count_over(whole.totals(), egress, lengths[i], 0, done)
   claim peak_in(parts, i, count) <= peak_of(whole.totals(), lengths[i])
   claim every start in 0..done {
-    if is_over(whole.totals(), egress, start, lengths[i]) {
+    if totals_exceed(whole.totals(), egress, start, lengths[i]) {
       held(whole.totals(), start, start + lengths[i]) <= peak_in(parts, i, count)
     }
   }
@@ -238,7 +238,7 @@ proof fn gap_is_quiet(
   require are_stretches(stretches, totals, egress), 0 <= count <= stretches.size, length >= 1
   require end <= totals.size - length + 1, count == stretches.size or end <= stretches[count].start
   claim every start in starts_done(stretches, count, length)..end {
-    not is_over(totals, egress, start, length)
+    not totals_exceed(totals, egress, start, length)
   }
 
   prove every k in 0..stretches.size {

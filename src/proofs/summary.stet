@@ -3,10 +3,10 @@ part of summary
 
 spec fn spans_of(episodes: [Episode]) -> [Span] { episodes.map(episode => episode.overall.span) }
 
-proof fn violations_are_gains(whole: Traffic, egress: Egress) {
+proof fn exceeding_is_a_gain(whole: Traffic, egress: Egress) {
   claim every end in 0..=whole.slots() {
     every start in 0..end {
-      is_violation(whole.inputs, egress, start, end)
+      counts_exceed(whole.inputs, egress, start, end)
           == (gain(whole.totals(), egress, start, end) > egress.buffer_bytes * 8_000_000_000)
         and egress.excess(traffic.sent(whole.inputs, start, end), end - start)
           == gain(whole.totals(), egress, start, end) - egress.buffer_bytes * 8_000_000_000
@@ -17,17 +17,17 @@ proof fn violations_are_gains(whole: Traffic, egress: Egress) {
 }
 
 spec fn starts_over(span: Span, whole: Traffic, egress: Egress) -> Bool {
-  any end in span.start + 1..=span.end { is_violation(whole.inputs, egress, span.start, end) }
+  any end in span.start + 1..=span.end { counts_exceed(whole.inputs, egress, span.start, end) }
 }
 
 proof fn spans_are_episodes(episodes: [Episode], whole: Traffic, egress: Egress) {
   require are_right(episodes, whole, egress)
   claim are_episodes(spans_of(episodes), whole.totals(), egress)
 
-  violations_are_gains(whole, egress)
+  exceeding_is_a_gain(whole, egress)
   prove every episode in episodes { starts_over(episode.overall.span, whole, egress) } by {
     span = episode.overall.span
-    prove findings.is_in_violation(span.start, span, whole.inputs, egress)
+    prove findings.is_in_exceeding_window(span.start, span, whole.inputs, egress)
   }
 
   prove every k in 0..episodes.size {
@@ -88,7 +88,7 @@ proof fn worst_needs_most(episodes: [Episode], whole: Traffic, egress: Egress, m
   claim most == least_buffer(whole.totals(), egress)
 
   totals = whole.totals()
-  violations_are_gains(whole, egress)
+  exceeding_is_a_gain(whole, egress)
   prove every episode in episodes {
     buffer_for(episode, egress)
         == gain(totals, egress, episode.worst.span.start, episode.worst.span.end)
@@ -99,7 +99,7 @@ proof fn worst_needs_most(episodes: [Episode], whole: Traffic, egress: Egress, m
   prove every end in 0..=totals.size {
     every start in 0..end { gain(totals, egress, start, end) <= most * 8_000_000_000 }
   } by {
-    if is_violation(whole.inputs, egress, start, end) {
+    if counts_exceed(whole.inputs, egress, start, end) {
       k = episodes.find_where(
         episode => episode.overall.span.start <= start and end <= episode.overall.span.end
       ) else never
