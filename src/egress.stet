@@ -11,8 +11,7 @@ pub const nanobits_per_byte = 8_000_000_000
 pub data Egress { bits_per_second: Positive, buffer_bytes: ByteCount, slot_ns: Positive }
 
 // The rule, in the spec's words: these bytes are more than the port could send or buffer in a
-// window of this many slots. Such a window is *over* its allowance, and is counted as
-// a *violation*.
+// window of this many slots. Such a window is *over* its allowance, or a *violation*.
 //
 // These are all the same rule for one window, and differ only in where they get its bytes:
 // - `findings.counts_exceed` adds up each input's counts. The spec's promises are stated with it.

@@ -46,29 +46,14 @@ pub fn Source.read_piece(self, number: Size, edit lines: Lines) -> Excerpt {
 
   header = (@header_end - from).clamp(0, length)
   start = header + buffer[header..length].find_or_end('\n') + 1
-  prove every i in header..start - 1 { buffer[i] != '\n' }
   if start > length {
-    prove every contents: List<u8> {
-      if io.holds(@file.name, contents) and @size <= contents.size {
-        @piece(contents, number).size == 0
-      }
-    } by {
-      prove every i in from + header..from + length {
-        contents[i] == buffer[i - from] and contents[i] != '\n'
-      }
-
-      cut_is_at(self, contents, from)
-      cut_is_at(self, contents, from + @piece_bytes)
-    }
-
+    proof piece_is_empty(self, number, buffer, filled)
     return Excerpt.of(from, buffer[..filled])
   }
 
   var end = length + buffer[length..filled].find_or_end('\n')
   while end + rows.line_slack_bytes >= filled and from + filled < @size {
-    invariant length <= end <= filled <= buffer.size and from + filled <= @size
-    invariant grammar.is_line_end(buffer[..filled], length, end)
-      and grammar.is_line_end(buffer[..filled], header, start - 1)
+    invariant @has_found(number, buffer, filled, start, end)
     invariant every contents: List<u8> {
       if io.holds(@file.name, contents) { is_copy(buffer, filled, contents, from) }
     }
@@ -77,19 +62,7 @@ pub fn Source.read_piece(self, number: Size, edit lines: Lines) -> Excerpt {
     end += buffer[end..filled].find_or_end('\n')
   }
 
-  prove every contents: List<u8> {
-    if io.holds(@file.name, contents) and @size <= contents.size {
-      @piece(contents, number) == buffer[start..min(end + 1, filled)]
-    }
-  } by {
-    prove every i in from..from + filled { contents[i] == buffer[..filled][i - from] }
-    cut_is_at(self, contents, from)
-    cut_is_at(self, contents, from + @piece_bytes)
-    prove contents[from + start - 1] == '\n' and (end == filled or contents[from + end] == '\n')
-    prove @cut(contents, from) == from + start
-    prove @cut(contents, from + @piece_bytes) == from + min(end + 1, filled)
-  }
-
+  proof piece_is_found(self, number, buffer, filled, start, end)
   lines = Lines { bytes: buffer, start, end: min(end + 1, filled) }
   Excerpt.of(from, lines.bytes[..filled])
 }

@@ -121,7 +121,6 @@ pub fn survey(traffic: Traffic, egress: Egress, lengths: [Length]) -> List<Tally
       tallies[i].covers(totals, egress, length, 0, block_start(traffic, length, b))
     }
 
-    spec before = tallies
     add_tallies(edit tallies, block)
   }
 
@@ -161,8 +160,7 @@ fn tally_block(traffic: Traffic, egress: Egress, length: Length, block: Size) ->
       == count_above(before, after, allowance, n)
   }
 
-  tally = tally_windows(before, after, allowance)
-  tally
+  tally_windows(before, after, allowance)
 }
 
 // These are the running totals at both ends of the windows that start from `first` on.

@@ -37,3 +37,79 @@ spec fn is_copy(buffer: [u8], filled: Int, contents: [u8], from: Int) -> Bool {
     and 0 <= from <= contents.size - filled
     and buffer[..filled] == contents[from..from + filled]
 }
+
+// The bytes that a piece has before it's cut at line feeds.
+spec fn Source.length_of(self, number: Int) -> Int {
+  min(@piece_bytes, @size - number * @piece_bytes)
+}
+
+// How many of those come before the header's line feed.
+spec fn Source.header_in(self, number: Int) -> Int {
+  max(min(@header_end - number * @piece_bytes, @length_of(number)), 0)
+}
+
+// The buffer has been filled from the piece's place. Its first line feed is just before `start`,
+// and the line that runs past its length ends at `end`, or hasn't ended by then.
+spec fn Source.has_found(
+  self,
+  number: Int,
+  buffer: [u8],
+  filled: Int,
+  start: Int,
+  end: Int,
+) -> Bool {
+  start <= @length_of(number) <= end <= filled <= buffer.size
+    and 0 <= filled <= @size - number * @piece_bytes
+    and grammar.is_line_end(buffer[..filled], @header_in(number), start - 1)
+    and grammar.is_line_end(buffer[..filled], @length_of(number), end)
+}
+
+proof fn piece_is_empty(source: Source, number: Size, buffer: [u8], filled: Int) {
+  spec from = number * source.piece_bytes
+  spec header = source.header_in(number)
+  spec length = source.length_of(number)
+
+  require from < source.size, length <= filled <= buffer.size
+  require buffer[header..length].find_or_end('\n') == length - header
+
+  claim every contents: List<u8> {
+    if is_copy(buffer, filled, contents, from) and source.size <= contents.size {
+      source.piece(contents, number).size == 0
+    }
+  } by {
+    prove every i in header..length { buffer[i] != '\n' }
+    prove every i in from + header..from + length {
+      contents[i] == buffer[i - from] and contents[i] != '\n'
+    }
+
+    cut_is_at(source, contents, from)
+    cut_is_at(source, contents, from + source.piece_bytes)
+  }
+}
+
+proof fn piece_is_found(
+  source: Source,
+  number: Size,
+  buffer: [u8],
+  filled: Int,
+  start: Int,
+  end: Int,
+) {
+  spec from = number * source.piece_bytes
+
+  require source.has_found(number, buffer, filled, start, end)
+  require end < filled or from + filled == source.size
+
+  claim every contents: List<u8> {
+    if is_copy(buffer, filled, contents, from) and source.size <= contents.size {
+      source.piece(contents, number) == buffer[start..min(end + 1, filled)]
+    }
+  } by {
+    prove every i in from..from + filled { contents[i] == buffer[..filled][i - from] }
+    cut_is_at(source, contents, from)
+    cut_is_at(source, contents, from + source.piece_bytes)
+    prove contents[from + start - 1] == '\n' and (end == filled or contents[from + end] == '\n')
+    prove source.cut(contents, from) == from + start
+    prove source.cut(contents, from + source.piece_bytes) == from + min(end + 1, filled)
+  }
+}
