@@ -335,10 +335,44 @@ inline fn isolate_long_digits(
     }
   }
 
-  // `head` is the first eight digits of a cell that has that many, and `tail` is the rest. A tail
-  // can be empty if there's a head.
   (low, high) = fetch_two_words(text, starts)
   var head = [u64(0); lanes], tail = [u64(0); lanes], sizes = [0; lanes]
+  split_after_eight(low, high, edit head, edit tail, edit sizes, edit faults)
+
+  // A tail can be empty if there's a head, so only its ending can be at fault.
+  var tail_faults = Faults {}
+  bits = isolate_digits(edit tail, ending, edit tail_faults)
+  spec isolated = tail
+  fill_tails(edit head, edit tail, edit sizes, bits, tail_faults, edit faults)
+
+  proof if faults.is_clean() {
+    long_numbers(text, starts, ending, low, high, isolated, bits, head, tail, sizes)
+  }
+
+  (head, tail, sizes)
+}
+
+// The head is the first eight digits of a cell that has that many, and the tail is the rest.
+// `sizes` gets the bytes that the head took.
+inline fn split_after_eight(
+  low: Words,
+  high: Words,
+  edit head: Words,
+  edit tail: Words,
+  edit sizes: [Int; lanes],
+  edit faults: Faults,
+) {
+  claim every k in 0..lanes {
+    has_head = stops_in(low[k]) == 0
+    head[k] == (if has_head { low[k] } else { 0 })
+      and tail[k] == (if has_head { high[k] } else { low[k] })
+      and sizes[k] == 8 * Int(has_head)
+  }
+
+  claim if faults.is_clean() {
+    (old faults).is_clean() and every word in low { stops_in(word) & 0x80 == 0 }
+  }
+
   for k in 0..lanes {
     has_head = stops_in(low[k]) == 0
     head[k] = if has_head { low[k] } else { 0 }
@@ -346,19 +380,28 @@ inline fn isolate_long_digits(
     sizes[k] = if has_head { 8 } else { 0 }
     faults.stops[k] |= stops_in(low[k])
   }
+}
 
-  spec (first_head, first_sizes) = (head, sizes)
-  prove every k in 0..lanes {
-    has_head = stops_in(low[k]) == 0
-    head[k] == (if has_head { low[k] } else { 0 })
-      and tail[k] == (if has_head { high[k] } else { low[k] })
-      and sizes[k] == 8 * Int(has_head)
-      and faults.stops[k] == (old faults).stops[k] | stops_in(low[k])
+// Shifts each head's digits along until they meet its tail's, which took `bits` with their ending.
+inline fn fill_tails(
+  edit head: Words,
+  edit tail: Words,
+  edit sizes: [Int; lanes],
+  bits: Words,
+  tail_faults: Faults,
+  edit faults: Faults,
+) {
+  claim every k in 0..lanes {
+    shift = Int((bits[k] -% 8) & 63)
+    tail[k] == (old tail)[k] | ((old head)[k] >> shift)
+      and head[k] == ((old head)[k] <<% 1) <<% (63 - shift)
+      and sizes[k] == (old sizes)[k] +% Int(bits[k] >> 3)
   }
 
-  var tail_faults = Faults {}
-  bits = isolate_digits(edit tail, ending, edit tail_faults)
-  spec isolated = tail
+  claim if faults.is_clean() {
+    (old faults).is_clean() and every word in tail_faults.endings { word >> 56 == 0 }
+  }
+
   for k in 0..lanes {
     faults.endings[k] |= tail_faults.endings[k]
     shift = Int((bits[k] -% 8) & 63)
@@ -366,45 +409,6 @@ inline fn isolate_long_digits(
     head[k] = (head[k] <<% 1) <<% (63 - shift)
     sizes[k] +%= Int(bits[k] >> 3)
   }
-
-  prove every k in 0..lanes {
-    shift = Int((bits[k] -% 8) & 63)
-    faults.endings[k] == (old faults).endings[k] | tail_faults.endings[k]
-      and tail[k] == isolated[k] | (first_head[k] >> shift)
-      and head[k] == (first_head[k] <<% 1) <<% (63 - shift)
-      and sizes[k] == first_sizes[k] + (bits[k] >> 3)
-  }
-
-  prove if faults.is_clean() {
-    every k in 0..lanes {
-      stops_in(low[k]) & 0x80 == 0 and tail_faults.endings[k] >> 56 == 0
-    }
-  }
-
-  prove if faults.is_clean() {
-    every k, start in starts {
-      is_long_cell(text, start, ending, head[k], tail[k], sizes[k])
-    }
-  } by {
-    prove every k, start in starts {
-      is_long_cell(text, start, ending, head[k], tail[k], sizes[k])
-    } by {
-      long_number(
-        text,
-        start,
-        ending,
-        low[k],
-        high[k],
-        isolated[k],
-        bits[k],
-        head[k],
-        tail[k],
-        sizes[k],
-      )
-    }
-  }
-
-  (head, tail, sizes)
 }
 
 // Reads short numbers from two columns that end in commas. Fetching each row's text takes as long

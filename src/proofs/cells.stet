@@ -187,6 +187,41 @@ spec fn is_long_cell(text: [u8], start: Int, ending: u8, head: u64, tail: u64, s
     and is_number(text, start, ending, 100_000_000 * value_of(head) + value_of(tail), start + size)
 }
 
+// Each lane's words were split, its tail was `isolated`, and then that was filled.
+proof fn long_numbers(
+  text: [u8],
+  starts: [Int],
+  ending: u8,
+  low: Words,
+  high: Words,
+  isolated: Words,
+  bits: Words,
+  heads: Words,
+  tails: Words,
+  sizes: [Int; lanes],
+) {
+  require ending is ',' | '\r' | '\n', starts.size == lanes
+  require every k, start in starts {
+    has_head = stops_in(low[k]) == 0
+    first = if has_head { low[k] } else { u64(0) }
+    shift = Int((bits[k] -% 8) & 63)
+    is_word_at(low[k], text, start)
+      and is_word_at(high[k], text, start + 8)
+      and stops_in(low[k]) & 0x80 == 0
+      and is_isolated(if has_head { high[k] } else { low[k] }, ending, isolated[k], bits[k])
+      and tails[k] == isolated[k] | (first >> shift)
+      and heads[k] == (first <<% 1) <<% (63 - shift)
+      and sizes[k] == 8 * Int(has_head) + (bits[k] >> 3)
+  }
+
+  claim every k, start in starts {
+    is_long_cell(text, start, ending, heads[k], tails[k], sizes[k])
+  } by {
+    (head, tail, size) = (heads[k], tails[k], sizes[k])
+    long_number(text, start, ending, low[k], high[k], isolated[k], bits[k], head, tail, size)
+  }
+}
+
 proof fn long_number(
   text: [u8],
   start: Int,
