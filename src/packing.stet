@@ -82,60 +82,87 @@ simd fn pack(counts: [u32], size: Size, edit out: [u8]) -> Size {
   claim result <= out.size and is_packed(out, 0, result, counts[..size])
 
   (least, most) = range_of(counts)
+  var values = [u32(0); most_counts]
+  var header = start_header(counts, size, least, most, edit values, edit out)
+  header.finish(most, edit out)
+
+  spec (before, started) = (values, out)
+  for k in 0..most_counts { values[k] -%= header.base }
+  end = store_planes(values, header.kept, header.width, header.end, edit out)
+  proof planes_follow_header(started, out, end, counts[..size], header, before)
+  end
+}
+
+// What comes before the planes, which has been stored up to `end`. Of `size` counts, those that the
+// mask picks are `kept`, and none of them is below `base`.
+data Header {
+  size: Size,
+  mask: ProofOnly<u64>,
+  kept: Size,
+  base: u32,
+  width: Size = 0,
+  flags: u8 = 0,
+  end: Size = 1,
+}
+
+// Puts the counts to keep in `values`. It leaves out the zeros if that saves more than a mask
+// takes, and then stores the mask.
+inline fn start_header(
+  counts: [u32],
+  size: Size,
+  least: u32,
+  most: u32,
+  edit values: [u32; most_counts],
+  edit out: [u8],
+) -> Header {
+  proved require counts.size == most_counts, 1 <= size <= most_counts, out.size == most_bytes
+  proved require every k in size..most_counts { counts[k] == 0 }
+  proved require least <= most, every count in counts { count == 0 or least <= count <= most }
+  proved require counts.has(most)
+  claim result.size == size and result.is_started(out) and result.base <= most
+  claim are_kept(counts[..size], result.mask, values, result.kept)
+  claim result.kept >= 1 and every j in 0..result.kept { result.base <= values[j] <= most }
+
   nonzero = nonzero_among(counts)
   proof ones_are_counted(nonzero, size)
+  proof first_bits_are_counted(size)
 
-  var values = [u32(0); most_counts], kept = size, base = least
-  var flags: u8 = 0, at: Size = 1
+  var header = Header { size, mask: proof_only(first_bits(size)), kept: size, base: least }
   zeros = size - nonzero.count_ones()
   if zeros * most.bit_width() > size {
-    flags |= is_sparse
-    out.store_le64(at, nonzero)
-    at += size.ceil_div(8)
-    kept = nonzero.count_ones()
+    header.flags |= is_sparse
+    header.mask = proof_only(nonzero)
+    out.store_le64(header.end, nonzero)
+    proof word_has_bits(out, 1)
+    header.end += size.ceil_div(8)
+    header.kept = nonzero.count_ones()
     gather(counts, nonzero, edit values)
   } else {
     for k in 0..most_counts { values[k] = counts[k] }
-    if zeros > 0 { base = 0 }
+    if zeros > 0 { header.base = 0 }
   }
 
-  spec mask = if flags == 0 { first_bits(size) } else { nonzero }
-  proof first_bits_are_counted(size)
-  prove are_kept(counts[..size], mask, values, kept)
-  prove kept >= 1
-  prove base <= most and every j in 0..kept { base <= values[j] <= most }
+  header
+}
 
-  spec masked = out
-  prove flags == 0 or every k in 0..size { has_bit(mask, k) == (bit_at(out, 8 + k) == 1) } by {
-    word_has_bits(out, 1)
-  }
+// Stores the base if taking it off saves more than it takes, and then the width and the flags.
+inline fn Header.finish(edit self, most: u32, edit out: [u8]) {
+  proved require @is_started(out), @base <= most, out.size == most_bytes
+  claim @size == old @size and @mask == old @mask and @kept == old @kept
+  claim @base <= old @base and @width <= 32 and most - @base < 1 << @width and @end <= 13
+  claim is_header(out, 0, @size, @mask, @base, @width, @end)
 
-  spec base_start = at
-  var width = (most - base).bit_width()
-  if (most.bit_width() - width) * kept > 32 {
-    flags |= has_base
-    out.store_le32(at, base)
-    at += 4
+  @width = (most - @base).bit_width()
+  if (most.bit_width() - @width) * @kept > 32 {
+    @flags |= has_base
+    out.store_le32(@end, @base)
+    @end += 4
   } else {
-    (base, width) = (0, most.bit_width())
+    (@base, @width) = (0, most.bit_width())
   }
 
-  out[0] = flags | u8(width)
-  proof bits_move(masked, 1, base_start, out, 1)
-  prove width == width_at(out, 0)
-    and base_start == mask_end(out, 0, size)
-    and at == header_end(out, 0, size)
-  prove base == base_at(out, 0, size)
-  prove is_header(out, 0, size, mask, base, width, at)
-  spec header = out
-
-  spec before = values
-  for k in 0..most_counts { values[k] -%= base }
-  prove every j in 0..kept { values[j] == before[j] - base and values[j] < 1 << width }
-  end = store_planes(values, kept, width, at, edit out)
-  proof header_moves(header, 0, out, size, mask, base, width, at)
-  proof parts_are_packed(out, 0, end, counts[..size], mask, base, width, at, before, kept)
-  end
+  out[0] = @flags | u8(@width)
+  proof bits_move(old out, 1, old @end, out, 1)
 }
 
 // The least count that isn't 0, if there is one, and the most.

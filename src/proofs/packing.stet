@@ -202,6 +202,43 @@ spec fn is_header(
     and at == header_end(bytes, start, size)
 }
 
+// Any mask has been stored, and nothing else has.
+spec fn Header.is_started(self, out: [u8]) -> Bool {
+  1 <= @size <= most_counts
+    and @kept <= @size
+    and if @flags == 0 {
+      @end == 1 and every k in 0..64 { has_bit(@mask, k) == (k < @size) }
+    } else {
+      @flags == is_sparse
+        and @end == 1 + @size.ceil_div(8)
+        and every k in 0..64 { has_bit(@mask, k) == (k < @size and bit_at(out, 8 + k) == 1) }
+    }
+}
+
+// `started` had the header, and `bytes` has that and then the planes of the values.
+proof fn planes_follow_header(
+  started: [u8],
+  bytes: [u8],
+  end: Int,
+  counts: [u32],
+  header: Header,
+  values: [u32],
+) {
+  spec (size, mask, kept) = (header.size, header.mask, header.kept)
+  spec (base, width, at) = (header.base, header.width, header.end)
+
+  require counts.size == size, 1 <= size <= most_counts, width <= 32, end <= bytes.size
+  require is_header(started, 0, size, mask, base, width, at), are_kept(counts, mask, values, kept)
+  require every i in 0..at { byte_at(started, i) == byte_at(bytes, i) }
+  require end == planes_end(at, kept, width),
+    every j in 0..kept { values[j] == base + value_at(bytes, at, kept, width, j) }
+
+  claim is_packed(bytes, 0, end, counts)
+
+  header_moves(started, 0, bytes, size, mask, base, width, at)
+  parts_are_packed(bytes, 0, end, counts, mask, base, width, at, values, kept)
+}
+
 proof fn header_moves(
   from: [u8],
   start: Int,
