@@ -131,7 +131,6 @@ pub fn read_column(
     counts[row] = parse_count(rest[..size].trim()) else return false
     next[row] = start + size + 1
     proof grammar.parsed_number(rest[..size])
-    proof grammar.number_has_no_comma(text, start, start + size)
     proof grammar.cells_split(text, start, start + size, ends[row])
   }
 

@@ -52,7 +52,6 @@ fn floor_of(outline: Outline, egress: Egress) -> i128 {
 
   proof gains.slots_gain(totals, egress)
   busiest = outline.busiest.max() else 0
-  prove every t in 0..totals.size { gain(totals, egress, t, t + 1) <= most_gain(totals, egress) }
   var most = max(egress.backlog(busiest, 1), 0), lowest = i128(0)
   for block in 0..outline.blocks() {
     invariant 0 <= most <= most_gain(totals, egress)

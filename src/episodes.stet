@@ -143,8 +143,9 @@ pub fn worst_window(arrived: [Int], egress: Egress) -> Span {
   for end in 1..arrived.size {
     invariant lowest_at < end and lowest == exact_arrivals_level(arrived, egress, lowest_at)
 
-    // It's the last of the lowest levels so far, which gives the shortest window in a tie.
     invariant every start in 0..end { lowest <= exact_arrivals_level(arrived, egress, start) }
+
+    // It's the last of the lowest levels so far, which gives the shortest window in a tie.
     invariant every start in lowest_at + 1..end {
       lowest < exact_arrivals_level(arrived, egress, start)
     }

@@ -46,10 +46,7 @@ pub fn Source.read_piece(self, number: Size, edit lines: Lines) -> Excerpt {
 
   header = (@header_end - from).clamp(0, length)
   start = header + buffer[header..length].find_or_end('\n') + 1
-  if start > length {
-    proof piece_is_empty(self, number, buffer, filled)
-    return Excerpt.of(from, buffer[..filled])
-  }
+  if start > length { return Excerpt.of(from, buffer[..filled]) }
 
   var end = length + buffer[length..filled].find_or_end('\n')
   while end + rows.line_slack_bytes >= filled and from + filled < @size {

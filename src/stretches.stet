@@ -73,9 +73,7 @@ fn join(take examined: List<Examined>, tally_count: Size) -> Examined {
   claim result.tallies.size == tally_count and is_join_of(result, parts, parts.size)
 
   var all = Examined { tallies: List.filled(tally_count, Tally {}), episodes: [], drops: [] }
-  for k, part in take examined {
-    invariant all.tallies.size == tally_count and is_join_of(all, parts, k)
-
+  for part in take examined {
     windows.add_tallies(edit all.tallies, part.tallies)
     all.episodes.append(take part.episodes)
     all.drops.append(take part.drops)

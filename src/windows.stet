@@ -155,10 +155,6 @@ fn tally_block(traffic: Traffic, egress: Egress, length: Length, block: Size) ->
   (before, after) = (arrived[first..end], arrived[first + length..end + length])
   proof totals_agree(traffic)
   prove are_ends(before, after, traffic.totals(), first, length)
-  prove every n in 0..=before.size {
-    count_over(traffic.totals(), egress, length, first, first + n)
-      == count_above(before, after, allowance, n)
-  }
 
   tally_windows(before, after, allowance)
 }

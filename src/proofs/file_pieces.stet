@@ -22,15 +22,6 @@ pub proof fn pieces_have_every_row(source: Source, contents: [u8], count: Int) {
   }
 }
 
-proof fn cut_is_at(source: Source, contents: [u8], at: Int) {
-  require source.size <= contents.size
-
-  spec from = max(at, source.header_end)
-  spec cut = source.cut(contents, at)
-  claim cut == source.size or (cut > from and contents[cut - 1] == '\n')
-  claim every i in from..cut - 1 { contents[i] != '\n' }
-}
-
 // The buffer starts with `filled` bytes from this place in the file.
 spec fn is_copy(buffer: [u8], filled: Int, contents: [u8], from: Int) -> Bool {
   0 <= filled <= buffer.size
@@ -64,29 +55,6 @@ spec fn Source.has_found(
     and grammar.is_line_end(buffer[..filled], @length_of(number), end)
 }
 
-proof fn piece_is_empty(source: Source, number: Size, buffer: [u8], filled: Int) {
-  spec from = number * source.piece_bytes
-  spec header = source.header_in(number)
-  spec length = source.length_of(number)
-
-  require from < source.size, length <= filled <= buffer.size
-  require buffer[header..length].find_or_end('\n') == length - header
-
-  claim every contents: List<u8> {
-    if is_copy(buffer, filled, contents, from) and source.size <= contents.size {
-      source.piece(contents, number).size == 0
-    }
-  } by {
-    prove every i in header..length { buffer[i] != '\n' }
-    prove every i in from + header..from + length {
-      contents[i] == buffer[i - from] and contents[i] != '\n'
-    }
-
-    cut_is_at(source, contents, from)
-    cut_is_at(source, contents, from + source.piece_bytes)
-  }
-}
-
 proof fn piece_is_found(
   source: Source,
   number: Size,
@@ -104,12 +72,5 @@ proof fn piece_is_found(
     if is_copy(buffer, filled, contents, from) and source.size <= contents.size {
       source.piece(contents, number) == buffer[start..min(end + 1, filled)]
     }
-  } by {
-    prove every i in from..from + filled { contents[i] == buffer[..filled][i - from] }
-    cut_is_at(source, contents, from)
-    cut_is_at(source, contents, from + source.piece_bytes)
-    prove contents[from + start - 1] == '\n' and (end == filled or contents[from + end] == '\n')
-    prove source.cut(contents, from) == from + start
-    prove source.cut(contents, from + source.piece_bytes) == from + min(end + 1, filled)
   }
 }

@@ -235,23 +235,7 @@ proof fn planes_follow_header(
 
   claim is_packed(bytes, 0, end, counts)
 
-  header_moves(started, 0, bytes, size, mask, base, width, at)
   parts_are_packed(bytes, 0, end, counts, mask, base, width, at, values, kept)
-}
-
-proof fn header_moves(
-  from: [u8],
-  start: Int,
-  to: [u8],
-  size: Int,
-  mask: u64,
-  base: Int,
-  width: Int,
-  at: Int,
-) {
-  require start >= 0, 1 <= size <= most_counts, is_header(from, start, size, mask, base, width, at)
-  require every i in start..at { byte_at(from, i) == byte_at(to, i) }
-  claim is_header(to, start, size, mask, base, width, at)
 }
 
 proof fn header_is_read(
@@ -367,8 +351,6 @@ proof fn ones_are_counted(mask: u64, size: Int) {
   claim every k in 0..size {
     if has_bit(mask, k) { rank(mask, k) < rank(mask, size) }
   }
-
-  prove every k in size..=64 { rank(mask, k) == rank(mask, size) }
 }
 
 proof fn first_bits_are_counted(size: Size) {

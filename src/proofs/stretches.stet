@@ -73,7 +73,6 @@ proof fn episodes_join(
       }
     }
   } by {
-    prove egress.is_exceeded(held(whole.totals(), start, end), end - start)
     k = stretches.find_where(stretch => stretch.start <= start and end <= stretch.end) else never
     prove misses_nothing(
       parts[k].episodes,
@@ -185,7 +184,6 @@ proof fn tallies_join(
   (totals, length) = (whole.totals(), lengths[i])
   first_tallies_join(parts.size, i, parts, stretches, whole, egress, lengths)
   gap_is_quiet(stretches, parts.size, totals, egress, length, totals.size - length + 1)
-  if tally.violations > 0 { prove egress.is_exceeded(peak_of(totals, length), length) }
 }
 
 // The number of windows that end by the end of the first `count` stretches.

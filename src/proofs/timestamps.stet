@@ -153,7 +153,6 @@ pub proof fn match_has_time(
     and are_digits(text, start, start + comma)
   claim number_in(text[start..start + comma]) == time
 
-  unfold expected.is_for(time, slot_ns)
   (prefix, known) = (text[start..start + prefix_bytes], expected.last_set)
   masked_words_agree(prefix, known, 0, expected.digits)
   masked_words_agree(prefix, known, max(comma - 16, 0), expected.digits)
