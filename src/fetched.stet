@@ -1,6 +1,3 @@
-// Carries, for the proofs, whether the rows behind a result were the same when they were read
-// again.
-
 // A value that comes from reading some of a recording's rows again. `is_unchanged` says that they
 // were the same as when they were recorded. No check of a file is sure to notice a change, so the
 // proofs have to carry that along as a condition.

@@ -29,6 +29,7 @@ pub locked port Watch = Version { note, version }
 
 pub fn Version.note(edit self, excerpt: Excerpt) { @excerpts.push(excerpt) }
 
+// The port owns its Version, so this is how callers get a copy.
 pub fn Version.version(self) -> Version { self }
 
 // How much to read of a file: up to the end of the line that it had reached at this size. A

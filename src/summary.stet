@@ -3,8 +3,8 @@ part proofs/summary
 
 import ./drops { Drops }
 import ./egress { Egress }
-import ./findings { Episode, are_apart, is_true_of, counts_exceed, misses_nothing }
-import ./gains { gain, least_buffer, most_gain }
+import ./findings { Episode, are_apart, counts_exceed, is_true_of, misses_nothing }
+import ./gains { gain, least_buffer }
 import ./queue { are_episodes, dropped, dropped_in }
 import ./ranking { largest_first, ranks_before }
 import ./traffic { Span, Traffic, totals_agree }

@@ -1,7 +1,5 @@
 part of causes
 
-import ../ranking
-
 // `later` is where a span of the part is in the whole.
 pub proof fn cause_moves(
   cause: Cause,
